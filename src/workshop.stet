@@ -1,0 +1,177 @@
+// A workshop whose entries have been checked. Departments and apprentices are numbered from 0 in
+// the order that they were entered, and so are the weeks from the start.
+import graph
+import time { Date }
+import unicode
+import ./entries { Entries }
+
+pub data Department { name: Text, places: Size, prerequisites: List<Size> }
+
+pub data Apprentice {
+  name: Text,
+  exam: Date,
+  exam_week: Size,
+  owed: List<u32>,  // The required weeks that are left at the start, for each department.
+  school: List<WeekRange>,
+  wishes: List<Wish>,
+}
+
+// Both weeks are included. Weeks before the start are negative.
+pub data WeekRange { first: Int, last: Int }
+pub data Wish { department: Size, weeks: u32 }
+
+pub type Workshop {
+  pub readonly start: Date,
+  pub readonly departments: List<Department>,
+  pub readonly apprentices: List<Apprentice>,
+  // Every department, each after its prerequisites.
+  pub readonly teaching_order: List<Size>,
+} where refers_to_known_departments(departments, apprentices)
+
+fn refers_to_known_departments(departments: [Department], apprentices: [Apprentice]) -> Bool {
+  count = departments.size
+  departments.all(department => department.prerequisites.all(earlier => earlier < count))
+    and apprentices.all(apprentice => apprentice.owed.size == count)
+    and apprentices.all(apprentice => apprentice.wishes.all(wish => wish.department < count))
+}
+
+pub type Mistake =
+  | start_is_not_monday(start: Date)
+  | blank_name
+  | repeated_name(name: Text)
+  | unknown_department(owner: Text, department: Text)
+  | repeated_department(owner: Text, department: Text)
+  | empty_prerequisite(department: Text, prerequisite: Text)
+  | circular_prerequisites(departments: List<Text>)
+  | exam_before_start(apprentice: Text)
+  | backward_absence(apprentice: Text, from: Date)
+
+pub fn Mistake.message(self) -> Text {
+  match self {
+    :start_is_not_monday(start) => "the start, {start}, isn't a Monday"
+    :blank_name => "a department or an apprentice has a blank name"
+    :repeated_name(name) => "the name {name} is used twice"
+    :unknown_department(owner, department) => "{owner}: there's no department {department}"
+    :repeated_department(owner, department) => "{owner}: {department} is listed twice"
+    :empty_prerequisite(department, prerequisite) =>
+      "{department}: its prerequisite {prerequisite} has no required weeks to complete"
+    :circular_prerequisites(departments) =>
+      "the prerequisites go in a circle: {departments.join(" needs ")}"
+    :exam_before_start(apprentice) => "{apprentice}: the exam is before the start"
+    :backward_absence(apprentice, from) =>
+      "{apprentice}: the trade school from {from} ends before it begins"
+  }
+}
+
+// Fails with the first Mistake that it finds.
+pub fn Workshop.new(entered: Entries) -> Workshop {
+  if entered.start != entered.start.monday() { fail Mistake.start_is_not_monday(entered.start) }
+  numbers = number_names(entered.departments.map(department => department.name))
+  _ = number_names(entered.apprentices.map(apprentice => apprentice.name))
+  departments = entered.departments.map(each => read_department(each, entered, numbers))
+  Workshop {
+    start: entered.start,
+    teaching_order: teaching_order(departments),
+    apprentices: entered.apprentices.map(each => read_apprentice(each, entered, numbers)),
+    departments,
+  }
+}
+
+// The plan ends with the last week before the last exam.
+pub fn Workshop.week_count(self) -> Size {
+  claim every apprentice in @apprentices { apprentice.exam_week <= result }
+
+  @apprentices.map(apprentice => apprentice.exam_week).max() else 0
+}
+
+pub fn Apprentice.is_at_school(self, week: Int) -> Bool {
+  @school.any(block => block.first <= week <= block.last)
+}
+
+pub fn Apprentice.is_available(self, week: Int) -> Bool {
+  week < @exam_week and not @is_at_school(week)
+}
+
+fn week_of(date: Date, start: Date) -> Int {
+  // The date is one of that week's seven days.
+  claim 7 * result <= date.day_number() - start.day_number() < 7 * result + 7
+
+  time.days_between(start, date).floor_div(7)
+}
+
+// The position of each name in its list, by `unicode.name_key`.
+type Numbers = Map<Text, Size>
+
+fn number_names(names: [Text]) -> Numbers {
+  var numbers = Map<Text, Size>()
+  for number, name in names {
+    key = unicode.name_key(name)
+    if key.is_empty() { fail Mistake.blank_name }
+    if numbers.has(key) { fail Mistake.repeated_name(name) }
+    numbers[key] = number
+  }
+
+  numbers
+}
+
+// Looks up a list of departments that's part of `owner`'s entry.
+fn find_departments(names: [Text], owner: Str, numbers: Numbers) -> List<Size> {
+  var found = List<Size>()
+  for name in names {
+    number = numbers.get(unicode.name_key(name)) else fail Mistake.unknown_department(owner, name)
+    if found.has(number) { fail Mistake.repeated_department(owner, name) }
+    found.push(number)
+  }
+
+  found
+}
+
+fn read_department(entry: entries.Department, entered: Entries, numbers: Numbers) -> Department {
+  prerequisites = find_departments(entry.prerequisites, entry.name, numbers)
+  for number in prerequisites {
+    // Everyone would count as having completed it, without ever having been there.
+    earlier = entered.departments[number]
+    if earlier.required_weeks == 0 { fail Mistake.empty_prerequisite(entry.name, earlier.name) }
+  }
+
+  Department { name: entry.name, places: entry.places, prerequisites }
+}
+
+fn teaching_order(departments: [Department]) -> List<Size> {
+  needs = graph.Graph.of(departments, (edges, department) => {
+    for earlier in department.prerequisites { edges.add(earlier) }
+  })
+
+  order = needs.reverse_toposort() catch cycle {
+    circle = cycle.nodes + [cycle.nodes[0]]
+    fail Mistake.circular_prerequisites(circle.map(number => departments[number].name))
+  }
+
+  order.map(number => Size(number))
+}
+
+fn read_apprentice(entry: entries.Apprentice, entered: Entries, numbers: Numbers) -> Apprentice {
+  name = entry.name
+  exam_week = Size.of(week_of(entry.exam, entered.start)) else fail Mistake.exam_before_start(name)
+
+  var owed = entered.departments.map(department => department.required_weeks)
+  completed_weeks = entry.completed.values()
+  for at, department in find_departments(entry.completed.keys(), name, numbers) {
+    owed[department] -= min(completed_weeks[at], owed[department])
+  }
+
+  school = entry.school.map(absence => {
+    if absence.to < absence.from { fail Mistake.backward_absence(name, absence.from) }
+    WeekRange {
+      first: week_of(absence.from, entered.start),
+      last: week_of(absence.to, entered.start),
+    }
+  })
+
+  var wishes = List<Wish>()
+  for at, department in find_departments(entry.wishes.map(wish => wish.department), name, numbers) {
+    wishes.push(Wish { department, weeks: entry.wishes[at].weeks })
+  }
+
+  Apprentice { name, exam: entry.exam, exam_week, owed, school, wishes }
+}

@@ -1,0 +1,86 @@
+import ./samples { apprentice, day, department, entered }
+
+fn refusal(given: Entries) -> Text {
+  _ = Workshop(given) catch mistake { return mistake.message() }
+  "accepted"
+}
+
+fn available_weeks(from: Int, to: Int, exam: Int) -> List<Int> {
+  school: List<entries.Absence> = [entries.Absence { from: day(from), to: day(to) }]
+  shop = Workshop(entered([], [entries.Apprentice { name: "Ada", exam: day(exam), school }]))
+  [0, 1, 2, 3, 4].filter(week => shop.apprentices[0].is_available(week))
+}
+
+test "one day of trade school takes its whole week" {
+  expect available_weeks(from: 7, to: 13, exam: 99) == [0, 2, 3, 4]
+  expect available_weeks(from: 9, to: 9, exam: 99) == [0, 2, 3, 4]
+  expect available_weeks(from: 6, to: 14, exam: 99) == [3, 4]
+}
+
+test "trade school may begin or end before the start" {
+  expect available_weeks(from: -20, to: 0, exam: 99) == [1, 2, 3, 4]
+  expect available_weeks(from: -20, to: -1, exam: 99) == [0, 1, 2, 3, 4]
+}
+
+test "the week of the exam isn't available, whichever day it's on" {
+  expect available_weeks(from: -1, to: -1, exam: each(14..21)) == [0, 1]
+  expect available_weeks(from: -1, to: -1, exam: 0).is_empty()
+}
+
+test "completed weeks come off the required ones, and names match in any case" {
+  shop = Workshop(
+    entered(
+      [department("Turning", 1, 5), department("Welding", 1, 3), department("Stores", 1, 2)],
+      [apprentice("Ada", 9, completed: [("welding ", 7), ("TURNING", 1)]), apprentice("Ben", 12)],
+    )
+  )
+
+  expect shop.apprentices[0].owed == [4, 0, 2] and shop.apprentices[1].owed == [5, 3, 2]
+  expect shop.week_count() == 12
+}
+
+test "a prerequisite may be entered after the department that needs it" {
+  shop = Workshop(entered([department("B", 1, 1, after: ["A"]), department("A", 1, 1)], []))
+  expect shop.teaching_order == [1, 0] and shop.departments[0].prerequisites == [1]
+}
+
+test "mistakes in the departments" {
+  a = department("A", 1, 1)
+  expect refusal(Entries { ..entered([], []), start: day(1) })
+    == "the start, 2027-01-05, isn't a Monday"
+  expect refusal(entered([department(" ", 1, 1)], []))
+    == "a department or an apprentice has a blank name"
+  expect refusal(entered([a, department("a", 1, 1)], [])) == "the name a is used twice"
+  expect refusal(entered([department("A", 1, 1, ["B"])], [])) == "A: there's no department B"
+  expect refusal(entered([a, department("B", 1, 1, ["A", "A"])], [])) == "B: A is listed twice"
+  expect refusal(entered([department("A", 1, 0), department("B", 1, 1, ["A"])], []))
+    == "B: its prerequisite A has no required weeks to complete"
+  expect refusal(entered([department("A", 1, 1, ["A"])], []))
+    == "the prerequisites go in a circle: A needs A"
+  expect refusal(
+    entered(
+      [department("A", 1, 1, ["B"]), department("B", 1, 1, ["C"]), department("C", 1, 1, ["A"])],
+      [],
+    )
+  ) == "the prerequisites go in a circle: A needs B needs C needs A"
+}
+
+fn refusal_of(take apprentices: List<entries.Apprentice>) -> Text {
+  refusal(entered([department("A", 1, 1)], apprentices))
+}
+
+test "mistakes in the apprentices" {
+  expect refusal_of([apprentice("Ada", 1), apprentice("ada", 2)]) == "the name ada is used twice"
+  expect refusal_of([entries.Apprentice { name: "Ada", exam: day(-1) }])
+    == "Ada: the exam is before the start"
+  expect refusal_of([apprentice("Ada", 1, completed: [("B", 1)])]) == "Ada: there's no department B"
+  expect refusal_of([apprentice("Ada", 1, wishes: [("B", 1)])]) == "Ada: there's no department B"
+  expect refusal_of([apprentice("Ada", 1, completed: [("A", 1), ("a", 1)])])
+    == "Ada: a is listed twice"
+  expect refusal_of([apprentice("Ada", 1, wishes: [("A", 1), ("A", 2)])])
+    == "Ada: A is listed twice"
+
+  backward = entries.Absence { from: day(1), to: day(0) }
+  expect refusal_of([entries.Apprentice { name: "Ada", exam: day(9), school: [backward] }])
+    == "Ada: the trade school from 2027-01-05 ends before it begins"
+}
