@@ -33,3 +33,8 @@ pub fn apprentice(
     wishes: wishes.map(((wished, weeks)) => Wish { department: wished, weeks }),
   }
 }
+
+// The first letter of a department's name, or a dot for none.
+pub fn initial(given: Entries, seat: Size?) -> Text {
+  if seat is some(number) { given.departments[number].name.first_bytes(1) } else { "." }
+}

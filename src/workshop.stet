@@ -4,6 +4,7 @@ import graph
 import time { Date }
 import unicode
 import ./entries { Entries }
+import ./promises
 
 pub data Department { name: Text, places: Size, prerequisites: List<Size> }
 
@@ -90,6 +91,23 @@ pub fn Apprentice.is_at_school(self, week: Int) -> Bool {
 
 pub fn Apprentice.is_available(self, week: Int) -> Bool {
   week < @exam_week and not @is_at_school(week)
+}
+
+// How many weeks the apprentice is at work between the start and the exam.
+pub fn Apprentice.available_weeks(self) -> Int {
+  claim result == promises.present_weeks_from(self, 0)
+
+  var count = 0
+  for week in 0..@exam_week {
+    if not @is_at_school(week) { count += 1 }
+  }
+
+  count
+}
+
+// Whether someone who still owes these weeks has completed the prerequisites.
+pub fn Department.is_open_to(self, owed: [u32]) -> Bool {
+  @prerequisites.all(earlier => owed[earlier] == 0)
 }
 
 fn week_of(date: Date, start: Date) -> Int {

@@ -1,0 +1,78 @@
+// The rules in NOTES.md, as terms for claims. They share no helper with the planner.
+//
+// `past` holds the required turns of every week before the one in question, so its size is that
+// week's number.
+import ./places { Seating }
+import ./workshop { Apprentice, Workshop }
+
+pub spec fn is_present(apprentice: Apprentice, week: Int) -> Bool {
+  week < apprentice.exam_week
+    and every block in apprentice.school { week < block.first or block.last < week }
+}
+
+pub spec fn present_weeks_from(apprentice: Apprentice, first: Int) -> Int {
+  range_list(first, apprentice.exam_week).count(week => is_present(apprentice, week))
+}
+
+pub spec fn weeks_spent(weeks: [Seating], apprentice: Size, department: Size) -> Int {
+  weeks.count(seating => apprentice < seating.size and seating[apprentice] == department)
+}
+
+pub spec fn occupied(seating: Seating, department: Size) -> Int {
+  seating.count(seat => seat == department)
+}
+
+pub spec fn still_owed(shop: Workshop, past: [Seating], apprentice: Size, department: Size) -> Int {
+  if apprentice >= shop.apprentices.size or department >= shop.departments.size { return 0 }
+  shop.apprentices[apprentice].owed[department] - weeks_spent(past, apprentice, department)
+}
+
+// The apprentice is at work this week, and completed the prerequisites in earlier weeks.
+pub spec fn may_enter(shop: Workshop, past: [Seating], apprentice: Size, department: Size) -> Bool {
+  apprentice < shop.apprentices.size
+    and department < shop.departments.size
+    and is_present(shop.apprentices[apprentice], past.size)
+    and every earlier in shop.departments[department].prerequisites {
+      still_owed(shop, past, apprentice, earlier) <= 0
+    }
+}
+
+// A place in the department this week would cover one of the apprentice's required weeks.
+pub spec fn could_use(shop: Workshop, past: [Seating], apprentice: Size, department: Size) -> Bool {
+  may_enter(shop, past, apprentice, department)
+    and still_owed(shop, past, apprentice, department) > 0
+}
+
+// The weeks at work before the exam, less the weeks that are still required.
+pub spec fn time_to_spare(shop: Workshop, past: [Seating], apprentice: Size) -> Int {
+  if apprentice >= shop.apprentices.size { return 0 }
+  present_weeks_from(shop.apprentices[apprentice], past.size)
+    - range_list(0, shop.departments.size).sum(each => still_owed(shop, past, apprentice, each))
+}
+
+// Rules 1 to 4, for one week's required turns.
+pub spec fn is_fair_week(shop: Workshop, past: [Seating], seating: Seating) -> Bool {
+  seating.size == shop.apprentices.size
+    and (every number, department in shop.departments {
+      occupied(seating, number) <= department.places
+    })
+    and (every apprentice, seat in seating {
+      if seat is some(department) { could_use(shop, past, apprentice, department) }
+    })
+    and (every apprentice, seat in seating {
+      if seat is none { waits_fairly(shop, past, seating, apprentice) }
+    })
+}
+
+// Every department that the apprentice could use is full of others who have no more time to spare.
+pub spec fn waits_fairly(shop: Workshop, past: [Seating], seating: Seating, waiting: Size) -> Bool {
+  every number, department in shop.departments {
+    if could_use(shop, past, waiting, number) {
+      occupied(seating, number) == department.places and every holder, seat in seating {
+        if seat == number {
+          time_to_spare(shop, past, holder) <= time_to_spare(shop, past, waiting)
+        }
+      }
+    }
+  }
+}

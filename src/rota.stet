@@ -1,0 +1,110 @@
+// Plans the required turns a week at a time, putting those with the least time to spare first.
+import ./places { Choices, Seating, allot, is_queue_of, new_queue }
+import ./promises { could_use, is_fair_week, present_weeks_from, still_owed, time_to_spare }
+import ./workshop { Workshop }
+
+pub type Rota {
+  pub readonly shop: Workshop,
+  pub readonly weeks: List<Seating>,
+  // For each apprentice, the required weeks that are left in each department.
+  pub readonly owed: List<List<u32>>,
+  // For each apprentice, the weeks at work that are left before the exam.
+  weeks_left: List<Int>,
+}
+  claim is_tally(@shop, @weeks, @owed)
+  claim @weeks_left.size == @shop.apprentices.size
+    and every number, apprentice in @shop.apprentices {
+      @weeks_left[number] == present_weeks_from(apprentice, @weeks.size)
+    }
+  claim every week, seating in @weeks { is_fair_week(@shop, @weeks[..week], seating) }
+
+// `owed` is exactly what's left after the `past` weeks.
+pub spec fn is_tally(shop: Workshop, past: [Seating], owed: [List<u32>]) -> Bool {
+  owed.size == shop.apprentices.size and every apprentice, row in owed {
+    row.size == shop.departments.size
+      and every department, weeks in row { weeks == still_owed(shop, past, apprentice, department) }
+  }
+}
+
+// A rota that has no weeks yet.
+pub fn Rota.new(take shop: Workshop) -> Rota {
+  claim identical(result.shop, old shop) and result.weeks.is_empty()
+
+  Rota {
+    weeks: [],
+    owed: shop.apprentices.map(apprentice => apprentice.owed),
+    weeks_left: shop.apprentices.map(apprentice => apprentice.available_weeks()),
+    shop,
+  }
+}
+
+pub fn Rota.add_week(edit self) {
+  claim identical(@shop, old @shop) and @weeks.size == (old @weeks).size + 1
+
+  seating = @next_seating()
+  for number, apprentice in @shop.apprentices {
+    if apprentice.is_available(@weeks.size) { @weeks_left[number] -= 1 }
+    if seating[number] is some(department) { @owed[number][department] -= 1 }
+  }
+
+  @weeks.push(seating)
+}
+
+fn Rota.next_seating(self) -> Seating {
+  claim is_fair_week(@shop, @weeks, result)
+
+  choices = List<Choices>.filled_by(@owed.size, apprentice => @usable_departments(apprentice))
+  allot(@most_urgent_first(), choices, @shop.departments.map(department => department.places))
+}
+
+// The departments where the apprentice could cover a required week next.
+fn Rota.usable_departments(self, apprentice: Size) -> Choices {
+  require apprentice < @owed.size
+  claim every department: Size {
+    result.has(department) == could_use(@shop, @weeks, apprentice, department)
+  }
+
+  var usable = List<Size>()
+  if not @shop.apprentices[apprentice].is_available(@weeks.size) { return usable }
+  owed = @owed[apprentice]
+  for number, department in @shop.departments {
+    invariant every each: Size {
+      usable.has(each) == (each < number and could_use(@shop, @weeks, apprentice, each))
+    }
+
+    if owed[number] > 0 and department.is_open_to(owed) { usable.push(number) }
+  }
+
+  usable
+}
+
+fn Rota.spare_weeks(self, apprentice: Size) -> Int {
+  require apprentice < @owed.size
+  claim result == time_to_spare(@shop, @weeks, apprentice)
+
+  @weeks_left[apprentice] - @owed[apprentice].sum(weeks => Int(weeks))
+}
+
+// A tie goes to the earlier exam, and then to whoever had a turn last week, so that two apprentices
+// don't trade a place every week.
+fn Rota.most_urgent_first(self) -> List<Size> {
+  claim is_queue_of(result, @owed.size)
+  claim every later in 0..result.size {
+    every earlier in 0..later {
+      time_to_spare(@shop, @weeks, result[earlier]) <= time_to_spare(@shop, @weeks, result[later])
+    }
+  }
+
+  ranks = List.filled_by(
+    @owed.size,
+    apprentice => (
+      @spare_weeks(apprentice),
+      @shop.apprentices[apprentice].exam.day_number(),
+      @last_department(apprentice) is none,
+    ),
+  )
+
+  new_queue(@owed.size).sorted_by(apprentice => ranks[apprentice])
+}
+
+fn Rota.last_department(self, apprentice: Size) -> Size? { (try @weeks.last())[apprentice] }

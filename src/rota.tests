@@ -1,0 +1,65 @@
+import ./entries { Entries }
+import ./samples { apprentice, day, department, entered }
+
+// A line for each apprentice, with the initial of their department in each week.
+fn chart(given: Entries) -> List<Text> {
+  var rota = Rota(Workshop(given))
+  while rota.weeks.size < rota.shop.week_count() { rota.add_week() }
+  List.filled_by(given.apprentices.size, number => {
+    rota.weeks.map(seating => samples.initial(given, seating[number])).join("")
+  })
+}
+
+test "a nearer exam gets the place, wherever it's listed" {
+  expect chart(entered([department("Welding", 1, 2)], [apprentice("Ada", 6), apprentice("Ben", 2)]))
+    == ["..WW..", "WW...."]
+}
+
+test "trade school counts against the time to spare" {
+  expect chart(
+    entered(
+      [department("Welding", 1, 1)],
+      [apprentice("Ada", 2), apprentice("Ben", 4, school_weeks: [1, 2, 3])],
+    )
+  ) == [".W..", "W..."]
+}
+
+test "weeks that are owed elsewhere count against the time to spare" {
+  expect chart(
+    entered(
+      [department("Bench", 1, 1), department("Turning", 1, 3, after: ["Bench"])],
+      [apprentice("Ada", 2, completed: [("Turning", 3)]), apprentice("Ben", 4)],
+    )
+  ) == [".B..", "BTTT"]
+}
+
+test "a tie goes to the earlier exam, then to who had a turn, then to who was entered first" {
+  welding = department("Welding", 1, 1)
+  later_that_week = entries.Apprentice { name: "Ada", exam: day(18) }
+  expect chart(entered([welding], [later_that_week, apprentice("Ben", 2)])) == [".W", "W."]
+  expect chart(entered([department("Welding", 1, 4)], [apprentice("Ada", 8), apprentice("Ben", 8)]))
+    == ["W..WW..W", ".WW..WW."]
+}
+
+test "a prerequisite is completed first, even across trade school" {
+  expect chart(
+    entered(
+      [department("Turning", 1, 1, after: ["Bench"]), department("Bench", 1, 2)],
+      [apprentice("Ada", 5, school_weeks: [1])],
+    )
+  ) == ["B.BT."]
+}
+
+test "what doesn't fit before the exam isn't planned after it" {
+  expect chart(entered([department("Welding", 2, 3)], [apprentice("Ada", 2), apprentice("Ben", 4)]))
+    == ["WW..", "WWW."]
+}
+
+test "a department without places also closes those that come after it" {
+  expect chart(
+    entered(
+      [department("Bench", 0, 1), department("Turning", 1, 1, after: ["Bench"])],
+      [apprentice("Ada", 2)],
+    )
+  ) == [".."]
+}
