@@ -1,4 +1,5 @@
 // Plans the required turns a week at a time, putting those with the least time to spare first.
+import ./matching
 import ./places { Choices, Seating, allot, is_queue_of, new_queue }
 import ./promises { could_use, is_fair_week, present_weeks_from, still_owed, time_to_spare }
 import ./workshop { Workshop }
@@ -53,8 +54,15 @@ pub fn Rota.add_week(edit self) {
 fn Rota.next_seating(self) -> Seating {
   claim is_fair_week(@shop, @weeks, result)
 
-  choices = List<Choices>.filled_by(@owed.size, apprentice => @usable_departments(apprentice))
-  allot(@most_urgent_first(), choices, @shop.departments.map(department => department.places))
+  queue = @most_urgent_first()
+  capacity = @shop.departments.map(department => department.places)
+  var choices = List<Choices>.filled_by(@owed.size, apprentice => @usable_departments(apprentice))
+  proposal = matching.propose(queue, choices, capacity)
+  for apprentice, edit usable in choices {
+    usable.sort_by(department => proposal[apprentice] != department)
+  }
+
+  allot(queue, choices, capacity)
 }
 
 // The departments where the apprentice could cover a required week next.

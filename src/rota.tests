@@ -63,3 +63,12 @@ test "a department without places also closes those that come after it" {
     )
   ) == [".."]
 }
+
+test "an urgent apprentice who has a choice leaves the other's only department free" {
+  expect chart(
+    entered(
+      [department("Turning", 1, 1), department("Welding", 1, 1)],
+      [apprentice("Ada", 2), apprentice("Ben", 2, completed: [("Welding", 1)], school_weeks: [1])],
+    )
+  ) == ["WT", "T."]
+}

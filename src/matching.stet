@@ -1,0 +1,56 @@
+// Finds a seating that leaves as few apprentices waiting as possible. It's only a proposal:
+// `places.allot` gives out the places, so a mistake here can't break a rule.
+import ./places { Choices, Seating }
+
+// Goes down the queue, and seats each apprentice if there's any way to, by moving those who are
+// already seated to other choices of theirs. Nobody is ever unseated.
+pub fn propose(queue: [Size], choices: [Choices], places: [Size]) -> Seating {
+  var matching = Matching {
+    holders: List.filled(places.size, List<Size>()),
+    is_tried: List.filled(places.size, false),
+  }
+
+  for apprentice in queue {
+    // After a search that fails, nothing has moved, so its departments needn't be tried again.
+    if matching.seat(apprentice, choices, places) {
+      for edit is_tried in matching.is_tried { is_tried = false }
+    }
+  }
+
+  var seating = List<Size?>.filled(choices.size, none)
+  for department, holders in matching.holders {
+    for holder in holders { seating[holder] = department }
+  }
+
+  seating
+}
+
+type Matching {
+  holders: List<List<Size>>,  // The apprentices in each department.
+  is_tried: List<Bool>,       // The full departments that the search has tried to make room in.
+}
+
+fn Matching.seat(edit self, apprentice: Size, choices: [Choices], places: [Size]) -> Bool {
+  for department in choices[apprentice] {
+    if @holders[department].size < places[department] {
+      @holders[department].push(apprentice)
+      return true
+    }
+  }
+
+  for department in choices[apprentice] {
+    if @is_tried[department] { continue }
+    @is_tried[department] = true
+
+    // Whoever came last is asked to move first.
+    for at in reverse 0..@holders[department].size {
+      if @seat(@holders[department][at], choices, places) {
+        _ = @holders[department].remove(at)
+        @holders[department].push(apprentice)
+        return true
+      }
+    }
+  }
+
+  false
+}
