@@ -1,4 +1,5 @@
 // Plans the required turns a week at a time, putting those with the least time to spare first.
+import ./backlog
 import ./matching
 import ./places { Choices, Seating, allot, is_queue_of, new_queue }
 import ./promises { could_use, is_fair_week, present_weeks_from, still_owed, time_to_spare }
@@ -11,6 +12,7 @@ pub type Rota {
   pub readonly owed: List<List<u32>>,
   // For each apprentice, the weeks at work that are left before the exam.
   weeks_left: List<Int>,
+  tactic: Tactic,
 }
   claim is_tally(@shop, @weeks, @owed)
   claim @weeks_left.size == @shop.apprentices.size
@@ -27,16 +29,53 @@ pub spec fn is_tally(shop: Workshop, past: [Seating], owed: [List<u32>]) -> Bool
   }
 }
 
-// A rota that has no weeks yet.
-pub fn Rota.new(take shop: Workshop) -> Rota {
+// How an apprentice chooses when several of their departments have room. Neither way always misses
+// fewer weeks.
+type Tactic = stay_on | bottleneck_first
+
+// Tries each tactic, and keeps the rota that misses the fewest weeks. Staying on wins a tie, since
+// it makes for longer turns. The rota stops as soon as there's no required turn left to give.
+pub fn best_rota(shop: Workshop) -> Rota {
+  claim identical(result.shop, shop)
+
+  steady = settled_rota(shop, :stay_on)
+  if steady.owed_weeks() == shop.weeks_that_cannot_fit() { return steady }
+  eager = settled_rota(shop, :bottleneck_first)
+  if eager.owed_weeks() < steady.owed_weeks() { eager } else { steady }
+}
+
+fn settled_rota(shop: Workshop, tactic: Tactic) -> Rota {
+  claim identical(result.shop, shop)
+
+  var rota = Rota(shop, tactic)
+  while rota.has_turns_to_give() { rota.add_week() }
+  rota
+}
+
+fn Rota.new(take shop: Workshop, tactic: Tactic) -> Rota {
   claim identical(result.shop, old shop) and result.weeks.is_empty()
 
   Rota {
+    tactic,
     weeks: [],
     owed: shop.apprentices.map(apprentice => apprentice.owed),
     weeks_left: shop.apprentices.map(apprentice => apprentice.available_weeks()),
     shop,
   }
+}
+
+// The required weeks that haven't been planned, for all the apprentices together.
+pub fn Rota.owed_weeks(self) -> Int { @owed.sum(row => row.sum(weeks => Int(weeks))) }
+
+fn Rota.has_turns_to_give(self) -> Bool {
+  for apprentice, owed in @owed {
+    if @weeks_left[apprentice] == 0 { continue }
+    for number, department in @shop.departments {
+      if owed[number] > 0 and department.places > 0 and department.is_open_to(owed) { return true }
+    }
+  }
+
+  false
 }
 
 pub fn Rota.add_week(edit self) {
@@ -56,13 +95,29 @@ fn Rota.next_seating(self) -> Seating {
 
   queue = @most_urgent_first()
   capacity = @shop.departments.map(department => department.places)
-  var choices = List<Choices>.filled_by(@owed.size, apprentice => @usable_departments(apprentice))
+  scores = backlog.scores(@shop, @owed, @weeks.size)
+  var choices = List<Choices>.filled_by(@owed.size, apprentice => {
+    @preferred_departments(apprentice, scores[apprentice])
+  })
+
   proposal = matching.propose(queue, choices, capacity)
   for apprentice, edit usable in choices {
     usable.sort_by(department => proposal[apprentice] != department)
   }
 
   allot(queue, choices, capacity)
+}
+
+fn Rota.preferred_departments(self, apprentice: Size, scores: [F64]) -> Choices {
+  require apprentice < @owed.size
+  claim every department: Size {
+    result.has(department) == could_use(@shop, @weeks, apprentice, department)
+  }
+
+  favorite = if @tactic is :stay_on { @last_department(apprentice) } else { none }
+  var usable = @usable_departments(apprentice)
+  usable.sort_by(department => (favorite != department, -scores[department]))
+  usable
 }
 
 // The departments where the apprentice could cover a required week next.

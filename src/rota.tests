@@ -3,7 +3,7 @@ import ./samples { apprentice, day, department, entered }
 
 // A line for each apprentice, with the initial of their department in each week.
 fn chart(given: Entries) -> List<Text> {
-  var rota = Rota(Workshop(given))
+  var rota = best_rota(Workshop(given))
   while rota.weeks.size < rota.shop.week_count() { rota.add_week() }
   List.filled_by(given.apprentices.size, number => {
     rota.weeks.map(seating => samples.initial(given, seating[number])).join("")
@@ -71,4 +71,61 @@ test "an urgent apprentice who has a choice leaves the other's only department f
       [apprentice("Ada", 2), apprentice("Ben", 2, completed: [("Welding", 1)], school_weeks: [1])],
     )
   ) == ["WT", "T."]
+}
+
+test "an apprentice stays in a department until it's completed" {
+  expect chart(
+    entered([department("Turning", 1, 3), department("Welding", 1, 3)], [apprentice("Ada", 7)])
+  ) == ["TTTWWW."]
+}
+
+test "a bottleneck is used before others come back from school and need it" {
+  expect chart(
+    entered(
+      [department("Turning", 1, 1), department("Welding", 1, 1)],
+      [apprentice("Ada", 2), apprentice("Ben", 2, completed: [("Turning", 1)], school_weeks: [0])],
+    )
+  ) == ["WT", ".W"]
+}
+
+test "the way to a bottleneck comes first too" {
+  expect chart(
+    entered(
+      [
+        department("Stores", 1, 1),
+        department("Bench", 1, 1),
+        department("Welding", 1, 1, ["Bench"]),
+      ],
+      [
+        apprentice("Ada", 3),
+        apprentice("Ben", 3, completed: [("Stores", 1), ("Bench", 1)], school_weeks: [0, 1]),
+      ],
+    )
+  ) == ["BWS", "..W"]
+}
+
+test "a turn is broken off if staying on would miss a requirement" {
+  // Ben has welding to himself in the first week, and Cem needs it in the last.
+  expect chart(
+    entered(
+      [department("Turning", 1, 2), department("Welding", 1, 1)],
+      [
+        apprentice("Ada", 3),
+        apprentice("Ben", 1, completed: [("Turning", 2)]),
+        apprentice("Cem", 3, completed: [("Turning", 2)], school_weeks: [0, 1]),
+      ],
+    )
+  ) == ["TWT", "W..", "..W"]
+}
+
+test "the rota stops early, however far off the exam is" {
+  shop = Workshop(
+    entered(
+      [department("Turning", 1, 2), department("Welding", 0, 1)],
+      [apprentice("Ada", 400_000)],
+    )
+  )
+
+  rota = best_rota(shop)
+  expect rota.weeks.size == 2 and rota.owed_weeks() == 1
 }

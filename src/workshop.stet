@@ -85,6 +85,13 @@ pub fn Workshop.week_count(self) -> Size {
   @apprentices.map(apprentice => apprentice.exam_week).max() else 0
 }
 
+// The required weeks that would be missed however many places there were.
+pub fn Workshop.weeks_that_cannot_fit(self) -> Int {
+  @apprentices.sum(apprentice => {
+    max(apprentice.owed.sum(weeks => Int(weeks)) - apprentice.available_weeks(), 0)
+  })
+}
+
 pub fn Apprentice.is_at_school(self, week: Int) -> Bool {
   @school.any(block => block.first <= week <= block.last)
 }
