@@ -76,3 +76,67 @@ pub spec fn waits_fairly(shop: Workshop, past: [Seating], seating: Seating, wait
     }
   }
 }
+
+// In the terms below, `required` holds the required turns of the whole plan, and `past` the
+// electives of the weeks before the one in question.
+
+pub spec fn misses_something(shop: Workshop, required: [Seating], apprentice: Size) -> Bool {
+  any department in 0..shop.departments.size {
+    still_owed(shop, required, apprentice, department) > 0
+  }
+}
+
+// Someone who will miss a requirement could train in the department that week.
+pub spec fn is_reserved(shop: Workshop, required: [Seating], week: Size, department: Size) -> Bool {
+  week <= required.size and any apprentice in 0..shop.apprentices.size {
+    could_use(shop, required[..week], apprentice, department)
+      and misses_something(shop, required, apprentice)
+  }
+}
+
+// The apprentice is free this week, may enter the department, and has weeks of a wish for it left.
+pub spec fn could_elect(
+  shop: Workshop,
+  required: [Seating],
+  past: [Seating],
+  apprentice: Size,
+  department: Size,
+) -> Bool {
+  past.size < required.size
+    and apprentice < required[past.size].size
+    and required[past.size][apprentice] is none
+    and may_enter(shop, required[..past.size], apprentice, department)
+    and any wish in shop.apprentices[apprentice].wishes {
+      wish.department == department and weeks_spent(past, apprentice, department) < wish.weeks
+    }
+}
+
+// The places that are left for electives.
+pub spec fn vacancies(shop: Workshop, required: [Seating], week: Size, department: Size) -> Int {
+  if week >= required.size or department >= shop.departments.size { return 0 }
+  if is_reserved(shop, required, week, department) { return 0 }
+  shop.departments[department].places - occupied(required[week], department)
+}
+
+// Electives go to those who could take them, and a wish only waits if there's no vacancy left.
+pub spec fn is_fair_elective_week(
+  shop: Workshop,
+  required: [Seating],
+  past: [Seating],
+  seating: Seating,
+) -> Bool {
+  seating.size == shop.apprentices.size
+    and (every department in 0..shop.departments.size {
+      occupied(seating, department) <= vacancies(shop, required, past.size, department)
+    })
+    and (every apprentice, seat in seating {
+      if seat is some(department) { could_elect(shop, required, past, apprentice, department) }
+    })
+    and (every apprentice, seat in seating {
+      every department in 0..shop.departments.size {
+        if seat is none and could_elect(shop, required, past, apprentice, department) {
+          occupied(seating, department) == vacancies(shop, required, past.size, department)
+        }
+      }
+    })
+}

@@ -44,6 +44,17 @@ pub fn best_rota(shop: Workshop) -> Rota {
   if eager.owed_weeks() < steady.owed_weeks() { eager } else { steady }
 }
 
+// The best rota, with every week up to the last exam.
+pub fn full_rota(shop: Workshop) -> Rota {
+  claim identical(result.shop, shop)
+  claim every apprentice in shop.apprentices { apprentice.exam_week <= result.weeks.size }
+
+  var rota = best_rota(shop)
+  week_count = shop.week_count()
+  while rota.weeks.size < week_count { rota.add_week() }
+  rota
+}
+
 fn settled_rota(shop: Workshop, tactic: Tactic) -> Rota {
   claim identical(result.shop, shop)
 
@@ -78,7 +89,7 @@ fn Rota.has_turns_to_give(self) -> Bool {
   false
 }
 
-pub fn Rota.add_week(edit self) {
+fn Rota.add_week(edit self) {
   claim identical(@shop, old @shop) and @weeks.size == (old @weeks).size + 1
 
   seating = @next_seating()

@@ -3,8 +3,7 @@ import ./samples { apprentice, day, department, entered }
 
 // A line for each apprentice, with the initial of their department in each week.
 fn chart(given: Entries) -> List<Text> {
-  var rota = best_rota(Workshop(given))
-  while rota.weeks.size < rota.shop.week_count() { rota.add_week() }
+  rota = full_rota(Workshop(given))
   List.filled_by(given.apprentices.size, number => {
     rota.weeks.map(seating => samples.initial(given, seating[number])).join("")
   })

@@ -1,0 +1,115 @@
+// Shares out the places that the required turns have left, in rotating order.
+import ./places { Choices, Seating, allot, headcount, is_queue_of, new_queue }
+import ./promises {
+  could_elect, could_use, is_fair_elective_week, is_reserved, misses_something, vacancies,
+  weeks_spent,
+}
+import ./rota { Rota, is_tally }
+import ./workshop { Workshop }
+
+// Returns the electives for each of the rota's weeks.
+pub fn share(required: Rota) -> List<Seating> {
+  claim result.size == required.weeks.size
+  claim every week, seating in result {
+    is_fair_elective_week(required.shop, required.weeks, result[..week], seating)
+  }
+
+  shop = required.shop
+  var weeks = List<Seating>(), queue = new_queue(shop.apprentices.size)
+  var owed = shop.apprentices.map(apprentice => apprentice.owed)
+  var granted = List.filled(owed.size, List.filled(shop.departments.size, 0))
+  for week, busy in required.weeks {
+    invariant weeks.size == week and is_queue_of(queue, shop.apprentices.size)
+    invariant is_tally(shop, required.weeks[..week], owed) and is_count(shop, weeks, granted)
+    invariant every earlier, seating in weeks {
+      is_fair_elective_week(shop, required.weeks, weeks[..earlier], seating)
+    }
+
+    seating = next_seating(required, weeks, queue, owed, granted)
+
+    // Those who got an elective go to the back, and the rest keep their order.
+    queue.sort_by(apprentice => seating[apprentice] is not none)
+    for apprentice in 0..seating.size {
+      if busy[apprentice] is some(department) { owed[apprentice][department] -= 1 }
+      if seating[apprentice] is some(department) { granted[apprentice][department] += 1 }
+    }
+
+    weeks.push(seating)
+  }
+
+  weeks
+}
+
+// `granted` is exactly how many of the `past` weeks each apprentice had in each department.
+spec fn is_count(shop: Workshop, past: [Seating], granted: [List<Int>]) -> Bool {
+  granted.size == shop.apprentices.size and every apprentice, row in granted {
+    row.size == shop.departments.size
+      and every department, weeks in row { weeks == weeks_spent(past, apprentice, department) }
+  }
+}
+
+// `owed` and `granted` are as they stand after the `past` weeks.
+fn next_seating(
+  required: Rota,
+  past: [Seating],
+  queue: [Size],
+  owed: [List<u32>],
+  granted: [List<Int>],
+) -> Seating {
+  proved require past.size < required.weeks.size, is_queue_of(queue, owed.size)
+  proved require is_tally(required.shop, required.weeks[..past.size], owed)
+  proved require is_count(required.shop, past, granted)
+  claim is_fair_elective_week(required.shop, required.weeks, past, result)
+
+  choices = List<Choices>.filled_by(owed.size, apprentice => {
+    open_wishes(required, past, apprentice, owed, granted)
+  })
+
+  capacity = List<Size>.filled_by(required.shop.departments.size, department => {
+    vacant_places(required, past.size, department, owed)
+  })
+
+  allot(queue, choices, capacity)
+}
+
+// The departments where the apprentice could have an elective next, with the favorite first.
+fn open_wishes(
+  required: Rota,
+  past: [Seating],
+  apprentice: Size,
+  owed: [List<u32>],
+  granted: [List<Int>],
+) -> Choices {
+  proved require past.size < required.weeks.size, apprentice < owed.size
+  proved require is_tally(required.shop, required.weeks[..past.size], owed)
+  proved require is_count(required.shop, past, granted)
+  claim every department: Size {
+    result.has(department)
+      == could_elect(required.shop, required.weeks, past, apprentice, department)
+  }
+
+  shop = required.shop
+  is_busy = required.weeks[past.size][apprentice] is not none
+  if is_busy or not shop.apprentices[apprentice].is_available(past.size) { return [] }
+  shop.apprentices[apprentice].wishes
+    .filter(wish => granted[apprentice][wish.department] < wish.weeks)
+    .map(wish => wish.department)
+    .filter(department => shop.departments[department].is_open_to(owed[apprentice]))
+}
+
+// There are none while someone who will miss a requirement could train in the department, even
+// though the rota has them in another one.
+fn vacant_places(required: Rota, week: Size, number: Size, owed: [List<u32>]) -> Size {
+  proved require week < required.weeks.size, number < required.shop.departments.size
+  proved require is_tally(required.shop, required.weeks[..week], owed)
+  claim result == vacancies(required.shop, required.weeks, week, number)
+
+  department = required.shop.departments[number]
+  for at, apprentice in required.shop.apprentices {
+    could_train =
+      owed[at][number] > 0 and department.is_open_to(owed[at]) and apprentice.is_available(week)
+    if could_train and required.owed[at].any(weeks => weeks > 0) { return 0 }
+  }
+
+  department.places - headcount(required.weeks[week], number)
+}

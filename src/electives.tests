@@ -1,0 +1,76 @@
+import ./entries { Entries }
+import ./samples { apprentice, department, entered }
+
+// A line for each apprentice, with required turns in capitals and electives in lower case.
+fn chart(given: Entries) -> List<Text> {
+  required = rota.full_rota(Workshop(given))
+  elective = share(required)
+  List.filled_by(given.apprentices.size, number => {
+    List
+      .filled_by(elective.size, week => {
+        if required.weeks[week][number] is some(turn) { return samples.initial(given, turn) }
+        samples.initial(given, elective[week][number]).lower_ascii()
+      })
+      .join("")
+  })
+}
+
+fn keen(name: Str, weeks: u32, school_weeks: [Int] = []) -> entries.Apprentice {
+  apprentice(name, 7, school_weeks: school_weeks, wishes: [("Robotics", weeks)])
+}
+
+test "a contested elective goes round, until each wish is met" {
+  expect chart(
+    entered([department("Robotics", 1, 0)], [keen("Ada", 9), keen("Ben", 1), keen("Cem", 9)])
+  ) == ["r..r.r.", ".r.....", "..r.r.r"]
+  expect chart(
+    entered([department("Robotics", 2, 0)], [keen("Ada", 2), keen("Ben", 2), keen("Cem", 2)])
+  ) == ["rr.....", "r.r....", ".rr...."]
+}
+
+test "an apprentice who is away keeps their place in the rotation" {
+  expect chart(
+    entered(
+      [department("Robotics", 1, 0)],
+      [keen("Ada", 9), keen("Ben", 9, school_weeks: [1, 2]), keen("Cem", 9)],
+    )
+  ) == ["r.r..r.", "...r..r", ".r..r.."]
+}
+
+test "wishes are tried in their order" {
+  wishes: List<(Text, u32)> = [("Robotics", 1), ("Drawing", 1)]
+  expect chart(
+    entered(
+      [department("Drawing", 1, 0), department("Robotics", 1, 0)],
+      [apprentice("Ada", 3, wishes: wishes), apprentice("Ben", 3, wishes: wishes)],
+    )
+  ) == ["rd.", "dr."]
+}
+
+test "an elective waits for its prerequisites, and for the apprentice's own required turns" {
+  expect chart(
+    entered(
+      [department("Bench", 1, 2), department("Robotics", 1, 0, after: ["Bench"])],
+      [keen("Ada", 1), apprentice("Ben", 2)],
+    )
+  ) == ["..BBr..", "BB....."]
+}
+
+test "a wish yields to a requirement, even when its exam is much nearer" {
+  expect chart(
+    entered(
+      [department("Welding", 1, 2)],
+      [
+        apprentice("Ada", 3, completed: [("Welding", 2)], wishes: [("Welding", 3)]),
+        apprentice("Ben", 6),
+      ],
+    )
+  ) == ["..w...", "WW...."]
+}
+
+test "a place is kept for someone who is busy elsewhere only if they'll miss a requirement" {
+  departments = [department("Turning", 1, 2), department("Welding", 1, 1)]
+  ben = apprentice("Ben", 3, completed: [("Turning", 2), ("Welding", 1)], wishes: [("Welding", 1)])
+  expect chart(entered(departments, [apprentice("Ada", 3), ben])) == ["TTW", "w.."]
+  expect chart(entered(departments, [apprentice("Ada", 2), ben])) == ["TT.", "..w"]
+}
