@@ -1,0 +1,161 @@
+// A whole workshop's plan, and each apprentice's part of it.
+import time { Date }
+import ./electives
+import ./places { Seating }
+import ./promises {
+  could_use, is_fair_elective_week, is_fair_week, misses_something, occupied, weeks_spent,
+}
+import ./rota
+import ./workshop { Workshop }
+
+pub type Plan {
+  pub readonly shop: Workshop,
+  // Each of these has a Seating for every week up to the last exam.
+  pub readonly required: List<Seating>,
+  pub readonly elective: List<Seating>,
+  // For each apprentice, the required weeks in each department that didn't get a place.
+  pub readonly missed: List<List<u32>>,
+}
+  claim @elective.size == @required.size
+    and every apprentice in @shop.apprentices { apprentice.exam_week <= @required.size }
+  claim every week, seating in @required { is_fair_week(@shop, @required[..week], seating) }
+  claim every week, seating in @elective {
+    is_fair_elective_week(@shop, @required, @elective[..week], seating)
+  }
+  claim rota.is_tally(@shop, @required, @missed)
+
+pub fn Plan.new(shop: Workshop) -> Plan {
+  claim identical(result.shop, shop)
+
+  required = rota.full_rota(shop)
+  Plan {
+    shop,
+    elective: electives.share(required),
+    required: required.weeks,
+    missed: required.owed,
+  }
+}
+
+// What an apprentice does in a week. A case that holds a name is a place in that department.
+pub type Activity = required(Text) | elective(Text) | school | unplaced
+
+// Consecutive weeks of one activity, from a Monday to a Sunday.
+pub data Stretch { activity: Activity, from: Date, to: Date, weeks: Size }
+pub data Shortfall { department: Text, weeks: Size }
+
+pub data IndividualPlan {
+  apprentice: Text,
+  exam: Date,
+  stretches: List<Stretch>,  // These cover every week from the start until the week of the exam.
+  missed: List<Shortfall>,
+}
+
+// The apprentices are in the order that they were entered.
+pub fn Plan.individual_plans(self) -> List<IndividualPlan> {
+  List.filled_by(@shop.apprentices.size, number => IndividualPlan {
+    apprentice: @shop.apprentices[number].name,
+    exam: @shop.apprentices[number].exam,
+    stretches: @stretches(number),
+    missed: @shortfalls(number),
+  })
+}
+
+fn Plan.stretches(self, apprentice: Size) -> List<Stretch> {
+  activities =
+    List.filled_by(@shop.apprentices[apprentice].exam_week, week => { @activity(apprentice, week) })
+
+  var stretches = List<Stretch>(), week = 0
+  for run in activities.chunks_by(activity => activity) {
+    from = @date_after(7 * week)
+    week += run.size
+    stretches.push(Stretch {
+      activity: run[0],
+      from,
+      to: @date_after(7 * week - 1),
+      weeks: run.size,
+    })
+  }
+
+  stretches
+}
+
+fn Plan.activity(self, apprentice: Size, week: Size) -> Activity {
+  if @required[week][apprentice] is some(number) {
+    return :required(@shop.departments[number].name)
+  }
+
+  if @elective[week][apprentice] is some(number) {
+    return :elective(@shop.departments[number].name)
+  }
+
+  if @shop.apprentices[apprentice].is_at_school(week) { :school } else { :unplaced }
+}
+
+fn Plan.date_after(self, days: Int) -> Date {
+  @shop.start.plus_days(days) else panic("a planned day is before an exam, so it's a valid date")
+}
+
+fn Plan.shortfalls(self, apprentice: Size) -> List<Shortfall> {
+  var shortfalls = List<Shortfall>()
+  for number, weeks in @missed[apprentice] {
+    if weeks > 0 {
+      shortfalls.push(Shortfall { department: @shop.departments[number].name, weeks })
+    }
+  }
+
+  shortfalls
+}
+
+// The harms that no plan may do, stated apart from how places are given out.
+
+spec fn Plan.is_in(self, apprentice: Size, week: Size, department: Size) -> Bool {
+  week < @required.size
+    and apprentice < @shop.apprentices.size
+    and (@required[week][apprentice] == department or @elective[week][apprentice] == department)
+}
+
+pub proof fn no_department_is_overfull(plan: Plan, week: Size, department: Size) {
+  require week < plan.required.size, department < plan.shop.departments.size
+  claim occupied(plan.required[week], department) + occupied(plan.elective[week], department)
+    <= plan.shop.departments[department].places
+}
+
+pub proof fn nobody_is_placed_twice(plan: Plan, apprentice: Size, week: Size) {
+  require week < plan.required.size, apprentice < plan.shop.apprentices.size
+  claim plan.required[week][apprentice] is none or plan.elective[week][apprentice] is none
+}
+
+pub proof fn nobody_is_placed_while_away(
+  plan: Plan,
+  apprentice: Size,
+  week: Size,
+  department: Size,
+) {
+  require plan.is_in(apprentice, week, department)
+  claim week < plan.shop.apprentices[apprentice].exam_week
+  claim every block in plan.shop.apprentices[apprentice].school {
+    not block.first <= week <= block.last
+  }
+}
+
+pub proof fn prerequisites_come_first(plan: Plan, apprentice: Size, week: Size, department: Size) {
+  require plan.is_in(apprentice, week, department)
+  claim every earlier in plan.shop.departments[department].prerequisites {
+    weeks_spent(plan.required[..week], apprentice, earlier)
+      >= plan.shop.apprentices[apprentice].owed[earlier]
+  }
+}
+
+// Anyone who could have used an elective's place is covering another requirement that week, and
+// meets all of their requirements in time.
+pub proof fn no_elective_takes_a_needed_place(
+  plan: Plan,
+  week: Size,
+  department: Size,
+  other: Size,
+) {
+  require week < plan.elective.size, plan.elective[week].has(department)
+  require could_use(plan.shop, plan.required[..week], other, department)
+  claim plan.required[week][other] is not none
+  claim not misses_something(plan.shop, plan.required, other)
+}
