@@ -1,4 +1,5 @@
 // Short ways to write entries in tests.
+import random
 import time { Date }
 import ./entries { Absence, Apprentice, Department, Entries, Wish }
 
@@ -37,4 +38,39 @@ pub fn apprentice(
 // The first letter of a department's name, or a dot for none.
 pub fn initial(given: Entries, seat: Size?) -> Text {
   if seat is some(number) { given.departments[number].name.first_bytes(1) } else { "." }
+}
+
+// A small, crowded workshop. Its dates fall on any day, absences overlap and aren't in order, and a
+// few departments have no places.
+pub fn random_entries(seed: u64) -> Entries {
+  var rng = random.new(seed), departments = List<Department>()
+  for name in ["A", "B", "C", "D"] {
+    after = departments.filter(each => each.required_weeks > 0 and rng.below(3) == 0)
+    places = if rng.below(12) == 0 { 0 } else { 1 + rng.below(2) }
+    departments.push(department(name, u32(places), u32(rng.below(4)), after.map(each => each.name)))
+  }
+
+  rng.shuffle(edit departments)
+  names = departments.map(each => each.name)
+  apprentices =
+    List.filled_by(rng.below(8), number => random_apprentice("P{number}", names, edit rng))
+  entered(departments, apprentices)
+}
+
+fn random_apprentice(name: Str, departments: [Text], edit rng: random.Rng) -> Apprentice {
+  var made = Apprentice { name, exam: day(rng.below(120)) }
+  for each in departments {
+    if rng.below(3) == 0 { made.completed[each] = u32(rng.below(4)) }
+    if rng.below(2) == 0 {
+      made.wishes.push(Wish { department: each, weeks: u32(rng.below(4)) })
+    }
+  }
+
+  rng.shuffle(edit made.wishes)
+  for _ in 0..rng.below(4) {
+    first = rng.below(120) - 20
+    made.school.push(Absence { from: day(first), to: day(first + rng.below(16)) })
+  }
+
+  made
 }

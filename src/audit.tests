@@ -1,0 +1,123 @@
+// Audits individual plans against the entries, by names and dates, as the manager would. It covers
+// what the claims leave out: reading the entries, the rotation, and writing out the stretches.
+import ./entries { Apprentice, Department, Entries }
+import ./plan { Activity, IndividualPlan, Plan }
+import ./samples { day }
+import ./workshop { Workshop }
+
+// An apprentice, with what their plan says for each week.
+type Person { entry: Apprentice, weeks: List<Activity>, missed: Map<Text, Size> }
+
+fn person(entry: Apprentice, individual: IndividualPlan) -> Person {
+  expect individual.apprentice == entry.name and individual.exam == entry.exam
+  var weeks = List<Activity>()
+  for stretch in individual.stretches {
+    expect stretch.from == day(7 * weeks.size) and weeks.last() != stretch.activity
+    weeks.grow_by(stretch.weeks, stretch.activity)
+    expect stretch.to == day(7 * weeks.size - 1)
+  }
+
+  expect day(7 * weeks.size) == entry.exam.monday()
+  Person { entry, weeks, missed: Map.of(individual.missed, each => (each.department, each.weeks)) }
+}
+
+fn Person.does(self, week: Int) -> Activity { @weeks.get(week) else :unplaced }
+
+fn Person.count_before(self, week: Size, activity: Activity) -> Int {
+  @weeks.first_items(week).count(each => each == activity)
+}
+
+fn Person.has_school(self, week: Int) -> Bool {
+  day(7 * week).through(day(7 * week + 6)).any(date => {
+    @entry.school.any(absence => absence.from <= date and date <= absence.to)
+  })
+}
+
+fn Person.owes(self, department: Department, week: Size) -> Int {
+  left = max(Int(department.required_weeks) - (@entry.completed.get(department.name) else 0), 0)
+  left - @count_before(week, :required(department.name))
+}
+
+fn Person.may_enter(self, department: Department, week: Size, given: Entries) -> Bool {
+  week < @weeks.size and not @has_school(week) and given.departments.all(other => {
+    not department.prerequisites.has(other.name) or @owes(other, week) == 0
+  })
+}
+
+fn Person.could_use(self, department: Department, week: Size, given: Entries) -> Bool {
+  @may_enter(department, week, given) and @owes(department, week) > 0
+}
+
+fn Person.time_to_spare(self, week: Size, given: Entries) -> Int {
+  var spare = 0 - given.departments.sum(department => @owes(department, week))
+  for later in week..@weeks.size {
+    if not @has_school(later) { spare += 1 }
+  }
+
+  spare
+}
+
+fn audit_required(people: [Person], department: Department, week: Size, given: Entries) {
+  holders = people.filter(each => each.does(week) == :required(department.name))
+  guests = people.count(each => each.does(week) == :elective(department.name))
+  expect holders.size + guests <= department.places
+  expect holders.all(holder => holder.could_use(department, week, given))
+  for each in people {
+    if each.does(week) is :required(_) or not each.could_use(department, week, given) { continue }
+    expect holders.size == department.places
+    spare = each.time_to_spare(week, given)
+    expect holders.all(holder => holder.time_to_spare(week, given) <= spare)
+  }
+}
+
+// Works out the week's electives, and returns the rotation for the next week.
+fn audit_electives(people: [Person], rotation: [Size], week: Size, given: Entries) -> List<Size> {
+  var free = Map<Text, Int>(), waiting = List<Size>(), served = List<Size>()
+  for department in given.departments {
+    is_kept = people.any(each => each.missed.size > 0 and each.could_use(department, week, given))
+    taken = people.count(each => each.does(week) == :required(department.name))
+    free[department.name] = if is_kept { 0 } else { department.places - taken }
+  }
+
+  for number in rotation {
+    each = people[number]
+    granted = each.entry.wishes.first_where(wish => {
+      each.does(week) is not :required(_)
+        and (free.get(wish.department) else panic("a known department")) > 0
+        and each.count_before(week, :elective(wish.department)) < wish.weeks
+        and given.departments.any(
+          it => it.name == wish.department and each.may_enter(it, week, given)
+        )
+    })
+
+    if granted is some(wish) {
+      expect each.does(week) == :elective(wish.department)
+      free.get_or_insert(wish.department, 0) -= 1
+      served.push(number)
+    } else {
+      expect each.does(week) is not :elective(_)
+      waiting.push(number)
+    }
+  }
+
+  waiting + served
+}
+
+test "the individual plans follow every rule" (seed: u64) {
+  given = samples.random_entries(seed)
+  plans = Plan(Workshop(given)).individual_plans()
+  expect plans.size == given.apprentices.size
+  people = List.filled_by(plans.size, number => person(given.apprentices[number], plans[number]))
+  var rotation = List<Size>.filled_by(people.size, number => number)
+  for week in 0..(people.map(each => each.weeks.size).max() else 0) {
+    for department in given.departments { audit_required(people, department, week, given) }
+    rotation = audit_electives(people, rotation, week, given)
+  }
+
+  for each in people {
+    for week, activity in each.weeks { expect (activity is :school) == each.has_school(week) }
+    for department in given.departments {
+      expect (each.missed.get(department.name) else 0) == each.owes(department, each.weeks.size)
+    }
+  }
+}
