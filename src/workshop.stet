@@ -78,6 +78,15 @@ pub fn Workshop.new(entered: Entries) -> Workshop {
   }
 }
 
+// `extra` has a number for each department.
+pub fn Workshop.with_extra_places(self, extra: [Size]) -> Workshop {
+  require extra.size == @departments.size
+
+  var departments = @departments
+  for number, edit department in departments { department.places += extra[number] }
+  Workshop { ..self, departments }
+}
+
 // The plan ends with the last week before the last exam.
 pub fn Workshop.week_count(self) -> Size {
   claim every apprentice in @apprentices { apprentice.exam_week <= result }

@@ -1,0 +1,90 @@
+// Finds where more places would prevent missed requirements, by planning again with them.
+import ./places { headcount, new_queue }
+import ./rota { best_rota }
+import ./workshop { Workshop }
+
+pub data Shortages {
+  missed_weeks: Int,
+  // The part of those that no places would prevent, since they don't fit before the exams.
+  unpreventable_weeks: Int,
+  // The departments where more places help on their own, those that need the fewest first.
+  bottlenecks: List<Bottleneck>,
+  // Together these prevent all the missed weeks that can be prevented, and none of their places
+  // can be left out. It may not be the only such set, or the smallest.
+  remedy: List<Addition>,
+}
+
+// More places in a department, for every week of the plan.
+pub data Addition { department: Text, places: Size }
+
+// The fewest places that help in one department.
+pub data Bottleneck { addition: Addition, prevented_weeks: Int }
+
+pub fn find(shop: Workshop) -> Shortages {
+  missed_weeks = best_rota(shop).owed_weeks()
+  unpreventable_weeks = shop.weeks_that_cannot_fit()
+  var found = Shortages { missed_weeks, unpreventable_weeks, bottlenecks: [], remedy: [] }
+  if missed_weeks == unpreventable_weeks { return found }
+
+  found.bottlenecks = new_queue(shop.departments.size)
+    .filter_map(department => bottleneck(shop, department, missed_weeks))
+    .sorted_by(each => (each.addition.places, -each.prevented_weeks))
+  for number, extra in remedy(shop, unpreventable_weeks) {
+    if extra > 0 { found.remedy.push(addition(shop, number, extra)) }
+  }
+
+  found
+}
+
+fn addition(shop: Workshop, department: Size, extra: Size) -> Addition {
+  Addition { department: shop.departments[department].name, places: extra }
+}
+
+// Adds one place at a time, until that helps or there's one for everybody who owes weeks there.
+fn bottleneck(shop: Workshop, department: Size, missed_weeks: Int) -> Bottleneck? {
+  existing = shop.departments[department].places
+  most_needed = shop.apprentices.count(apprentice => apprentice.owed[department] > 0)
+  var extra = List<Size>.filled(shop.departments.size, 0)
+  for enlarged in existing + 1..=most_needed {
+    extra[department] = enlarged - existing
+    trial = best_rota(shop.with_extra_places(extra))
+    prevented_weeks = missed_weeks - trial.owed_weeks()
+
+    // Places that stay empty still change the backlog scores, and so can help by chance. Nobody
+    // should hire a trainer for those.
+    is_filled = trial.weeks.any(seating => headcount(seating, department) == enlarged)
+    if prevented_weeks > 0 and is_filled {
+      return Bottleneck { addition: addition(shop, department, extra[department]), prevented_weeks }
+    }
+  }
+
+  none
+}
+
+// Returns the extra places for each department that bring the missed weeks down to `target`. It
+// enlarges them all alike, and then takes back what isn't needed. That also finds departments that
+// only help together, such as one and its prerequisite.
+fn remedy(shop: Workshop, target: Int) -> List<Size> {
+  var extra = List<Size>.filled(shop.departments.size, 0), rounds = 0
+  while not is_enough(shop, extra, target) {
+    if rounds == shop.apprentices.size { panic("nobody waits once there are places for everyone") }
+    rounds += 1
+    for edit each in extra { each += 1 }
+  }
+
+  var has_shrunk = true
+  while has_shrunk {
+    has_shrunk = false
+    for department in 0..extra.size {
+      if extra[department] == 0 { continue }
+      extra[department] -= 1
+      if is_enough(shop, extra, target) { has_shrunk = true } else { extra[department] += 1 }
+    }
+  }
+
+  extra
+}
+
+fn is_enough(shop: Workshop, extra: [Size], target: Int) -> Bool {
+  best_rota(shop.with_extra_places(extra)).owed_weeks() == target
+}

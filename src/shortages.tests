@@ -1,0 +1,138 @@
+import ./entries { Entries }
+import ./plan { Plan }
+import ./samples { apprentice, department, entered }
+
+fn more(name: Str, count: Size) -> Addition { Addition { department: name, places: count } }
+
+fn helps(name: Str, count: Size, prevented_weeks: Int) -> Bottleneck {
+  Bottleneck { addition: more(name, count), prevented_weeks }
+}
+
+fn class_of(count: Size, exam_week: Int) -> List<entries.Apprentice> {
+  List.filled_by(count, number => apprentice("P{number}", exam_week))
+}
+
+test "nothing is suggested when nothing is missed" {
+  expect find(Workshop(entered([department("Welding", 1, 2)], class_of(2, exam_week: 4))))
+    == Shortages { missed_weeks: 0, unpreventable_weeks: 0, bottlenecks: [], remedy: [] }
+}
+
+test "places don't help an apprentice who has too few weeks" {
+  expect find(Workshop(entered([department("Welding", 1, 5)], class_of(1, exam_week: 3))))
+    == Shortages { missed_weeks: 2, unpreventable_weeks: 2, bottlenecks: [], remedy: [] }
+}
+
+test "one place helps, and the remedy has all that are needed" {
+  expect find(Workshop(entered([department("Welding", 1, 3)], class_of(3, exam_week: 2))))
+    == Shortages {
+      missed_weeks: 7,
+      unpreventable_weeks: 3,
+      bottlenecks: [helps("Welding", 1, prevented_weeks: 2)],
+      remedy: [more("Welding", 2)],
+    }
+}
+
+test "the shortage may be in a prerequisite of the department that's missed" {
+  shop = Workshop(
+    entered(
+      [department("Bench", 1, 1), department("Welding", 2, 1, after: ["Bench"])],
+      class_of(2, exam_week: 2),
+    )
+  )
+
+  expect Plan(shop).missed == [[0, 0], [0, 1]]
+  expect find(shop).bottlenecks == [helps("Bench", 1, prevented_weeks: 1)]
+  expect find(shop).remedy == [more("Bench", 1)]
+}
+
+test "two departments that only help together are both in the remedy" {
+  found = find(
+    Workshop(
+      entered(
+        [
+          department("Bench", 1, 1),
+          department("Welding", 1, 1, ["Bench"]),
+          department("Stores", 0, 0),
+        ],
+        class_of(2, exam_week: 2),
+      )
+    )
+  )
+
+  expect found.bottlenecks.is_empty() and found.remedy == [more("Bench", 1), more("Welding", 1)]
+}
+
+test "departments that would each do are both named" {
+  found = find(
+    Workshop(
+      entered([department("Turning", 1, 1), department("Welding", 1, 1)], class_of(3, exam_week: 1))
+    )
+  )
+
+  expect found.bottlenecks == [helps("Turning", 1, 1), helps("Welding", 1, 1)]
+  expect found.remedy == [more("Welding", 1)]
+}
+
+// Edits the entries as the manager would, and makes a whole new plan.
+fn plan_with(given: Entries, additions: [Addition]) -> Plan {
+  var edited = given
+  for each in additions {
+    for edit entry in edited.departments {
+      if entry.name == each.department { entry.places += u32(each.places) }
+    }
+  }
+
+  Plan(Workshop(edited))
+}
+
+fn missed_in(planned: Plan) -> Int {
+  planned.individual_plans().sum(each => each.missed.sum(missed => missed.weeks))
+}
+
+// Tries every number of places in every department.
+fn slow_bottlenecks(given: Entries) -> List<Bottleneck> {
+  var found = List<Bottleneck>()
+  for count in 1..=given.apprentices.size {
+    for number, entry in given.departments {
+      if found.any(each => each.addition.department == entry.name) { continue }
+      planned = plan_with(given, [more(entry.name, count)])
+      prevented = missed_in(plan_with(given, [])) - missed_in(planned)
+      busiest = planned.required.map(week => week.count(seat => seat == number)).max() else 0
+      if prevented > 0 and busiest == entry.places + count {
+        found.push(helps(entry.name, count, prevented))
+      }
+    }
+  }
+
+  found
+}
+
+test "a department is named exactly if more places there would be filled and would help" (
+  seed: u64,
+) {
+  given = samples.random_entries(seed)
+  named = find(Workshop(given)).bottlenecks
+  expected = slow_bottlenecks(given)
+  expect named.size == expected.size and expected.all(each => named.has(each))
+}
+
+test "places that would stay empty aren't suggested, even if they help by chance" {
+  given = samples.random_entries(16)
+  found = find(Workshop(given))
+  expect missed_in(plan_with(given, [more("B", 4)])) < found.missed_weeks
+  expect not found.bottlenecks.any(each => each.addition.department == "B")
+}
+
+test "the remedy does all that places can, and none of it can be left out" (seed: u64) {
+  given = samples.random_entries(seed)
+  found = find(Workshop(given))
+  plenty = given.departments.map(each => more(each.name, 100))
+  expect missed_in(plan_with(given, [])) == found.missed_weeks
+  expect missed_in(plan_with(given, plenty)) == found.unpreventable_weeks
+  expect missed_in(plan_with(given, found.remedy)) == found.unpreventable_weeks
+  for at in 0..found.remedy.size {
+    var smaller = copy found.remedy
+    smaller[at].places -= 1
+    expect missed_in(plan_with(given, smaller)) > found.unpreventable_weeks
+  }
+}
