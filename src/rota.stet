@@ -70,7 +70,7 @@ fn Rota.new(take shop: Workshop, tactic: Tactic) -> Rota {
     tactic,
     weeks: [],
     owed: shop.apprentices.map(apprentice => apprentice.owed),
-    weeks_left: shop.apprentices.map(apprentice => apprentice.available_weeks()),
+    weeks_left: shop.available_weeks,
     shop,
   }
 }

@@ -1,5 +1,5 @@
 // Finds where more places would prevent missed requirements, by planning again with them.
-import ./places { headcount, new_queue }
+import ./places { headcount }
 import ./rota { best_rota }
 import ./workshop { Workshop }
 
@@ -26,8 +26,10 @@ pub fn find(shop: Workshop) -> Shortages {
   var found = Shortages { missed_weeks, unpreventable_weeks, bottlenecks: [], remedy: [] }
   if missed_weeks == unpreventable_weeks { return found }
 
-  found.bottlenecks = new_queue(shop.departments.size)
-    .filter_map(department => bottleneck(shop, department, missed_weeks))
+  var by_department = List<Bottleneck?>.filled(shop.departments.size, none)
+  by_department.parallel_each((number, edit each) => each = bottleneck(shop, number, missed_weeks))
+  found.bottlenecks = by_department
+    .filter_map(each => each)
     .sorted_by(each => (each.addition.places, -each.prevented_weeks))
   for number, extra in remedy(shop, unpreventable_weeks) {
     if extra > 0 { found.remedy.push(addition(shop, number, extra)) }

@@ -27,7 +27,13 @@ pub type Workshop {
   pub readonly apprentices: List<Apprentice>,
   // Every department, each after its prerequisites.
   pub readonly teaching_order: List<Size>,
+  // For each apprentice, the weeks at work between the start and the exam.
+  pub readonly available_weeks: List<Int>,
 } where refers_to_known_departments(departments, apprentices)
+  claim @available_weeks.size == @apprentices.size
+  claim every number, apprentice in @apprentices {
+    @available_weeks[number] == promises.present_weeks_from(apprentice, 0)
+  }
 
 fn refers_to_known_departments(departments: [Department], apprentices: [Apprentice]) -> Bool {
   count = departments.size
@@ -70,11 +76,13 @@ pub fn Workshop.new(entered: Entries) -> Workshop {
   numbers = number_names(entered.departments.map(department => department.name))
   _ = number_names(entered.apprentices.map(apprentice => apprentice.name))
   departments = entered.departments.map(each => read_department(each, entered, numbers))
+  apprentices = entered.apprentices.map(each => read_apprentice(each, entered, numbers))
   Workshop {
     start: entered.start,
     teaching_order: teaching_order(departments),
-    apprentices: entered.apprentices.map(each => read_apprentice(each, entered, numbers)),
+    available_weeks: apprentices.map(apprentice => apprentice.count_available_weeks()),
     departments,
+    apprentices,
   }
 }
 
@@ -96,9 +104,12 @@ pub fn Workshop.week_count(self) -> Size {
 
 // The required weeks that would be missed however many places there were.
 pub fn Workshop.weeks_that_cannot_fit(self) -> Int {
-  @apprentices.sum(apprentice => {
-    max(apprentice.owed.sum(weeks => Int(weeks)) - apprentice.available_weeks(), 0)
-  })
+  var total = 0
+  for number, apprentice in @apprentices {
+    total += max(apprentice.owed.sum(weeks => Int(weeks)) - @available_weeks[number], 0)
+  }
+
+  total
 }
 
 pub fn Apprentice.is_at_school(self, week: Int) -> Bool {
@@ -109,8 +120,7 @@ pub fn Apprentice.is_available(self, week: Int) -> Bool {
   week < @exam_week and not @is_at_school(week)
 }
 
-// How many weeks the apprentice is at work between the start and the exam.
-pub fn Apprentice.available_weeks(self) -> Int {
+fn Apprentice.count_available_weeks(self) -> Int {
   claim result == promises.present_weeks_from(self, 0)
 
   var count = 0

@@ -1,0 +1,74 @@
+#!/usr/bin/env python3
+# Runs the built program, $PROGRAM, on a large workshop and on a mistyped exam year.
+import datetime
+import json
+import os
+import re
+import subprocess
+
+START = datetime.date(2027, 1, 4)
+
+
+def date(week, day=0):
+    return str(START + datetime.timedelta(weeks=week, days=day))
+
+
+def workshop(class_size, department_count):
+    """Four classes with exams a year apart, each at trade school for four weeks in twelve."""
+    names = [f"Department {number}" for number in range(department_count)]
+    weeks = 108 // department_count
+    departments = [
+        {
+            "name": name,
+            "places": 4 * class_size // department_count + 1,
+            "required_weeks": weeks,
+            "prerequisites": [names[(number - 1) // 3]] if number else [],
+        }
+        for number, name in enumerate(names)
+    ]
+    apprentices = []
+    for year in range(4):
+        exam = 52 * year + 48
+        for number in range(class_size):
+            done = names[: (3 - year) * department_count // 4]
+            apprentices.append({
+                "name": f"Apprentice {year}-{number}",
+                "exam": date(exam, 2),
+                "completed": {name: weeks for name in done},
+                "school": [
+                    {"from": date(week), "to": date(week + 3, 4)}
+                    for week in range(4 * (year % 3), exam, 12)
+                ],
+                "wishes": [{"department": names[number % department_count], "weeks": 4}],
+            })
+    return {"start": date(0), "departments": departments, "apprentices": apprentices}
+
+
+def run(entries, exit_code):
+    done = subprocess.run(
+        [os.environ["PROGRAM"]], input=json.dumps(entries), capture_output=True, text=True
+    )
+    assert done.returncode == exit_code, (done.returncode, done.stderr)
+    assert done.stdout.count(", exam on ") == len(entries["apprentices"])
+    return done.stdout
+
+
+def main():
+    entries = workshop(class_size=30, department_count=12)
+    last = entries["departments"][-1]
+    last["places"] = 2
+    printed = run(entries, exit_code=1)
+    assert f"1 more place in {last['name']} would prevent" in printed
+
+    # Following the advice leaves nothing missed.
+    for count, name in re.findall(r"^  (\d+) more places? in (.*)$", printed, re.MULTILINE):
+        next(each for each in entries["departments"] if each["name"] == name)["places"] += int(count)
+    assert run(entries, exit_code=0).endswith("Every requirement is met.\n")
+
+    entries = workshop(class_size=3, department_count=4)
+    entries["apprentices"][-1]["exam"] = "9999-12-31"
+    assert " to 9999-12-26 " in run(entries, exit_code=0)
+
+
+if __name__ == "__main__":
+    main()
