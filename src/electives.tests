@@ -70,7 +70,11 @@ test "a wish yields to a requirement, even when its exam is much nearer" {
 
 test "a place is kept for someone who is busy elsewhere only if they'll miss a requirement" {
   departments = [department("Turning", 1, 2), department("Welding", 1, 1)]
-  ben = apprentice("Ben", 3, completed: [("Turning", 2), ("Welding", 1)], wishes: [("Welding", 1)])
-  expect chart(entered(departments, [apprentice("Ada", 3), ben])) == ["TTW", "w.."]
-  expect chart(entered(departments, [apprentice("Ada", 2), ben])) == ["TT.", "..w"]
+  ben = apprentice("Ben", 4, completed: [("Turning", 2), ("Welding", 1)], wishes: [
+    ("Turning", 1),
+    ("Welding", 1),
+  ])
+
+  expect chart(entered(departments, [apprentice("Ada", 3), ben])) == ["TTW.", "w.t."]
+  expect chart(entered(departments, [apprentice("Ada", 2), ben])) == ["WT..", ".wt."]
 }

@@ -42,5 +42,5 @@ test "the largest numbers are planned like any others" {
     )
   )
 
-  expect Plan(shop).missed == [[most - 2, most], [most - 2, 0]]
+  expect Plan(shop).missed == [[most, most - 2], [most - 2, 0]]
 }

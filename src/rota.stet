@@ -125,9 +125,18 @@ fn Rota.preferred_departments(self, apprentice: Size, scores: [F64]) -> Choices 
     result.has(department) == could_use(@shop, @weeks, apprentice, department)
   }
 
-  favorite = if @tactic is :stay_on { @last_department(apprentice) } else { none }
   var usable = @usable_departments(apprentice)
-  usable.sort_by(department => (favorite != department, -scores[department]))
+  match @tactic {
+    :bottleneck_first => usable.sort_by(department => -scores[department])
+    :stay_on => {
+      // Someone who can't finish anyway gains a week wherever they go, so they avoid the
+      // bottlenecks.
+      sign = if @spare_weeks(apprentice) < 0 { 1.0 } else { -1.0 }
+      last = @last_department(apprentice)
+      usable.sort_by(department => (last != department, sign * scores[department]))
+    }
+  }
+
   usable
 }
 

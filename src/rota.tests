@@ -128,3 +128,16 @@ test "the rota stops early, however far off the exam is" {
   rota = best_rota(shop)
   expect rota.weeks.size == 2 and rota.owed_weeks() == 1
 }
+
+test "an apprentice who can't finish anyway leaves the bottleneck to those who can" {
+  expect chart(
+    entered(
+      [department("Turning", 1, 1), department("Welding", 1, 2)],
+      [
+        apprentice("Ada", 1),
+        apprentice("Ben", 2, completed: [("Welding", 1)]),
+        apprentice("Cem", 2, completed: [("Turning", 1), ("Welding", 1)], school_weeks: [0]),
+      ],
+    )
+  ) == ["T.", "WT", ".W"]
+}

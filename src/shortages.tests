@@ -117,10 +117,10 @@ test "a department is named exactly if more places there would be filled and wou
 }
 
 test "places that would stay empty aren't suggested, even if they help by chance" {
-  given = samples.random_entries(16)
+  given = samples.random_entries(1034)
   found = find(Workshop(given))
-  expect missed_in(plan_with(given, [more("B", 4)])) < found.missed_weeks
-  expect not found.bottlenecks.any(each => each.addition.department == "B")
+  expect missed_in(plan_with(given, [more("A", 1)])) < found.missed_weeks
+  expect not found.bottlenecks.any(each => each.addition.department == "A")
 }
 
 test "the remedy does all that places can, and none of it can be left out" (seed: u64) {
