@@ -1,3 +1,4 @@
+import random
 import ./entries { Entries }
 import ./samples { apprentice, day, department, entered }
 
@@ -140,4 +141,46 @@ test "an apprentice who can't finish anyway leaves the bottleneck to those who c
       ],
     )
   ) == ["T.", "WT", ".W"]
+}
+
+// A tight workshop that's known to have a complete plan. It books random turns, and then requires
+// exactly those.
+fn solvable_entries(seed: u64) -> Entries {
+  var rng = random.new(seed), departments = List<entries.Department>()
+  for name in ["A", "B", "C", "D"] {
+    after = departments.filter(_ => rng.below(4) == 0).map(each => each.name)
+    departments.push(department(name, u32(1 + rng.below(3)), 24, after))
+  }
+
+  var free = List.filled(24, departments.map(each => each.places))
+  apprentices = List.filled_by(10, number => {
+    exam_week = 8 * (1 + rng.below(3))
+    first_school_week = rng.below(4)
+    school_weeks = List.filled_by(6, term => first_school_week + 4 * term)
+    var made = apprentice("P{number}", exam_week, school_weeks: school_weeks), week = 0
+    for at, each in departments {
+      var booked: u32 = 0
+      end = min(week + 1 + rng.below(exam_week / 2), exam_week)
+      for turn in week..end {
+        if school_weeks.has(turn) or free[turn][at] == 0 { continue }
+        free[turn][at] -= 1
+        booked += 1
+      }
+
+      made.completed[each.name] = each.required_weeks - booked
+      week = end
+    }
+
+    made
+  })
+
+  entered(departments, apprentices)
+}
+
+// The planner doesn't try every plan. This records how much that costs, so that a change shows up.
+test "nearly all tight workshops that have a complete plan get one" {
+  missed =
+    List.filled_by(500, seed => best_rota(Workshop(solvable_entries(u64(seed)))).owed_weeks())
+  expect missed.count(weeks => weeks > 0) == 9
+  expect missed.max() == 5
 }
