@@ -24,9 +24,7 @@ pub spec fn is_queue_of(queue: [Size], count: Int) -> Bool {
 pub fn new_queue(count: Size) -> List<Size> {
   claim is_queue_of(result, count)
 
-  queue = List<Size>.filled_by(count, apprentice => apprentice)
-  prove every apprentice in 0..count { queue[apprentice] == apprentice }
-  queue
+  List<Size>.filled_by(count, apprentice => apprentice)
 }
 
 // Goes down the queue, and gives each apprentice the first of their choices that still has room.
@@ -55,16 +53,12 @@ pub fn allot(queue: [Size], choices: [Choices], places: [Size]) -> Seating {
 
   var seating = List<Size?>.filled(choices.size, none), free = copy places
   for at, apprentice in queue {
-    invariant seating.size == choices.size and free.size == places.size
     invariant every later in at..queue.size { seating[queue[later]] is none }
-    invariant every each, seat in seating {
-      if seat is some(department) { choices[each].has(department) }
-    }
-
     invariant every department, limit in places {
       headcount(seating, department) + free[department] == limit
     }
 
+    // A department that turned someone away stays full, so nobody behind them gets in.
     invariant every earlier in 0..at {
       if seating[queue[earlier]] is none {
         every department in choices[queue[earlier]] {
