@@ -78,3 +78,68 @@ test "a place is kept for someone who is busy elsewhere only if they'll miss a r
   expect chart(entered(departments, [apprentice("Ada", 3), ben])) == ["TTW.", "w.t."]
   expect chart(entered(departments, [apprentice("Ada", 2), ben])) == ["WT..", ".wt."]
 }
+
+// Someone who has completed the three required weeks of each department.
+fn finished(name: Str, wishes: [(Text, u32)]) -> entries.Apprentice {
+  apprentice(name, 4, completed: [("Turning", 3), ("Welding", 3)], wishes: wishes)
+}
+
+fn turning_and_welding(turning_places: u32, welding_places: u32) -> List<entries.Department> {
+  [department("Turning", turning_places, 3), department("Welding", welding_places, 3)]
+}
+
+test "no second place is kept for someone who is already in the department" {
+  expect chart(entered(turning_and_welding(1, 2), [
+    apprentice("Ada", 4),
+    finished("Ben", [("Welding", 4)]),
+    finished("Cem", [("Welding", 4)]),
+  ])) == ["WWWT", "w.ww", ".w.w"]
+}
+
+test "one place is kept for each apprentice who is behind, until their exam" {
+  expect chart(entered(turning_and_welding(4, 3), [
+    apprentice("Ada", 2),
+    apprentice("Ben", 2),
+    finished("Cem", [("Welding", 4)]),
+    finished("Dora", [("Welding", 4)]),
+  ])) == ["TT..", "TT..", "w.ww", ".www"]
+}
+
+test "a department keeps all its empty places if it has none to spare" {
+  ben = finished("Ben", [("Turning", 2), ("Welding", 2)])
+  expect chart(entered(turning_and_welding(1, 1), [apprentice("Ada", 3), ben])) == ["TTT.", "...t"]
+}
+
+test "no place is kept for someone who is at trade school" {
+  expect chart(entered(turning_and_welding(2, 2), [
+    apprentice("Ada", 4, school_weeks: [1]),
+    finished("Ben", [("Welding", 4)]),
+    finished("Cem", [("Welding", 4)]),
+  ])) == ["T.TT", "ww.w", ".ww."]
+}
+
+test "those who miss weeks for lack of places elsewhere leave the spare places to electives" {
+  expect chart(entered(turning_and_welding(3, 1), [
+    apprentice("Ada", 4, completed: [("Turning", 2)]),
+    apprentice("Ben", 4, completed: [("Turning", 2)]),
+    finished("Cem", [("Turning", 4)]),
+  ])) == ["WTW.", "TW.W", "tttt"]
+}
+
+test "someone who could use several departments has one place kept in each" {
+  keen_on_both = ["Ben", "Cem", "Dora"].map(
+    name => apprentice(
+      name,
+      2,
+      completed: [("Turning", 3), ("Welding", 3), ("Milling", 3)],
+      wishes: [("Turning", 2), ("Welding", 2)],
+    )
+  )
+
+  expect chart(
+    entered(
+      turning_and_welding(2, 2) + [department("Milling", 2, 3)],
+      [apprentice("Ada", 2)] + keen_on_both,
+    )
+  ) == ["TT", "tw", "w.", ".t"]
+}

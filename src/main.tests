@@ -58,6 +58,30 @@ test "weeks that can't fit are told apart from a lack of places" with scenarios 
   })
 }
 
+test "an apprentice who is behind doesn't close their department to electives" with scenarios {
+  input = `{"start": "2027-01-11",`
+    + `"departments": [{"name": "Turning", "places": 5, "required_weeks": 6}],`
+    + `"apprentices": [{"name": "Ada", "exam": "2027-02-10"},`
+    + `{"name": "Ben", "exam": "2027-02-10", "completed": {"Turning": 6},`
+    + `"wishes": [{"department": "Turning", "weeks": 3}]}]}`
+  stdout = """
+    Ada, exam on 2027-02-10
+      2027-01-11 to 2027-02-07  4  Turning
+      MISSED                    2  Turning
+
+    Ben, exam on 2027-02-10
+      2027-01-11 to 2027-01-31  3  Turning (elective)
+      2027-02-01 to 2027-02-07  1  no placement
+
+    The plan misses 2 weeks of required training.
+    2 weeks can't fit before the exams, whatever the places.
+
+    """
+  with_tool(() => {
+    expect run_command("", input: input) == CommandResult { exit_code: 1, stdout }
+  })
+}
+
 test "wrong input exits with 2, and prints no plan" with scenarios {
   with_tool(() => {
     expect run_command("x") == refusal(`"x": no such file or folder`)
