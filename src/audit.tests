@@ -74,9 +74,14 @@ fn audit_required(people: [Person], department: Department, week: Size, given: E
 fn audit_electives(people: [Person], rotation: [Size], week: Size, given: Entries) -> List<Size> {
   var free = Map<Text, Int>(), waiting = List<Size>(), served = List<Size>()
   for department in given.departments {
-    is_kept = people.any(each => each.missed.size > 0 and each.could_use(department, week, given))
-    taken = people.count(each => each.does(week) == :required(department.name))
-    free[department.name] = if is_kept { 0 } else { department.places - taken }
+    var empty =
+      department.places - people.count(each => each.does(week) == :required(department.name))
+    for each in people {
+      if each.missed.is_empty() or each.does(week) == :required(department.name) { continue }
+      if empty > 0 and each.could_use(department, week, given) { empty -= 1 }
+    }
+
+    free[department.name] = empty
   }
 
   for number in rotation {
@@ -103,8 +108,7 @@ fn audit_electives(people: [Person], rotation: [Size], week: Size, given: Entrie
   waiting + served
 }
 
-test "the individual plans follow every rule" (seed: u64) {
-  given = samples.random_entries(seed)
+fn audit(given: Entries) {
   plans = Plan(Workshop(given)).individual_plans()
   expect plans.size == given.apprentices.size
   people = List.filled_by(plans.size, number => person(given.apprentices[number], plans[number]))
@@ -120,4 +124,13 @@ test "the individual plans follow every rule" (seed: u64) {
       expect (each.missed.get(department.name) else 0) == each.owes(department, each.weeks.size)
     }
   }
+}
+
+test "the individual plans follow every rule" (seed: u64) { audit(samples.random_entries(seed)) }
+
+// A crowded workshop seldom has places left once some are kept.
+test "so do those of a roomier workshop" (seed: u64, extra_places: [u8; 4]) {
+  var given = samples.random_entries(seed)
+  for number, edit department in given.departments { department.places += extra_places[number] % 5 }
+  audit(given)
 }

@@ -3,7 +3,8 @@ import time { Date }
 import ./electives
 import ./places { Seating }
 import ./promises {
-  could_use, is_fair_elective_week, is_fair_week, misses_something, occupied, weeks_spent,
+  could_elect, could_use, is_fair_elective_week, is_fair_week, misses_something, occupied,
+  weeks_spent,
 }
 import ./rota
 import ./workshop { Workshop }
@@ -114,6 +115,22 @@ spec fn Plan.is_in(self, apprentice: Size, week: Size, department: Size) -> Bool
     and (@required[week][apprentice] == department or @elective[week][apprentice] == department)
 }
 
+spec fn Plan.empty_places(self, week: Size, department: Size) -> Int {
+  if week >= @required.size or department >= @shop.departments.size { return 0 }
+  @shop.departments[department].places
+    - occupied(@required[week], department)
+    - occupied(@elective[week], department)
+}
+
+// The apprentice will miss a requirement, and could cover a required week in the department, but
+// isn't in it.
+spec fn Plan.is_left_out(self, apprentice: Size, week: Size, department: Size) -> Bool {
+  week < @required.size
+    and misses_something(@shop, @required, apprentice)
+    and could_use(@shop, @required[..week], apprentice, department)
+    and not @is_in(apprentice, week, department)
+}
+
 pub proof fn no_department_is_overfull(plan: Plan, week: Size, department: Size) {
   require week < plan.required.size, department < plan.shop.departments.size
   claim occupied(plan.required[week], department) + occupied(plan.elective[week], department)
@@ -158,4 +175,21 @@ pub proof fn no_elective_takes_a_needed_place(
   require could_use(plan.shop, plan.required[..week], other, department)
   claim plan.required[week][other] is not none
   claim not misses_something(plan.shop, plan.required, other)
+}
+
+// If a free apprentice goes without a department that they wish for and may enter, then for each of
+// its empty places there's a different apprentice who is left out.
+pub proof fn no_wish_waits_beside_a_spare_place(
+  plan: Plan,
+  week: Size,
+  department: Size,
+  waiting: Size,
+) {
+  require week < plan.elective.size
+  require could_elect(plan.shop, plan.required, plan.elective[..week], waiting, department)
+  require plan.elective[week][waiting] is none
+  claim plan.empty_places(week, department)
+    <= range_list(0, plan.shop.apprentices.size).count(other => {
+      other != waiting and plan.is_left_out(other, week, department)
+    })
 }
