@@ -1,11 +1,7 @@
 # Notes
 
 ## Open questions about the spec
-- **Should an apprentice who can't finish in any case still come first?** They have the least time to spare, so they do, as the spec says. That can cost a place to someone who would just have made it.
-- **How far does "could use" go in the rule on electives?** It's read widely. A place is also kept from electives while an apprentice who will miss a requirement could train there, even if the plan has that apprentice in another department that week. The place then stays empty.
-- **Is trade school taught in blocks?** That's assumed. Places are given by the week, so one day of school takes the whole week, and a weekly school day can't be entered.
-- **Do a department's weeks have to be consecutive?** It's assumed that they don't. Someone with less time to spare can interrupt a turn.
-- **Does an apprentice have several exams?** Each has one date, by which all their required weeks are due.
+There are none.
 
 ## Rules that must always hold
 1. No department has more apprentices than places in any week, and nobody is in two departments at once.
@@ -15,8 +11,13 @@
 5. An elective never takes a place that another apprentice could use to cover an unmet requirement.
 6. Every required week is either planned or reported as missed.
 7. If the plan says that more places would prevent missed weeks, then planning again with those places does prevent them.
+8. A free apprentice who may enter a department, and still wishes for it, only goes without if each of its places is taken, or kept for a different apprentice who could use it.
 
 ## Other rules
+- Each week, a department keeps one empty place for each apprentice who will miss any requirement, could cover a required week there that week, and isn't placed in it. That's what "could use" means in rules 5 and 8. Someone who could use several departments has one place kept in each. A department with fewer empty places keeps them all, and any others go to electives.
+- An apprentice who can't finish in any case still comes first, even if that costs a place to someone who would just have made it.
+- A department's weeks may be split, so someone with less time to spare can interrupt a turn.
+- Each apprentice has one exam, by which all their required weeks are due.
 - If two apprentices have the same time to spare, the earlier exam comes first, then whoever had a required turn the week before, then whoever was entered first.
 - An apprentice who could go to several departments is moved to another of them if that lets someone else train too.
 - An apprentice's own required turns come before their wishes, however far off their exam is.

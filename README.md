@@ -1,5 +1,5 @@
 # Apprentice Department Turns
-Shares a workshop's training places among its apprentices, week by week. A contested place goes to whoever has the least *time to spare*: their weeks at work before their exam, less the weeks that they still owe. The places that are left go to wishes, as electives, and whoever gets one moves to the back of the rotation. You get a plan for each apprentice, and the departments where more places would prevent missed requirements.
+Shares a workshop's training places among its apprentices, week by week. A contested place goes to whoever has the least *time to spare*: their weeks at work before their exam, less the weeks that they still owe. A department keeps one empty place for each apprentice who will miss a requirement and could train there that week, but is placed elsewhere. The places that are left go to wishes, as electives, and whoever gets one moves to the back of the rotation. You get a plan for each apprentice, and the departments where more places would prevent missed requirements.
 
 ## The command
     stet build
@@ -59,8 +59,8 @@ These hold for the week-by-week tables of every `Plan`, given the checked `Works
 - Nobody is placed in a week of trade school, or from the week of their exam on.
 - Prerequisites are completed in earlier weeks, for electives too.
 - An apprentice who is at work only goes without a required turn if every department that they could use is full of required turns, held by people with no more time to spare.
-- If an apprentice could have covered a requirement with an elective's place, then they're covering another that week, and they meet all their requirements in time.
-- Electives go only to those who wished for them, for no more weeks than they wished. A free apprentice who may enter a department that they wish for only goes without if it's full, or kept for someone who will miss a requirement.
+- If an apprentice could have covered a requirement with an elective's place, then they have a required turn that week. If that turn is in another department and they will miss a requirement, the elective's department still has an empty place for them, one for each such apprentice.
+- Electives go only to those who wished for them, for no more weeks than they wished. A free apprentice who may enter a department, and still wishes for it, only goes without an elective if each of its places is taken, or kept for a different apprentice who will miss a requirement, could train there and isn't in it.
 - The planned and the missed weeks add up to exactly what each apprentice owed in each department.
 
 ## What's only tested
@@ -72,4 +72,4 @@ The planner doesn't try every possible plan, so it can miss a week that a clever
 
 A plan for 300 apprentices over four years takes well under a second. If places are short, the advice takes longer: about 3 seconds for 120 apprentices in 12 departments, and 30 for 300 in 18, on four cores.
 
-NOTES.md has the open questions and the finer rules.
+NOTES.md has the finer rules.

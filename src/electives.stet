@@ -1,9 +1,6 @@
 // Shares out the places that the required turns have left, in rotating order.
 import ./places { Choices, Seating, allot, headcount, is_queue_of, new_queue }
-import ./promises {
-  could_elect, could_use, is_fair_elective_week, is_reserved, misses_something, vacancies,
-  weeks_spent,
-}
+import ./promises { could_elect, is_fair_elective_week, needs_kept_place, vacancies, weeks_spent }
 import ./rota { Rota, is_tally }
 import ./workshop { Workshop }
 
@@ -97,19 +94,26 @@ fn open_wishes(
     .filter(department => shop.departments[department].is_open_to(owed[apprentice]))
 }
 
-// There are none while someone who will miss a requirement could train in the department, even
-// though the rota has them in another one.
+// The department's empty places, less one for each apprentice who will miss a requirement and could
+// train there, but has no turn there.
 fn vacant_places(required: Rota, week: Size, number: Size, owed: [List<u32>]) -> Size {
   proved require week < required.weeks.size, number < required.shop.departments.size
   proved require is_tally(required.shop, required.weeks[..week], owed)
   claim result == vacancies(required.shop, required.weeks, week, number)
 
   department = required.shop.departments[number]
+  seating = required.weeks[week]
+  var kept = 0
   for at, apprentice in required.shop.apprentices {
+    invariant kept == range_list(0, at)
+      .count(each => needs_kept_place(required.shop, required.weeks, week, each, number))
+
     could_train =
       owed[at][number] > 0 and department.is_open_to(owed[at]) and apprentice.is_available(week)
-    if could_train and required.owed[at].any(weeks => weeks > 0) { return 0 }
+    if could_train and seating[at] != number and required.owed[at].any(weeks => weeks > 0) {
+      kept += 1
+    }
   }
 
-  department.places - headcount(required.weeks[week], number)
+  max(department.places - headcount(seating, number) - kept, 0)
 }

@@ -4,7 +4,7 @@ import ./electives
 import ./places { Seating }
 import ./promises {
   could_elect, could_use, is_fair_elective_week, is_fair_week, misses_something, occupied,
-  weeks_spent,
+  needs_kept_place, weeks_spent,
 }
 import ./rota
 import ./workshop { Workshop }
@@ -163,8 +163,8 @@ pub proof fn prerequisites_come_first(plan: Plan, apprentice: Size, week: Size, 
   }
 }
 
-// Anyone who could have used an elective's place is covering another requirement that week, and
-// meets all of their requirements in time.
+// Anyone who could have used an elective's place is covering a requirement that week. The
+// department also has an empty place for each of them who is elsewhere and will miss a requirement.
 pub proof fn no_elective_takes_a_needed_place(
   plan: Plan,
   week: Size,
@@ -174,7 +174,10 @@ pub proof fn no_elective_takes_a_needed_place(
   require week < plan.elective.size, plan.elective[week].has(department)
   require could_use(plan.shop, plan.required[..week], other, department)
   claim plan.required[week][other] is not none
-  claim not misses_something(plan.shop, plan.required, other)
+  claim plan.empty_places(week, department) >= range_list(0, plan.shop.apprentices.size)
+    .count(each => plan.is_left_out(each, week, department))
+
+  places_are_kept_for_those_left_out(plan, week, department)
 }
 
 // If a free apprentice goes without a department that they wish for and may enter, then for each of
@@ -192,4 +195,29 @@ pub proof fn no_wish_waits_beside_a_spare_place(
     <= range_list(0, plan.shop.apprentices.size).count(other => {
       other != waiting and plan.is_left_out(other, week, department)
     })
+
+  places_are_kept_for_those_left_out(plan, week, department)
+  if plan.empty_places(week, department) > 0 {
+    prove not plan.is_left_out(waiting, week, department)
+    count_same(
+      range_list(0, plan.shop.apprentices.size),
+      other => plan.is_left_out(other, week, department),
+      other => other != waiting and plan.is_left_out(other, week, department),
+    )
+  }
+}
+
+// The two counts agree because nobody has an elective where they could cover a required week.
+proof fn places_are_kept_for_those_left_out(plan: Plan, week: Size, department: Size) {
+  require week < plan.required.size
+
+  spec everyone = range_list(0, plan.shop.apprentices.size)
+  claim everyone.count(each => plan.is_left_out(each, week, department))
+    == everyone.count(each => needs_kept_place(plan.shop, plan.required, week, each, department))
+
+  count_same(
+    everyone,
+    each => plan.is_left_out(each, week, department),
+    each => needs_kept_place(plan.shop, plan.required, week, each, department),
+  )
 }

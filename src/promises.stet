@@ -86,12 +86,20 @@ pub spec fn misses_something(shop: Workshop, required: [Seating], apprentice: Si
   }
 }
 
-// Someone who will miss a requirement could train in the department that week.
-pub spec fn is_reserved(shop: Workshop, required: [Seating], week: Size, department: Size) -> Bool {
-  week <= required.size and any apprentice in 0..shop.apprentices.size {
-    could_use(shop, required[..week], apprentice, department)
-      and misses_something(shop, required, apprentice)
-  }
+// The apprentice will miss a requirement, and could train in the department that week, but has no
+// turn there.
+pub spec fn needs_kept_place(
+  shop: Workshop,
+  required: [Seating],
+  week: Size,
+  apprentice: Size,
+  department: Size,
+) -> Bool {
+  week < required.size
+    and apprentice < required[week].size
+    and required[week][apprentice] != department
+    and could_use(shop, required[..week], apprentice, department)
+    and misses_something(shop, required, apprentice)
 }
 
 // The apprentice is free this week, may enter the department, and has weeks of a wish for it left.
@@ -114,8 +122,9 @@ pub spec fn could_elect(
 // The places that are left for electives.
 pub spec fn vacancies(shop: Workshop, required: [Seating], week: Size, department: Size) -> Int {
   if week >= required.size or department >= shop.departments.size { return 0 }
-  if is_reserved(shop, required, week, department) { return 0 }
-  shop.departments[department].places - occupied(required[week], department)
+  kept = range_list(0, shop.apprentices.size)
+    .count(apprentice => needs_kept_place(shop, required, week, apprentice, department))
+  max(shop.departments[department].places - occupied(required[week], department) - kept, 0)
 }
 
 // Electives go to those who could take them, and a wish only waits if there's no vacancy left.
