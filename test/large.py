@@ -1,5 +1,5 @@
 #!/usr/bin/env python3
-# Runs the built program, $PROGRAM, on a large workshop and on a mistyped exam year.
+# Runs the built program, $PROGRAM, on a large workshop, a late joiner and a mistyped exam year.
 import datetime
 import json
 import os
@@ -53,6 +53,10 @@ def run(entries, exit_code):
     return done.stdout
 
 
+def elective_weeks(printed):
+    return sum(map(int, re.findall(r" (\d+)  Department \d+ \(elective\)$", printed, re.MULTILINE)))
+
+
 def main():
     entries = workshop(class_size=30, department_count=12)
     last = entries["departments"][-1]
@@ -64,6 +68,15 @@ def main():
     for count, name in re.findall(r"^  (\d+) more places? in (.*)$", printed, re.MULTILINE):
         next(each for each in entries["departments"] if each["name"] == name)["places"] += int(count)
     assert run(entries, exit_code=0).endswith("Every requirement is met.\n")
+
+    # In a roomy workshop, someone who joins too late to finish costs the others no elective weeks.
+    entries = workshop(class_size=30, department_count=12)
+    for department in entries["departments"]:
+        department["places"] *= 3
+    wished = sum(wish["weeks"] for each in entries["apprentices"] for wish in each["wishes"])
+    assert elective_weeks(run(entries, exit_code=0)) == wished
+    entries["apprentices"].append({"name": "Late joiner", "exam": date(100, 2)})
+    assert elective_weeks(run(entries, exit_code=1)) == wished
 
     entries = workshop(class_size=3, department_count=4)
     entries["apprentices"][-1]["exam"] = "9999-12-31"
