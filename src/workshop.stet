@@ -72,7 +72,7 @@ pub fn Mistake.message(self) -> Text {
 
 // Fails with the first Mistake that it finds.
 pub fn Workshop.new(entered: Entries) -> Workshop {
-  if entered.start != entered.start.monday() { fail Mistake.start_is_not_monday(entered.start) }
+  if entered.start.weekday() != 1 { fail Mistake.start_is_not_monday(entered.start) }
   numbers = number_names(entered.departments.map(department => department.name))
   _ = number_names(entered.apprentices.map(apprentice => apprentice.name))
   departments = entered.departments.map(each => read_department(each, entered, numbers))

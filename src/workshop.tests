@@ -65,6 +65,12 @@ test "mistakes in the departments" {
   ) == "the prerequisites go in a circle: A needs B needs C needs A"
 }
 
+// These two days have no Monday before them, so `Date.monday` gives the Saturday.
+test "the calendar's first weekend isn't taken for a Monday" {
+  start = Date { year: 0, month: 1, day: each(1, 2) }
+  expect refusal(Entries { ..entered([], []), start }) == "the start, {start}, isn't a Monday"
+}
+
 fn refusal_of(take apprentices: List<entries.Apprentice>) -> Text {
   refusal(entered([department("A", 1, 1)], apprentices))
 }
