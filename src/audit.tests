@@ -1,5 +1,6 @@
-// Audits individual plans against the entries, by names and dates, as the manager would. It covers
-// what the claims leave out: reading the entries, the rotation, and writing out the stretches.
+// Audits individual plans against the entries, by names and dates, as the manager would. It shares
+// nothing with the planner or with the claims' terms.
+import time { Date }
 import ./entries { Apprentice, Department, Entries }
 import ./plan { Activity, IndividualPlan, Plan }
 import ./samples { day }
@@ -57,16 +58,46 @@ fn Person.time_to_spare(self, week: Size, given: Entries) -> Int {
   spare
 }
 
-fn audit_required(people: [Person], department: Department, week: Size, given: Entries) {
-  holders = people.filter(each => each.does(week) == :required(department.name))
-  guests = people.count(each => each.does(week) == :elective(department.name))
-  expect holders.size + guests <= department.places
-  expect holders.all(holder => holder.could_use(department, week, given))
-  for each in people {
-    if each.does(week) is :required(_) or not each.could_use(department, week, given) { continue }
-    expect holders.size == department.places
-    spare = each.time_to_spare(week, given)
-    expect holders.all(holder => holder.time_to_spare(week, given) <= spare)
+// The lowest rank gets a contested place.
+type Rank = (Int, Date, Bool, Size)
+
+fn Person.rank(self, number: Size, week: Size, given: Entries) -> Rank {
+  (@time_to_spare(week, given), @entry.exam, @does(week - 1) is not :required(_), number)
+}
+
+// The numbers of those who have a required turn in the department.
+fn holders(people: [Person], department: Department, week: Size) -> List<Size> {
+  List<Size>
+    .filled_by(people.size, number => number)
+    .filter(number => people[number].does(week) == :required(department.name))
+}
+
+fn audit_required(people: [Person], week: Size, given: Entries) {
+  for department in given.departments {
+    held_by = holders(people, department, week)
+    guests = people.count(each => each.does(week) == :elective(department.name))
+    expect held_by.size + guests <= department.places
+    expect held_by.all(holder => people[holder].could_use(department, week, given))
+  }
+
+  ranks = List.filled_by(people.size, number => people[number].rank(number, week, given))
+  for waiting, each in people {
+    if each.does(week) is :required(_) { continue }
+
+    // These are the departments where a place would let them train, even if others had to move.
+    var useful = given.departments.filter(it => each.could_use(it, week, given)), at = 0
+    while at < useful.size {
+      held_by = holders(people, useful[at], week)
+      expect held_by.size == useful[at].places
+      for holder in held_by {
+        expect ranks[holder] < ranks[waiting]
+        for other in given.departments {
+          if people[holder].could_use(other, week, given) { useful.push_unique(other) }
+        }
+      }
+
+      at += 1
+    }
   }
 }
 
@@ -114,7 +145,7 @@ fn audit(given: Entries) {
   people = List.filled_by(plans.size, number => person(given.apprentices[number], plans[number]))
   var rotation = List<Size>.filled_by(people.size, number => number)
   for week in 0..(people.map(each => each.weeks.size).max() else 0) {
-    for department in given.departments { audit_required(people, department, week, given) }
+    audit_required(people, week, given)
     rotation = audit_electives(people, rotation, week, given)
   }
 
@@ -133,4 +164,30 @@ test "so do those of a roomier workshop" (seed: u64, extra_places: [u8; 4]) {
   var given = samples.random_entries(seed)
   for number, edit department in given.departments { department.places += extra_places[number] % 5 }
   audit(given)
+}
+
+test "and those of whole classes, where ties are common" (seed: u64) {
+  set_time_limit(120s)
+  audit(samples.random_classes(seed))
+}
+
+// Writes each reference to a department in another case, and with spaces around it.
+fn respelled(take given: Entries) -> Entries {
+  for edit department in given.departments {
+    department.prerequisites = department.prerequisites.map(name => " {name.lower_ascii()}")
+  }
+
+  for edit apprentice in given.apprentices {
+    apprentice.completed =
+      Map.of_pairs(apprentice.completed.map((name, weeks) => ("{name.lower_ascii()} ", weeks)))
+    for edit wish in apprentice.wishes { wish.department = " {wish.department} " }
+  }
+
+  given
+}
+
+test "the spelling of a department makes no difference" (seed: u64) {
+  given = samples.random_classes(seed)
+  expect Plan(Workshop(respelled(given))).individual_plans()
+    == Plan(Workshop(given)).individual_plans()
 }

@@ -74,3 +74,33 @@ fn random_apprentice(name: Str, departments: [Text], edit rng: random.Rng) -> Ap
 
   made
 }
+
+// A workshop of up to nine departments and 24 apprentices. They come in classes that share an exam
+// and their trade school, and mostly wish for the same few departments, so ties are common.
+pub fn random_classes(seed: u64) -> Entries {
+  var rng = random.new(seed), departments = List<Department>()
+  for number in 0..1 + rng.below(9) {
+    after = departments.filter(each => each.required_weeks > 0 and rng.below(6) == 0)
+    (places, weeks) = (u32(1 + rng.below(4)), u32(rng.below(3)))
+    departments.push(department("D{number}", places, weeks, after.map(each => each.name)))
+  }
+
+  rng.shuffle(edit departments)
+  names = departments.map(each => each.name)
+  var apprentices = List<Apprentice>()
+  for class in 0..3 {
+    typical = random_apprentice("", names, edit rng)
+    for number in 0..1 + rng.below(8) {
+      other = random_apprentice("P{class}-{number}", names, edit rng)
+      apprentices.push(Apprentice {
+        ..typical,
+        name: other.name,
+        completed: if rng.below(3) == 0 { other.completed } else { typical.completed },
+        wishes: if rng.below(3) == 0 { other.wishes } else { typical.wishes },
+      })
+    }
+  }
+
+  rng.shuffle(edit apprentices)
+  entered(departments, apprentices)
+}

@@ -92,11 +92,12 @@ fn missed_in(planned: Plan) -> Int {
 // Tries every number of places in every department.
 fn slow_bottlenecks(given: Entries) -> List<Bottleneck> {
   var found = List<Bottleneck>()
+  missed = missed_in(plan_with(given, []))
   for count in 1..=given.apprentices.size {
     for number, entry in given.departments {
       if found.any(each => each.addition.department == entry.name) { continue }
       planned = plan_with(given, [more(entry.name, count)])
-      prevented = missed_in(plan_with(given, [])) - missed_in(planned)
+      prevented = missed - missed_in(planned)
       busiest = planned.required.map(week => week.count(seat => seat == number)).max() else 0
       if prevented > 0 and busiest == entry.places + count {
         found.push(helps(entry.name, count, prevented))
@@ -110,10 +111,13 @@ fn slow_bottlenecks(given: Entries) -> List<Bottleneck> {
 test "a department is named exactly if more places there would be filled and would help" (
   seed: u64,
 ) {
-  given = samples.random_entries(seed)
+  expect_bottlenecks(samples.random_entries(seed))
+}
+
+fn expect_bottlenecks(given: Entries) {
   named = find(Workshop(given)).bottlenecks
   expected = slow_bottlenecks(given)
-  expect named.size == expected.size and expected.all(each => named.has(each))
+  expect named == expected.sorted_by(each => (each.addition.places, -each.prevented_weeks))
 }
 
 test "places that would stay empty aren't suggested, even if they help by chance" {
@@ -124,7 +128,10 @@ test "places that would stay empty aren't suggested, even if they help by chance
 }
 
 test "the remedy does all that places can, and none of it can be left out" (seed: u64) {
-  given = samples.random_entries(seed)
+  expect_remedy(samples.random_entries(seed))
+}
+
+fn expect_remedy(given: Entries) {
   found = find(Workshop(given))
   plenty = given.departments.map(each => more(each.name, 100))
   expect missed_in(plan_with(given, [])) == found.missed_weeks
@@ -135,4 +142,11 @@ test "the remedy does all that places can, and none of it can be left out" (seed
     smaller[at].places -= 1
     expect missed_in(plan_with(given, smaller)) > found.unpreventable_weeks
   }
+}
+
+test "the advice is right for whole classes too" (seed: u64) {
+  set_time_limit(120s)
+  given = samples.random_classes(seed)
+  expect_bottlenecks(given)
+  expect_remedy(given)
 }
