@@ -4,6 +4,7 @@ import graph
 import time { Date }
 import unicode
 import ./entries { Entries }
+import ./meaning { is_apprentice_of, is_as_entered, is_department_of, is_owed, key_of, refers_to }
 import ./promises
 
 pub data Department { name: Text, places: Size, prerequisites: List<Size> }
@@ -72,8 +73,10 @@ pub fn Mistake.message(self) -> Text {
 
 // Fails with the first Mistake that it finds.
 pub fn Workshop.new(entered: Entries) -> Workshop {
+  claim if succeeds { is_as_entered(result, entered) }
+
   if entered.start.weekday() != 1 { fail Mistake.start_is_not_monday(entered.start) }
-  numbers = number_names(entered.departments.map(department => department.name))
+  numbers = number_departments(entered)
   _ = number_names(entered.apprentices.map(apprentice => apprentice.name))
   departments = entered.departments.map(each => read_department(each, entered, numbers))
   apprentices = entered.apprentices.map(each => read_apprentice(each, entered, numbers))
@@ -146,7 +149,32 @@ fn week_of(date: Date, start: Date) -> Int {
 // The position of each name in its list, by `unicode.name_key`.
 type Numbers = Map<Text, Size>
 
+spec fn is_numbering(numbers: Numbers, entered: Entries) -> Bool {
+  (every key, number in numbers {
+    number < entered.departments.size and key_of(entered.departments[number].name) == key
+  })
+    and every number, department in entered.departments {
+      key_of(department.name) is some(key) and numbers.get(key) == number
+    }
+}
+
+fn number_departments(entered: Entries) -> Numbers {
+  claim if succeeds { is_numbering(result, entered) }
+
+  names = entered.departments.map(department => department.name)
+  prove every number, department in entered.departments { names[number] == department.name }
+  number_names(names)
+}
+
 fn number_names(names: [Text]) -> Numbers {
+  claim if succeeds {
+    every key, number in result { number < names.size and key_of(names[number]) == key }
+  }
+
+  claim if succeeds {
+    every number, name in names { key_of(name) is some(key) and result.get(key) == number }
+  }
+
   var numbers = Map<Text, Size>()
   for number, name in names {
     key = unicode.name_key(name)
@@ -160,6 +188,17 @@ fn number_names(names: [Text]) -> Numbers {
 
 // Looks up a list of departments that's part of `owner`'s entry.
 fn find_departments(names: [Text], owner: Str, numbers: Numbers) -> List<Size> {
+  claim if succeeds {
+    result.size == names.size
+      and every at, name in names { key_of(name) is some(key) and numbers.get(key) == result[at] }
+  }
+
+  claim if succeeds {
+    every later in 0..result.size {
+      every earlier in 0..later { result[earlier] != result[later] }
+    }
+  }
+
   var found = List<Size>()
   for name in names {
     number = numbers.get(unicode.name_key(name)) else fail Mistake.unknown_department(owner, name)
@@ -171,6 +210,9 @@ fn find_departments(names: [Text], owner: Str, numbers: Numbers) -> List<Size> {
 }
 
 fn read_department(entry: entries.Department, entered: Entries, numbers: Numbers) -> Department {
+  proved require is_numbering(numbers, entered)
+  claim if succeeds { is_department_of(result, entry, entered) }
+
   prerequisites = find_departments(entry.prerequisites, entry.name, numbers)
   for number in prerequisites {
     // Everyone would count as having completed it, without ever having been there.
@@ -195,15 +237,13 @@ fn teaching_order(departments: [Department]) -> List<Size> {
 }
 
 fn read_apprentice(entry: entries.Apprentice, entered: Entries, numbers: Numbers) -> Apprentice {
+  proved require is_numbering(numbers, entered)
+  claim if succeeds { is_apprentice_of(result, entry, entered) }
+
   name = entry.name
   exam_week = Size.of(week_of(entry.exam, entered.start)) else fail Mistake.exam_before_start(name)
 
-  var owed = entered.departments.map(department => department.required_weeks)
-  completed_weeks = entry.completed.values()
-  for at, department in find_departments(entry.completed.keys(), name, numbers) {
-    owed[department] -= min(completed_weeks[at], owed[department])
-  }
-
+  owed = read_owed(entry, entered, numbers)
   school = entry.school.map(absence => {
     if absence.to < absence.from { fail Mistake.backward_absence(name, absence.from) }
     WeekRange {
@@ -212,10 +252,36 @@ fn read_apprentice(entry: entries.Apprentice, entered: Entries, numbers: Numbers
     }
   })
 
-  var wishes = List<Wish>()
-  for at, department in find_departments(entry.wishes.map(wish => wish.department), name, numbers) {
-    wishes.push(Wish { department, weeks: entry.wishes[at].weeks })
+  wishes = read_wishes(entry, entered, numbers)
+  Apprentice { name, exam: entry.exam, exam_week, owed, school, wishes }
+}
+
+fn read_owed(entry: entries.Apprentice, entered: Entries, numbers: Numbers) -> List<u32> {
+  proved require is_numbering(numbers, entered)
+  claim if succeeds {
+    result.size == entered.departments.size
+      and every number, weeks in result { is_owed(weeks, entry, number, entered) }
   }
 
-  Apprentice { name, exam: entry.exam, exam_week, owed, school, wishes }
+  names = entry.completed.keys()
+  completed_weeks = entry.completed.values()
+  visited = find_departments(names, entry.name, numbers)
+  prove every at, name in names { refers_to(name, visited[at], entered) }
+  List<u32>.filled_by(entered.departments.size, number => {
+    required = entered.departments[number].required_weeks
+    at = visited.find(number) else return required
+    required - min(completed_weeks[at], required)
+  })
+}
+
+fn read_wishes(entry: entries.Apprentice, entered: Entries, numbers: Numbers) -> List<Wish> {
+  proved require is_numbering(numbers, entered)
+  claim if succeeds {
+    result.size == entry.wishes.size and every at, wish in entry.wishes {
+      result[at].weeks == wish.weeks and refers_to(wish.department, result[at].department, entered)
+    }
+  }
+
+  wished = find_departments(entry.wishes.map(wish => wish.department), entry.name, numbers)
+  List.filled_by(wished.size, at => Wish { department: wished[at], weeks: entry.wishes[at].weeks })
 }
