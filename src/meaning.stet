@@ -71,5 +71,47 @@ pub spec fn refers_to(name: Text, number: Int, entered: Entries) -> Bool {
     and key_of(name) == key_of(entered.departments[number].name)
 }
 
+// The entries have none of the mistakes in NOTES.md, leaving aside a circle of prerequisites.
+pub spec fn is_acceptable(entered: Entries) -> Bool {
+  time.weekday_of(entered.start) == 1
+    and are_good_names(entered.departments.map(department => department.name))
+    and are_good_names(entered.apprentices.map(apprentice => apprentice.name))
+    and (every entry in entered.departments { is_acceptable_department(entry, entered) })
+    and (every entry in entered.apprentices { is_acceptable_apprentice(entry, entered) })
+}
+
+pub spec fn is_acceptable_department(entry: entries.Department, entered: Entries) -> Bool {
+  are_departments(entry.prerequisites, entered) and every name in entry.prerequisites {
+    every number, earlier in entered.departments {
+      if refers_to(name, number, entered) { earlier.required_weeks > 0 }
+    }
+  }
+}
+
+pub spec fn is_acceptable_apprentice(entry: entries.Apprentice, entered: Entries) -> Bool {
+  entered.start <= entry.exam
+    and are_departments(entry.completed.entry_list().map(each => each.key), entered)
+    and are_departments(entry.wishes.map(wish => wish.department), entered)
+    and every absence in entry.school { absence.from <= absence.to }
+}
+
+// No name is blank or repeated.
+pub spec fn are_good_names(names: [Text]) -> Bool {
+  are_distinct(names) and every name in names { key_of(name) != "" }
+}
+
+// Each name is a department's, and none is listed twice.
+pub spec fn are_departments(names: [Text], entered: Entries) -> Bool {
+  are_distinct(names) and every name in names {
+    any number in 0..entered.departments.size { refers_to(name, number, entered) }
+  }
+}
+
+pub spec fn are_distinct(names: [Text]) -> Bool {
+  every later, name in names {
+    every earlier in 0..later { key_of(names[earlier]) != key_of(name) }
+  }
+}
+
 // To a proof, this is none only if working out the key doesn't return.
 pub fn key_of(name: Str) -> Text? { unicode.name_key(name) }

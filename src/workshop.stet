@@ -4,7 +4,11 @@ import graph
 import time { Date }
 import unicode
 import ./entries { Entries }
-import ./meaning { is_apprentice_of, is_as_entered, is_department_of, is_owed, key_of, refers_to }
+import ./meaning {
+  are_departments, are_good_names, is_acceptable, is_acceptable_apprentice,
+  is_acceptable_department, is_apprentice_of, is_as_entered, is_department_of, is_owed, key_of,
+  refers_to,
+}
 import ./promises
 
 pub data Department { name: Text, places: Size, prerequisites: List<Size> }
@@ -73,7 +77,8 @@ pub fn Mistake.message(self) -> Text {
 
 // Fails with the first Mistake that it finds.
 pub fn Workshop.new(entered: Entries) -> Workshop {
-  claim if succeeds { is_as_entered(result, entered) }
+  claim if succeeds { is_as_entered(result, entered) and is_acceptable(entered) }
+  claim if is_acceptable(entered) { succeeds or fails Mistake.circular_prerequisites(_) }
 
   if entered.start.weekday() != 1 { fail Mistake.start_is_not_monday(entered.start) }
   numbers = number_departments(entered)
@@ -159,6 +164,7 @@ spec fn is_numbering(numbers: Numbers, entered: Entries) -> Bool {
 }
 
 fn number_departments(entered: Entries) -> Numbers {
+  claim succeeds == are_good_names(entered.departments.map(department => department.name))
   claim if succeeds { is_numbering(result, entered) }
 
   names = entered.departments.map(department => department.name)
@@ -167,6 +173,7 @@ fn number_departments(entered: Entries) -> Numbers {
 }
 
 fn number_names(names: [Text]) -> Numbers {
+  claim succeeds == are_good_names(names)
   claim if succeeds {
     every key, number in result { number < names.size and key_of(names[number]) == key }
   }
@@ -178,6 +185,11 @@ fn number_names(names: [Text]) -> Numbers {
   var numbers = Map<Text, Size>()
   for number, name in names {
     key = unicode.name_key(name)
+    prove key_of(name) == key
+    prove if numbers.get(key) is some(earlier) {
+      earlier < number and key_of(names[earlier]) == key
+    }
+
     if key.is_empty() { fail Mistake.blank_name }
     if numbers.has(key) { fail Mistake.repeated_name(name) }
     numbers[key] = number
@@ -188,6 +200,10 @@ fn number_names(names: [Text]) -> Numbers {
 
 // Looks up a list of departments that's part of `owner`'s entry.
 fn find_departments(names: [Text], owner: Str, numbers: Numbers) -> List<Size> {
+  claim every entered: Entries {
+    if is_numbering(numbers, entered) { succeeds == are_departments(names, entered) }
+  }
+
   claim if succeeds {
     result.size == names.size
       and every at, name in names { key_of(name) is some(key) and numbers.get(key) == result[at] }
@@ -211,6 +227,7 @@ fn find_departments(names: [Text], owner: Str, numbers: Numbers) -> List<Size> {
 
 fn read_department(entry: entries.Department, entered: Entries, numbers: Numbers) -> Department {
   proved require is_numbering(numbers, entered)
+  claim succeeds == is_acceptable_department(entry, entered)
   claim if succeeds { is_department_of(result, entry, entered) }
 
   prerequisites = find_departments(entry.prerequisites, entry.name, numbers)
@@ -238,6 +255,7 @@ fn teaching_order(departments: [Department]) -> List<Size> {
 
 fn read_apprentice(entry: entries.Apprentice, entered: Entries, numbers: Numbers) -> Apprentice {
   proved require is_numbering(numbers, entered)
+  claim succeeds == is_acceptable_apprentice(entry, entered)
   claim if succeeds { is_apprentice_of(result, entry, entered) }
 
   name = entry.name
@@ -258,6 +276,7 @@ fn read_apprentice(entry: entries.Apprentice, entered: Entries, numbers: Numbers
 
 fn read_owed(entry: entries.Apprentice, entered: Entries, numbers: Numbers) -> List<u32> {
   proved require is_numbering(numbers, entered)
+  claim succeeds == are_departments(entry.completed.entry_list().map(each => each.key), entered)
   claim if succeeds {
     result.size == entered.departments.size
       and every number, weeks in result { is_owed(weeks, entry, number, entered) }
@@ -276,12 +295,15 @@ fn read_owed(entry: entries.Apprentice, entered: Entries, numbers: Numbers) -> L
 
 fn read_wishes(entry: entries.Apprentice, entered: Entries, numbers: Numbers) -> List<Wish> {
   proved require is_numbering(numbers, entered)
+  claim succeeds == are_departments(entry.wishes.map(wish => wish.department), entered)
   claim if succeeds {
     result.size == entry.wishes.size and every at, wish in entry.wishes {
       result[at].weeks == wish.weeks and refers_to(wish.department, result[at].department, entered)
     }
   }
 
-  wished = find_departments(entry.wishes.map(wish => wish.department), entry.name, numbers)
+  names = entry.wishes.map(wish => wish.department)
+  wished = find_departments(names, entry.name, numbers)
+  prove are_departments(names, entered)
   List.filled_by(wished.size, at => Wish { department: wished[at], weeks: entry.wishes[at].weeks })
 }

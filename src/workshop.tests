@@ -90,3 +90,30 @@ test "mistakes in the apprentices" {
   expect refusal_of([entries.Apprentice { name: "Ada", exam: day(9), school: [backward] }])
     == "Ada: the trade school from 2027-01-05 ends before it begins"
 }
+
+test "prerequisites are refused exactly if they go in a circle" (needs: [[Bool; 4]; 4]) {
+  names: List<Text> = ["A", "B", "C", "D"]
+  departments = List.filled_by(4, later => {
+    department(
+      names[later],
+      1,
+      1,
+      after: [0, 1, 2, 3].filter(at => needs[later][at]).map(at => names[at]),
+    )
+  })
+
+  // Without a circle, each round lets an apprentice complete at least one more department.
+  var completed = List<Text>()
+  for _ in names {
+    completed = departments
+      .filter(each => each.prerequisites.all(name => completed.has(name)))
+      .map(each => each.name)
+  }
+
+  verdict = refusal(entered(departments, []))
+  if completed == names {
+    expect verdict == "accepted"
+  } else {
+    expect verdict.starts_with("the prerequisites go in a circle: ")
+  }
+}
