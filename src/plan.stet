@@ -1,5 +1,8 @@
 // A whole workshop's plan, and each apprentice's part of it.
 import time { Date }
+import ./dated {
+  shows_activity, shows_missed, shows_plan, shows_stretch, shows_weeks, weeks_before,
+}
 import ./electives
 import ./places { Seating }
 import ./promises {
@@ -53,6 +56,8 @@ pub data IndividualPlan {
 
 // The apprentices are in the order that they were entered.
 pub fn Plan.individual_plans(self) -> List<IndividualPlan> {
+  claim shows_plan(result, self)
+
   List.filled_by(@shop.apprentices.size, number => IndividualPlan {
     apprentice: @shop.apprentices[number].name,
     exam: @shop.apprentices[number].exam,
@@ -62,25 +67,50 @@ pub fn Plan.individual_plans(self) -> List<IndividualPlan> {
 }
 
 fn Plan.stretches(self, apprentice: Size) -> List<Stretch> {
-  activities =
-    List.filled_by(@shop.apprentices[apprentice].exam_week, week => { @activity(apprentice, week) })
+  require apprentice < @shop.apprentices.size
+  claim shows_weeks(result, self, apprentice)
 
-  var stretches = List<Stretch>(), week = 0
-  for run in activities.chunks_by(activity => activity) {
-    from = @date_after(7 * week)
-    week += run.size
-    stretches.push(Stretch {
-      activity: run[0],
-      from,
-      to: @date_after(7 * week - 1),
-      weeks: run.size,
-    })
+  exam_week = @shop.apprentices[apprentice].exam_week
+  var stretches = List<Stretch>(), week: Size = 0
+  while week < exam_week {
+    invariant week == weeks_before(stretches, stretches.size) and week <= exam_week
+    invariant every at, stretch in stretches {
+      shows_stretch(stretch, weeks_before(stretches, at), self, apprentice)
+    }
+
+    stretch = @stretch_from(apprentice, week)
+    week += stretch.weeks
+    stretches.push(stretch)
   }
 
   stretches
 }
 
+// The stretch that begins in the week `first`, and goes on for as long as its activity does.
+fn Plan.stretch_from(self, apprentice: Size, first: Size) -> Stretch {
+  require apprentice < @shop.apprentices.size, first < @shop.apprentices[apprentice].exam_week
+  claim shows_stretch(result, first, self, apprentice)
+
+  activity = @activity(apprentice, first)
+  var end = first + 1
+  while end < @shop.apprentices[apprentice].exam_week and @activity(apprentice, end) == activity {
+    invariant every week in first..end { shows_activity(activity, self, apprentice, week) }
+
+    end += 1
+  }
+
+  Stretch {
+    activity,
+    from: @date_after(7 * first),
+    to: @date_after(7 * end - 1),
+    weeks: end - first,
+  }
+}
+
 fn Plan.activity(self, apprentice: Size, week: Size) -> Activity {
+  require apprentice < @shop.apprentices.size, week < @shop.apprentices[apprentice].exam_week
+  claim shows_activity(result, self, apprentice, week)
+
   if @required[week][apprentice] is some(number) {
     return :required(@shop.departments[number].name)
   }
@@ -93,12 +123,19 @@ fn Plan.activity(self, apprentice: Size, week: Size) -> Activity {
 }
 
 fn Plan.date_after(self, days: Int) -> Date {
+  claim time.epoch_day(result) == time.epoch_day(@shop.start) + days
+
   @shop.start.plus_days(days) else panic("a planned day is before an exam, so it's a valid date")
 }
 
 fn Plan.shortfalls(self, apprentice: Size) -> List<Shortfall> {
+  require apprentice < @shop.apprentices.size
+  claim shows_missed(result, self, apprentice)
+
   var shortfalls = List<Shortfall>()
   for number, weeks in @missed[apprentice] {
+    invariant shortfalls == dated.shortfalls_before(self, apprentice, number)
+
     if weeks > 0 {
       shortfalls.push(Shortfall { department: @shop.departments[number].name, weeks })
     }
