@@ -2,6 +2,7 @@
 //
 // `past` holds the required turns of every week before the one in question, so its size is that
 // week's number.
+import time
 import ./places { Seating }
 import ./workshop { Apprentice, Workshop }
 
@@ -50,6 +51,26 @@ pub spec fn time_to_spare(shop: Workshop, past: [Seating], apprentice: Size) -> 
     - range_list(0, shop.departments.size).sum(each => still_owed(shop, past, apprentice, each))
 }
 
+// Whether `one` has a better claim to a contested place than `other`.
+pub spec fn is_more_urgent(shop: Workshop, past: [Seating], one: Size, other: Size) -> Bool {
+  if one >= shop.apprentices.size or other >= shop.apprentices.size { return false }
+  (spare, other_spare) = (time_to_spare(shop, past, one), time_to_spare(shop, past, other))
+  if spare != other_spare { return spare < other_spare }
+  (exam, other_exam) =
+    (time.epoch_day(shop.apprentices[one].exam), time.epoch_day(shop.apprentices[other].exam))
+  if exam != other_exam { return exam < other_exam }
+  if was_just_placed(past, one) != was_just_placed(past, other) {
+    return was_just_placed(past, one)
+  }
+
+  one < other
+}
+
+// The apprentice had a place in the last of these weeks.
+pub spec fn was_just_placed(weeks: [Seating], apprentice: Size) -> Bool {
+  weeks.last() is some(seating) and apprentice < seating.size and seating[apprentice] is not none
+}
+
 // Rules 1 to 4, for one week's required turns.
 pub spec fn is_fair_week(shop: Workshop, past: [Seating], seating: Seating) -> Bool {
   seating.size == shop.apprentices.size
@@ -64,13 +85,15 @@ pub spec fn is_fair_week(shop: Workshop, past: [Seating], seating: Seating) -> B
     })
 }
 
-// Every department that the apprentice could use is full of others who have no more time to spare.
+// Every department that the apprentice could use is full of others who have no more time to spare,
+// and who win any tie.
 pub spec fn waits_fairly(shop: Workshop, past: [Seating], seating: Seating, waiting: Size) -> Bool {
   every number, department in shop.departments {
     if could_use(shop, past, waiting, number) {
       occupied(seating, number) == department.places and every holder, seat in seating {
         if seat == number {
           time_to_spare(shop, past, holder) <= time_to_spare(shop, past, waiting)
+            and is_more_urgent(shop, past, holder, waiting)
         }
       }
     }

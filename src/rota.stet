@@ -2,7 +2,10 @@
 import ./backlog
 import ./matching
 import ./places { Choices, Seating, allot, is_queue_of, new_queue }
-import ./promises { could_use, is_fair_week, present_weeks_from, still_owed, time_to_spare }
+import ./promises {
+  could_use, is_fair_week, is_more_urgent, present_weeks_from, still_owed, time_to_spare,
+  was_just_placed,
+}
 import ./workshop { Workshop }
 
 pub type Rota {
@@ -116,6 +119,13 @@ fn Rota.next_seating(self) -> Seating {
     usable.sort_by(department => proposal[apprentice] != department)
   }
 
+  // Sorting has only changed the order of each apprentice's choices.
+  prove every apprentice, usable in choices {
+    every department: Size {
+      usable.has(department) == could_use(@shop, @weeks, apprentice, department)
+    }
+  }
+
   allot(queue, choices, capacity)
 }
 
@@ -174,7 +184,7 @@ fn Rota.most_urgent_first(self) -> List<Size> {
   claim is_queue_of(result, @owed.size)
   claim every later in 0..result.size {
     every earlier in 0..later {
-      time_to_spare(@shop, @weeks, result[earlier]) <= time_to_spare(@shop, @weeks, result[later])
+      is_more_urgent(@shop, @weeks, result[earlier], result[later])
     }
   }
 
@@ -190,4 +200,8 @@ fn Rota.most_urgent_first(self) -> List<Size> {
   new_queue(@owed.size).sorted_by(apprentice => ranks[apprentice])
 }
 
-fn Rota.last_department(self, apprentice: Size) -> Size? { (try @weeks.last())[apprentice] }
+fn Rota.last_department(self, apprentice: Size) -> Size? {
+  claim (result is not none) == was_just_placed(@weeks, apprentice)
+
+  (try @weeks.last())[apprentice]
+}
