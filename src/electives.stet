@@ -1,6 +1,9 @@
 // Shares out the places that the required turns have left, in rotating order.
-import ./places { Choices, Seating, allot, headcount, is_queue_of, new_queue }
-import ./promises { could_elect, is_fair_elective_week, needs_kept_place, vacancies, weeks_spent }
+import ./places { Choices, Seating, allot, headcount, is_preferred, is_queue_of, new_queue }
+import ./promises {
+  could_elect, follows_rotation, is_ahead, is_open_wish, is_passed_over, is_fair_elective_week,
+  needs_kept_place, vacancies, weeks_spent,
+}
 import ./rota { Rota, is_tally }
 import ./workshop { Workshop }
 
@@ -9,6 +12,10 @@ pub fn share(required: Rota) -> List<Seating> {
   claim result.size == required.weeks.size
   claim every week, seating in result {
     is_fair_elective_week(required.shop, required.weeks, result[..week], seating)
+  }
+
+  claim every week, seating in result {
+    follows_rotation(required.shop, required.weeks, result[..week], seating)
   }
 
   shop = required.shop
@@ -22,10 +29,16 @@ pub fn share(required: Rota) -> List<Seating> {
       is_fair_elective_week(shop, required.weeks, weeks[..earlier], seating)
     }
 
+    invariant is_rotation(queue, weeks)
+    invariant every earlier, seating in weeks {
+      follows_rotation(shop, required.weeks, weeks[..earlier], seating)
+    }
+
     seating = next_seating(required, weeks, queue, owed, granted)
 
     // Those who got an elective go to the back, and the rest keep their order.
     queue.sort_by(apprentice => seating[apprentice] is not none)
+    prove is_rotation(queue, weeks + [seating])
     for apprentice in 0..seating.size {
       if busy[apprentice] is some(department) { owed[apprentice][department] -= 1 }
       if seating[apprentice] is some(department) { granted[apprentice][department] += 1 }
@@ -35,6 +48,12 @@ pub fn share(required: Rota) -> List<Seating> {
   }
 
   weeks
+}
+
+spec fn is_rotation(queue: [Size], past: [Seating]) -> Bool {
+  every later in 0..queue.size {
+    every earlier in 0..later { is_ahead(past, queue[earlier], queue[later]) }
+  }
 }
 
 // `granted` is exactly how many of the `past` weeks each apprentice had in each department.
@@ -56,7 +75,9 @@ fn next_seating(
   proved require past.size < required.weeks.size, is_queue_of(queue, owed.size)
   proved require is_tally(required.shop, required.weeks[..past.size], owed)
   proved require is_count(required.shop, past, granted)
+  proved require is_rotation(queue, past)
   claim is_fair_elective_week(required.shop, required.weeks, past, result)
+  claim follows_rotation(required.shop, required.weeks, past, result)
 
   choices = List<Choices>.filled_by(owed.size, apprentice => {
     open_wishes(required, past, apprentice, owed, granted)
@@ -66,7 +87,41 @@ fn next_seating(
     vacant_places(required, past.size, department, owed)
   })
 
-  allot(queue, choices, capacity)
+  seating = allot(queue, choices, capacity)
+  prove every apprentice in 0..owed.size {
+    keeps_wish_order(choices[apprentice], required, past, apprentice)
+  }
+
+  prove every apprentice, seat in seating {
+    every department in 0..capacity.size {
+      if is_preferred(choices[apprentice], department, seat) {
+        promises.occupied(seating, department)
+            == vacancies(required.shop, required.weeks, past.size, department)
+          and every holder, held in seating {
+            if held == department { is_ahead(past, holder, apprentice) }
+          }
+      }
+    }
+  }
+
+  seating
+}
+
+spec fn keeps_wish_order(
+  choices: [Size],
+  required: Rota,
+  past: [Seating],
+  apprentice: Size,
+) -> Bool {
+  apprentice < required.shop.apprentices.size
+    and every at, wish in required.shop.apprentices[apprentice].wishes {
+      every seat: Size? {
+        if is_open_wish(required.shop, required.weeks, past, apprentice, wish)
+            and is_passed_over(required.shop.apprentices[apprentice].wishes, at, seat) {
+          is_preferred(choices, wish.department, seat)
+        }
+      }
+    }
 }
 
 // The departments where the apprentice could have an elective next, with the favorite first.
@@ -85,13 +140,46 @@ fn open_wishes(
       == could_elect(required.shop, required.weeks, past, apprentice, department)
   }
 
+  claim keeps_wish_order(result, required, past, apprentice)
+
   shop = required.shop
   is_busy = required.weeks[past.size][apprentice] is not none
   if is_busy or not shop.apprentices[apprentice].is_available(past.size) { return [] }
-  shop.apprentices[apprentice].wishes
-    .filter(wish => granted[apprentice][wish.department] < wish.weeks)
-    .map(wish => wish.department)
-    .filter(department => shop.departments[department].is_open_to(owed[apprentice]))
+  wishes = shop.apprentices[apprentice].wishes
+  var open = List<Size>()
+  for at, wish in wishes {
+    invariant every department: Size {
+      open.has(department) == any earlier in 0..at {
+        wishes[earlier].department == department
+          and is_open_wish(shop, required.weeks, past, apprentice, wishes[earlier])
+      }
+    }
+
+    invariant every earlier in 0..at {
+      every seat: Size? {
+        if is_open_wish(shop, required.weeks, past, apprentice, wishes[earlier])
+            and is_passed_over(wishes, earlier, seat) {
+          is_preferred(open, wishes[earlier].department, seat)
+        }
+      }
+    }
+
+    is_open = granted[apprentice][wish.department] < wish.weeks
+      and shop.departments[wish.department].is_open_to(owed[apprentice])
+    prove is_open == is_open_wish(shop, required.weeks, past, apprentice, wish)
+    prove every seat: Size? {
+      if is_passed_over(wishes, at, seat) {
+        every each in open { seat != each }
+      }
+    }
+
+    if is_open {
+      open.push(wish.department)
+      prove open[open.size - 1] == wish.department
+    }
+  }
+
+  open
 }
 
 // The department's empty places, less one for each apprentice who will miss a requirement and could

@@ -27,6 +27,13 @@ pub fn new_queue(count: Size) -> List<Size> {
   List<Size>.filled_by(count, apprentice => apprentice)
 }
 
+// The department is among the choices, and comes before the seat if that's there too.
+pub spec fn is_preferred(choices: [Size], department: Size, seat: Size?) -> Bool {
+  any at, choice in choices {
+    choice == department and every earlier in 0..=at { seat != choices[earlier] }
+  }
+}
+
 // Goes down the queue, and gives each apprentice the first of their choices that still has room.
 pub fn allot(queue: [Size], choices: [Choices], places: [Size]) -> Seating {
   proved require is_queue_of(queue, choices.size)
@@ -51,6 +58,16 @@ pub fn allot(queue: [Size], choices: [Choices], places: [Size]) -> Seating {
     }
   }
 
+  // The same goes for each choice that they'd have preferred to the one that they got.
+  claim every at, apprentice in queue {
+    every department in 0..places.size {
+      if is_preferred(choices[apprentice], department, result[apprentice]) {
+        headcount(result, department) == places[department]
+          and every behind in at..queue.size { result[queue[behind]] != department }
+      }
+    }
+  }
+
   var seating = List<Size?>.filled(choices.size, none), free = copy places
   for at, apprentice in queue {
     invariant every later in at..queue.size { seating[queue[later]] is none }
@@ -60,8 +77,8 @@ pub fn allot(queue: [Size], choices: [Choices], places: [Size]) -> Seating {
 
     // A department that turned someone away stays full, so nobody behind them gets in.
     invariant every earlier in 0..at {
-      if seating[queue[earlier]] is none {
-        every department in choices[queue[earlier]] {
+      every department in 0..places.size {
+        if is_preferred(choices[queue[earlier]], department, seating[queue[earlier]]) {
           free[department] == 0
             and every behind in earlier..queue.size { seating[queue[behind]] != department }
         }

@@ -6,8 +6,8 @@ import ./dated {
 import ./electives
 import ./places { Seating }
 import ./promises {
-  could_elect, could_use, is_fair_elective_week, is_fair_week, misses_something, occupied,
-  needs_kept_place, weeks_spent,
+  could_elect, could_use, follows_rotation, is_ahead, is_fair_elective_week, is_fair_week,
+  misses_something, occupied, needs_kept_place, weeks_spent,
 }
 import ./rota
 import ./workshop { Workshop }
@@ -25,6 +25,9 @@ pub type Plan {
   claim every week, seating in @required { is_fair_week(@shop, @required[..week], seating) }
   claim every week, seating in @elective {
     is_fair_elective_week(@shop, @required, @elective[..week], seating)
+  }
+  claim every week, seating in @elective {
+    follows_rotation(@shop, @required, @elective[..week], seating)
   }
   claim rota.is_tally(@shop, @required, @missed)
 
@@ -241,6 +244,37 @@ pub proof fn no_wish_waits_beside_a_spare_place(
       other => plan.is_left_out(other, week, department),
       other => other != waiting and plan.is_left_out(other, week, department),
     )
+  }
+}
+
+// Someone who has had an elective doesn't get another in a department that a free apprentice is
+// waiting for, if that apprentice has had none since.
+pub proof fn nobody_is_served_twice_while_another_waits(
+  plan: Plan,
+  week: Size,
+  department: Size,
+  served: Size,
+  served_week: Size,
+  waiting: Size,
+) {
+  require served_week < week < plan.elective.size, served < plan.shop.apprentices.size
+  require could_elect(plan.shop, plan.required, plan.elective[..week], waiting, department)
+  require plan.elective[served_week][served] is not none
+  require every since in served_week..=week { plan.elective[since][waiting] is none }
+  claim plan.elective[week][served] != department
+
+  the_served_stay_behind(plan.elective[..week], served, served_week, waiting)
+}
+
+proof fn the_served_stay_behind(past: [Seating], served: Size, served_week: Size, waiting: Size) {
+  require served_week < past.size,
+    every seating in past { served < seating.size and waiting < seating.size }
+  require past[served_week][served] is not none
+  require every since in served_week..past.size { past[since][waiting] is none }
+  claim not is_ahead(past, served, waiting)
+
+  if served_week < past.size - 1 {
+    the_served_stay_behind(past[..past.size - 1], served, served_week, waiting)
   }
 }
 

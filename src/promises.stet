@@ -4,7 +4,7 @@
 // week's number.
 import time
 import ./places { Seating }
-import ./workshop { Apprentice, Workshop }
+import ./workshop { Apprentice, Wish, Workshop }
 
 pub spec fn is_present(apprentice: Apprentice, week: Int) -> Bool {
   week < apprentice.exam_week
@@ -171,4 +171,52 @@ pub spec fn is_fair_elective_week(
         }
       }
     })
+}
+
+// Whether `one` is ahead of `other` in the rotation. It begins in the order that they were entered,
+// and whoever gets an elective goes behind all those who don't.
+pub spec fn is_ahead(past: [Seating], one: Size, other: Size) -> Bool {
+  if past.is_empty() { return one < other }
+  if was_just_placed(past, one) != was_just_placed(past, other) {
+    return was_just_placed(past, other)
+  }
+
+  is_ahead(past[..past.size - 1], one, other)
+}
+
+// An apprentice gets their first wish that they may enter and have weeks left of, unless all of its
+// vacancies have gone to others who are ahead of them in the rotation.
+pub spec fn follows_rotation(
+  shop: Workshop,
+  required: [Seating],
+  past: [Seating],
+  seating: Seating,
+) -> Bool {
+  seating.size == shop.apprentices.size and every apprentice, seat in seating {
+    every at, wish in shop.apprentices[apprentice].wishes {
+      if is_open_wish(shop, required, past, apprentice, wish)
+          and is_passed_over(shop.apprentices[apprentice].wishes, at, seat) {
+        occupied(seating, wish.department) == vacancies(shop, required, past.size, wish.department)
+          and every holder, held in seating {
+            if held == wish.department { is_ahead(past, holder, apprentice) }
+          }
+      }
+    }
+  }
+}
+
+pub spec fn is_open_wish(
+  shop: Workshop,
+  required: [Seating],
+  past: [Seating],
+  apprentice: Size,
+  wish: Wish,
+) -> Bool {
+  could_elect(shop, required, past, apprentice, wish.department)
+    and weeks_spent(past, apprentice, wish.department) < wish.weeks
+}
+
+// The seat is neither for the wish at `at`, nor for one that's listed before it.
+pub spec fn is_passed_over(wishes: [Wish], at: Int, seat: Size?) -> Bool {
+  at < wishes.size and every earlier in 0..=at { seat != wishes[earlier].department }
 }
