@@ -2,7 +2,7 @@
 // claims. They share no helper with the code that writes those plans.
 import time
 import ./plan { Activity, IndividualPlan, Plan, Shortfall, Stretch }
-import ./promises { is_present }
+import ./promises { is_present, total_weeks }
 
 pub spec fn shows_plan(shown: [IndividualPlan], planned: Plan) -> Bool {
   shown.size == planned.shop.apprentices.size and every apprentice, individual in shown {
@@ -73,4 +73,32 @@ pub spec fn shortfalls_before(planned: Plan, apprentice: Size, end: Int) -> [Sho
   earlier = shortfalls_before(planned, apprentice, end - 1)
   if weeks == 0 { return earlier }
   earlier + [Shortfall { department: planned.shop.departments[end - 1].name, weeks }]
+}
+
+// The weeks that the individual plans list as missed.
+pub spec fn missed_weeks(shown: [IndividualPlan]) -> Int {
+  shown.sum(individual => individual.missed.sum(shortfall => shortfall.weeks))
+}
+
+pub proof fn shortfalls_add_up(shown: [IndividualPlan], planned: Plan) {
+  require shows_plan(shown, planned)
+  claim missed_weeks(shown) == total_weeks(planned.missed)
+  claim (missed_weeks(shown) == 0) == every individual in shown { individual.missed.is_empty() }
+
+  prove every apprentice, individual in shown {
+    individual.missed.sum(shortfall => shortfall.weeks) == planned.missed[apprentice].sum()
+      and (planned.missed[apprentice].sum() == 0) == individual.missed.is_empty()
+  } by {
+    row_adds_up(planned, apprentice, planned.shop.departments.size)
+  }
+}
+
+proof fn row_adds_up(planned: Plan, apprentice: Size, end: Size) {
+  require apprentice < planned.shop.apprentices.size, end <= planned.shop.departments.size
+  claim shortfalls_before(planned, apprentice, end).sum(shortfall => shortfall.weeks)
+    == planned.missed[apprentice][..end].sum()
+  claim shortfalls_before(planned, apprentice, end).is_empty()
+    == (planned.missed[apprentice][..end].sum() == 0)
+
+  if end > 0 { row_adds_up(planned, apprentice, end - 1) }
 }

@@ -28,6 +28,15 @@ fn report_error(exit_code: u8, message: Str) -> u8 {
 }
 
 fn main() -> u8 {
+  // Apart from --help, it exits with 0 or 1 only once the plans are printed, and with 1 exactly if
+  // one of them has missed weeks.
+  claim if result <= 1 and not cli.report called {
+    any report.text(plans, _) returned output {
+      any io.write_stdout(printed) returned _ { printed == output.bytes }
+        and (result == 0) == every individual in plans { individual.missed.is_empty() }
+    }
+  }
+
   options = cli.read<Options>("turns") catch e { return cli.report(e) }
   shop = read_workshop(options.file) catch e {
     return match e {

@@ -1,13 +1,13 @@
 // A whole workshop's plan, and each apprentice's part of it.
 import time { Date }
 import ./dated {
-  shows_activity, shows_missed, shows_plan, shows_stretch, shows_weeks, weeks_before,
+  missed_weeks, shows_activity, shows_missed, shows_plan, shows_stretch, shows_weeks, weeks_before,
 }
 import ./electives
 import ./places { Seating }
 import ./promises {
   could_elect, could_use, follows_rotation, is_ahead, is_fair_elective_week, is_fair_week,
-  misses_something, occupied, needs_kept_place, weeks_spent,
+  misses_something, occupied, needs_kept_place, total_weeks, weeks_spent,
 }
 import ./rota
 import ./workshop { Workshop }
@@ -32,7 +32,7 @@ pub type Plan {
   claim rota.is_tally(@shop, @required, @missed)
 
 pub fn Plan.new(shop: Workshop) -> Plan {
-  claim identical(result.shop, shop)
+  claim identical(result.shop, shop) and result.missed == rota.best_rota(shop).owed
 
   required = rota.full_rota(shop)
   Plan {
@@ -60,6 +60,11 @@ pub data IndividualPlan {
 // The apprentices are in the order that they were entered.
 pub fn Plan.individual_plans(self) -> List<IndividualPlan> {
   claim shows_plan(result, self)
+  claim missed_weeks(result) == total_weeks(@missed)
+      and (missed_weeks(result) == 0)
+        == every individual in result { individual.missed.is_empty() } by {
+    dated.shortfalls_add_up(result, self)
+  }
 
   List.filled_by(@shop.apprentices.size, number => IndividualPlan {
     apprentice: @shop.apprentices[number].name,

@@ -28,6 +28,9 @@ pub spec fn still_owed(shop: Workshop, past: [Seating], apprentice: Size, depart
   shop.apprentices[apprentice].owed[department] - weeks_spent(past, apprentice, department)
 }
 
+// The weeks in a table that has a row for each apprentice.
+pub spec fn total_weeks(rows: [List<u32>]) -> Int { rows.sum(row => row.sum()) }
+
 // The apprentice is at work this week, and completed the prerequisites in earlier weeks.
 pub spec fn may_enter(shop: Workshop, past: [Seating], apprentice: Size, department: Size) -> Bool {
   apprentice < shop.apprentices.size

@@ -1,10 +1,14 @@
 // Writes the individual plans and the shortages as text for the training manager.
 import printf
 import unicode
+import ./dated { missed_weeks }
 import ./plan { Activity, IndividualPlan }
 import ./shortages { Addition, Shortages }
 
 pub fn text(plans: [IndividualPlan], found: Shortages) -> Text {
+  // The closing lines are about the same missed weeks as the plans above them.
+  proved require found.missed_weeks == missed_weeks(plans)
+
   (plans.map(individual_text) + [shortages_text(found)]).join("\n")
 }
 

@@ -4,7 +4,7 @@ import ./matching
 import ./places { Choices, Seating, allot, is_queue_of, new_queue }
 import ./promises {
   could_use, is_fair_week, is_more_urgent, present_weeks_from, still_owed, time_to_spare,
-  was_just_placed,
+  total_weeks, was_just_placed,
 }
 import ./workshop { Workshop }
 
@@ -39,7 +39,7 @@ type Tactic = stay_on | bottleneck_first
 // Tries each tactic, and keeps the rota that misses the fewest weeks. Staying on wins a tie, since
 // it makes for longer turns. The rota stops as soon as there's no required turn left to give.
 pub fn best_rota(shop: Workshop) -> Rota {
-  claim identical(result.shop, shop)
+  claim identical(result.shop, shop) and result.is_settled()
 
   steady = settled_rota(shop, :stay_on)
   if steady.owed_weeks() == shop.weeks_that_cannot_fit() { return steady }
@@ -51,15 +51,22 @@ pub fn best_rota(shop: Workshop) -> Rota {
 pub fn full_rota(shop: Workshop) -> Rota {
   claim identical(result.shop, shop)
   claim every apprentice in shop.apprentices { apprentice.exam_week <= result.weeks.size }
+  claim result.owed == best_rota(shop).owed
 
   var rota = best_rota(shop)
+  spec owed = rota.owed
   week_count = shop.week_count()
-  while rota.weeks.size < week_count { rota.add_week() }
+  while rota.weeks.size < week_count {
+    invariant rota.is_settled() and rota.owed == owed
+
+    rota.add_week()
+  }
+
   rota
 }
 
 fn settled_rota(shop: Workshop, tactic: Tactic) -> Rota {
-  claim identical(result.shop, shop)
+  claim identical(result.shop, shop) and result.is_settled()
 
   var rota = Rota(shop, tactic)
   while rota.has_turns_to_give() { rota.add_week() }
@@ -79,9 +86,27 @@ fn Rota.new(take shop: Workshop, tactic: Tactic) -> Rota {
 }
 
 // The required weeks that haven't been planned, for all the apprentices together.
-pub fn Rota.owed_weeks(self) -> Int { @owed.sum(row => row.sum(weeks => Int(weeks))) }
+pub fn Rota.owed_weeks(self) -> Int {
+  claim result == total_weeks(@owed)
+
+  @owed.sum(row => row.sum(weeks => Int(weeks)))
+}
+
+// Nobody who has a week at work left owes a department that has places and is open to them.
+pub spec fn Rota.is_settled(self) -> Bool {
+  every apprentice, owed in @owed {
+    every number, department in @shop.departments {
+      @weeks_left[apprentice] == 0
+        or owed[number] == 0
+        or department.places == 0
+        or any earlier in department.prerequisites { owed[earlier] > 0 }
+    }
+  }
+}
 
 fn Rota.has_turns_to_give(self) -> Bool {
+  claim result == not @is_settled()
+
   for apprentice, owed in @owed {
     if @weeks_left[apprentice] == 0 { continue }
     for number, department in @shop.departments {
@@ -94,8 +119,13 @@ fn Rota.has_turns_to_give(self) -> Bool {
 
 fn Rota.add_week(edit self) {
   claim identical(@shop, old @shop) and @weeks.size == (old @weeks).size + 1
+  claim if (old self).is_settled() { @is_settled() and @owed == old @owed }
 
   seating = @next_seating()
+  prove if @is_settled() {
+    every seat in seating { seat is none }
+  }
+
   for number, apprentice in @shop.apprentices {
     if apprentice.is_available(@weeks.size) { @weeks_left[number] -= 1 }
     if seating[number] is some(department) { @owed[number][department] -= 1 }

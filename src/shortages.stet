@@ -1,5 +1,6 @@
 // Finds where more places would prevent missed requirements, by planning again with them.
 import ./places { headcount }
+import ./promises { total_weeks }
 import ./rota { best_rota }
 import ./workshop { Workshop }
 
@@ -21,6 +22,8 @@ pub data Addition { department: Text, places: Size }
 pub data Bottleneck { addition: Addition, prevented_weeks: Int }
 
 pub fn find(shop: Workshop) -> Shortages {
+  claim result.missed_weeks == total_weeks(best_rota(shop).owed)
+
   missed_weeks = best_rota(shop).owed_weeks()
   unpreventable_weeks = shop.weeks_that_cannot_fit()
   var found = Shortages { missed_weeks, unpreventable_weeks, bottlenecks: [], remedy: [] }
