@@ -35,6 +35,9 @@ pub type Workshop {
   // For each apprentice, the weeks at work between the start and the exam.
   pub readonly available_weeks: List<Int>,
 } where refers_to_known_departments(departments, apprentices)
+  claim every later, department in @departments {
+    every earlier in 0..later { @departments[earlier].name != department.name }
+  }
   claim @available_weeks.size == @apprentices.size
   claim every number, apprentice in @apprentices {
     @available_weeks[number] == promises.present_weeks_from(apprentice, 0)
@@ -97,10 +100,25 @@ pub fn Workshop.new(entered: Entries) -> Workshop {
 // `extra` has a number for each department.
 pub fn Workshop.with_extra_places(self, extra: [Size]) -> Workshop {
   require extra.size == @departments.size
+  claim result.is_enlarged_from(self, extra)
 
   var departments = @departments
   for number, edit department in departments { department.places += extra[number] }
   Workshop { ..self, departments }
+}
+
+// Nothing differs but the places.
+pub spec fn Workshop.is_enlarged_from(self, shop: Workshop, extra: [Int]) -> Bool {
+  @start == shop.start
+    and @apprentices == shop.apprentices
+    and @teaching_order == shop.teaching_order
+    and @available_weeks == shop.available_weeks
+    and @departments.size == shop.departments.size == extra.size
+    and every number, department in shop.departments {
+      @departments[number].name == department.name
+        and @departments[number].prerequisites == department.prerequisites
+        and @departments[number].places == department.places + extra[number]
+    }
 }
 
 // The plan ends with the last week before the last exam.
