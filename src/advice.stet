@@ -1,4 +1,5 @@
 // What the advice on places means (rule 7), as terms for claims.
+import ./promises { total_weeks }
 import ./rota { best_rota }
 import ./shortages { Addition, Bottleneck }
 import ./workshop { Workshop }
@@ -26,4 +27,8 @@ pub spec fn places_added(additions: [Addition], department: Text) -> Int {
 }
 
 // To a proof, this is none only if planning doesn't return.
-pub fn planned_misses(shop: Workshop) -> Int? { best_rota(shop).owed_weeks() }
+pub fn planned_misses(shop: Workshop) -> Int? {
+  claim result == total_weeks(best_rota(shop).owed)
+
+  best_rota(shop).owed_weeks()
+}

@@ -82,6 +82,9 @@ pub fn Mistake.message(self) -> Text {
 pub fn Workshop.new(entered: Entries) -> Workshop {
   claim if succeeds { is_as_entered(result, entered) and is_acceptable(entered) }
   claim if is_acceptable(entered) { succeeds or fails Mistake.circular_prerequisites(_) }
+  claim if succeeds {
+    result.teaching_order == prerequisites_first(result.departments.map(each => each.prerequisites))
+  }
 
   if entered.start.weekday() != 1 { fail Mistake.start_is_not_monday(entered.start) }
   numbers = number_departments(entered)
@@ -259,16 +262,23 @@ fn read_department(entry: entries.Department, entered: Entries, numbers: Numbers
 }
 
 fn teaching_order(departments: [Department]) -> List<Size> {
-  needs = graph.Graph.of(departments, (edges, department) => {
-    for earlier in department.prerequisites { edges.add(earlier) }
-  })
+  claim if succeeds {
+    result == prerequisites_first(departments.map(each => each.prerequisites))
+  }
 
-  order = needs.reverse_toposort() catch cycle {
+  prerequisites_first(departments.map(each => each.prerequisites)) catch cycle {
     circle = cycle.nodes + [cycle.nodes[0]]
     fail Mistake.circular_prerequisites(circle.map(number => departments[number].name))
   }
+}
 
-  order.map(number => Size(number))
+// This sees only each department's prerequisites, so that adding places can't change the order.
+pub fn prerequisites_first(prerequisites: [List<Size>]) -> List<Size> {
+  needs = graph.Graph.of(prerequisites, (edges, needed) => {
+    for earlier in needed { edges.add(earlier) }
+  })
+
+  needs.reverse_toposort().map(number => Size(number))
 }
 
 fn read_apprentice(entry: entries.Apprentice, entered: Entries, numbers: Numbers) -> Apprentice {

@@ -1,0 +1,170 @@
+// Rule 7, from the entries to the individual plans: the manager adds the advised places to the
+// entries, plans again, and gets what was promised.
+import ./advice { extra_places, places_added, planned_misses, would_miss }
+import ./dated { missed_weeks }
+import ./entries { Entries }
+import ./meaning {
+  are_good_names, is_acceptable, is_as_entered, is_apprentice_of, is_department_of, key_of,
+  refers_to,
+}
+import ./plan { IndividualPlan, Plan }
+import ./promises { total_weeks }
+import ./rota { best_rota }
+import ./shortages { Addition, Bottleneck }
+import ./workshop { Apprentice, Department, Workshop }
+
+pub proof fn each_bottleneck_prevents_its_weeks(
+  entered: Entries,
+  advised: Bottleneck,
+  edited: Entries,
+) {
+  require Workshop(entered) succeeds, Workshop(edited) succeeds
+  require shortages.find(Workshop(entered)) returns _
+  require shortages.find(Workshop(entered)).bottlenecks.has(advised)
+  require follows_advice(edited, entered, [advised.addition])
+  claim if plans_for(entered) returns before and plans_for(edited) returns after {
+    missed_weeks(after) == missed_weeks(before) - advised.prevented_weeks
+  }
+
+  shop = Workshop(entered)
+  editing_enlarges(entered, edited, [advised.addition])
+  replanning_agrees(
+    shop,
+    Workshop(edited),
+    extra_places(shop, [advised.addition]),
+    shortages.find(shop).missed_weeks - advised.prevented_weeks,
+  )
+}
+
+pub proof fn the_remedy_prevents_all_it_can(entered: Entries, edited: Entries) {
+  require Workshop(entered) succeeds, Workshop(edited) succeeds
+  require shortages.find(Workshop(entered)) returns _
+  require follows_advice(edited, entered, shortages.find(Workshop(entered)).remedy)
+  claim if plans_for(edited) returns after {
+    missed_weeks(after) == shortages.find(Workshop(entered)).unpreventable_weeks
+  }
+
+  shop = Workshop(entered)
+  found = shortages.find(shop)
+  editing_enlarges(entered, edited, found.remedy)
+  replanning_agrees(
+    shop,
+    Workshop(edited),
+    extra_places(shop, found.remedy),
+    found.unpreventable_weeks,
+  )
+}
+
+// What the command does with its entries.
+fn plans_for(entered: Entries) -> List<IndividualPlan> {
+  claim if succeeds {
+    missed_weeks(result) == total_weeks(best_rota(Workshop(entered)).owed)
+  }
+
+  Plan(Workshop(entered)).individual_plans()
+}
+
+// The edited entries are the same as those entered, but with the places added.
+spec fn follows_advice(edited: Entries, entered: Entries, additions: [Addition]) -> Bool {
+  edited.start == entered.start
+    and identical(edited.apprentices, entered.apprentices)
+    and edited.departments.size == entered.departments.size
+    and every number, entry in entered.departments {
+      edited.departments[number].name == entry.name
+        and edited.departments[number].required_weeks == entry.required_weeks
+        and edited.departments[number].prerequisites == entry.prerequisites
+        and edited.departments[number].places == entry.places + places_added(additions, entry.name)
+    }
+}
+
+proof fn editing_enlarges(entered: Entries, edited: Entries, additions: [Addition]) {
+  require Workshop(entered) succeeds, Workshop(edited) succeeds
+  require follows_advice(edited, entered, additions)
+
+  spec shop = Workshop(entered)
+  spec larger = Workshop(edited)
+  claim larger.is_enlarged_from(shop, extra_places(shop, additions))
+
+  prove is_as_entered(shop, entered) and is_as_entered(larger, edited)
+  prove every number, department in shop.departments {
+    larger.departments[number].prerequisites == department.prerequisites
+  } by {
+    prove every at, name in entered.departments[number].prerequisites {
+      larger.departments[number].prerequisites[at] == department.prerequisites[at]
+    } by {
+      names_one_department(
+        name,
+        department.prerequisites[at],
+        larger.departments[number].prerequisites[at],
+        entered,
+      )
+    }
+  }
+
+  prove larger.departments.map(each => each.prerequisites)
+    == shop.departments.map(each => each.prerequisites)
+  prove every number, apprentice in shop.apprentices {
+    larger.apprentices[number] == apprentice
+  } by {
+    same_apprentice(
+      apprentice,
+      larger.apprentices[number],
+      entered.apprentices[number],
+      entered,
+      edited,
+      additions,
+    )
+  }
+
+  prove larger.apprentices == shop.apprentices
+  prove larger.available_weeks == shop.available_weeks
+}
+
+proof fn names_one_department(name: Text, one: Int, other: Int, entered: Entries) {
+  require is_acceptable(entered), refers_to(name, one, entered), refers_to(name, other, entered)
+  claim one == other
+
+  spec names = entered.departments.map(department => department.name)
+  prove names[one] == entered.departments[one].name
+    and names[other] == entered.departments[other].name
+}
+
+proof fn same_apprentice(
+  one: Apprentice,
+  other: Apprentice,
+  entry: entries.Apprentice,
+  entered: Entries,
+  edited: Entries,
+  additions: [Addition],
+) {
+  require is_acceptable(entered), follows_advice(edited, entered, additions)
+  require is_apprentice_of(one, entry, entered), is_apprentice_of(other, entry, edited)
+  claim one == other
+
+  prove every name: Text {
+    every number: Int {
+      refers_to(name, number, entered) == refers_to(name, number, edited)
+    }
+  }
+
+  prove every number, weeks in one.owed { other.owed[number] == weeks }
+  prove every at, block in one.school { other.school[at] == block }
+  prove every at, wish in one.wishes { other.wishes[at] == wish } by {
+    names_one_department(
+      entry.wishes[at].department,
+      wish.department,
+      other.wishes[at].department,
+      entered,
+    )
+  }
+}
+
+proof fn replanning_agrees(shop: Workshop, larger: Workshop, extra: [Int], weeks: Int) {
+  require would_miss(shop, extra, weeks), larger.is_enlarged_from(shop, extra)
+  claim planned_misses(larger) == weeks
+
+  // There's only one workshop that has these extra places.
+  prove every other: Workshop {
+    if other.is_enlarged_from(shop, extra) { identical(other, larger) }
+  }
+}
