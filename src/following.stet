@@ -8,7 +8,7 @@ import ./meaning {
   refers_to,
 }
 import ./plan { IndividualPlan, Plan }
-import ./promises { total_weeks }
+import ./promises { excess_weeks, still_owed, time_to_spare, total_weeks }
 import ./rota { best_rota }
 import ./shortages { Addition, Bottleneck }
 import ./workshop { Apprentice, Department, Workshop }
@@ -53,6 +53,45 @@ pub proof fn the_remedy_prevents_all_it_can(entered: Entries, edited: Entries) {
     extra_places(shop, found.remedy),
     found.unpreventable_weeks,
   )
+}
+
+// No plan for the same apprentices misses less than the remedy's, whatever its places.
+pub proof fn no_places_prevent_the_rest(shop: Workshop, other: Plan) {
+  require other.shop.apprentices == shop.apprentices
+  claim if shortages.find(shop) returns found {
+    total_weeks(other.missed) >= found.unpreventable_weeks
+  }
+
+  prove every number, apprentice in shop.apprentices {
+    other.missed[number].sum() >= excess_weeks(apprentice)
+  } by {
+    turns_need_weeks_at_work(other, number, other.required.size)
+  }
+}
+
+// Each week at work covers at most one required week.
+proof fn turns_need_weeks_at_work(planned: Plan, number: Size, week: Size) {
+  require number < planned.shop.apprentices.size, week <= planned.required.size
+  claim time_to_spare(planned.shop, planned.required[..week], number)
+    <= time_to_spare(planned.shop, planned.required[..0], number)
+
+  if week > 0 {
+    turns_need_weeks_at_work(planned, number, week - 1)
+    if planned.required[week - 1][number] is some(department) {
+      sum_differs_at(
+        range_list(0, planned.shop.departments.size),
+        department,
+        each => still_owed(planned.shop, planned.required[..week], number, each),
+        each => still_owed(planned.shop, planned.required[..week - 1], number, each),
+      )
+    } else {
+      sum_same(
+        range_list(0, planned.shop.departments.size),
+        each => still_owed(planned.shop, planned.required[..week], number, each),
+        each => still_owed(planned.shop, planned.required[..week - 1], number, each),
+      )
+    }
+  }
 }
 
 // What the command does with its entries.

@@ -54,6 +54,12 @@ pub spec fn time_to_spare(shop: Workshop, past: [Seating], apprentice: Size) -> 
     - range_list(0, shop.departments.size).sum(each => still_owed(shop, past, apprentice, each))
 }
 
+// The weeks that the apprentice owes beyond those that they have at work. No places can help with
+// those.
+pub spec fn excess_weeks(apprentice: Apprentice) -> Int {
+  max(apprentice.owed.sum() - present_weeks_from(apprentice, 0), 0)
+}
+
 // Whether `one` has a better claim to a contested place than `other`.
 pub spec fn is_more_urgent(shop: Workshop, past: [Seating], one: Size, other: Size) -> Bool {
   if one >= shop.apprentices.size or other >= shop.apprentices.size { return false }

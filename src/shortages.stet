@@ -1,7 +1,7 @@
 // Finds where more places would prevent missed requirements, by planning again with them.
 import ./advice { extra_places, is_true_of, places_added, planned_misses, would_miss }
 import ./places { headcount }
-import ./promises { total_weeks }
+import ./promises { excess_weeks, total_weeks }
 import ./rota { best_rota }
 import ./workshop { Workshop }
 
@@ -24,6 +24,7 @@ pub data Bottleneck { addition: Addition, prevented_weeks: Int }
 
 pub fn find(shop: Workshop) -> Shortages {
   claim result.missed_weeks == total_weeks(best_rota(shop).owed)
+  claim result.unpreventable_weeks == shop.apprentices.sum(apprentice => excess_weeks(apprentice))
   claim every each in result.bottlenecks { is_true_of(each, shop, result.missed_weeks) }
   claim would_miss(shop, extra_places(shop, result.remedy), result.unpreventable_weeks)
 

@@ -133,8 +133,12 @@ pub fn Workshop.week_count(self) -> Size {
 
 // The required weeks that would be missed however many places there were.
 pub fn Workshop.weeks_that_cannot_fit(self) -> Int {
+  claim result == @apprentices.sum(apprentice => promises.excess_weeks(apprentice))
+
   var total = 0
   for number, apprentice in @apprentices {
+    invariant total == @apprentices[..number].sum(each => promises.excess_weeks(each))
+
     total += max(apprentice.owed.sum(weeks => Int(weeks)) - @available_weeks[number], 0)
   }
 
