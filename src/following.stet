@@ -3,15 +3,12 @@
 import ./advice { extra_places, places_added, planned_misses, would_miss }
 import ./dated { missed_weeks }
 import ./entries { Entries }
-import ./meaning {
-  are_good_names, is_acceptable, is_as_entered, is_apprentice_of, is_department_of, key_of,
-  refers_to,
-}
-import ./plan { IndividualPlan, Plan }
+import ./harms { plans_for }
+import ./meaning { is_acceptable, is_apprentice_of, is_as_entered, names_one_department, refers_to }
+import ./plan { Plan }
 import ./promises { excess_weeks, still_owed, time_to_spare, total_weeks }
-import ./rota { best_rota }
 import ./shortages { Addition, Bottleneck }
-import ./workshop { Apprentice, Department, Workshop }
+import ./workshop { Apprentice, Workshop }
 
 pub proof fn each_bottleneck_prevents_its_weeks(
   entered: Entries,
@@ -94,15 +91,6 @@ proof fn turns_need_weeks_at_work(planned: Plan, number: Size, week: Size) {
   }
 }
 
-// What the command does with its entries.
-fn plans_for(entered: Entries) -> List<IndividualPlan> {
-  claim if succeeds {
-    missed_weeks(result) == total_weeks(best_rota(Workshop(entered)).owed)
-  }
-
-  Plan(Workshop(entered)).individual_plans()
-}
-
 // The edited entries are the same as those entered, but with the places added.
 spec fn follows_advice(edited: Entries, entered: Entries, additions: [Addition]) -> Bool {
   edited.start == entered.start
@@ -157,15 +145,6 @@ proof fn editing_enlarges(entered: Entries, edited: Entries, additions: [Additio
 
   prove larger.apprentices == shop.apprentices
   prove larger.available_weeks == shop.available_weeks
-}
-
-proof fn names_one_department(name: Text, one: Int, other: Int, entered: Entries) {
-  require is_acceptable(entered), refers_to(name, one, entered), refers_to(name, other, entered)
-  claim one == other
-
-  spec names = entered.departments.map(department => department.name)
-  prove names[one] == entered.departments[one].name
-    and names[other] == entered.departments[other].name
 }
 
 proof fn same_apprentice(
