@@ -1,10 +1,13 @@
 // The harms that no plan may do, as the manager would check for them: by names and dates, from the
 // entries to the individual plans. The rules here don't mention week numbers or the weekly tables.
 import time { Date }
-import ./dated { missed_weeks, shows_plan, shows_stretch, shows_activity, weeks_before }
+import ./dated {
+  missed_weeks, shortfalls_before, shows_activity, shows_plan, shows_stretch, shows_weeks,
+  weeks_before,
+}
 import ./entries { Entries }
 import ./meaning { is_acceptable, is_as_entered, is_owed, refers_to }
-import ./plan { IndividualPlan, Plan, Stretch }
+import ./plan { IndividualPlan, Plan, Shortfall, Stretch }
 import ./promises { occupied, total_weeks, weeks_spent }
 import ./rota { best_rota }
 import ./workshop { Workshop }
@@ -23,6 +26,8 @@ pub fn plans_for(entered: Entries) -> List<IndividualPlan> {
   proof absences_are_kept_free(shown, planned, entered)
   proof stretches_follow_on(shown, planned)
   proof headcounts_fit(shown, planned, entered)
+  proof prerequisites_are_shown_first(shown, planned, entered)
+  proof required_weeks_add_up(shown, planned, entered)
   shown
 }
 
@@ -64,6 +69,77 @@ pub spec fn is_there(individual: IndividualPlan, department: Text, day: Date) ->
 
 pub spec fn is_placement(stretch: Stretch, department: Text) -> Bool {
   stretch.activity is :required(name) | :elective(name) and name == department
+}
+
+// The stretches before a placement have all the weeks that were owed in each of its prerequisites.
+pub spec fn prerequisites_come_first(shown: [IndividualPlan], entered: Entries) -> Bool {
+  shown.size == entered.apprentices.size and every number, entry in entered.apprentices {
+    every at in 0..shown[number].stretches.size {
+      is_prepared(shown[number].stretches, at, entry, entered)
+    }
+  }
+}
+
+pub spec fn is_prepared(
+  stretches: [Stretch],
+  at: Int,
+  entry: entries.Apprentice,
+  entered: Entries,
+) -> Bool {
+  0 <= at < stretches.size and every number in 0..entered.departments.size {
+    if is_placement(stretches[at], entered.departments[number].name) {
+      completes_all(stretches[..at], entered.departments[number].prerequisites, entry, entered)
+    }
+  }
+}
+
+pub spec fn completes_all(
+  done: [Stretch],
+  names: [Text],
+  entry: entries.Apprentice,
+  entered: Entries,
+) -> Bool {
+  every at in 0..names.size { completes(done, names[at], entry, entered) }
+}
+
+pub spec fn completes(
+  done: [Stretch],
+  name: Text,
+  entry: entries.Apprentice,
+  entered: Entries,
+) -> Bool {
+  opaque
+  any number, department in entered.departments {
+    refers_to(name, number, entered)
+      and is_owed(required_weeks(done, department.name), entry, number, entered)
+  }
+}
+
+// In each department, the planned and the missed weeks add up to exactly what was owed.
+pub spec fn no_required_week_is_lost(shown: [IndividualPlan], entered: Entries) -> Bool {
+  shown.size == entered.apprentices.size and every at, entry in entered.apprentices {
+    every number, department in entered.departments {
+      is_owed(
+        required_weeks(shown[at].stretches, department.name)
+          + weeks_short(shown[at].missed, department.name),
+        entry,
+        number,
+        entered,
+      )
+    }
+  }
+}
+
+pub spec fn required_weeks(stretches: [Stretch], department: Text) -> Int {
+  stretches.sum(stretch => if stretch.activity is :required(name) and name == department {
+    stretch.weeks
+  } else {
+    0
+  })
+}
+
+pub spec fn weeks_short(missed: [Shortfall], department: Text) -> Int {
+  missed.sum(shortfall => if shortfall.department == department { shortfall.weeks } else { 0 })
 }
 
 // The rest of this file proves those rules.
@@ -205,4 +281,196 @@ proof fn count_within_two(
   if last >= 0 {
     count_within_two(shown[..last], required[..last], elective[..last], name, day, department)
   }
+}
+
+proof fn prerequisites_are_shown_first(shown: [IndividualPlan], planned: Plan, entered: Entries) {
+  require is_acceptable(entered), is_as_entered(planned.shop, entered), shows_plan(shown, planned)
+  claim prerequisites_come_first(shown, entered)
+
+  prove every number, entry in entered.apprentices {
+    every at in 0..shown[number].stretches.size {
+      is_prepared(shown[number].stretches, at, entry, entered)
+    }
+  } by {
+    stretch_is_prepared(shown[number].stretches, at, planned, number, entered)
+  }
+}
+
+proof fn stretch_is_prepared(
+  stretches: [Stretch],
+  at: Size,
+  planned: Plan,
+  apprentice: Size,
+  entered: Entries,
+) {
+  require is_acceptable(entered), is_as_entered(planned.shop, entered)
+  require shows_weeks(stretches, planned, apprentice), at < stretches.size
+  claim is_prepared(stretches, at, entered.apprentices[apprentice], entered)
+
+  prove every later in 0..entered.departments.size {
+    if is_placement(stretches[at], entered.departments[later].name) {
+      completes_all(
+        stretches[..at],
+        entered.departments[later].prerequisites,
+        entered.apprentices[apprentice],
+        entered,
+      )
+    }
+  } by {
+    placement_is_prepared(stretches, at, planned, apprentice, later, entered)
+  }
+}
+
+proof fn placement_is_prepared(
+  stretches: [Stretch],
+  at: Size,
+  planned: Plan,
+  apprentice: Size,
+  later: Size,
+  entered: Entries,
+) {
+  require is_as_entered(planned.shop, entered), shows_weeks(stretches, planned, apprentice)
+  require at < stretches.size,
+    later < entered.departments.size,
+    is_placement(stretches[at], entered.departments[later].name)
+  claim completes_all(
+    stretches[..at],
+    entered.departments[later].prerequisites,
+    entered.apprentices[apprentice],
+    entered,
+  )
+
+  prove meaning.is_department_of(
+    planned.shop.departments[later],
+    entered.departments[later],
+    entered,
+  )
+  prove every position, name in entered.departments[later].prerequisites {
+    completes(stretches[..at], name, entered.apprentices[apprentice], entered)
+  } by {
+    spec earlier = planned.shop.departments[later].prerequisites[position]
+    prerequisite_is_completed(stretches, at, planned, apprentice, later, earlier)
+    owed_weeks_complete(stretches[..at], name, planned.shop, apprentice, earlier, entered)
+  }
+}
+
+proof fn owed_weeks_complete(
+  done: [Stretch],
+  name: Text,
+  shop: Workshop,
+  apprentice: Size,
+  number: Size,
+  entered: Entries,
+) {
+  require is_as_entered(shop, entered),
+    apprentice < shop.apprentices.size,
+    refers_to(name, number, entered)
+  require required_weeks(done, shop.departments[number].name)
+    == shop.apprentices[apprentice].owed[number]
+  claim completes(done, name, entered.apprentices[apprentice], entered)
+
+  prove entered.departments[number].name == shop.departments[number].name
+  prove is_owed(
+    required_weeks(done, entered.departments[number].name),
+    entered.apprentices[apprentice],
+    number,
+    entered,
+  )
+}
+
+proof fn prerequisite_is_completed(
+  stretches: [Stretch],
+  at: Size,
+  planned: Plan,
+  apprentice: Size,
+  later: Size,
+  earlier: Size,
+) {
+  require shows_weeks(stretches, planned, apprentice), at < stretches.size
+  require later < planned.shop.departments.size,
+    planned.shop.departments[later].prerequisites.has(earlier)
+  require is_placement(stretches[at], planned.shop.departments[later].name)
+  claim required_weeks(stretches[..at], planned.shop.departments[earlier].name)
+    == planned.shop.apprentices[apprentice].owed[earlier]
+
+  first = weeks_before(stretches, at)
+  prove shows_stretch(stretches[at], first, planned, apprentice)
+  prove shows_activity(stretches[at].activity, planned, apprentice, first)
+  prove planned.required[first][apprentice] == later or planned.elective[first][apprentice] == later
+  prove promises.may_enter(planned.shop, planned.required[..first], apprentice, later)
+  stretches_add_up(stretches, at, planned, apprentice, earlier)
+  prove weeks_spent(planned.required[..first], apprentice, earlier)
+    <= weeks_spent(planned.required, apprentice, earlier)
+  prove planned.missed[apprentice][earlier]
+    == promises.still_owed(planned.shop, planned.required, apprentice, earlier)
+}
+
+proof fn required_weeks_add_up(shown: [IndividualPlan], planned: Plan, entered: Entries) {
+  require is_as_entered(planned.shop, entered), shows_plan(shown, planned)
+  claim no_required_week_is_lost(shown, entered)
+
+  prove every apprentice, individual in shown {
+    every number, department in planned.shop.departments {
+      required_weeks(individual.stretches, department.name)
+          + weeks_short(individual.missed, department.name)
+        == planned.shop.apprentices[apprentice].owed[number]
+    }
+  } by {
+    spec exam_week = planned.shop.apprentices[apprentice].exam_week
+    stretches_add_up(individual.stretches, individual.stretches.size, planned, apprentice, number)
+    shortfalls_by_name(planned, apprentice, planned.shop.departments.size, number)
+    prove every week in exam_week..planned.required.size {
+      planned.required[week][apprentice] is none
+    }
+
+    prove weeks_spent(planned.required[exam_week..], apprentice, number) == 0
+    prove weeks_spent(planned.required, apprentice, number)
+      == weeks_spent(planned.required[..exam_week], apprentice, number)
+  }
+}
+
+proof fn stretches_add_up(
+  stretches: [Stretch],
+  end: Size,
+  planned: Plan,
+  apprentice: Size,
+  department: Size,
+) {
+  require shows_weeks(stretches, planned, apprentice),
+    end <= stretches.size,
+    department < planned.shop.departments.size
+  claim 0 <= weeks_before(stretches, end) <= planned.required.size
+    and required_weeks(stretches[..end], planned.shop.departments[department].name)
+      == weeks_spent(planned.required[..weeks_before(stretches, end)], apprentice, department)
+
+  if end > 0 {
+    stretches_add_up(stretches, end - 1, planned, apprentice, department)
+    stretch = stretches[end - 1]
+    first = weeks_before(stretches, end - 1)
+    prove shows_stretch(stretch, first, planned, apprentice)
+    prove weeks_before(stretches, end) == first + stretch.weeks
+    is_counted =
+      stretch.activity is :required(name) and name == planned.shop.departments[department].name
+    prove every week in first..first + stretch.weeks {
+      (apprentice < planned.required[week].size
+          and planned.required[week][apprentice] == department)
+        == is_counted
+    } by {
+      prove shows_activity(stretch.activity, planned, apprentice, week)
+    }
+
+    prove weeks_spent(planned.required[first..first + stretch.weeks], apprentice, department)
+      == if is_counted { stretch.weeks } else { 0 }
+  }
+}
+
+proof fn shortfalls_by_name(planned: Plan, apprentice: Size, end: Size, department: Size) {
+  require apprentice < planned.shop.apprentices.size
+  require end <= planned.shop.departments.size, department < planned.shop.departments.size
+  claim weeks_short(
+    shortfalls_before(planned, apprentice, end),
+    planned.shop.departments[department].name,
+  ) == if department < end { planned.missed[apprentice][department] } else { 0 }
+
+  if end > 0 { shortfalls_by_name(planned, apprentice, end - 1, department) }
 }
