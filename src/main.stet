@@ -28,6 +28,13 @@ fn report_error(exit_code: u8, message: Str) -> u8 {
 }
 
 fn main() -> u8 {
+  // What's reported is the plan and the advice for the workshop that was read.
+  claim before report.text(plans, found) {
+    any read_workshop(_) returned shop {
+      plans == Plan(shop).individual_plans() and found == shortages.find(shop)
+    }
+  }
+
   // Apart from --help, it exits with 0 or 1 only once the plans are printed, and with 1 exactly if
   // one of them has missed weeks.
   claim if result <= 1 and not cli.report called {
