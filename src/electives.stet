@@ -2,7 +2,7 @@
 import ./places { Choices, Seating, allot, headcount, is_preferred, is_queue_of, new_queue }
 import ./promises {
   could_elect, follows_rotation, is_ahead, is_open_wish, is_passed_over, is_fair_elective_week,
-  needs_kept_place, vacancies, weeks_spent,
+  needs_kept_place, occupied, vacancies, weeks_spent,
 }
 import ./rota { Rota, is_tally }
 import ./workshop { Workshop }
@@ -95,7 +95,7 @@ fn next_seating(
   prove every apprentice, seat in seating {
     every department in 0..capacity.size {
       if is_preferred(choices[apprentice], department, seat) {
-        promises.occupied(seating, department)
+        occupied(seating, department)
             == vacancies(required.shop, required.weeks, past.size, department)
           and every holder, held in seating {
             if held == department { is_ahead(past, holder, apprentice) }
@@ -148,13 +148,6 @@ fn open_wishes(
   wishes = shop.apprentices[apprentice].wishes
   var open = List<Size>()
   for at, wish in wishes {
-    invariant every department: Size {
-      open.has(department) == any earlier in 0..at {
-        wishes[earlier].department == department
-          and is_open_wish(shop, required.weeks, past, apprentice, wishes[earlier])
-      }
-    }
-
     invariant every earlier in 0..at {
       every seat: Size? {
         if is_open_wish(shop, required.weeks, past, apprentice, wishes[earlier])
@@ -166,17 +159,13 @@ fn open_wishes(
 
     is_open = granted[apprentice][wish.department] < wish.weeks
       and shop.departments[wish.department].is_open_to(owed[apprentice])
-    prove is_open == is_open_wish(shop, required.weeks, past, apprentice, wish)
     prove every seat: Size? {
       if is_passed_over(wishes, at, seat) {
         every each in open { seat != each }
       }
     }
 
-    if is_open {
-      open.push(wish.department)
-      prove open[open.size - 1] == wish.department
-    }
+    if is_open { open.push(wish.department) }
   }
 
   open

@@ -4,13 +4,12 @@ part proofs/harms
 
 import time { Date }
 import ./dated {
-  missed_weeks, shortfalls_before, shows_activity, shows_plan, shows_stretch, shows_weeks,
-  weeks_before,
+  missed_weeks, shortfalls_before, shows_plan, shows_stretch, shows_weeks, weeks_before,
 }
 import ./entries { Entries }
 import ./meaning { is_acceptable, is_as_entered, is_owed, refers_to }
 import ./plan { IndividualPlan, Plan, Shortfall, Stretch }
-import ./promises { occupied, total_weeks, weeks_spent }
+import ./promises { total_weeks, weeks_spent }
 import ./rota { best_rota }
 import ./workshop { Workshop }
 

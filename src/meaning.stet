@@ -119,8 +119,4 @@ pub fn key_of(name: Str) -> Text? { unicode.name_key(name) }
 pub proof fn names_one_department(name: Text, one: Int, other: Int, entered: Entries) {
   require is_acceptable(entered), refers_to(name, one, entered), refers_to(name, other, entered)
   claim one == other
-
-  spec names = entered.departments.map(department => department.name)
-  prove names[one] == entered.departments[one].name
-    and names[other] == entered.departments[other].name
 }

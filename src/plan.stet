@@ -82,9 +82,6 @@ fn Plan.stretches(self, apprentice: Size) -> List<Stretch> {
   var stretches = List<Stretch>(), week: Size = 0
   while week < exam_week {
     invariant week == weeks_before(stretches, stretches.size) and week <= exam_week
-    invariant every at, stretch in stretches {
-      shows_stretch(stretch, weeks_before(stretches, at), self, apprentice)
-    }
 
     stretch = @stretch_from(apprentice, week)
     week += stretch.weeks
@@ -102,8 +99,6 @@ fn Plan.stretch_from(self, apprentice: Size, first: Size) -> Stretch {
   activity = @activity(apprentice, first)
   var end = first + 1
   while end < @shop.apprentices[apprentice].exam_week and @activity(apprentice, end) == activity {
-    invariant every week in first..end { shows_activity(activity, self, apprentice, week) }
-
     end += 1
   }
 
@@ -142,8 +137,6 @@ fn Plan.shortfalls(self, apprentice: Size) -> List<Shortfall> {
 
   var shortfalls = List<Shortfall>()
   for number, weeks in @missed[apprentice] {
-    invariant shortfalls == dated.shortfalls_before(self, apprentice, number)
-
     if weeks > 0 {
       shortfalls.push(Shortfall { department: @shop.departments[number].name, weeks })
     }

@@ -54,14 +54,8 @@ pub fn full_rota(shop: Workshop) -> Rota {
   claim result.owed == best_rota(shop).owed
 
   var rota = best_rota(shop)
-  spec owed = rota.owed
   week_count = shop.week_count()
-  while rota.weeks.size < week_count {
-    invariant rota.is_settled() and rota.owed == owed
-
-    rota.add_week()
-  }
-
+  while rota.weeks.size < week_count { rota.add_week() }
   rota
 }
 

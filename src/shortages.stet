@@ -78,9 +78,6 @@ fn bottleneck(shop: Workshop, department: Size, missed_weeks: Int) -> Bottleneck
   most_needed = shop.apprentices.count(apprentice => apprentice.owed[department] > 0)
   var extra = List<Size>.filled(shop.departments.size, 0)
   for enlarged in existing + 1..=most_needed {
-    invariant extra.size == shop.departments.size
-      and every other, places in extra { other == department or places == 0 }
-
     extra[department] = enlarged - existing
     trial = best_rota(shop.with_extra_places(extra))
     prevented_weeks = missed_weeks - trial.owed_weeks()
@@ -90,8 +87,6 @@ fn bottleneck(shop: Workshop, department: Size, missed_weeks: Int) -> Bottleneck
     is_filled = trial.weeks.any(seating => headcount(seating, department) == enlarged)
     if prevented_weeks > 0 and is_filled {
       more = addition(shop, department, extra[department])
-      prove trial.shop.is_enlarged_from(shop, extra)
-        and planned_misses(trial.shop) == missed_weeks - prevented_weeks
       prove extra_places(shop, [more]) == extra
       return Bottleneck { addition: more, prevented_weeks }
     }
@@ -115,21 +110,11 @@ fn remedy(shop: Workshop, target: Int) -> List<Size> {
 
   var has_shrunk = true
   while has_shrunk {
-    invariant would_miss(shop, extra, target)
-
     has_shrunk = false
     for department in 0..extra.size {
-      invariant would_miss(shop, extra, target)
-
       if extra[department] == 0 { continue }
-      spec before = extra
       extra[department] -= 1
-      if is_enough(shop, extra, target) {
-        has_shrunk = true
-      } else {
-        extra[department] += 1
-        prove extra == before
-      }
+      if is_enough(shop, extra, target) { has_shrunk = true } else { extra[department] += 1 }
     }
   }
 

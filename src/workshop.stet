@@ -89,8 +89,8 @@ pub fn Workshop.new(entered: Entries) -> Workshop {
   if entered.start.weekday() != 1 { fail Mistake.start_is_not_monday(entered.start) }
   numbers = number_departments(entered)
   _ = number_names(entered.apprentices.map(apprentice => apprentice.name))
-  departments = entered.departments.map(each => read_department(each, entered, numbers))
-  apprentices = entered.apprentices.map(each => read_apprentice(each, entered, numbers))
+  departments = read_departments(entered, numbers)
+  apprentices = read_apprentices(entered, numbers)
   Workshop {
     start: entered.start,
     teaching_order: teaching_order(departments),
@@ -137,8 +137,6 @@ pub fn Workshop.weeks_that_cannot_fit(self) -> Int {
 
   var total = 0
   for number, apprentice in @apprentices {
-    invariant total == @apprentices[..number].sum(each => promises.excess_weeks(each))
-
     total += max(apprentice.owed.sum(weeks => Int(weeks)) - @available_weeks[number], 0)
   }
 
@@ -192,9 +190,7 @@ fn number_departments(entered: Entries) -> Numbers {
   claim succeeds == are_good_names(entered.departments.map(department => department.name))
   claim if succeeds { is_numbering(result, entered) }
 
-  names = entered.departments.map(department => department.name)
-  prove every number, department in entered.departments { names[number] == department.name }
-  number_names(names)
+  number_names(entered.departments.map(department => department.name))
 }
 
 fn number_names(names: [Text]) -> Numbers {
@@ -210,7 +206,6 @@ fn number_names(names: [Text]) -> Numbers {
   var numbers = Map<Text, Size>()
   for number, name in names {
     key = unicode.name_key(name)
-    prove key_of(name) == key
     prove if numbers.get(key) is some(earlier) {
       earlier < number and key_of(names[earlier]) == key
     }
@@ -250,22 +245,43 @@ fn find_departments(names: [Text], owner: Str, numbers: Numbers) -> List<Size> {
   found
 }
 
+fn read_departments(entered: Entries, numbers: Numbers) -> List<Department> {
+  proved require is_numbering(numbers, entered)
+  claim succeeds == every entry in entered.departments { is_acceptable_department(entry, entered) }
+
+  entered.departments.map(each => read_department(each, entered, numbers))
+}
+
 fn read_department(entry: entries.Department, entered: Entries, numbers: Numbers) -> Department {
   proved require is_numbering(numbers, entered)
   claim succeeds == is_acceptable_department(entry, entered)
   claim if succeeds { is_department_of(result, entry, entered) }
 
   prerequisites = find_departments(entry.prerequisites, entry.name, numbers)
+
+  // These two steps only make the proof quicker and steadier.
+  prove are_departments(entry.prerequisites, entered)
+  prove every at, name in entry.prerequisites { refers_to(name, prerequisites[at], entered) }
   for number in prerequisites {
     // Everyone would count as having completed it, without ever having been there.
     earlier = entered.departments[number]
     if earlier.required_weeks == 0 { fail Mistake.empty_prerequisite(entry.name, earlier.name) }
   }
 
+  // Each name means only one department, so the loop has checked all that it could mean.
+  prove every at, name in entry.prerequisites {
+    every number, earlier in entered.departments {
+      if refers_to(name, number, entered) {
+        number == prerequisites[at] and earlier.required_weeks > 0
+      }
+    }
+  }
+
   Department { name: entry.name, places: entry.places, prerequisites }
 }
 
 fn teaching_order(departments: [Department]) -> List<Size> {
+  claim succeeds or fails Mistake.circular_prerequisites(_)
   claim if succeeds {
     result == prerequisites_first(departments.map(each => each.prerequisites))
   }
@@ -283,6 +299,13 @@ pub fn prerequisites_first(prerequisites: [List<Size>]) -> List<Size> {
   })
 
   needs.reverse_toposort().map(number => Size(number))
+}
+
+fn read_apprentices(entered: Entries, numbers: Numbers) -> List<Apprentice> {
+  proved require is_numbering(numbers, entered)
+  claim succeeds == every entry in entered.apprentices { is_acceptable_apprentice(entry, entered) }
+
+  entered.apprentices.map(each => read_apprentice(each, entered, numbers))
 }
 
 fn read_apprentice(entry: entries.Apprentice, entered: Entries, numbers: Numbers) -> Apprentice {

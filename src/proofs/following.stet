@@ -39,9 +39,6 @@ proof fn editing_enlarges(entered: Entries, edited: Entries, additions: [Additio
       additions,
     )
   }
-
-  prove larger.apprentices == shop.apprentices
-  prove larger.available_weeks == shop.available_weeks
 }
 
 proof fn same_apprentice(
@@ -56,22 +53,7 @@ proof fn same_apprentice(
   require is_apprentice_of(one, entry, entered), is_apprentice_of(other, entry, edited)
   claim one == other
 
-  prove every name: Text {
-    every number: Int {
-      refers_to(name, number, entered) == refers_to(name, number, edited)
-    }
-  }
-
   prove every number, weeks in one.owed { other.owed[number] == weeks }
-  prove every at, block in one.school { other.school[at] == block }
-  prove every at, wish in one.wishes { other.wishes[at] == wish } by {
-    names_one_department(
-      entry.wishes[at].department,
-      wish.department,
-      other.wishes[at].department,
-      entered,
-    )
-  }
 }
 
 proof fn replanning_agrees(shop: Workshop, larger: Workshop, extra: [Int], weeks: Int) {

@@ -40,20 +40,10 @@ proof fn placement_is_at_work(
   }
 
   apprentice = planned.shop.apprentices[number]
-  prove meaning.is_apprentice_of(apprentice, entered.apprentices[number], entered)
-  prove every week in first..first + stretch.weeks { promises.is_present(apprentice, week) } by {
-    prove shows_activity(stretch.activity, planned, number, week)
-  }
 
-  time.epoch_day_is_monotonic(stretch.to, entered.apprentices[number].exam)
   prove every at, absence in entered.apprentices[number].school {
     stretch.to < absence.from or absence.to < stretch.from
   } by {
-    time.epoch_day_is_monotonic(stretch.to, absence.from)
-    time.epoch_day_is_monotonic(absence.to, stretch.from)
-    time.epoch_day_is_monotonic(absence.to, absence.from)
-    prove absence.from <= absence.to
-    prove meaning.are_weeks_of(apprentice.school[at], absence, entered.start)
     spec week = max(first, apprentice.school[at].first)
     prove if week < first + stretch.weeks { promises.is_present(apprentice, week) }
   }
@@ -62,16 +52,6 @@ proof fn placement_is_at_work(
 proof fn stretches_follow_on(shown: [IndividualPlan], planned: Plan) {
   require shows_plan(shown, planned)
   claim nobody_is_in_two_places(shown)
-
-  prove every individual in shown {
-    every at, stretch in individual.stretches {
-      every earlier in 0..at { individual.stretches[earlier].to < stretch.from }
-    }
-  } by {
-    prove weeks_before(individual.stretches, earlier) + individual.stretches[earlier].weeks
-      <= weeks_before(individual.stretches, at)
-    time.epoch_day_is_monotonic(individual.stretches[earlier].to, stretch.from)
-  }
 }
 
 proof fn headcounts_fit(shown: [IndividualPlan], planned: Plan, entered: Entries) {
@@ -105,39 +85,10 @@ proof fn headcount_fits(shown: [IndividualPlan], planned: Plan, department: Size
     }
   } by {
     time.epoch_day_is_monotonic(day, stretch.from)
-    time.epoch_day_is_monotonic(stretch.to, day)
     prove shows_stretch(stretch, weeks_before(individual.stretches, at), planned, number)
-    prove shows_activity(stretch.activity, planned, number, week)
   }
 
-  if 0 <= week < planned.required.size {
-    plan.no_department_is_overfull(planned, week, department)
-    count_within_two(shown, planned.required[week], planned.elective[week], name, day, department)
-  }
-}
-
-proof fn count_within_two(
-  shown: [IndividualPlan],
-  required: [Size?],
-  elective: [Size?],
-  name: Text,
-  day: Date,
-  department: Size,
-) {
-  require shown.size == required.size == elective.size
-  require every number, individual in shown {
-    if is_there(individual, name, day) {
-      required[number] == department or elective[number] == department
-    }
-  }
-
-  claim shown.count(individual => is_there(individual, name, day))
-    <= occupied(required, department) + occupied(elective, department)
-
-  last = shown.size - 1
-  if last >= 0 {
-    count_within_two(shown[..last], required[..last], elective[..last], name, day, department)
-  }
+  if 0 <= week < planned.required.size { plan.no_department_is_overfull(planned, week, department) }
 }
 
 proof fn prerequisites_are_shown_first(shown: [IndividualPlan], planned: Plan, entered: Entries) {
@@ -197,11 +148,6 @@ proof fn placement_is_prepared(
     entered,
   )
 
-  prove meaning.is_department_of(
-    planned.shop.departments[later],
-    entered.departments[later],
-    entered,
-  )
   prove every position, name in entered.departments[later].prerequisites {
     completes(stretches[..at], name, entered.apprentices[apprentice], entered)
   } by {
@@ -225,14 +171,6 @@ proof fn owed_weeks_complete(
   require required_weeks(done, shop.departments[number].name)
     == shop.apprentices[apprentice].owed[number]
   claim completes(done, name, entered.apprentices[apprentice], entered)
-
-  prove entered.departments[number].name == shop.departments[number].name
-  prove is_owed(
-    required_weeks(done, entered.departments[number].name),
-    entered.apprentices[apprentice],
-    number,
-    entered,
-  )
 }
 
 proof fn prerequisite_is_completed(
@@ -252,12 +190,8 @@ proof fn prerequisite_is_completed(
 
   first = weeks_before(stretches, at)
   prove shows_stretch(stretches[at], first, planned, apprentice)
-  prove shows_activity(stretches[at].activity, planned, apprentice, first)
-  prove planned.required[first][apprentice] == later or planned.elective[first][apprentice] == later
   prove promises.may_enter(planned.shop, planned.required[..first], apprentice, later)
   stretches_add_up(stretches, at, planned, apprentice, earlier)
-  prove weeks_spent(planned.required[..first], apprentice, earlier)
-    <= weeks_spent(planned.required, apprentice, earlier)
   prove planned.missed[apprentice][earlier]
     == promises.still_owed(planned.shop, planned.required, apprentice, earlier)
 }
@@ -279,10 +213,6 @@ proof fn required_weeks_add_up(shown: [IndividualPlan], planned: Plan, entered: 
     prove every week in exam_week..planned.required.size {
       planned.required[week][apprentice] is none
     }
-
-    prove weeks_spent(planned.required[exam_week..], apprentice, number) == 0
-    prove weeks_spent(planned.required, apprentice, number)
-      == weeks_spent(planned.required[..exam_week], apprentice, number)
   }
 }
 
@@ -305,19 +235,13 @@ proof fn stretches_add_up(
     stretch = stretches[end - 1]
     first = weeks_before(stretches, end - 1)
     prove shows_stretch(stretch, first, planned, apprentice)
-    prove weeks_before(stretches, end) == first + stretch.weeks
     is_counted =
       stretch.activity is :required(name) and name == planned.shop.departments[department].name
     prove every week in first..first + stretch.weeks {
       (apprentice < planned.required[week].size
           and planned.required[week][apprentice] == department)
         == is_counted
-    } by {
-      prove shows_activity(stretch.activity, planned, apprentice, week)
     }
-
-    prove weeks_spent(planned.required[first..first + stretch.weeks], apprentice, department)
-      == if is_counted { stretch.weeks } else { 0 }
   }
 }
 
