@@ -18,6 +18,8 @@ pub fn plans_for(entered: Entries) -> List<IndividualPlan> {
   claim if succeeds { nobody_is_placed_while_away(result, entered) }
   claim if succeeds { nobody_is_in_two_places(result) }
   claim if succeeds { no_department_is_overfull(result, entered) }
+  claim if succeeds { prerequisites_come_first(result, entered) }
+  claim if succeeds { no_required_week_is_lost(result, entered) }
   claim if succeeds {
     missed_weeks(result) == total_weeks(best_rota(Workshop(entered)).owed)
   }
