@@ -54,19 +54,44 @@ pub fn show(entered: Entries) {
 ```
 
 ## What's proved
-These hold for the week-by-week tables of every `Plan`, given the checked `Workshop` (src/plan.stet and src/promises.stet):
-- No department has more apprentices than places in any week, and nobody is in two at once.
-- Nobody is placed in a week of trade school, or from the week of their exam on.
+The proofs begin at the `Entries`, once the JSON has been read, and end at the individual plans and the `Shortages`, before they're written as text. They're about runs that finish without a panic.
+
+**The entries** (src/meaning.stet and `Workshop.new`)
+- The `Workshop` has the places, prerequisites, exams, weeks of trade school, wishes and weeks owed that were entered.
+- Entries are refused if they have a wrong start, name, prerequisite, exam or absence, as NOTES.md lists them. Any others are accepted, or refused as a circle of prerequisites. Finding those circles is only tested.
+
+**The individual plans,** by the names and dates that were entered (src/harms.stet and src/dated.stet)
+- No department has more apprentices than places on any day, and nobody is in two at once.
+- Nobody is placed on a day of trade school, or from the day of their exam on.
 - Prerequisites are completed in earlier weeks, for electives too.
-- An apprentice who is at work only goes without a required turn if every department that they could use is full of required turns, held by people with no more time to spare.
+- In each department, an apprentice's planned and missed weeks add up to exactly the required weeks that they hadn't completed.
+- Each plan shows exactly what the weekly tables hold, for every week from the start until the week of the exam.
+
+**The weekly tables** of every `Plan` (src/plan.stet and src/promises.stet)
+- Nobody is placed in a week that has a day of their trade school, or from the week of their exam on.
+- An apprentice who is at work only goes without a required turn if every department that they could use is full of required turns. Each of those is held by someone who has less time to spare, or who has the same and wins the tie as NOTES.md says.
 - If an apprentice could have covered a requirement with an elective's place, then they have a required turn that week. If that turn is in another department and they will miss a requirement, the elective's department still has an empty place for them, one for each such apprentice.
 - Electives go only to those who wished for them, for no more weeks than they wished. A free apprentice who may enter a department, and still wishes for it, only goes without an elective if each of its places is taken, or kept for a different apprentice who will miss a requirement, could train there and isn't in it.
-- The planned and the missed weeks add up to exactly what each apprentice owed in each department.
+- A free apprentice gets their first wish that they may enter and have weeks left of, unless all its places for electives went to others who are ahead in the rotation. So someone who has had an elective doesn't get another in a department that a free apprentice is waiting for, if that apprentice has had none in that week or since.
+
+**The advice** (src/following.stet)
+- If you add the places of one "would prevent" line to the entries and plan again, the plans miss exactly that many weeks fewer.
+- If you add all those in the last list, they miss only the weeks that can't fit before the exams. No places would prevent those.
+- This holds because the program tries its advice before it gives it. What's proved is that such a trial misses the same weeks as the plans that you'd get.
+
+**The command** (src/main.stet)
+- The plans and the advice that it reports are those of the workshop that it read, and the total that it passes to the closing lines is the sum of the plans' missed weeks.
+- Apart from `--help`, it exits with 0 or 1 only once the report has been written, and with 1 exactly if a plan has missed weeks.
 
 ## What's only tested
-- Reading the entries into a `Workshop`, and writing the tables out as dated plans and text. Generated workshops are audited from their entries to their individual plans.
-- The order of the rotation and of wishes, and how ties are broken.
-- The advice on places. It comes from planning again with them, and the tests follow it and compare.
+- Reading the JSON, and the wording of refusals. The proofs also take `unicode.name_key`'s word for which names are the same.
+- Writing the text (src/report.stet). Generated reports are read back and compared.
+- Which department an apprentice gets when several have room, and moving them so that someone else can train too.
+- That every department that would help on its own is named, with the fewest places, and that no place in the last list can be left out.
+- That consecutive weeks of one activity make a single line.
+- That the program always finishes, and doesn't panic. In particular, it's checked at run time that enough places do prevent all that can be prevented, and the program panics if they don't.
+
+Generated workshops of up to nine departments and 24 apprentices are also audited from their entries to their individual plans, and their advice is followed.
 
 The planner doesn't try every possible plan, so it can miss a week that a cleverer arrangement would fit in, and its advice is about its own plans. Of 500 tight test workshops that have a complete plan, it finds one for 491.
 
