@@ -259,9 +259,8 @@ fn read_department(entry: entries.Department, entered: Entries, numbers: Numbers
 
   prerequisites = find_departments(entry.prerequisites, entry.name, numbers)
 
-  // These two steps only make the proof quicker and steadier.
+  // This step only makes the proof quicker and steadier.
   prove are_departments(entry.prerequisites, entered)
-  prove every at, name in entry.prerequisites { refers_to(name, prerequisites[at], entered) }
   for number in prerequisites {
     // Everyone would count as having completed it, without ever having been there.
     earlier = entered.departments[number]

@@ -52,8 +52,6 @@ proof fn same_apprentice(
   require is_acceptable(entered), follows_advice(edited, entered, additions)
   require is_apprentice_of(one, entry, entered), is_apprentice_of(other, entry, edited)
   claim one == other
-
-  prove every number, weeks in one.owed { other.owed[number] == weeks }
 }
 
 proof fn replanning_agrees(shop: Workshop, larger: Workshop, extra: [Int], weeks: Int) {
