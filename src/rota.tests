@@ -73,6 +73,15 @@ test "an urgent apprentice who has a choice leaves the other's only department f
   ) == ["WT", "T."]
 }
 
+test "nobody misses a week for having made room for someone with a later exam" {
+  expect chart(
+    entered(
+      [department("Welding", 1, 1), department("Turning", 2, 1)],
+      [apprentice("Ada", 2), apprentice("Ben", 2), apprentice("Cem", 5, [("Turning", 1)])],
+    )
+  ) == ["WT...", "TW...", "..W.."]
+}
+
 test "an apprentice stays in a department until it's completed" {
   expect chart(
     entered([department("Turning", 1, 3), department("Welding", 1, 3)], [apprentice("Ada", 7)])
