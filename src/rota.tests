@@ -152,6 +152,23 @@ test "an apprentice who can't finish anyway leaves the bottleneck to those who c
   ) == ["T.", "WT", ".W"]
 }
 
+// Gives everyone the same exam, and adds juniors who have time to wait until it's over.
+test "juniors with plenty of time cost a class none of its required weeks" (seed: u64) {
+  set_time_limit(120s)
+  var given = samples.random_classes(seed), rng = random.new(seed)
+  exam = day(rng.below(120))
+  for edit each in given.apprentices { each.exam = exam }
+  missed_alone = best_rota(Workshop(given)).owed_weeks()
+
+  for number in 0..1 + rng.below(6) {
+    completed = given.departments.filter(_ => rng.below(2) == 0).map(each => (each.name, u32(9)))
+    junior = apprentice("Junior {number}", 200, completed)
+    given.apprentices.insert(rng.below(given.apprentices.size + 1), junior)
+  }
+
+  expect best_rota(Workshop(given)).owed_weeks() <= missed_alone
+}
+
 // A tight workshop that's known to have a complete plan. It books random turns, and then requires
 // exactly those.
 fn solvable_entries(seed: u64) -> Entries {
