@@ -19,7 +19,7 @@ There are none.
 - A department's weeks may be split, so someone with less time to spare can interrupt a turn.
 - Each apprentice has one exam, by which all their required weeks are due.
 - If two apprentices have the same time to spare, the earlier exam comes first, then whoever had a required turn the week before, then whoever was entered first.
-- An apprentice who could go to several departments is moved to another of them if that lets someone else train too.
+- An apprentice who could go to several departments is moved to another of them if that lets someone else train too. But if the whole plan misses fewer weeks that way, they're only moved for someone with the next exam: the earliest exam week of all who could have a required turn that week.
 - An apprentice's own required turns come before their wishes, however far off their exam is.
 - The rotation begins in the order that the apprentices were entered. Someone who is away, busy or turned down keeps their position in it.
 - Only the prerequisites that a department lists are checked. Someone who is entered as having completed one isn't asked for its prerequisites in turn.

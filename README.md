@@ -93,7 +93,7 @@ The proofs begin at the `Entries`, once the JSON has been read, and end at the i
 
 Generated workshops of up to nine departments and 24 apprentices are also audited from their entries to their individual plans, and their advice is followed.
 
-The planner doesn't try every possible plan, so it can miss a week that a cleverer arrangement would fit in, and its advice is about its own plans. Of 500 tight test workshops that have a complete plan, it finds one for 491.
+The planner doesn't try every possible plan, so it can miss a week that a cleverer arrangement would fit in, and its advice is about its own plans. Of 500 tight test workshops that have a complete plan, it finds one for 495.
 
 A plan for 300 apprentices over four years takes well under a second. If places are short, the advice takes longer: about 3 seconds for 120 apprentices in 12 departments, and 30 for 300 in 18, on four cores.
 

@@ -1,8 +1,9 @@
-// Audits individual plans against the entries, by names and dates, as the manager would. It shares
-// nothing with the planner or with the claims' terms.
+// Audits individual plans against the entries, by names and dates, as the manager would. It only
+// asks the planner for whom it made moves, and shares nothing with the claims' terms.
 import time { Date }
 import ./entries { Apprentice, Department, Entries }
 import ./plan { Activity, IndividualPlan, Plan }
+import ./rota { Moves, best_rota }
 import ./samples { day }
 import ./workshop { Workshop }
 
@@ -72,7 +73,7 @@ fn holders(people: [Person], department: Department, week: Size) -> List<Size> {
     .filter(number => people[number].does(week) == :required(department.name))
 }
 
-fn audit_required(people: [Person], week: Size, given: Entries) {
+fn audit_required(people: [Person], week: Size, given: Entries, moves: Moves) {
   for department in given.departments {
     held_by = holders(people, department, week)
     guests = people.count(each => each.does(week) == :elective(department.name))
@@ -81,8 +82,13 @@ fn audit_required(people: [Person], week: Size, given: Entries) {
   }
 
   ranks = List.filled_by(people.size, number => people[number].rank(number, week, given))
+  next_exam_week = people
+    .filter(each => given.departments.any(it => each.could_use(it, week, given)))
+    .map(each => each.weeks.size)
+    .min()
   for waiting, each in people {
     if each.does(week) is :required(_) { continue }
+    may_displace = moves is :for_anyone or each.weeks.size == next_exam_week
 
     // These are the departments where a place would let them train, even if others had to move.
     var useful = given.departments.filter(it => each.could_use(it, week, given)), at = 0
@@ -92,7 +98,9 @@ fn audit_required(people: [Person], week: Size, given: Entries) {
       for holder in held_by {
         expect ranks[holder] < ranks[waiting]
         for other in given.departments {
-          if people[holder].could_use(other, week, given) { useful.push_unique(other) }
+          if may_displace and people[holder].could_use(other, week, given) {
+            useful.push_unique(other)
+          }
         }
       }
 
@@ -144,8 +152,9 @@ fn audit(given: Entries) {
   expect plans.size == given.apprentices.size
   people = List.filled_by(plans.size, number => person(given.apprentices[number], plans[number]))
   var rotation = List<Size>.filled_by(people.size, number => number)
+  moves = best_rota(Workshop(given)).moves
   for week in 0..(people.map(each => each.weeks.size).max() else 0) {
-    audit_required(people, week, given)
+    audit_required(people, week, given, moves)
     rotation = audit_electives(people, rotation, week, given)
   }
 

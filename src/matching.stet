@@ -3,14 +3,20 @@
 import ./places { Choices, Seating }
 
 // Goes down the queue, and seats each apprentice if there's any way to, by moving those who are
-// already seated to other choices of theirs. Nobody is ever unseated.
-pub fn propose(queue: [Size], choices: [Choices], places: [Size]) -> Seating {
+// already seated to other choices of theirs. Nobody is ever unseated. An apprentice who may not
+// displace anyone only gets a place that's free.
+pub fn propose(queue: [Size], choices: [Choices], places: [Size], may_displace: [Bool]) -> Seating {
   var matching = Matching {
     holders: List.filled(places.size, List<Size>()),
     is_tried: List.filled(places.size, false),
   }
 
   for apprentice in queue {
+    if not may_displace[apprentice] {
+      _ = matching.take_free_place(apprentice, choices, places)
+      continue
+    }
+
     // After a search that fails, nothing has moved, so its departments needn't be tried again.
     if matching.seat(apprentice, choices, places) {
       for edit is_tried in matching.is_tried { is_tried = false }
@@ -30,7 +36,12 @@ type Matching {
   is_tried: List<Bool>,       // The full departments that the search has tried to make room in.
 }
 
-fn Matching.seat(edit self, apprentice: Size, choices: [Choices], places: [Size]) -> Bool {
+fn Matching.take_free_place(
+  edit self,
+  apprentice: Size,
+  choices: [Choices],
+  places: [Size],
+) -> Bool {
   for department in choices[apprentice] {
     if @holders[department].size < places[department] {
       @holders[department].push(apprentice)
@@ -38,6 +49,11 @@ fn Matching.seat(edit self, apprentice: Size, choices: [Choices], places: [Size]
     }
   }
 
+  false
+}
+
+fn Matching.seat(edit self, apprentice: Size, choices: [Choices], places: [Size]) -> Bool {
+  if @take_free_place(apprentice, choices, places) { return true }
   for department in choices[apprentice] {
     if @is_tried[department] { continue }
     @is_tried[department] = true

@@ -16,6 +16,7 @@ pub type Rota {
   // For each apprentice, the weeks at work that are left before the exam.
   weeks_left: List<Int>,
   tactic: Tactic,
+  pub readonly moves: Moves,
 }
   claim is_tally(@shop, @weeks, @owed)
   claim @weeks_left.size == @shop.apprentices.size
@@ -36,14 +37,28 @@ pub spec fn is_tally(shop: Workshop, past: [Seating], owed: [List<u32>]) -> Bool
 // fewer weeks.
 type Tactic = stay_on | bottleneck_first
 
-// Tries each tactic, and keeps the rota that misses the fewest weeks. Staying on wins a tie, since
-// it makes for longer turns. The rota stops as soon as there's no required turn left to give.
+// For whom an apprentice is moved to another of their departments. A move lets one more train that
+// week, but may take a place that a nearer exam turns out to have needed.
+pub type Moves = for_anyone | for_next_exam
+
+// Tries each way of planning, and keeps the rota that misses the fewest weeks. Moving for anyone
+// wins a tie, since fewer wait, and then staying on, since it makes for longer turns. The rota
+// stops as soon as there's no required turn left to give.
 pub fn best_rota(shop: Workshop) -> Rota {
   claim identical(result.shop, shop) and result.is_settled()
 
-  steady = settled_rota(shop, :stay_on)
+  generous = best_tactic(shop, :for_anyone)
+  if generous.owed_weeks() == shop.weeks_that_cannot_fit() { return generous }
+  strict = best_tactic(shop, :for_next_exam)
+  if strict.owed_weeks() < generous.owed_weeks() { strict } else { generous }
+}
+
+fn best_tactic(shop: Workshop, moves: Moves) -> Rota {
+  claim identical(result.shop, shop) and result.is_settled()
+
+  steady = settled_rota(shop, :stay_on, moves)
   if steady.owed_weeks() == shop.weeks_that_cannot_fit() { return steady }
-  eager = settled_rota(shop, :bottleneck_first)
+  eager = settled_rota(shop, :bottleneck_first, moves)
   if eager.owed_weeks() < steady.owed_weeks() { eager } else { steady }
 }
 
@@ -59,19 +74,20 @@ pub fn full_rota(shop: Workshop) -> Rota {
   rota
 }
 
-fn settled_rota(shop: Workshop, tactic: Tactic) -> Rota {
+fn settled_rota(shop: Workshop, tactic: Tactic, moves: Moves) -> Rota {
   claim identical(result.shop, shop) and result.is_settled()
 
-  var rota = Rota(shop, tactic)
+  var rota = Rota(shop, tactic, moves)
   while rota.has_turns_to_give() { rota.add_week() }
   rota
 }
 
-fn Rota.new(take shop: Workshop, tactic: Tactic) -> Rota {
+fn Rota.new(take shop: Workshop, tactic: Tactic, moves: Moves) -> Rota {
   claim identical(result.shop, old shop) and result.weeks.is_empty()
 
   Rota {
     tactic,
+    moves,
     weeks: [],
     owed: shop.apprentices.map(apprentice => apprentice.owed),
     weeks_left: shop.available_weeks,
@@ -138,7 +154,7 @@ fn Rota.next_seating(self) -> Seating {
     @preferred_departments(apprentice, scores[apprentice])
   })
 
-  proposal = matching.propose(queue, choices, capacity)
+  proposal = matching.propose(queue, choices, capacity, @who_may_displace(choices))
   for apprentice, edit usable in choices {
     usable.sort_by(department => proposal[apprentice] != department)
   }
@@ -151,6 +167,16 @@ fn Rota.next_seating(self) -> Seating {
   }
 
   allot(queue, choices, capacity)
+}
+
+// For each apprentice, whether others are moved to make room for them in the coming week.
+fn Rota.who_may_displace(self, choices: [Choices]) -> List<Bool> {
+  if @moves is :for_anyone { return List.filled(choices.size, true) }
+  next_exam_week = new_queue(choices.size)
+    .filter(apprentice => not choices[apprentice].is_empty())
+    .map(apprentice => @shop.apprentices[apprentice].exam_week)
+    .min()
+  @shop.apprentices.map(apprentice => apprentice.exam_week == next_exam_week)
 }
 
 fn Rota.preferred_departments(self, apprentice: Size, scores: [F64]) -> Choices {

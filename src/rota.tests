@@ -152,6 +152,13 @@ test "an apprentice who can't finish anyway leaves the bottleneck to those who c
   ) == ["T.", "WT", ".W"]
 }
 
+test "moves are only kept for the next exam if that misses fewer weeks" (seed: u64) {
+  shop = Workshop(samples.random_classes(seed))
+  rota = best_rota(shop)
+  generous = settled_rota(shop, each(Tactic.all), :for_anyone)
+  expect rota.moves is :for_anyone or rota.owed_weeks() < generous.owed_weeks()
+}
+
 // Gives everyone the same exam, and adds juniors who have time to wait until it's over.
 test "juniors with plenty of time cost a class none of its required weeks" (seed: u64) {
   set_time_limit(120s)
@@ -207,6 +214,6 @@ fn solvable_entries(seed: u64) -> Entries {
 test "nearly all tight workshops that have a complete plan get one" {
   missed =
     List.filled_by(500, seed => best_rota(Workshop(solvable_entries(u64(seed)))).owed_weeks())
-  expect missed.count(weeks => weeks > 0) == 9
-  expect missed.max() == 5
+  expect missed.count(weeks => weeks > 0) == 5
+  expect missed.max() == 2
 }

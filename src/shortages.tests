@@ -121,10 +121,14 @@ fn expect_bottlenecks(given: Entries) {
 }
 
 test "places that would stay empty aren't suggested, even if they help by chance" {
-  given = samples.random_entries(1034)
+  given = entered(
+    [department("Bench", 1, 3), department("Turning", 1, 3, ["Bench"]), department("Stores", 1, 2)],
+    [apprentice("Ada", 8), apprentice("Ben", 7)],
+  )
+
   found = find(Workshop(given))
-  expect missed_in(plan_with(given, [more("A", 1)])) < found.missed_weeks
-  expect not found.bottlenecks.any(each => each.addition.department == "A")
+  expect missed_in(plan_with(given, [more("Stores", 1)])) < found.missed_weeks
+  expect not found.bottlenecks.any(each => each.addition.department == "Stores")
 }
 
 test "the remedy does all that places can, and none of it can be left out" (seed: u64) {
