@@ -131,6 +131,57 @@ test "places that would stay empty aren't suggested, even if they help by chance
   expect not found.bottlenecks.any(each => each.addition.department == "Stores")
 }
 
+test "the remedy doesn't ask for a place that nobody would ever be in" {
+  // A second place in Stores would do as well, by chance, but would stay empty.
+  given = entered(
+    [department("Bench", 1, 3), department("Turning", 1, 3, ["Bench"]), department("Stores", 1, 2)],
+    [apprentice("Ada", 9), apprentice("Ben", 7)],
+  )
+
+  expect find(Workshop(given)).remedy == [more("Turning", 1)]
+}
+
+test "the remedy doesn't ask for two places where the advice says that one would do" {
+  given = entered(
+    [
+      department("Welding", 1, 2),
+      department("Bench", 1, 1),
+      department("Turning", 1, 2, ["Bench"]),
+    ],
+    class_of(3, exam_week: 3),
+  )
+
+  found = find(Workshop(given))
+  expect found.missed_weeks - found.unpreventable_weeks == 1
+  expect found.bottlenecks == [helps("Welding", 1, 1)] and found.remedy == [more("Welding", 1)]
+}
+
+test "the remedy has no line that can be left out" {
+  // In Welding, two more places would do, and so would none, but one wouldn't.
+  given = entered(
+    [
+      department("Bench", 1, 2),
+      department("Turning", 1, 1, ["Bench"]),
+      department("Milling", 1, 1, ["Turning"]),
+      department("Grinding", 1, 3, ["Turning"]),
+      department("Welding", 3, 3),
+      department("Drawing", 1, 1, ["Bench"]),
+    ],
+    [
+      apprentice("Ada", 4),
+      apprentice("Ben", 8),
+      apprentice("Cem", 5),
+      apprentice("Dora", 13),
+      apprentice("Emil", 5),
+      apprentice("Finn", 3, completed: [("Bench", 1), ("Turning", 1)]),
+      apprentice("Gus", 12),
+      apprentice("Hana", 5, completed: [("Turning", 1)]),
+    ],
+  )
+
+  expect find(Workshop(given)).remedy == [more("Bench", 1), more("Grinding", 1)]
+}
+
 test "the remedy does all that places can, and none of it can be left out" (seed: u64) {
   expect_remedy(samples.random_entries(seed))
 }
