@@ -75,6 +75,21 @@ fn random_apprentice(name: Str, departments: [Text], edit rng: random.Rng) -> Ap
   made
 }
 
+// A few apprentices with near exams and no trade school, so that every week counts.
+pub fn random_squeeze(seed: u64) -> Entries {
+  var rng = random.new(seed), departments = List<Department>()
+  for number in 0..3 + rng.below(3) {
+    after = departments.filter(_ => rng.below(4) == 0).map(each => each.name)
+    (places, weeks) = (u32(1 + rng.below(2)), u32(1 + rng.below(3)))
+    departments.push(department("D{number}", places, weeks, after))
+  }
+
+  entered(
+    departments,
+    List.filled_by(2 + rng.below(6), number => apprentice("P{number}", 3 + rng.below(10))),
+  )
+}
+
 // A workshop of up to nine departments and 24 apprentices. They come in classes that share an exam
 // and their trade school, and mostly wish for the same few departments, so ties are common.
 pub fn random_classes(seed: u64) -> Entries {

@@ -28,6 +28,13 @@ pub fn find(shop: Workshop) -> Shortages {
   claim every each in result.bottlenecks { is_true_of(each, shop, result.missed_weeks) }
   claim would_miss(shop, extra_places(shop, result.remedy), result.unpreventable_weeks)
 
+  // The remedy never asks for more places than one department needs to do the same alone.
+  claim every each in result.bottlenecks {
+    if each.prevented_weeks == result.missed_weeks - result.unpreventable_weeks {
+      result.remedy.sum(more => more.places) <= each.addition.places
+    }
+  }
+
   missed_weeks = best_rota(shop).owed_weeks()
   unpreventable_weeks = shop.weeks_that_cannot_fit()
   var found = Shortages { missed_weeks, unpreventable_weeks, bottlenecks: [], remedy: [] }

@@ -89,6 +89,18 @@ fn missed_in(planned: Plan) -> Int {
   planned.individual_plans().sum(each => each.missed.sum(missed => missed.weeks))
 }
 
+// Each of the added places has someone in it for a required turn in some week.
+fn fills_all(planned: Plan, additions: [Addition]) -> Bool {
+  for number, each in planned.shop.departments {
+    if not additions.any(added => added.department == each.name and added.places > 0) { continue }
+    if not planned.required.any(week => week.count(seat => seat == number) == each.places) {
+      return false
+    }
+  }
+
+  true
+}
+
 // Tries every number of places in every department.
 fn slow_bottlenecks(given: Entries) -> List<Bottleneck> {
   var found = List<Bottleneck>()
@@ -196,6 +208,23 @@ fn expect_remedy(given: Entries) {
     var smaller = copy found.remedy
     smaller[at].places -= 1
     expect missed_in(plan_with(given, smaller)) > found.unpreventable_weeks
+  }
+}
+
+// A place that helps by chance turns up about once in a thousand workshops, so this tries many.
+test "every place in the remedy is used, and no number in it can be lowered" {
+  set_time_limit(120s)
+  for seed in 0..5000 {
+    given = samples.random_squeeze(u64(seed))
+    found = find(Workshop(given))
+    expect fills_all(plan_with(given, found.remedy), found.remedy)
+    for at, each in found.remedy {
+      for fewer in 0..each.places {
+        var smaller = copy found.remedy
+        smaller[at].places = fewer
+        expect missed_in(plan_with(given, smaller)) > found.unpreventable_weeks
+      }
+    }
   }
 }
 
