@@ -1,7 +1,7 @@
 # Notes
 
 ## Open questions about the spec
-There are none.
+- **Should the last list ever name a place that would stay empty?** An empty place can change the planner's choices, and so help by chance. The program looks for a list without one, and finds none in about 1 of 15,000 small, tight workshops. It then gives the list anyway, since it does work. The alternative is a longer list whose places are all used, but some of which could be left out.
 
 ## Rules that must always hold
 1. No department has more apprentices than places in any week, and nobody is in two departments at once.
@@ -27,3 +27,4 @@ There are none.
 - Names are compared without regard to case or to spaces at their ends.
 - These entries are refused: an unknown field, a start that isn't a Monday, a blank or repeated name, an unknown department or one that's listed twice, prerequisites that go in a circle or have no required weeks, an exam before the start, and an absence that ends before it begins.
 - A department is only named as helping on its own if its extra places would all be filled in some week.
+- The last list never has more places than a "would prevent" line that prevents as much. Otherwise it may not be the shortest list that would do.

@@ -77,6 +77,7 @@ The proofs begin at the `Entries`, once the JSON has been read, and end at the i
 **The advice** (src/following.stet)
 - If you add the places of one "would prevent" line to the entries and plan again, the plans miss exactly that many weeks fewer.
 - If you add all those in the last list, they miss only the weeks that can't fit before the exams. No places would prevent those.
+- The last list never has more places than a "would prevent" line that prevents as many weeks.
 - This holds because the program tries its advice before it gives it. What's proved is that such a trial misses the same weeks as the plans that you'd get.
 
 **The command** (src/main.stet)
@@ -87,7 +88,7 @@ The proofs begin at the `Entries`, once the JSON has been read, and end at the i
 - Reading the JSON, and the wording of refusals. The proofs also take `unicode.name_key`'s word for which names are the same.
 - Writing the text (src/report.stet). Generated reports are read back and compared.
 - Which department an apprentice gets when several have room, and moving them so that someone else can train too.
-- That every department that would help on its own is named, with the fewest places, and that no place in the last list can be left out.
+- That every department that would help on its own is named, with the fewest places, that no number in the last list can be lowered, and that its places are used. That last one has a rare exception, which NOTES.md describes.
 - That consecutive weeks of one activity make a single line.
 - That the program always finishes, and doesn't panic. In particular, it's checked at run time that enough places do prevent all that can be prevented, and the program panics if they don't.
 

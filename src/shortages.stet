@@ -2,7 +2,7 @@
 import ./advice { extra_places, is_true_of, places_added, planned_misses, would_miss }
 import ./places { headcount }
 import ./promises { excess_weeks, total_weeks }
-import ./rota { best_rota }
+import ./rota { Rota, best_rota }
 import ./workshop { Workshop }
 
 pub data Shortages {
@@ -11,8 +11,8 @@ pub data Shortages {
   unpreventable_weeks: Int,
   // The departments where more places help on their own, those that need the fewest first.
   bottlenecks: List<Bottleneck>,
-  // Together these prevent all the missed weeks that can be prevented, and none of their places
-  // can be left out. It may not be the only such set, or the smallest.
+  // Together these prevent all the missed weeks that can be prevented, and none of their numbers
+  // can be lowered. It may not be the only such set, or the smallest.
   remedy: List<Addition>,
 }
 
@@ -53,7 +53,20 @@ pub fn find(shop: Workshop) -> Shortages {
   found.bottlenecks = by_department
     .filter_map(each => each)
     .sorted_by(each => (each.addition.places, -each.prevented_weeks))
-  found.remedy = additions(shop, remedy(shop, unpreventable_weeks))
+  extra = remedy(shop, unpreventable_weeks)
+  found.remedy = additions(shop, extra)
+
+  // One department may do the same alone, with fewer places or without an empty one.
+  alone = found.bottlenecks
+    .filter(each => each.prevented_weeks == missed_weeks - unpreventable_weeks)
+    .map(each => each.addition)
+  if alone.min_by(more => more.places) is some(fewest) {
+    if fewest.places < found.remedy.sum(more => more.places)
+        or department_with_empty_place(shop, extra) is not none {
+      found.remedy = [fewest]
+    }
+  }
+
   found
 }
 
@@ -88,11 +101,7 @@ fn bottleneck(shop: Workshop, department: Size, missed_weeks: Int) -> Bottleneck
     extra[department] = enlarged - existing
     trial = best_rota(shop.with_extra_places(extra))
     prevented_weeks = missed_weeks - trial.owed_weeks()
-
-    // Places that stay empty still change the backlog scores, and so can help by chance. Nobody
-    // should hire a trainer for those.
-    is_filled = trial.weeks.any(seating => headcount(seating, department) == enlarged)
-    if prevented_weeks > 0 and is_filled {
+    if prevented_weeks > 0 and is_ever_full(trial, department) {
       more = addition(shop, department, extra[department])
       prove extra_places(shop, [more]) == extra
       return Bottleneck { addition: more, prevented_weeks }
@@ -102,30 +111,73 @@ fn bottleneck(shop: Workshop, department: Size, missed_weeks: Int) -> Bottleneck
   none
 }
 
-// Returns the extra places for each department that bring the missed weeks down to `target`. It
-// enlarges them all alike, and then takes back what isn't needed. That also finds departments that
-// only help together, such as one and its prerequisite.
+// Returns the extra places for each department that bring the missed weeks down to `target`. If one
+// of them would stay empty, it looks again without that place, for as long as that finds any.
 fn remedy(shop: Workshop, target: Int) -> List<Size> {
   claim result.size == shop.departments.size and would_miss(shop, result, target)
 
-  var extra = List<Size>.filled(shop.departments.size, 0), rounds = 0
-  while not is_enough(shop, extra, target) {
-    if rounds == shop.apprentices.size { panic("nobody waits once there are places for everyone") }
-    rounds += 1
-    for edit each in extra { each += 1 }
-  }
-
-  var has_shrunk = true
-  while has_shrunk {
-    has_shrunk = false
-    for department in 0..extra.size {
-      if extra[department] == 0 { continue }
-      extra[department] -= 1
-      if is_enough(shop, extra, target) { has_shrunk = true } else { extra[department] += 1 }
-    }
+  var limits = List<Size>.filled(shop.departments.size, shop.apprentices.size)
+  var extra = remedy_within(shop, limits, target)
+    else panic("nobody waits once there are places for everyone")
+  while department_with_empty_place(shop, extra) is some(department) {
+    limits[department] = extra[department] - 1
+    extra = remedy_within(shop, limits, target) else break
   }
 
   extra
+}
+
+// Enlarges all the departments alike, each up to its limit, and then takes back what isn't needed.
+// That also finds departments that only help together, such as one and its prerequisite.
+fn remedy_within(shop: Workshop, limits: [Size], target: Int) -> List<Size>? {
+  require limits.size == shop.departments.size
+  claim if result is some(extra) {
+    extra.size == shop.departments.size and would_miss(shop, extra, target)
+  }
+
+  for most in 0..=shop.apprentices.size {
+    extra: List<Size> = limits.map(limit => min(limit, most))
+    if is_enough(shop, extra, target) { return trimmed(shop, extra, target) }
+  }
+
+  none
+}
+
+// Lowers the numbers until none of them can be lowered. A place can make the planner miss more, so
+// taking away several may do where taking away one doesn't.
+fn trimmed(shop: Workshop, enough: [Size], target: Int) -> List<Size> {
+  proved require enough.size == shop.departments.size and would_miss(shop, enough, target)
+  claim result.size == shop.departments.size and would_miss(shop, result, target)
+
+  var extra = copy enough, step = 1
+  while extra.any(places => places >= step) {
+    var has_shrunk = false
+    for department in 0..extra.size {
+      if extra[department] < step { continue }
+      extra[department] -= step
+      if is_enough(shop, extra, target) { has_shrunk = true } else { extra[department] += step }
+    }
+
+    step = if has_shrunk { 1 } else { step + 1 }
+  }
+
+  extra
+}
+
+fn department_with_empty_place(shop: Workshop, extra: [Size]) -> Size? {
+  trial = best_rota(shop.with_extra_places(extra))
+  for department, places in extra {
+    if places > 0 and not is_ever_full(trial, department) { return department }
+  }
+
+  none
+}
+
+// Places that stay empty still change the backlog scores, and so can help by chance. Nobody should
+// hire a trainer for those.
+fn is_ever_full(trial: Rota, department: Size) -> Bool {
+  places = trial.shop.departments[department].places
+  trial.weeks.any(seating => headcount(seating, department) == places)
 }
 
 fn is_enough(shop: Workshop, extra: [Size], target: Int) -> Bool {

@@ -228,6 +228,21 @@ test "every place in the remedy is used, and no number in it can be lowered" {
   }
 }
 
+test "where the search only finds an empty place, a department that helps alone is preferred" {
+  given = samples.random_squeeze(237_693)
+  shop = Workshop(given)
+  expect department_with_empty_place(shop, remedy(shop, shop.weeks_that_cannot_fit())) == 2
+  expect find(shop).remedy == [more("D0", 1)]
+}
+
+// This is the rare case that NOTES.md asks about.
+test "and if there's no such department, the remedy keeps the empty place, and still works" {
+  given = samples.random_squeeze(218_190)
+  expect not fills_all(plan_with(given, [more("D0", 1)]), [more("D0", 1)])
+  expect find(Workshop(given)).remedy == [more("D0", 1)]
+  expect_remedy(given)
+}
+
 test "the advice is right for whole classes too" (seed: u64) {
   set_time_limit(120s)
   given = samples.random_classes(seed)
