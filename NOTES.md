@@ -1,6 +1,10 @@
 # Notes
 
 ## Open questions about the spec
+- **Should getting a second wish cost an apprentice their turn at the first?** Today any elective sends them to the back of the rotation, so if everyone gets something, the order never changes. If Ada, Ben and Cem all wish for eight weeks at Robotics' one place, and then for Drawing, Ada gets all eight because she was entered first. Without the second wish they'd get three, three and two. The alternative is to stay ahead of those who got their first wish. That would change one of the owner's cases, the test "someone who could use several departments has one place kept in each".
+- **Is it enough that the planner nearly always finds a complete plan?** It tries four ways of planning. When it overlooks one, it advises places that a cleverer plan wouldn't need, and an added place that it didn't advise can even make it miss more. The alternative is a much slower search, whose plans needn't follow rule 4.
+- **Should weeks owed in a department with no places make an apprentice urgent?** Today they do. So someone who can't use those weeks, and will stand idle later, can take a place from someone who then misses it. The alternative is to leave them out of the time to spare.
+- **Should names that print alike be refused?** Today they're accepted. A department named "trade school", "no placement" or "Welding (elective)" prints just like that activity, and two names may differ only in an invisible character.
 - **Should the last list ever name a place that would stay empty?** An empty place can change the planner's choices, and so help by chance. The program looks for a list without one, and finds none in about 1 of 15,000 small, tight workshops. It then gives the list anyway, since it does work. The alternative is a longer list whose places are all used, but some of which could be left out.
 
 ## Rules that must always hold

@@ -1,5 +1,5 @@
 # Apprentice Department Turns
-Shares a workshop's training places among its apprentices, week by week. A contested place goes to whoever has the least *time to spare*: their weeks at work before their exam, less the weeks that they still owe. A department keeps one empty place for each apprentice who will miss a requirement and could train there that week, but is placed elsewhere. The places that are left go to wishes, as electives, and whoever gets one moves to the back of the rotation. You get a plan for each apprentice, and the departments where more places would prevent missed requirements.
+Shares a workshop's training places among its apprentices, week by week. A contested place goes to whoever has the least *time to spare*: their weeks at work before their exam, less the weeks that they still owe. Someone who could train in several departments may be given another of them, so that one more apprentice can train that week. A department keeps one empty place for each apprentice who will miss a requirement and could train there that week, but is placed elsewhere. The places that are left go to wishes, as electives, and whoever gets one moves to the back of the rotation. You get a plan for each apprentice, and the departments where more places would prevent missed requirements.
 
 ## The command
     stet build
@@ -63,7 +63,7 @@ The proofs begin at the `Entries`, once the JSON has been read, and end at the i
 **The individual plans,** by the names and dates that were entered (src/harms.stet and src/dated.stet)
 - No department has more apprentices than places on any day, and nobody is in two at once.
 - Nobody is placed on a day of trade school, or from the day of their exam on.
-- Prerequisites are completed in earlier weeks, for electives too.
+- The prerequisites that a department lists are completed in earlier weeks, for electives too.
 - In each department, an apprentice's planned and missed weeks add up to exactly the required weeks that they hadn't completed.
 - Each plan shows exactly what the weekly tables hold, for every week from the start until the week of the exam.
 
@@ -72,7 +72,7 @@ The proofs begin at the `Entries`, once the JSON has been read, and end at the i
 - An apprentice who is at work only goes without a required turn if every department that they could use is full of required turns. Each of those is held by someone who has less time to spare, or who has the same and wins the tie as NOTES.md says.
 - If an apprentice could have covered a requirement with an elective's place, then they have a required turn that week. If that turn is in another department and they will miss a requirement, the elective's department still has an empty place for them, one for each such apprentice.
 - Electives go only to those who wished for them, for no more weeks than they wished. A free apprentice who may enter a department, and still wishes for it, only goes without an elective if each of its places is taken, or kept for a different apprentice who will miss a requirement, could train there and isn't in it.
-- A free apprentice gets their first wish that they may enter and have weeks left of, unless all its places for electives went to others who are ahead in the rotation. So someone who has had an elective doesn't get another in a department that a free apprentice is waiting for, if that apprentice has had none in that week or since.
+- A free apprentice gets their first wish that they may enter and have weeks left of, unless all its places for electives went to others who are ahead in the rotation. So someone who has had an elective doesn't get another in a department that a free apprentice is waiting for, if that apprentice has had none, in any department, in that week or since. Someone who keeps getting a second wish may never get their first.
 
 **The advice** (src/following.stet)
 - If you add the places of one "would prevent" line to the entries and plan again, the plans miss exactly that many weeks fewer.
@@ -87,7 +87,7 @@ The proofs begin at the `Entries`, once the JSON has been read, and end at the i
 ## What's only tested
 - Reading the JSON, and the wording of refusals. The proofs also take `unicode.name_key`'s word for which names are the same.
 - Writing the text (src/report.stet). Generated reports are read back and compared.
-- Which department an apprentice gets when several have room, and moving them so that someone else can train too.
+- Which department an apprentice gets when several have room, and moving them so that someone else can train too. One test is that juniors with time to wait cost a class with one exam date nothing.
 - That every department that would help on its own is named, with the fewest places, that no number in the last list can be lowered, and that its places are used. That last one has a rare exception, which NOTES.md describes.
 - That consecutive weeks of one activity make a single line.
 - That the program always finishes, and doesn't panic. In particular, it's checked at run time that enough places do prevent all that can be prevented, and the program panics if they don't.
@@ -96,6 +96,6 @@ Generated workshops of up to nine departments and 24 apprentices are also audite
 
 The planner doesn't try every possible plan, so it can miss a week that a cleverer arrangement would fit in, and its advice is about its own plans. Of 500 tight test workshops that have a complete plan, it finds one for 495.
 
-A plan for 300 apprentices over four years takes well under a second. If places are short, the advice takes longer: about 3 seconds for 120 apprentices in 12 departments, and 30 for 300 in 18, on four cores.
+A plan for 300 apprentices over four years takes well under a second. If places are short, the advice takes longer: about 2 seconds for 120 apprentices in 12 departments, 20 for 300 in 18, and 75 for 600, on four cores. Every week up to the last exam is planned, so among 300 apprentices, one exam in the year 9999 takes 2.5 GB.
 
 NOTES.md has the finer rules.
