@@ -143,3 +143,42 @@ test "someone who could use several departments has one place kept in each" {
     )
   ) == ["TT", "tw", "w.", ".t"]
 }
+
+fn robotics_and_drawing(drawing_places: u32) -> List<entries.Department> {
+  [department("Robotics", 1, 0), department("Drawing", drawing_places, 0)]
+}
+
+// Someone who wishes to spend all their weeks in Robotics, or else in Drawing.
+fn keen_on_either(name: Str, weeks: u32, school_weeks: [Int] = []) -> entries.Apprentice {
+  wishes: List<(Text, u32)> = [("Robotics", weeks), ("Drawing", weeks)]
+  apprentice(name, weeks, school_weeks: school_weeks, wishes: wishes)
+}
+
+test "a second wish doesn't cost an apprentice their turn at the first" {
+  expect chart(
+    entered(robotics_and_drawing(3), ["Ada", "Ben", "Cem"].map(name => keen_on_either(name, 8)))
+  ) == ["rddrddrd", "drddrddr", "ddrddrdd"]
+}
+
+test "the rotation breaks a tie between those who have gone as long without" {
+  expect chart(entered(robotics_and_drawing(2), [
+    keen_on_either("Ada", 6),
+    keen_on_either("Ben", 6),
+    apprentice("Cem", 6, wishes: [("Robotics", 6)]),
+  ])) == ["rddrdd", "ddrddr", ".r..r."]
+}
+
+test "two apprentices with different favorites aren't made to swap" {
+  expect chart(entered(robotics_and_drawing(1), [
+    keen_on_either("Ada", 4),
+    apprentice("Ben", 4, wishes: [("Drawing", 4), ("Robotics", 4)]),
+  ])) == ["rrrr", "dddd"]
+}
+
+test "someone who is back from trade school has gone longest without" {
+  expect chart(entered(robotics_and_drawing(3), [
+    keen_on_either("Ada", 5),
+    keen_on_either("Ben", 5, school_weeks: [1, 2]),
+    apprentice("Cem", 5, wishes: [("Robotics", 1), ("Drawing", 5)]),
+  ])) == ["rdrdr", "d..rd", "drddd"]
+}
