@@ -109,37 +109,62 @@ fn audit_required(people: [Person], week: Size, given: Entries, moves: Moves) {
   }
 }
 
-// Works out the week's electives, and returns the rotation for the next week.
-fn audit_electives(people: [Person], rotation: [Size], week: Size, given: Entries) -> List<Size> {
-  var free = Map<Text, Int>(), waiting = List<Size>(), served = List<Size>()
-  for department in given.departments {
-    var empty =
-      department.places - people.count(each => each.does(week) == :required(department.name))
-    for each in people {
-      if each.missed.is_empty() or each.does(week) == :required(department.name) { continue }
-      if empty > 0 and each.could_use(department, week, given) { empty -= 1 }
-    }
-
-    free[department.name] = empty
+// The department's empty places, less those that are kept.
+fn elective_places(people: [Person], department: Department, week: Size, given: Entries) -> Int {
+  var empty =
+    department.places - people.count(each => each.does(week) == :required(department.name))
+  for each in people {
+    if each.missed.is_empty() or each.does(week) == :required(department.name) { continue }
+    if empty > 0 and each.could_use(department, week, given) { empty -= 1 }
   }
 
-  for number in rotation {
-    each = people[number]
-    granted = each.entry.wishes.first_where(wish => {
-      each.does(week) is not :required(_)
-        and (free.get(wish.department) else panic("a known department")) > 0
-        and each.count_before(week, :elective(wish.department)) < wish.weeks
-        and given.departments.any(
-          it => it.name == wish.department and each.may_enter(it, week, given)
-        )
-    })
+  empty
+}
 
-    if granted is some(wish) {
-      expect each.does(week) == :elective(wish.department)
-      free.get_or_insert(wish.department, 0) -= 1
+// The departments where the apprentice could have an elective, with the favorite first.
+fn Person.open_wishes(self, week: Size, given: Entries) -> List<Text> {
+  open = @entry.wishes.filter(wish => {
+    @does(week) is not :required(_)
+      and @count_before(week, :elective(wish.department)) < wish.weeks
+      and given.departments.any(it => it.name == wish.department and @may_enter(it, week, given))
+  })
+
+  open.map(wish => wish.department)
+}
+
+fn Person.weeks_without(self, department: Text, week: Size) -> Int {
+  last = @weeks.first_items(week).find_last_where(each => each == :elective(department))
+  if last is some(earlier) { week - earlier } else { Int.max_value() }
+}
+
+// Works out the week's electives, and returns the rotation for the next week.
+fn audit_electives(people: [Person], rotation: [Size], week: Size, given: Entries) -> List<Size> {
+  // Everyone asks for their highest wish, and gives one up only when others who are ahead of them
+  // are asking for all its places.
+  var asking = people.map(each => each.open_wishes(week, given))
+  free = given.departments.map(it => elective_places(people, it, week, given))
+  loop {
+    var given_up = 0
+    for at, department in given.departments {
+      rivals = rotation
+        .filter(number => asking[number].first() == department.name)
+        .sorted_by(number => -people[number].weeks_without(department.name, week))
+      for number in rivals[min(free[at], rivals.size)..] {
+        _ = asking[number].remove(0)
+        given_up += 1
+      }
+    }
+
+    if given_up == 0 { break }
+  }
+
+  var waiting = List<Size>(), served = List<Size>()
+  for number in rotation {
+    if asking[number].first() is some(department) {
+      expect people[number].does(week) == :elective(department)
       served.push(number)
     } else {
-      expect each.does(week) is not :elective(_)
+      expect people[number].does(week) is not :elective(_)
       waiting.push(number)
     }
   }
@@ -178,6 +203,11 @@ test "so do those of a roomier workshop" (seed: u64, extra_places: [u8; 4]) {
 test "and those of whole classes, where ties are common" (seed: u64) {
   set_time_limit(120s)
   audit(samples.random_classes(seed))
+}
+
+// The other workshops' wishes are so short that few are contested for long.
+test "and those where everyone keeps wishing for the same few departments" (seed: u64) {
+  audit(samples.random_rivals(seed))
 }
 
 // Writes each reference to a department in another case, and with spaces around it.

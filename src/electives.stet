@@ -1,7 +1,7 @@
 // Shares out the places that the required turns have left, in rotating order.
 import ./places { Choices, Seating, allot, headcount, is_preferred, is_queue_of, new_queue }
 import ./promises {
-  could_elect, follows_rotation, is_ahead, is_open_wish, is_passed_over, is_fair_elective_week,
+  could_elect, is_shared_in_turn, is_ahead, is_open_wish, is_passed_over, is_fair_elective_week,
   needs_kept_place, occupied, vacancies, weeks_spent,
 }
 import ./rota { Rota, is_tally }
@@ -15,7 +15,7 @@ pub fn share(required: Rota) -> List<Seating> {
   }
 
   claim every week, seating in result {
-    follows_rotation(required.shop, required.weeks, result[..week], seating)
+    is_shared_in_turn(required.shop, required.weeks, result[..week], seating)
   }
 
   shop = required.shop
@@ -31,7 +31,7 @@ pub fn share(required: Rota) -> List<Seating> {
 
     invariant is_rotation(queue, weeks)
     invariant every earlier, seating in weeks {
-      follows_rotation(shop, required.weeks, weeks[..earlier], seating)
+      is_shared_in_turn(shop, required.weeks, weeks[..earlier], seating)
     }
 
     seating = next_seating(required, weeks, queue, owed, granted)
@@ -77,7 +77,7 @@ fn next_seating(
   proved require is_count(required.shop, past, granted)
   proved require is_rotation(queue, past)
   claim is_fair_elective_week(required.shop, required.weeks, past, result)
-  claim follows_rotation(required.shop, required.weeks, past, result)
+  claim is_shared_in_turn(required.shop, required.weeks, past, result)
 
   choices = List<Choices>.filled_by(owed.size, apprentice => {
     open_wishes(required, past, apprentice, owed, granted)

@@ -6,8 +6,9 @@ import ./dated {
 import ./electives
 import ./places { Seating }
 import ./promises {
-  could_elect, could_use, follows_rotation, is_ahead, is_fair_elective_week, is_fair_week,
-  misses_something, occupied, needs_kept_place, total_weeks, weeks_spent,
+  could_elect, could_use, is_best_sharing, is_fair_elective_week, is_fair_week, is_open_wish,
+  is_passed_over, is_shared_in_turn, last_week_in, misses_something, occupied, needs_kept_place,
+  total_weeks, weeks_spent,
 }
 import ./rota
 import ./workshop { Workshop }
@@ -27,7 +28,10 @@ pub type Plan {
     is_fair_elective_week(@shop, @required, @elective[..week], seating)
   }
   claim every week, seating in @elective {
-    follows_rotation(@shop, @required, @elective[..week], seating)
+    is_shared_in_turn(@shop, @required, @elective[..week], seating)
+  }
+  claim every week, seating in @elective {
+    is_best_sharing(@shop, @required, @elective[..week], seating)
   }
   claim rota.is_tally(@shop, @required, @missed)
 
@@ -245,34 +249,46 @@ pub proof fn no_wish_waits_beside_a_spare_place(
   }
 }
 
-// Someone who has had an elective doesn't get another in a department that a free apprentice is
-// waiting for, if that apprentice has had none since.
+// Nobody has a department as an elective twice while a free apprentice is waiting for it, whatever
+// electives either of them has had elsewhere. To be waiting is to get a lower wish than the one at
+// `at`, or none.
 pub proof fn nobody_is_served_twice_while_another_waits(
   plan: Plan,
   week: Size,
+  served: Size,
+  served_week: Size,
+  waiting: Size,
+  at: Size,
+) {
+  require served_week < week < plan.elective.size
+  require served < plan.shop.apprentices.size, waiting < plan.shop.apprentices.size
+  require is_passed_over(plan.shop.apprentices[waiting].wishes, at, plan.elective[week][waiting])
+
+  spec wish = plan.shop.apprentices[waiting].wishes[at]
+  require is_open_wish(plan.shop, plan.required, plan.elective[..week], waiting, wish)
+  require plan.elective[served_week][served] == wish.department
+  require every since in served_week..week { plan.elective[since][waiting] != wish.department }
+  claim plan.elective[week][served] != wish.department
+
+  the_served_stay_behind(plan.elective[..week], wish.department, served, served_week, waiting)
+}
+
+proof fn the_served_stay_behind(
+  past: [Seating],
   department: Size,
   served: Size,
   served_week: Size,
   waiting: Size,
 ) {
-  require served_week < week < plan.elective.size, served < plan.shop.apprentices.size
-  require could_elect(plan.shop, plan.required, plan.elective[..week], waiting, department)
-  require plan.elective[served_week][served] is not none
-  require every since in served_week..=week { plan.elective[since][waiting] is none }
-  claim plan.elective[week][served] != department
-
-  the_served_stay_behind(plan.elective[..week], served, served_week, waiting)
-}
-
-proof fn the_served_stay_behind(past: [Seating], served: Size, served_week: Size, waiting: Size) {
   require served_week < past.size,
     every seating in past { served < seating.size and waiting < seating.size }
-  require past[served_week][served] is not none
-  require every since in served_week..past.size { past[since][waiting] is none }
-  claim not is_ahead(past, served, waiting)
+  require past[served_week][served] == department
+  require every since in served_week..past.size { past[since][waiting] != department }
+  claim last_week_in(past, waiting, department) < served_week
+    <= last_week_in(past, served, department)
 
   if served_week < past.size - 1 {
-    the_served_stay_behind(past[..past.size - 1], served, served_week, waiting)
+    the_served_stay_behind(past[..past.size - 1], department, served, served_week, waiting)
   }
 }
 

@@ -193,9 +193,25 @@ pub spec fn is_ahead(past: [Seating], one: Size, other: Size) -> Bool {
   is_ahead(past[..past.size - 1], one, other)
 }
 
+// The last week that the apprentice had an elective in the department, or -1 if they've had none.
+pub spec fn last_week_in(past: [Seating], apprentice: Size, department: Size) -> Int {
+  claim result < past.size
+
+  seating = past.last() else return -1
+  if apprentice < seating.size and seating[apprentice] == department { return past.size - 1 }
+  last_week_in(past[..past.size - 1], apprentice, department)
+}
+
+// Whoever has gone longer without an elective in the department is ahead for it, and the rotation
+// breaks a tie.
+pub spec fn is_ahead_for(department: Size, past: [Seating], one: Size, other: Size) -> Bool {
+  (last, other_last) = (last_week_in(past, one, department), last_week_in(past, other, department))
+  if last != other_last { last < other_last } else { is_ahead(past, one, other) }
+}
+
 // An apprentice gets their first wish that they may enter and have weeks left of, unless all of its
-// vacancies have gone to others who are ahead of them in the rotation.
-pub spec fn follows_rotation(
+// vacancies have gone to others who are ahead of them for that department.
+pub spec fn is_shared_in_turn(
   shop: Workshop,
   required: [Seating],
   past: [Seating],
@@ -207,8 +223,29 @@ pub spec fn follows_rotation(
           and is_passed_over(shop.apprentices[apprentice].wishes, at, seat) {
         occupied(seating, wish.department) == vacancies(shop, required, past.size, wish.department)
           and every holder, held in seating {
-            if held == wish.department { is_ahead(past, holder, apprentice) }
+            if held == wish.department { is_ahead_for(wish.department, past, holder, apprentice) }
           }
+      }
+    }
+  }
+}
+
+// No other way of sharing the week in turn would give anyone a higher wish.
+pub spec fn is_best_sharing(
+  shop: Workshop,
+  required: [Seating],
+  past: [Seating],
+  seating: Seating,
+) -> Bool {
+  seating.size == shop.apprentices.size and every other: Seating {
+    if is_fair_elective_week(shop, required, past, other)
+        and is_shared_in_turn(shop, required, past, other) {
+      every number, apprentice in shop.apprentices {
+        every at, wish in apprentice.wishes {
+          if other[number] == wish.department {
+            not is_passed_over(apprentice.wishes, at, seating[number])
+          }
+        }
       }
     }
   }

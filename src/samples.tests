@@ -119,3 +119,21 @@ pub fn random_classes(seed: u64) -> Entries {
   rng.shuffle(edit apprentices)
   entered(departments, apprentices)
 }
+
+// A few apprentices with long lists of long wishes, and little else to do.
+pub fn random_rivals(seed: u64) -> Entries {
+  var rng = random.new(seed), departments = List<Department>()
+  for number in 0..2 + rng.below(3) {
+    departments.push(department("D{number}", u32(1 + rng.below(2)), u32(rng.below(2))))
+  }
+
+  apprentices = List.filled_by(2 + rng.below(6), number => {
+    var wishes = departments
+      .filter(_ => rng.below(5) > 0)
+      .map(each => (each.name, u32(1 + rng.below(12))))
+    rng.shuffle(edit wishes)
+    apprentice("P{number}", 8 + rng.below(8), school_weeks: [rng.below(16)], wishes: wishes)
+  })
+
+  entered(departments, apprentices)
+}
