@@ -1,7 +1,6 @@
 # Notes
 
 ## Open questions about the spec
-- **Should getting a second wish cost an apprentice their turn at the first?** Today any elective sends them to the back of the rotation, so if everyone gets something, the order never changes. If Ada, Ben and Cem all wish for eight weeks at Robotics' one place, and then for Drawing, Ada gets all eight because she was entered first. Without the second wish they'd get three, three and two. The alternative is to stay ahead of those who got their first wish. That would change one of the owner's cases, the test "someone who could use several departments has one place kept in each".
 - **Is it enough that the planner nearly always finds a complete plan?** It tries four ways of planning. When it overlooks one, it advises places that a cleverer plan wouldn't need, and an added place that it didn't advise can even make it miss more. The alternative is a much slower search, whose plans needn't follow rule 4.
 - **Should weeks owed in a department with no places make an apprentice urgent?** Today they do. So someone who can't use those weeks, and will stand idle later, can take a place from someone who then misses it. The alternative is to leave them out of the time to spare.
 - **Should names that print alike be refused?** Today they're accepted. A department named "trade school", "no placement" or "Welding (elective)" prints just like that activity, and two names may differ only in an invisible character.
@@ -16,6 +15,7 @@
 6. Every required week is either planned or reported as missed.
 7. If the plan says that more places would prevent missed weeks, then planning again with those places does prevent them.
 8. A free apprentice who may enter a department, and still wishes for it, only goes without if each of its places is taken, or kept for a different apprentice who could use it.
+9. A free apprentice only goes without a wish, or gets a lower one, if each of its places for electives went to someone who is ahead of them for that department.
 
 ## Other rules
 - Each week, a department keeps one empty place for each apprentice who will miss any requirement, could cover a required week there that week, and isn't placed in it. That's what "could use" means in rules 5 and 8. Someone who could use several departments has one place kept in each. A department with fewer empty places keeps them all, and any others go to electives.
@@ -25,7 +25,9 @@
 - If two apprentices have the same time to spare, the earlier exam comes first, then whoever had a required turn the week before, then whoever was entered first.
 - An apprentice who could go to several departments is moved to another of them if that lets someone else train too. But if the whole plan misses fewer weeks that way, they're only moved for someone with the next exam: the earliest exam week of all who could have a required turn that week.
 - An apprentice's own required turns come before their wishes, however far off their exam is.
-- The rotation begins in the order that the apprentices were entered. Someone who is away, busy or turned down keeps their position in it.
+- Whoever has gone longest without an elective in a department is ahead for its elective places. Never having had one there in this plan counts as longest, and required weeks don't count. The rotation breaks ties.
+- The rotation begins in the order that the apprentices were entered, and whoever gets any elective moves to the back. Someone who is away, busy or turned down keeps their position in it.
+- If several ways of sharing a week keep rule 9, the plan takes the one in which everyone's wish is at least as high as in any of the others.
 - Only the prerequisites that a department lists are checked. Someone who is entered as having completed one isn't asked for its prerequisites in turn.
 - Completed weeks beyond the required ones are ignored, and don't count against a wish.
 - Names are compared without regard to case or to spaces at their ends.

@@ -1,5 +1,5 @@
 # Apprentice Department Turns
-Shares a workshop's training places among its apprentices, week by week. A contested place goes to whoever has the least *time to spare*: their weeks at work before their exam, less the weeks that they still owe. Someone who could train in several departments may be given another of them, so that one more apprentice can train that week. A department keeps one empty place for each apprentice who will miss a requirement and could train there that week, but is placed elsewhere. The places that are left go to wishes, as electives, and whoever gets one moves to the back of the rotation. You get a plan for each apprentice, and the departments where more places would prevent missed requirements.
+Shares a workshop's training places among its apprentices, week by week. A contested place goes to whoever has the least *time to spare*: their weeks at work before their exam, less the weeks that they still owe. Someone who could train in several departments may be given another of them, so that one more apprentice can train that week. A department keeps one empty place for each apprentice who will miss a requirement and could train there that week, but is placed elsewhere. The places that are left go to wishes, as electives. Whoever has gone longest without an elective in a department is ahead for it, and a rotation breaks ties. You get a plan for each apprentice, and the departments where more places would prevent missed requirements.
 
 ## The command
     stet build
@@ -72,7 +72,8 @@ The proofs begin at the `Entries`, once the JSON has been read, and end at the i
 - An apprentice who is at work only goes without a required turn if every department that they could use is full of required turns. Each of those is held by someone who has less time to spare, or who has the same and wins the tie as NOTES.md says.
 - If an apprentice could have covered a requirement with an elective's place, then they have a required turn that week. If that turn is in another department and they will miss a requirement, the elective's department still has an empty place for them, one for each such apprentice.
 - Electives go only to those who wished for them, for no more weeks than they wished. A free apprentice who may enter a department, and still wishes for it, only goes without an elective if each of its places is taken, or kept for a different apprentice who will miss a requirement, could train there and isn't in it.
-- A free apprentice gets their first wish that they may enter and have weeks left of, unless all its places for electives went to others who are ahead in the rotation. So someone who has had an elective doesn't get another in a department that a free apprentice is waiting for, if that apprentice has had none, in any department, in that week or since. Someone who keeps getting a second wish may never get their first.
+- A free apprentice gets their highest wish that they may enter and have weeks left of, unless all its places for electives went to others who are ahead of them for that department, and the same goes for each next wish. No other way of sharing the week that keeps this rule would give anyone a higher wish.
+- So someone who has had an elective in a department doesn't get another there in a week when a free apprentice is passed over for it, if that apprentice has had none there in that earlier week or since. Electives elsewhere make no difference to that.
 
 **The advice** (src/following.stet)
 - If you add the places of one "would prevent" line to the entries and plan again, the plans miss exactly that many weeks fewer.

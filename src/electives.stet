@@ -1,8 +1,13 @@
-// Shares out the places that the required turns have left, in rotating order.
-import ./places { Choices, Seating, allot, headcount, is_preferred, is_queue_of, new_queue }
+// Shares out the places that the required turns have left. Whoever has gone longest without an
+// elective in a department is ahead for it, and a rotation breaks ties.
+part proofs/electives
+
+import ./contest { is_highest, is_stable, is_well_formed }
+import ./places { Choices, Seating, headcount, is_preferred, is_queue_of, new_queue }
 import ./promises {
-  could_elect, is_shared_in_turn, is_ahead, is_open_wish, is_passed_over, is_fair_elective_week,
-  needs_kept_place, occupied, vacancies, weeks_spent,
+  could_elect, is_ahead, is_ahead_for, is_best_sharing, is_fair_elective_week, is_open_wish,
+  is_passed_over, is_shared_in_turn, last_week_in, needs_kept_place, occupied, vacancies,
+  weeks_spent,
 }
 import ./rota { Rota, is_tally }
 import ./workshop { Workshop }
@@ -18,30 +23,70 @@ pub fn share(required: Rota) -> List<Seating> {
     is_shared_in_turn(required.shop, required.weeks, result[..week], seating)
   }
 
+  claim every week, seating in result {
+    is_best_sharing(required.shop, required.weeks, result[..week], seating)
+  }
+
   shop = required.shop
-  var weeks = List<Seating>(), queue = new_queue(shop.apprentices.size)
+  var weeks = List<Seating>(), rotation = new_queue(shop.apprentices.size)
   var owed = shop.apprentices.map(apprentice => apprentice.owed)
   var granted = List.filled(owed.size, List.filled(shop.departments.size, 0))
+
+  // For each department, the week of each apprentice's last elective there, or -1 before their
+  // first.
+  var last_weeks = List.filled(shop.departments.size, List.filled(owed.size, -1))
   for week, busy in required.weeks {
-    invariant weeks.size == week and is_queue_of(queue, shop.apprentices.size)
+    invariant weeks.size == week and is_queue_of(rotation, shop.apprentices.size)
     invariant is_tally(shop, required.weeks[..week], owed) and is_count(shop, weeks, granted)
     invariant every earlier, seating in weeks {
       is_fair_elective_week(shop, required.weeks, weeks[..earlier], seating)
     }
 
-    invariant is_rotation(queue, weeks)
+    invariant is_rotation(rotation, weeks)
     invariant every earlier, seating in weeks {
       is_shared_in_turn(shop, required.weeks, weeks[..earlier], seating)
     }
 
-    seating = next_seating(required, weeks, queue, owed, granted)
+    invariant are_last_weeks(shop, weeks, last_weeks)
+    invariant every earlier, seating in weeks {
+      is_best_sharing(shop, required.weeks, weeks[..earlier], seating)
+    }
+
+    queues = List.filled_by(last_weeks.size, department => {
+      queue_for(department, weeks, rotation, last_weeks[department])
+    })
+
+    seating = next_seating(required, weeks, queues, owed, granted)
 
     // Those who got an elective go to the back, and the rest keep their order.
-    queue.sort_by(apprentice => seating[apprentice] is not none)
-    prove is_rotation(queue, weeks + [seating])
+    rotation.sort_by(apprentice => seating[apprentice] is not none)
+    prove is_rotation(rotation, weeks + [seating])
+    spec before = last_weeks
     for apprentice in 0..seating.size {
+      invariant last_weeks.size == before.size and every department, row in last_weeks {
+        row.size == seating.size and every each, last in row {
+          last
+            == if each < apprentice and seating[each] == department {
+              week
+            } else {
+              before[department][each]
+            }
+        }
+      }
+
       if busy[apprentice] is some(department) { owed[apprentice][department] -= 1 }
-      if seating[apprentice] is some(department) { granted[apprentice][department] += 1 }
+      if seating[apprentice] is some(department) {
+        granted[apprentice][department] += 1
+        last_weeks[department][apprentice] = week
+      }
+    }
+
+    prove every department, row in last_weeks {
+      every apprentice, last in row {
+        last == last_week_in(weeks + [seating], apprentice, department)
+      }
+    } by {
+      one_week_later(weeks, seating, apprentice, department)
     }
 
     weeks.push(seating)
@@ -64,20 +109,48 @@ spec fn is_count(shop: Workshop, past: [Seating], granted: [List<Int>]) -> Bool 
   }
 }
 
+spec fn are_last_weeks(shop: Workshop, past: [Seating], last_weeks: [List<Int>]) -> Bool {
+  last_weeks.size == shop.departments.size and every department, row in last_weeks {
+    row.size == shop.apprentices.size
+      and every apprentice, week in row { week == last_week_in(past, apprentice, department) }
+  }
+}
+
+spec fn is_queue_for(department: Size, past: [Seating], queue: [Size]) -> Bool {
+  every later in 0..queue.size {
+    every earlier in 0..later { is_ahead_for(department, past, queue[earlier], queue[later]) }
+  }
+}
+
+fn queue_for(department: Size, past: [Seating], rotation: [Size], last_weeks: [Int]) -> List<Size> {
+  proved require is_queue_of(rotation, last_weeks.size), is_rotation(rotation, past)
+  proved require every apprentice, week in last_weeks {
+    week == last_week_in(past, apprentice, department)
+  }
+
+  claim is_queue_of(result, last_weeks.size) and is_queue_for(department, past, result)
+
+  rotation.sorted_by(apprentice => last_weeks[apprentice])
+}
+
 // `owed` and `granted` are as they stand after the `past` weeks.
 fn next_seating(
   required: Rota,
   past: [Seating],
-  queue: [Size],
+  queues: [List<Size>],
   owed: [List<u32>],
   granted: [List<Int>],
 ) -> Seating {
-  proved require past.size < required.weeks.size, is_queue_of(queue, owed.size)
+  proved require past.size < required.weeks.size, queues.size == required.shop.departments.size
   proved require is_tally(required.shop, required.weeks[..past.size], owed)
   proved require is_count(required.shop, past, granted)
-  proved require is_rotation(queue, past)
+  proved require every department, queue in queues {
+    is_queue_of(queue, owed.size) and is_queue_for(department, past, queue)
+  }
+
   claim is_fair_elective_week(required.shop, required.weeks, past, result)
   claim is_shared_in_turn(required.shop, required.weeks, past, result)
+  claim is_best_sharing(required.shop, required.weeks, past, result)
 
   choices = List<Choices>.filled_by(owed.size, apprentice => {
     open_wishes(required, past, apprentice, owed, granted)
@@ -87,23 +160,9 @@ fn next_seating(
     vacant_places(required, past.size, department, owed)
   })
 
-  seating = allot(queue, choices, capacity)
-  prove every apprentice in 0..owed.size {
-    keeps_wish_order(choices[apprentice], required, past, apprentice)
-  }
-
-  prove every apprentice, seat in seating {
-    every department in 0..capacity.size {
-      if is_preferred(choices[apprentice], department, seat) {
-        occupied(seating, department)
-            == vacancies(required.shop, required.weeks, past.size, department)
-          and every holder, held in seating {
-            if held == department { is_ahead(past, holder, apprentice) }
-          }
-      }
-    }
-  }
-
+  seating = contest.settle(queues, choices, capacity)
+  proof stable_is_in_turn(required, past, queues, choices, capacity, seating)
+  proof highest_is_best(required, past, queues, choices, capacity, seating)
   seating
 }
 

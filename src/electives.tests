@@ -56,6 +56,18 @@ test "an elective waits for its prerequisites, and for the apprentice's own requ
   ) == ["..BBr..", "BB....."]
 }
 
+test "required weeks in a department don't count as having had it" {
+  expect chart(
+    entered(
+      [department("Robotics", 1, 1)],
+      [
+        keen("Ada", 1),
+        apprentice("Ben", 7, completed: [("Robotics", 1)], wishes: [("Robotics", 1)]),
+      ],
+    )
+  ) == ["Rr.....", "..r...."]
+}
+
 test "a wish yields to a requirement, even when its exam is much nearer" {
   expect chart(
     entered(

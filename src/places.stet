@@ -1,5 +1,4 @@
-// Hands out one week's places, first come, first served. Both required and elective turns go
-// through here.
+// One week's places, and how they're handed out for required turns: first come, first served.
 
 // The department that each apprentice is in for one week, if any.
 pub type Seating = List<Size?>

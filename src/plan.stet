@@ -265,9 +265,11 @@ pub proof fn nobody_is_served_twice_while_another_waits(
   require is_passed_over(plan.shop.apprentices[waiting].wishes, at, plan.elective[week][waiting])
 
   spec wish = plan.shop.apprentices[waiting].wishes[at]
+
   require is_open_wish(plan.shop, plan.required, plan.elective[..week], waiting, wish)
   require plan.elective[served_week][served] == wish.department
   require every since in served_week..week { plan.elective[since][waiting] != wish.department }
+
   claim plan.elective[week][served] != wish.department
 
   the_served_stay_behind(plan.elective[..week], wish.department, served, served_week, waiting)
@@ -284,7 +286,8 @@ proof fn the_served_stay_behind(
     every seating in past { served < seating.size and waiting < seating.size }
   require past[served_week][served] == department
   require every since in served_week..past.size { past[since][waiting] != department }
-  claim last_week_in(past, waiting, department) < served_week
+  claim last_week_in(past, waiting, department)
+    < served_week
     <= last_week_in(past, served, department)
 
   if served_week < past.size - 1 {

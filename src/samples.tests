@@ -128,9 +128,8 @@ pub fn random_rivals(seed: u64) -> Entries {
   }
 
   apprentices = List.filled_by(2 + rng.below(6), number => {
-    var wishes = departments
-      .filter(_ => rng.below(5) > 0)
-      .map(each => (each.name, u32(1 + rng.below(12))))
+    var wishes =
+      departments.filter(_ => rng.below(5) > 0).map(each => (each.name, u32(1 + rng.below(12))))
     rng.shuffle(edit wishes)
     apprentice("P{number}", 8 + rng.below(8), school_weeks: [rng.below(16)], wishes: wishes)
   })

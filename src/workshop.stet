@@ -38,10 +38,17 @@ pub type Workshop {
   claim every later, department in @departments {
     every earlier in 0..later { @departments[earlier].name != department.name }
   }
+  claim every apprentice in @apprentices { are_distinct_wishes(apprentice.wishes) }
   claim @available_weeks.size == @apprentices.size
   claim every number, apprentice in @apprentices {
     @available_weeks[number] == promises.present_weeks_from(apprentice, 0)
   }
+
+pub spec fn are_distinct_wishes(wishes: [Wish]) -> Bool {
+  every later, wish in wishes {
+    every earlier in 0..later { wishes[earlier].department != wish.department }
+  }
+}
 
 fn refers_to_known_departments(departments: [Department], apprentices: [Apprentice]) -> Bool {
   count = departments.size
@@ -311,6 +318,7 @@ fn read_apprentice(entry: entries.Apprentice, entered: Entries, numbers: Numbers
   proved require is_numbering(numbers, entered)
   claim succeeds == is_acceptable_apprentice(entry, entered)
   claim if succeeds { is_apprentice_of(result, entry, entered) }
+  claim if succeeds { are_distinct_wishes(result.wishes) }
 
   name = entry.name
   exam_week = Size.of(week_of(entry.exam, entered.start)) else fail Mistake.exam_before_start(name)
@@ -350,6 +358,7 @@ fn read_owed(entry: entries.Apprentice, entered: Entries, numbers: Numbers) -> L
 fn read_wishes(entry: entries.Apprentice, entered: Entries, numbers: Numbers) -> List<Wish> {
   proved require is_numbering(numbers, entered)
   claim succeeds == are_departments(entry.wishes.map(wish => wish.department), entered)
+  claim if succeeds { are_distinct_wishes(result) }
   claim if succeeds {
     result.size == entry.wishes.size and every at, wish in entry.wishes {
       result[at].weeks == wish.weeks and refers_to(wish.department, result[at].department, entered)

@@ -1,0 +1,42 @@
+// The lemmas behind the claims in contest.stet.
+part of contest
+
+// If the last in a crowded department's queue had a seat there, so would all who are asking for it,
+// since they're ahead and can't do better. But they don't all fit.
+proof fn last_cannot_stay(contest: Contest, department: Size, other: Seating) {
+  require department < contest.places.size, contest.cutoffs[department] > 0
+  require contest.headcounts[department] > contest.places[department]
+  require is_stable(other, contest.queues, contest.choices, contest.places)
+
+  spec queue = contest.queues[department]
+  spec last = contest.cutoffs[department] - 1
+  claim other[queue[last]] != department
+
+  if other[queue[last]] == department {
+    prove every at, apprentice in queue {
+      if contest.seating[apprentice] == department { other[apprentice] == department }
+    } by {
+      prove at <= last
+      prove not is_preferred(contest.choices[apprentice], department, other[apprentice])
+      one_is_preferred(contest.choices[apprentice], department, other[apprentice])
+    }
+
+    fewer_fit(contest.seating, other, department)
+  }
+}
+
+proof fn one_is_preferred(choices: [Size], department: Size, seat: Size?) {
+  require choices.has(department)
+  claim seat == department
+    or is_preferred(choices, department, seat)
+    or (seat is some(held) and is_preferred(choices, held, department))
+}
+
+proof fn fewer_fit(some_of: [Size?], all: [Size?], department: Size) {
+  require some_of.size == all.size
+  require every apprentice, seat in some_of {
+    if seat == department { all[apprentice] == department }
+  }
+
+  claim some_of.count(seat => seat == department) <= all.count(seat => seat == department)
+}
