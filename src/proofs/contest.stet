@@ -16,12 +16,8 @@ proof fn last_cannot_stay(contest: Contest, department: Size, other: Seating) {
     prove every at, apprentice in queue {
       if contest.seating[apprentice] == department { other[apprentice] == department }
     } by {
-      prove at <= last
-      prove not is_preferred(contest.choices[apprentice], department, other[apprentice])
       one_is_preferred(contest.choices[apprentice], department, other[apprentice])
     }
-
-    fewer_fit(contest.seating, other, department)
   }
 }
 
@@ -30,13 +26,4 @@ proof fn one_is_preferred(choices: [Size], department: Size, seat: Size?) {
   claim seat == department
     or is_preferred(choices, department, seat)
     or (seat is some(held) and is_preferred(choices, held, department))
-}
-
-proof fn fewer_fit(some_of: [Size?], all: [Size?], department: Size) {
-  require some_of.size == all.size
-  require every apprentice, seat in some_of {
-    if seat == department { all[apprentice] == department }
-  }
-
-  claim some_of.count(seat => seat == department) <= all.count(seat => seat == department)
 }

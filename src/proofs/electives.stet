@@ -97,10 +97,6 @@ proof fn in_turn_is_stable(
   require is_shared_in_turn(required.shop, required.weeks, past, seating)
   claim is_stable(seating, queues, choices, capacity)
 
-  prove every apprentice, seat in seating {
-    if seat is some(department) { choices[apprentice].has(department) }
-  }
-
   prove every department, queue in queues {
     every at, apprentice in queue {
       if is_preferred(choices[apprentice], department, seating[apprentice]) {
@@ -139,18 +135,10 @@ proof fn preferred_is_passed_over(
       and is_passed_over(wishes, at, seat)
   }
 
-  prove choices.has(department)
   if wishes.find_where(wish => wish.department == department) is some(at) {
-    prove is_open_wish(required.shop, required.weeks, past, apprentice, wishes[at])
     prove every earlier in 0..at { seat != wishes[earlier].department } by {
-      if seat == wishes[earlier].department {
-        prove is_open_wish(required.shop, required.weeks, past, apprentice, wishes[earlier])
-        prove is_passed_over(wishes, earlier, department)
-        prove is_preferred(choices, wishes[earlier].department, department)
-      }
+      if seat == wishes[earlier].department { prove is_passed_over(wishes, earlier, department) }
     }
-
-    prove is_passed_over(wishes, at, seat)
   }
 }
 
