@@ -97,6 +97,33 @@ test "wrong input exits with 2, and prints no plan" with scenarios {
   })
 }
 
+// A workshop with these departments, where Ada is the only apprentice.
+fn ada_in(departments: Str, exam: Str) -> Text {
+  `{"start": "2027-01-11", "departments": [`
+    + departments
+    + `],`
+    + `"apprentices": [{"name": "Ada", "exam": "`
+    + exam
+    + `"}]}`
+}
+
+// A department with one place, where everyone needs a week.
+fn one_week_of(name: Str) -> Text { `{"name": "` + name + `", "places": 1, "required_weeks": 1}` }
+
+test "a department that would pass for another activity is refused" with scenarios {
+  with_tool(() => {
+    expect run_command("", input: ada_in(one_week_of("no placement"), "2027-02-10"))
+      == refusal("the department no placement would pass for another activity in the plans")
+    expect run_command("", input: ada_in(one_week_of(" Trade School "), "2027-02-10"))
+      == refusal("the department  Trade School  would pass for another activity in the plans")
+
+    twins =
+      one_week_of("Welding") + `, {"name": "Welding (Elective)", "places": 1, "required_weeks": 0}`
+    expect run_command("", input: ada_in(twins, "2027-02-10"))
+      == refusal("the department Welding (Elective) would pass for another activity in the plans")
+  })
+}
+
 test "damaged input is refused or planned, without a panic or a hang" (
   position: u16,
   new_byte: u8?,
