@@ -81,11 +81,19 @@ pub spec fn is_acceptable(entered: Entries) -> Bool {
 }
 
 pub spec fn is_acceptable_department(entry: entries.Department, entered: Entries) -> Bool {
-  are_departments(entry.prerequisites, entered) and every name in entry.prerequisites {
-    every number, earlier in entered.departments {
-      if refers_to(name, number, entered) { earlier.required_weeks > 0 }
+  not reads_as_activity(entry.name)
+    and are_departments(entry.prerequisites, entered)
+    and every name in entry.prerequisites {
+      every number, earlier in entered.departments {
+        if refers_to(name, number, entered) { earlier.required_weeks > 0 }
+      }
     }
-  }
+}
+
+// A plan prints these words for weeks that aren't required turns.
+pub spec fn reads_as_activity(name: Text) -> Bool {
+  key_of(name) is some(key)
+    and (key == "trade school" or key == "no placement" or key.ends_with("(elective)"))
 }
 
 pub spec fn is_acceptable_apprentice(entry: entries.Apprentice, entered: Entries) -> Bool {

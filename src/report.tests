@@ -54,6 +54,15 @@ test "every kind of line, and a department's name can't forge one" {
     """
 }
 
+// The names come from `label`, so this also covers a new activity, or a new wording of an old one.
+test "no department can be named as another activity prints" (other: Activity, is_loud: Bool) {
+  var names: List<Text> = [
+    if is_loud { " {label(other).upper_ascii()}\u{a0}" } else { label(other) },
+  ]
+  if other is :required(name) | :elective(name) { names.push(name) }
+  expect Workshop(samples.entered(names.map(name => samples.department(name, 1, 1)), [])) fails _
+}
+
 fn read_size(word: Str) -> Size { Size(word.to_int() else panic("a number")) }
 fn read_date(word: Str) -> Date { Date.parse(word) else panic("a date") }
 

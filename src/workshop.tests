@@ -65,6 +65,18 @@ test "mistakes in the departments" {
   ) == "the prerequisites go in a circle: A needs B needs C needs A"
 }
 
+test "a department's name may contain the words for an activity, and an apprentice's may be them" {
+  near = each(
+    "Trade school workshop",
+    "Old trade school",
+    "No placements",
+    "(elective) Welding",
+    "Elective",
+  )
+  exact = each("trade school", "no placement", "Welding (elective)")
+  expect refusal(entered([department(near, 1, 1)], [apprentice(exact, 1)])) == "accepted"
+}
+
 // These two days have no Monday before them, so `Date.monday` gives the Saturday.
 test "the calendar's first weekend isn't taken for a Monday" {
   start = Date { year: 0, month: 1, day: each(1, 2) }
