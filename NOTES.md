@@ -3,7 +3,6 @@
 ## Open questions about the spec
 - **Is it enough that the planner nearly always finds a complete plan?** It tries four ways of planning. When it overlooks one, it advises places that a cleverer plan wouldn't need, and an added place that it didn't advise can even make it miss more. The alternative is a much slower search, whose plans needn't follow rule 4.
 - **Should weeks owed in a department with no places make an apprentice urgent?** Today they do. So someone who can't use those weeks, and will stand idle later, can take a place from someone who then misses it. The alternative is to leave them out of the time to spare.
-- **Should names that print alike be refused?** Today they're accepted. A department named "trade school", "no placement" or "Welding (elective)" prints just like that activity, and two names may differ only in an invisible character.
 - **Should the last list ever name a place that would stay empty?** An empty place can change the planner's choices, and so help by chance. The program looks for a list without one, and finds none in about 1 of 15,000 small, tight workshops. It then gives the list anyway, since it does work. The alternative is a longer list whose places are all used, but some of which could be left out.
 
 ## Rules that must always hold
@@ -31,6 +30,6 @@
 - Only the prerequisites that a department lists are checked. Someone who is entered as having completed one isn't asked for its prerequisites in turn.
 - Completed weeks beyond the required ones are ignored, and don't count against a wish.
 - Names are compared without regard to case or to spaces at their ends.
-- These entries are refused: an unknown field, a start that isn't a Monday, a blank or repeated name, an unknown department or one that's listed twice, prerequisites that go in a circle or have no required weeks, an exam before the start, and an absence that ends before it begins.
+- These entries are refused: an unknown field, a start that isn't a Monday, a blank or repeated name, a department whose name is "trade school" or "no placement" or ends in "(elective)", an unknown department or one that's listed twice, prerequisites that go in a circle or have no required weeks, an exam before the start, and an absence that ends before it begins.
 - A department is only named as helping on its own if its extra places would all be filled in some week.
 - The last list never has more places than a "would prevent" line that prevents as much. Otherwise it may not be the shortest list that would do.

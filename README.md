@@ -26,7 +26,7 @@ It exits with 0 if every requirement is met, 1 if the plan misses some, 2 for wr
 | Field | Meaning |
 |-|-|
 | `start` | The Monday of the first week |
-| `departments`: `name`, `places` | How many apprentices it can take in a week |
+| `departments`: `name`, `places` | How many apprentices it can take in a week. The name can't be "trade school" or "no placement", or end in "(elective)" |
 | `required_weeks` (optional) | How long every apprentice has to spend there |
 | `prerequisites` (optional) | Departments whose required weeks have to be completed first |
 | `apprentices`: `name`, `exam` | Training ends on the Sunday before the exam |

@@ -61,6 +61,7 @@ pub type Mistake =
   | start_is_not_monday(start: Date)
   | blank_name
   | repeated_name(name: Text)
+  | activity_name(department: Text)
   | unknown_department(owner: Text, department: Text)
   | repeated_department(owner: Text, department: Text)
   | empty_prerequisite(department: Text, prerequisite: Text)
@@ -73,6 +74,8 @@ pub fn Mistake.message(self) -> Text {
     :start_is_not_monday(start) => "the start, {start}, isn't a Monday"
     :blank_name => "a department or an apprentice has a blank name"
     :repeated_name(name) => "the name {name} is used twice"
+    :activity_name(department) =>
+      "the department {department} would pass for another activity in the plans"
     :unknown_department(owner, department) => "{owner}: there's no department {department}"
     :repeated_department(owner, department) => "{owner}: {department} is listed twice"
     :empty_prerequisite(department, prerequisite) =>
@@ -263,6 +266,11 @@ fn read_department(entry: entries.Department, entered: Entries, numbers: Numbers
   proved require is_numbering(numbers, entered)
   claim succeeds == is_acceptable_department(entry, entered)
   claim if succeeds { is_department_of(result, entry, entered) }
+
+  key = unicode.name_key(entry.name)
+  if key == "trade school" or key == "no placement" or key.ends_with("(elective)") {
+    fail Mistake.activity_name(entry.name)
+  }
 
   prerequisites = find_departments(entry.prerequisites, entry.name, numbers)
 
