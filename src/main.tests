@@ -124,6 +124,28 @@ test "a department that would pass for another activity is refused" with scenari
   })
 }
 
+test "an exam that is 520 weeks or more after the start is refused" with scenarios {
+  with_tool(() => {
+    expect run_command("", input: ada_in(one_week_of("Turning"), each("2207-02-10", "2036-12-29")))
+      == refusal("Ada: the exam is 520 weeks or more after the start")
+  })
+}
+
+test "an exam on the last day that's allowed is planned" with scenarios {
+  stdout = """
+    Ada, exam on 2036-12-28
+      2027-01-11 to 2027-01-17    1  Trade school workshop
+      2027-01-18 to 2036-12-21  518  no placement
+
+    Every requirement is met.
+
+    """
+  with_tool(() => {
+    expect run_command("", input: ada_in(one_week_of("Trade school workshop"), "2036-12-28"))
+      == CommandResult { stdout }
+  })
+}
+
 test "damaged input is refused or planned, without a panic or a hang" (
   position: u16,
   new_byte: u8?,
