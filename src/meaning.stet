@@ -98,6 +98,7 @@ pub spec fn reads_as_activity(name: Text) -> Bool {
 
 pub spec fn is_acceptable_apprentice(entry: entries.Apprentice, entered: Entries) -> Bool {
   entered.start <= entry.exam
+    and time.epoch_day(entry.exam) - time.epoch_day(entered.start) < 520 * 7
     and are_departments(entry.completed.entry_list().map(each => each.key), entered)
     and are_departments(entry.wishes.map(wish => wish.department), entered)
     and every absence in entry.school { absence.from <= absence.to }

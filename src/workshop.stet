@@ -38,6 +38,8 @@ pub type Workshop {
   claim every later, department in @departments {
     every earlier in 0..later { @departments[earlier].name != department.name }
   }
+  // No plan runs for ten years, however its workshop was made.
+  claim every apprentice in @apprentices { apprentice.exam_week < 520 }
   claim every apprentice in @apprentices { are_distinct_wishes(apprentice.wishes) }
   claim @available_weeks.size == @apprentices.size
   claim every number, apprentice in @apprentices {
