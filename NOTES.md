@@ -30,6 +30,6 @@
 - Only the prerequisites that a department lists are checked. Someone who is entered as having completed one isn't asked for its prerequisites in turn.
 - Completed weeks beyond the required ones are ignored, and don't count against a wish.
 - Names are compared without regard to case or to spaces at their ends.
-- These entries are refused: an unknown field, a start that isn't a Monday, a blank or repeated name, a department whose name is "trade school" or "no placement" or ends in "(elective)", an unknown department or one that's listed twice, prerequisites that go in a circle or have no required weeks, an exam before the start, and an absence that ends before it begins.
+- These entries are refused: an unknown field, a start that isn't a Monday, a blank or repeated name, a department whose name is "trade school" or "no placement" or ends in "(elective)", an unknown department or one that's listed twice, prerequisites that go in a circle or have no required weeks, an exam before the start or 520 weeks or more after it, and an absence that ends before it begins.
 - A department is only named as helping on its own if its extra places would all be filled in some week.
 - The last list never has more places than a "would prevent" line that prevents as much. Otherwise it may not be the shortest list that would do.

@@ -29,7 +29,7 @@ It exits with 0 if every requirement is met, 1 if the plan misses some, 2 for wr
 | `departments`: `name`, `places` | How many apprentices it can take in a week. The name can't be "trade school" or "no placement", or end in "(elective)" |
 | `required_weeks` (optional) | How long every apprentice has to spend there |
 | `prerequisites` (optional) | Departments whose required weeks have to be completed first |
-| `apprentices`: `name`, `exam` | Training ends on the Sunday before the exam |
+| `apprentices`: `name`, `exam` | Training ends on the Sunday before the exam, which has to be less than 520 weeks after the start. From 2027-01-11, the last day allowed is 2036-12-28 |
 | `completed` (optional) | The weeks already spent in each department, which is how the years differ |
 | `school` (optional) | Absences, each with a first and a last day. One day of absence takes its whole week |
 | `wishes` (optional) | Extra weeks in departments, with the favorite first |
@@ -97,6 +97,6 @@ Generated workshops of up to nine departments and 24 apprentices are also audite
 
 The planner doesn't try every possible plan, so it can miss a week that a cleverer arrangement would fit in, and its advice is about its own plans. Of 500 tight test workshops that have a complete plan, it finds one for 495.
 
-A plan for 300 apprentices over four years takes well under a second. If places are short, the advice takes longer: about 2 seconds for 120 apprentices in 12 departments, 20 for 300 in 18, and 75 for 600, on four cores. Every week up to the last exam is planned, so among 300 apprentices, one exam in the year 9999 takes 2.5 GB.
+A plan for 300 apprentices over four years takes well under a second. If places are short, the advice takes longer: about 2 seconds for 120 apprentices in 12 departments, 20 for 300 in 18, and 75 for 600, on four cores.
 
 NOTES.md has the finer rules.

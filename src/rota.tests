@@ -129,10 +129,7 @@ test "a turn is broken off if staying on would miss a requirement" {
 
 test "the rota stops early, however far off the exam is" {
   shop = Workshop(
-    entered(
-      [department("Turning", 1, 2), department("Welding", 0, 1)],
-      [apprentice("Ada", 400_000)],
-    )
+    entered([department("Turning", 1, 2), department("Welding", 0, 1)], [apprentice("Ada", 519)])
   )
 
   rota = best_rota(shop)

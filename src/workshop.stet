@@ -11,6 +11,9 @@ import ./meaning {
 }
 import ./promises
 
+// An exam this many weeks after the start, or more, is taken for a mistyped year.
+const exam_week_limit = 520
+
 pub data Department { name: Text, places: Size, prerequisites: List<Size> }
 
 pub data Apprentice {
@@ -69,6 +72,7 @@ pub type Mistake =
   | empty_prerequisite(department: Text, prerequisite: Text)
   | circular_prerequisites(departments: List<Text>)
   | exam_before_start(apprentice: Text)
+  | exam_too_late(apprentice: Text)
   | backward_absence(apprentice: Text, from: Date)
 
 pub fn Mistake.message(self) -> Text {
@@ -85,6 +89,8 @@ pub fn Mistake.message(self) -> Text {
     :circular_prerequisites(departments) =>
       "the prerequisites go in a circle: {departments.join(" needs ")}"
     :exam_before_start(apprentice) => "{apprentice}: the exam is before the start"
+    :exam_too_late(apprentice) =>
+      "{apprentice}: the exam is {exam_week_limit} weeks or more after the start"
     :backward_absence(apprentice, from) =>
       "{apprentice}: the trade school from {from} ends before it begins"
   }
@@ -332,6 +338,7 @@ fn read_apprentice(entry: entries.Apprentice, entered: Entries, numbers: Numbers
 
   name = entry.name
   exam_week = Size.of(week_of(entry.exam, entered.start)) else fail Mistake.exam_before_start(name)
+  if exam_week >= exam_week_limit { fail Mistake.exam_too_late(name) }
 
   owed = read_owed(entry, entered, numbers)
   school = entry.school.map(absence => {

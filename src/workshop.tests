@@ -91,6 +91,8 @@ test "mistakes in the apprentices" {
   expect refusal_of([apprentice("Ada", 1), apprentice("ada", 2)]) == "the name ada is used twice"
   expect refusal_of([entries.Apprentice { name: "Ada", exam: day(-1) }])
     == "Ada: the exam is before the start"
+  expect refusal_of([apprentice("Ada", 519), apprentice("Ben", 520)])
+    == "Ben: the exam is 520 weeks or more after the start"
   expect refusal_of([apprentice("Ada", 1, completed: [("B", 1)])]) == "Ada: there's no department B"
   expect refusal_of([apprentice("Ada", 1, wishes: [("B", 1)])]) == "Ada: there's no department B"
   expect refusal_of([apprentice("Ada", 1, completed: [("A", 1), ("a", 1)])])

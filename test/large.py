@@ -1,5 +1,5 @@
 #!/usr/bin/env python3
-# Runs the built program, $PROGRAM, on a large workshop, a late joiner and a mistyped exam year.
+# Runs the built program, $PROGRAM, on a large workshop, a late joiner and the latest exams.
 import datetime
 import json
 import os
@@ -44,10 +44,14 @@ def workshop(class_size, department_count):
     return {"start": date(0), "departments": departments, "apprentices": apprentices}
 
 
-def run(entries, exit_code):
-    done = subprocess.run(
+def call(entries):
+    return subprocess.run(
         [os.environ["PROGRAM"]], input=json.dumps(entries), capture_output=True, text=True
     )
+
+
+def run(entries, exit_code):
+    done = call(entries)
     assert done.returncode == exit_code, (done.returncode, done.stderr)
     assert done.stdout.count(", exam on ") == len(entries["apprentices"])
     return done.stdout
@@ -78,9 +82,26 @@ def main():
     entries["apprentices"].append({"name": "Late joiner", "exam": date(100, 2)})
     assert elective_weeks(run(entries, exit_code=1)) == wished
 
-    entries = workshop(class_size=3, department_count=4)
+    # 600 apprentices want the same 18 departments for the longest plan that's allowed. Their
+    # favorite has 20 places for 519 weeks, which makes 17.3 weeks each.
+    names = [f"Department {number}" for number in range(18)]
+    wishes = [{"department": name, "weeks": 519} for name in names]
+    entries = {
+        "start": date(0),
+        "departments": [{"name": name, "places": 20} for name in names],
+        "apprentices": [
+            {"name": f"Apprentice {number}", "exam": date(519, 6), "wishes": wishes}
+            for number in range(600)
+        ],
+    }
+    printed = run(entries, exit_code=0)
+    assert printed.count(f" to {date(518, 6)} ") == 600
+    assert elective_weeks(printed) == 18 * 20 * 519
+    assert {plan.count("Department 0 ") for plan in printed.split("\n\n")[:-1]} == {17, 18}
+
     entries["apprentices"][-1]["exam"] = "9999-12-31"
-    assert " to 9999-12-26 " in run(entries, exit_code=0)
+    done = call(entries)
+    assert (done.returncode, done.stdout) == (2, "") and "Apprentice 599" in done.stderr
 
 
 if __name__ == "__main__":
