@@ -1,9 +1,7 @@
 # Notes
 
 ## Open questions about the spec
-- **Is it enough that the planner nearly always finds a complete plan?** It tries four ways of planning. When it overlooks one, it advises places that a cleverer plan wouldn't need, and an added place that it didn't advise can even make it miss more. The alternative is a much slower search, whose plans needn't follow rule 4.
-- **Should weeks owed in a department with no places make an apprentice urgent?** Today they do. So someone who can't use those weeks, and will stand idle later, can take a place from someone who then misses it. The alternative is to leave them out of the time to spare.
-- **Should the last list ever name a place that would stay empty?** An empty place can change the planner's choices, and so help by chance. The program looks for a list without one, and finds none in about 1 of 15,000 small, tight workshops. It then gives the list anyway, since it does work. The alternative is a longer list whose places are all used, but some of which could be left out.
+None.
 
 ## Rules that must always hold
 1. No department has more apprentices than places in any week, and nobody is in two departments at once.
@@ -15,6 +13,7 @@
 7. If the plan says that more places would prevent missed weeks, then planning again with those places does prevent them.
 8. A free apprentice who may enter a department, and still wishes for it, only goes without if each of its places is taken, or kept for a different apprentice who could use it.
 9. A free apprentice only goes without a wish, or gets a lower one, if each of its places for electives went to someone who is ahead of them for that department.
+10. Entries are refused exactly when they have one of the mistakes listed below.
 
 ## Other rules
 - Each week, a department keeps one empty place for each apprentice who will miss any requirement, could cover a required week there that week, and isn't placed in it. That's what "could use" means in rules 5 and 8. Someone who could use several departments has one place kept in each. A department with fewer empty places keeps them all, and any others go to electives.
@@ -27,9 +26,8 @@
 - Whoever has gone longest without an elective in a department is ahead for its elective places. Never having had one there in this plan counts as longest, and required weeks don't count. The rotation breaks ties.
 - The rotation begins in the order that the apprentices were entered, and whoever gets any elective moves to the back. Someone who is away, busy or turned down keeps their position in it.
 - If several ways of sharing a week keep rule 9, the plan takes the one in which everyone's wish is at least as high as in any of the others.
-- Only the prerequisites that a department lists are checked. Someone who is entered as having completed one isn't asked for its prerequisites in turn.
 - Completed weeks beyond the required ones are ignored, and don't count against a wish.
 - Names are compared without regard to case or to spaces at their ends.
-- These entries are refused: an unknown field, a start that isn't a Monday, a blank or repeated name, a department whose name is "trade school" or "no placement" or ends in "(elective)", an unknown department or one that's listed twice, prerequisites that go in a circle or have no required weeks, an exam before the start or 520 weeks or more after it, and an absence that ends before it begins.
+- These entries are refused: JSON that doesn't have the fields in README.md, an unknown field, a start that isn't a Monday, a blank or repeated name, a department whose name is "trade school" or "no placement" or ends in "(elective)", an unknown department or one that's listed twice, prerequisites that go in a circle or have no required weeks, an exam before the start or 520 weeks or more after it, and an absence that ends before it begins.
 - A department is only named as helping on its own if its extra places would all be filled in some week.
 - The last list never has more places than a "would prevent" line that prevents as much. Otherwise it may not be the shortest list that would do.

@@ -89,13 +89,19 @@ The proofs begin at the `Entries`, once the JSON has been read, and end at the i
 - Reading the JSON, and the wording of refusals. The proofs also take `unicode.name_key`'s word for which names are the same.
 - Writing the text (src/report.stet). Generated reports are read back and compared.
 - Which department an apprentice gets when several have room, and moving them so that someone else can train too. One test is that juniors with time to wait cost a class with one exam date nothing.
-- That every department that would help on its own is named, with the fewest places, that no number in the last list can be lowered, and that its places are used. That last one has a rare exception, which NOTES.md describes.
+- That every department that would help on its own is named, with the fewest places, that no number in the last list can be lowered, and that its places are used. That last one has a rare exception, which is under Limits.
 - That consecutive weeks of one activity make a single line.
 - That the program always finishes, and doesn't panic. In particular, it's checked at run time that enough places do prevent all that can be prevented, and the program panics if they don't.
 
 Generated workshops of up to nine departments and 24 apprentices are also audited from their entries to their individual plans, and their advice is followed.
 
-The planner doesn't try every possible plan, so it can miss a week that a cleverer arrangement would fit in, and its advice is about its own plans. Of 500 tight test workshops that have a complete plan, it finds one for 495.
+## Limits
+- An exam that is 520 weeks or more after the start is refused. A mistyped year that's nearer than that is planned as entered.
+- The planner doesn't try every possible plan, so it can miss a week that a cleverer arrangement would fit in. Of 500 tight test workshops that have a complete plan, it finds one for 495. Its advice is about its own plans, so it can ask for places that a cleverer plan wouldn't need, and an added place that it didn't advise can even make it miss more.
+- Weeks owed in a department with no places still count against the time to spare. So someone who can't use those weeks can take a place from someone who then misses it.
+- The last list may name a place that would stay empty, when no better list is found. Such a place helps by changing the planner's choices, so the list still works. That happens in about 1 of 15,000 small, tight workshops.
+- Names that differ only in an invisible character are different names, though they print alike. That also goes for the names that a department can't have.
+- Only the prerequisites that a department lists are checked. Someone who is entered as having completed one isn't asked for its prerequisites in turn.
 
 A plan for 300 apprentices over four years takes well under a second. If places are short, the advice takes longer: about 2 seconds for 120 apprentices in 12 departments, 20 for 300 in 18, and 75 for 600, on four cores.
 
