@@ -1,33 +1,41 @@
 # Notes
 
 ## Open questions about the spec
-None.
+- Should someone with no time to spare give up an open place and take a held one, if that lets one more apprentice train? They don't, since they "only take a held place if they can't get another". That can cost the other apprentice a week, even one who has no time to spare either.
 
 ## Rules that must always hold
 1. No department has more apprentices than places in any week, and nobody is in two departments at once.
 2. Nobody is placed during trade school, or from the week of their exam on.
 3. Nobody enters a department, even as an elective, before completing its prerequisites.
-4. Nobody goes a week without required training while a place that they could use is empty, or held by someone with more time to spare.
+4. Nobody goes a week without required training, or loses a place that they hold, unless each place there went to someone who comes before them in the order of places below. A place that's held for someone at school has gone to them.
 5. An elective never takes a place that another apprentice could use to cover an unmet requirement.
 6. Every required week is either planned or reported as missed.
 7. If the plan says that more places would prevent missed weeks, then planning again with those places does prevent them.
-8. A free apprentice who may enter a department, and still wishes for it, only goes without if each of its places is taken, or kept for a different apprentice who could use it.
-9. A free apprentice only goes without a wish, or gets a lower one, if each of its places for electives went to someone who is ahead of them for that department.
+8. A free apprentice who may enter a department, still wishes for it and has time for a whole turn, only goes without if, in some week of that turn, each of its places is taken, held for someone at school, or kept for a different apprentice who could use it.
+9. A free apprentice who has time for a whole turn only goes without that wish, or gets a lower one, if in some week of the turn each of its places for electives went to a turn that was already under way, or to someone who is ahead of them for that department.
 10. Entries are refused exactly when they have one of the mistakes listed below.
+11. No turn is shorter than its department's shortest turn, unless it completes the requirement or the wish, the exam ends it, or someone with no time to spare needs the place.
+12. An elective turn only begins if all of it fits, and is never broken.
 
 ## Other rules
+- A turn is an apprentice's consecutive weeks at work in one department. Trade school pauses it and doesn't count towards it. Required and elective weeks are separate turns, and completed weeks belong to none.
+- Someone in a required turn holds their place until it has lasted the shortest turn, and while they owe fewer weeks there than that. The hold ends once they owe nothing there, or have no week at work left. A required turn may begin even if the exam will cut it short.
+- The order of places in a department is: its holders with no time to spare (zero weeks or less), at work or at school; others with no time to spare; its other holders at work; its other holders at school; everyone else. Within each group, less time to spare comes first.
+- Someone with no time to spare only takes a held place if they can't get another that week, with the moves that are described below.
+- A holder at work who gets no place there has ended that turn, and may train elsewhere that week. A holder at school whose place is taken is still a holder on their return.
+- An elective turn is for the shortest turn, or what's left of the wish if that's less. The apprentice has time for it if they have that many weeks at work before the exam, with no required turn among them. It takes its place from its first week to its last, school weeks included. A place that's held for someone at school isn't one for electives.
 - Each week, a department keeps one empty place for each apprentice who will miss any requirement, could cover a required week there that week, and isn't placed in it. That's what "could use" means in rules 5 and 8. Someone who could use several departments has one place kept in each. A department with fewer empty places keeps them all, and any others go to electives.
 - An apprentice who can't finish in any case still comes first, even if that costs a place to someone who would just have made it.
-- A department's weeks may be split, so someone with less time to spare can interrupt a turn.
+- A department's weeks may be split, so someone with less time to spare can interrupt a turn that isn't held.
 - Each apprentice has one exam, by which all their required weeks are due.
 - If two apprentices have the same time to spare, the earlier exam comes first, then whoever had a required turn the week before, then whoever was entered first.
-- An apprentice who could go to several departments is moved to another of them if that lets someone else train too. But if the whole plan misses fewer weeks that way, they're only moved for someone with the next exam: the earliest exam week of all who could have a required turn that week.
+- An apprentice who could go to several departments is moved to another of them if that lets someone else train too, unless they hold their place. But if the whole plan misses fewer weeks that way, they're only moved for someone with the next exam: the earliest exam week of all who could have a required turn that week.
 - An apprentice's own required turns come before their wishes, however far off their exam is.
 - Whoever has gone longest without an elective in a department is ahead for its elective places. Never having had one there in this plan counts as longest, and required weeks don't count. The rotation breaks ties.
-- The rotation begins in the order that the apprentices were entered, and whoever gets any elective moves to the back. Someone who is away, busy or turned down keeps their position in it.
+- The rotation begins in the order that the apprentices were entered, and whoever has any elective in a week moves to the back. Someone who is away, busy or turned down keeps their position in it.
 - If several ways of sharing a week keep rule 9, the plan takes the one in which everyone's wish is at least as high as in any of the others.
 - Completed weeks beyond the required ones are ignored, and don't count against a wish.
 - Names are compared without regard to case or to spaces at their ends.
-- These entries are refused: JSON that doesn't have the fields in README.md, an unknown field, a start that isn't a Monday, a blank or repeated name, a department whose name is "trade school" or "no placement" or ends in "(elective)", an unknown department or one that's listed twice, prerequisites that go in a circle or have no required weeks, an exam before the start or 520 weeks or more after it, and an absence that ends before it begins.
-- A department is only named as helping on its own if its extra places would all be filled in some week.
+- These entries are refused: JSON that doesn't have the fields in README.md, an unknown field, a start that isn't a Monday, a blank or repeated name, a department whose name is "trade school" or "no placement" or ends in "(elective)", a shortest turn of 0, an unknown department or one that's listed twice, prerequisites that go in a circle or have no required weeks, an exam before the start or 520 weeks or more after it, and an absence that ends before it begins.
+- A department is only named as helping on its own if its extra places would all be filled in some week. A place that's held for someone at school counts as filled.
 - The last list never has more places than a "would prevent" line that prevents as much. Otherwise it may not be the shortest list that would do.
