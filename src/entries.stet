@@ -14,6 +14,7 @@ pub data Department {
   places: u32,              // How many apprentices it can take in a week.
   required_weeks: u32 = 0,  // How long every apprentice has to spend here.
   prerequisites: List<Text> = [],
+  shortest_turn: u32 = 1,  // In weeks at work. It may be more than the required weeks.
 }
 
 pub data Apprentice {

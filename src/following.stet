@@ -77,6 +77,7 @@ spec fn follows_advice(edited: Entries, entered: Entries, additions: [Addition])
       edited.departments[number].name == entry.name
         and edited.departments[number].required_weeks == entry.required_weeks
         and edited.departments[number].prerequisites == entry.prerequisites
+        and edited.departments[number].shortest_turn == entry.shortest_turn
         and edited.departments[number].places == entry.places + places_added(additions, entry.name)
     }
 }

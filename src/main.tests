@@ -124,6 +124,14 @@ test "a department that would pass for another activity is refused" with scenari
   })
 }
 
+test "a shortest turn of 0 is refused" with scenarios {
+  welding = `{"name": "Welding", "places": 1, "shortest_turn": 0}`
+  with_tool(() => {
+    expect run_command("", input: ada_in(welding, "2027-02-10"))
+      == refusal("Welding: its shortest turn has to be at least 1 week")
+  })
+}
+
 test "an exam that is 520 weeks or more after the start is refused" with scenarios {
   with_tool(() => {
     expect run_command("", input: ada_in(one_week_of("Turning"), each("2207-02-10", "2036-12-29")))

@@ -24,6 +24,7 @@ pub spec fn is_department_of(
 ) -> Bool {
   made.name == entry.name
     and made.places == entry.places
+    and made.shortest_turn == entry.shortest_turn
     and made.prerequisites.size == entry.prerequisites.size
     and every at, name in entry.prerequisites { refers_to(name, made.prerequisites[at], entered) }
 }
@@ -82,6 +83,7 @@ pub spec fn is_acceptable(entered: Entries) -> Bool {
 
 pub spec fn is_acceptable_department(entry: entries.Department, entered: Entries) -> Bool {
   not reads_as_activity(entry.name)
+    and entry.shortest_turn != 0
     and are_departments(entry.prerequisites, entered)
     and every name in entry.prerequisites {
       every number, earlier in entered.departments {

@@ -14,8 +14,14 @@ pub fn entered(take departments: List<Department>, take apprentices: List<Appren
   Entries { start, departments, apprentices }
 }
 
-pub fn department(name: Str, places: u32, weeks: u32, after: [Text] = []) -> Department {
-  Department { name, places, required_weeks: weeks, prerequisites: after }
+pub fn department(
+  name: Str,
+  places: u32,
+  weeks: u32,
+  after: [Text] = [],
+  shortest_turn: u32 = 1,
+) -> Department {
+  Department { name, places, required_weeks: weeks, prerequisites: after, shortest_turn }
 }
 
 // The exam is on a Wednesday, and trade school is from Monday to Friday.

@@ -14,7 +14,7 @@ import ./promises
 // An exam this many weeks after the start, or more, is taken for a mistyped year.
 const exam_week_limit = 520
 
-pub data Department { name: Text, places: Size, prerequisites: List<Size> }
+pub data Department { name: Text, places: Size, prerequisites: List<Size>, shortest_turn: u32 }
 
 pub data Apprentice {
   name: Text,
@@ -41,6 +41,7 @@ pub type Workshop {
   claim every later, department in @departments {
     every earlier in 0..later { @departments[earlier].name != department.name }
   }
+  claim every department in @departments { department.shortest_turn > 0 }
   // No plan runs for ten years, however its workshop was made.
   claim every apprentice in @apprentices { apprentice.exam_week < 520 }
   claim every apprentice in @apprentices { are_distinct_wishes(apprentice.wishes) }
@@ -67,6 +68,7 @@ pub type Mistake =
   | blank_name
   | repeated_name(name: Text)
   | activity_name(department: Text)
+  | empty_turn(department: Text)
   | unknown_department(owner: Text, department: Text)
   | repeated_department(owner: Text, department: Text)
   | empty_prerequisite(department: Text, prerequisite: Text)
@@ -82,6 +84,7 @@ pub fn Mistake.message(self) -> Text {
     :repeated_name(name) => "the name {name} is used twice"
     :activity_name(department) =>
       "the department {department} would pass for another activity in the plans"
+    :empty_turn(department) => "{department}: its shortest turn has to be at least 1 week"
     :unknown_department(owner, department) => "{owner}: there's no department {department}"
     :repeated_department(owner, department) => "{owner}: {department} is listed twice"
     :empty_prerequisite(department, prerequisite) =>
@@ -138,6 +141,7 @@ pub spec fn Workshop.is_enlarged_from(self, shop: Workshop, extra: [Int]) -> Boo
     and every number, department in shop.departments {
       @departments[number].name == department.name
         and @departments[number].prerequisites == department.prerequisites
+        and @departments[number].shortest_turn == department.shortest_turn
         and @departments[number].places == department.places + extra[number]
     }
 }
@@ -280,6 +284,7 @@ fn read_department(entry: entries.Department, entered: Entries, numbers: Numbers
     fail Mistake.activity_name(entry.name)
   }
 
+  if entry.shortest_turn == 0 { fail Mistake.empty_turn(entry.name) }
   prerequisites = find_departments(entry.prerequisites, entry.name, numbers)
 
   // This step only makes the proof quicker and steadier.
@@ -299,7 +304,12 @@ fn read_department(entry: entries.Department, entered: Entries, numbers: Numbers
     }
   }
 
-  Department { name: entry.name, places: entry.places, prerequisites }
+  Department {
+    name: entry.name,
+    places: entry.places,
+    prerequisites,
+    shortest_turn: entry.shortest_turn,
+  }
 }
 
 fn teaching_order(departments: [Department]) -> List<Size> {

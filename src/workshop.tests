@@ -65,6 +65,15 @@ test "mistakes in the departments" {
   ) == "the prerequisites go in a circle: A needs B needs C needs A"
 }
 
+test "a shortest turn may be anything but 0, even more than the required weeks" {
+  expect refusal(entered([department("A", 1, 2, shortest_turn: 0)], []))
+    == "A: its shortest turn has to be at least 1 week"
+
+  weeks: u32 = each(1, 3, u32.max_value())
+  shop = Workshop(entered([department("A", 1, 2, shortest_turn: weeks)], []))
+  expect shop.departments[0].shortest_turn == weeks
+}
+
 test "a department's name may contain the words for an activity, and an apprentice's may be them" {
   near = each(
     "Trade school workshop",
