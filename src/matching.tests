@@ -1,4 +1,4 @@
-import ./places { allot, new_queue }
+import ./places { Allotment, new_queue }
 
 test "a chain of moves makes room" {
   expect propose(
@@ -50,5 +50,7 @@ test "an apprentice is seated if there's any way to, after those ahead" (
 
   // With the proposal as everyone's first choice, `allot` follows it.
   reordered = List.filled_by(6, at => choices[at].sorted_by(choice => proposal[at] != choice))
-  expect allot(new_queue(6), reordered, capacity) == proposal
+  var week = Allotment(6, capacity)
+  week.allot(new_queue(6), is_asking: [true; 6], choices: reordered, reserved: [0; 4])
+  expect week.seating == proposal
 }

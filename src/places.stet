@@ -10,6 +10,19 @@ pub fn headcount(seating: [Size?], department: Size) -> Size {
   seating.count(seat => seat == department)
 }
 
+// The headcount of each department.
+pub fn headcounts(seating: [Size?], department_count: Size) -> List<Size> {
+  claim result.size == department_count
+  claim every department, count in result { count == headcount(seating, department) }
+
+  var counts = List<Size>.filled(department_count, 0)
+  for seat in seating {
+    if seat is some(department) { counts[department] += 1 }
+  }
+
+  counts
+}
+
 // Each of the `count` apprentices is in the queue exactly once.
 pub spec fn is_queue_of(queue: [Size], count: Int) -> Bool {
   (every apprentice in queue { apprentice < count })
@@ -33,61 +46,72 @@ pub spec fn is_preferred(choices: [Size], department: Size, seat: Size?) -> Bool
   }
 }
 
-// Goes down the queue, and gives each apprentice the first of their choices that still has room.
-pub fn allot(queue: [Size], choices: [Choices], places: [Size]) -> Seating {
-  proved require is_queue_of(queue, choices.size)
-  require every wanted in choices {
-    every department in wanted { department < places.size }
+// The places that have been handed out so far. That may take several rounds.
+pub type Allotment {
+  pub readonly places: [Size],
+  pub readonly seating: Seating,
+  pub readonly free: List<Size>,
+}
+  claim @free.size == @places.size
+  claim every department, limit in @places {
+    headcount(@seating, department) + @free[department] == limit
   }
 
-  claim result.size == choices.size
-  claim every apprentice, seat in result {
-    if seat is some(department) { choices[apprentice].has(department) }
+pub fn Allotment.new(apprentice_count: Size, places: [Size]) -> Allotment {
+  claim result.places == places and result.free == places
+  claim result.seating.size == apprentice_count and every seat in result.seating { seat is none }
+
+  Allotment { places, seating: Seating.filled(apprentice_count, none), free: copy places }
+}
+
+// Goes down the queue, and gives each apprentice who is asking, and has no seat yet, the first of
+// their choices that still has room. It leaves each department its `reserved` places.
+pub fn Allotment.allot(
+  edit self,
+  queue: [Size],
+  is_asking: [Bool],
+  choices: [Choices],
+  reserved: [Size],
+) {
+  proved require is_queue_of(queue, @seating.size)
+  proved require is_asking.size == choices.size == @seating.size, reserved.size == @places.size
+  proved require every wanted in choices {
+    every department in wanted { department < @places.size }
   }
 
-  claim every department, limit in places { headcount(result, department) <= limit }
-
-  // An apprentice only goes without if all their choices were filled by those ahead of them.
-  claim every at, waiting in queue {
-    if result[waiting] is none {
-      every department in choices[waiting] {
-        headcount(result, department) == places[department]
-          and every behind in at..queue.size { result[queue[behind]] != department }
-      }
-    }
+  claim @places == old @places and @seating.size == choices.size
+  claim every apprentice, seat in old @seating {
+    @seating[apprentice] == seat
+      or (seat is none
+        and is_asking[apprentice]
+        and @seating[apprentice] is some(department)
+        and choices[apprentice].has(department)
+        and (old @free)[department] > reserved[department])
   }
 
-  // The same goes for each choice that they'd have preferred to the one that they got.
+  claim every department, free in old @free {
+    min(free, reserved[department]) <= @free[department] <= free
+  }
+
+  // An apprentice only goes without a choice, or gets a lower one, if it was filled before their
+  // turn came.
   claim every at, apprentice in queue {
-    every department in 0..places.size {
-      if is_preferred(choices[apprentice], department, result[apprentice]) {
-        headcount(result, department) == places[department]
-          and every behind in at..queue.size { result[queue[behind]] != department }
-      }
-    }
-  }
-
-  var seating = List<Size?>.filled(choices.size, none), free = copy places
-  for at, apprentice in queue {
-    invariant every later in at..queue.size { seating[queue[later]] is none }
-    invariant every department, limit in places {
-      headcount(seating, department) + free[department] == limit
-    }
-
-    // A department that turned someone away stays full, so nobody behind them gets in.
-    invariant every earlier in 0..at {
-      every department in 0..places.size {
-        if is_preferred(choices[queue[earlier]], department, seating[queue[earlier]]) {
-          free[department] == 0
-            and every behind in earlier..queue.size { seating[queue[behind]] != department }
+    every department in 0..@places.size {
+      if is_asking[apprentice]
+          and (old @seating)[apprentice] is none
+          and is_preferred(choices[apprentice], department, @seating[apprentice]) {
+        @free[department] <= reserved[department] and every behind in at..queue.size {
+          @seating[queue[behind]] != department or (old @seating)[queue[behind]] == department
         }
       }
     }
-
-    chosen = choices[apprentice].first_where(department => free[department] > 0) else continue
-    seating[apprentice] = chosen
-    free[chosen] -= 1
   }
 
-  seating
+  for apprentice in queue {
+    if not is_asking[apprentice] or @seating[apprentice] is not none { continue }
+    chosen = choices[apprentice].first_where(department => @free[department] > reserved[department])
+      else continue
+    @seating[apprentice] = chosen
+    @free[chosen] -= 1
+  }
 }

@@ -1,7 +1,8 @@
 // Plans the required turns a week at a time, putting those with the least time to spare first.
 import ./backlog
+import ./holds { Standing }
 import ./matching
-import ./places { Choices, Seating, allot, is_queue_of, new_queue }
+import ./places { Choices, Seating, is_queue_of, new_queue }
 import ./promises {
   could_use, is_fair_week, is_more_urgent, present_weeks_from, still_owed, time_to_spare,
   total_weeks, was_just_placed,
@@ -166,7 +167,16 @@ fn Rota.next_seating(self) -> Seating {
     }
   }
 
-  allot(queue, choices, capacity)
+  standings = List.filled_by(@owed.size, apprentice => @standing(apprentice))
+  holds.hand_out(queue, standings, choices, capacity)
+}
+
+fn Rota.standing(self, apprentice: Size) -> Standing {
+  Standing {
+    hold: none,
+    is_at_work: @shop.apprentices[apprentice].is_available(@weeks.size),
+    is_pressed: @spare_weeks(apprentice) <= 0,
+  }
 }
 
 // For each apprentice, whether others are moved to make room for them in the coming week.

@@ -1,0 +1,37 @@
+import ./places { new_queue }
+
+fn holder(department: Size, is_at_work: Bool = true, is_pressed: Bool = false) -> Standing {
+  Standing { hold: department, is_at_work, is_pressed }
+}
+
+fn newcomer(is_pressed: Bool = false) -> Standing {
+  Standing { hold: none, is_at_work: true, is_pressed }
+}
+
+test "a department's places go to its five groups in order, whatever the queue" {
+  standings = [
+    newcomer(),
+    holder(0, is_at_work: false),
+    holder(0),
+    newcomer(is_pressed: true),
+    holder(0, is_at_work: each(true, false), is_pressed: true),
+  ]
+
+  choices: List<Choices> = standings[..].map(it => if it.is_at_work { [0] } else { [] })
+  count = Size(each(0..=5))
+  expect hand_out(new_queue(5), standings, choices, places: [count])
+    == Seating.filled(5 - count, none) + Seating.filled(count, 0)
+}
+
+test "someone with no time to spare only takes a held place if they can't get another" {
+  standings = [newcomer(is_pressed: true), holder(0)]
+  expect hand_out([0, 1], standings, choices: [[0, 1], [0]], places: [1, 1]) == [1, 0]
+  expect hand_out([0, 1], standings, choices: [[0, 1], [0]], places: [1, 0]) == [0, none]
+}
+
+test "a holder stays where they are, and may train elsewhere once they've lost their place" {
+  expect hand_out([0], [holder(0)], choices: [[1, 0]], places: [1, 1]) == [0]
+
+  standings = [holder(0, is_pressed: true), holder(0, is_pressed: each(true, false))]
+  expect hand_out([0, 1], standings, choices: [[0], [0, 1]], places: [1, 1]) == [0, 1]
+}
