@@ -66,47 +66,111 @@ fn Person.rank(self, number: Size, week: Size, given: Entries) -> Rank {
   (@time_to_spare(week, given), @entry.exam, @does(week - 1) is not :required(_), number)
 }
 
-// The numbers of those who have a required turn in the department.
-fn holders(people: [Person], department: Department, week: Size) -> List<Size> {
-  List<Size>
-    .filled_by(people.size, number => number)
-    .filter(number => people[number].does(week) == :required(department.name))
+// The weeks that the apprentice's required turn in the department had lasted before this week.
+fn Person.turn_so_far(self, department: Department, week: Size) -> Int {
+  at_work = @weeks.first_items(week).filter(each => each is not :school)
+  at_work.size - 1 - (at_work.find_last_where(each => each != :required(department.name)) else -1)
+}
+
+fn Person.holds(self, department: Department, week: Size) -> Bool {
+  (so_far, owed) = (@turn_so_far(department, week), @owes(department, week))
+  so_far > 0
+    and owed > 0
+    and min(so_far, owed) < department.shortest_turn
+    and @weeks[min(week, @weeks.size)..].any(each => each is not :school)
+}
+
+// A department's places in one week. Each list has the numbers of apprentices.
+type Room {
+  trainees: List<Size>,  // Those who have a required turn there.
+  given: List<Size>,     // Those, and the holders at school whose places stay empty.
+  // Those in the places that nobody held, and how many such places there are.
+  newcomers: List<Size>,
+  open_places: Int,
+  order: List<(Int, Rank)>,  // For each apprentice. The lowest gets a place first.
+}
+
+fn room(people: [Person], ranks: [Rank], department: Department, week: Size) -> Room {
+  is_holder = people.map(each => each.holds(department, week))
+  order = List.filled_by(people.size, number => {
+    group = match (is_holder[number], ranks[number].0 <= 0) {
+      (true, true) => 1
+      (false, true) => 2
+      (true, false) => if people[number].does(week) is :school { 4 } else { 3 }
+      (false, false) => 5
+    }
+
+    (group, ranks[number])
+  })
+
+  everyone = List<Size>.filled_by(people.size, number => number).sorted_by(number => order[number])
+  trainees = everyone.filter(number => people[number].does(week) == :required(department.name))
+  given = everyone.filter(number => {
+    trainees.has(number) or (is_holder[number] and people[number].does(week) is :school)
+  })
+
+  open_places = max(department.places - is_holder.count(it => it), 0)
+  Room {
+    given: given.first_items(department.places),
+    newcomers: trainees.filter(number => not is_holder[number]).first_items(open_places),
+    trainees,
+    open_places,
+    order,
+  }
 }
 
 fn audit_required(people: [Person], week: Size, given: Entries, moves: Moves) {
-  for department in given.departments {
-    held_by = holders(people, department, week)
+  ranks = List.filled_by(people.size, number => people[number].rank(number, week, given))
+  rooms = given.departments.map(department => room(people, ranks, department, week))
+  for at, department in given.departments {
+    here = rooms[at]
     guests = people.count(each => each.does(week) == :elective(department.name))
-    expect held_by.size + guests <= department.places
-    expect held_by.all(holder => people[holder].could_use(department, week, given))
+    expect here.trainees.size + guests <= department.places
+    for number, each in people {
+      if here.trainees.has(number) {
+        expect each.could_use(department, week, given) and here.given.has(number)
+      } else if each.could_use(department, week, given)
+          and (each.does(week) is not :required(_) or each.holds(department, week)) {
+        expect here.given.size == department.places
+        expect here.given.all(other => here.order[other] < here.order[number])
+      }
+    }
   }
 
-  ranks = List.filled_by(people.size, number => people[number].rank(number, week, given))
   next_exam_week = people
     .filter(each => given.departments.any(it => each.could_use(it, week, given)))
     .map(each => each.weeks.size)
     .min()
-  for waiting, each in people {
-    if each.does(week) is :required(_) { continue }
+  for number, each in people {
+    // This leaves those who wait, and those who took a place that someone else held.
+    if rooms.any(it => it.newcomers.has(number)) { continue }
+    if given.departments.any(it => each.does(week) == :required(it.name) and each.holds(it, week)) {
+      continue
+    }
+
     may_displace = moves is :for_anyone or each.weeks.size == next_exam_week
 
-    // These are the departments where a place would let them train, even if others had to move.
-    var useful = given.departments.filter(it => each.could_use(it, week, given)), at = 0
+    // These are the departments where an open place would let them train, even if others had to
+    // move.
+    var useful = each.usable_departments(week, given), at = 0
     while at < useful.size {
-      held_by = holders(people, useful[at], week)
-      expect held_by.size == useful[at].places
-      for holder in held_by {
-        expect ranks[holder] < ranks[waiting]
-        for other in given.departments {
-          if may_displace and people[holder].could_use(other, week, given) {
-            useful.push_unique(other)
-          }
-        }
+      here = rooms[useful[at]]
+      expect here.newcomers.size == here.open_places
+      for newcomer in here.newcomers {
+        expect ranks[newcomer] < ranks[number]
+        if not may_displace { continue }
+        for other in people[newcomer].usable_departments(week, given) { useful.push_unique(other) }
       }
 
       at += 1
     }
   }
+}
+
+fn Person.usable_departments(self, week: Size, given: Entries) -> List<Size> {
+  List<Size>
+    .filled_by(given.departments.size, at => at)
+    .filter(at => @could_use(given.departments[at], week, given))
 }
 
 // The department's empty places, less those that are kept.
@@ -208,6 +272,11 @@ test "and those of whole classes, where ties are common" (seed: u64) {
 // The other workshops' wishes are so short that few are contested for long.
 test "and those where everyone keeps wishing for the same few departments" (seed: u64) {
   audit(samples.random_rivals(seed))
+}
+
+test "and those with shortest turns" (seed: u64) {
+  set_time_limit(120s)
+  audit(samples.random_turns(seed))
 }
 
 // Writes each reference to a department in another case, and with spaces around it.

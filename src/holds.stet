@@ -1,4 +1,5 @@
 // Hands out one week's places for required turns, when some apprentices hold theirs.
+import ./matching
 import ./places { Allotment, Choices, Seating, headcounts }
 
 pub data Standing {
@@ -39,4 +40,49 @@ pub fn hand_out(
 
 fn Standing.own_place(self) -> Choices {
   if @hold is some(department) { [department] } else { [] }
+}
+
+// Finds a seating that keeps the order of `hand_out`, with others moved so that few have to wait.
+// Like `matching.propose`, it only guides the choice between departments.
+pub fn propose(
+  queue: [Size],
+  standings: [Standing],
+  choices: [Choices],
+  places: [Size],
+  may_displace: [Bool],
+) -> Seating {
+  if standings.all(each => each.hold is none) {
+    return matching.propose(queue, choices, places, may_displace)
+  }
+
+  // A first try shows who has no time to spare and finds no place, and the second lets them take
+  // held ones. The two kinds of place are matched apart, so that nobody is moved into a held one.
+  holders = headcounts(standings.map(each => each.hold), places.size)
+  held = List<Size>.filled_by(places.size, at => min(holders[at], places[at]))
+  open = List<Size>.filled_by(places.size, at => places[at] - held[at])
+  var seating = Seating(), is_stranded = List.filled(standings.size, false)
+  for _ in 0..2 {
+    claims = List<Choices>.filled_by(standings.size, apprentice => {
+      if is_stranded[apprentice] { choices[apprentice] } else { standings[apprentice].own_place() }
+    })
+
+    claimants = queue
+      .filter(apprentice => not claims[apprentice].is_empty())
+      .sorted_by(apprentice => {
+        each = standings[apprentice]
+        (not each.is_pressed, is_stranded[apprentice], not (each.is_pressed or each.is_at_work))
+      })
+
+    in_held = matching.propose(claimants, claims, held, may_displace)
+    seating =
+      matching.propose(queue.filter(each => in_held[each] is none), choices, open, may_displace)
+    for apprentice, edit seat in seating {
+      seat = seat else in_held[apprentice]
+      is_stranded[apprentice] = seat is none and standings[apprentice].is_pressed
+    }
+
+    if not is_stranded.has(true) { break }
+  }
+
+  seating
 }

@@ -29,6 +29,14 @@ test "someone with no time to spare only takes a held place if they can't get an
   expect hand_out([0, 1], standings, choices: [[0, 1], [0]], places: [1, 0]) == [0, none]
 }
 
+test "others are moved so that no held place is taken, but never into one" {
+  standings = [newcomer(is_pressed: true), newcomer(is_pressed: true), holder(2)]
+  expect propose([0, 1, 2], standings, [[0, 1], [2, 0], [2]], [1, 1, 1], may_displace: [true; 3])
+    == [1, 0, 2]
+  expect propose([0, 1, 2], standings, [[0, 2], [0], [2]], [1, 1, 1], may_displace: [true; 3])
+    == [0, none, 2]
+}
+
 test "a holder stays where they are, and may train elsewhere once they've lost their place" {
   expect hand_out([0], [holder(0)], choices: [[1, 0]], places: [1, 1]) == [0]
 

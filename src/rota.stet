@@ -1,7 +1,6 @@
 // Plans the required turns a week at a time, putting those with the least time to spare first.
 import ./backlog
 import ./holds { Standing }
-import ./matching
 import ./places { Choices, Seating, is_queue_of, new_queue }
 import ./promises {
   could_use, is_fair_week, is_more_urgent, present_weeks_from, still_owed, time_to_spare,
@@ -16,6 +15,8 @@ pub type Rota {
   pub readonly owed: List<List<u32>>,
   // For each apprentice, the weeks at work that are left before the exam.
   weeks_left: List<Int>,
+  // For each apprentice, the required turn that they had in their last week at work.
+  turns: List<Turn?>,
   tactic: Tactic,
   pub readonly moves: Moves,
 }
@@ -33,6 +34,9 @@ pub spec fn is_tally(shop: Workshop, past: [Seating], owed: [List<u32>]) -> Bool
       and every department, weeks in row { weeks == still_owed(shop, past, apprentice, department) }
   }
 }
+
+// `weeks` is how long it has lasted so far, without any trade school.
+type Turn { department: Size, weeks: Size }
 
 // How an apprentice chooses when several of their departments have room. Neither way always misses
 // fewer weeks.
@@ -92,6 +96,7 @@ fn Rota.new(take shop: Workshop, tactic: Tactic, moves: Moves) -> Rota {
     weeks: [],
     owed: shop.apprentices.map(apprentice => apprentice.owed),
     weeks_left: shop.available_weeks,
+    turns: List<Turn?>.filled(shop.apprentices.size, none),
     shop,
   }
 }
@@ -138,11 +143,22 @@ fn Rota.add_week(edit self) {
   }
 
   for number, apprentice in @shop.apprentices {
-    if apprentice.is_available(@weeks.size) { @weeks_left[number] -= 1 }
+    if apprentice.is_available(@weeks.size) {
+      @weeks_left[number] -= 1
+      @turns[number] = turn_after(@turns[number], seating[number])
+    }
+
     if seating[number] is some(department) { @owed[number][department] -= 1 }
   }
 
   @weeks.push(seating)
+}
+
+// The turn that someone is in after one more week at work.
+fn turn_after(before: Turn?, seat: Size?) -> Turn? {
+  department = try seat
+  so_far = if before is some(turn) and turn.department == department { turn.weeks } else { 0 }
+  Turn { department, weeks: so_far + 1 }
 }
 
 fn Rota.next_seating(self) -> Seating {
@@ -155,7 +171,8 @@ fn Rota.next_seating(self) -> Seating {
     @preferred_departments(apprentice, scores[apprentice])
   })
 
-  proposal = matching.propose(queue, choices, capacity, @who_may_displace(choices))
+  standings = List.filled_by(@owed.size, apprentice => @standing(apprentice))
+  proposal = holds.propose(queue, standings, choices, capacity, @who_may_displace(choices))
   for apprentice, edit usable in choices {
     usable.sort_by(department => proposal[apprentice] != department)
   }
@@ -167,16 +184,26 @@ fn Rota.next_seating(self) -> Seating {
     }
   }
 
-  standings = List.filled_by(@owed.size, apprentice => @standing(apprentice))
-  holds.hand_out(queue, standings, choices, capacity)
+  // A place that goes to someone at school stays empty.
+  given = holds.hand_out(queue, standings, choices, capacity)
+  Seating.filled_by(given.size, at => if standings[at].is_at_work { given[at] } else { none })
 }
 
 fn Rota.standing(self, apprentice: Size) -> Standing {
   Standing {
-    hold: none,
+    hold: @hold(apprentice),
     is_at_work: @shop.apprentices[apprentice].is_available(@weeks.size),
     is_pressed: @spare_weeks(apprentice) <= 0,
   }
+}
+
+// The department where the apprentice holds their place in the coming week.
+fn Rota.hold(self, apprentice: Size) -> Size? {
+  turn = try @turns[apprentice]
+  owed = @owed[apprentice][turn.department]
+  shortest = @shop.departments[turn.department].shortest_turn
+  if owed == 0 or @weeks_left[apprentice] == 0 { return none }
+  if turn.weeks < shortest or owed < shortest { turn.department } else { none }
 }
 
 // For each apprentice, whether others are moved to make room for them in the coming week.

@@ -149,6 +149,74 @@ test "an apprentice who can't finish anyway leaves the bottleneck to those who c
   ) == ["T.", "WT", ".W"]
 }
 
+// Welding, with its places, its required weeks and its shortest turn.
+fn welding(places: u32, weeks: u32, shortest_turn: u32) -> entries.Department {
+  department("Welding", places, weeks, shortest_turn: shortest_turn)
+}
+
+test "a place is held for the shortest turn, and so that no short rest is left" {
+  rivals: List<entries.Apprentice> = [apprentice("Ada", 14), apprentice("Ben", 14)]
+  expect chart(entered([welding(1, 6, shortest_turn: 3)], rivals))
+    == ["WWW......WWW..", "...WWWWWW....."]
+  expect chart(entered([welding(1, 5, shortest_turn: 3)], rivals))
+    == ["WWWWW.........", ".....WWWWW...."]
+}
+
+test "a held place stays empty during trade school, which doesn't count towards the turn" {
+  expect chart(
+    entered(
+      [welding(1, 3, shortest_turn: 3)],
+      [apprentice("Ada", 6, school_weeks: [1, 2]), apprentice("Ben", 9)],
+    )
+  ) == ["W..WW....", ".....WWW."]
+}
+
+test "a hold ends with the last week at work" {
+  expect chart(
+    entered(
+      [welding(1, 2, shortest_turn: 2)],
+      [apprentice("Ada", 4, school_weeks: [1, 2, 3]), apprentice("Ben", 6)],
+    )
+  ) == ["W.....", ".WW..."]
+}
+
+test "someone with no time to spare breaks a turn, and completed weeks are no part of one" {
+  expect chart(
+    entered(
+      [welding(1, 4, shortest_turn: 4)],
+      [apprentice("Ada", 5, [("Welding", 1)], school_weeks: [0]), apprentice("Ben", 9)],
+    )
+  ) == ["..WWW....", "WW...WW.."]
+}
+
+test "a holder with no time to spare keeps their place from someone who has even less" {
+  expect chart(
+    entered([welding(1, 4, shortest_turn: 6)], [apprentice("Ada", 4), apprentice("Ben", 5)])
+  ) == ["WWWW.", "....W"]
+}
+
+test "someone with no time to spare leaves a held place alone if they can get another" {
+  expect chart(
+    entered(
+      [welding(1, 3, shortest_turn: 3), department("Turning", 1, 2, shortest_turn: 2)],
+      [apprentice("Ada", 6, school_weeks: [0]), apprentice("Ben", 8, [("Turning", 2)])],
+    )
+  ) == [".TTWWW..", "WWW....."]
+}
+
+test "a holder at school loses their place before one at work, and is a holder on their return" {
+  expect chart(
+    entered(
+      [welding(2, 3, shortest_turn: 3)],
+      [
+        apprentice("Ada", 3, [("Welding", 1)], school_weeks: [0]),
+        apprentice("Ben", 6, school_weeks: [1]),
+        apprentice("Cem", 8),
+      ],
+    )
+  ) == [".WW.....", "W.WW....", "WW.W...."]
+}
+
 test "moves are only kept for the next exam if that misses fewer weeks" (seed: u64) {
   shop = Workshop(samples.random_classes(seed))
   rota = best_rota(shop)

@@ -142,3 +142,26 @@ pub fn random_rivals(seed: u64) -> Entries {
 
   entered(departments, apprentices)
 }
+
+// A tight workshop with shortest turns, which may exceed the required weeks. Trade school is
+// frequent, so that many places are held for someone who is away.
+pub fn random_turns(seed: u64) -> Entries {
+  var rng = random.new(seed), departments = List<Department>()
+  for number in 0..1 + rng.below(4) {
+    after = departments.filter(each => each.required_weeks > 0 and rng.below(5) == 0)
+    (places, weeks, shortest_turn) =
+      (u32(1 + rng.below(3)), u32(rng.below(7)), u32(1 + rng.below(5)))
+    departments.push(
+      department("D{number}", places, weeks, after.map(each => each.name), shortest_turn)
+    )
+  }
+
+  apprentices = List.filled_by(2 + rng.below(8), number => {
+    completed =
+      departments.filter(_ => rng.below(3) == 0).map(each => (each.name, u32(rng.below(8))))
+    school_weeks = List.filled_by(rng.below(7), _ => rng.below(20))
+    apprentice("P{number}", 2 + rng.below(20), completed, school_weeks)
+  })
+
+  entered(departments, apprentices)
+}
