@@ -173,11 +173,12 @@ fn Person.usable_departments(self, week: Size, given: Entries) -> List<Size> {
     .filter(at => @could_use(given.departments[at], week, given))
 }
 
-// The department's empty places, less those that are kept.
+// The department's empty places, less those that are held or kept.
 fn elective_places(people: [Person], department: Department, week: Size, given: Entries) -> Int {
   var empty =
     department.places - people.count(each => each.does(week) == :required(department.name))
   for each in people {
+    if empty > 0 and each.does(week) is :school and each.holds(department, week) { empty -= 1 }
     if each.missed.is_empty() or each.does(week) == :required(department.name) { continue }
     if empty > 0 and each.could_use(department, week, given) { empty -= 1 }
   }
@@ -234,6 +235,19 @@ fn audit_electives(people: [Person], rotation: [Size], week: Size, given: Entrie
   }
 
   waiting + served
+}
+
+// The most places that the department fills in any week, with those that are held during school.
+pub fn most_filled(given: Entries, plans: [IndividualPlan], department: Department) -> Int {
+  people = List.filled_by(plans.size, number => person(given.apprentices[number], plans[number]))
+  filled = List.filled_by(people.map(each => each.weeks.size).max() else 0, week => {
+    people.count(
+      each => each.does(week) == :required(department.name)
+        or (each.does(week) is :school and each.holds(department, week))
+    )
+  })
+
+  filled.max() else 0
 }
 
 fn audit(given: Entries) {

@@ -3,7 +3,7 @@
 part proofs/electives
 
 import ./contest { is_highest, is_stable, is_well_formed }
-import ./places { Choices, Seating, headcount, is_preferred, is_queue_of, new_queue }
+import ./places { Choices, Seating, is_preferred, is_queue_of, new_queue }
 import ./promises {
   could_elect, is_ahead, is_ahead_for, is_best_sharing, is_fair_elective_week, is_open_wish,
   is_passed_over, is_shared_in_turn, last_week_in, needs_kept_place, occupied, vacancies,
@@ -230,8 +230,8 @@ fn open_wishes(
   open
 }
 
-// The department's empty places, less one for each apprentice who will miss a requirement and could
-// train there, but has no turn there.
+// The department's unfilled places, less one for each apprentice who will miss a requirement and
+// could train there, but has no turn there.
 fn vacant_places(required: Rota, week: Size, number: Size, owed: [List<u32>]) -> Size {
   proved require week < required.weeks.size, number < required.shop.departments.size
   proved require is_tally(required.shop, required.weeks[..week], owed)
@@ -251,5 +251,5 @@ fn vacant_places(required: Rota, week: Size, number: Size, owed: [List<u32>]) ->
     }
   }
 
-  max(department.places - headcount(seating, number) - kept, 0)
+  max(required.unfilled_places(week, number) - kept, 0)
 }

@@ -194,3 +194,16 @@ test "someone who is back from trade school has gone longest without" {
     apprentice("Cem", 5, wishes: [("Robotics", 1), ("Drawing", 5)]),
   ])) == ["rdrdr", "d..rd", "drddd"]
 }
+
+test "a place that's held for someone at school isn't one for electives" {
+  expect chart(
+    entered(
+      [department("Welding", 1, 3, shortest_turn: 3)],
+      [
+        apprentice("Ada", 6, school_weeks: [1, 2]),
+        apprentice("Ben", 9),
+        apprentice("Cem", 9, completed: [("Welding", 3)], wishes: [("Welding", 1)]),
+      ],
+    )
+  ) == ["W..WW....", ".....WWW.", "........w"]
+}

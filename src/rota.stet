@@ -1,7 +1,7 @@
 // Plans the required turns a week at a time, putting those with the least time to spare first.
 import ./backlog
 import ./holds { Standing }
-import ./places { Choices, Seating, is_queue_of, new_queue }
+import ./places { Choices, Seating, headcount, headcounts, is_queue_of, new_queue }
 import ./promises {
   could_use, is_fair_week, is_more_urgent, present_weeks_from, still_owed, time_to_spare,
   total_weeks, was_just_placed,
@@ -11,6 +11,8 @@ import ./workshop { Workshop }
 pub type Rota {
   pub readonly shop: Workshop,
   pub readonly weeks: List<Seating>,
+  // For each week, how many of each department's holders are at school.
+  pub readonly paused: List<List<Size>>,
   // For each apprentice, the required weeks that are left in each department.
   pub readonly owed: List<List<u32>>,
   // For each apprentice, the weeks at work that are left before the exam.
@@ -94,6 +96,7 @@ fn Rota.new(take shop: Workshop, tactic: Tactic, moves: Moves) -> Rota {
     tactic,
     moves,
     weeks: [],
+    paused: [],
     owed: shop.apprentices.map(apprentice => apprentice.owed),
     weeks_left: shop.available_weeks,
     turns: List<Turn?>.filled(shop.apprentices.size, none),
@@ -106,6 +109,12 @@ pub fn Rota.owed_weeks(self) -> Int {
   claim result == total_weeks(@owed)
 
   @owed.sum(row => row.sum(weeks => Int(weeks)))
+}
+
+// The department's places that are neither in use that week, nor held for someone at school.
+pub fn Rota.unfilled_places(self, week: Size, department: Size) -> Size {
+  left = @shop.departments[department].places - headcount(@weeks[week], department)
+  max(left - @paused[week][department], 0)
 }
 
 // Nobody who has a week at work left owes a department that has places and is open to them.
@@ -137,7 +146,8 @@ fn Rota.add_week(edit self) {
   claim identical(@shop, old @shop) and @weeks.size == (old @weeks).size + 1
   claim if (old self).is_settled() { @is_settled() and @owed == old @owed }
 
-  seating = @next_seating()
+  standings = List.filled_by(@owed.size, apprentice => @standing(apprentice))
+  seating = @next_seating(standings)
   prove if @is_settled() {
     every seat in seating { seat is none }
   }
@@ -151,6 +161,8 @@ fn Rota.add_week(edit self) {
     if seating[number] is some(department) { @owed[number][department] -= 1 }
   }
 
+  at_school = standings.map(each => if each.is_at_work { none } else { each.hold })
+  @paused.push(headcounts(at_school, @shop.departments.size))
   @weeks.push(seating)
 }
 
@@ -161,7 +173,7 @@ fn turn_after(before: Turn?, seat: Size?) -> Turn? {
   Turn { department, weeks: so_far + 1 }
 }
 
-fn Rota.next_seating(self) -> Seating {
+fn Rota.next_seating(self, standings: [Standing]) -> Seating {
   claim is_fair_week(@shop, @weeks, result)
 
   queue = @most_urgent_first()
@@ -171,7 +183,6 @@ fn Rota.next_seating(self) -> Seating {
     @preferred_departments(apprentice, scores[apprentice])
   })
 
-  standings = List.filled_by(@owed.size, apprentice => @standing(apprentice))
   proposal = holds.propose(queue, standings, choices, capacity, @who_may_displace(choices))
   for apprentice, edit usable in choices {
     usable.sort_by(department => proposal[apprentice] != department)

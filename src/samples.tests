@@ -160,7 +160,9 @@ pub fn random_turns(seed: u64) -> Entries {
     completed =
       departments.filter(_ => rng.below(3) == 0).map(each => (each.name, u32(rng.below(8))))
     school_weeks = List.filled_by(rng.below(7), _ => rng.below(20))
-    apprentice("P{number}", 2 + rng.below(20), completed, school_weeks)
+    var wishes = departments.filter(_ => rng.below(3) > 0).map(each => (each.name, u32(1)))
+    rng.shuffle(edit wishes)
+    apprentice("P{number}", 2 + rng.below(20), completed, school_weeks, wishes)
   })
 
   entered(departments, apprentices)

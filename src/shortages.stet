@@ -1,6 +1,5 @@
 // Finds where more places would prevent missed requirements, by planning again with them.
 import ./advice { extra_places, is_true_of, places_added, planned_misses, would_miss }
-import ./places { headcount }
 import ./promises { excess_weeks, total_weeks }
 import ./rota { Rota, best_rota }
 import ./workshop { Workshop }
@@ -174,10 +173,13 @@ fn department_with_empty_place(shop: Workshop, extra: [Size]) -> Size? {
 }
 
 // Places that stay empty still change the backlog scores, and so can help by chance. Nobody should
-// hire a trainer for those.
+// hire a trainer for those. A place that's held for someone at school counts as filled.
 fn is_ever_full(trial: Rota, department: Size) -> Bool {
-  places = trial.shop.departments[department].places
-  trial.weeks.any(seating => headcount(seating, department) == places)
+  for week in 0..trial.weeks.size {
+    if trial.unfilled_places(week, department) == 0 { return true }
+  }
+
+  false
 }
 
 fn is_enough(shop: Workshop, extra: [Size], target: Int) -> Bool {

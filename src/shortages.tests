@@ -1,3 +1,4 @@
+import ./audit
 import ./entries { Entries }
 import ./plan { Plan }
 import ./samples { apprentice, department, entered }
@@ -106,12 +107,12 @@ fn slow_bottlenecks(given: Entries) -> List<Bottleneck> {
   var found = List<Bottleneck>()
   missed = missed_in(plan_with(given, []))
   for count in 1..=given.apprentices.size {
-    for number, entry in given.departments {
+    for entry in given.departments {
       if found.any(each => each.addition.department == entry.name) { continue }
       planned = plan_with(given, [more(entry.name, count)])
       prevented = missed - missed_in(planned)
-      busiest = planned.required.map(week => week.count(seat => seat == number)).max() else 0
-      if prevented > 0 and busiest == entry.places + count {
+      if prevented > 0
+          and audit.most_filled(given, planned.individual_plans(), entry) >= entry.places + count {
         found.push(helps(entry.name, count, prevented))
       }
     }
@@ -246,6 +247,30 @@ test "and if there's no such department, the remedy keeps the empty place, and s
 test "the advice is right for whole classes too" (seed: u64) {
   set_time_limit(120s)
   given = samples.random_classes(seed)
+  expect_bottlenecks(given)
+  expect_remedy(given)
+}
+
+test "a place that's held for someone at school counts as filled" {
+  // With two places, only one apprentice is ever in Welding at a time.
+  shop = Workshop(
+    entered(
+      [department("Welding", 1, 2, shortest_turn: 2)],
+      [apprentice("Ada", 4, school_weeks: [1, 2]), apprentice("Ben", 3, school_weeks: [0])],
+    )
+  )
+
+  expect find(shop) == Shortages {
+    missed_weeks: 2,
+    unpreventable_weeks: 0,
+    bottlenecks: [helps("Welding", 1, prevented_weeks: 2)],
+    remedy: [more("Welding", 1)],
+  }
+}
+
+test "the advice is right with shortest turns" (seed: u64) {
+  set_time_limit(120s)
+  given = samples.random_turns(seed)
   expect_bottlenecks(given)
   expect_remedy(given)
 }
