@@ -1,166 +1,161 @@
-// Hands out one week's places when each department has a queue of its own. Everyone asks for their
-// first choice, and a crowded department turns people away from the back of its queue. Those then
-// ask for their next choice, which may crowd another.
+// Hands out the turns that begin in one week, when each department has a queue of its own. Everyone
+// asks for their first choice, and a department turns away those whose turn doesn't fit beside the
+// turns of those ahead of them. Those then ask for their next choice, which may crowd another.
 part proofs/contest
 
-import ./places { Choices, Seating, headcount, is_preferred, is_queue_of }
-import ./promises { occupied }
+import ./places { Choices, Seating, is_preferred, is_queue_of }
 
-// `queues` and `places` are for each department, and `choices` for each apprentice.
-pub fn settle(queues: [List<Size>], choices: [Choices], places: [Size]) -> Seating {
-  proved require is_well_formed(queues, choices, places)
-  claim is_stable(result, queues, choices, places)
-  claim is_highest(result, queues, choices, places)
-
-  var contest = Contest(queues, choices, places)
-  while contest.crowded_department() is some(department) {
-    while contest.headcounts[department] > places[department] { contest.turn_away_last(department) }
-  }
-
-  contest.seating
+pub data Contest {
+  week: Size,
+  choices: [Choices],  // For each apprentice.
+  // The rest are for each department.
+  queues: [List<Size>],
+  ends: [List<Size>],    // For each apprentice, the week after the last of their turn there.
+  places: [List<Size>],  // For each week.
 }
 
-pub spec fn is_well_formed(queues: [List<Size>], choices: [Choices], places: [Size]) -> Bool {
-  queues.size == places.size
-    and (every queue in queues { is_queue_of(queue, choices.size) })
-    and every wanted in choices {
-      every department in wanted { department < places.size }
+pub fn settle(contest: Contest) -> Seating {
+  proved require is_well_formed(contest)
+  claim is_stable(result, contest)
+  claim is_highest(result, contest)
+
+  var requests = Requests(contest)
+  while requests.is_settled.has(false) {
+    for department in 0..contest.places.size {
+      if not requests.is_settled[department] { requests.review(department) }
     }
+  }
+
+  requests.seating
+}
+
+pub spec fn is_well_formed(contest: Contest) -> Bool {
+  contest.queues.size == contest.ends.size == contest.places.size
+    and (every queue in contest.queues { is_queue_of(queue, contest.choices.size) })
+    and (every department, ends in contest.ends {
+      ends.size == contest.choices.size
+        and every end in ends { end <= contest.places[department].size }
+    })
+    and every wanted in contest.choices {
+      every department in wanted { department < contest.places.size }
+    }
+}
+
+// How many of the seating's turns take a place in the department that week.
+pub spec fn taken(seating: Seating, department: Size, ends: [Size], week: Int) -> Int {
+  range_list(0, min(seating.size, ends.size))
+    .count(each => seating[each] == department and week < ends[each])
 }
 
 // The seats are among the choices and fit the places. An apprentice only goes without a choice that
-// they'd have preferred if it's full of those who are ahead of them in its queue.
-pub spec fn is_stable(
-  seating: Seating,
-  queues: [List<Size>],
-  choices: [Choices],
-  places: [Size],
-) -> Bool {
-  is_well_formed(queues, choices, places)
-    and seating.size == choices.size
+// they'd have preferred if they're shut out of it.
+pub spec fn is_stable(seating: Seating, contest: Contest) -> Bool {
+  is_well_formed(contest)
+    and seating.size == contest.choices.size
     and (every apprentice, seat in seating {
-      if seat is some(department) { choices[apprentice].has(department) }
+      if seat is some(department) { contest.choices[apprentice].has(department) }
     })
-    and (every department, limit in places { occupied(seating, department) <= limit })
-    and every department, queue in queues {
+    and (every department in 0..contest.places.size { fits(seating, contest, department) })
+    and every department, queue in contest.queues {
       every at, apprentice in queue {
-        if is_preferred(choices[apprentice], department, seating[apprentice]) {
-          occupied(seating, department) == places[department]
-            and every behind in at..queue.size { seating[queue[behind]] != department }
+        if is_preferred(contest.choices[apprentice], department, seating[apprentice]) {
+          is_shut_out(seating, contest, department, at)
         }
       }
     }
+}
+
+pub spec fn fits(seating: Seating, contest: Contest, department: Size) -> Bool {
+  department < contest.places.size
+    and department < contest.ends.size
+    and every week in contest.week..contest.places[department].size {
+      taken(seating, department, contest.ends[department], week) <= contest.places[department][week]
+    }
+}
+
+// In some week of the turn of the apprentice at `at` in the queue, the department is full of those
+// who are ahead of them.
+pub spec fn is_shut_out(seating: Seating, contest: Contest, department: Size, at: Size) -> Bool {
+  if not is_well_formed(contest)
+      or seating.size != contest.choices.size
+      or department >= contest.places.size {
+    return false
+  }
+
+  (queue, ends) = (contest.queues[department], contest.ends[department])
+  at < queue.size and any week in contest.week..ends[queue[at]] {
+    taken(seating, department, ends, week) == contest.places[department][week]
+      and every behind in at..queue.size {
+        seating[queue[behind]] != department or ends[queue[behind]] <= week
+      }
+  }
 }
 
 // No other stable seating would give anyone a choice that they prefer.
-pub spec fn is_highest(
-  seating: Seating,
-  queues: [List<Size>],
-  choices: [Choices],
-  places: [Size],
-) -> Bool {
-  seating.size == choices.size and every other: Seating {
-    if is_stable(other, queues, choices, places) {
+pub spec fn is_highest(seating: Seating, contest: Contest) -> Bool {
+  seating.size == contest.choices.size and every other: Seating {
+    if is_stable(other, contest) {
       every apprentice, seat in other {
         if seat is some(department) {
-          not is_preferred(choices[apprentice], department, seating[apprentice])
+          not is_preferred(contest.choices[apprentice], department, seating[apprentice])
         }
       }
     }
   }
 }
 
-type Contest {
-  queues: [List<Size>],
-  choices: [Choices],
-  places: [Size],
-  cutoffs: List<Size>,               // How many in each queue haven't been turned away.
-  is_turned_away: List<List<Bool>>,  // For each apprentice, by which departments.
+type Requests {
+  contest: Contest,
   seating: Seating,                  // What each apprentice is asking for.
-  headcounts: List<Size>,            // How many are asking for each department.
+  is_turned_away: List<List<Bool>>,  // For each department, whom it has turned away.
+  is_settled: List<Bool>,            // The departments that have no need of another review.
 }
-  claim is_well_formed(@queues, @choices, @places)
-  claim @cutoffs.size == @headcounts.size == @places.size
-  claim @is_turned_away.size == @seating.size == @choices.size
-  claim every row in @is_turned_away { row.size == @places.size }
-  claim every department, count in @headcounts { count == occupied(@seating, department) }
-  claim every department, queue in @queues {
-    @cutoffs[department] <= queue.size and every at, apprentice in queue {
-      @is_turned_away[apprentice][department] == (at >= @cutoffs[department])
+
+fn Requests.new(contest: Contest) -> Requests {
+  Requests {
+    contest,
+    seating: Seating.filled_by(
+      contest.choices.size,
+      apprentice => contest.choices[apprentice].first(),
+    ),
+    is_turned_away: List.filled(contest.places.size, List.filled(contest.choices.size, false)),
+    is_settled: List.filled(contest.places.size, false),
+  }
+}
+
+// A review never lets in anyone whom an earlier one turned away, so the reviews come to an end.
+fn Requests.review(edit self, department: Size) {
+  refused = refusals(@contest, department, @seating)
+  @is_settled[department] = true
+  for apprentice, is_refused in refused {
+    if is_refused == @is_turned_away[department][apprentice] { continue }
+    @is_turned_away[department][apprentice] = is_refused
+    next: Size? =
+      @contest.choices[apprentice].first_where(choice => not @is_turned_away[choice][apprentice])
+    if next == @seating[apprentice] { continue }
+    if not is_refused and @seating[apprentice] is some(left) { @is_settled[left] = false }
+    if next is some(joined) { @is_settled[joined] = false }
+    @seating[apprentice] = next
+  }
+}
+
+// For each apprentice, whether their turn wouldn't fit beside those of the ones ahead of them who
+// are asking for the department and do fit. That's said even of those who haven't asked for it yet.
+fn refusals(contest: Contest, department: Size, asking: Seating) -> List<Bool> {
+  ends = contest.ends[department]
+  var free = copy contest.places[department], is_refused = List.filled(asking.size, true)
+  var first_full = contest.week
+  while first_full < free.size and free[first_full] > 0 { first_full += 1 }
+
+  for apprentice in contest.queues[department] {
+    if ends[apprentice] > first_full { continue }
+    is_refused[apprentice] = false
+    if asking[apprentice] != department { continue }
+    for week in reverse contest.week..ends[apprentice] {
+      free[week] -= 1
+      if free[week] == 0 { first_full = week }
     }
   }
-  claim every apprentice, seat in @seating {
-    is_first_left(seat, @choices[apprentice], @is_turned_away[apprentice])
-  }
-  // A department that has turned someone away stays full.
-  claim every department, queue in @queues {
-    if @cutoffs[department] < queue.size { @headcounts[department] >= @places[department] }
-  }
-  // Nobody is turned away from a seat that a stable seating could give them.
-  claim every other: Seating {
-    if is_stable(other, @queues, @choices, @places) {
-      every apprentice, seat in other {
-        if seat is some(department) { not @is_turned_away[apprentice][department] }
-      }
-    }
-  }
 
-// The seat is the first of the choices that hasn't turned the apprentice away, if there's one left.
-spec fn is_first_left(seat: Size?, choices: [Size], is_turned_away: [Bool]) -> Bool {
-  (every department in choices { department < is_turned_away.size })
-    and (if seat is some(department) { choices.has(department) and not is_turned_away[department] })
-    and every department in 0..is_turned_away.size {
-      if is_preferred(choices, department, seat) { is_turned_away[department] }
-    }
-}
-
-fn Contest.new(queues: [List<Size>], choices: [Choices], places: [Size]) -> Contest {
-  proved require is_well_formed(queues, choices, places)
-  claim result.queues == queues and result.choices == choices and result.places == places
-
-  seating = Seating.filled_by(choices.size, apprentice => choices[apprentice].first())
-  Contest {
-    queues,
-    choices,
-    places,
-    cutoffs: queues.map(queue => queue.size),
-    is_turned_away: List.filled(choices.size, List.filled(places.size, false)),
-    headcounts: List<Size>.filled_by(places.size, department => headcount(seating, department)),
-    seating,
-  }
-}
-
-fn Contest.crowded_department(self) -> Size? {
-  claim if result is some(department) {
-    department < @places.size
-  } else {
-    every department, limit in @places { @headcounts[department] <= limit }
-  }
-
-  for department, limit in @places {
-    if @headcounts[department] > limit { return department }
-  }
-
-  none
-}
-
-// The last in the department's queue is turned away, even if they haven't asked for it yet.
-fn Contest.turn_away_last(edit self, department: Size) {
-  proved require department < @places.size, @headcounts[department] > @places[department]
-  claim @queues == old @queues and @choices == old @choices and @places == old @places
-
-  prove @cutoffs[department] > 0
-  last = @queues[department][@cutoffs[department] - 1]
-  prove every other: Seating {
-    if is_stable(other, @queues, @choices, @places) { other[last] != department }
-  } by {
-    last_cannot_stay(self, department, other)
-  }
-
-  @cutoffs[department] -= 1
-  @is_turned_away[last][department] = true
-  if @seating[last] != department { return }
-  @headcounts[department] -= 1
-  @seating[last] = @choices[last].first_where(choice => not @is_turned_away[last][choice])
-  if @seating[last] is some(next) { @headcounts[next] += 1 }
+  is_refused
 }

@@ -2,7 +2,7 @@
 // elective in a department is ahead for it, and a rotation breaks ties.
 part proofs/electives
 
-import ./contest { is_highest, is_stable, is_well_formed }
+import ./contest { Contest, is_highest, is_stable, is_well_formed }
 import ./places { Choices, Seating, is_preferred, is_queue_of, new_queue }
 import ./promises {
   could_elect, is_ahead, is_ahead_for, is_best_sharing, is_fair_elective_week, is_open_wish,
@@ -156,13 +156,15 @@ fn next_seating(
     open_wishes(required, past, apprentice, owed, granted)
   })
 
-  capacity = List<Size>.filled_by(required.shop.departments.size, department => {
-    vacant_places(required, past.size, department, owed)
+  capacity = List.filled_by(required.shop.departments.size, department => {
+    List<Size>.filled(past.size + 1, vacant_places(required, past.size, department, owed))
   })
 
-  seating = contest.settle(queues, choices, capacity)
-  proof stable_is_in_turn(required, past, queues, choices, capacity, seating)
-  proof highest_is_best(required, past, queues, choices, capacity, seating)
+  ends = List.filled(queues.size, List<Size>.filled(owed.size, past.size + 1))
+  turns = Contest { week: past.size, choices, queues, ends, places: capacity }
+  seating = contest.settle(turns)
+  proof stable_is_in_turn(required, past, turns, seating)
+  proof highest_is_best(required, past, turns, seating)
   seating
 }
 

@@ -152,8 +152,8 @@ fn Rota.add_week(edit self) {
     every seat in seating { seat is none }
   }
 
-  for number, apprentice in @shop.apprentices {
-    if apprentice.is_available(@weeks.size) {
+  for number, standing in standings {
+    if standing.is_at_work {
       @weeks_left[number] -= 1
       @turns[number] = turn_after(@turns[number], seating[number])
     }

@@ -3,21 +3,17 @@
 part of electives
 
 // The queues, the choices and the capacity are those of the week after the `past` ones.
-spec fn is_contest_of(
-  required: Rota,
-  past: [Seating],
-  queues: [List<Size>],
-  choices: [Choices],
-  capacity: [Size],
-) -> Bool {
-  is_well_formed(queues, choices, capacity)
-    and choices.size == required.shop.apprentices.size
-    and capacity.size == required.shop.departments.size
-    and (every department, queue in queues { is_queue_for(department, past, queue) })
-    and (every department, limit in capacity {
-      limit == vacancies(required.shop, required.weeks, past.size, department)
+spec fn is_contest_of(required: Rota, past: [Seating], turns: Contest) -> Bool {
+  is_well_formed(turns)
+    and turns.choices.size == required.shop.apprentices.size
+    and turns.places.size == required.shop.departments.size
+    and (every department, queue in turns.queues { is_queue_for(department, past, queue) })
+    and (every department, weekly in turns.places {
+      weekly.get(past.size) == vacancies(required.shop, required.weeks, past.size, department)
     })
-    and every apprentice, open in choices { are_open_wishes(open, required, past, apprentice) }
+    and every apprentice, open in turns.choices {
+      are_open_wishes(open, required, past, apprentice)
+    }
 }
 
 spec fn are_open_wishes(
@@ -32,30 +28,24 @@ spec fn are_open_wishes(
   }
 }
 
-proof fn stable_is_in_turn(
-  required: Rota,
-  past: [Seating],
-  queues: [List<Size>],
-  choices: [Choices],
-  capacity: [Size],
-  seating: Seating,
-) {
-  require is_contest_of(required, past, queues, choices, capacity)
-  require is_stable(seating, queues, choices, capacity)
+proof fn stable_is_in_turn(required: Rota, past: [Seating], turns: Contest, seating: Seating) {
+  require is_contest_of(required, past, turns)
+  require is_stable(seating, turns)
   claim is_fair_elective_week(required.shop, required.weeks, past, seating)
   claim is_shared_in_turn(required.shop, required.weeks, past, seating)
 
   prove every apprentice, seat in seating {
-    every department in 0..capacity.size {
-      if is_preferred(choices[apprentice], department, seat) {
-        occupied(seating, department) == capacity[department] and every holder, held in seating {
-          if held == department { is_ahead_for(department, past, holder, apprentice) }
-        }
+    every department in 0..turns.places.size {
+      if is_preferred(turns.choices[apprentice], department, seat) {
+        occupied(seating, department) == turns.places[department][past.size]
+          and every holder, held in seating {
+            if held == department { is_ahead_for(department, past, holder, apprentice) }
+          }
       }
     }
   } by {
-    if queues[department].find(apprentice) is some(at) {
-      holders_are_ahead(department, past, queues[department], at, seating)
+    if turns.queues[department].find(apprentice) is some(at) {
+      holders_are_ahead(department, past, turns.queues[department], at, seating)
     }
   }
 }
@@ -84,29 +74,22 @@ proof fn only_one_is_ahead(past: [Seating], one: Size, other: Size) {
   claim not (is_ahead(past, one, other) and is_ahead(past, other, one))
 }
 
-proof fn in_turn_is_stable(
-  required: Rota,
-  past: [Seating],
-  queues: [List<Size>],
-  choices: [Choices],
-  capacity: [Size],
-  seating: Seating,
-) {
-  require is_contest_of(required, past, queues, choices, capacity)
+proof fn in_turn_is_stable(required: Rota, past: [Seating], turns: Contest, seating: Seating) {
+  require is_contest_of(required, past, turns)
   require is_fair_elective_week(required.shop, required.weeks, past, seating)
   require is_shared_in_turn(required.shop, required.weeks, past, seating)
-  claim is_stable(seating, queues, choices, capacity)
+  claim is_stable(seating, turns)
 
-  prove every department, queue in queues {
+  prove every department, queue in turns.queues {
     every at, apprentice in queue {
-      if is_preferred(choices[apprentice], department, seating[apprentice]) {
-        occupied(seating, department) == capacity[department]
+      if is_preferred(turns.choices[apprentice], department, seating[apprentice]) {
+        occupied(seating, department) == turns.places[department][past.size]
           and every behind in at..queue.size { seating[queue[behind]] != department }
       }
     }
   } by {
     preferred_is_passed_over(
-      choices[apprentice],
+      turns.choices[apprentice],
       required,
       past,
       apprentice,
@@ -142,25 +125,18 @@ proof fn preferred_is_passed_over(
   }
 }
 
-proof fn highest_is_best(
-  required: Rota,
-  past: [Seating],
-  queues: [List<Size>],
-  choices: [Choices],
-  capacity: [Size],
-  seating: Seating,
-) {
-  require is_contest_of(required, past, queues, choices, capacity)
-  require is_highest(seating, queues, choices, capacity)
+proof fn highest_is_best(required: Rota, past: [Seating], turns: Contest, seating: Seating) {
+  require is_contest_of(required, past, turns)
+  require is_highest(seating, turns)
   claim is_best_sharing(required.shop, required.weeks, past, seating)
 
   prove every other: Seating {
     if is_fair_elective_week(required.shop, required.weeks, past, other)
         and is_shared_in_turn(required.shop, required.weeks, past, other) {
-      is_stable(other, queues, choices, capacity)
+      is_stable(other, turns)
     }
   } by {
-    in_turn_is_stable(required, past, queues, choices, capacity, other)
+    in_turn_is_stable(required, past, turns, other)
   }
 }
 
