@@ -186,15 +186,23 @@ fn elective_places(people: [Person], department: Department, week: Size, given: 
   empty
 }
 
-// The departments where the apprentice could have an elective, with the favorite first.
-fn Person.open_wishes(self, week: Size, given: Entries) -> List<Text> {
-  open = @entry.wishes.filter(wish => {
-    @does(week) is not :required(_)
-      and @count_before(week, :elective(wish.department)) < wish.weeks
-      and given.departments.any(it => it.name == wish.department and @may_enter(it, week, given))
-  })
+// An elective turn. `end` is the week after its last.
+type Booking { person: Size, department: Text, end: Size }
 
-  open.map(wish => wish.department)
+// The elective turns that the apprentice has time to begin, with the favorite first.
+fn Person.open_wishes(self, number: Size, week: Size, given: Entries) -> List<Booking> {
+  at_work = List<Size>
+    .filled_by(@weeks.size, at => at)
+    .filter(at => at >= week and @does(at) is not :school)
+  @entry.wishes.filter_map(wish => {
+    department = try given.departments.first_where(it => it.name == wish.department)
+    left = wish.weeks - @count_before(week, :elective(wish.department))
+    length = min(left, department.shortest_turn)
+    last = try at_work.get(length - 1)
+    is_free = at_work[..length].all(at => @does(at) is not :required(_))
+    if not is_free or not @may_enter(department, week, given) { return none }
+    Booking { person: number, department: wish.department, end: last + 1 }
+  })
 }
 
 fn Person.weeks_without(self, department: Text, week: Size) -> Int {
@@ -202,31 +210,58 @@ fn Person.weeks_without(self, department: Text, week: Size) -> Int {
   if last is some(earlier) { week - earlier } else { Int.max_value() }
 }
 
-// Works out the week's electives, and returns the rotation for the next week.
-fn audit_electives(people: [Person], rotation: [Size], week: Size, given: Entries) -> List<Size> {
-  // Everyone asks for their highest wish, and gives one up only when others who are ahead of them
-  // are asking for all its places.
-  var asking = people.map(each => each.open_wishes(week, given))
-  free = given.departments.map(it => elective_places(people, it, week, given))
+// Works out the week's electives, and returns the rotation for the next week. `free` has each
+// department's places for electives in each week.
+fn audit_electives(
+  people: [Person],
+  rotation: [Size],
+  edit under_way: List<Booking>,
+  free: [List<Int>],
+  week: Size,
+  given: Entries,
+) -> List<Size> {
+  // Everyone asks for their highest wish, and gives one up only when it doesn't fit beside the
+  // turns under way and those of others who are ahead of them.
+  under_way.retain(turn => week < turn.end)
+  var asking = List.filled_by(people.size, number => {
+    if under_way.any(turn => turn.person == number) { return List<Booking>() }
+    people[number].open_wishes(number, week, given)
+  })
+
   loop {
     var given_up = 0
     for at, department in given.departments {
+      var left = free[at]
+      for turn in under_way.filter(it => it.department == department.name) {
+        for edit count in left[week..turn.end] { count -= 1 }
+      }
+
       rivals = rotation
-        .filter(number => asking[number].first() == department.name)
+        .filter(
+          number => asking[number].first() is some(turn) and turn.department == department.name
+        )
         .sorted_by(number => -people[number].weeks_without(department.name, week))
-      for number in rivals[min(free[at], rivals.size)..] {
-        _ = asking[number].remove(0)
-        given_up += 1
+      for number in rivals {
+        end = asking[number][0].end
+        if left[week..end].all(count => count > 0) {
+          for edit count in left[week..end] { count -= 1 }
+        } else {
+          _ = asking[number].remove(0)
+          given_up += 1
+        }
       }
     }
 
     if given_up == 0 { break }
   }
 
+  for turns in asking { under_way.extend(turns.first_items(1)) }
+
   var waiting = List<Size>(), served = List<Size>()
   for number in rotation {
-    if asking[number].first() is some(department) {
-      expect people[number].does(week) == :elective(department)
+    if under_way.first_where(it => it.person == number) is some(turn)
+        and not people[number].has_school(week) {
+      expect people[number].does(week) == :elective(turn.department)
       served.push(number)
     } else {
       expect people[number].does(week) is not :elective(_)
@@ -256,9 +291,14 @@ fn audit(given: Entries) {
   people = List.filled_by(plans.size, number => person(given.apprentices[number], plans[number]))
   var rotation = List<Size>.filled_by(people.size, number => number)
   moves = best_rota(Workshop(given)).moves
-  for week in 0..(people.map(each => each.weeks.size).max() else 0) {
+  week_count = people.map(each => each.weeks.size).max() else 0
+  free = given.departments.map(
+    it => List.filled_by(week_count, week => elective_places(people, it, week, given))
+  )
+  var under_way = List<Booking>()
+  for week in 0..week_count {
     audit_required(people, week, given, moves)
-    rotation = audit_electives(people, rotation, week, given)
+    rotation = audit_electives(people, rotation, edit under_way, free, week, given)
   }
 
   for each in people {
@@ -291,6 +331,15 @@ test "and those where everyone keeps wishing for the same few departments" (seed
 test "and those with shortest turns" (seed: u64) {
   set_time_limit(120s)
   audit(samples.random_turns(seed))
+}
+
+test "and those whose electives are contested for whole turns" (seed: u64) {
+  audit(samples.with_turns(samples.random_rivals(seed), seed))
+}
+
+test "and those of whole classes with shortest turns" (seed: u64) {
+  set_time_limit(120s)
+  audit(samples.with_turns(samples.random_classes(seed), seed))
 }
 
 // Writes each reference to a department in another case, and with spaces around it.

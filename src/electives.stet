@@ -2,14 +2,13 @@
 // elective in a department is ahead for it, and a rotation breaks ties.
 part proofs/electives
 
-import ./contest { Contest, is_highest, is_stable, is_well_formed }
-import ./places { Choices, Seating, is_preferred, is_queue_of, new_queue }
+import ./bookings { Bookings }
+import ./contest { Contest }
+import ./places { Choices, Seating, is_queue_of, new_queue }
 import ./promises {
-  could_elect, is_ahead, is_ahead_for, is_best_sharing, is_fair_elective_week, is_open_wish,
-  is_passed_over, is_shared_in_turn, last_week_in, needs_kept_place, occupied, vacancies,
-  weeks_spent,
+  is_ahead, is_ahead_for, is_best_sharing, is_fair_elective_week, is_shared_in_turn, last_week_in,
 }
-import ./rota { Rota, is_tally }
+import ./rota { Rota }
 import ./workshop { Workshop }
 
 // Returns the electives for each of the rota's weeks.
@@ -28,39 +27,36 @@ pub fn share(required: Rota) -> List<Seating> {
   }
 
   shop = required.shop
-  var weeks = List<Seating>(), rotation = new_queue(shop.apprentices.size)
-  var owed = shop.apprentices.map(apprentice => apprentice.owed)
-  var granted = List.filled(owed.size, List.filled(shop.departments.size, 0))
+  var booked = Bookings(required), rotation = new_queue(shop.apprentices.size)
 
   // For each department, the week of each apprentice's last elective there, or -1 before their
   // first.
-  var last_weeks = List.filled(shop.departments.size, List.filled(owed.size, -1))
-  for week, busy in required.weeks {
-    invariant weeks.size == week and is_queue_of(rotation, shop.apprentices.size)
-    invariant is_tally(shop, required.weeks[..week], owed) and is_count(shop, weeks, granted)
-    invariant every earlier, seating in weeks {
-      is_fair_elective_week(shop, required.weeks, weeks[..earlier], seating)
+  var last_weeks = List.filled(shop.departments.size, List.filled(shop.apprentices.size, -1))
+  for week in 0..required.weeks.size {
+    invariant booked.weeks.size == week and is_queue_of(rotation, shop.apprentices.size)
+    invariant every earlier, seating in booked.weeks {
+      is_fair_elective_week(shop, required.weeks, booked.weeks[..earlier], seating)
     }
 
-    invariant is_rotation(rotation, weeks)
-    invariant every earlier, seating in weeks {
-      is_shared_in_turn(shop, required.weeks, weeks[..earlier], seating)
+    invariant is_rotation(rotation, booked.weeks)
+    invariant every earlier, seating in booked.weeks {
+      is_shared_in_turn(shop, required.weeks, booked.weeks[..earlier], seating)
     }
 
-    invariant are_last_weeks(shop, weeks, last_weeks)
-    invariant every earlier, seating in weeks {
-      is_best_sharing(shop, required.weeks, weeks[..earlier], seating)
+    invariant are_last_weeks(shop, booked.weeks, last_weeks)
+    invariant every earlier, seating in booked.weeks {
+      is_best_sharing(shop, required.weeks, booked.weeks[..earlier], seating)
     }
 
     queues = List.filled_by(last_weeks.size, department => {
-      queue_for(department, weeks, rotation, last_weeks[department])
+      queue_for(department, booked.weeks, rotation, last_weeks[department])
     })
 
-    seating = next_seating(required, weeks, queues, owed, granted)
+    seating = next_seating(booked, queues)
 
     // Those who got an elective go to the back, and the rest keep their order.
     rotation.sort_by(apprentice => seating[apprentice] is not none)
-    prove is_rotation(rotation, weeks + [seating])
+    prove is_rotation(rotation, booked.weeks + [seating])
     spec before = last_weeks
     for apprentice in 0..seating.size {
       invariant last_weeks.size == before.size and every department, row in last_weeks {
@@ -74,38 +70,26 @@ pub fn share(required: Rota) -> List<Seating> {
         }
       }
 
-      if busy[apprentice] is some(department) { owed[apprentice][department] -= 1 }
-      if seating[apprentice] is some(department) {
-        granted[apprentice][department] += 1
-        last_weeks[department][apprentice] = week
-      }
+      if seating[apprentice] is some(department) { last_weeks[department][apprentice] = week }
     }
 
     prove every department, row in last_weeks {
       every apprentice, last in row {
-        last == last_week_in(weeks + [seating], apprentice, department)
+        last == last_week_in(booked.weeks + [seating], apprentice, department)
       }
     } by {
-      one_week_later(weeks, seating, apprentice, department)
+      one_week_later(booked.weeks, seating, apprentice, department)
     }
 
-    weeks.push(seating)
+    booked.add_week(seating)
   }
 
-  weeks
+  booked.weeks
 }
 
 spec fn is_rotation(queue: [Size], past: [Seating]) -> Bool {
   every later in 0..queue.size {
     every earlier in 0..later { is_ahead(past, queue[earlier], queue[later]) }
-  }
-}
-
-// `granted` is exactly how many of the `past` weeks each apprentice had in each department.
-spec fn is_count(shop: Workshop, past: [Seating], granted: [List<Int>]) -> Bool {
-  granted.size == shop.apprentices.size and every apprentice, row in granted {
-    row.size == shop.departments.size
-      and every department, weeks in row { weeks == weeks_spent(past, apprentice, department) }
   }
 }
 
@@ -133,125 +117,28 @@ fn queue_for(department: Size, past: [Seating], rotation: [Size], last_weeks: [I
   rotation.sorted_by(apprentice => last_weeks[apprentice])
 }
 
-// `owed` and `granted` are as they stand after the `past` weeks.
-fn next_seating(
-  required: Rota,
-  past: [Seating],
-  queues: [List<Size>],
-  owed: [List<u32>],
-  granted: [List<Int>],
-) -> Seating {
-  proved require past.size < required.weeks.size, queues.size == required.shop.departments.size
-  proved require is_tally(required.shop, required.weeks[..past.size], owed)
-  proved require is_count(required.shop, past, granted)
-  proved require every department, queue in queues {
-    is_queue_of(queue, owed.size) and is_queue_for(department, past, queue)
-  }
-
-  claim is_fair_elective_week(required.shop, required.weeks, past, result)
-  claim is_shared_in_turn(required.shop, required.weeks, past, result)
-  claim is_best_sharing(required.shop, required.weeks, past, result)
-
-  choices = List<Choices>.filled_by(owed.size, apprentice => {
-    open_wishes(required, past, apprentice, owed, granted)
+// Someone who is in the middle of a turn asks for it alone. Its place is already booked, so it
+// needs no more weeks, and is never turned away.
+fn next_seating(booked: Bookings, queues: [List<Size>]) -> Seating {
+  count = booked.required.shop.apprentices.size
+  ends = List.filled_by(queues.size, department => {
+    List<Size>.filled_by(count, apprentice => booked.new_turn_end(apprentice, department) else 0)
   })
 
-  capacity = List.filled_by(required.shop.departments.size, department => {
-    List<Size>.filled(past.size + 1, vacant_places(required, past.size, department, owed))
+  choices = List<Choices>.filled_by(count, apprentice => {
+    if booked.resumed_department(apprentice) is some(department) { return [department] }
+    open_wishes(booked, apprentice, ends)
   })
 
-  ends = List.filled(queues.size, List<Size>.filled(owed.size, past.size + 1))
-  turns = Contest { week: past.size, choices, queues, ends, places: capacity }
-  seating = contest.settle(turns)
-  proof stable_is_in_turn(required, past, turns, seating)
-  proof highest_is_best(required, past, turns, seating)
-  seating
+  contest.settle(Contest { week: booked.weeks.size, choices, queues, ends, places: booked.places })
 }
 
-spec fn keeps_wish_order(
-  choices: [Size],
-  required: Rota,
-  past: [Seating],
-  apprentice: Size,
-) -> Bool {
-  apprentice < required.shop.apprentices.size
-    and every at, wish in required.shop.apprentices[apprentice].wishes {
-      every seat: Size? {
-        if is_open_wish(required.shop, required.weeks, past, apprentice, wish)
-            and is_passed_over(required.shop.apprentices[apprentice].wishes, at, seat) {
-          is_preferred(choices, wish.department, seat)
-        }
-      }
-    }
-}
-
-// The departments where the apprentice could have an elective next, with the favorite first.
-fn open_wishes(
-  required: Rota,
-  past: [Seating],
-  apprentice: Size,
-  owed: [List<u32>],
-  granted: [List<Int>],
-) -> Choices {
-  proved require past.size < required.weeks.size, apprentice < owed.size
-  proved require is_tally(required.shop, required.weeks[..past.size], owed)
-  proved require is_count(required.shop, past, granted)
-  claim every department: Size {
-    result.has(department)
-      == could_elect(required.shop, required.weeks, past, apprentice, department)
-  }
-
-  claim keeps_wish_order(result, required, past, apprentice)
-
-  shop = required.shop
-  is_busy = required.weeks[past.size][apprentice] is not none
-  if is_busy or not shop.apprentices[apprentice].is_available(past.size) { return [] }
-  wishes = shop.apprentices[apprentice].wishes
+// The departments where the apprentice could begin a turn next, with the favorite first.
+fn open_wishes(booked: Bookings, apprentice: Size, ends: [List<Size>]) -> Choices {
   var open = List<Size>()
-  for at, wish in wishes {
-    invariant every earlier in 0..at {
-      every seat: Size? {
-        if is_open_wish(shop, required.weeks, past, apprentice, wishes[earlier])
-            and is_passed_over(wishes, earlier, seat) {
-          is_preferred(open, wishes[earlier].department, seat)
-        }
-      }
-    }
-
-    is_open = granted[apprentice][wish.department] < wish.weeks
-      and shop.departments[wish.department].is_open_to(owed[apprentice])
-    prove every seat: Size? {
-      if is_passed_over(wishes, at, seat) {
-        every each in open { seat != each }
-      }
-    }
-
-    if is_open { open.push(wish.department) }
+  for wish in booked.required.shop.apprentices[apprentice].wishes {
+    if ends[wish.department][apprentice] > 0 { open.push(wish.department) }
   }
 
   open
-}
-
-// The department's unfilled places, less one for each apprentice who will miss a requirement and
-// could train there, but has no turn there.
-fn vacant_places(required: Rota, week: Size, number: Size, owed: [List<u32>]) -> Size {
-  proved require week < required.weeks.size, number < required.shop.departments.size
-  proved require is_tally(required.shop, required.weeks[..week], owed)
-  claim result == vacancies(required.shop, required.weeks, week, number)
-
-  department = required.shop.departments[number]
-  seating = required.weeks[week]
-  var kept = 0
-  for at, apprentice in required.shop.apprentices {
-    invariant kept == range_list(0, at)
-      .count(each => needs_kept_place(required.shop, required.weeks, week, each, number))
-
-    could_train =
-      owed[at][number] > 0 and department.is_open_to(owed[at]) and apprentice.is_available(week)
-    if could_train and seating[at] != number and required.owed[at].any(weeks => weeks > 0) {
-      kept += 1
-    }
-  }
-
-  max(required.unfilled_places(week, number) - kept, 0)
 }

@@ -195,6 +195,58 @@ test "someone who is back from trade school has gone longest without" {
   ])) == ["rdrdr", "d..rd", "drddd"]
 }
 
+fn robotics(places: u32, shortest_turn: u32) -> entries.Department {
+  department("Robotics", places, 0, shortest_turn: shortest_turn)
+}
+
+test "an elective lasts the shortest turn or the rest of the wish, and keeps its place during school" {
+  wishes: List<(Text, u32)> = [("Robotics", 4)]
+  expect chart(
+    entered(
+      [robotics(1, shortest_turn: 3)],
+      [
+        apprentice("Ada", 9, school_weeks: [1], wishes: wishes),
+        apprentice("Ben", 9, wishes: wishes),
+      ],
+    )
+  ) == ["r.rr...r.", "....rrr.r"]
+}
+
+test "a wish that doesn't fit before the exam, or a required turn, is passed over for the next" {
+  done: List<(Text, u32)> = [("Welding", 2)]
+  expect chart(
+    entered(
+      [department("Welding", 1, 2, shortest_turn: 2), department("Drawing", 1, 0)],
+      [
+        apprentice("Ada", 5, school_weeks: [0]),
+        apprentice("Ben", 4, done, wishes: [("Welding", 2)]),
+        apprentice("Cem", 6, done, wishes: [("Welding", 2), ("Drawing", 1)]),
+      ],
+    )
+  ) == [".WW...", "......", "d..ww."]
+}
+
+test "an elective isn't begun if the apprentice's own required turn would break it" {
+  expect chart(
+    entered(
+      [department("Welding", 1, 1), robotics(1, shortest_turn: 2)],
+      [apprentice("Ada", 4, wishes: [("Robotics", 2)]), apprentice("Ben", 1)],
+    )
+  ) == [".Wrr", "W..."]
+}
+
+test "an elective isn't broken for a higher wish" {
+  expect chart(
+    entered(
+      [department("Drawing", 1, 0), robotics(1, shortest_turn: 3)],
+      [
+        apprentice("Ada", 5, wishes: [("Drawing", 1)]),
+        apprentice("Ben", 5, wishes: [("Drawing", 1), ("Robotics", 6)]),
+      ],
+    )
+  ) == ["d....", "rrrd."]
+}
+
 test "a place that's held for someone at school isn't one for electives" {
   expect chart(
     entered(

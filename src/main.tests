@@ -82,6 +82,31 @@ test "an apprentice who is behind doesn't close their department to electives" w
   })
 }
 
+test "a shortest turn is planned with, in the advice too" with scenarios {
+  input = `{"start": "2027-01-11", "departments": [`
+    + `{"name": "Welding", "places": 1, "required_weeks": 4, "shortest_turn": 6}],`
+    + `"apprentices": [{"name": "Ada", "exam": "2027-02-10"},`
+    + `{"name": "Ben", "exam": "2027-02-17"}]}`
+  stdout = """
+    Ada, exam on 2027-02-10
+      2027-01-11 to 2027-02-07  4  Welding
+
+    Ben, exam on 2027-02-17
+      2027-01-11 to 2027-02-07  4  no placement
+      2027-02-08 to 2027-02-14  1  Welding
+      MISSED                    3  Welding
+
+    The plan misses 3 weeks of required training.
+    1 more place in Welding would prevent 3 weeks.
+    To prevent all that can be prevented (3 weeks), add:
+      1 more place in Welding
+
+    """
+  with_tool(() => {
+    expect run_command("", input: input) == CommandResult { exit_code: 1, stdout }
+  })
+}
+
 test "wrong input exits with 2, and prints no plan" with scenarios {
   with_tool(() => {
     expect run_command("x") == refusal(`"x": no such file or folder`)

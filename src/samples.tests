@@ -143,6 +143,13 @@ pub fn random_rivals(seed: u64) -> Entries {
   entered(departments, apprentices)
 }
 
+// The same workshop, with a shortest turn of 1 to 4 weeks in each department.
+pub fn with_turns(take given: Entries, seed: u64) -> Entries {
+  var rng = random.new(~seed)
+  for edit each in given.departments { each.shortest_turn = u32(1 + rng.below(4)) }
+  given
+}
+
 // A tight workshop with shortest turns, which may exceed the required weeks. Trade school is
 // frequent, so that many places are held for someone who is away.
 pub fn random_turns(seed: u64) -> Entries {
@@ -160,7 +167,8 @@ pub fn random_turns(seed: u64) -> Entries {
     completed =
       departments.filter(_ => rng.below(3) == 0).map(each => (each.name, u32(rng.below(8))))
     school_weeks = List.filled_by(rng.below(7), _ => rng.below(20))
-    var wishes = departments.filter(_ => rng.below(3) > 0).map(each => (each.name, u32(1)))
+    var wishes =
+      departments.filter(_ => rng.below(3) > 0).map(each => (each.name, u32(rng.below(9))))
     rng.shuffle(edit wishes)
     apprentice("P{number}", 2 + rng.below(20), completed, school_weeks, wishes)
   })
