@@ -126,16 +126,20 @@ fn Requests.new(contest: Contest) -> Requests {
 // A review never lets in anyone whom an earlier one turned away, so the reviews come to an end.
 fn Requests.review(edit self, department: Size) {
   refused = refusals(@contest, department, @seating)
+  was_refused = replace(edit @is_turned_away[department], refused)
   @is_settled[department] = true
   for apprentice, is_refused in refused {
-    if is_refused == @is_turned_away[department][apprentice] { continue }
-    @is_turned_away[department][apprentice] = is_refused
-    next: Size? =
-      @contest.choices[apprentice].first_where(choice => not @is_turned_away[choice][apprentice])
-    if next == @seating[apprentice] { continue }
+    must_choose = if is_refused {
+      @seating[apprentice] == department
+    } else {
+      was_refused[apprentice]
+    }
+
+    if not must_choose { continue }
     if not is_refused and @seating[apprentice] is some(left) { @is_settled[left] = false }
-    if next is some(joined) { @is_settled[joined] = false }
-    @seating[apprentice] = next
+    @seating[apprentice] =
+      @contest.choices[apprentice].first_where(choice => not @is_turned_away[choice][apprentice])
+    if @seating[apprentice] is some(joined) { @is_settled[joined] = false }
   }
 }
 

@@ -114,7 +114,9 @@ fn queue_for(department: Size, past: [Seating], rotation: [Size], last_weeks: [I
 
   claim is_queue_of(result, last_weeks.size) and is_queue_for(department, past, result)
 
-  rotation.sorted_by(apprentice => last_weeks[apprentice])
+  var queue = copy rotation
+  queue.sort_by_int(apprentice => last_weeks[apprentice])
+  queue
 }
 
 // Someone who is in the middle of a turn asks for it alone. Its place is already booked, so it

@@ -5,8 +5,10 @@ import ./places { Allotment, Choices, Seating, headcounts }
 pub data Standing {
   hold: Size?,  // The department where the apprentice holds a place.
   is_at_work: Bool,
-  is_pressed: Bool,  // They have no time to spare.
+  spare_weeks: Int,
 }
+
+fn Standing.is_pressed(self) -> Bool { @spare_weeks <= 0 }
 
 // `choices` are the departments where each apprentice could train. A holder who is at school has
 // none, but is in the result if their place stays empty for them.
@@ -16,15 +18,22 @@ pub fn hand_out(
   choices: [Choices],
   places: [Size],
 ) -> Seating {
-  own_places = standings.map(each => each.own_place())
   everyone = List.filled(standings.size, true)
-  pressed = standings.map(each => each.is_pressed)
-  at_work = standings.map(each => each.is_at_work)
   unreserved = List<Size>.filled(places.size, 0)
-  still_held =
-    headcounts(standings.map(each => if each.is_pressed { none } else { each.hold }), places.size)
-
   var week = Allotment(standings.size, places)
+
+  // Without holders, the queue is already in the order of the groups.
+  if standings.all(each => each.hold is none) {
+    week.allot(queue, everyone, choices, unreserved)
+    return week.seating
+  }
+
+  own_places = standings.map(each => each.own_place())
+  pressed = standings.map(each => each.is_pressed())
+  at_work = standings.map(each => each.is_at_work)
+  still_held =
+    headcounts(standings.map(each => if each.is_pressed() { none } else { each.hold }), places.size)
+
   week.allot(queue, pressed, own_places, unreserved)
 
   // Others with no time to spare only take a held place if they can't get another.
@@ -70,7 +79,7 @@ pub fn propose(
       .filter(apprentice => not claims[apprentice].is_empty())
       .sorted_by(apprentice => {
         each = standings[apprentice]
-        (not each.is_pressed, is_stranded[apprentice], not (each.is_pressed or each.is_at_work))
+        (not each.is_pressed(), is_stranded[apprentice], not (each.is_pressed() or each.is_at_work))
       })
 
     in_held = matching.propose(claimants, claims, held, may_displace)
@@ -78,7 +87,7 @@ pub fn propose(
       matching.propose(queue.filter(each => in_held[each] is none), choices, open, may_displace)
     for apprentice, edit seat in seating {
       seat = seat else in_held[apprentice]
-      is_stranded[apprentice] = seat is none and standings[apprentice].is_pressed
+      is_stranded[apprentice] = seat is none and standings[apprentice].is_pressed()
     }
 
     if not is_stranded.has(true) { break }

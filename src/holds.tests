@@ -1,11 +1,11 @@
 import ./places { new_queue }
 
 fn holder(department: Size, is_at_work: Bool = true, is_pressed: Bool = false) -> Standing {
-  Standing { hold: department, is_at_work, is_pressed }
+  Standing { hold: department, is_at_work, spare_weeks: if is_pressed { 0 } else { 1 } }
 }
 
 fn newcomer(is_pressed: Bool = false) -> Standing {
-  Standing { hold: none, is_at_work: true, is_pressed }
+  Standing { hold: none, is_at_work: true, spare_weeks: if is_pressed { 0 } else { 1 } }
 }
 
 test "a department's places go to its five groups in order, whatever the queue" {

@@ -176,11 +176,11 @@ fn turn_after(before: Turn?, seat: Size?) -> Turn? {
 fn Rota.next_seating(self, standings: [Standing]) -> Seating {
   claim is_fair_week(@shop, @weeks, result)
 
-  queue = @most_urgent_first()
+  queue = @most_urgent_first(standings)
   capacity = @shop.departments.map(department => department.places)
   scores = backlog.scores(@shop, @owed, @weeks.size)
   var choices = List<Choices>.filled_by(@owed.size, apprentice => {
-    @preferred_departments(apprentice, scores[apprentice])
+    @preferred_departments(apprentice, standings[apprentice], scores[apprentice])
   })
 
   proposal = holds.propose(queue, standings, choices, capacity, @who_may_displace(choices))
@@ -204,7 +204,7 @@ fn Rota.standing(self, apprentice: Size) -> Standing {
   Standing {
     hold: @hold(apprentice),
     is_at_work: @shop.apprentices[apprentice].is_available(@weeks.size),
-    is_pressed: @spare_weeks(apprentice) <= 0,
+    spare_weeks: @spare_weeks(apprentice),
   }
 }
 
@@ -227,19 +227,24 @@ fn Rota.who_may_displace(self, choices: [Choices]) -> List<Bool> {
   @shop.apprentices.map(apprentice => apprentice.exam_week == next_exam_week)
 }
 
-fn Rota.preferred_departments(self, apprentice: Size, scores: [F64]) -> Choices {
+fn Rota.preferred_departments(
+  self,
+  apprentice: Size,
+  standing: Standing,
+  scores: [F64],
+) -> Choices {
   require apprentice < @owed.size
   claim every department: Size {
     result.has(department) == could_use(@shop, @weeks, apprentice, department)
   }
 
-  var usable = @usable_departments(apprentice)
+  var usable = @usable_departments(apprentice, standing)
   match @tactic {
     :bottleneck_first => usable.sort_by(department => -scores[department])
     :stay_on => {
       // Someone who can't finish anyway gains a week wherever they go, so they avoid the
       // bottlenecks.
-      sign = if @spare_weeks(apprentice) < 0 { 1.0 } else { -1.0 }
+      sign = if standing.spare_weeks < 0 { 1.0 } else { -1.0 }
       last = @last_department(apprentice)
       usable.sort_by(department => (last != department, sign * scores[department]))
     }
@@ -249,14 +254,14 @@ fn Rota.preferred_departments(self, apprentice: Size, scores: [F64]) -> Choices 
 }
 
 // The departments where the apprentice could cover a required week next.
-fn Rota.usable_departments(self, apprentice: Size) -> Choices {
+fn Rota.usable_departments(self, apprentice: Size, standing: Standing) -> Choices {
   require apprentice < @owed.size
   claim every department: Size {
     result.has(department) == could_use(@shop, @weeks, apprentice, department)
   }
 
   var usable = List<Size>()
-  if not @shop.apprentices[apprentice].is_available(@weeks.size) { return usable }
+  if not standing.is_at_work { return usable }
   owed = @owed[apprentice]
   for number, department in @shop.departments {
     invariant every each: Size {
@@ -278,7 +283,7 @@ fn Rota.spare_weeks(self, apprentice: Size) -> Int {
 
 // A tie goes to the earlier exam, and then to whoever had a turn last week, so that two apprentices
 // don't trade a place every week.
-fn Rota.most_urgent_first(self) -> List<Size> {
+fn Rota.most_urgent_first(self, standings: [Standing]) -> List<Size> {
   claim is_queue_of(result, @owed.size)
   claim every later in 0..result.size {
     every earlier in 0..later {
@@ -289,7 +294,7 @@ fn Rota.most_urgent_first(self) -> List<Size> {
   ranks = List.filled_by(
     @owed.size,
     apprentice => (
-      @spare_weeks(apprentice),
+      standings[apprentice].spare_weeks,
       @shop.apprentices[apprentice].exam.day_number(),
       @last_department(apprentice) is none,
     ),
