@@ -148,7 +148,10 @@ fn audit_required(people: [Person], week: Size, given: Entries, moves: Moves) {
       continue
     }
 
-    may_displace = moves is :for_anyone or each.weeks.size == next_exam_week
+    could_take_held_place = ranks[number].0 <= 0
+      and each.usable_departments(week, given).any(at => rooms[at].order.any(it => it.0 is 3 | 4))
+    may_displace =
+      moves is :for_anyone or each.weeks.size == next_exam_week or could_take_held_place
 
     // These are the departments where an open place would let them train, even if others had to
     // move.

@@ -31,8 +31,7 @@ pub fn hand_out(
   own_places = standings.map(each => each.own_place())
   pressed = standings.map(each => each.is_pressed())
   at_work = standings.map(each => each.is_at_work)
-  still_held =
-    headcounts(standings.map(each => if each.is_pressed() { none } else { each.hold }), places.size)
+  still_held = weak_holds(standings, places.size)
 
   week.allot(queue, pressed, own_places, unreserved)
 
@@ -45,6 +44,14 @@ pub fn hand_out(
   week.allot(queue, everyone, own_places, unreserved)
   week.allot(queue, everyone, choices, unreserved)
   week.seating
+}
+
+// For each department, how many of its holders have time to spare, and so could lose their place.
+fn weak_holds(standings: [Standing], department_count: Size) -> List<Size> {
+  headcounts(
+    standings.map(each => if each.is_pressed() { none } else { each.hold }),
+    department_count,
+  )
 }
 
 fn Standing.own_place(self) -> Choices {
@@ -63,6 +70,12 @@ pub fn propose(
   if standings.all(each => each.hold is none) {
     return matching.propose(queue, choices, places, may_displace)
   }
+
+  // Others are always moved for someone who would otherwise take a held place.
+  weak = weak_holds(standings, places.size)
+  may_move = List.filled_by(standings.size, at => {
+    may_displace[at] or (standings[at].is_pressed() and choices[at].any(each => weak[each] > 0))
+  })
 
   // A first try shows who has no time to spare and finds no place, and the second lets them take
   // held ones. The two kinds of place are matched apart, so that nobody is moved into a held one.
@@ -83,8 +96,7 @@ pub fn propose(
       })
 
     in_held = matching.propose(claimants, claims, held, may_displace)
-    seating =
-      matching.propose(queue.filter(each => in_held[each] is none), choices, open, may_displace)
+    seating = matching.propose(queue.filter(each => in_held[each] is none), choices, open, may_move)
     for apprentice, edit seat in seating {
       seat = seat else in_held[apprentice]
       is_stranded[apprentice] = seat is none and standings[apprentice].is_pressed()

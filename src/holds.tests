@@ -31,8 +31,13 @@ test "someone with no time to spare only takes a held place if they can't get an
 
 test "others are moved so that no held place is taken, but never into one" {
   standings = [newcomer(is_pressed: true), newcomer(is_pressed: true), holder(2)]
-  expect propose([0, 1, 2], standings, [[0, 1], [2, 0], [2]], [1, 1, 1], may_displace: [true; 3])
-    == [1, 0, 2]
+  expect propose(
+    [0, 1, 2],
+    standings,
+    [[0, 1], [2, 0], [2]],
+    [1, 1, 1],
+    may_displace: [each(true, false); 3],
+  ) == [1, 0, 2]
   expect propose([0, 1, 2], standings, [[0, 2], [0], [2]], [1, 1, 1], may_displace: [true; 3])
     == [0, none, 2]
 }
