@@ -1,6 +1,11 @@
 // Hands out one week's places for required turns, when some apprentices hold theirs.
+part proofs/holds
+
 import ./matching
-import ./places { Allotment, Choices, Seating, headcounts }
+import ./places {
+  Allotment, Choices, Seating, headcount, headcounts, is_before, is_preferred, is_queue_of,
+  is_round,
+}
 
 pub data Standing {
   hold: Size?,  // The department where the apprentice holds a place.
@@ -18,6 +23,10 @@ pub fn hand_out(
   choices: [Choices],
   places: [Size],
 ) -> Seating {
+  proved require is_well_formed(queue, standings, choices, places)
+  claim is_in_order(result, queue, standings, choices, places)
+  claim spares_held_places(result, queue, standings, choices, places)
+
   everyone = List.filled(standings.size, true)
   unreserved = List<Size>.filled(places.size, 0)
   var week = Allotment(standings.size, places)
@@ -25,6 +34,7 @@ pub fn hand_out(
   // Without holders, the queue is already in the order of the groups.
   if standings.all(each => each.hold is none) {
     week.allot(queue, everyone, choices, unreserved)
+    proof all_places_are_open(week.seating, queue, standings, choices, places)
     return week.seating
   }
 
@@ -34,20 +44,147 @@ pub fn hand_out(
   still_held = weak_holds(standings, places.size)
 
   week.allot(queue, pressed, own_places, unreserved)
+  prove is_in_order_up_to(1, week, queue, standings, choices)
+  spec first = week
 
   // Others with no time to spare only take a held place if they can't get another.
   week.allot(queue, pressed, choices, still_held)
+  spec second = week
   week.allot(queue, pressed, choices, unreserved)
+  prove is_in_order_up_to(2, week, queue, standings, choices)
 
   // The other holders follow, first those at work and then those at school.
   week.allot(queue, at_work, own_places, unreserved)
+  prove is_in_order_up_to(3, week, queue, standings, choices)
   week.allot(queue, everyone, own_places, unreserved)
+  prove is_in_order_up_to(4, week, queue, standings, choices)
   week.allot(queue, everyone, choices, unreserved)
+  prove is_in_order_up_to(5, week, queue, standings, choices)
+  prove is_in_order(week.seating, queue, standings, choices, places)
+  proof held_places_come_last(
+    first, second, week.seating, queue, standings, choices, pressed, still_held,
+  )
   week.seating
+}
+
+pub spec fn is_well_formed(
+  queue: [Size],
+  standings: [Standing],
+  choices: [Choices],
+  places: [Size],
+) -> Bool {
+  choices.size == standings.size
+    and is_queue_of(queue, standings.size)
+    and (every wanted in choices {
+      every department in wanted { department < places.size }
+    })
+    and (every each in standings {
+      if each.hold is some(department) { department < places.size }
+    })
+    and every one, first in standings {
+      every other, second in standings {
+        if is_before(queue, one, other) { first.spare_weeks <= second.spare_weeks }
+      }
+    }
+}
+
+pub spec fn group_of(standing: Standing, department: Size) -> Int {
+  if standing.spare_weeks <= 0 {
+    return if standing.hold == department { 1 } else { 2 }
+  }
+
+  if standing.hold != department { 5 } else if standing.is_at_work { 3 } else { 4 }
+}
+
+pub spec fn goes_first(
+  queue: [Size],
+  standings: [Standing],
+  department: Size,
+  one: Size,
+  other: Size,
+) -> Bool {
+  if one >= standings.size or other >= standings.size { return false }
+  (group, other_group) =
+    (group_of(standings[one], department), group_of(standings[other], department))
+  if group != other_group { group < other_group } else { is_before(queue, one, other) }
+}
+
+// Someone only loses the place that they hold, or goes without any, if each department that would
+// do is full of those who go first.
+pub spec fn is_in_order(
+  given: Seating,
+  queue: [Size],
+  standings: [Standing],
+  choices: [Choices],
+  places: [Size],
+) -> Bool {
+  given.size == standings.size == choices.size
+    and (every department, limit in places { headcount(given, department) <= limit })
+    and (every apprentice, seat in given {
+      if seat is some(department) {
+        standings[apprentice].hold == department or choices[apprentice].has(department)
+      }
+    })
+    and every apprentice, seat in given {
+      every department, limit in places {
+        if seat != department
+            and (standings[apprentice].hold == department
+              or (seat is none and choices[apprentice].has(department))) {
+          headcount(given, department) == limit and every other, held in given {
+            if held == department { goes_first(queue, standings, department, other, apprentice) }
+          }
+        }
+      }
+    }
+}
+
+// The department's places that nobody holds, less those that went to others who are before the
+// apprentice in the queue.
+pub spec fn open_places(
+  given: Seating,
+  queue: [Size],
+  standings: [Standing],
+  places: [Size],
+  department: Size,
+  apprentice: Size,
+) -> Int {
+  if given.size != standings.size or department >= places.size { return 0 }
+  everyone = range_list(0, standings.size)
+  places[department]
+    - everyone.count(each => standings[each].hold == department)
+    - everyone.count(
+      each => given[each] == department
+        and standings[each].hold != department
+        and is_before(queue, each, apprentice)
+    )
+}
+
+// Someone only gets a place that another holds if no open one was left for them anywhere.
+pub spec fn spares_held_places(
+  given: Seating,
+  queue: [Size],
+  standings: [Standing],
+  choices: [Choices],
+  places: [Size],
+) -> Bool {
+  given.size == standings.size == choices.size and every apprentice, seat in given {
+    if seat is some(department)
+        and standings[apprentice].hold != department
+        and open_places(given, queue, standings, places, department, apprentice) <= 0 {
+      every other in choices[apprentice] {
+        open_places(given, queue, standings, places, other, apprentice) <= 0
+      }
+    }
+  }
 }
 
 // For each department, how many of its holders have time to spare, and so could lose their place.
 fn weak_holds(standings: [Standing], department_count: Size) -> List<Size> {
+  claim result.size == department_count and every department, count in result {
+    count == range_list(0, standings.size)
+      .count(each => standings[each].hold == department and standings[each].spare_weeks > 0)
+  }
+
   headcounts(
     standings.map(each => if each.is_pressed() { none } else { each.hold }),
     department_count,

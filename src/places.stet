@@ -39,6 +39,12 @@ pub fn new_queue(count: Size) -> List<Size> {
   List<Size>.filled_by(count, apprentice => apprentice)
 }
 
+// `one` stands before `other` in the queue.
+pub spec fn is_before(queue: [Size], one: Size, other: Size) -> Bool {
+  opaque
+  (queue.find(one) else queue.size) < (queue.find(other) else queue.size)
+}
+
 // The department is among the choices, and comes before the seat if that's there too.
 pub spec fn is_preferred(choices: [Size], department: Size, seat: Size?) -> Bool {
   any at, choice in choices {
@@ -79,39 +85,84 @@ pub fn Allotment.allot(
     every department in wanted { department < @places.size }
   }
 
-  claim @places == old @places and @seating.size == choices.size
-  claim every apprentice, seat in old @seating {
-    @seating[apprentice] == seat
-      or (seat is none
-        and is_asking[apprentice]
-        and @seating[apprentice] is some(department)
-        and choices[apprentice].has(department)
-        and (old @free)[department] > reserved[department])
-  }
+  claim is_round(old self, self, queue, is_asking, choices, reserved)
 
-  claim every department, free in old @free {
-    min(free, reserved[department]) <= @free[department] <= free
-  }
+  spec start = self
+  for at, apprentice in queue {
+    invariant @places == start.places and @seating.size == choices.size
+    invariant every later in at..queue.size {
+      @seating[queue[later]] == start.seating[queue[later]]
+    }
 
-  // An apprentice only goes without a choice, or gets a lower one, if it was filled before their
-  // turn came.
-  claim every at, apprentice in queue {
-    every department in 0..@places.size {
-      if is_asking[apprentice]
-          and (old @seating)[apprentice] is none
-          and is_preferred(choices[apprentice], department, @seating[apprentice]) {
-        @free[department] <= reserved[department] and every behind in at..queue.size {
-          @seating[queue[behind]] != department or (old @seating)[queue[behind]] == department
+    invariant only_adds(start, self, is_asking, choices, reserved)
+
+    // A department that turned someone away stays full, so nobody behind them gets in.
+    invariant every earlier in 0..at {
+      every department in 0..@places.size {
+        if is_asking[queue[earlier]]
+            and start.seating[queue[earlier]] is none
+            and is_preferred(choices[queue[earlier]], department, @seating[queue[earlier]]) {
+          @free[department] <= reserved[department] and every behind in earlier..queue.size {
+            @seating[queue[behind]] != department or start.seating[queue[behind]] == department
+          }
         }
       }
     }
-  }
 
-  for apprentice in queue {
     if not is_asking[apprentice] or @seating[apprentice] is not none { continue }
     chosen = choices[apprentice].first_where(department => @free[department] > reserved[department])
       else continue
     @seating[apprentice] = chosen
     @free[chosen] -= 1
   }
+}
+
+// An apprentice who asks only goes without a choice, or gets a lower one, if it was filled before
+// their turn came.
+pub spec fn is_round(
+  was: Allotment,
+  now: Allotment,
+  queue: [Size],
+  is_asking: [Bool],
+  choices: [Choices],
+  reserved: [Size],
+) -> Bool {
+  only_adds(was, now, is_asking, choices, reserved) and every apprentice, seat in now.seating {
+    every department in 0..now.places.size {
+      if is_asking[apprentice]
+          and was.seating[apprentice] is none
+          and is_preferred(choices[apprentice], department, seat) {
+        now.free[department] <= reserved[department] and every other, held in now.seating {
+          if held == department and was.seating[other] is none {
+            is_before(queue, other, apprentice)
+          }
+        }
+      }
+    }
+  }
+}
+
+// No seat is taken back. New ones go to those who asked for them, and aren't reserved ones.
+pub spec fn only_adds(
+  was: Allotment,
+  now: Allotment,
+  is_asking: [Bool],
+  choices: [Choices],
+  reserved: [Size],
+) -> Bool {
+  now.places == was.places
+    and reserved.size == now.places.size
+    and now.seating.size == was.seating.size == is_asking.size == choices.size
+    and (every department, free in was.free {
+      min(free, reserved[department]) <= now.free[department] <= free
+    })
+    and every apprentice, seat in now.seating {
+      seat == was.seating[apprentice]
+        or (was.seating[apprentice] is none
+          and is_asking[apprentice]
+          and seat is some(department)
+          and choices[apprentice].has(department)
+          and department < reserved.size
+          and was.free[department] > reserved[department])
+    }
 }

@@ -80,6 +80,97 @@ pub spec fn was_just_placed(weeks: [Seating], apprentice: Size) -> Bool {
   weeks.last() is some(seating) and apprentice < seating.size and seating[apprentice] is not none
 }
 
+// The weeks that the apprentice's required turn in the department has lasted so far, or 0 if they
+// aren't in one. Trade school neither ends a turn nor counts towards it.
+pub spec fn turn_length(
+  shop: Workshop,
+  past: [Seating],
+  apprentice: Size,
+  department: Size,
+) -> Int {
+  claim result >= 0
+
+  seating = past.last() else return 0
+  if apprentice >= shop.apprentices.size or apprentice >= seating.size { return 0 }
+  before = turn_length(shop, past[..past.size - 1], apprentice, department)
+  if not is_present(shop.apprentices[apprentice], past.size - 1) { return before }
+  if seating[apprentice] == department { before + 1 } else { 0 }
+}
+
+// The turn is still too short, or would leave a short rest, and the apprentice can go on with it.
+pub spec fn holds_place(
+  shop: Workshop,
+  past: [Seating],
+  apprentice: Size,
+  department: Size,
+) -> Bool {
+  if apprentice >= shop.apprentices.size or department >= shop.departments.size { return false }
+  length = turn_length(shop, past, apprentice, department)
+  owed = still_owed(shop, past, apprentice, department)
+  shortest = shop.departments[department].shortest_turn
+  length > 0
+    and (length < shortest or owed < shortest)
+    and owed > 0
+    and present_weeks_from(shop.apprentices[apprentice], past.size) > 0
+}
+
+pub spec fn holds_from_school(
+  shop: Workshop,
+  past: [Seating],
+  apprentice: Size,
+  department: Size,
+) -> Bool {
+  holds_place(shop, past, apprentice, department)
+    and not is_present(shop.apprentices[apprentice], past.size)
+}
+
+pub spec fn holders_at_school(shop: Workshop, past: [Seating], department: Size) -> Int {
+  range_list(0, shop.apprentices.size)
+    .count(each => holds_from_school(shop, past, each, department))
+}
+
+// Which of the five groups the apprentice is in, for the department's places.
+pub spec fn priority_group(
+  shop: Workshop,
+  past: [Seating],
+  apprentice: Size,
+  department: Size,
+) -> Int {
+  is_holder = holds_place(shop, past, apprentice, department)
+  if time_to_spare(shop, past, apprentice) <= 0 {
+    return if is_holder { 1 } else { 2 }
+  }
+
+  if holds_from_school(shop, past, apprentice, department) { 4 } else if is_holder { 3 } else { 5 }
+}
+
+// Whether `one` comes before `other` for the department's places.
+pub spec fn comes_before(
+  shop: Workshop,
+  past: [Seating],
+  department: Size,
+  one: Size,
+  other: Size,
+) -> Bool {
+  group = priority_group(shop, past, one, department)
+  other_group = priority_group(shop, past, other, department)
+  if group != other_group { group < other_group } else { is_more_urgent(shop, past, one, other) }
+}
+
+// The department's places, less one for each holder at school who comes before the apprentice.
+pub spec fn places_within_reach(
+  shop: Workshop,
+  past: [Seating],
+  apprentice: Size,
+  department: Size,
+) -> Int {
+  if department >= shop.departments.size { return 0 }
+  shop.departments[department].places - range_list(0, shop.apprentices.size).count(each => {
+    holds_from_school(shop, past, each, department)
+      and comes_before(shop, past, department, each, apprentice)
+  })
+}
+
 // Rules 1 to 4, for one week's required turns.
 pub spec fn is_fair_week(shop: Workshop, past: [Seating], seating: Seating) -> Bool {
   seating.size == shop.apprentices.size
@@ -89,20 +180,75 @@ pub spec fn is_fair_week(shop: Workshop, past: [Seating], seating: Seating) -> B
     and (every apprentice, seat in seating {
       if seat is some(department) { could_use(shop, past, apprentice, department) }
     })
-    and (every apprentice, seat in seating {
-      if seat is none { waits_fairly(shop, past, seating, apprentice) }
-    })
+    and keeps_order(shop, past, seating)
+    and takes_held_places_last(shop, past, seating)
 }
 
-// Every department that the apprentice could use is full of others who have no more time to spare,
-// and who win any tie.
-pub spec fn waits_fairly(shop: Workshop, past: [Seating], seating: Seating, waiting: Size) -> Bool {
-  every number, department in shop.departments {
-    if could_use(shop, past, waiting, number) {
-      occupied(seating, number) == department.places and every holder, seat in seating {
-        if seat == number {
-          time_to_spare(shop, past, holder) <= time_to_spare(shop, past, waiting)
-            and is_more_urgent(shop, past, holder, waiting)
+// Nobody gets a place that's held for someone at school who comes before them. And nobody at work
+// loses the place that they hold, or goes without any that they could use, unless they're
+// outranked.
+pub spec fn keeps_order(shop: Workshop, past: [Seating], seating: Seating) -> Bool {
+  opaque
+  every apprentice, seat in seating {
+    every department in 0..shop.departments.size {
+      if seat == department {
+        occupied(seating, department) <= places_within_reach(shop, past, apprentice, department)
+      } else if could_use(shop, past, apprentice, department)
+          and (seat is none or holds_place(shop, past, apprentice, department)) {
+        is_outranked(shop, past, seating, apprentice, department)
+      } else {
+        true
+      }
+    }
+  }
+}
+
+// Each of the department's places went to someone who comes before the apprentice, at work or at
+// school.
+pub spec fn is_outranked(
+  shop: Workshop,
+  past: [Seating],
+  seating: Seating,
+  apprentice: Size,
+  department: Size,
+) -> Bool {
+  occupied(seating, department) >= places_within_reach(shop, past, apprentice, department)
+    and every other, seat in seating {
+      if seat == department { comes_before(shop, past, department, other, apprentice) }
+    }
+}
+
+// The department has a place that nobody holds, and that didn't go to someone more urgent.
+pub spec fn has_open_place(
+  shop: Workshop,
+  past: [Seating],
+  seating: Seating,
+  apprentice: Size,
+  department: Size,
+) -> Bool {
+  if seating.size != shop.apprentices.size or department >= shop.departments.size { return false }
+  everyone = range_list(0, seating.size)
+  holders = everyone.count(each => holds_place(shop, past, each, department))
+  newcomers = everyone.count(each => {
+    seating[each] == department
+      and not holds_place(shop, past, each, department)
+      and is_more_urgent(shop, past, each, apprentice)
+  })
+
+  holders + newcomers < shop.departments[department].places
+}
+
+// Someone only gets a place that another holds if no department that they could use has an open
+// one.
+pub spec fn takes_held_places_last(shop: Workshop, past: [Seating], seating: Seating) -> Bool {
+  opaque
+  every apprentice, seat in seating {
+    if seat is some(taken)
+        and not holds_place(shop, past, apprentice, taken)
+        and not has_open_place(shop, past, seating, apprentice, taken) {
+      every department in 0..shop.departments.size {
+        if could_use(shop, past, apprentice, department) {
+          not has_open_place(shop, past, seating, apprentice, department)
         }
       }
     }
@@ -156,7 +302,8 @@ pub spec fn vacancies(shop: Workshop, required: [Seating], week: Size, departmen
   if week >= required.size or department >= shop.departments.size { return 0 }
   kept = range_list(0, shop.apprentices.size)
     .count(apprentice => needs_kept_place(shop, required, week, apprentice, department))
-  max(shop.departments[department].places - occupied(required[week], department) - kept, 0)
+  held = holders_at_school(shop, required[..week], department)
+  max(shop.departments[department].places - occupied(required[week], department) - held - kept, 0)
 }
 
 // Electives go to those who could take them, and a wish only waits if there's no vacancy left.

@@ -1,9 +1,13 @@
 // Plans the required turns a week at a time, putting those with the least time to spare first.
+part proofs/rota
+
 import ./backlog
 import ./holds { Standing }
-import ./places { Choices, Seating, headcount, headcounts, is_queue_of, new_queue }
+import ./places { Choices, Seating, headcount, headcounts, is_before, is_queue_of, new_queue }
 import ./promises {
-  could_use, is_fair_week, is_more_urgent, present_weeks_from, still_owed, time_to_spare,
+  comes_before, could_use, has_open_place, holders_at_school, holds_from_school, holds_place,
+  is_outranked, is_present, keeps_order, occupied, places_within_reach, takes_held_places_last,
+  turn_length, is_fair_week, is_more_urgent, present_weeks_from, still_owed, time_to_spare,
   total_weeks, was_just_placed,
 }
 import ./workshop { Workshop }
@@ -28,6 +32,13 @@ pub type Rota {
       @weeks_left[number] == present_weeks_from(apprentice, @weeks.size)
     }
   claim every week, seating in @weeks { is_fair_week(@shop, @weeks[..week], seating) }
+  claim @turns.size == @shop.apprentices.size
+    and every apprentice, turn in @turns { is_current_turn(turn, @shop, @weeks, apprentice) }
+  claim @paused.size == @weeks.size and every week, counts in @paused {
+    counts.size == @shop.departments.size and every department, count in counts {
+      count == holders_at_school(@shop, @weeks[..week], department)
+    }
+  }
 
 // `owed` is exactly what's left after the `past` weeks.
 pub spec fn is_tally(shop: Workshop, past: [Seating], owed: [List<u32>]) -> Bool {
@@ -39,6 +50,14 @@ pub spec fn is_tally(shop: Workshop, past: [Seating], owed: [List<u32>]) -> Bool
 
 // `weeks` is how long it has lasted so far, without any trade school.
 type Turn { department: Size, weeks: Size }
+
+spec fn is_current_turn(turn: Turn?, shop: Workshop, past: [Seating], apprentice: Size) -> Bool {
+  (if turn is some(it) { it.department < shop.departments.size and it.weeks > 0 })
+    and every department: Size {
+      turn_length(shop, past, apprentice, department)
+        == if turn is some(it) and it.department == department { it.weeks } else { 0 }
+    }
+}
 
 // How an apprentice chooses when several of their departments have room. Neither way always misses
 // fewer weeks.
@@ -113,6 +132,14 @@ pub fn Rota.owed_weeks(self) -> Int {
 
 // The department's places that are neither in use that week, nor held for someone at school.
 pub fn Rota.unfilled_places(self, week: Size, department: Size) -> Size {
+  require week < @weeks.size, department < @shop.departments.size
+  claim result == max(
+    @shop.departments[department].places
+      - occupied(@weeks[week], department)
+      - holders_at_school(@shop, @weeks[..week], department),
+    0,
+  )
+
   left = @shop.departments[department].places - headcount(@weeks[week], department)
   max(left - @paused[week][department], 0)
 }
@@ -174,6 +201,7 @@ fn turn_after(before: Turn?, seat: Size?) -> Turn? {
 }
 
 fn Rota.next_seating(self, standings: [Standing]) -> Seating {
+  proved require are_standings(standings, @shop, @weeks)
   claim is_fair_week(@shop, @weeks, result)
 
   queue = @most_urgent_first(standings)
@@ -196,11 +224,32 @@ fn Rota.next_seating(self, standings: [Standing]) -> Seating {
   }
 
   // A place that goes to someone at school stays empty.
+  proof queue_is_by_urgency(@shop, @weeks, queue)
   given = holds.hand_out(queue, standings, choices, capacity)
-  Seating.filled_by(given.size, at => if standings[at].is_at_work { given[at] } else { none })
+  seating =
+    Seating.filled_by(given.size, at => if standings[at].is_at_work { given[at] } else { none })
+  proof in_order_is_fair(@shop, @weeks, queue, standings, choices, capacity, given, seating)
+  seating
+}
+
+spec fn is_standing(standing: Standing, shop: Workshop, past: [Seating], apprentice: Size) -> Bool {
+  apprentice < shop.apprentices.size
+    and standing.is_at_work == is_present(shop.apprentices[apprentice], past.size)
+    and standing.spare_weeks == time_to_spare(shop, past, apprentice)
+    and every department: Size {
+      (standing.hold == department) == holds_place(shop, past, apprentice, department)
+    }
+}
+
+spec fn are_standings(standings: [Standing], shop: Workshop, past: [Seating]) -> Bool {
+  standings.size == shop.apprentices.size
+    and every apprentice, standing in standings { is_standing(standing, shop, past, apprentice) }
 }
 
 fn Rota.standing(self, apprentice: Size) -> Standing {
+  require apprentice < @owed.size
+  claim is_standing(result, @shop, @weeks, apprentice)
+
   Standing {
     hold: @hold(apprentice),
     is_at_work: @shop.apprentices[apprentice].is_available(@weeks.size),
@@ -233,7 +282,7 @@ fn Rota.preferred_departments(
   standing: Standing,
   scores: [F64],
 ) -> Choices {
-  require apprentice < @owed.size
+  proved require is_standing(standing, @shop, @weeks, apprentice)
   claim every department: Size {
     result.has(department) == could_use(@shop, @weeks, apprentice, department)
   }
@@ -255,7 +304,7 @@ fn Rota.preferred_departments(
 
 // The departments where the apprentice could cover a required week next.
 fn Rota.usable_departments(self, apprentice: Size, standing: Standing) -> Choices {
-  require apprentice < @owed.size
+  proved require is_standing(standing, @shop, @weeks, apprentice)
   claim every department: Size {
     result.has(department) == could_use(@shop, @weeks, apprentice, department)
   }
@@ -284,6 +333,7 @@ fn Rota.spare_weeks(self, apprentice: Size) -> Int {
 // A tie goes to the earlier exam, and then to whoever had a turn last week, so that two apprentices
 // don't trade a place every week.
 fn Rota.most_urgent_first(self, standings: [Standing]) -> List<Size> {
+  proved require are_standings(standings, @shop, @weeks)
   claim is_queue_of(result, @owed.size)
   claim every later in 0..result.size {
     every earlier in 0..later {

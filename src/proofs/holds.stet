@@ -1,0 +1,247 @@
+// The lemmas behind the claims in holds.stet.
+part of holds
+
+// The groups up to the `last` have been served in order, and no other has a place yet.
+spec fn is_in_order_up_to(
+  last: Int,
+  week: Allotment,
+  queue: [Size],
+  standings: [Standing],
+  choices: [Choices],
+) -> Bool {
+  week.seating.size == standings.size == choices.size and every apprentice, seat in week.seating {
+    (if seat is some(department) {
+      group_of(standings[apprentice], department) <= last
+        and (standings[apprentice].hold == department or choices[apprentice].has(department))
+    })
+      and every department, free in week.free {
+        if seat != department
+            and group_of(standings[apprentice], department) <= last
+            and (standings[apprentice].hold == department
+              or (seat is none and choices[apprentice].has(department))) {
+          free == 0 and every other, held in week.seating {
+            if held == department { goes_first(queue, standings, department, other, apprentice) }
+          }
+        }
+      }
+  }
+}
+
+// `first` and `second` are as those two rounds of `hand_out` left them, and `given` is its result.
+spec fn are_rounds(
+  first: Allotment,
+  second: Allotment,
+  given: Seating,
+  queue: [Size],
+  standings: [Standing],
+  choices: [Choices],
+  pressed: [Bool],
+  still_held: [Size],
+) -> Bool {
+  is_well_formed(queue, standings, choices, first.places)
+    and is_round(first, second, queue, pressed, choices, still_held)
+    and is_in_order(given, queue, standings, choices, first.places)
+    and (every apprentice, each in standings { pressed[apprentice] == (each.spare_weeks <= 0) })
+    and (every department, count in still_held {
+      count == range_list(0, standings.size)
+        .count(each => standings[each].hold == department and not pressed[each])
+    })
+    and (every apprentice, seat in first.seating {
+      if seat is not none {
+        pressed[apprentice] and standings[apprentice].hold == seat
+      } else {
+        if pressed[apprentice] and standings[apprentice].hold is some(own) { first.free[own] == 0 }
+      }
+    })
+    and every apprentice, seat in second.seating { seat is none or given[apprentice] == seat }
+}
+
+proof fn held_places_come_last(
+  first: Allotment,
+  second: Allotment,
+  given: Seating,
+  queue: [Size],
+  standings: [Standing],
+  choices: [Choices],
+  pressed: [Bool],
+  still_held: [Size],
+) {
+  require are_rounds(first, second, given, queue, standings, choices, pressed, still_held)
+  claim spares_held_places(given, queue, standings, choices, first.places)
+
+  prove every apprentice, seat in given {
+    if seat is some(department)
+        and standings[apprentice].hold != department
+        and open_places(given, queue, standings, first.places, department, apprentice) <= 0 {
+      every other in choices[apprentice] {
+        open_places(given, queue, standings, first.places, other, apprentice) <= 0
+      }
+    }
+  } by {
+    if seat is some(department) {
+      if not pressed[apprentice] {
+        late_seat_is_open(given, queue, standings, choices, first.places, apprentice, department)
+      } else if second.seating[apprentice] is not none {
+        early_seat_is_open(
+          first, second, given, queue, standings, choices, pressed, still_held, apprentice,
+          department,
+        )
+      } else {
+        prove every other in choices[apprentice] {
+          open_places(given, queue, standings, first.places, other, apprentice) <= 0
+        } by {
+          none_was_open(
+            first, second, given, queue, standings, choices, pressed, still_held, apprentice, other,
+          )
+        }
+      }
+    }
+  }
+}
+
+// Someone with time to spare only gets in once all the holders have.
+proof fn late_seat_is_open(
+  given: Seating,
+  queue: [Size],
+  standings: [Standing],
+  choices: [Choices],
+  places: [Size],
+  apprentice: Size,
+  department: Size,
+) {
+  require is_in_order(given, queue, standings, choices, places),
+    apprentice < given.size,
+    department < places.size
+  require given[apprentice] == department, standings[apprentice].hold != department
+  require standings[apprentice].spare_weeks > 0 or every each in standings { each.hold is none }
+  claim open_places(given, queue, standings, places, department, apprentice) > 0
+
+  prove every each, standing in standings {
+    if standing.hold == department { given[each] == department }
+  }
+
+  prove range_list(0, given.size).count(each => standings[each].hold == department)
+      + range_list(0, given.size).count(
+        each => given[each] == department
+          and standings[each].hold != department
+          and is_before(queue, each, apprentice)
+      )
+    <= range_list(0, given.size).count(each => given[each] == department and each != apprentice)
+
+  count_differs_at(
+    range_list(0, given.size),
+    apprentice,
+    each => given[each] == department and each != apprentice,
+    each => given[each] == department,
+  )
+  prove range_list(0, given.size).count(each => given[each] == department)
+    == headcount(given, department)
+}
+
+proof fn early_seat_is_open(
+  first: Allotment,
+  second: Allotment,
+  given: Seating,
+  queue: [Size],
+  standings: [Standing],
+  choices: [Choices],
+  pressed: [Bool],
+  still_held: [Size],
+  apprentice: Size,
+  department: Size,
+) {
+  require are_rounds(first, second, given, queue, standings, choices, pressed, still_held)
+  require apprentice < given.size,
+    second.seating[apprentice] == department,
+    standings[apprentice].hold != department
+  claim open_places(given, queue, standings, first.places, department, apprentice) > 0
+
+  spec everyone = range_list(0, given.size)
+  prove first.free[department] > still_held[department]
+    and second.free[department] >= still_held[department]
+  prove every each in 0..given.size {
+    if given[each] == department
+        and standings[each].hold != department
+        and is_before(queue, each, apprentice) {
+      second.seating[each] == department
+    }
+  }
+
+  prove range_list(0, given.size)
+        .count(each => standings[each].hold == department and pressed[each])
+      + range_list(0, given.size).count(
+        each => given[each] == department
+          and standings[each].hold != department
+          and is_before(queue, each, apprentice)
+      )
+    <= range_list(0, given.size)
+      .count(each => second.seating[each] == department and each != apprentice)
+  count_differs_at(
+    range_list(0, given.size),
+    apprentice,
+    each => second.seating[each] == department and each != apprentice,
+    each => second.seating[each] == department,
+  )
+  prove range_list(0, given.size).count(each => second.seating[each] == department)
+    == headcount(second.seating, department)
+  prove everyone.count(each => standings[each].hold == department)
+    == still_held[department]
+      + everyone.count(each => standings[each].hold == department and pressed[each])
+}
+
+proof fn none_was_open(
+  first: Allotment,
+  second: Allotment,
+  given: Seating,
+  queue: [Size],
+  standings: [Standing],
+  choices: [Choices],
+  pressed: [Bool],
+  still_held: [Size],
+  apprentice: Size,
+  department: Size,
+) {
+  require are_rounds(first, second, given, queue, standings, choices, pressed, still_held)
+  require apprentice < given.size,
+    pressed[apprentice],
+    second.seating[apprentice] is none,
+    choices[apprentice].has(department)
+  claim open_places(given, queue, standings, first.places, department, apprentice) <= 0
+
+  spec everyone = range_list(0, given.size)
+  prove is_preferred(choices[apprentice], department, none)
+  prove second.free[department] <= still_held[department]
+  prove headcount(second.seating, department)
+    <= everyone.count(each => standings[each].hold == department and pressed[each])
+      + everyone.count(
+        each => given[each] == department
+          and standings[each].hold != department
+          and is_before(queue, each, apprentice)
+      )
+  prove everyone.count(each => standings[each].hold == department)
+    == still_held[department]
+      + everyone.count(each => standings[each].hold == department and pressed[each])
+}
+
+proof fn all_places_are_open(
+  given: Seating,
+  queue: [Size],
+  standings: [Standing],
+  choices: [Choices],
+  places: [Size],
+) {
+  require is_well_formed(queue, standings, choices, places),
+    is_in_order(given, queue, standings, choices, places)
+  require every each in standings { each.hold is none }
+  claim spares_held_places(given, queue, standings, choices, places)
+
+  prove every apprentice, seat in given {
+    if seat is some(department) {
+      open_places(given, queue, standings, places, department, apprentice) > 0
+    }
+  } by {
+    if seat is some(department) {
+      late_seat_is_open(given, queue, standings, choices, places, apprentice, department)
+    }
+  }
+}

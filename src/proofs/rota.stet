@@ -1,0 +1,187 @@
+// The lemmas behind the claims in rota.stet. They carry what's proved of `holds.hand_out`, in terms
+// of a queue and standings, over to the weeks that have been planned.
+part of rota
+
+spec fn is_by_urgency(shop: Workshop, past: [Seating], queue: [Size]) -> Bool {
+  every one in 0..shop.apprentices.size {
+    every other in 0..shop.apprentices.size {
+      is_before(queue, one, other) == is_more_urgent(shop, past, one, other)
+    }
+  }
+}
+
+proof fn queue_is_by_urgency(shop: Workshop, past: [Seating], queue: [Size]) {
+  require is_queue_of(queue, shop.apprentices.size)
+  require every later in 0..queue.size {
+    every earlier in 0..later { is_more_urgent(shop, past, queue[earlier], queue[later]) }
+  }
+
+  claim is_by_urgency(shop, past, queue)
+}
+
+// `given` is in order for the week after the `past` ones, and `seating` is its part that's at work.
+spec fn is_handed_out(
+  shop: Workshop,
+  past: [Seating],
+  queue: [Size],
+  standings: [Standing],
+  choices: [Choices],
+  capacity: [Size],
+  given: Seating,
+  seating: Seating,
+) -> Bool {
+  are_standings(standings, shop, past)
+    and is_by_urgency(shop, past, queue)
+    and holds.is_in_order(given, queue, standings, choices, capacity)
+    and capacity.size == shop.departments.size
+    and (every number, limit in capacity { limit == shop.departments[number].places })
+    and (every apprentice, usable in choices {
+      every department: Size {
+        usable.has(department) == could_use(shop, past, apprentice, department)
+      }
+    })
+    and seating.size == given.size
+    and every at, seat in seating {
+      seat == if standings[at].is_at_work { given[at] } else { none }
+    }
+}
+
+proof fn in_order_is_fair(
+  shop: Workshop,
+  past: [Seating],
+  queue: [Size],
+  standings: [Standing],
+  choices: [Choices],
+  capacity: [Size],
+  given: Seating,
+  seating: Seating,
+) {
+  require is_handed_out(shop, past, queue, standings, choices, capacity, given, seating)
+  require holds.spares_held_places(given, queue, standings, choices, capacity)
+  require every week, earlier in past { is_fair_week(shop, past[..week], earlier) }
+  claim is_fair_week(shop, past, seating)
+
+  prove every apprentice, seat in seating {
+    if seat is some(department) { could_use(shop, past, apprentice, department) }
+  } by {
+    if seat is some(department) {
+      prerequisites_stay_completed(shop, past, apprentice, department)
+    }
+  }
+
+  prove every apprentice in 0..seating.size {
+    every department in 0..capacity.size {
+      if seating[apprentice] == department {
+        occupied(seating, department) <= places_within_reach(shop, past, apprentice, department)
+      } else if could_use(shop, past, apprentice, department)
+          and (seating[apprentice] is none or holds_place(shop, past, apprentice, department)) {
+        is_outranked(shop, past, seating, apprentice, department)
+      } else {
+        true
+      }
+    }
+  } by {
+    order_is_kept(
+      shop, past, queue, standings, choices, capacity, given, seating, apprentice, department,
+    )
+  }
+
+  prove every apprentice in 0..seating.size {
+    every department in 0..capacity.size {
+      has_open_place(shop, past, seating, apprentice, department)
+        == (holds.open_places(given, queue, standings, capacity, department, apprentice) > 0)
+    }
+  } by {
+    count_same(
+      range_list(0, seating.size),
+      each => holds_place(shop, past, each, department),
+      each => standings[each].hold == department,
+    )
+    count_same(
+      range_list(0, seating.size),
+      each => seating[each] == department
+        and not holds_place(shop, past, each, department)
+        and is_more_urgent(shop, past, each, apprentice),
+      each => given[each] == department
+        and standings[each].hold != department
+        and is_before(queue, each, apprentice),
+    )
+  }
+}
+
+proof fn prerequisites_stay_completed(
+  shop: Workshop,
+  past: [Seating],
+  apprentice: Size,
+  department: Size,
+) {
+  require every week, earlier in past { is_fair_week(shop, past[..week], earlier) }
+  require department < shop.departments.size
+  claim if turn_length(shop, past, apprentice, department) > 0 {
+    every earlier in shop.departments[department].prerequisites {
+      still_owed(shop, past, apprentice, earlier) <= 0
+    }
+  }
+
+  if not past.is_empty() {
+    prerequisites_stay_completed(shop, past[..past.size - 1], apprentice, department)
+  }
+}
+
+proof fn order_is_kept(
+  shop: Workshop,
+  past: [Seating],
+  queue: [Size],
+  standings: [Standing],
+  choices: [Choices],
+  capacity: [Size],
+  given: Seating,
+  seating: Seating,
+  apprentice: Size,
+  department: Size,
+) {
+  require is_handed_out(shop, past, queue, standings, choices, capacity, given, seating)
+  require apprentice < seating.size, department < capacity.size
+  claim if seating[apprentice] == department {
+    occupied(seating, department) <= places_within_reach(shop, past, apprentice, department)
+  }
+
+  claim if seating[apprentice] != department
+      and could_use(shop, past, apprentice, department)
+      and (seating[apprentice] is none or holds_place(shop, past, apprentice, department)) {
+    is_outranked(shop, past, seating, apprentice, department)
+  }
+
+  spec everyone = range_list(0, seating.size)
+  prove every each in 0..seating.size {
+    holds.goes_first(queue, standings, department, each, apprentice)
+      == comes_before(shop, past, department, each, apprentice)
+  }
+
+  spec paused = everyone.count(each => given[each] == department and not standings[each].is_at_work)
+  spec ahead = everyone.count(
+    each => holds_from_school(shop, past, each, department)
+      and comes_before(shop, past, department, each, apprentice)
+  )
+  prove headcount(given, department) == occupied(seating, department) + paused
+  if seating[apprentice] == department {
+    prove every each in 0..seating.size {
+      if holds_from_school(shop, past, each, department)
+          and comes_before(shop, past, department, each, apprentice) {
+        given[each] == department and not standings[each].is_at_work
+      }
+    }
+
+    prove ahead <= paused
+  } else if could_use(shop, past, apprentice, department)
+      and (seating[apprentice] is none or holds_place(shop, past, apprentice, department)) {
+    prove every each in 0..seating.size {
+      if given[each] == department and not standings[each].is_at_work {
+        holds_from_school(shop, past, each, department)
+          and comes_before(shop, past, department, each, apprentice)
+      }
+    }
+
+    prove paused <= ahead
+  }
+}
