@@ -3,10 +3,12 @@
 part proofs/electives
 
 import ./bookings { Bookings }
-import ./contest { Contest }
-import ./places { Choices, Seating, is_queue_of, new_queue }
+import ./contest { Contest, fits, is_highest, is_shut_out, is_stable, is_well_formed, taken }
+import ./places { Choices, Seating, is_preferred, is_queue_of, new_queue }
 import ./promises {
-  is_ahead, is_ahead_for, is_best_sharing, is_fair_elective_week, is_shared_in_turn, last_week_in,
+  begins_turn_over, booked_until, could_begin, elective_end, is_ahead, is_ahead_for,
+  is_best_sharing, is_crowded_out, is_fair_elective_week, is_passed_over, is_present,
+  is_shared_in_turn, keeps_turns_whole, last_week_in, new_turns_over, unbooked_places,
 }
 import ./rota { Rota }
 import ./workshop { Workshop }
@@ -24,6 +26,10 @@ pub fn share(required: Rota) -> List<Seating> {
 
   claim every week, seating in result {
     is_best_sharing(required.shop, required.weeks, result[..week], seating)
+  }
+
+  claim every week, seating in result {
+    keeps_turns_whole(required.shop, required.weeks, result[..week], seating)
   }
 
   shop = required.shop
@@ -46,6 +52,10 @@ pub fn share(required: Rota) -> List<Seating> {
     invariant are_last_weeks(shop, booked.weeks, last_weeks)
     invariant every earlier, seating in booked.weeks {
       is_best_sharing(shop, required.weeks, booked.weeks[..earlier], seating)
+    }
+
+    invariant identical(booked.required, required) and every earlier, seating in booked.weeks {
+      keeps_turns_whole(shop, required.weeks, booked.weeks[..earlier], seating)
     }
 
     queues = List.filled_by(last_weeks.size, department => {
@@ -122,23 +132,64 @@ fn queue_for(department: Size, past: [Seating], rotation: [Size], last_weeks: [I
 // Someone who is in the middle of a turn asks for it alone. Its place is already booked, so it
 // needs no more weeks, and is never turned away.
 fn next_seating(booked: Bookings, queues: [List<Size>]) -> Seating {
+  spec shop = booked.required.shop
+  proved require booked.weeks.size < booked.required.weeks.size,
+    queues.size == shop.departments.size
+  proved require every department, queue in queues {
+    is_queue_of(queue, shop.apprentices.size) and is_queue_for(department, booked.weeks, queue)
+  }
+
+  claim keeps_turns_whole(shop, booked.required.weeks, booked.weeks, result)
+  claim is_shared_in_turn(shop, booked.required.weeks, booked.weeks, result)
+  claim is_best_sharing(shop, booked.required.weeks, booked.weeks, result)
+
   count = booked.required.shop.apprentices.size
   ends = List.filled_by(queues.size, department => {
     List<Size>.filled_by(count, apprentice => booked.new_turn_end(apprentice, department) else 0)
   })
 
-  choices = List<Choices>.filled_by(count, apprentice => {
-    if booked.resumed_department(apprentice) is some(department) { return [department] }
-    open_wishes(booked, apprentice, ends)
-  })
-
-  contest.settle(Contest { week: booked.weeks.size, choices, queues, ends, places: booked.places })
+  prove are_ends(ends, booked)
+  choices = List<Choices>.filled_by(count, apprentice => open_wishes(booked, apprentice, ends))
+  turns = Contest { week: booked.weeks.size, choices, queues, ends, places: booked.places }
+  prove is_contest_of(booked, turns)
+  seating = contest.settle(turns)
+  proof stable_is_in_turn(booked, turns, seating)
+  proof highest_is_best(booked, turns, seating)
+  seating
 }
 
-// The departments where the apprentice could begin a turn next, with the favorite first.
+// The departments where the apprentice could have an elective next, with the favorite first.
 fn open_wishes(booked: Bookings, apprentice: Size, ends: [List<Size>]) -> Choices {
+  proved require booked.weeks.size < booked.required.weeks.size,
+    apprentice < booked.required.shop.apprentices.size,
+    are_ends(ends, booked)
+  claim are_open_wishes(result, booked, apprentice)
+
+  if booked.resumed_department(apprentice) is some(department) { return [department] }
+  wishes = booked.required.shop.apprentices[apprentice].wishes
   var open = List<Size>()
-  for wish in booked.required.shop.apprentices[apprentice].wishes {
+  for at, wish in wishes {
+    invariant every department: Size {
+      open.has(department)
+        == (could_begin_now(booked, apprentice, department)
+          and any earlier in 0..at { wishes[earlier].department == department })
+    }
+
+    invariant every earlier in 0..at {
+      every seat: Size? {
+        if could_begin_now(booked, apprentice, wishes[earlier].department)
+            and is_passed_over(wishes, earlier, seat) {
+          is_preferred(open, wishes[earlier].department, seat)
+        }
+      }
+    }
+
+    prove every seat: Size? {
+      if is_passed_over(wishes, at, seat) {
+        every each in open { seat != each }
+      }
+    }
+
     if ends[wish.department][apprentice] > 0 { open.push(wish.department) }
   }
 

@@ -6,9 +6,10 @@ import ./dated {
 import ./electives
 import ./places { Seating }
 import ./promises {
-  could_elect, could_use, is_best_sharing, is_fair_elective_week, is_fair_week, is_open_wish,
-  is_passed_over, is_shared_in_turn, last_week_in, misses_something, occupied, needs_kept_place,
-  total_weeks, weeks_spent,
+  booked_until, could_begin, could_use, elective_end, holders_at_school, is_best_sharing,
+  is_fair_elective_week, is_fair_week, is_passed_over, is_shared_in_turn, keeps_turns_whole,
+  last_week_in, misses_something, new_turns_over, occupied, needs_kept_place, total_weeks,
+  unbooked_places, weeks_spent,
 }
 import ./rota
 import ./workshop { Workshop }
@@ -32,6 +33,9 @@ pub type Plan {
   }
   claim every week, seating in @elective {
     is_best_sharing(@shop, @required, @elective[..week], seating)
+  }
+  claim every week, seating in @elective {
+    keeps_turns_whole(@shop, @required, @elective[..week], seating)
   }
   claim rota.is_tally(@shop, @required, @missed)
 
@@ -206,7 +210,8 @@ pub proof fn prerequisites_come_first(plan: Plan, apprentice: Size, week: Size, 
 }
 
 // Anyone who could have used an elective's place is covering a requirement that week. The
-// department also has an empty place for each of them who is elsewhere and will miss a requirement.
+// department also has an empty place for each of them who is elsewhere and will miss a requirement,
+// and for each of its holders who is at school.
 pub proof fn no_elective_takes_a_needed_place(
   plan: Plan,
   week: Size,
@@ -216,14 +221,42 @@ pub proof fn no_elective_takes_a_needed_place(
   require week < plan.elective.size, plan.elective[week].has(department)
   require could_use(plan.shop, plan.required[..week], other, department)
   claim plan.required[week][other] is not none
-  claim plan.empty_places(week, department) >= range_list(0, plan.shop.apprentices.size)
-    .count(each => plan.is_left_out(each, week, department))
+  claim plan.empty_places(week, department)
+    >= holders_at_school(plan.shop, plan.required[..week], department)
+      + range_list(0, plan.shop.apprentices.size)
+        .count(each => plan.is_left_out(each, week, department))
 
   places_are_kept_for_those_left_out(plan, week, department)
+  if plan.required[week][other] is none {
+    the_outranked_leave_no_place(
+      plan.shop,
+      plan.required[..week],
+      plan.required[week],
+      other,
+      department,
+    )
+  }
 }
 
-// If a free apprentice goes without a department that they wish for and may enter, then for each of
-// its empty places there's a different apprentice who is left out.
+proof fn the_outranked_leave_no_place(
+  shop: Workshop,
+  past: [Seating],
+  seating: Seating,
+  waiting: Size,
+  department: Size,
+) {
+  require is_fair_week(shop, past, seating),
+    could_use(shop, past, waiting, department),
+    seating[waiting] is none
+  claim occupied(seating, department) + holders_at_school(shop, past, department)
+    >= shop.departments[department].places
+
+  prove promises.is_outranked(shop, past, seating, waiting, department)
+}
+
+// If a free apprentice goes without a department where they could begin a turn, then in some week
+// of that turn each of its places is in a required turn, held for someone at school, booked for an
+// elective turn, or kept for a different apprentice who is left out.
 pub proof fn no_wish_waits_beside_a_spare_place(
   plan: Plan,
   week: Size,
@@ -231,27 +264,62 @@ pub proof fn no_wish_waits_beside_a_spare_place(
   waiting: Size,
 ) {
   require week < plan.elective.size
-  require could_elect(plan.shop, plan.required, plan.elective[..week], waiting, department)
+  require could_begin(plan.shop, plan.required, plan.elective[..week], waiting, department)
   require plan.elective[week][waiting] is none
-  claim plan.empty_places(week, department)
-    <= range_list(0, plan.shop.apprentices.size).count(other => {
-      other != waiting and plan.is_left_out(other, week, department)
-    })
+  claim any full in week..elective_end(plan.shop, plan.elective[..week], waiting, department) {
+    plan.is_spoken_for(full, department, week, waiting)
+  }
 
-  places_are_kept_for_those_left_out(plan, week, department)
-  if plan.empty_places(week, department) > 0 {
-    prove not plan.is_left_out(waiting, week, department)
-    count_same(
-      range_list(0, plan.shop.apprentices.size),
-      other => plan.is_left_out(other, week, department),
-      other => other != waiting and plan.is_left_out(other, week, department),
-    )
+  spec past = plan.elective[..week]
+  prove promises.is_crowded_out(
+    plan.shop,
+    plan.required,
+    past,
+    plan.elective[week],
+    waiting,
+    department,
+  )
+  prove every full in week..elective_end(plan.shop, past, waiting, department) {
+    if new_turns_over(plan.shop, past, plan.elective[week], full, department)
+        == unbooked_places(plan.shop, plan.required, past, full, department) {
+      plan.is_spoken_for(full, department, week, waiting)
+    }
+  } by {
+    places_are_kept_for_those_left_out(plan, full, department)
+    if plan.is_left_out(waiting, full, department) {
+      the_outranked_leave_no_place(
+        plan.shop,
+        plan.required[..full],
+        plan.required[full],
+        waiting,
+        department,
+      )
+    } else {
+      count_same(
+        range_list(0, plan.shop.apprentices.size),
+        other => plan.is_left_out(other, full, department),
+        other => other != waiting and plan.is_left_out(other, full, department),
+      )
+    }
   }
 }
 
-// Nobody has a department as an elective twice while a free apprentice is waiting for it, whatever
-// electives either of them has had elsewhere. To be waiting is to get a lower wish than the one at
-// `at`, or none.
+// None of the department's places that week is left for `waiting`, after the electives that began
+// up to the week `now`.
+spec fn Plan.is_spoken_for(self, week: Size, department: Size, now: Size, waiting: Size) -> Bool {
+  if not now <= week < @required.size or department >= @shop.departments.size { return false }
+  everyone = range_list(0, @shop.apprentices.size)
+  @shop.departments[department].places
+    <= occupied(@required[week], department)
+      + holders_at_school(@shop, @required[..week], department)
+      + everyone.count(each => week < booked_until(@shop, @elective[..now], each, department))
+      + new_turns_over(@shop, @elective[..now], @elective[now], week, department)
+      + everyone.count(each => each != waiting and @is_left_out(each, week, department))
+}
+
+// Nobody begins a second elective turn in a department while a free apprentice is waiting for it,
+// whatever electives either of them has had elsewhere, unless it ends before theirs would. To be
+// waiting is to get a lower wish than the one at `at`, or none.
 pub proof fn nobody_is_served_twice_while_another_waits(
   plan: Plan,
   week: Size,
@@ -265,14 +333,26 @@ pub proof fn nobody_is_served_twice_while_another_waits(
   require is_passed_over(plan.shop.apprentices[waiting].wishes, at, plan.elective[week][waiting])
 
   spec wish = plan.shop.apprentices[waiting].wishes[at]
+  spec past = plan.elective[..week]
 
-  require is_open_wish(plan.shop, plan.required, plan.elective[..week], waiting, wish)
+  require could_begin(plan.shop, plan.required, past, waiting, wish.department)
   require plan.elective[served_week][served] == wish.department
   require every since in served_week..week { plan.elective[since][waiting] != wish.department }
 
   claim plan.elective[week][served] != wish.department
+    or week < booked_until(plan.shop, past, served, wish.department)
+    or elective_end(plan.shop, past, served, wish.department)
+      < elective_end(plan.shop, past, waiting, wish.department)
 
-  the_served_stay_behind(plan.elective[..week], wish.department, served, served_week, waiting)
+  the_served_stay_behind(past, wish.department, served, served_week, waiting)
+  prove promises.is_crowded_out(
+    plan.shop,
+    plan.required,
+    past,
+    plan.elective[week],
+    waiting,
+    wish.department,
+  )
 }
 
 proof fn the_served_stay_behind(
@@ -302,6 +382,22 @@ proof fn places_are_kept_for_those_left_out(plan: Plan, week: Size, department: 
   spec everyone = range_list(0, plan.shop.apprentices.size)
   claim everyone.count(each => plan.is_left_out(each, week, department))
     == everyone.count(each => needs_kept_place(plan.shop, plan.required, week, each, department))
+
+  prove every each in 0..plan.shop.apprentices.size {
+    if plan.elective[week][each] == department {
+      not could_use(plan.shop, plan.required[..week], each, department)
+    }
+  } by {
+    if could_use(plan.shop, plan.required[..week], each, department) {
+      the_outranked_leave_no_place(
+        plan.shop,
+        plan.required[..week],
+        plan.required[week],
+        each,
+        department,
+      )
+    }
+  }
 
   count_same(
     everyone,

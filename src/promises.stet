@@ -306,7 +306,7 @@ pub spec fn vacancies(shop: Workshop, required: [Seating], week: Size, departmen
   max(shop.departments[department].places - occupied(required[week], department) - held - kept, 0)
 }
 
-// Electives go to those who could take them, and a wish only waits if there's no vacancy left.
+// Electives go to those who could take them, and only fill vacancies.
 pub spec fn is_fair_elective_week(
   shop: Workshop,
   required: [Seating],
@@ -320,13 +320,164 @@ pub spec fn is_fair_elective_week(
     and (every apprentice, seat in seating {
       if seat is some(department) { could_elect(shop, required, past, apprentice, department) }
     })
+}
+
+// The week after the apprentice has had this many weeks at work, from the week `first` on. If they
+// don't have that many, it's after the week of their exam.
+pub spec fn end_after(apprentice: Apprentice, first: Int, weeks: Int) -> Int {
+  claim if weeks > 0 { result > min(first, apprentice.exam_week) }
+  claim if weeks >= 0 and result <= apprentice.exam_week {
+    present_weeks_from(apprentice, first) - present_weeks_from(apprentice, result) == weeks
+  }
+
+  decreases max(apprentice.exam_week - first, 0)
+
+  if weeks <= 0 { return first }
+  if first >= apprentice.exam_week { return apprentice.exam_week + 1 }
+  end_after(apprentice, first + 1, weeks - Int(is_present(apprentice, first)))
+}
+
+pub spec fn wish_left(shop: Workshop, past: [Seating], apprentice: Size, department: Size) -> Int {
+  if apprentice >= shop.apprentices.size { return 0 }
+  wishes = shop.apprentices[apprentice].wishes
+  wished = if wishes.find_where(wish => wish.department == department) is some(at) {
+    wishes[at].weeks
+  } else {
+    0
+  }
+
+  wished - weeks_spent(past, apprentice, department)
+}
+
+// The week after the last of an elective turn that would begin this week. It's for the shortest
+// turn, or for what's left of the wish if that's less.
+pub spec fn elective_end(
+  shop: Workshop,
+  past: [Seating],
+  apprentice: Size,
+  department: Size,
+) -> Int {
+  if apprentice >= shop.apprentices.size or department >= shop.departments.size { return 0 }
+  weeks =
+    min(shop.departments[department].shortest_turn, wish_left(shop, past, apprentice, department))
+  end_after(shop.apprentices[apprentice], past.size, weeks)
+}
+
+// The end of the last elective turn that the apprentice began in the department, or 0 if there's
+// none.
+pub spec fn booked_until(
+  shop: Workshop,
+  past: [Seating],
+  apprentice: Size,
+  department: Size,
+) -> Int {
+  seating = past.last() else return 0
+  before = past[..past.size - 1]
+  end = booked_until(shop, before, apprentice, department)
+  has_begun = end <= before.size and apprentice < seating.size and seating[apprentice] == department
+  if has_begun { elective_end(shop, before, apprentice, department) } else { end }
+}
+
+// The apprentice has no exam and no required turn from the week `first` up to `end`.
+pub spec fn is_free_until(
+  shop: Workshop,
+  required: [Seating],
+  apprentice: Size,
+  first: Size,
+  end: Int,
+) -> Bool {
+  apprentice < shop.apprentices.size
+    and end <= min(shop.apprentices[apprentice].exam_week, required.size)
+    and every week in first..end {
+      apprentice < required[week].size and required[week][apprentice] is none
+    }
+}
+
+// The apprentice could have an elective there, isn't in the middle of one, and has time for a whole
+// turn.
+pub spec fn could_begin(
+  shop: Workshop,
+  required: [Seating],
+  past: [Seating],
+  apprentice: Size,
+  department: Size,
+) -> Bool {
+  could_elect(shop, required, past, apprentice, department)
+    and (every each in 0..shop.departments.size {
+      booked_until(shop, past, apprentice, each) <= past.size
+    })
+    and is_free_until(
+      shop,
+      required,
+      apprentice,
+      past.size,
+      elective_end(shop, past, apprentice, department),
+    )
+}
+
+// The department's vacancies in this or a later week, less the turns under way that reach it.
+pub spec fn unbooked_places(
+  shop: Workshop,
+  required: [Seating],
+  past: [Seating],
+  week: Size,
+  department: Size,
+) -> Int {
+  vacancies(shop, required, week, department) - range_list(0, shop.apprentices.size)
+    .count(each => week < booked_until(shop, past, each, department))
+}
+
+// The seating begins a turn for the apprentice in the department, which reaches that week.
+pub spec fn begins_turn_over(
+  shop: Workshop,
+  past: [Seating],
+  seating: Seating,
+  week: Size,
+  apprentice: Size,
+  department: Size,
+) -> Bool {
+  apprentice < seating.size
+    and seating[apprentice] == department
+    and booked_until(shop, past, apprentice, department) <= past.size
+    and week < elective_end(shop, past, apprentice, department)
+}
+
+pub spec fn new_turns_over(
+  shop: Workshop,
+  past: [Seating],
+  seating: Seating,
+  week: Size,
+  department: Size,
+) -> Int {
+  range_list(0, shop.apprentices.size)
+    .count(each => begins_turn_over(shop, past, seating, week, each, department))
+}
+
+// Rule 12. A turn that's under way goes on in each week at work. A new one only begins if the
+// apprentice has time for it, and the department has a place in each of its weeks.
+pub spec fn keeps_turns_whole(
+  shop: Workshop,
+  required: [Seating],
+  past: [Seating],
+  seating: Seating,
+) -> Bool {
+  seating.size == shop.apprentices.size
     and (every apprentice, seat in seating {
-      every department in 0..shop.departments.size {
-        if seat is none and could_elect(shop, required, past, apprentice, department) {
-          occupied(seating, department) == vacancies(shop, required, past.size, department)
+      every department: Size {
+        if department < shop.departments.size
+            and past.size < booked_until(shop, past, apprentice, department) {
+          (seat == department) == is_present(shop.apprentices[apprentice], past.size)
+        } else {
+          seat != department or could_begin(shop, required, past, apprentice, department)
         }
       }
     })
+    and every department in 0..shop.departments.size {
+      every week in past.size..required.size {
+        new_turns_over(shop, past, seating, week, department)
+          <= unbooked_places(shop, required, past, week, department)
+      }
+    }
 }
 
 // Whether `one` is ahead of `other` in the rotation. It begins in the order that they were entered,
@@ -356,8 +507,7 @@ pub spec fn is_ahead_for(department: Size, past: [Seating], one: Size, other: Si
   if last != other_last { last < other_last } else { is_ahead(past, one, other) }
 }
 
-// An apprentice gets their first wish that they may enter and have weeks left of, unless all of its
-// vacancies have gone to others who are ahead of them for that department.
+// An apprentice gets their first wish that they could begin a turn of, unless they're crowded out.
 pub spec fn is_shared_in_turn(
   shop: Workshop,
   required: [Seating],
@@ -366,14 +516,32 @@ pub spec fn is_shared_in_turn(
 ) -> Bool {
   seating.size == shop.apprentices.size and every apprentice, seat in seating {
     every at, wish in shop.apprentices[apprentice].wishes {
-      if is_open_wish(shop, required, past, apprentice, wish)
+      if could_begin(shop, required, past, apprentice, wish.department)
           and is_passed_over(shop.apprentices[apprentice].wishes, at, seat) {
-        occupied(seating, wish.department) == vacancies(shop, required, past.size, wish.department)
-          and every holder, held in seating {
-            if held == wish.department { is_ahead_for(wish.department, past, holder, apprentice) }
-          }
+        is_crowded_out(shop, required, past, seating, apprentice, wish.department)
       }
     }
+  }
+}
+
+// In some week of the turn that the apprentice would have, all the department's vacancies have gone
+// to turns that were under way, or that begin for others who are ahead of them for that department.
+pub spec fn is_crowded_out(
+  shop: Workshop,
+  required: [Seating],
+  past: [Seating],
+  seating: Seating,
+  apprentice: Size,
+  department: Size,
+) -> Bool {
+  any week in past.size..min(elective_end(shop, past, apprentice, department), required.size) {
+    new_turns_over(shop, past, seating, week, department)
+        == unbooked_places(shop, required, past, week, department)
+      and every other in 0..seating.size {
+        if begins_turn_over(shop, past, seating, week, other, department) {
+          is_ahead_for(department, past, other, apprentice)
+        }
+      }
   }
 }
 
@@ -385,7 +553,7 @@ pub spec fn is_best_sharing(
   seating: Seating,
 ) -> Bool {
   seating.size == shop.apprentices.size and every other: Seating {
-    if is_fair_elective_week(shop, required, past, other)
+    if keeps_turns_whole(shop, required, past, other)
         and is_shared_in_turn(shop, required, past, other) {
       every number, apprentice in shop.apprentices {
         every at, wish in apprentice.wishes {
@@ -396,17 +564,6 @@ pub spec fn is_best_sharing(
       }
     }
   }
-}
-
-pub spec fn is_open_wish(
-  shop: Workshop,
-  required: [Seating],
-  past: [Seating],
-  apprentice: Size,
-  wish: Wish,
-) -> Bool {
-  could_elect(shop, required, past, apprentice, wish.department)
-    and weeks_spent(past, apprentice, wish.department) < wish.weeks
 }
 
 // The seat is neither for the wish at `at`, nor for one that's listed before it.

@@ -1,0 +1,177 @@
+// The lemmas behind the claims in bookings.stet.
+part of bookings
+
+proof fn wish_is_left(shop: Workshop, past: [Seating], apprentice: Size, department: Size) {
+  require apprentice < shop.apprentices.size
+  claim (wish_left(shop, past, apprentice, department) > 0)
+    == any wish in shop.apprentices[apprentice].wishes {
+      wish.department == department
+        and promises.weeks_spent(past, apprentice, department) < wish.weeks
+    }
+}
+
+proof fn whole_turns_are_fair(booked: Bookings, seating: Seating) {
+  spec shop = booked.required.shop
+  spec required = booked.required.weeks
+  spec past = booked.weeks
+
+  require past.size < required.size, keeps_turns_whole(shop, required, past, seating)
+
+  claim is_fair_elective_week(shop, required, past, seating)
+
+  prove every apprentice, seat in seating {
+    if seat is some(department) { could_elect(shop, required, past, apprentice, department) }
+  } by {
+    if seat is some(department) {
+      wish_is_left(shop, past, apprentice, department)
+      prove is_latest(booked.latest[apprentice], booked.required, past, apprentice)
+    }
+  }
+
+  prove every department in 0..shop.departments.size {
+    occupied(seating, department) <= vacancies(shop, required, past.size, department)
+  } by {
+    prove every each, seat in seating {
+      if seat == department {
+        begins_turn_over(shop, past, seating, past.size, each, department)
+          or past.size < booked_until(shop, past, each, department)
+      }
+    } by {
+      wish_is_left(shop, past, each, department)
+    }
+
+    prove occupied(seating, department)
+      <= new_turns_over(shop, past, seating, past.size, department)
+        + range_list(0, shop.apprentices.size)
+          .count(each => past.size < booked_until(shop, past, each, department))
+  }
+}
+
+// What the `begun` turns do to the bookings.
+proof fn turns_are_booked(booked: Bookings, seating: Seating, begun: [Turn?]) {
+  spec shop = booked.required.shop
+  spec required = booked.required.weeks
+  spec past = booked.weeks
+
+  require past.size < required.size, keeps_turns_whole(shop, required, past, seating)
+  require begun.size == seating.size,
+    every apprentice, turn in begun { is_begun(turn, booked, seating, apprentice) }
+
+  claim every apprentice, turn in begun {
+    is_latest(turn else booked.latest[apprentice], booked.required, past + [seating], apprentice)
+  }
+
+  claim every department in 0..shop.departments.size {
+    every week in past.size + 1..required.size {
+      unbooked_places(shop, required, past + [seating], week, department)
+        == unbooked_places(shop, required, past, week, department)
+          - begun.count(turn => reaches(turn, department, week))
+    }
+  }
+
+  prove every apprentice, turn in begun {
+    is_latest(turn else booked.latest[apprentice], booked.required, past + [seating], apprentice)
+  } by {
+    latest_turn_is_known(booked, seating, apprentice, turn)
+  }
+
+  prove every department in 0..shop.departments.size {
+    every week in past.size + 1..required.size {
+      unbooked_places(shop, required, past + [seating], week, department)
+        == unbooked_places(shop, required, past, week, department)
+          - begun.count(turn => reaches(turn, department, week))
+    }
+  } by {
+    prove every each, turn in begun {
+      Int(week < booked_until(shop, past + [seating], each, department))
+        == Int(week < booked_until(shop, past, each, department))
+          + Int(reaches(turn, department, week))
+    } by {
+      booked_a_week_later(shop, past, seating, each, department)
+    }
+
+    prove begun.count(turn => reaches(turn, department, week))
+      == range_list(0, begun.size).count(each => reaches(begun[each], department, week))
+  }
+}
+
+spec fn is_begun(turn: Turn?, booked: Bookings, seating: Seating, apprentice: Size) -> Bool {
+  shop = booked.required.shop
+  if apprentice < seating.size
+      and seating[apprentice] is some(department)
+      and could_begin(shop, booked.required.weeks, booked.weeks, apprentice, department) {
+    turn is some(it)
+      and it.department == department
+      and it.end == elective_end(shop, booked.weeks, apprentice, department)
+  } else {
+    turn is none
+  }
+}
+
+pub proof fn booked_a_week_later(
+  shop: Workshop,
+  past: [Seating],
+  seating: Seating,
+  apprentice: Size,
+  department: Size,
+) {
+  require apprentice < seating.size
+
+  spec end = booked_until(shop, past, apprentice, department)
+  claim booked_until(shop, past + [seating], apprentice, department)
+    == if end <= past.size and seating[apprentice] == department {
+      elective_end(shop, past, apprentice, department)
+    } else {
+      end
+    }
+}
+
+proof fn latest_turn_is_known(booked: Bookings, seating: Seating, apprentice: Size, begun: Turn?) {
+  spec shop = booked.required.shop
+  spec past = booked.weeks
+
+  require past.size < booked.required.weeks.size,
+    keeps_turns_whole(shop, booked.required.weeks, past, seating)
+  require apprentice < seating.size, is_begun(begun, booked, seating, apprentice)
+
+  claim is_latest(
+    begun else booked.latest[apprentice],
+    booked.required,
+    past + [seating],
+    apprentice,
+  )
+
+  prove is_latest(booked.latest[apprentice], booked.required, past, apprentice)
+  prove every department in 0..shop.departments.size {
+    booked_until(shop, past + [seating], apprentice, department)
+      == if begun is some(it) and it.department == department {
+        it.end
+      } else {
+        booked_until(shop, past, apprentice, department)
+      }
+  } by {
+    booked_a_week_later(shop, past, seating, apprentice, department)
+  }
+
+  if (begun else booked.latest[apprentice]) is some(turn) and past.size + 1 < turn.end {
+    wish_is_left(shop, past, apprentice, turn.department)
+    prove can_finish(booked.required, past, apprentice, turn.department, turn.end)
+    can_still_finish(booked.required, past, seating, apprentice, turn.department, turn.end)
+  }
+}
+
+proof fn can_still_finish(
+  required: Rota,
+  past: [Seating],
+  seating: Seating,
+  apprentice: Size,
+  department: Size,
+  end: Int,
+) {
+  require can_finish(required, past, apprentice, department, end),
+    past.size + 1 < end,
+    apprentice < seating.size
+  require (seating[apprentice] == department)
+    == is_present(required.shop.apprentices[apprentice], past.size)
+  claim can_finish(required, past + [seating], apprentice, department, end)
+}
