@@ -1,7 +1,12 @@
 // The lemmas behind the claims in bookings.stet.
 part of bookings
 
-proof fn wish_is_left(shop: Workshop, past: [Seating], apprentice: Size, department: Size) {
+internal proof fn wish_is_left(
+  shop: Workshop,
+  past: [Seating],
+  apprentice: Size,
+  department: Size,
+) {
   require apprentice < shop.apprentices.size
   claim (wish_left(shop, past, apprentice, department) > 0)
     == any wish in shop.apprentices[apprentice].wishes {
@@ -108,7 +113,7 @@ spec fn is_begun(turn: Turn?, booked: Bookings, seating: Seating, apprentice: Si
   }
 }
 
-pub proof fn booked_a_week_later(
+internal proof fn booked_a_week_later(
   shop: Workshop,
   past: [Seating],
   seating: Seating,

@@ -1,0 +1,101 @@
+// The harms that shortest turns must not allow, stated apart from who holds a place and from how
+// electives are booked. `turn_length` is just the run of weeks at work that the tables show.
+part proofs/whole_turns
+
+import ./bookings
+import ./places { Seating }
+import ./plan { Plan }
+import ./promises {
+  booked_until, comes_before, could_use, holds_from_school, holds_place, is_fair_week, is_outranked,
+  is_present, keeps_turns_whole, occupied, places_within_reach, present_weeks_from, still_owed,
+  time_to_spare, turn_length, wish_left,
+}
+import ./rota
+import ./workshop { Workshop }
+
+// Rule 11, for required turns. One that's still too short goes on in the next week at work, unless
+// it has completed the requirement, or someone else with no time to spare has a place there.
+pub proof fn no_required_turn_is_cut_short(
+  plan: Plan,
+  week: Size,
+  apprentice: Size,
+  department: Size,
+) {
+  require week < plan.required.size,
+    apprentice < plan.shop.apprentices.size,
+    department < plan.shop.departments.size
+
+  spec past = plan.required[..week]
+
+  require 0
+    < turn_length(plan.shop, past, apprentice, department)
+    < plan.shop.departments[department].shortest_turn
+  require is_present(plan.shop.apprentices[apprentice], week)
+
+  claim plan.required[week][apprentice] == department
+    or still_owed(plan.shop, past, apprentice, department) <= 0
+    or any other, seat in plan.required[week] {
+      other != apprentice
+        and time_to_spare(plan.shop, past, other) <= 0
+        and (seat == department or holds_from_school(plan.shop, past, other, department))
+    }
+
+  if plan.required[week][apprentice] != department
+      and still_owed(plan.shop, past, apprentice, department) > 0 {
+    turn_was_allowed(plan.shop, past, apprentice, department)
+    unhurried_holders_fit(plan.shop, past, department)
+    holders_only_yield_to_the_pressed(plan.shop, past, plan.required[week], apprentice, department)
+  }
+}
+
+// Rule 11, for electives. A turn that's still too short, and hasn't completed the wish, has a week
+// at work left before the exam, and goes on in the next one.
+pub proof fn no_elective_turn_is_cut_short(
+  plan: Plan,
+  week: Size,
+  apprentice: Size,
+  department: Size,
+) {
+  require week <= plan.elective.size,
+    apprentice < plan.shop.apprentices.size,
+    department < plan.shop.departments.size
+
+  spec past = plan.elective[..week]
+
+  require 0
+    < turn_length(plan.shop, past, apprentice, department)
+    < plan.shop.departments[department].shortest_turn
+  require wish_left(plan.shop, past, apprentice, department) > 0
+
+  claim present_weeks_from(plan.shop.apprentices[apprentice], week) > 0
+  claim if is_present(plan.shop.apprentices[apprentice], week) {
+    plan.elective[week][apprentice] == department
+  }
+
+  enough_is_booked(plan, week, apprentice, department)
+}
+
+// Exams still matter most. Someone who waits only sees a place that they could use go to someone
+// with more time to spare if that's a holder, and then one of two things is true: they have time to
+// spare themselves, or the holder has none.
+pub proof fn no_exam_yields_to_time_to_spare(
+  plan: Plan,
+  week: Size,
+  waiting: Size,
+  placed: Size,
+  department: Size,
+) {
+  require week < plan.required.size, placed < plan.shop.apprentices.size
+
+  spec past = plan.required[..week]
+  spec spare = time_to_spare(plan.shop, past, waiting)
+
+  require could_use(plan.shop, past, waiting, department), plan.required[week][waiting] is none
+  require plan.required[week][placed] == department
+
+  claim time_to_spare(plan.shop, past, placed) <= spare
+    or (holds_place(plan.shop, past, placed, department)
+      and (spare > 0 or time_to_spare(plan.shop, past, placed) <= 0))
+
+  prove is_outranked(plan.shop, past, plan.required[week], waiting, department)
+}
