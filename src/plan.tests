@@ -44,3 +44,16 @@ test "the largest numbers are planned like any others" {
 
   expect Plan(shop).missed == [[most, most - 2], [most - 2, 0]]
 }
+
+test "so is the longest shortest turn" {
+  most = u32.max_value()
+  shop = Workshop(
+    entered(
+      [department("A", 1, 1, shortest_turn: most), department("B", 1, 0, shortest_turn: most)],
+      [apprentice("Ada", 4, wishes: [("A", most), ("B", 3)])],
+    )
+  )
+
+  expect Plan(shop).required == [[0], [none], [none], [none]]
+  expect Plan(shop).elective == [[none], [1], [1], [1]]
+}

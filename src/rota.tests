@@ -171,6 +171,15 @@ test "a held place stays empty during trade school, which doesn't count towards 
   ) == ["W..WW....", ".....WWW."]
 }
 
+test "a shortest turn can cost required weeks" {
+  rivals: List<entries.Apprentice> = [
+    apprentice("Ada", 4, school_weeks: [1, 2]),
+    apprentice("Ben", 3, school_weeks: [0]),
+  ]
+  expect chart(entered([welding(1, 2, shortest_turn: 1)], rivals)) == ["W..W", ".WW."]
+  expect chart(entered([welding(1, 2, shortest_turn: 2)], rivals)) == ["W..W", "...."]
+}
+
 test "a hold ends with the last week at work" {
   expect chart(
     entered(

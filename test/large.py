@@ -1,6 +1,8 @@
 #!/usr/bin/env python3
-# Runs the built program, $PROGRAM, on a large workshop, a late joiner and the latest exams.
+# Runs the built program, $PROGRAM, on a large workshop, a late joiner, the latest exams and
+# shortest turns.
 import datetime
+import itertools
 import json
 import os
 import re
@@ -61,6 +63,61 @@ def elective_weeks(printed):
     return sum(map(int, re.findall(r" (\d+)  Department \d+ \(elective\)$", printed, re.MULTILINE)))
 
 
+def turns(printed):
+    """Each turn's activity and weeks at work, with those of each plan in a list of their own."""
+    plans = []
+    for plan in printed.split("\n\n")[:-1]:
+        rows = re.findall(r"^  \S+ to \S+ +(\d+)  (.*)$", plan, re.MULTILINE)
+        runs = itertools.groupby((row for row in rows if row[1] != "trade school"), lambda row: row[1])
+        plans.append([(name, sum(int(weeks) for weeks, _ in run)) for name, run in runs])
+    return plans
+
+
+def check_shortest_turns():
+    # In a roomy workshop nobody runs out of time to spare, so no turn is broken.
+    entries = workshop(class_size=30, department_count=12)
+    for department in entries["departments"]:
+        department["places"] *= 3
+        department["shortest_turn"] = 4
+    plans = turns(run(entries, exit_code=0))
+    assert min(weeks for plan in plans for name, weeks in plan if name != "no placement") == 4
+
+    # Following the advice leaves nothing missed.
+    entries["departments"][-1]["places"] = 2
+    follow_advice(entries, run(entries, exit_code=1))
+    run(entries, exit_code=0)
+
+    # 600 apprentices contest electives of 1 to 341 weeks, for the longest plan that's allowed.
+    shortest = {f"Department {number}": 20 * number + 1 for number in range(18)}
+    entries = {
+        "start": date(0),
+        "departments": [
+            {"name": name, "places": 20, "shortest_turn": weeks} for name, weeks in shortest.items()
+        ],
+        "apprentices": [
+            {
+                "name": f"Apprentice {number}",
+                "exam": date(519, 6),
+                "school": [
+                    {"from": date(week), "to": date(week + 3, 4)}
+                    for week in range(number % 12, 519, 12)
+                ],
+                "wishes": [{"department": name, "weeks": 519} for name in shortest],
+            }
+            for number in range(600)
+        ],
+    }
+    given = [turn for plan in turns(run(entries, exit_code=0)) for turn in plan]
+    electives = [(name, weeks) for name, weeks in given if name != "no placement"]
+    assert len(electives) > 600
+    assert all(weeks % shortest[name.removesuffix(" (elective)")] == 0 for name, weeks in electives)
+
+
+def follow_advice(entries, printed):
+    for count, name in re.findall(r"^  (\d+) more places? in (.*)$", printed, re.MULTILINE):
+        next(each for each in entries["departments"] if each["name"] == name)["places"] += int(count)
+
+
 def main():
     entries = workshop(class_size=30, department_count=12)
     last = entries["departments"][-1]
@@ -69,8 +126,7 @@ def main():
     assert f"1 more place in {last['name']} would prevent" in printed
 
     # Following the advice leaves nothing missed.
-    for count, name in re.findall(r"^  (\d+) more places? in (.*)$", printed, re.MULTILINE):
-        next(each for each in entries["departments"] if each["name"] == name)["places"] += int(count)
+    follow_advice(entries, printed)
     assert run(entries, exit_code=0).endswith("Every requirement is met.\n")
 
     # In a roomy workshop, someone who joins too late to finish costs the others no elective weeks.
@@ -106,3 +162,4 @@ def main():
 
 if __name__ == "__main__":
     main()
+    check_shortest_turns()
