@@ -1,5 +1,5 @@
 # Apprentice Department Turns
-Shares a workshop's training places among its apprentices, week by week. A contested place goes to whoever has the least *time to spare*: their weeks at work before their exam, less the weeks that they still owe. Someone who could train in several departments may be given another of them, so that one more apprentice can train that week. A department keeps one empty place for each apprentice who will miss a requirement and could train there that week, but is placed elsewhere. The places that are left go to wishes, as electives. Whoever has gone longest without an elective in a department is ahead for it, and a rotation breaks ties. You get a plan for each apprentice, and the departments where more places would prevent missed requirements.
+Shares a workshop's training places among its apprentices, week by week. A contested place goes to whoever has the least *time to spare*: their weeks at work before their exam, less the weeks that they still owe. Someone who could train in several departments may be given another of them, so that one more apprentice can train that week. A department keeps one empty place for each apprentice who will miss a requirement and could train there that week, but is placed elsewhere. The places that are left go to wishes, as electives. Whoever has gone longest without an elective in a department is ahead for it, and a rotation breaks ties. A department can set a shortest turn, so that nobody is sent there for single weeks. You get a plan for each apprentice, and the departments where more places would prevent missed requirements.
 
 ## The command
     stet build
@@ -29,10 +29,25 @@ It exits with 0 if every requirement is met, 1 if the plan misses some, 2 for wr
 | `departments`: `name`, `places` | How many apprentices it can take in a week. The name can't be "trade school" or "no placement", or end in "(elective)" |
 | `required_weeks` (optional) | How long every apprentice has to spend there |
 | `prerequisites` (optional) | Departments whose required weeks have to be completed first |
+| `shortest_turn` (optional) | The fewest weeks at work that a turn there should last. It's 1 if left out, can't be 0, and may be more than the required weeks |
 | `apprentices`: `name`, `exam` | Training ends on the Sunday before the exam, which has to be less than 520 weeks after the start. From 2027-01-11, the last day allowed is 2036-12-28 |
 | `completed` (optional) | The weeks already spent in each department, which is how the years differ |
 | `school` (optional) | Absences, each with a first and a last day. One day of absence takes its whole week |
 | `wishes` (optional) | Extra weeks in departments, with the favorite first |
+
+### Shortest turns
+A *turn* is an apprentice's consecutive weeks at work in one department. Trade school pauses it, and doesn't count towards it.
+
+Someone in a required turn *holds* their place until the turn has lasted the shortest turn, and also while they owe fewer weeks there than that. They aren't moved, and while they're at school their place stays empty. Exams still matter most, so each week a department's places go in this order:
+1. Its holders with no time to spare (zero weeks or less), at work or at school.
+2. Others with no time to spare. They only take a held place if they can't get another that week.
+3. Its other holders who are at work.
+4. Its other holders who are at school.
+5. Everyone else.
+
+An elective is given for the shortest turn, or for what's left of the wish if that's less. It only begins if all of it fits, and is then never broken. A wish that doesn't fit is passed over for the next.
+
+**Shortest turns can cost required weeks.** A place that stays empty during school trains nobody, and a holder keeps out someone whose exam is nearer until that apprentice has no time to spare. So a workshop that meets every requirement without them may miss some with them. The advice plans with the shortest turns, and counts a held place as filled.
 
 ## The library
 The modules in src/, apart from main.stet, do no input or output. From a file beside them:
@@ -57,8 +72,8 @@ pub fn show(entered: Entries) {
 The proofs begin at the `Entries`, once the JSON has been read, and end at the individual plans and the `Shortages`, before they're written as text. They're about runs that finish without a panic.
 
 **The entries** (src/meaning.stet and `Workshop.new`)
-- The `Workshop` has the places, prerequisites, exams, weeks of trade school, wishes and weeks owed that were entered.
-- Entries are refused if they have a wrong start, name, prerequisite, exam or absence, as NOTES.md lists them. Any others are accepted, or refused as a circle of prerequisites. Finding those circles is only tested.
+- The `Workshop` has the places, shortest turns, prerequisites, exams, weeks of trade school, wishes and weeks owed that were entered.
+- Entries are refused if they have a wrong start, name, shortest turn, prerequisite, exam or absence, as NOTES.md lists them. Any others are accepted, or refused as a circle of prerequisites. Finding those circles is only tested.
 
 **The individual plans,** by the names and dates that were entered (src/harms.stet and src/dated.stet)
 - No department has more apprentices than places on any day, and nobody is in two at once.
@@ -67,13 +82,16 @@ The proofs begin at the `Entries`, once the JSON has been read, and end at the i
 - In each department, an apprentice's planned and missed weeks add up to exactly the required weeks that they hadn't completed.
 - Each plan shows exactly what the weekly tables hold, for every week from the start until the week of the exam.
 
-**The weekly tables** of every `Plan` (src/plan.stet and src/promises.stet)
+**The weekly tables** of every `Plan` (src/plan.stet, src/whole_turns.stet and src/promises.stet)
 - Nobody is placed in a week that has a day of their trade school, or from the week of their exam on.
-- An apprentice who is at work only goes without a required turn if every department that they could use is full of required turns. Each of those is held by someone who has less time to spare, or who has the same and wins the tie as NOTES.md says.
-- If an apprentice could have covered a requirement with an elective's place, then they have a required turn that week. If that turn is in another department and they will miss a requirement, the elective's department still has an empty place for them, one for each such apprentice.
-- Electives go only to those who wished for them, for no more weeks than they wished. A free apprentice who may enter a department, and still wishes for it, only goes without an elective if each of its places is taken, or kept for a different apprentice who will miss a requirement, could train there and isn't in it.
-- A free apprentice gets their highest wish that they may enter and have weeks left of, unless all its places for electives went to others who are ahead of them for that department, and the same goes for each next wish. No other way of sharing the week that keeps this rule would give anyone a higher wish.
-- So someone who has had an elective in a department doesn't get another there in a week when a free apprentice is passed over for it, if that apprentice has had none there in that earlier week or since. Electives elsewhere make no difference to that.
+- An apprentice who is at work only loses the place that they hold if that department is full, and only goes without a required turn if every department that they could use is. Each of those places went to someone, at work or at school, who comes before them: by the five groups above, then by less time to spare, then by the ties in NOTES.md. Nobody gets a place that's held for someone at school who comes before them.
+- Someone only takes a place that another holds if, in every department that they could use, the places that nobody holds went to more urgent apprentices.
+- A required turn that's shorter than the shortest turn goes on in the next week at work, unless it has completed the requirement, or someone else with no time to spare has a place there that week or holds one from school.
+- An elective turn is never shorter than the shortest turn, unless it completes the wish. It only begins if the apprentice has time for all of it, and the department has a place for electives in each week from its first to its last. It then goes on in each week at work.
+- If an apprentice could have covered a requirement with an elective's place, then they have a required turn that week. If that turn is in another department and they will miss a requirement, the elective's department still has an empty place for them, one for each such apprentice. It also has one for each of its holders who is at school.
+- Electives go only to those who wished for them, for no more weeks than they wished. A free apprentice who may enter a department, still wishes for it and has time for a whole turn, only goes without an elective if, in some week of that turn, each of its places is taken, held for someone at school, or kept for a different apprentice who will miss a requirement, could train there and isn't in it.
+- A free apprentice gets their highest wish that they could begin a turn of, unless in some week of that turn all its places for electives went to turns already under way, or to others who are ahead of them for that department. The same goes for each next wish. No other way of sharing the week that keeps this rule would give anyone a higher wish.
+- So someone who has had an elective in a department doesn't begin another turn there in a week when a free apprentice is passed over for it, if that apprentice has had none there in that earlier week or since. The exception is a turn that ends sooner than that apprentice's would. Electives elsewhere make no difference to that.
 
 **The advice** (src/following.stet)
 - If you add the places of one "would prevent" line to the entries and plan again, the plans miss exactly that many weeks fewer.
@@ -88,16 +106,17 @@ The proofs begin at the `Entries`, once the JSON has been read, and end at the i
 ## What's only tested
 - Reading the JSON, and the wording of refusals. The proofs also take `unicode.name_key`'s word for which names are the same.
 - Writing the text (src/report.stet). Generated reports are read back and compared.
-- Which department an apprentice gets when several have room, and moving them so that someone else can train too. One test is that juniors with time to wait cost a class with one exam date nothing.
-- That every department that would help on its own is named, with the fewest places, that no number in the last list can be lowered, and that its places are used. That last one has a rare exception, which is under Limits.
+- Which department an apprentice gets when several have room, and moving them so that someone else can train too, or needn't take a held place. One test is that juniors with time to wait cost a class with one exam date nothing.
+- That every department that would help on its own is named, with the fewest places, that no number in the last list can be lowered, and that its places are used or held. That last one has a rare exception, which is under Limits.
 - That consecutive weeks of one activity make a single line.
 - That the program always finishes, and doesn't panic. In particular, it's checked at run time that enough places do prevent all that can be prevented, and the program panics if they don't.
 
-Generated workshops of up to nine departments and 24 apprentices are also audited from their entries to their individual plans, and their advice is followed.
+Generated workshops of up to nine departments and 24 apprentices, with and without shortest turns, are also audited from their entries to their individual plans, and their advice is followed.
 
 ## Limits
 - An exam that is 520 weeks or more after the start is refused. A mistyped year that's nearer than that is planned as entered.
 - The planner doesn't try every possible plan, so it can miss a week that a cleverer arrangement would fit in. Of 500 tight test workshops that have a complete plan, it finds one for 495. Its advice is about its own plans, so it can ask for places that a cleverer plan wouldn't need, and an added place that it didn't advise can even make it miss more.
+- When apprentices are only moved for the next exam (see NOTES.md), a move that would help one of those is now and then overlooked. That's because the place that an earlier move freed goes to someone more urgent.
 - Weeks owed in a department with no places still count against the time to spare. So someone who can't use those weeks can take a place from someone who then misses it.
 - The last list may name a place that would stay empty, when no better list is found. Such a place helps by changing the planner's choices, so the list still works. That happens in about 1 of 15,000 small, tight workshops.
 - Names that differ only in an invisible character are different names, though they print alike. That also goes for the names that a department can't have.
