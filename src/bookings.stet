@@ -134,8 +134,6 @@ pub fn Bookings.new_turn_end(self, apprentice: Size, number: Size) -> Size? {
   }
 
   department = @required.shop.departments[number]
-  proof wish_is_left(@required.shop, @weeks, apprentice, number)
-  prove is_latest(@latest[apprentice], @required, @weeks, apprentice)
   prove if @latest[apprentice] is some(turn) {
     booked_until(@required.shop, @weeks, apprentice, turn.department) == turn.end
   }
@@ -197,15 +195,7 @@ fn book(edit places: List<List<Size>>, begun: [Turn?], first: Size) {
     }
   }
 
-  for at, each in begun {
-    invariant places.size == (old places).size and every department, row in places {
-      row.size == (old places)[department].size and every week in first..row.size {
-        row[week]
-          == (old places)[department][week]
-            - begun[..at].count(turn => reaches(turn, department, week))
-      }
-    }
-
+  for each in begun {
     turn = each else continue
     edit weekly = places[turn.department]
     spec before = weekly

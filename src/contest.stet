@@ -194,15 +194,6 @@ fn Requests.review(edit self, department: Size) {
   was_refused = replace(edit @is_turned_away[department], refused)
   @is_settled[department] = true
   for apprentice, is_refused in refused {
-    invariant @seating.size == refused.size and @is_settled.size == start.is_settled.size
-    invariant every each, seat in @seating {
-      if each < apprentice {
-        is_first_left(seat, @contest.choices[each], @is_turned_away, each)
-      } else {
-        seat == start.seating[each]
-      }
-    }
-
     invariant every number, is_settled in @is_settled {
       if is_settled {
         (number == department or start.is_settled[number]) and every each, seat in @seating {
@@ -256,7 +247,6 @@ fn refusals(contest: Contest, department: Size, asking: Seating) -> List<Bool> {
   // What `first_full` was for each apprentice in the queue.
   spec var limits = List<Int>()
   for at, apprentice in queue {
-    invariant free.size == contest.places[department].size and is_refused.size == asking.size
     invariant every later in at..queue.size { is_refused[queue[later]] }
     invariant is_first_full(first_full, free, contest.week)
     invariant every week in contest.week..free.size {

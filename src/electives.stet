@@ -54,10 +54,6 @@ pub fn share(required: Rota) -> List<Seating> {
       is_best_sharing(shop, required.weeks, booked.weeks[..earlier], seating)
     }
 
-    invariant identical(booked.required, required) and every earlier, seating in booked.weeks {
-      keeps_turns_whole(shop, required.weeks, booked.weeks[..earlier], seating)
-    }
-
     queues = List.filled_by(last_weeks.size, department => {
       queue_for(department, booked.weeks, rotation, last_weeks[department])
     })

@@ -2,7 +2,6 @@
 // electives are booked. `turn_length` is just the run of weeks at work that the tables show.
 part proofs/whole_turns
 
-import ./bookings
 import ./places { Seating }
 import ./plan { Plan }
 import ./promises {
@@ -10,7 +9,6 @@ import ./promises {
   is_present, keeps_turns_whole, occupied, places_within_reach, present_weeks_from, still_owed,
   time_to_spare, turn_length, wish_left,
 }
-import ./rota
 import ./workshop { Workshop }
 
 // Rule 11, for required turns. One that's still too short goes on in the next week at work, unless

@@ -1,12 +1,7 @@
 // The lemmas behind the claims in bookings.stet.
 part of bookings
 
-internal proof fn wish_is_left(
-  shop: Workshop,
-  past: [Seating],
-  apprentice: Size,
-  department: Size,
-) {
+proof fn wish_is_left(shop: Workshop, past: [Seating], apprentice: Size, department: Size) {
   require apprentice < shop.apprentices.size
   claim (wish_left(shop, past, apprentice, department) > 0)
     == any wish in shop.apprentices[apprentice].wishes {
@@ -24,15 +19,6 @@ proof fn whole_turns_are_fair(booked: Bookings, seating: Seating) {
 
   claim is_fair_elective_week(shop, required, past, seating)
 
-  prove every apprentice, seat in seating {
-    if seat is some(department) { could_elect(shop, required, past, apprentice, department) }
-  } by {
-    if seat is some(department) {
-      wish_is_left(shop, past, apprentice, department)
-      prove is_latest(booked.latest[apprentice], booked.required, past, apprentice)
-    }
-  }
-
   prove every department in 0..shop.departments.size {
     occupied(seating, department) <= vacancies(shop, required, past.size, department)
   } by {
@@ -41,14 +27,7 @@ proof fn whole_turns_are_fair(booked: Bookings, seating: Seating) {
         begins_turn_over(shop, past, seating, past.size, each, department)
           or past.size < booked_until(shop, past, each, department)
       }
-    } by {
-      wish_is_left(shop, past, each, department)
     }
-
-    prove occupied(seating, department)
-      <= new_turns_over(shop, past, seating, past.size, department)
-        + range_list(0, shop.apprentices.size)
-          .count(each => past.size < booked_until(shop, past, each, department))
   }
 }
 
@@ -91,12 +70,7 @@ proof fn turns_are_booked(booked: Bookings, seating: Seating, begun: [Turn?]) {
       Int(week < booked_until(shop, past + [seating], each, department))
         == Int(week < booked_until(shop, past, each, department))
           + Int(reaches(turn, department, week))
-    } by {
-      booked_a_week_later(shop, past, seating, each, department)
     }
-
-    prove begun.count(turn => reaches(turn, department, week))
-      == range_list(0, begun.size).count(each => reaches(begun[each], department, week))
   }
 }
 
@@ -113,7 +87,7 @@ spec fn is_begun(turn: Turn?, booked: Bookings, seating: Seating, apprentice: Si
   }
 }
 
-internal proof fn booked_a_week_later(
+proof fn booked_a_week_later(
   shop: Workshop,
   past: [Seating],
   seating: Seating,
@@ -147,20 +121,8 @@ proof fn latest_turn_is_known(booked: Bookings, seating: Seating, apprentice: Si
   )
 
   prove is_latest(booked.latest[apprentice], booked.required, past, apprentice)
-  prove every department in 0..shop.departments.size {
-    booked_until(shop, past + [seating], apprentice, department)
-      == if begun is some(it) and it.department == department {
-        it.end
-      } else {
-        booked_until(shop, past, apprentice, department)
-      }
-  } by {
-    booked_a_week_later(shop, past, seating, apprentice, department)
-  }
 
   if (begun else booked.latest[apprentice]) is some(turn) and past.size + 1 < turn.end {
-    wish_is_left(shop, past, apprentice, turn.department)
-    prove can_finish(booked.required, past, apprentice, turn.department, turn.end)
     can_still_finish(booked.required, past, seating, apprentice, turn.department, turn.end)
   }
 }

@@ -72,17 +72,6 @@ proof fn same_review(
   require is_review(is_refused, one, contest, department), other.size == one.size
   require every each, seat in one { (seat == department) == (other[each] == department) }
   claim is_review(is_refused, other, contest, department)
-
-  spec ends = contest.ends[department]
-  prove every week in contest.week..contest.places[department].size {
-    taken(one, department, ends, week) == taken(other, department, ends, week)
-  } by {
-    count_same(
-      range_list(0, ends.size),
-      each => one[each] == department and week < ends[each],
-      each => other[each] == department and week < ends[each],
-    )
-  }
 }
 
 // Those who are asking for the department can't do better in any stable seating, so whoever they
@@ -170,10 +159,6 @@ proof fn cannot_get_in(
         taken(admitted, department, ends, week) < taken(other, department, ends, week)
       }
     } by {
-      prove every position, each in queue {
-        if admitted[each] == department and week < ends[each] <= full { other[each] == department }
-      }
-
       one_turn_more(admitted, other, department, ends, queue[at], week, full)
     }
   }

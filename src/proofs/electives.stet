@@ -87,19 +87,6 @@ proof fn counts_agree(
 
   claim taken(seating, department, ends, week)
     == new_turns_over(shop, booked.weeks, seating, week, department)
-
-  prove every each in 0..seating.size {
-    begins_turn_over(shop, booked.weeks, seating, week, each, department)
-      == (seating[each] == department and week < ends[each])
-  } by {
-    prove are_open_wishes(turns.choices[each], booked, each)
-  }
-
-  count_same(
-    range_list(0, seating.size),
-    each => begins_turn_over(shop, booked.weeks, seating, week, each, department),
-    each => seating[each] == department and week < ends[each],
-  )
 }
 
 proof fn shut_out_is_crowded_out(
@@ -176,8 +163,6 @@ proof fn stable_is_in_turn(booked: Bookings, turns: Contest, seating: Seating) {
     }
   } by {
     prove are_open_wishes(turns.choices[apprentice], booked, apprentice)
-    prove turns.choices[apprentice].has(department)
-      and not is_preferred(turns.choices[apprentice], department, seating[apprentice])
   }
 
   prove every department in 0..turns.places.size {
@@ -199,7 +184,6 @@ proof fn in_turn_is_stable(booked: Bookings, turns: Contest, seating: Seating) {
 
   claim is_stable(seating, turns)
 
-  prove is_among_choices(seating, turns)
   prove every department in 0..turns.places.size { fits(seating, turns, department) } by {
     prove every week in turns.week..turns.places[department].size {
       taken(seating, department, turns.ends[department], week) <= turns.places[department][week]
@@ -215,8 +199,6 @@ proof fn in_turn_is_stable(booked: Bookings, turns: Contest, seating: Seating) {
       }
     }
   } by {
-    prove are_open_wishes(turns.choices[apprentice], booked, apprentice)
-    prove not resumes(booked, apprentice, department)
     preferred_is_passed_over(
       turns.choices[apprentice],
       booked,

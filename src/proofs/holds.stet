@@ -182,8 +182,6 @@ proof fn early_seat_is_open(
     each => second.seating[each] == department and each != apprentice,
     each => second.seating[each] == department,
   )
-  prove range_list(0, given.size).count(each => second.seating[each] == department)
-    == headcount(second.seating, department)
   prove everyone.count(each => standings[each].hold == department)
     == still_held[department]
       + everyone.count(each => standings[each].hold == department and pressed[each])
@@ -210,7 +208,6 @@ proof fn none_was_open(
 
   spec everyone = range_list(0, given.size)
   prove is_preferred(choices[apprentice], department, none)
-  prove second.free[department] <= still_held[department]
   prove headcount(second.seating, department)
     <= everyone.count(each => standings[each].hold == department and pressed[each])
       + everyone.count(
@@ -238,10 +235,6 @@ proof fn all_places_are_open(
   prove every apprentice, seat in given {
     if seat is some(department) {
       open_places(given, queue, standings, places, department, apprentice) > 0
-    }
-  } by {
-    if seat is some(department) {
-      late_seat_is_open(given, queue, standings, choices, places, apprentice, department)
     }
   }
 }

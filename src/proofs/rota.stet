@@ -109,7 +109,7 @@ proof fn in_order_is_fair(
   }
 }
 
-internal proof fn prerequisites_stay_completed(
+proof fn prerequisites_stay_completed(
   shop: Workshop,
   past: [Seating],
   apprentice: Size,

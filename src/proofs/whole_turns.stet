@@ -14,7 +14,6 @@ proof fn turn_was_allowed(shop: Workshop, past: [Seating], apprentice: Size, dep
       }
   }
 
-  rota.prerequisites_stay_completed(shop, past, apprentice, department)
   if not past.is_empty() {
     turn_was_allowed(shop, past[..past.size - 1], apprentice, department)
   }
@@ -62,7 +61,6 @@ proof fn they_still_fit(shop: Workshop, past: [Seating], seating: Seating, depar
     }
   } by {
     spare_time_never_grows(shop, past, seating, each)
-    a_week_later(shop, past, seating, each, department)
   }
 
   if everyone.find_where(
@@ -83,12 +81,6 @@ proof fn they_still_fit(shop: Workshop, past: [Seating], seating: Seating, depar
         each => holds_from_school(shop, past, each, department)
           and comes_before(shop, past, department, each, newcomer)
       )
-  } else {
-    prove every each in 0..seating.size {
-      if is_unhurried_holder(shop, later, each, department) {
-        is_unhurried_holder(shop, past, each, department)
-      }
-    }
   }
 }
 
@@ -162,9 +154,6 @@ proof fn holders_only_yield_to_the_pressed(
       and comes_before(shop, past, department, each, holder)
   )
   prove is_outranked(shop, past, seating, holder, department)
-  prove every each, seat in seating {
-    seat != department or not holds_from_school(shop, past, each, department)
-  }
 
   prove winners
     == occupied(seating, department) + everyone.count(
@@ -238,7 +227,6 @@ proof fn enough_is_booked(plan: Plan, week: Size, apprentice: Size, department: 
       apprentice,
       department,
     )
-    prove plan.elective[..week - 1] + [plan.elective[week - 1]] == plan.elective[..week]
   }
 }
 
@@ -255,6 +243,4 @@ proof fn enough_stays_booked(
   claim is_enough_booked(shop, past + [seating], apprentice, department)
 
   a_week_later(shop, past, seating, apprentice, department)
-  bookings.booked_a_week_later(shop, past, seating, apprentice, department)
-  bookings.wish_is_left(shop, past, apprentice, department)
 }
