@@ -3,9 +3,9 @@ part proofs/bookings
 
 import ./places { Seating }
 import ./promises {
-  begins_turn_over, booked_until, could_begin, could_elect, elective_end, end_after,
-  is_fair_elective_week, is_free_until, is_present, keeps_turns_whole, needs_kept_place,
-  new_turns_over, occupied, present_weeks_from, still_owed, unbooked_places, vacancies, wish_left,
+  begins_turn_over, booked_until, could_begin, elective_end, end_after, is_fair_elective_week,
+  is_free_until, is_present, keeps_turns_whole, needs_kept_place, occupied, present_weeks_from,
+  still_owed, unbooked_places, vacancies, wish_left,
 }
 import ./rota { Rota, is_tally }
 import ./workshop { Workshop }

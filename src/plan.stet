@@ -8,7 +8,7 @@ import ./places { Seating }
 import ./promises {
   booked_until, could_begin, could_use, elective_end, holders_at_school, is_best_sharing,
   is_fair_elective_week, is_fair_week, is_passed_over, is_shared_in_turn, keeps_turns_whole,
-  last_week_in, misses_something, new_turns_over, occupied, needs_kept_place, total_weeks,
+  last_week_in, misses_something, needs_kept_place, new_turns_over, occupied, total_weeks,
   unbooked_places, weeks_spent,
 }
 import ./rota

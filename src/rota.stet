@@ -6,9 +6,8 @@ import ./holds { Standing }
 import ./places { Choices, Seating, headcount, headcounts, is_before, is_queue_of, new_queue }
 import ./promises {
   comes_before, could_use, has_open_place, holders_at_school, holds_from_school, holds_place,
-  is_outranked, is_present, keeps_order, occupied, places_within_reach, takes_held_places_last,
-  turn_length, is_fair_week, is_more_urgent, present_weeks_from, still_owed, time_to_spare,
-  total_weeks, was_just_placed,
+  is_fair_week, is_more_urgent, is_outranked, is_present, occupied, places_within_reach,
+  present_weeks_from, still_owed, time_to_spare, total_weeks, turn_length, was_just_placed,
 }
 import ./workshop { Workshop }
 

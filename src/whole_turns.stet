@@ -1,4 +1,4 @@
-// The harms that shortest turns must not allow, stated apart from who holds a place and from how
+// The harms that shortest turns must not allow, stated apart from how places are handed out and
 // electives are booked. `turn_length` is just the run of weeks at work that the tables show.
 part proofs/whole_turns
 

@@ -1,15 +1,6 @@
 // The lemmas behind the claims in bookings.stet.
 part of bookings
 
-proof fn wish_is_left(shop: Workshop, past: [Seating], apprentice: Size, department: Size) {
-  require apprentice < shop.apprentices.size
-  claim (wish_left(shop, past, apprentice, department) > 0)
-    == any wish in shop.apprentices[apprentice].wishes {
-      wish.department == department
-        and promises.weeks_spent(past, apprentice, department) < wish.weeks
-    }
-}
-
 proof fn whole_turns_are_fair(booked: Bookings, seating: Seating) {
   spec shop = booked.required.shop
   spec required = booked.required.weeks
@@ -85,24 +76,6 @@ spec fn is_begun(turn: Turn?, booked: Bookings, seating: Seating, apprentice: Si
   } else {
     turn is none
   }
-}
-
-proof fn booked_a_week_later(
-  shop: Workshop,
-  past: [Seating],
-  seating: Seating,
-  apprentice: Size,
-  department: Size,
-) {
-  require apprentice < seating.size
-
-  spec end = booked_until(shop, past, apprentice, department)
-  claim booked_until(shop, past + [seating], apprentice, department)
-    == if end <= past.size and seating[apprentice] == department {
-      elective_end(shop, past, apprentice, department)
-    } else {
-      end
-    }
 }
 
 proof fn latest_turn_is_known(booked: Bookings, seating: Seating, apprentice: Size, begun: Turn?) {
