@@ -1,7 +1,8 @@
 # Notes
 
 ## Open questions about the spec
-- Should someone with no time to spare give up an open place and take a held one, if that lets one more apprentice train? They don't, since they "only take a held place if they can't get another". That can cost the other apprentice a week, even one who has no time to spare either.
+- Should a `current_turn` be carried on if the apprentice still owes weeks in one of that department's prerequisites? It isn't, since rule 3 comes first. The entry is accepted, but they hold nothing.
+- Should entries be refused if they give a department more holders than places? They aren't, since a plan can itself have that many while one is at school. Rule 1 comes first, so the places go in the usual order, and the other holders' turns end.
 
 ## Rules that must always hold
 1. No department has more apprentices than places in any week, and nobody is in two departments at once.
@@ -14,11 +15,13 @@
 8. A free apprentice who may enter a department, still wishes for it and has time for a whole turn, only goes without if, in some week of that turn, each of its places is taken, held for someone at school, or kept for a different apprentice who could use it.
 9. A free apprentice who has time for a whole turn only goes without that wish, or gets a lower one, if in some week of the turn each of its places for electives went to a turn that was already under way, or to someone who is ahead of them for that department.
 10. Entries are refused exactly when they have one of the mistakes listed below.
-11. No turn is shorter than its department's shortest turn, unless it completes the requirement or the wish, the exam ends it, or someone with no time to spare needs the place.
+11. No turn is shorter than its department's shortest turn, unless it completes the requirement or the wish, the exam ends it, or someone with no time to spare needs the place. One that was under way at the start also gives way to rules 1 and 3: if more holders were entered than the department has places, or a prerequisite is still owed.
 12. An elective turn only begins if all of it fits, and is never broken.
+13. A turn that's under way at the start is held just like one that the plan began, and its earlier weeks count only once towards the requirement.
 
 ## Other rules
-- A turn is an apprentice's consecutive weeks at work in one department. Trade school pauses it and doesn't count towards it. Required and elective weeks are separate turns, and completed weeks belong to none.
+- A turn is an apprentice's consecutive weeks at work in one department. Trade school pauses it and doesn't count towards it. Required and elective weeks are separate turns, and completed weeks belong to none, apart from those of a `current_turn`.
+- A `current_turn` goes on, counted from its entered weeks, if the apprentice's first week at work is a required one in that department. Otherwise it ends there. It's never part of an elective turn.
 - Someone in a required turn holds their place until it has lasted the shortest turn, and while they owe fewer weeks there than that. The hold ends once they owe nothing there, or have no week at work left. A required turn may begin even if the exam will cut it short.
 - The order of places in a department is: its holders with no time to spare (zero weeks or less), at work or at school; others with no time to spare; its other holders at work; its other holders at school; everyone else. Within each group, less time to spare comes first.
 - Someone with no time to spare only takes a held place if they can't get another that week. Others are moved to find them one, whoever has the next exam, but nobody is moved from an open place to a held one.
@@ -28,7 +31,7 @@
 - An apprentice who can't finish in any case still comes first, even if that costs a place to someone who would just have made it.
 - A department's weeks may be split, so someone with less time to spare can interrupt a turn that isn't held.
 - Each apprentice has one exam, by which all their required weeks are due.
-- If two apprentices have the same time to spare, the earlier exam comes first, then whoever had a required turn the week before, then whoever was entered first.
+- If two apprentices have the same time to spare, the earlier exam comes first, then whoever had a required turn the week before, then whoever was entered first. Nobody counts as placed in the week before the start, even with a `current_turn`.
 - An apprentice who could go to several departments is moved to another of them if that lets someone else train too, unless they hold their place. But if the whole plan misses fewer weeks that way, they're only moved for someone with the next exam: the earliest exam week of all who could have a required turn that week.
 - An apprentice's own required turns come before their wishes, however far off their exam is.
 - Whoever has gone longest without an elective in a department is ahead for its elective places. Never having had one there in this plan counts as longest, and required weeks don't count. The rotation breaks ties.
@@ -36,6 +39,6 @@
 - If several ways of sharing a week keep rule 9, the plan takes the one in which everyone's wish is at least as high as in any of the others.
 - Completed weeks beyond the required ones are ignored, and don't count against a wish.
 - Names are compared without regard to case or to spaces at their ends.
-- These entries are refused: JSON that doesn't have the fields in README.md, an unknown field, a start that isn't a Monday, a blank or repeated name, a department whose name is "trade school" or "no placement" or ends in "(elective)", a shortest turn of 0, an unknown department or one that's listed twice, prerequisites that go in a circle or have no required weeks, an exam before the start or 520 weeks or more after it, and an absence that ends before it begins.
+- These entries are refused: JSON that doesn't have the fields in README.md, an unknown field, a start that isn't a Monday, a blank or repeated name, a department whose name is "trade school" or "no placement" or ends in "(elective)", a shortest turn of 0, an unknown department or one that's listed twice, prerequisites that go in a circle or have no required weeks, an exam before the start or 520 weeks or more after it, an absence that ends before it begins, and a `current_turn` whose weeks are 0 or more than `completed` gives for its department.
 - A department is only named as helping on its own if its extra places would all be filled in some week. A place that's held for someone at school counts as filled.
 - The last list never has more places than a "would prevent" line that prevents as much. Otherwise it may not be the shortest list that would do.
