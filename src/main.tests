@@ -157,6 +157,16 @@ test "a shortest turn of 0 is refused" with scenarios {
   })
 }
 
+test "a current turn that's too long, or in an unknown department, is refused" with scenarios {
+  annika = `{"name": "Annika", "exam": "2027-04-07", "completed": {"Welding": 1}, "current_turn": `
+  with_tool(() => {
+    expect run_command("", input: welding_for(annika + `{"department": "Welding", "weeks": 2}}`))
+      == refusal("Annika: the current turn has more weeks than are completed in Welding")
+    expect run_command("", input: welding_for(annika + `{"department": "Weldng", "weeks": 1}}`))
+      == refusal("Annika: there's no department Weldng")
+  })
+}
+
 test "an exam that is 520 weeks or more after the start is refused" with scenarios {
   with_tool(() => {
     expect run_command("", input: ada_in(one_week_of("Turning"), each("2207-02-10", "2036-12-29")))

@@ -2,7 +2,7 @@
 import time { Date }
 import unicode
 import ./entries { Absence, Entries }
-import ./workshop { Apprentice, Department, WeekRange, Workshop }
+import ./workshop { Apprentice, Department, Turn, WeekRange, Workshop }
 
 // The workshop has the departments and the apprentices that were entered, in their order.
 pub spec fn is_as_entered(shop: Workshop, entered: Entries) -> Bool {
@@ -48,6 +48,12 @@ pub spec fn is_apprentice_of(
       made.wishes[at].weeks == wish.weeks
         and refers_to(wish.department, made.wishes[at].department, entered)
     })
+    and is_turn_of(made.current_turn, entry, entered)
+}
+
+pub spec fn is_turn_of(made: Turn?, entry: entries.Apprentice, entered: Entries) -> Bool {
+  turn = entry.current_turn else return made is none
+  made is some(it) and it.weeks == turn.weeks and refers_to(turn.department, it.department, entered)
 }
 
 // The apprentice owes the department's required weeks, less any that they have completed there.
@@ -103,7 +109,17 @@ pub spec fn is_acceptable_apprentice(entry: entries.Apprentice, entered: Entries
     and time.epoch_day(entry.exam) - time.epoch_day(entered.start) < 520 * 7
     and are_departments(entry.completed.entry_list().map(each => each.key), entered)
     and are_departments(entry.wishes.map(wish => wish.department), entered)
+    and is_acceptable_turn(entry, entered)
     and every absence in entry.school { absence.from <= absence.to }
+}
+
+// A current turn is in a known department, and has from 1 to all of the weeks completed there.
+pub spec fn is_acceptable_turn(entry: entries.Apprentice, entered: Entries) -> Bool {
+  turn = entry.current_turn else return true
+  (any number in 0..entered.departments.size { refers_to(turn.department, number, entered) })
+    and any name, completed in entry.completed {
+      key_of(name) == key_of(turn.department) and 0 < turn.weeks <= completed
+    }
 }
 
 // No name is blank or repeated.

@@ -9,7 +9,7 @@ import ./promises {
   is_fair_week, is_more_urgent, is_outranked, is_present, occupied, places_within_reach,
   present_weeks_from, still_owed, time_to_spare, total_weeks, turn_length, was_just_placed,
 }
-import ./workshop { Workshop }
+import ./workshop { Turn, Workshop }
 
 pub type Rota {
   pub readonly shop: Workshop,
@@ -46,9 +46,6 @@ pub spec fn is_tally(shop: Workshop, past: [Seating], owed: [List<u32>]) -> Bool
       and every department, weeks in row { weeks == still_owed(shop, past, apprentice, department) }
   }
 }
-
-// `weeks` is how long it has lasted so far, without any trade school.
-type Turn { department: Size, weeks: Size }
 
 spec fn is_current_turn(turn: Turn?, shop: Workshop, past: [Seating], apprentice: Size) -> Bool {
   (if turn is some(it) { it.department < shop.departments.size and it.weeks > 0 })

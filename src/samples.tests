@@ -1,7 +1,7 @@
 // Short ways to write entries in tests.
 import random
 import time { Date }
-import ./entries { Absence, Apprentice, Department, Entries, Wish }
+import ./entries { Absence, Apprentice, Department, Entries, Turn, Wish }
 
 pub const start = Date { year: 2027, month: 1, day: 4 }
 
@@ -31,6 +31,7 @@ pub fn apprentice(
   completed: [(Text, u32)] = [],
   school_weeks: [Int] = [],
   wishes: [(Text, u32)] = [],
+  current_turn: (Text, u32)? = none,
 ) -> Apprentice {
   Apprentice {
     name,
@@ -38,6 +39,7 @@ pub fn apprentice(
     completed: Map.of_pairs(completed),
     school: school_weeks.map(week => Absence { from: day(7 * week), to: day(7 * week + 4) }),
     wishes: wishes.map(((wished, weeks)) => Wish { department: wished, weeks }),
+    current_turn: current_turn.map(((current, weeks)) => Turn { department: current, weeks }),
   }
 }
 

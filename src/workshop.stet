@@ -5,9 +5,9 @@ import time { Date }
 import unicode
 import ./entries { Entries }
 import ./meaning {
-  are_departments, are_good_names, is_acceptable, is_acceptable_apprentice,
-  is_acceptable_department, is_apprentice_of, is_as_entered, is_department_of, is_owed, key_of,
-  refers_to,
+  are_departments, are_good_names, is_acceptable, is_acceptable_apprentice, is_acceptable_turn,
+  is_turn_of, is_acceptable_department, is_apprentice_of, is_as_entered, is_department_of, is_owed,
+  key_of, refers_to,
 }
 import ./promises
 
@@ -23,11 +23,16 @@ pub data Apprentice {
   owed: List<u32>,  // The required weeks that are left at the start, for each department.
   school: List<WeekRange>,
   wishes: List<Wish>,
+  // The required turn that they had in their last week at work before the start.
+  current_turn: Turn?,
 }
 
 // Both weeks are included. Weeks before the start are negative.
 pub data WeekRange { first: Int, last: Int }
 pub data Wish { department: Size, weeks: u32 }
+
+// `weeks` is how long it has lasted so far, without any trade school.
+pub data Turn { department: Size, weeks: Size }
 
 pub type Workshop {
   pub readonly start: Date,
@@ -45,6 +50,9 @@ pub type Workshop {
   // No plan runs for ten years, however its workshop was made.
   claim every apprentice in @apprentices { apprentice.exam_week < 520 }
   claim every apprentice in @apprentices { are_distinct_wishes(apprentice.wishes) }
+  claim every apprentice in @apprentices {
+    if apprentice.current_turn is some(turn) { turn.weeks > 0 }
+  }
   claim @available_weeks.size == @apprentices.size
   claim every number, apprentice in @apprentices {
     @available_weeks[number] == promises.present_weeks_from(apprentice, 0)
@@ -61,6 +69,9 @@ fn refers_to_known_departments(departments: [Department], apprentices: [Apprenti
   departments.all(department => department.prerequisites.all(earlier => earlier < count))
     and apprentices.all(apprentice => apprentice.owed.size == count)
     and apprentices.all(apprentice => apprentice.wishes.all(wish => wish.department < count))
+    and apprentices.all(apprentice => {
+      if apprentice.current_turn is some(turn) { turn.department < count } else { true }
+    })
 }
 
 pub type Mistake =
@@ -76,6 +87,8 @@ pub type Mistake =
   | exam_before_start(apprentice: Text)
   | exam_too_late(apprentice: Text)
   | backward_absence(apprentice: Text, from: Date)
+  | empty_current_turn(apprentice: Text)
+  | current_turn_too_long(apprentice: Text, department: Text)
 
 pub fn Mistake.message(self) -> Text {
   match self {
@@ -96,6 +109,10 @@ pub fn Mistake.message(self) -> Text {
       "{apprentice}: the exam is {exam_week_limit} weeks or more after the start"
     :backward_absence(apprentice, from) =>
       "{apprentice}: the trade school from {from} ends before it begins"
+    :empty_current_turn(apprentice) =>
+      "{apprentice}: the current turn has to have lasted at least 1 week"
+    :current_turn_too_long(apprentice, department) =>
+      "{apprentice}: the current turn has more weeks than are completed in {department}"
   }
 }
 
@@ -360,7 +377,8 @@ fn read_apprentice(entry: entries.Apprentice, entered: Entries, numbers: Numbers
   })
 
   wishes = read_wishes(entry, entered, numbers)
-  Apprentice { name, exam: entry.exam, exam_week, owed, school, wishes }
+  current_turn = read_current_turn(entry, entered, numbers)
+  Apprentice { name, exam: entry.exam, exam_week, owed, school, wishes, current_turn }
 }
 
 fn read_owed(entry: entries.Apprentice, entered: Entries, numbers: Numbers) -> List<u32> {
@@ -396,4 +414,22 @@ fn read_wishes(entry: entries.Apprentice, entered: Entries, numbers: Numbers) ->
   wished = find_departments(names, entry.name, numbers)
   prove are_departments(names, entered)
   List.filled_by(wished.size, at => Wish { department: wished[at], weeks: entry.wishes[at].weeks })
+}
+
+fn read_current_turn(entry: entries.Apprentice, entered: Entries, numbers: Numbers) -> Turn? {
+  proved require is_numbering(numbers, entered)
+  claim succeeds == is_acceptable_turn(entry, entered)
+  claim if succeeds { is_turn_of(result, entry, entered) }
+
+  turn = try entry.current_turn
+  key = unicode.name_key(turn.department)
+  department = numbers.get(key) else fail Mistake.unknown_department(entry.name, turn.department)
+  if turn.weeks == 0 { fail Mistake.empty_current_turn(entry.name) }
+  if not entry.completed.any(
+    (name, weeks) => unicode.name_key(name) == key and turn.weeks <= weeks
+  ) {
+    fail Mistake.current_turn_too_long(entry.name, entered.departments[department].name)
+  }
+
+  Turn { department, weeks: turn.weeks }
 }

@@ -114,6 +114,35 @@ test "mistakes in the apprentices" {
     == "Ada: the trade school from 2027-01-05 ends before it begins"
 }
 
+test "a current turn's weeks come off the required ones only once, and its name matches in any case" {
+  shop = Workshop(
+    entered(
+      [department("Turning", 1, 5), department("Welding", 1, 6)],
+      [
+        apprentice("Ada", 9, [("welding ", 3)], current_turn: (" WELDING", 2)),
+        apprentice("Ben", 9),
+      ],
+    )
+  )
+
+  expect shop.apprentices[0].owed == [5, 3]
+  expect shop.apprentices.map(each => each.current_turn) == [Turn { department: 1, weeks: 2 }, none]
+}
+
+// Ada has completed three weeks of A, where only one is required, and none of B.
+fn refusal_of_turn(name: Str, weeks: u32) -> Text {
+  ada = apprentice("Ada", 1, completed: [("A", 3)], current_turn: (name, weeks))
+  refusal(entered([department("A", 1, 1), department("B", 1, 1)], [ada]))
+}
+
+test "a current turn has from 1 to all of the weeks completed in its department" {
+  expect refusal_of_turn("A", each(1, 3)) == "accepted"
+  expect refusal_of_turn("C", 1) == "Ada: there's no department C"
+  expect refusal_of_turn("A", 0) == "Ada: the current turn has to have lasted at least 1 week"
+  expect refusal_of_turn("a", 4) == "Ada: the current turn has more weeks than are completed in A"
+  expect refusal_of_turn("B", 1) == "Ada: the current turn has more weeks than are completed in B"
+}
+
 test "prerequisites are refused exactly if they go in a circle" (needs: [[Bool; 4]; 4]) {
   names: List<Text> = ["A", "B", "C", "D"]
   departments = List.filled_by(4, later => {
