@@ -107,6 +107,64 @@ test "a shortest turn is planned with, in the advice too" with scenarios {
   })
 }
 
+test "a turn that's under way keeps its place empty during trade school" with scenarios {
+  input = `{"start": "2027-01-11", "departments": [`
+    + `{"name": "Welding", "places": 1, "required_weeks": 3, "shortest_turn": 3}],`
+    + `"apprentices": [{"name": "Ann", "exam": "2027-03-10", "completed": {"Welding": 1},`
+    + `"current_turn": {"department": "Welding", "weeks": 1}, "school": [`
+    + `{"from": "2027-01-11", "to": "2027-01-15"}, {"from": "2027-01-18", "to": "2027-01-22"}]},`
+    + `{"name": "Ben", "exam": "2027-03-10"},`
+    + `{"name": "Cem", "exam": "2027-03-10", "completed": {"Welding": 3},`
+    + `"wishes": [{"department": "Welding", "weeks": 1}]}]}`
+  stdout = """
+    Ann, exam on 2027-03-10
+      2027-01-11 to 2027-01-24  2  trade school
+      2027-01-25 to 2027-02-07  2  Welding
+      2027-02-08 to 2027-03-07  4  no placement
+
+    Ben, exam on 2027-03-10
+      2027-01-11 to 2027-02-07  4  no placement
+      2027-02-08 to 2027-02-28  3  Welding
+      2027-03-01 to 2027-03-07  1  no placement
+
+    Cem, exam on 2027-03-10
+      2027-01-11 to 2027-02-28  7  no placement
+      2027-03-01 to 2027-03-07  1  Welding (elective)
+
+    Every requirement is met.
+
+    """
+  with_tool(() => {
+    expect run_command("", input: input) == CommandResult { stdout }
+  })
+}
+
+test "a turn that's under way is planned with, in the advice too" with scenarios {
+  input = `{"start": "2027-01-11", "departments": [`
+    + `{"name": "Welding", "places": 1, "required_weeks": 3, "shortest_turn": 3}],`
+    + `"apprentices": [{"name": "Ben", "exam": "2027-01-27"},`
+    + `{"name": "Ann", "exam": "2027-01-27", "completed": {"Welding": 1},`
+    + `"current_turn": {"department": "Welding", "weeks": 1}}]}`
+  stdout = """
+    Ben, exam on 2027-01-27
+      2027-01-11 to 2027-01-24  2  no placement
+      MISSED                    3  Welding
+
+    Ann, exam on 2027-01-27
+      2027-01-11 to 2027-01-24  2  Welding
+
+    The plan misses 3 weeks of required training.
+    1 week can't fit before the exams, whatever the places.
+    1 more place in Welding would prevent 2 weeks.
+    To prevent all that can be prevented (2 weeks), add:
+      1 more place in Welding
+
+    """
+  with_tool(() => {
+    expect run_command("", input: input) == CommandResult { exit_code: 1, stdout }
+  })
+}
+
 test "wrong input exits with 2, and prints no plan" with scenarios {
   with_tool(() => {
     expect run_command("x") == refusal(`"x": no such file or folder`)

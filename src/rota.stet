@@ -114,7 +114,7 @@ fn Rota.new(take shop: Workshop, tactic: Tactic, moves: Moves) -> Rota {
     paused: [],
     owed: shop.apprentices.map(apprentice => apprentice.owed),
     weeks_left: shop.available_weeks,
-    turns: List<Turn?>.filled(shop.apprentices.size, none),
+    turns: shop.apprentices.map(apprentice => apprentice.current_turn),
     shop,
   }
 }
@@ -256,10 +256,14 @@ fn Rota.standing(self, apprentice: Size) -> Standing {
 // The department where the apprentice holds their place in the coming week.
 fn Rota.hold(self, apprentice: Size) -> Size? {
   turn = try @turns[apprentice]
+  department = @shop.departments[turn.department]
   owed = @owed[apprentice][turn.department]
-  shortest = @shop.departments[turn.department].shortest_turn
+  shortest = department.shortest_turn
   if owed == 0 or @weeks_left[apprentice] == 0 { return none }
-  if turn.weeks < shortest or owed < shortest { turn.department } else { none }
+  if turn.weeks >= shortest and owed >= shortest { return none }
+
+  // A turn from before the start may have been entered without its prerequisites.
+  if department.is_open_to(@owed[apprentice]) { turn.department } else { none }
 }
 
 // For each apprentice, whether others are moved to make room for them in the coming week.

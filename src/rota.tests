@@ -226,6 +226,85 @@ test "a holder at school loses their place before one at work, and is a holder o
   ) == [".WW.....", "W.WW....", "WW.W...."]
 }
 
+// Someone whose completed weeks all belong to a turn in Welding that's under way.
+fn welder(name: Str, exam_week: Int, weeks: u32, school_weeks: [Int] = []) -> entries.Apprentice {
+  apprentice(name, exam_week, [("Welding", weeks)], school_weeks, current_turn: ("Welding", weeks))
+}
+
+test "a turn that's under way is held until it has lasted the shortest turn" {
+  expect chart(
+    entered([welding(1, 6, shortest_turn: 3)], [welder("Ann", 12, weeks: 1), apprentice("Ben", 10)])
+  ) == ["WW......WWW.", "..WWWWWW...."]
+}
+
+test "or so that no short rest is left, but not by someone who owes nothing there" {
+  expect chart(
+    entered(
+      [welding(2, 6, shortest_turn: 3)],
+      [
+        welder("Ann", 10, weeks: 4),
+        apprentice("Ben", 9),
+        apprentice("Cem", 9),
+        apprentice("Dora", 4, [("Welding", 6)], current_turn: ("Welding", 2)),
+      ],
+    )
+  ) == ["WW........", "WWWWWW....", "..WWWWWW..", ".........."]
+}
+
+test "or who has no week at work left" {
+  ann = welder("Ann", each(0, 2), weeks: 1, school_weeks: [0, 1])
+  expect chart(entered([welding(1, 3, shortest_turn: 3)], [ann, apprentice("Ben", 5)]))
+    == [".....", "WWW.."]
+}
+
+test "someone with no time to spare breaks a turn that was under way" {
+  expect chart(
+    entered([welding(1, 3, shortest_turn: 3)], [welder("Ann", 9, weeks: 1), apprentice("Ben", 4)])
+  ) == ["W...W....", ".WWW....."]
+}
+
+test "a turn that goes on is counted from its entered weeks" {
+  ben = apprentice("Ben", 6, [("Welding", 4)], school_weeks: [0])
+  expect chart(entered([welding(1, 7, shortest_turn: 3)], [welder("Ann", 9, weeks: 3), ben]))
+    == ["W...WWW..", ".WWW....."]
+}
+
+test "and one that doesn't is over, so that the next is counted from its own first week" {
+  ben = apprentice("Ben", 1, [("Welding", 8)])
+  cem = apprentice("Cem", 7, [("Welding", 7)], school_weeks: [0, 1])
+  expect chart(entered([welding(1, 9, shortest_turn: 3)], [welder("Ann", 12, weeks: 2), ben, cem]))
+    == [".WWW..WWWW..", "W...........", "....WW......"]
+}
+
+test "a turn that's under way wins no tie, and doesn't choose the department, unless it's held" {
+  rivals: List<entries.Apprentice> = [apprentice("Ben", 2, [("Welding", 1)]), welder("Ann", 2, 1)]
+  expect chart(entered([welding(1, 2, shortest_turn: 1)], rivals)) == ["W.", ".W"]
+  expect chart(entered([welding(1, 2, shortest_turn: 2)], rivals)) == [".W", "W."]
+
+  turning = department("Turning", 1, 2)
+  expect chart(entered([turning, welding(1, 2, shortest_turn: 1)], [welder("Ann", 3, 1)]))
+    == ["TTW"]
+  expect chart(entered([turning, welding(1, 2, shortest_turn: 2)], [welder("Ann", 3, 1)]))
+    == ["WTT"]
+}
+
+test "more holders than places don't overfill a department" {
+  rivals: List<entries.Apprentice> = [welder("Ann", 6, weeks: 1), welder("Ben", 5, weeks: 1)]
+  expect chart(entered([welding(1, 3, shortest_turn: 3)], rivals)) == ["..WW..", "WW...."]
+  expect chart(entered([welding(0, 3, shortest_turn: 3)], rivals)) == ["......", "......"]
+}
+
+test "someone who still owes a prerequisite holds nothing, at work or at school" {
+  departments: List<entries.Department> = [
+    department("Bench", 1, 2),
+    department("Welding", 1, 2, after: ["Bench"], shortest_turn: 2),
+  ]
+  ben = apprentice("Ben", 5, [("Bench", 2)])
+  expect chart(entered(departments, [welder("Ann", 5, weeks: 1), ben])) == ["BBW..", "WW..."]
+  expect chart(entered(departments, [welder("Ann", 5, weeks: 1, school_weeks: [0]), ben]))
+    == [".BBW.", "WW..."]
+}
+
 test "moves are only kept for the next exam if that misses fewer weeks" (seed: u64) {
   shop = Workshop(samples.random_classes(seed))
   rota = best_rota(shop)
