@@ -40,10 +40,14 @@ fn Person.owes(self, department: Department, week: Size) -> Int {
   left - @count_before(week, :required(department.name))
 }
 
-fn Person.may_enter(self, department: Department, week: Size, given: Entries) -> Bool {
-  week < @weeks.size and not @has_school(week) and given.departments.all(other => {
+fn Person.has_prerequisites(self, department: Department, week: Size, given: Entries) -> Bool {
+  given.departments.all(other => {
     not department.prerequisites.has(other.name) or @owes(other, week) == 0
   })
+}
+
+fn Person.may_enter(self, department: Department, week: Size, given: Entries) -> Bool {
+  week < @weeks.size and not @has_school(week) and @has_prerequisites(department, week, given)
 }
 
 fn Person.could_use(self, department: Department, week: Size, given: Entries) -> Bool {
@@ -68,15 +72,18 @@ fn Person.rank(self, number: Size, week: Size, given: Entries) -> Rank {
 
 // The weeks that the apprentice's required turn in the department had lasted before this week.
 fn Person.turn_so_far(self, department: Department, week: Size) -> Int {
-  at_work = @weeks.first_items(week).filter(each => each is not :school)
+  var at_work = List<Activity>()
+  if @entry.current_turn is some(turn) { at_work.grow_by(turn.weeks, :required(turn.department)) }
+  at_work.extend(@weeks.first_items(week).filter(each => each is not :school))
   at_work.size - 1 - (at_work.find_last_where(each => each != :required(department.name)) else -1)
 }
 
-fn Person.holds(self, department: Department, week: Size) -> Bool {
+fn Person.holds(self, department: Department, week: Size, given: Entries) -> Bool {
   (so_far, owed) = (@turn_so_far(department, week), @owes(department, week))
   so_far > 0
     and owed > 0
     and min(so_far, owed) < department.shortest_turn
+    and @has_prerequisites(department, week, given)
     and @weeks[min(week, @weeks.size)..].any(each => each is not :school)
 }
 
@@ -90,8 +97,14 @@ type Room {
   order: List<(Int, Rank)>,  // For each apprentice. The lowest gets a place first.
 }
 
-fn room(people: [Person], ranks: [Rank], department: Department, week: Size) -> Room {
-  is_holder = people.map(each => each.holds(department, week))
+fn room(
+  people: [Person],
+  ranks: [Rank],
+  department: Department,
+  week: Size,
+  given: Entries,
+) -> Room {
+  is_holder = people.map(each => each.holds(department, week, given))
   order = List.filled_by(people.size, number => {
     group = match (is_holder[number], ranks[number].0 <= 0) {
       (true, true) => 1
@@ -105,13 +118,13 @@ fn room(people: [Person], ranks: [Rank], department: Department, week: Size) -> 
 
   everyone = List<Size>.filled_by(people.size, number => number).sorted_by(number => order[number])
   trainees = everyone.filter(number => people[number].does(week) == :required(department.name))
-  given = everyone.filter(number => {
+  claimants = everyone.filter(number => {
     trainees.has(number) or (is_holder[number] and people[number].does(week) is :school)
   })
 
   open_places = max(department.places - is_holder.count(it => it), 0)
   Room {
-    given: given.first_items(department.places),
+    given: claimants.first_items(department.places),
     newcomers: trainees.filter(number => not is_holder[number]).first_items(open_places),
     trainees,
     open_places,
@@ -121,7 +134,7 @@ fn room(people: [Person], ranks: [Rank], department: Department, week: Size) -> 
 
 fn audit_required(people: [Person], week: Size, given: Entries, moves: Moves) {
   ranks = List.filled_by(people.size, number => people[number].rank(number, week, given))
-  rooms = given.departments.map(department => room(people, ranks, department, week))
+  rooms = given.departments.map(department => room(people, ranks, department, week, given))
   for at, department in given.departments {
     here = rooms[at]
     guests = people.count(each => each.does(week) == :elective(department.name))
@@ -130,7 +143,7 @@ fn audit_required(people: [Person], week: Size, given: Entries, moves: Moves) {
       if here.trainees.has(number) {
         expect each.could_use(department, week, given) and here.given.has(number)
       } else if each.could_use(department, week, given)
-          and (each.does(week) is not :required(_) or each.holds(department, week)) {
+          and (each.does(week) is not :required(_) or each.holds(department, week, given)) {
         expect here.given.size == department.places
         expect here.given.all(other => here.order[other] < here.order[number])
       }
@@ -144,7 +157,9 @@ fn audit_required(people: [Person], week: Size, given: Entries, moves: Moves) {
   for number, each in people {
     // This leaves those who wait, and those who took a place that someone else held.
     if rooms.any(it => it.newcomers.has(number)) { continue }
-    if given.departments.any(it => each.does(week) == :required(it.name) and each.holds(it, week)) {
+    if given.departments.any(
+      it => each.does(week) == :required(it.name) and each.holds(it, week, given)
+    ) {
       continue
     }
 
@@ -181,7 +196,10 @@ fn elective_places(people: [Person], department: Department, week: Size, given: 
   var empty =
     department.places - people.count(each => each.does(week) == :required(department.name))
   for each in people {
-    if empty > 0 and each.does(week) is :school and each.holds(department, week) { empty -= 1 }
+    if empty > 0 and each.does(week) is :school and each.holds(department, week, given) {
+      empty -= 1
+    }
+
     if each.missed.is_empty() or each.does(week) == :required(department.name) { continue }
     if empty > 0 and each.could_use(department, week, given) { empty -= 1 }
   }
@@ -281,7 +299,7 @@ pub fn most_filled(given: Entries, plans: [IndividualPlan], department: Departme
   filled = List.filled_by(people.map(each => each.weeks.size).max() else 0, week => {
     people.count(
       each => each.does(week) == :required(department.name)
-        or (each.does(week) is :school and each.holds(department, week))
+        or (each.does(week) is :school and each.holds(department, week, given))
     )
   })
 
@@ -345,6 +363,11 @@ test "and those of whole classes with shortest turns" (seed: u64) {
   audit(samples.with_turns(samples.random_classes(seed), seed))
 }
 
+test "and those with turns that are under way at the start" (seed: u64) {
+  set_time_limit(120s)
+  audit(samples.with_current_turns(samples.random_turns(seed), seed))
+}
+
 // Writes each reference to a department in another case, and with spaces around it.
 fn respelled(take given: Entries) -> Entries {
   for edit department in given.departments {
@@ -355,6 +378,9 @@ fn respelled(take given: Entries) -> Entries {
     apprentice.completed =
       Map.of_pairs(apprentice.completed.map((name, weeks) => ("{name.lower_ascii()} ", weeks)))
     for edit wish in apprentice.wishes { wish.department = " {wish.department} " }
+    if edit apprentice.current_turn is some(turn) {
+      turn.department = "  {turn.department.lower_ascii()}"
+    }
   }
 
   given
@@ -362,6 +388,12 @@ fn respelled(take given: Entries) -> Entries {
 
 test "the spelling of a department makes no difference" (seed: u64) {
   given = samples.random_classes(seed)
+  expect Plan(Workshop(respelled(given))).individual_plans()
+    == Plan(Workshop(given)).individual_plans()
+}
+
+test "nor does the spelling in a current turn" (seed: u64) {
+  given = samples.with_current_turns(samples.random_turns(seed), seed)
   expect Plan(Workshop(respelled(given))).individual_plans()
     == Plan(Workshop(given)).individual_plans()
 }

@@ -37,6 +37,19 @@ test "an apprentice who is away keeps their place in the rotation" {
   ) == ["r.r..r.", "...r..r", ".r..r.."]
 }
 
+test "a required turn from before the start is no part of an elective turn" {
+  ada = apprentice(
+    "Ada",
+    5,
+    [("Robotics", 2)],
+    wishes: [("Robotics", 4)],
+    current_turn: ("Robotics", 2),
+  )
+  ben = apprentice("Ben", 5, [("Robotics", 2)], wishes: [("Robotics", 1)])
+  expect chart(entered([department("Robotics", 1, 2, shortest_turn: 3)], [ada, ben]))
+    == ["rrr.r", "...r."]
+}
+
 test "wishes are tried in their order" {
   wishes: List<(Text, u32)> = [("Robotics", 1), ("Drawing", 1)]
   expect chart(

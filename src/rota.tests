@@ -305,6 +305,39 @@ test "someone who still owes a prerequisite holds nothing, at work or at school"
     == [".BBW.", "WW..."]
 }
 
+// What the manager would enter once these weeks have gone as planned. Exams that are over are moved
+// to the new start, so that everyone keeps their number.
+fn entered_after(take given: Entries, past: [Seating]) -> Entries {
+  shop = Workshop(given)
+  given.start = day(7 * past.size)
+  for number, edit entry in given.apprentices {
+    if entry.exam < given.start { entry.exam = given.start }
+    for week, seating in past {
+      if not shop.apprentices[number].is_available(week) { continue }
+      before = entry.current_turn.take()
+      name = given.departments[seating[number] else continue].name
+      so_far = if before is some(turn) and turn.department == name { turn.weeks } else { 0 }
+      entry.current_turn = entries.Turn { department: name, weeks: so_far + 1 }
+      entry.completed.get_or_insert(name, 0) += 1
+    }
+  }
+
+  given
+}
+
+test "planning again from any week finds the same holders, and the same weeks owed" (seed: u64) {
+  given = samples.random_turns(seed)
+  var first = Rota(Workshop(given), :stay_on, :for_anyone)
+  for _ in 0..first.shop.week_count() {
+    first.add_week()
+    again = Rota(Workshop(entered_after(given, first.weeks)), :stay_on, :for_anyone)
+    expect again.owed == first.owed
+    for number in 0..given.apprentices.size {
+      expect again.standing(number) == first.standing(number)
+    }
+  }
+}
+
 test "moves are only kept for the next exam if that misses fewer weeks" (seed: u64) {
   shop = Workshop(samples.random_classes(seed))
   rota = best_rota(shop)

@@ -177,3 +177,18 @@ pub fn random_turns(seed: u64) -> Entries {
 
   entered(departments, apprentices)
 }
+
+// The same workshop, with most apprentices in the middle of a turn. Nothing keeps these turns to a
+// department's places or prerequisites, since nothing keeps the manager's entries to them either.
+pub fn with_current_turns(take given: Entries, seed: u64) -> Entries {
+  var rng = random.new(seed +% 1)
+  for edit each in given.apprentices {
+    if rng.below(4) == 0 { continue }
+    name = given.departments[rng.below(given.departments.size)].name
+    weeks = u32(1 + rng.below(3))
+    each.completed[name] = max(each.completed.get(name) else 0, weeks)
+    each.current_turn = Turn { department: name, weeks }
+  }
+
+  given
+}

@@ -274,3 +274,10 @@ test "the advice is right with shortest turns" (seed: u64) {
   expect_bottlenecks(given)
   expect_remedy(given)
 }
+
+test "and with turns that are under way at the start" (seed: u64) {
+  set_time_limit(120s)
+  given = samples.with_current_turns(samples.random_turns(seed), seed)
+  expect_bottlenecks(given)
+  expect_remedy(given)
+}

@@ -1,6 +1,6 @@
 #!/usr/bin/env python3
-# Runs the built program, $PROGRAM, on a large workshop, a late joiner, the latest exams and
-# shortest turns.
+# Runs the built program, $PROGRAM, on a large workshop, a late joiner, the latest exams,
+# shortest turns and turns that are under way at the start.
 import datetime
 import itertools
 import json
@@ -113,6 +113,24 @@ def check_shortest_turns():
     assert all(weeks % shortest[name.removesuffix(" (elective)")] == 0 for name, weeks in electives)
 
 
+def check_current_turns():
+    # 600 apprentices are each one week into a turn, in a department that's open to them.
+    entries = workshop(class_size=150, department_count=18)
+    for department in entries["departments"]:
+        department["places"] *= 5
+        department["shortest_turn"] = 4
+    for each in entries["apprentices"]:
+        name = f"Department {len(each['completed'])}"
+        each["completed"][name] = 1
+        each["current_turn"] = {"department": name, "weeks": 1}
+
+    # Three more weeks would leave a short rest, so they all stay for the five that they owe.
+    plans = turns(run(entries, exit_code=0))
+    assert [plan[0] for plan in plans] == [
+        (each["current_turn"]["department"], 5) for each in entries["apprentices"]
+    ]
+
+
 def follow_advice(entries, printed):
     for count, name in re.findall(r"^  (\d+) more places? in (.*)$", printed, re.MULTILINE):
         next(each for each in entries["departments"] if each["name"] == name)["places"] += int(count)
@@ -163,3 +181,4 @@ def main():
 if __name__ == "__main__":
     main()
     check_shortest_turns()
+    check_current_turns()
