@@ -34,8 +34,17 @@ pub spec fn total_weeks(rows: [List<u32>]) -> Int { rows.sum(row => row.sum()) }
 // The apprentice is at work this week, and completed the prerequisites in earlier weeks.
 pub spec fn may_enter(shop: Workshop, past: [Seating], apprentice: Size, department: Size) -> Bool {
   apprentice < shop.apprentices.size
-    and department < shop.departments.size
     and is_present(shop.apprentices[apprentice], past.size)
+    and has_prerequisites(shop, past, apprentice, department)
+}
+
+pub spec fn has_prerequisites(
+  shop: Workshop,
+  past: [Seating],
+  apprentice: Size,
+  department: Size,
+) -> Bool {
+  department < shop.departments.size
     and every earlier in shop.departments[department].prerequisites {
       still_owed(shop, past, apprentice, earlier) <= 0
     }
@@ -81,18 +90,37 @@ pub spec fn was_just_placed(weeks: [Seating], apprentice: Size) -> Bool {
 }
 
 // The weeks that the apprentice's required turn in the department has lasted so far, or 0 if they
-// aren't in one. Trade school neither ends a turn nor counts towards it.
+// aren't in one. One that was under way at the start is counted on from its entered weeks.
 pub spec fn turn_length(
   shop: Workshop,
   past: [Seating],
   apprentice: Size,
   department: Size,
 ) -> Int {
+  run_length(shop, past, apprentice, department, entered_weeks(shop, apprentice, department))
+}
+
+// The weeks of the apprentice's current turn, if they were entered with one in the department.
+pub spec fn entered_weeks(shop: Workshop, apprentice: Size, department: Size) -> Size {
+  if apprentice >= shop.apprentices.size { return 0 }
+  turn = shop.apprentices[apprentice].current_turn else return 0
+  if turn.department == department { turn.weeks } else { 0 }
+}
+
+// The apprentice's run of weeks in the department at the end of these, if it was `at_start` weeks
+// long before them. Trade school neither ends a run nor counts towards it.
+pub spec fn run_length(
+  shop: Workshop,
+  past: [Seating],
+  apprentice: Size,
+  department: Size,
+  at_start: Size,
+) -> Int {
   claim result >= 0
 
-  seating = past.last() else return 0
+  seating = past.last() else return at_start
   if apprentice >= shop.apprentices.size or apprentice >= seating.size { return 0 }
-  before = turn_length(shop, past[..past.size - 1], apprentice, department)
+  before = run_length(shop, past[..past.size - 1], apprentice, department, at_start)
   if not is_present(shop.apprentices[apprentice], past.size - 1) { return before }
   if seating[apprentice] == department { before + 1 } else { 0 }
 }
@@ -112,6 +140,7 @@ pub spec fn holds_place(
     and (length < shortest or owed < shortest)
     and owed > 0
     and present_weeks_from(shop.apprentices[apprentice], past.size) > 0
+    and has_prerequisites(shop, past, apprentice, department)
 }
 
 pub spec fn holds_from_school(

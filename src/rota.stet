@@ -175,6 +175,18 @@ fn Rota.add_week(edit self) {
     every seat in seating { seat is none }
   }
 
+  at_school = standings.map(each => if each.is_at_work { none } else { each.hold })
+  paused = headcounts(at_school, @shop.departments.size)
+  prove every department, count in paused {
+    count == holders_at_school(@shop, @weeks, department)
+  } by {
+    count_same(
+      range_list(0, standings.size),
+      each => at_school[each] == department,
+      each => holds_from_school(@shop, @weeks, each, department),
+    )
+  }
+
   for number, standing in standings {
     if standing.is_at_work {
       @weeks_left[number] -= 1
@@ -184,8 +196,7 @@ fn Rota.add_week(edit self) {
     if seating[number] is some(department) { @owed[number][department] -= 1 }
   }
 
-  at_school = standings.map(each => if each.is_at_work { none } else { each.hold })
-  @paused.push(headcounts(at_school, @shop.departments.size))
+  @paused.push(paused)
   @weeks.push(seating)
 }
 

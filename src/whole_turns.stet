@@ -1,5 +1,5 @@
 // The harms that shortest turns must not allow, stated apart from how places are handed out and
-// electives are booked. `turn_length` is just the run of weeks at work that the tables show.
+// electives are booked. `run_length` is just the run of weeks at work that the tables show.
 part proofs/whole_turns
 
 import ./places { Seating }
@@ -7,12 +7,13 @@ import ./plan { Plan }
 import ./promises {
   booked_until, comes_before, could_use, holds_from_school, holds_place, is_fair_week, is_outranked,
   is_present, keeps_turns_whole, occupied, places_within_reach, present_weeks_from, still_owed,
-  time_to_spare, turn_length, wish_left,
+  time_to_spare, turn_length, wish_left, run_length, entered_weeks, has_prerequisites, weeks_spent,
 }
-import ./workshop { Workshop }
+import ./workshop { Turn, Workshop }
 
 // Rule 11, for required turns. One that's still too short goes on in the next week at work, unless
-// it has completed the requirement, or someone else with no time to spare has a place there.
+// it has completed the requirement, or someone else with no time to spare has a place there. Only
+// a turn from before the start can also end because the entries left no way to carry it on.
 pub proof fn no_required_turn_is_cut_short(
   plan: Plan,
   week: Size,
@@ -32,17 +33,85 @@ pub proof fn no_required_turn_is_cut_short(
 
   claim plan.required[week][apprentice] == department
     or still_owed(plan.shop, past, apprentice, department) <= 0
-    or any other, seat in plan.required[week] {
-      other != apprentice
-        and time_to_spare(plan.shop, past, other) <= 0
-        and (seat == department or holds_from_school(plan.shop, past, other, department))
-    }
+    or is_needed_by_another(plan, week, apprentice, department)
+    or (is_from_before_start(plan.shop, past, apprentice, department)
+      and not is_possible_turn(plan.shop, apprentice, department))
 
   if plan.required[week][apprentice] != department
-      and still_owed(plan.shop, past, apprentice, department) > 0 {
+      and still_owed(plan.shop, past, apprentice, department) > 0
+      and (not is_from_before_start(plan.shop, past, apprentice, department)
+        or is_possible_turn(plan.shop, apprentice, department)) {
     turn_was_allowed(plan.shop, past, apprentice, department)
     unhurried_holders_fit(plan.shop, past, department)
     holders_only_yield_to_the_pressed(plan.shop, past, plan.required[week], apprentice, department)
+  }
+}
+
+// Someone else, with no time to spare, has a place there that week or holds one from school.
+pub spec fn is_needed_by_another(
+  plan: Plan,
+  week: Size,
+  apprentice: Size,
+  department: Size,
+) -> Bool {
+  week < plan.required.size and any other, seat in plan.required[week] {
+    other != apprentice
+      and time_to_spare(plan.shop, plan.required[..week], other) <= 0
+      and (seat == department
+        or holds_from_school(plan.shop, plan.required[..week], other, department))
+  }
+}
+
+// The apprentice's turn has lasted longer than all their planned weeks there.
+pub spec fn is_from_before_start(
+  shop: Workshop,
+  past: [Seating],
+  apprentice: Size,
+  department: Size,
+) -> Bool {
+  turn_length(shop, past, apprentice, department) > weeks_spent(past, apprentice, department)
+}
+
+// At the start, the apprentice has completed the department's prerequisites, and it has a place for
+// each of its holders. Otherwise rule 1 or rule 3 may end the turn.
+pub spec fn is_possible_turn(shop: Workshop, apprentice: Size, department: Size) -> Bool {
+  has_prerequisites(shop, [], apprentice, department)
+    and shop.departments[department].places > 0
+    and holders_at_start(shop, department) <= shop.departments[department].places
+}
+
+pub spec fn holders_at_start(shop: Workshop, department: Size) -> Int {
+  range_list(0, shop.apprentices.size).count(each => holds_place(shop, [], each, department))
+}
+
+// Rule 13, by what was entered. A turn that's too short, or would leave a short rest, goes on in
+// the first week at work, unless someone else with no time to spare has a place there.
+pub proof fn the_current_turn_is_carried_on(plan: Plan, week: Size, apprentice: Size, turn: Turn) {
+  require apprentice < plan.shop.apprentices.size
+
+  spec entry = plan.shop.apprentices[apprentice]
+
+  require entry.current_turn == turn, is_possible_turn(plan.shop, apprentice, turn.department)
+  require entry.owed[turn.department] > 0
+  require min(turn.weeks, entry.owed[turn.department])
+    < plan.shop.departments[turn.department].shortest_turn
+  require is_present(entry, week), every earlier in 0..week { not is_present(entry, earlier) }
+
+  claim plan.required[week][apprentice] == turn.department
+    or is_needed_by_another(plan, week, apprentice, turn.department)
+
+  spec past = plan.required[..week]
+  school_changes_nothing(plan.shop, past, apprentice, turn.department)
+  if plan.required[week][apprentice] != turn.department {
+    turn_was_allowed(plan.shop, past, apprentice, turn.department)
+    unhurried_holders_fit(plan.shop, past, turn.department)
+    holders_only_yield_to_the_pressed(
+      plan.shop,
+      past,
+      plan.required[week],
+      apprentice,
+      turn.department,
+    )
   }
 }
 
@@ -61,7 +130,7 @@ pub proof fn no_elective_turn_is_cut_short(
   spec past = plan.elective[..week]
 
   require 0
-    < turn_length(plan.shop, past, apprentice, department)
+    < run_length(plan.shop, past, apprentice, department, at_start: 0)
     < plan.shop.departments[department].shortest_turn
   require wish_left(plan.shop, past, apprentice, department) > 0
 

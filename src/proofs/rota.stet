@@ -58,15 +58,10 @@ proof fn in_order_is_fair(
 ) {
   require is_handed_out(shop, past, queue, standings, choices, capacity, given, seating)
   require holds.spares_held_places(given, queue, standings, choices, capacity)
-  require every week, earlier in past { is_fair_week(shop, past[..week], earlier) }
   claim is_fair_week(shop, past, seating)
 
   prove every apprentice, seat in seating {
     if seat is some(department) { could_use(shop, past, apprentice, department) }
-  } by {
-    if seat is some(department) {
-      prerequisites_stay_completed(shop, past, apprentice, department)
-    }
   }
 
   prove every apprentice in 0..seating.size {
@@ -106,25 +101,6 @@ proof fn in_order_is_fair(
         and standings[each].hold != department
         and is_before(queue, each, apprentice),
     )
-  }
-}
-
-proof fn prerequisites_stay_completed(
-  shop: Workshop,
-  past: [Seating],
-  apprentice: Size,
-  department: Size,
-) {
-  require every week, earlier in past { is_fair_week(shop, past[..week], earlier) }
-  require department < shop.departments.size
-  claim if turn_length(shop, past, apprentice, department) > 0 {
-    every earlier in shop.departments[department].prerequisites {
-      still_owed(shop, past, apprentice, earlier) <= 0
-    }
-  }
-
-  if not past.is_empty() {
-    prerequisites_stay_completed(shop, past[..past.size - 1], apprentice, department)
   }
 }
 

@@ -7,15 +7,32 @@ spec fn are_fair(shop: Workshop, past: [Seating]) -> Bool {
 
 proof fn turn_was_allowed(shop: Workshop, past: [Seating], apprentice: Size, department: Size) {
   require are_fair(shop, past), department < shop.departments.size
-  claim if turn_length(shop, past, apprentice, department) > 0 {
+  claim if turn_length(shop, past, apprentice, department) > 0
+      and (not is_from_before_start(shop, past, apprentice, department)
+        or is_possible_turn(shop, apprentice, department)) {
     shop.departments[department].places > 0
-      and every earlier in shop.departments[department].prerequisites {
-        still_owed(shop, past, apprentice, earlier) <= 0
-      }
+      and has_prerequisites(shop, past, apprentice, department)
   }
 
   if not past.is_empty() {
     turn_was_allowed(shop, past[..past.size - 1], apprentice, department)
+  }
+}
+
+proof fn school_changes_nothing(
+  shop: Workshop,
+  past: [Seating],
+  apprentice: Size,
+  department: Size,
+) {
+  require are_fair(shop, past), apprentice < shop.apprentices.size
+  require every week in 0..past.size { not is_present(shop.apprentices[apprentice], week) }
+  claim turn_length(shop, past, apprentice, department)
+    == entered_weeks(shop, apprentice, department)
+  claim weeks_spent(past, apprentice, department) == 0
+
+  if not past.is_empty() {
+    school_changes_nothing(shop, past[..past.size - 1], apprentice, department)
   }
 }
 
@@ -33,33 +50,51 @@ spec fn unhurried_holders(shop: Workshop, past: [Seating], department: Size) -> 
     .count(each => is_unhurried_holder(shop, past, each, department))
 }
 
-// A department can have more holders than places, but not counting only those with time to spare.
+// A department can have more holders than places, but not counting only those with time to spare,
+// unless too many were entered and no other has joined them.
+spec fn do_holders_fit(shop: Workshop, past: [Seating], department: Size) -> Bool {
+  if department >= shop.departments.size { return false }
+  places = shop.departments[department].places
+  unhurried_holders(shop, past, department) <= places
+    or (holders_at_start(shop, department) > places and every each in 0..shop.apprentices.size {
+      if is_unhurried_holder(shop, past, each, department) {
+        is_from_before_start(shop, past, each, department)
+      }
+    })
+}
+
 proof fn unhurried_holders_fit(shop: Workshop, past: [Seating], department: Size) {
   require are_fair(shop, past), department < shop.departments.size
-  claim unhurried_holders(shop, past, department) <= shop.departments[department].places
+  claim do_holders_fit(shop, past, department)
 
   if past.last() is some(seating) {
     unhurried_holders_fit(shop, past[..past.size - 1], department)
     they_still_fit(shop, past[..past.size - 1], seating, department)
     prove past[..past.size - 1] + [seating] == past
+  } else {
+    prove past == []
+    prove unhurried_holders(shop, past, department) <= holders_at_start(shop, department)
   }
 }
 
 // Someone with time to spare only joins them once all the holders have a place.
 proof fn they_still_fit(shop: Workshop, past: [Seating], seating: Seating, department: Size) {
   require is_fair_week(shop, past, seating), department < shop.departments.size
-  require unhurried_holders(shop, past, department) <= shop.departments[department].places
+  require do_holders_fit(shop, past, department)
 
   spec later = past + [seating]
-  claim unhurried_holders(shop, later, department) <= shop.departments[department].places
+  claim do_holders_fit(shop, later, department)
 
   spec everyone = range_list(0, shop.apprentices.size)
   prove every each in 0..seating.size {
     if is_unhurried_holder(shop, later, each, department) {
       time_to_spare(shop, past, each) > 0
         and (seating[each] == department or holds_from_school(shop, past, each, department))
+        and is_from_before_start(shop, later, each, department)
+          == is_from_before_start(shop, past, each, department)
     }
   } by {
+    a_week_later(shop, past, seating, each, department, entered_weeks(shop, each, department))
     spare_time_never_grows(shop, past, seating, each)
   }
 
@@ -81,6 +116,14 @@ proof fn they_still_fit(shop: Workshop, past: [Seating], seating: Seating, depar
         each => holds_from_school(shop, past, each, department)
           and comes_before(shop, past, department, each, newcomer)
       )
+  } else {
+    prove every each in 0..seating.size {
+      if is_unhurried_holder(shop, later, each, department) {
+        is_unhurried_holder(shop, past, each, department)
+      }
+    }
+
+    prove unhurried_holders(shop, later, department) <= unhurried_holders(shop, past, department)
   }
 }
 
@@ -90,13 +133,14 @@ proof fn a_week_later(
   seating: Seating,
   apprentice: Size,
   department: Size,
+  at_start: Size,
 ) {
   require apprentice < seating.size, apprentice < shop.apprentices.size
 
-  spec length = turn_length(shop, past, apprentice, department)
+  spec length = run_length(shop, past, apprentice, department, at_start)
   spec is_there = seating[apprentice] == department
   spec is_at_work = is_present(shop.apprentices[apprentice], past.size)
-  claim turn_length(shop, past + [seating], apprentice, department)
+  claim run_length(shop, past + [seating], apprentice, department, at_start)
     == if not is_at_work { length } else if is_there { length + 1 } else { 0 }
   claim promises.weeks_spent(past + [seating], apprentice, department)
     == promises.weeks_spent(past, apprentice, department) + Int(is_there)
@@ -141,7 +185,10 @@ proof fn holders_only_yield_to_the_pressed(
     could_use(shop, past, holder, department),
     holds_place(shop, past, holder, department)
   require seating[holder] != department, shop.departments[department].places > 0
-  require unhurried_holders(shop, past, department) <= shop.departments[department].places
+  require if is_unhurried_holder(shop, past, holder, department) {
+    unhurried_holders(shop, past, department) <= shop.departments[department].places
+  }
+
   claim any other, seat in seating {
     other != holder
       and time_to_spare(shop, past, other) <= 0
@@ -202,7 +249,7 @@ spec fn is_enough_booked(
   apprentice: Size,
   department: Size,
 ) -> Bool {
-  length = turn_length(shop, past, apprentice, department)
+  length = run_length(shop, past, apprentice, department, at_start: 0)
   department < shop.departments.size
     and ((length == 0 and booked_until(shop, past, apprentice, department) <= past.size)
       or weeks_booked(shop, past, apprentice, department) >= min(
@@ -242,5 +289,5 @@ proof fn enough_stays_booked(
   require is_enough_booked(shop, past, apprentice, department)
   claim is_enough_booked(shop, past + [seating], apprentice, department)
 
-  a_week_later(shop, past, seating, apprentice, department)
+  a_week_later(shop, past, seating, apprentice, department, at_start: 0)
 }
