@@ -70,10 +70,6 @@ proof fn unhurried_holders_fit(shop: Workshop, past: [Seating], department: Size
   if past.last() is some(seating) {
     unhurried_holders_fit(shop, past[..past.size - 1], department)
     they_still_fit(shop, past[..past.size - 1], seating, department)
-    prove past[..past.size - 1] + [seating] == past
-  } else {
-    prove past == []
-    prove unhurried_holders(shop, past, department) <= holders_at_start(shop, department)
   }
 }
 
