@@ -34,6 +34,7 @@ It exits with 0 if every requirement is met, 1 if the plan misses some, 2 for wr
 | `completed` (optional) | The weeks already spent in each department, which is how the years differ |
 | `school` (optional) | Absences, each with a first and a last day. One day of absence takes its whole week |
 | `wishes` (optional) | Extra weeks in departments, with the favorite first |
+| `current_turn` (optional): `department`, `weeks` | The required turn that they were in during their last week at work before the start, and the weeks at work that it has lasted. Those have to be from 1 to what `completed` gives for that department |
 
 ### Shortest turns
 A *turn* is an apprentice's consecutive weeks at work in one department. Trade school pauses it, and doesn't count towards it.
@@ -48,6 +49,18 @@ Someone in a required turn *holds* their place until the turn has lasted the sho
 An elective is given for the shortest turn, or for what's left of the wish if that's less. It only begins if all of it fits, and is then never broken. A wish that doesn't fit is passed over for the next.
 
 **Shortest turns can cost required weeks.** A place that stays empty during school trains nobody, and a holder keeps out someone whose exam is nearer until that apprentice has no time to spare. So a workshop that meets every requirement without them may miss some with them. The advice plans with the shortest turns, and counts a held place as filled.
+
+### Planning again in the middle of a turn
+A new plan only knows who is in the middle of a turn if you enter it:
+
+    {"name": "Ann", "exam": "2027-04-07", "completed": {"Turning": 6, "Welding": 2},
+     "current_turn": {"department": "Welding", "weeks": 2}}
+
+The turn's weeks are also in `completed`, and don't lower what's owed a second time. Elective turns can't be entered.
+
+From the first week on, Ann holds her place in Welding like any other holder. So she carries on there, and if the plan starts with her trade school, her place stays empty. If her first week at work is a required one in Welding, it's the third week of the same turn. The plan shows nothing before the start, and for ties nobody counts as placed in the week before it.
+
+Someone holds nothing if they owe nothing there, have no week at work left, or still owe one of the department's prerequisites. If a department has more holders than places, its places go in the order above.
 
 ## The library
 The modules in src/, apart from main.stet, do no input or output. From a file beside them:
@@ -72,21 +85,22 @@ pub fn show(entered: Entries) {
 The proofs begin at the `Entries`, once the JSON has been read, and end at the individual plans and the `Shortages`, before they're written as text. They're about runs that finish without a panic.
 
 **The entries** (src/meaning.stet and `Workshop.new`)
-- The `Workshop` has the places, shortest turns, prerequisites, exams, weeks of trade school, wishes and weeks owed that were entered.
-- Entries are refused if they have a wrong start, name, shortest turn, prerequisite, exam or absence, as NOTES.md lists them. Any others are accepted, or refused as a circle of prerequisites. Finding those circles is only tested.
+- The `Workshop` has the places, shortest turns, prerequisites, exams, weeks of trade school, wishes, current turns and weeks owed that were entered.
+- Entries are refused if they have a wrong start, name, shortest turn, prerequisite, exam, absence or current turn, as NOTES.md lists them. Any others are accepted, or refused as a circle of prerequisites. Finding those circles is only tested.
 
 **The individual plans,** by the names and dates that were entered (src/harms.stet and src/dated.stet)
 - No department has more apprentices than places on any day, and nobody is in two at once.
 - Nobody is placed on a day of trade school, or from the day of their exam on.
 - The prerequisites that a department lists are completed in earlier weeks, for electives too.
-- In each department, an apprentice's planned and missed weeks add up to exactly the required weeks that they hadn't completed.
+- In each department, an apprentice's planned and missed weeks add up to exactly the required weeks that they hadn't completed. So a current turn's weeks count only once.
 - Each plan shows exactly what the weekly tables hold, for every week from the start until the week of the exam.
 
 **The weekly tables** of every `Plan` (src/plan.stet, src/whole_turns.stet and src/promises.stet)
 - Nobody is placed in a week that has a day of their trade school, or from the week of their exam on.
 - An apprentice who is at work only loses the place that they hold if that department is full, and only goes without a required turn if every department that they could use is. Each of those places went to someone, at work or at school, who comes before them: by the five groups above, then by less time to spare, then by the ties in NOTES.md. Nobody gets a place that's held for someone at school who comes before them.
 - Someone only takes a place that another holds if, in every department that they could use, the places that nobody holds went to more urgent apprentices.
-- A required turn that's shorter than the shortest turn goes on in the next week at work, unless it has completed the requirement, or someone else with no time to spare has a place there that week or holds one from school.
+- A required turn that's shorter than the shortest turn goes on in the next week at work, unless it has completed the requirement, or someone else with no time to spare has a place there that week or holds one from school. One from before the start may also end if, at the start, a prerequisite was owed, or the department had no places or more holders than places.
+- In these rules, a current turn is counted on from its entered weeks, and is held like one that the plan began, unless a prerequisite is owed. So if it's too short or would leave a short rest, it goes on in the first week at work, with the same exceptions.
 - An elective turn is never shorter than the shortest turn, unless it completes the wish. It only begins if the apprentice has time for all of it, and the department has a place for electives in each week from its first to its last. It then goes on in each week at work.
 - If an apprentice could have covered a requirement with an elective's place, then they have a required turn that week. If that turn is in another department and they will miss a requirement, the elective's department still has an empty place for them, one for each such apprentice. It also has one for each of its holders who is at school.
 - Electives go only to those who wished for them, for no more weeks than they wished. A free apprentice who may enter a department, still wishes for it and has time for a whole turn, only goes without an elective if, in some week of that turn, each of its places is taken, held for someone at school, or kept for a different apprentice who will miss a requirement, could train there and isn't in it.
@@ -108,15 +122,17 @@ The proofs begin at the `Entries`, once the JSON has been read, and end at the i
 - Writing the text (src/report.stet). Generated reports are read back and compared.
 - Which department an apprentice gets when several have room, and moving them so that someone else can train too, or needn't take a held place. One test is that juniors with time to wait cost a class with one exam date nothing.
 - That every department that would help on its own is named, with the fewest places, that no number in the last list can be lowered, and that its places are used or held. That last one has a rare exception, which is under Limits.
+- That planning again from any week, with the current turns entered, begins with the same holders as the first plan had then.
 - That consecutive weeks of one activity make a single line.
 - That the program always finishes, and doesn't panic. In particular, it's checked at run time that enough places do prevent all that can be prevented, and the program panics if they don't.
 
-Generated workshops of up to nine departments and 24 apprentices, with and without shortest turns, are also audited from their entries to their individual plans, and their advice is followed.
+Generated workshops of up to nine departments and 24 apprentices, with and without shortest turns, are also audited from their entries to their individual plans, and their advice is followed. So are smaller ones with current turns.
 
 ## Limits
 - An exam that is 520 weeks or more after the start is refused. A mistyped year that's nearer than that is planned as entered.
 - The planner doesn't try every possible plan, so it can miss a week that a cleverer arrangement would fit in. Of 500 tight test workshops that have a complete plan, it finds one for 495. Its advice is about its own plans, so it can ask for places that a cleverer plan wouldn't need, and an added place that it didn't advise can even make it miss more.
 - When apprentices are only moved for the next exam (see NOTES.md), a move that would help one of those is now and then overlooked. That's because the place that an earlier move freed goes to someone more urgent.
+- Nobody is moved from an open place to a held one so that another can train, not even someone with no time to spare, who could take it. That can cost the other apprentice a week, even one who has no time to spare either.
 - Weeks owed in a department with no places still count against the time to spare. So someone who can't use those weeks can take a place from someone who then misses it.
 - The last list may name a place that would stay empty, when no better list is found. Such a place helps by changing the planner's choices, so the list still works. That happens in about 1 of 15,000 small, tight workshops.
 - Names that differ only in an invisible character are different names, though they print alike. That also goes for the names that a department can't have.
