@@ -88,30 +88,38 @@ The proofs begin at the `Entries`, once the JSON has been read, and end at the i
 - The `Workshop` has the places, shortest turns, prerequisites, exams, weeks of trade school, wishes, current turns and weeks owed that were entered.
 - Entries are refused if they have a wrong start, name, shortest turn, prerequisite, exam, absence or current turn, as NOTES.md lists them. Any others are accepted, or refused as a circle of prerequisites. Finding those circles is only tested.
 
-**The individual plans,** by the names and dates that were entered (src/harms.stet and src/dated.stet)
+**The individual plans,** by the names and dates that were entered (src/harms.stet, src/dated.stet and src/plan.stet)
 - No department has more apprentices than places on any day, and nobody is in two at once.
-- Nobody is placed on a day of trade school, or from the day of their exam on.
+- Nobody is placed in a week that has a day of their trade school, or from the week of their exam on.
 - The prerequisites that a department lists are completed in earlier weeks, for electives too.
 - In each department, an apprentice's planned and missed weeks add up to exactly the required weeks that they hadn't completed. So a current turn's weeks count only once.
-- Each plan shows exactly what the weekly tables hold, for every week from the start until the week of the exam.
+- Each plan covers every week from the start until the week of the exam, and shows exactly the turns that the rules below are about.
 
-**The weekly tables** of every `Plan` (src/plan.stet, src/whole_turns.stet and src/promises.stet)
-- Nobody is placed in a week that has a day of their trade school, or from the week of their exam on.
-- An apprentice who is at work only loses the place that they hold if that department is full, and only goes without a required turn if every department that they could use is. Each of those places went to someone, at work or at school, who comes before them: by the five groups above, then by less time to spare, then by the ties in NOTES.md. Nobody gets a place that's held for someone at school who comes before them.
-- Someone only takes a place that another holds if, in every department that they could use, the places that nobody holds went to more urgent apprentices.
-- A required turn that's shorter than the shortest turn goes on in the next week at work, unless it has completed the requirement, or someone else with no time to spare has a place there that week or holds one from school. One from before the start may also end if, at the start, a prerequisite was owed, or the department had no places or more holders than places.
-- In these rules, a current turn is counted on from its entered weeks, and is held like one that the plan began, unless a prerequisite is owed. So if it's too short or would leave a short rest, it goes on in the first week at work, with the same exceptions.
-- An elective turn is never shorter than the shortest turn, unless it completes the wish. It only begins if the apprentice has time for all of it, and the department has a place for electives in each week from its first to its last. It then goes on in each week at work.
+**Required turns** (src/plan.stet, src/whole_turns.stet and src/promises.stet)
+
+These rules are about who comes first. Which department someone gets, and who is moved to make room, is only tested.
+- An apprentice at work only goes without a required turn if every department that they could use is full. A holder at work only loses their place if that department is full.
+- In both cases, each place there went to someone who comes before them, or is held for such a person at school. The order is by the five groups above, then by less time to spare, then by the ties in NOTES.md.
+- Nobody gets a place that's held for someone at school who comes before them.
+- Someone only takes another's held place if, in every department that they could use, the places that nobody holds went to more urgent apprentices. It isn't proved that those couldn't have been moved, and REVIEWS.md has a case where they could.
+- A turn that's still shorter than the shortest turn goes on in the next week at work, unless it has completed the requirement, or someone else with no time to spare has a place there that week or holds one from school.
+- A current turn counts on from its entered weeks, and is held like one that the plan began. So if it's too short or would leave a short rest, it goes on in the first week at work, with the same exceptions. It may also end if, at the start, a prerequisite is owed, or the department has no places or more holders than places.
+
+**Electives** (the same files)
+
+An apprentice is *waiting* for a department if they could begin a turn there that week. That is, they still wish for it, have completed its prerequisites, are at work and in no other turn, and have time for the whole turn. Electives from before the start don't count in these rules.
+- Electives go only to those who wished for them, for no more weeks than they wished.
+- A turn only begins if the apprentice has time for all of it, and the department has a place for electives in each week from its first to its last. It then goes on in each week at work, and is only shorter than the shortest turn if it completes the wish.
 - If an apprentice could have covered a requirement with an elective's place, then they have a required turn that week. If that turn is in another department and they will miss a requirement, the elective's department still has an empty place for them, one for each such apprentice. It also has one for each of its holders who is at school.
-- Electives go only to those who wished for them, for no more weeks than they wished. A free apprentice who may enter a department, still wishes for it and has time for a whole turn, only goes without an elective if, in some week of that turn, each of its places is taken, held for someone at school, or kept for a different apprentice who will miss a requirement, could train there and isn't in it.
-- A free apprentice gets their highest wish that they could begin a turn of, unless in some week of that turn all its places for electives went to turns already under way, or to others who are ahead of them for that department. The same goes for each next wish. No other way of sharing the week that keeps this rule would give anyone a higher wish.
-- So someone who has had an elective in a department doesn't begin another turn there in a week when a free apprentice is passed over for it, if that apprentice has had none there in that earlier week or since. The exception is a turn that ends sooner than that apprentice's would. Electives elsewhere make no difference to that.
+- Someone who is waiting for a department only goes without an elective if it's full in some week of their turn. That counts the places that are held for someone at school, or kept empty for another apprentice as in the rule above.
+- Someone who is waiting for a department only gets a lower wish, or none, if in some week of their turn all its places for electives went to turns already under way, or to others who are ahead of them there. No other way of sharing the week that keeps this rule would give anyone a higher wish.
+- So nobody begins a second turn in a department while someone who has gone longer without one there is waiting for it, and gets a lower wish or none. The exception is a turn that ends sooner than theirs would.
 
 **The advice** (src/following.stet)
-- If you add the places of one "would prevent" line to the entries and plan again, the plans miss exactly that many weeks fewer.
-- If you add all those in the last list, they miss only the weeks that can't fit before the exams. No places would prevent those.
+- If you add the places of one "would prevent" line to the entries and plan again, the plans miss exactly that many weeks fewer in total. The weeks that are still missed may fall on other apprentices, even on one who missed none before.
+- If you add all the places in the last list, the plans miss only the weeks that can't fit before the exams. No places would prevent those.
 - The last list never has more places than a "would prevent" line that prevents as many weeks.
-- This holds because the program tries its advice before it gives it. What's proved is that such a trial misses the same weeks as the plans that you'd get.
+- The program tries its advice before it gives it. What's proved is that such a trial misses as many weeks as the plans that you'd get.
 
 **The command** (src/main.stet)
 - The plans and the advice that it reports are those of the workshop that it read, and the total that it passes to the closing lines is the sum of the plans' missed weeks.
@@ -120,8 +128,9 @@ The proofs begin at the `Entries`, once the JSON has been read, and end at the i
 ## What's only tested
 - Reading the JSON, and the wording of refusals. The proofs also take `unicode.name_key`'s word for which names are the same.
 - Writing the text (src/report.stet). Generated reports are read back and compared.
-- Which department an apprentice gets when several have room, and moving them so that someone else can train too, or needn't take a held place. One test is that juniors with time to wait cost a class with one exam date nothing.
-- That every department that would help on its own is named, with the fewest places, that no number in the last list can be lowered, and that its places are used or held. That last one has a rare exception, which is under Limits.
+- Which department an apprentice gets when several have room, and moving them so that someone else can train too, or needn't take a held place. Both kinds of move are sometimes overlooked (see Limits and REVIEWS.md). One test is that juniors with time to wait cost a class with one exam date nothing.
+- That a department is named, with the fewest places, whenever more places there alone would help and would be filled.
+- That no number in the last list can be lowered, and that its places are used or held. Limits gives a rare exception.
 - That planning again from any week, with the current turns entered, begins with the same holders as the first plan had then.
 - That consecutive weeks of one activity make a single line.
 - That the program always finishes, and doesn't panic. In particular, it's checked at run time that enough places do prevent all that can be prevented, and the program panics if they don't.
