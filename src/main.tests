@@ -165,6 +165,34 @@ test "a turn that's under way is planned with, in the advice too" with scenarios
   })
 }
 
+test "two holders with no time to spare take turns in one place" with scenarios {
+  input = `{"start": "2027-01-11", "departments": [`
+    + `{"name": "Welding", "places": 1, "required_weeks": 4, "shortest_turn": 4}],`
+    + `"apprentices": [{"name": "Ann", "exam": "2027-02-24", "completed": {"Welding": 1},`
+    + `"current_turn": {"department": "Welding", "weeks": 1},`
+    + `"school": [{"from": "2027-01-11", "to": "2027-01-15"},`
+    + `{"from": "2027-01-18", "to": "2027-01-22"}, {"from": "2027-01-25", "to": "2027-01-29"}]},`
+    + `{"name": "Ben", "exam": "2027-02-24", "completed": {"Welding": 1},`
+    + `"current_turn": {"department": "Welding", "weeks": 1},`
+    + `"school": [{"from": "2027-02-01", "to": "2027-02-05"},`
+    + `{"from": "2027-02-08", "to": "2027-02-12"}, {"from": "2027-02-15", "to": "2027-02-19"}]}]}`
+  stdout = """
+    Ann, exam on 2027-02-24
+      2027-01-11 to 2027-01-31  3  trade school
+      2027-02-01 to 2027-02-21  3  Welding
+
+    Ben, exam on 2027-02-24
+      2027-01-11 to 2027-01-31  3  Welding
+      2027-02-01 to 2027-02-21  3  trade school
+
+    Every requirement is met.
+
+    """
+  with_tool(() => {
+    expect run_command("", input: input) == CommandResult { stdout }
+  })
+}
+
 test "wrong input exits with 2, and prints no plan" with scenarios {
   with_tool(() => {
     expect run_command("x") == refusal(`"x": no such file or folder`)
