@@ -166,3 +166,27 @@ pub proof fn no_exam_yields_to_time_to_spare(
 
   prove is_outranked(plan.shop, past, plan.required[week], waiting, department)
 }
+
+// A holder with no time to spare would miss every week that they wait, so they're never turned away
+// from their department while one of its places is empty.
+pub proof fn no_holder_falls_short_beside_an_empty_place(
+  plan: Plan,
+  week: Size,
+  holder: Size,
+  department: Size,
+) {
+  require week < plan.required.size
+
+  spec past = plan.required[..week]
+
+  require could_use(plan.shop, past, holder, department)
+  require holds_place(plan.shop, past, holder, department)
+  require time_to_spare(plan.shop, past, holder) <= 0
+
+  claim plan.required[week][holder] == department
+    or occupied(plan.required[week], department) == plan.shop.departments[department].places
+
+  if plan.required[week][holder] != department {
+    prove is_outranked(plan.shop, past, plan.required[week], holder, department)
+  }
+}
