@@ -23,7 +23,7 @@
 - A turn is an apprentice's consecutive weeks at work in one department. Trade school pauses it and doesn't count towards it. Required and elective weeks are separate turns, and completed weeks belong to none, apart from those of a `current_turn`.
 - A `current_turn` goes on, counted from its entered weeks, if the apprentice's first week at work is a required one in that department. Otherwise it ends there. It's never part of an elective turn.
 - Someone in a required turn holds their place until it has lasted the shortest turn, and while they owe fewer weeks there than that. The hold ends once they owe nothing there, or have no week at work left. A required turn may begin even if the exam will cut it short.
-- The order of places in a department is: its holders with no time to spare (zero weeks or less), at work or at school; others with no time to spare; its other holders at work; its other holders at school; everyone else. Within each group, less time to spare comes first.
+- The order of places in a department is: its holders with no time to spare (zero weeks or less) at work; such holders at school; others with no time to spare; its other holders at work; its other holders at school; everyone else. Within each group, less time to spare comes first.
 - Someone with no time to spare only takes a held place if they can't get another that week. Others are moved to find them one, whoever has the next exam, but nobody is moved from an open place to a held one.
 - A holder at work who gets no place there has ended that turn, and may train elsewhere that week. A holder at school whose place is taken is still a holder on their return.
 - An elective turn is for the shortest turn, or what's left of the wish if that's less. The apprentice has time for it if they have that many weeks at work before the exam, with no required turn among them. It takes its place from its first week to its last, school weeks included. A place that's held for someone at school isn't one for electives.

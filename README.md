@@ -40,11 +40,12 @@ It exits with 0 if every requirement is met, 1 if the plan misses some, 2 for wr
 A *turn* is an apprentice's consecutive weeks at work in one department. Trade school pauses it, and doesn't count towards it.
 
 Someone in a required turn *holds* their place until the turn has lasted the shortest turn, and also while they owe fewer weeks there than that. They aren't moved, and while they're at school their place stays empty. Exams still matter most, so each week a department's places go in this order:
-1. Its holders with no time to spare (zero weeks or less), at work or at school.
-2. Others with no time to spare. They only take a held place if they can't get another that week.
-3. Its other holders who are at work.
-4. Its other holders who are at school.
-5. Everyone else.
+1. Its holders with no time to spare (zero weeks or less) who are at work.
+2. Its holders with no time to spare who are at school.
+3. Others with no time to spare. They only take a held place if they can't get another that week.
+4. Its other holders who are at work.
+5. Its other holders who are at school.
+6. Everyone else.
 
 An elective is given for the shortest turn, or for what's left of the wish if that's less. It only begins if all of it fits, and is then never broken. A wish that doesn't fit is passed over for the next.
 
@@ -99,8 +100,9 @@ The proofs begin at the `Entries`, once the JSON has been read, and end at the i
 
 These rules are about who comes first. Which department someone gets, and who is moved to make room, is only tested.
 - An apprentice at work only goes without a required turn if every department that they could use is full. A holder at work only loses their place if that department is full.
-- In both cases, each place there went to someone who comes before them, or is held for such a person at school. The order is by the five groups above, then by less time to spare, then by the ties in NOTES.md.
+- In both cases, each place there went to someone who comes before them, or is held for such a person at school. The order is by the six groups above, then by less time to spare, then by the ties in NOTES.md.
 - Nobody gets a place that's held for someone at school who comes before them.
+- A holder at work with no time to spare never loses their place while one in that department stays empty.
 - Someone only takes another's held place if, in every department that they could use, the places that nobody holds went to more urgent apprentices. It isn't proved that those couldn't have been moved, and REVIEWS.md has a case where they could.
 - A turn that's still shorter than the shortest turn goes on in the next week at work, unless it has completed the requirement, or someone else with no time to spare has a place there that week or holds one from school.
 - A current turn counts on from its entered weeks, and is held like one that the plan began. So if it's too short or would leave a short rest, it goes on in the first week at work, with the same exceptions. It may also end if, at the start, a prerequisite is owed, or the department has no places or more holders than places.

@@ -106,11 +106,12 @@ fn room(
 ) -> Room {
   is_holder = people.map(each => each.holds(department, week, given))
   order = List.filled_by(people.size, number => {
+    is_away = people[number].does(week) is :school
     group = match (is_holder[number], ranks[number].0 <= 0) {
-      (true, true) => 1
-      (false, true) => 2
-      (true, false) => if people[number].does(week) is :school { 4 } else { 3 }
-      (false, false) => 5
+      (true, true) => if is_away { 2 } else { 1 }
+      (false, true) => 3
+      (true, false) => if is_away { 5 } else { 4 }
+      (false, false) => 6
     }
 
     (group, ranks[number])
@@ -164,7 +165,7 @@ fn audit_required(people: [Person], week: Size, given: Entries, moves: Moves) {
     }
 
     could_take_held_place = ranks[number].0 <= 0
-      and each.usable_departments(week, given).any(at => rooms[at].order.any(it => it.0 is 3 | 4))
+      and each.usable_departments(week, given).any(at => rooms[at].order.any(it => it.0 is 4 | 5))
     may_displace =
       moves is :for_anyone or each.weeks.size == next_exam_week or could_take_held_place
 

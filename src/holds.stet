@@ -41,25 +41,29 @@ pub fn hand_out(
   own_places = standings.map(each => each.own_place())
   pressed = standings.map(each => each.is_pressed())
   at_work = standings.map(each => each.is_at_work)
+  pressed_at_work = standings.map(each => each.is_pressed() and each.is_at_work)
   still_held = weak_holds(standings, places.size)
 
-  week.allot(queue, pressed, own_places, unreserved)
+  // Holders with no time to spare come first, those at work and then those at school.
+  week.allot(queue, pressed_at_work, own_places, unreserved)
   prove is_in_order_up_to(1, week, queue, standings, choices)
+  week.allot(queue, pressed, own_places, unreserved)
+  prove is_in_order_up_to(2, week, queue, standings, choices)
   spec first = week
 
   // Others with no time to spare only take a held place if they can't get another.
   week.allot(queue, pressed, choices, still_held)
   spec second = week
   week.allot(queue, pressed, choices, unreserved)
-  prove is_in_order_up_to(2, week, queue, standings, choices)
+  prove is_in_order_up_to(3, week, queue, standings, choices)
 
   // The other holders follow, first those at work and then those at school.
   week.allot(queue, at_work, own_places, unreserved)
-  prove is_in_order_up_to(3, week, queue, standings, choices)
-  week.allot(queue, everyone, own_places, unreserved)
   prove is_in_order_up_to(4, week, queue, standings, choices)
-  week.allot(queue, everyone, choices, unreserved)
+  week.allot(queue, everyone, own_places, unreserved)
   prove is_in_order_up_to(5, week, queue, standings, choices)
+  week.allot(queue, everyone, choices, unreserved)
+  prove is_in_order_up_to(6, week, queue, standings, choices)
   prove is_in_order(week.seating, queue, standings, choices, places)
   proof held_places_come_last(
     first, second, week.seating, queue, standings, choices, pressed, still_held,
@@ -90,10 +94,10 @@ pub spec fn is_well_formed(
 
 pub spec fn group_of(standing: Standing, department: Size) -> Int {
   if standing.spare_weeks <= 0 {
-    return if standing.hold == department { 1 } else { 2 }
+    return if standing.hold != department { 3 } else if standing.is_at_work { 1 } else { 2 }
   }
 
-  if standing.hold != department { 5 } else if standing.is_at_work { 3 } else { 4 }
+  if standing.hold != department { 6 } else if standing.is_at_work { 4 } else { 5 }
 }
 
 pub spec fn goes_first(
@@ -229,7 +233,7 @@ pub fn propose(
       .filter(apprentice => not claims[apprentice].is_empty())
       .sorted_by(apprentice => {
         each = standings[apprentice]
-        (not each.is_pressed(), is_stranded[apprentice], not (each.is_pressed() or each.is_at_work))
+        (not each.is_pressed(), is_stranded[apprentice], not each.is_at_work)
       })
 
     in_held = matching.propose(claimants, claims, held, may_displace)

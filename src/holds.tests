@@ -8,19 +8,20 @@ fn newcomer(is_pressed: Bool = false) -> Standing {
   Standing { hold: none, is_at_work: true, spare_weeks: if is_pressed { 0 } else { 1 } }
 }
 
-test "a department's places go to its five groups in order, whatever the queue" {
+test "a department's places go to its six groups in order, whatever the queue" {
   standings = [
     newcomer(),
     holder(0, is_at_work: false),
     holder(0),
     newcomer(is_pressed: true),
-    holder(0, is_at_work: each(true, false), is_pressed: true),
+    holder(0, is_at_work: false, is_pressed: true),
+    holder(0, is_pressed: true),
   ]
 
   choices: List<Choices> = standings[..].map(it => if it.is_at_work { [0] } else { [] })
-  count = Size(each(0..=5))
-  expect hand_out(new_queue(5), standings, choices, places: [count])
-    == Seating.filled(5 - count, none) + Seating.filled(count, 0)
+  count = Size(each(0..=6))
+  expect hand_out(new_queue(6), standings, choices, places: [count])
+    == Seating.filled(6 - count, none) + Seating.filled(count, 0)
 }
 
 test "someone with no time to spare only takes a held place if they can't get another" {

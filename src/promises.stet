@@ -158,7 +158,7 @@ pub spec fn holders_at_school(shop: Workshop, past: [Seating], department: Size)
     .count(each => holds_from_school(shop, past, each, department))
 }
 
-// Which of the five groups the apprentice is in, for the department's places.
+// Which of the six groups the apprentice is in, for the department's places.
 pub spec fn priority_group(
   shop: Workshop,
   past: [Seating],
@@ -166,11 +166,12 @@ pub spec fn priority_group(
   department: Size,
 ) -> Int {
   is_holder = holds_place(shop, past, apprentice, department)
+  is_away = holds_from_school(shop, past, apprentice, department)
   if time_to_spare(shop, past, apprentice) <= 0 {
-    return if is_holder { 1 } else { 2 }
+    return if is_away { 2 } else if is_holder { 1 } else { 3 }
   }
 
-  if holds_from_school(shop, past, apprentice, department) { 4 } else if is_holder { 3 } else { 5 }
+  if is_away { 5 } else if is_holder { 4 } else { 6 }
 }
 
 // Whether `one` comes before `other` for the department's places.
