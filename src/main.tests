@@ -193,6 +193,90 @@ test "two holders with no time to spare take turns in one place" with scenarios 
   })
 }
 
+test "no place is kept for those who only miss a closed department" with scenarios {
+  input = `{"start": "2027-01-11", "departments": [`
+    + `{"name": "Turning", "places": 2, "required_weeks": 4},`
+    + `{"name": "Welding", "places": 2, "required_weeks": 4},`
+    + `{"name": "Forge", "places": 0, "required_weeks": 1}],`
+    + `"apprentices": [{"name": "Ann", "exam": "2027-04-07"},`
+    + `{"name": "Bob", "exam": "2027-04-07"},`
+    + `{"name": "Di", "exam": "2027-02-10", "completed": {"Turning": 4, "Welding": 4, "Forge": 1},`
+    + `"wishes": [{"department": "Welding", "weeks": 4}]}]}`
+  stdout = """
+    Ann, exam on 2027-04-07
+      2027-01-11 to 2027-02-07  4  Turning
+      2027-02-08 to 2027-03-07  4  Welding
+      2027-03-08 to 2027-04-04  4  no placement
+      MISSED                    1  Forge
+
+    Bob, exam on 2027-04-07
+      2027-01-11 to 2027-02-07  4  Turning
+      2027-02-08 to 2027-03-07  4  Welding
+      2027-03-08 to 2027-04-04  4  no placement
+      MISSED                    1  Forge
+
+    Di, exam on 2027-02-10
+      2027-01-11 to 2027-02-07  4  Welding (elective)
+
+    The plan misses 2 weeks of required training.
+    1 more place in Forge would prevent 2 weeks.
+    To prevent all that can be prevented (2 weeks), add:
+      1 more place in Forge
+
+    """
+  with_tool(() => {
+    expect run_command("", input: input) == CommandResult { exit_code: 1, stdout }
+  })
+}
+
+test "or one that needs it, but a place is still kept for anyone else who misses a week"
+    with scenarios {
+  input = `{"start": "2027-01-11", "departments": [`
+    + `{"name": "Turning", "places": 2, "required_weeks": 2},`
+    + `{"name": "Welding", "places": 2, "required_weeks": 2},`
+    + `{"name": "Forge", "places": 0, "required_weeks": 1},`
+    + `{"name": "Hardening", "places": 1, "required_weeks": 1, "prerequisites": ["Forge"]}],`
+    + `"apprentices": [{"name": "Ann", "exam": "2027-03-10"},`
+    + `{"name": "Bob", "exam": "2027-02-03", "completed": {"Forge": 1, "Hardening": 1}},`
+    + `{"name": "Di", "exam": "2027-01-27",`
+    + `"completed": {"Turning": 2, "Welding": 2, "Forge": 1, "Hardening": 1},`
+    + `"wishes": [{"department": "Welding", "weeks": 2}]},`
+    + `{"name": "Eva", "exam": "2027-01-27",`
+    + `"completed": {"Turning": 2, "Welding": 2, "Forge": 1, "Hardening": 1},`
+    + `"wishes": [{"department": "Welding", "weeks": 2}]}]}`
+  stdout = """
+    Ann, exam on 2027-03-10
+      2027-01-11 to 2027-01-24  2  Turning
+      2027-01-25 to 2027-02-07  2  Welding
+      2027-02-08 to 2027-03-07  4  no placement
+      MISSED                    1  Forge
+      MISSED                    1  Hardening
+
+    Bob, exam on 2027-02-03
+      2027-01-11 to 2027-01-24  2  Turning
+      2027-01-25 to 2027-01-31  1  Welding
+      MISSED                    1  Welding
+
+    Di, exam on 2027-01-27
+      2027-01-11 to 2027-01-17  1  Welding (elective)
+      2027-01-18 to 2027-01-24  1  no placement
+
+    Eva, exam on 2027-01-27
+      2027-01-11 to 2027-01-17  1  no placement
+      2027-01-18 to 2027-01-24  1  Welding (elective)
+
+    The plan misses 3 weeks of required training.
+    1 week can't fit before the exams, whatever the places.
+    1 more place in Forge would prevent 2 weeks.
+    To prevent all that can be prevented (2 weeks), add:
+      1 more place in Forge
+
+    """
+  with_tool(() => {
+    expect run_command("", input: input) == CommandResult { exit_code: 1, stdout }
+  })
+}
+
 test "wrong input exits with 2, and prints no plan" with scenarios {
   with_tool(() => {
     expect run_command("x") == refusal(`"x": no such file or folder`)
