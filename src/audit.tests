@@ -192,6 +192,13 @@ fn Person.usable_departments(self, week: Size, given: Entries) -> List<Size> {
     .filter(at => @could_use(given.departments[at], week, given))
 }
 
+// Any missed weeks are in departments that have no places, or need one that's never completed.
+fn Person.only_misses_closed(self, given: Entries) -> Bool {
+  given.departments
+    .filter(each => @missed.has(each.name))
+    .all(each => each.places == 0 or each.prerequisites.any(name => @missed.has(name)))
+}
+
 // The department's empty places, less those that are held or kept.
 fn elective_places(people: [Person], department: Department, week: Size, given: Entries) -> Int {
   var empty =
@@ -201,7 +208,7 @@ fn elective_places(people: [Person], department: Department, week: Size, given: 
       empty -= 1
     }
 
-    if each.missed.is_empty() or each.does(week) == :required(department.name) { continue }
+    if each.only_misses_closed(given) or each.does(week) == :required(department.name) { continue }
     if empty > 0 and each.could_use(department, week, given) { empty -= 1 }
   }
 

@@ -6,10 +6,10 @@ import ./dated {
 import ./electives
 import ./places { Seating }
 import ./promises {
-  booked_until, could_begin, could_use, elective_end, holders_at_school, is_best_sharing,
-  is_fair_elective_week, is_fair_week, is_passed_over, is_shared_in_turn, keeps_turns_whole,
-  last_week_in, misses_something, needs_kept_place, new_turns_over, occupied, total_weeks,
-  unbooked_places, weeks_spent,
+  booked_until, could_begin, could_use, elective_end, falls_behind, holders_at_school,
+  is_best_sharing, is_fair_elective_week, is_fair_week, is_passed_over, is_shared_in_turn,
+  keeps_turns_whole, last_week_in, needs_kept_place, new_turns_over, occupied, total_weeks,
+  still_owed, unbooked_places, weeks_spent,
 }
 import ./rota
 import ./workshop { Workshop }
@@ -168,11 +168,10 @@ spec fn Plan.empty_places(self, week: Size, department: Size) -> Int {
     - occupied(@elective[week], department)
 }
 
-// The apprentice will miss a requirement, and could cover a required week in the department, but
-// isn't in it.
+// The apprentice falls behind, and could cover a required week in the department, but isn't in it.
 spec fn Plan.is_left_out(self, apprentice: Size, week: Size, department: Size) -> Bool {
   week < @required.size
-    and misses_something(@shop, @required, apprentice)
+    and falls_behind(@shop, @required, apprentice)
     and could_use(@shop, @required[..week], apprentice, department)
     and not @is_in(apprentice, week, department)
 }
@@ -210,8 +209,8 @@ pub proof fn prerequisites_come_first(plan: Plan, apprentice: Size, week: Size, 
 }
 
 // Anyone who could have used an elective's place is covering a requirement that week. The
-// department also has an empty place for each of them who is elsewhere and will miss a requirement,
-// and for each of its holders who is at school.
+// department also has an empty place for each of them who is elsewhere and falls behind, and for
+// each of its holders who is at school.
 pub proof fn no_elective_takes_a_needed_place(
   plan: Plan,
   week: Size,
@@ -236,6 +235,32 @@ pub proof fn no_elective_takes_a_needed_place(
       department,
     )
   }
+}
+
+// Whatever else is closed, an empty place is kept for anyone who could have used an elective's
+// place, and goes on to miss a week in that very department.
+pub proof fn a_place_is_kept_where_a_week_is_missed(
+  plan: Plan,
+  week: Size,
+  department: Size,
+  other: Size,
+) {
+  require week < plan.elective.size, plan.elective[week].has(department)
+  require could_use(plan.shop, plan.required[..week], other, department)
+  require still_owed(plan.shop, plan.required, other, department) > 0
+  claim plan.required[week][other] == department
+    or plan.empty_places(week, department)
+      > holders_at_school(plan.shop, plan.required[..week], department)
+
+  prove every earlier in plan.shop.departments[department].prerequisites {
+    still_owed(plan.shop, plan.required, other, earlier) <= 0
+  } by {
+    prove plan.required == plan.required[..week] + plan.required[week..]
+  }
+
+  prove plan.shop.departments[department].places > 0
+  prove plan.required[week][other] == department
+    or needs_kept_place(plan.shop, plan.required, week, other, department)
 }
 
 proof fn the_outranked_leave_no_place(

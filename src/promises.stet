@@ -288,14 +288,17 @@ pub spec fn takes_held_places_last(shop: Workshop, past: [Seating], seating: Sea
 // In the terms below, `required` holds the required turns of the whole plan, and `past` the
 // electives of the weeks before the one in question.
 
-pub spec fn misses_something(shop: Workshop, required: [Seating], apprentice: Size) -> Bool {
+// The apprentice misses a week in a department that has places, and whose prerequisites they
+// complete.
+pub spec fn falls_behind(shop: Workshop, required: [Seating], apprentice: Size) -> Bool {
   any department in 0..shop.departments.size {
     still_owed(shop, required, apprentice, department) > 0
+      and shop.departments[department].places > 0
+      and has_prerequisites(shop, required, apprentice, department)
   }
 }
 
-// The apprentice will miss a requirement, and could train in the department that week, but has no
-// turn there.
+// The apprentice falls behind, and could train in the department that week, but has no turn there.
 pub spec fn needs_kept_place(
   shop: Workshop,
   required: [Seating],
@@ -307,7 +310,7 @@ pub spec fn needs_kept_place(
     and apprentice < required[week].size
     and required[week][apprentice] != department
     and could_use(shop, required[..week], apprentice, department)
-    and misses_something(shop, required, apprentice)
+    and falls_behind(shop, required, apprentice)
 }
 
 // The apprentice is free this week, may enter the department, and has weeks of a wish for it left.
