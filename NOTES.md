@@ -27,7 +27,7 @@
 - Someone with no time to spare only takes a held place if they can't get another that week. Others are moved to find them one, whoever has the next exam, but nobody is moved from an open place to a held one.
 - A holder at work who gets no place there has ended that turn, and may train elsewhere that week. A holder at school whose place is taken is still a holder on their return.
 - An elective turn is for the shortest turn, or what's left of the wish if that's less. The apprentice has time for it if they have that many weeks at work before the exam, with no required turn among them. It takes its place from its first week to its last, school weeks included. A place that's held for someone at school isn't one for electives.
-- Each week, a department keeps one empty place for each apprentice who will miss any requirement, could cover a required week there that week, and isn't placed in it. That's what "could use" means in rules 5 and 8. Someone who could use several departments has one place kept in each. A department with fewer empty places keeps them all, and any others go to electives.
+- Each week, a department keeps one empty place for each apprentice who falls behind, could cover a required week there that week, and isn't placed in it. That's what "could use" means in rules 5 and 8. To fall behind is to miss a week in any department that has places, and whose listed prerequisites the apprentice completes. Someone who could use several departments has one place kept in each. A department with fewer empty places keeps them all, and any others go to electives.
 - An apprentice who can't finish in any case still comes first, even if that costs a place to someone who would just have made it.
 - A department's weeks may be split, so someone with less time to spare can interrupt a turn that isn't held.
 - Each apprentice has one exam, by which all their required weeks are due.

@@ -1,5 +1,5 @@
 # Apprentice Department Turns
-Shares a workshop's training places among its apprentices, week by week. A contested place goes to whoever has the least *time to spare*: their weeks at work before their exam, less the weeks that they still owe. Someone who could train in several departments may be given another of them, so that one more apprentice can train that week. A department keeps one empty place for each apprentice who will miss a requirement and could train there that week, but is placed elsewhere. The places that are left go to wishes, as electives. Whoever has gone longest without an elective in a department is ahead for it, and a rotation breaks ties. A department can set a shortest turn, so that nobody is sent there for single weeks. You get a plan for each apprentice, and the departments where more places would prevent missed requirements.
+Shares a workshop's training places among its apprentices, week by week. A contested place goes to whoever has the least *time to spare*: their weeks at work before their exam, less the weeks that they still owe. Someone who could train in several departments may be given another of them, so that one more apprentice can train that week. A department keeps one empty place for each apprentice who will miss a requirement and could train there that week, but is placed elsewhere. It keeps none if all that they miss is in departments that have no places, or that list a prerequisite which they never complete. The places that are left go to wishes, as electives. Whoever has gone longest without an elective in a department is ahead for it, and a rotation breaks ties. A department can set a shortest turn, so that nobody is sent there for single weeks. You get a plan for each apprentice, and the departments where more places would prevent missed requirements.
 
 ## The command
     stet build
@@ -112,7 +112,7 @@ These rules are about who comes first. Which department someone gets, and who is
 An apprentice is *waiting* for a department if they could begin a turn there that week. That is, they still wish for it, have completed its prerequisites, are at work and in no other turn, and have time for the whole turn. Electives from before the start don't count in these rules.
 - Electives go only to those who wished for them, for no more weeks than they wished.
 - A turn only begins if the apprentice has time for all of it, and the department has a place for electives in each week from its first to its last. It then goes on in each week at work, and is only shorter than the shortest turn if it completes the wish.
-- If an apprentice could have covered a requirement with an elective's place, then they have a required turn that week. If that turn is in another department and they will miss a requirement, the elective's department still has an empty place for them, one for each such apprentice. It also has one for each of its holders who is at school.
+- If an apprentice could have covered a requirement with an elective's place, then they have a required turn that week. If that turn is in another department and they fall behind, the elective's department still has an empty place for them, one for each such apprentice. It also has one for each of its holders who is at school. To *fall behind* is to miss a week in a department that has places, and whose prerequisites they complete. Anyone who goes on to miss a week in the elective's own department has such a place.
 - Someone who is waiting for a department only goes without an elective if it's full in some week of their turn. That counts the places that are held for someone at school, or kept empty for another apprentice as in the rule above.
 - Someone who is waiting for a department only gets a lower wish, or none, if in some week of their turn all its places for electives went to turns already under way, or to others who are ahead of them there. No other way of sharing the week that keeps this rule would give anyone a higher wish.
 - So nobody begins a second turn in a department while someone who has gone longer without one there is waiting for it, and gets a lower wish or none. The exception is a turn that ends sooner than theirs would.

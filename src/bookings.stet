@@ -235,8 +235,8 @@ fn places_for_electives(required: Rota) -> List<List<Size>> {
   by_department
 }
 
-// The department's unfilled places, less one for each apprentice who will miss a requirement and
-// could train there, but has no turn there.
+// The department's unfilled places, less one for each apprentice who falls behind and could train
+// there, but has no turn there.
 fn vacant_places(required: Rota, week: Size, number: Size, owed: [List<u32>]) -> Size {
   proved require week < required.weeks.size, number < required.shop.departments.size
   proved require is_tally(required.shop, required.weeks[..week], owed)
@@ -251,9 +251,7 @@ fn vacant_places(required: Rota, week: Size, number: Size, owed: [List<u32>]) ->
 
     could_train =
       owed[at][number] > 0 and department.is_open_to(owed[at]) and apprentice.is_available(week)
-    if could_train and seating[at] != number and required.owed[at].any(weeks => weeks > 0) {
-      kept += 1
-    }
+    if could_train and seating[at] != number and required.owes_open_department(at) { kept += 1 }
   }
 
   max(required.unfilled_places(week, number) - kept, 0)

@@ -259,8 +259,15 @@ pub proof fn a_place_is_kept_where_a_week_is_missed(
   }
 
   prove plan.shop.departments[department].places > 0
-  prove plan.required[week][other] == department
-    or needs_kept_place(plan.shop, plan.required, week, other, department)
+
+  if plan.required[week][other] != department {
+    prove needs_kept_place(plan.shop, plan.required, week, other, department)
+    count_range(
+      range_list(0, plan.shop.apprentices.size),
+      each => needs_kept_place(plan.shop, plan.required, week, each, department),
+    )
+    prove range_list(0, plan.shop.apprentices.size)[other] == other
+  }
 }
 
 proof fn the_outranked_leave_no_place(

@@ -5,9 +5,10 @@ import ./backlog
 import ./holds { Standing }
 import ./places { Choices, Seating, headcount, headcounts, is_before, is_queue_of, new_queue }
 import ./promises {
-  comes_before, could_use, has_open_place, holders_at_school, holds_from_school, holds_place,
-  is_fair_week, is_more_urgent, is_outranked, is_present, occupied, places_within_reach,
-  present_weeks_from, still_owed, time_to_spare, total_weeks, turn_length, was_just_placed,
+  comes_before, could_use, falls_behind, has_open_place, holders_at_school, holds_from_school,
+  holds_place, is_fair_week, is_more_urgent, is_outranked, is_present, occupied,
+  places_within_reach, present_weeks_from, still_owed, time_to_spare, total_weeks, turn_length,
+  was_just_placed,
 }
 import ./workshop { Turn, Workshop }
 
@@ -155,11 +156,21 @@ pub spec fn Rota.is_settled(self) -> Bool {
 fn Rota.has_turns_to_give(self) -> Bool {
   claim result == not @is_settled()
 
-  for apprentice, owed in @owed {
-    if @weeks_left[apprentice] == 0 { continue }
-    for number, department in @shop.departments {
-      if owed[number] > 0 and department.places > 0 and department.is_open_to(owed) { return true }
-    }
+  for apprentice, weeks in @weeks_left {
+    if weeks != 0 and @owes_open_department(apprentice) { return true }
+  }
+
+  false
+}
+
+// The apprentice still owes weeks in a department that has places and is open to them.
+pub fn Rota.owes_open_department(self, apprentice: Size) -> Bool {
+  require apprentice < @owed.size
+  claim result == falls_behind(@shop, @weeks, apprentice)
+
+  owed = @owed[apprentice]
+  for number, department in @shop.departments {
+    if owed[number] > 0 and department.places > 0 and department.is_open_to(owed) { return true }
   }
 
   false
