@@ -277,6 +277,99 @@ test "or one that needs it, but a place is still kept for anyone else who misses
   })
 }
 
+test "someone with the next exam doesn't wait where a move makes room" with scenarios {
+  input = `{"start": "2027-01-11", "departments": [`
+    + `{"name": "Turning", "places": 2, "required_weeks": 2},`
+    + `{"name": "Welding", "places": 2, "required_weeks": 4},`
+    + `{"name": "Inspection", "places": 1, "required_weeks": 2}],`
+    + `"apprentices": [{"name": "Ada", "exam": "2027-02-24",`
+    + `"completed": {"Turning": 2, "Welding": 2, "Inspection": 2}},`
+    + `{"name": "Ben", "exam": "2027-02-10", "completed": {"Turning": 2, "Inspection": 2}},`
+    + `{"name": "Cem", "exam": "2027-02-10", "completed": {"Welding": 1, "Inspection": 2}},`
+    + `{"name": "Dee", "exam": "2027-02-10", "completed": {"Turning": 1, "Welding": 2}},`
+    + `{"name": "Eva", "exam": "2027-02-17", "completed": {"Turning": 1, "Welding": 1}}]}`
+  stdout = """
+    Ada, exam on 2027-02-24
+      2027-01-11 to 2027-02-07  4  no placement
+      2027-02-08 to 2027-02-21  2  Welding
+
+    Ben, exam on 2027-02-10
+      2027-01-11 to 2027-02-07  4  Welding
+
+    Cem, exam on 2027-02-10
+      2027-01-11 to 2027-01-24  2  Welding
+      2027-01-25 to 2027-02-07  2  Turning
+      MISSED                    1  Welding
+
+    Dee, exam on 2027-02-10
+      2027-01-11 to 2027-01-17  1  Turning
+      2027-01-18 to 2027-01-24  1  Inspection
+      2027-01-25 to 2027-01-31  1  Welding
+      2027-02-01 to 2027-02-07  1  Inspection
+      MISSED                    1  Welding
+
+    Eva, exam on 2027-02-17
+      2027-01-11 to 2027-01-17  1  Inspection
+      2027-01-18 to 2027-01-24  1  Turning
+      2027-01-25 to 2027-01-31  1  Inspection
+      2027-02-01 to 2027-02-14  2  Welding
+      MISSED                    1  Welding
+
+    The plan misses 3 weeks of required training.
+    3 weeks can't fit before the exams, whatever the places.
+
+    """
+  with_tool(() => {
+    expect run_command("", input: input) == CommandResult { exit_code: 1, stdout }
+  })
+}
+
+test "a held place isn't taken where a move frees an open one" with scenarios {
+  input = `{"start": "2027-01-11", "departments": [`
+    + `{"name": "Turning", "places": 2, "required_weeks": 3, "shortest_turn": 2},`
+    + `{"name": "Welding", "places": 1, "required_weeks": 2},`
+    + `{"name": "Inspection", "places": 2, "required_weeks": 3}],`
+    + `"apprentices": [{"name": "Ada", "exam": "2027-02-17",`
+    + `"completed": {"Turning": 2, "Welding": 1}},`
+    + `{"name": "Ben", "exam": "2027-02-17", "completed": {"Inspection": 3}},`
+    + `{"name": "Cem", "exam": "2027-01-20",`
+    + `"completed": {"Turning": 3, "Welding": 1, "Inspection": 2}},`
+    + `{"name": "Dee", "exam": "2027-02-24",`
+    + `"completed": {"Turning": 2, "Welding": 1, "Inspection": 3},`
+    + `"current_turn": {"department": "Turning", "weeks": 1}},`
+    + `{"name": "Eva", "exam": "2027-01-27", "completed": {"Turning": 3, "Inspection": 3}}]}`
+  stdout = """
+    Ada, exam on 2027-02-17
+      2027-01-11 to 2027-01-17  1  Inspection
+      2027-01-18 to 2027-01-24  1  Turning
+      2027-01-25 to 2027-01-31  1  Welding
+      2027-02-01 to 2027-02-14  2  Inspection
+
+    Ben, exam on 2027-02-17
+      2027-01-11 to 2027-01-31  3  Turning
+      2027-02-01 to 2027-02-14  2  Welding
+
+    Cem, exam on 2027-01-20
+      2027-01-11 to 2027-01-17  1  Inspection
+      MISSED                    1  Welding
+
+    Dee, exam on 2027-02-24
+      2027-01-11 to 2027-01-17  1  Turning
+      2027-01-18 to 2027-02-14  4  no placement
+      2027-02-15 to 2027-02-21  1  Welding
+
+    Eva, exam on 2027-01-27
+      2027-01-11 to 2027-01-24  2  Welding
+
+    The plan misses 1 week of required training.
+    1 week can't fit before the exams, whatever the places.
+
+    """
+  with_tool(() => {
+    expect run_command("", input: input) == CommandResult { exit_code: 1, stdout }
+  })
+}
+
 test "wrong input exits with 2, and prints no plan" with scenarios {
   with_tool(() => {
     expect run_command("x") == refusal(`"x": no such file or folder`)

@@ -226,6 +226,39 @@ test "a holder at school loses their place before one at work, and is a holder o
   ) == [".WW.....", "W.WW....", "WW.W...."]
 }
 
+test "a held place isn't taken where moves reach an open one that went to someone less urgent" {
+  departments: List<entries.Department> = [
+    department("Turning", 1, 4, shortest_turn: 3),
+    welding(1, 4, shortest_turn: 2),
+    department("Inspection", 1, 5),
+    department("Milling", 1, 2, shortest_turn: 2),
+    department("Grinding", 1, 3, shortest_turn: 3),
+  ]
+  done: List<(Text, u32)> = [
+    ("Turning", 3),
+    ("Welding", 2),
+    ("Inspection", 1),
+    ("Milling", 1),
+    ("Grinding", 3),
+  ]
+  given = entered(departments, [
+    apprentice("Ada", 7, [("Turning", 4), ("Inspection", 4), ("Milling", 1), ("Grinding", 1)]),
+    apprentice("Ben", 6, [("Welding", 3), ("Inspection", 5), ("Milling", 1), ("Grinding", 3)]),
+    apprentice("Cem", 2, [
+      ("Turning", 3),
+      ("Welding", 4),
+      ("Inspection", 4),
+      ("Milling", 2),
+      ("Grinding", 2),
+    ]),
+    apprentice("Dee", 27, done, current_turn: ("Welding", 1)),
+    apprentice("Eva", 3, [("Turning", 3), ("Welding", 4), ("Inspection", 5), ("Grinding", 3)]),
+    apprentice("Fay", 104, [("Turning", 4), ("Welding", 4), ("Inspection", 5), ("Milling", 2)]),
+  ])
+
+  expect chart(given).map(weeks => weeks.first_bytes(1)).join("") == "IMGWT."
+}
+
 // Someone whose completed weeks all belong to a turn in Welding that's under way.
 fn welder(name: Str, exam_week: Int, weeks: u32, school_weeks: [Int] = []) -> entries.Apprentice {
   apprentice(name, exam_week, [("Welding", weeks)], school_weeks, current_turn: ("Welding", weeks))
