@@ -18,6 +18,7 @@
 11. No turn is shorter than its department's shortest turn, unless it completes the requirement or the wish, the exam ends it, or someone with no time to spare needs the place. One that was under way at the start also gives way to rules 1 and 3: if more holders were entered than the department has places, or a prerequisite is still owed.
 12. An elective turn only begins if all of it fits, and is never broken.
 13. A turn that's under way at the start is held just like one that the plan began, and its earlier weeks count only once towards the requirement.
+14. Nobody with the next exam waits, and nobody takes a held place, if allowed moves would find them an open one. A move is allowed if it's between open places, isn't of a holder, and puts out nobody who comes first.
 
 ## Other rules
 - A turn is an apprentice's consecutive weeks at work in one department. Trade school pauses it and doesn't count towards it. Required and elective weeks are separate turns, and completed weeks belong to none, apart from those of a `current_turn`.

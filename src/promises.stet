@@ -201,7 +201,7 @@ pub spec fn places_within_reach(
   })
 }
 
-// Rules 1 to 4, for one week's required turns.
+// Rules 1 to 4 and 14, for one week's required turns.
 pub spec fn is_fair_week(shop: Workshop, past: [Seating], seating: Seating) -> Bool {
   seating.size == shop.apprentices.size
     and (every number, department in shop.departments {
@@ -212,6 +212,7 @@ pub spec fn is_fair_week(shop: Workshop, past: [Seating], seating: Seating) -> B
     })
     and keeps_order(shop, past, seating)
     and takes_held_places_last(shop, past, seating)
+    and overlooks_no_move(shop, past, seating)
 }
 
 // Nobody gets a place that's held for someone at school who comes before them. And nobody at work
@@ -278,6 +279,68 @@ pub spec fn takes_held_places_last(shop: Workshop, past: [Seating], seating: Sea
         and not has_open_place(shop, past, seating, apprentice, taken) {
       every department in 0..shop.departments.size {
         if could_use(shop, past, apprentice, department) {
+          not has_open_place(shop, past, seating, apprentice, department)
+        }
+      }
+    }
+  }
+}
+
+// Nobody who could have a required turn this week has their exam in an earlier week.
+pub spec fn has_next_exam(shop: Workshop, past: [Seating], apprentice: Size) -> Bool {
+  apprentice < shop.apprentices.size and every number, other in shop.apprentices {
+    every department in 0..shop.departments.size {
+      if could_use(shop, past, number, department) {
+        shop.apprentices[apprentice].exam_week <= other.exam_week
+      }
+    }
+  }
+}
+
+// A place in the department would let the apprentice train, if this many others moved. Each of
+// those leaves an open place for the one before, and none is a holder.
+pub spec fn is_moves_away(
+  shop: Workshop,
+  past: [Seating],
+  seating: Seating,
+  apprentice: Size,
+  department: Size,
+  moves: Size,
+) -> Bool {
+  decreases moves
+
+  if moves == 0 { return could_use(shop, past, apprentice, department) }
+  any mover, seat in seating {
+    seat is some(left)
+      and not holds_place(shop, past, mover, left)
+      and has_open_place(shop, past, seating, mover, left)
+      and could_use(shop, past, mover, department)
+      and is_moves_away(shop, past, seating, apprentice, left, moves - 1)
+  }
+}
+
+// The apprentice waits although they have the next exam, or has taken a place that another holds.
+pub spec fn needs_open_place(
+  shop: Workshop,
+  past: [Seating],
+  seating: Seating,
+  apprentice: Size,
+) -> Bool {
+  if apprentice >= seating.size { return false }
+  taken = seating[apprentice] else return has_next_exam(shop, past, apprentice)
+  not holds_place(shop, past, apprentice, taken)
+    and not has_open_place(shop, past, seating, apprentice, taken)
+}
+
+// Rule 14. No moves lead from someone who needs an open place to one that's empty, or that went to
+// someone less urgent.
+pub spec fn overlooks_no_move(shop: Workshop, past: [Seating], seating: Seating) -> Bool {
+  opaque
+  every apprentice in 0..seating.size {
+    every department in 0..shop.departments.size {
+      every moves: Size {
+        if needs_open_place(shop, past, seating, apprentice)
+            and is_moves_away(shop, past, seating, apprentice, department, moves) {
           not has_open_place(shop, past, seating, apprentice, department)
         }
       }
