@@ -34,6 +34,7 @@
 - Each apprentice has one exam, by which all their required weeks are due.
 - If two apprentices have the same time to spare, the earlier exam comes first, then whoever had a required turn the week before, then whoever was entered first. Nobody counts as placed in the week before the start, even with a `current_turn`.
 - An apprentice who could go to several departments is moved to another of them if that lets someone else train too, unless they hold their place. But if the whole plan misses fewer weeks that way, they're only moved for someone with the next exam: the earliest exam week of all who could have a required turn that week.
+- If a week's first choice of departments overlooks a move, the most urgent apprentice whom it would help gets it, with the fewest moves. Someone less urgent is only put out if those moves can't reach an empty place. A place that a move frees still goes by the order of places, so it may go to someone else who was waiting for it.
 - An apprentice's own required turns come before their wishes, however far off their exam is.
 - Whoever has gone longest without an elective in a department is ahead for its elective places. Never having had one there in this plan counts as longest, and required weeks don't count. The rotation breaks ties.
 - The rotation begins in the order that the apprentices were entered, and whoever has any elective in a week moves to the back. Someone who is away, busy or turned down keeps their position in it.

@@ -142,7 +142,6 @@ Generated workshops of up to nine departments and 24 apprentices, with and witho
 ## Limits
 - An exam that is 520 weeks or more after the start is refused. A mistyped year that's nearer than that is planned as entered.
 - The planner doesn't try every possible plan, so it can miss a week that a cleverer arrangement would fit in. Of 500 tight test workshops that have a complete plan, it finds one for 495. Its advice is about its own plans, so it can ask for places that a cleverer plan wouldn't need, and an added place that it didn't advise can even make it miss more.
-- When apprentices are only moved for the next exam (see NOTES.md), a move that would help one of those is now and then overlooked. That's because the place that an earlier move freed goes to someone more urgent.
 - Nobody is moved from an open place to a held one so that another can train, not even someone with no time to spare, who could take it. That can cost the other apprentice a week, even one who has no time to spare either.
 - Weeks owed in a department with no places still count against the time to spare. So someone who can't use those weeks can take a place from someone who then misses it.
 - The last list may name a place that would stay empty, when no better list is found. Such a place helps by changing the planner's choices, so the list still works. That happens in about 1 of 15,000 small, tight workshops.

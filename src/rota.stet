@@ -10,6 +10,7 @@ import ./promises {
   places_within_reach, present_weeks_from, still_owed, time_to_spare, total_weeks, turn_length,
   was_just_placed,
 }
+import ./reseating
 import ./workshop { Turn, Workshop }
 
 pub type Rota {
@@ -229,7 +230,8 @@ fn Rota.next_seating(self, standings: [Standing]) -> Seating {
     @preferred_departments(apprentice, standings[apprentice], scores[apprentice])
   })
 
-  proposal = holds.propose(queue, standings, choices, capacity, @who_may_displace(choices))
+  may_displace = @who_may_displace(choices)
+  proposal = holds.propose(queue, standings, choices, capacity, may_displace)
   for apprentice, edit usable in choices {
     usable.sort_by(department => proposal[apprentice] != department)
   }
@@ -243,10 +245,11 @@ fn Rota.next_seating(self, standings: [Standing]) -> Seating {
 
   // A place that goes to someone at school stays empty.
   proof queue_is_by_urgency(@shop, @weeks, queue)
-  given = holds.hand_out(queue, standings, choices, capacity)
+  spec offered = choices
+  given = reseating.hand_out(queue, standings, choices, capacity, may_displace)
   seating =
     Seating.filled_by(given.size, at => if standings[at].is_at_work { given[at] } else { none })
-  proof in_order_is_fair(@shop, @weeks, queue, standings, choices, capacity, given, seating)
+  proof in_order_is_fair(@shop, @weeks, queue, standings, offered, capacity, given, seating)
   seating
 }
 

@@ -256,7 +256,7 @@ test "a held place isn't taken where moves reach an open one that went to someon
     apprentice("Fay", 104, [("Turning", 4), ("Welding", 4), ("Inspection", 5), ("Milling", 2)]),
   ])
 
-  expect chart(given).map(weeks => weeks.first_bytes(1)).join("") == "IMGWT."
+  expect chart(given).map(weeks => weeks.first_bytes(1)).join("") == "GMIWT."
 }
 
 // Someone whose completed weeks all belong to a turn in Welding that's under way.
