@@ -98,12 +98,13 @@ The proofs begin at the `Entries`, once the JSON has been read, and end at the i
 
 **Required turns** (src/plan.stet, src/whole_turns.stet and src/promises.stet)
 
-These rules are about who comes first. Which department someone gets, and who is moved to make room, is only tested.
+These rules are about who comes first, and when room has to be made. Which department someone gets, and who is moved, is only tested.
 - An apprentice at work only goes without a required turn if every department that they could use is full. A holder at work only loses their place if that department is full.
 - In both cases, each place there went to someone who comes before them, or is held for such a person at school. The order is by the six groups above, then by less time to spare, then by the ties in NOTES.md.
 - Nobody gets a place that's held for someone at school who comes before them.
 - A holder at work with no time to spare never loses their place while one in that department stays empty.
-- Someone only takes another's held place if, in every department that they could use, the places that nobody holds went to more urgent apprentices. It isn't proved that those couldn't have been moved, and REVIEWS.md has a case where they could.
+- Someone only takes another's held place if, in every department that they could use, the places that nobody holds went to more urgent apprentices.
+- Nobody with the next exam waits, and nobody takes a held place, if moving others from one open place to another would find them one that's empty, or that went to someone less urgent. An *open* place is one that nobody holds. The *next exam* is in the earliest exam week of all who could have a required turn that week.
 - A turn that's still shorter than the shortest turn goes on in the next week at work, unless it has completed the requirement, or someone else with no time to spare has a place there that week or holds one from school.
 - A current turn counts on from its entered weeks, and is held like one that the plan began. So if it's too short or would leave a short rest, it goes on in the first week at work, with the same exceptions. It may also end if, at the start, a prerequisite is owed, or the department has no places or more holders than places.
 
@@ -130,7 +131,7 @@ An apprentice is *waiting* for a department if they could begin a turn there tha
 ## What's only tested
 - Reading the JSON, and the wording of refusals. The proofs also take `unicode.name_key`'s word for which names are the same.
 - Writing the text (src/report.stet). Generated reports are read back and compared.
-- Which department an apprentice gets when several have room, and moving them so that someone else can train too, or needn't take a held place. Both kinds of move are sometimes overlooked (see Limits and REVIEWS.md). One test is that juniors with time to wait cost a class with one exam date nothing.
+- Which department an apprentice gets when several have room, and moving them for someone with a later exam. Also that a week's choice of departments only changes if it overlooked a move, and that this puts out nobody who comes first. One test is that juniors with time to wait cost a class with one exam date nothing.
 - That a department is named, with the fewest places, whenever more places there alone would help and would be filled.
 - That no number in the last list can be lowered, and that its places are used or held. Limits gives a rare exception.
 - That planning again from any week, with the current turns entered, begins with the same holders as the first plan had then.

@@ -5,10 +5,10 @@ import ./backlog
 import ./holds { Standing }
 import ./places { Choices, Seating, headcount, headcounts, is_before, is_queue_of, new_queue }
 import ./promises {
-  comes_before, could_use, falls_behind, has_open_place, holders_at_school, holds_from_school,
-  holds_place, is_fair_week, is_more_urgent, is_outranked, is_present, occupied,
-  places_within_reach, present_weeks_from, still_owed, time_to_spare, total_weeks, turn_length,
-  was_just_placed,
+  comes_before, could_use, falls_behind, has_next_exam, has_open_place, is_moves_away,
+  needs_open_place, overlooks_no_move, holders_at_school, holds_from_school, holds_place,
+  is_fair_week, is_more_urgent, is_outranked, is_present, occupied, places_within_reach,
+  present_weeks_from, still_owed, time_to_spare, total_weeks, turn_length, was_just_placed,
 }
 import ./reseating
 import ./workshop { Turn, Workshop }
@@ -249,7 +249,9 @@ fn Rota.next_seating(self, standings: [Standing]) -> Seating {
   given = reseating.hand_out(queue, standings, choices, capacity, may_displace)
   seating =
     Seating.filled_by(given.size, at => if standings[at].is_at_work { given[at] } else { none })
-  proof in_order_is_fair(@shop, @weeks, queue, standings, offered, capacity, given, seating)
+  proof in_order_is_fair(
+    @shop, @weeks, queue, standings, offered, capacity, given, seating, may_displace,
+  )
   seating
 }
 
@@ -293,11 +295,24 @@ fn Rota.hold(self, apprentice: Size) -> Size? {
 
 // For each apprentice, whether others are moved to make room for them in the coming week.
 fn Rota.who_may_displace(self, choices: [Choices]) -> List<Bool> {
+  proved require choices.size == @shop.apprentices.size and every apprentice, usable in choices {
+    every department: Size {
+      usable.has(department) == could_use(@shop, @weeks, apprentice, department)
+    }
+  }
+
+  claim includes_next_exam(result, @shop, @weeks)
+
   if @moves is :for_anyone { return List.filled(choices.size, true) }
-  next_exam_week = new_queue(choices.size)
-    .filter(apprentice => not choices[apprentice].is_empty())
-    .map(apprentice => @shop.apprentices[apprentice].exam_week)
-    .min()
+  able = new_queue(choices.size).filter(apprentice => not choices[apprentice].is_empty())
+  next_exam_week = able.map(apprentice => @shop.apprentices[apprentice].exam_week).min()
+  prove every apprentice in able { could_use(@shop, @weeks, apprentice, choices[apprentice][0]) }
+  prove every apprentice in 0..choices.size {
+    every department in 0..@shop.departments.size {
+      if could_use(@shop, @weeks, apprentice, department) { able.has(apprentice) }
+    }
+  }
+
   @shop.apprentices.map(apprentice => apprentice.exam_week == next_exam_week)
 }
 

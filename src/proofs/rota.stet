@@ -55,9 +55,12 @@ proof fn in_order_is_fair(
   capacity: [Size],
   given: Seating,
   seating: Seating,
+  may_displace: [Bool],
 ) {
   require is_handed_out(shop, past, queue, standings, choices, capacity, given, seating)
   require holds.spares_held_places(given, queue, standings, choices, capacity)
+  require reseating.leaves_no_move(given, queue, standings, choices, capacity, may_displace)
+  require includes_next_exam(may_displace, shop, past)
   claim is_fair_week(shop, past, seating)
 
   prove every apprentice, seat in seating {
@@ -81,7 +84,24 @@ proof fn in_order_is_fair(
     )
   }
 
-  prove every apprentice in 0..seating.size {
+  open_places_agree(shop, past, queue, standings, choices, capacity, given, seating)
+  no_move_is_overlooked(
+    shop, past, queue, standings, choices, capacity, given, seating, may_displace,
+  )
+}
+
+proof fn open_places_agree(
+  shop: Workshop,
+  past: [Seating],
+  queue: [Size],
+  standings: [Standing],
+  choices: [Choices],
+  capacity: [Size],
+  given: Seating,
+  seating: Seating,
+) {
+  require is_handed_out(shop, past, queue, standings, choices, capacity, given, seating)
+  claim every apprentice in 0..seating.size {
     every department in 0..capacity.size {
       has_open_place(shop, past, seating, apprentice, department)
         == (holds.open_places(given, queue, standings, capacity, department, apprentice) > 0)
@@ -101,6 +121,133 @@ proof fn in_order_is_fair(
         and standings[each].hold != department
         and is_before(queue, each, apprentice),
     )
+  }
+}
+
+// Others are moved for everyone who has the next exam, and could have a required turn.
+spec fn includes_next_exam(may_displace: [Bool], shop: Workshop, past: [Seating]) -> Bool {
+  may_displace.size == shop.apprentices.size and every apprentice, may in may_displace {
+    every department in 0..shop.departments.size {
+      if could_use(shop, past, apprentice, department) and has_next_exam(shop, past, apprentice) {
+        may
+      }
+    }
+  }
+}
+
+proof fn no_move_is_overlooked(
+  shop: Workshop,
+  past: [Seating],
+  queue: [Size],
+  standings: [Standing],
+  choices: [Choices],
+  capacity: [Size],
+  given: Seating,
+  seating: Seating,
+  may_displace: [Bool],
+) {
+  require is_handed_out(shop, past, queue, standings, choices, capacity, given, seating)
+  require reseating.leaves_no_move(given, queue, standings, choices, capacity, may_displace)
+  require includes_next_exam(may_displace, shop, past)
+  claim overlooks_no_move(shop, past, seating)
+
+  open_places_agree(shop, past, queue, standings, choices, capacity, given, seating)
+  prove every apprentice in 0..seating.size {
+    every department in 0..shop.departments.size {
+      every moves: Size {
+        if needs_open_place(shop, past, seating, apprentice)
+            and is_moves_away(shop, past, seating, apprentice, department, moves) {
+          not has_open_place(shop, past, seating, apprentice, department)
+        }
+      }
+    }
+  } by {
+    moves_begin_at_work(shop, past, seating, apprentice, department, moves)
+    prove reseating.is_owed_moves(given, queue, standings, capacity, may_displace, apprentice)
+    prove every reached: List<Size?> {
+      if reseating.is_shut_in(reached, given, queue, standings, choices, capacity, apprentice) {
+        not has_open_place(shop, past, seating, apprentice, department)
+      }
+    } by {
+      moves_stay_shut_in(
+        shop, past, queue, standings, choices, capacity, given, seating, reached, apprentice,
+        department, moves,
+      )
+    }
+  }
+}
+
+proof fn moves_begin_at_work(
+  shop: Workshop,
+  past: [Seating],
+  seating: Seating,
+  apprentice: Size,
+  department: Size,
+  moves: Size,
+) {
+  claim if is_moves_away(shop, past, seating, apprentice, department, moves) {
+    any first in 0..shop.departments.size { could_use(shop, past, apprentice, first) }
+  }
+
+  decreases moves
+
+  if moves > 0 {
+    prove every left: Size {
+      if is_moves_away(shop, past, seating, apprentice, left, moves - 1) {
+        any first in 0..shop.departments.size { could_use(shop, past, apprentice, first) }
+      }
+    } by {
+      moves_begin_at_work(shop, past, seating, apprentice, left, moves - 1)
+    }
+  }
+}
+
+proof fn moves_stay_shut_in(
+  shop: Workshop,
+  past: [Seating],
+  queue: [Size],
+  standings: [Standing],
+  choices: [Choices],
+  capacity: [Size],
+  given: Seating,
+  seating: Seating,
+  reached: [Size?],
+  apprentice: Size,
+  department: Size,
+  moves: Size,
+) {
+  require is_handed_out(shop, past, queue, standings, choices, capacity, given, seating)
+  require reseating.is_shut_in(reached, given, queue, standings, choices, capacity, apprentice)
+  claim if is_moves_away(shop, past, seating, apprentice, department, moves) {
+    department < reached.size
+      and reached[department] is not none
+      and not has_open_place(shop, past, seating, apprentice, department)
+  }
+
+  decreases moves
+
+  open_places_agree(shop, past, queue, standings, choices, capacity, given, seating)
+  if moves > 0 {
+    prove every left: Size {
+      if is_moves_away(shop, past, seating, apprentice, left, moves - 1) {
+        left < reached.size and reached[left] is not none
+      }
+    } by {
+      moves_stay_shut_in(
+        shop,
+        past,
+        queue,
+        standings,
+        choices,
+        capacity,
+        given,
+        seating,
+        reached,
+        apprentice,
+        left,
+        moves - 1,
+      )
+    }
   }
 }
 
