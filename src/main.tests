@@ -370,6 +370,119 @@ test "a held place isn't taken where a move frees an open one" with scenarios {
   })
 }
 
+test "with a chain of prerequisites, places are held for longer if that misses fewer weeks"
+    with scenarios {
+  input = `{"start": "2027-01-11", "departments": [`
+    + `{"name": "Bench", "places": 1, "required_weeks": 4},`
+    + `{"name": "Turning", "places": 1, "required_weeks": 4, "prerequisites": ["Bench"]}],`
+    + `"apprentices": [{"name": "Ann", "exam": "2027-04-07"},`
+    + `{"name": "Bob", "exam": "2027-04-07"}]}`
+  stdout = """
+    Ann, exam on 2027-04-07
+      2027-01-11 to 2027-02-07  4  Bench
+      2027-02-08 to 2027-03-07  4  Turning
+      2027-03-08 to 2027-04-04  4  no placement
+
+    Bob, exam on 2027-04-07
+      2027-01-11 to 2027-02-07  4  no placement
+      2027-02-08 to 2027-03-07  4  Bench
+      2027-03-08 to 2027-04-04  4  Turning
+
+    Every requirement is met.
+
+    """
+  with_tool(() => {
+    expect run_command("", input: input) == CommandResult { stdout }
+  })
+}
+
+test "electives then keep their shortest turns, and get no held place" with scenarios {
+  input = `{"start": "2027-01-11", "departments": [`
+    + `{"name": "Bench", "places": 1, "required_weeks": 4},`
+    + `{"name": "Turning", "places": 1, "required_weeks": 4, "prerequisites": ["Bench"]}],`
+    + `"apprentices": [{"name": "Ann", "exam": "2027-04-14",`
+    + `"school": [{"from": "2027-01-25", "to": "2027-01-29"}]},`
+    + `{"name": "Bob", "exam": "2027-04-14"},`
+    + `{"name": "Cem", "exam": "2027-02-10", "completed": {"Bench": 4, "Turning": 4},`
+    + `"wishes": [{"department": "Turning", "weeks": 2}]},`
+    + `{"name": "Dee", "exam": "2027-02-10", "completed": {"Bench": 4, "Turning": 4},`
+    + `"wishes": [{"department": "Turning", "weeks": 2}]},`
+    + `{"name": "Eva", "exam": "2027-02-10", "completed": {"Bench": 4, "Turning": 4},`
+    + `"wishes": [{"department": "Bench", "weeks": 1}]}]}`
+  stdout = """
+    Ann, exam on 2027-04-14
+      2027-01-11 to 2027-01-24  2  Bench
+      2027-01-25 to 2027-01-31  1  trade school
+      2027-02-01 to 2027-02-14  2  Bench
+      2027-02-15 to 2027-03-14  4  Turning
+      2027-03-15 to 2027-04-11  4  no placement
+
+    Bob, exam on 2027-04-14
+      2027-01-11 to 2027-02-14  5  no placement
+      2027-02-15 to 2027-03-14  4  Bench
+      2027-03-15 to 2027-04-11  4  Turning
+
+    Cem, exam on 2027-02-10
+      2027-01-11 to 2027-01-17  1  Turning (elective)
+      2027-01-18 to 2027-01-24  1  no placement
+      2027-01-25 to 2027-01-31  1  Turning (elective)
+      2027-02-01 to 2027-02-07  1  no placement
+
+    Dee, exam on 2027-02-10
+      2027-01-11 to 2027-01-17  1  no placement
+      2027-01-18 to 2027-01-24  1  Turning (elective)
+      2027-01-25 to 2027-01-31  1  no placement
+      2027-02-01 to 2027-02-07  1  Turning (elective)
+
+    Eva, exam on 2027-02-10
+      2027-01-11 to 2027-02-07  4  no placement
+
+    Every requirement is met.
+
+    """
+  with_tool(() => {
+    expect run_command("", input: input) == CommandResult { stdout }
+  })
+}
+
+test "and the advice counts on the longer holds" with scenarios {
+  input = `{"start": "2027-01-11", "departments": [`
+    + `{"name": "Bench", "places": 1, "required_weeks": 4},`
+    + `{"name": "Turning", "places": 1, "required_weeks": 4, "prerequisites": ["Bench"]},`
+    + `{"name": "Welding", "places": 1, "required_weeks": 2}],`
+    + `"apprentices": [{"name": "Ann", "exam": "2027-04-07", "completed": {"Welding": 2}},`
+    + `{"name": "Bob", "exam": "2027-04-07", "completed": {"Welding": 2}},`
+    + `{"name": "Cem", "exam": "2027-01-27", "completed": {"Bench": 4, "Turning": 4}},`
+    + `{"name": "Dee", "exam": "2027-01-27", "completed": {"Bench": 4, "Turning": 4}}]}`
+  stdout = """
+    Ann, exam on 2027-04-07
+      2027-01-11 to 2027-02-07  4  Bench
+      2027-02-08 to 2027-03-07  4  Turning
+      2027-03-08 to 2027-04-04  4  no placement
+
+    Bob, exam on 2027-04-07
+      2027-01-11 to 2027-02-07  4  no placement
+      2027-02-08 to 2027-03-07  4  Bench
+      2027-03-08 to 2027-04-04  4  Turning
+
+    Cem, exam on 2027-01-27
+      2027-01-11 to 2027-01-24  2  Welding
+
+    Dee, exam on 2027-01-27
+      2027-01-11 to 2027-01-24  2  no placement
+      MISSED                    2  Welding
+
+    The plan misses 2 weeks of required training.
+    1 more place in Welding would prevent 2 weeks.
+    To prevent all that can be prevented (2 weeks), add:
+      1 more place in Welding
+
+    """
+  with_tool(() => {
+    expect run_command("", input: input) == CommandResult { exit_code: 1, stdout }
+  })
+}
+
 test "wrong input exits with 2, and prints no plan" with scenarios {
   with_tool(() => {
     expect run_command("x") == refusal(`"x": no such file or folder`)

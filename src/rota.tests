@@ -338,6 +338,18 @@ test "someone who still owes a prerequisite holds nothing, at work or at school"
     == [".BBW.", "WW..."]
 }
 
+test "a whole class gets through a chain of prerequisites in pairs" {
+  departments: List<entries.Department> = [
+    department("Bench", 2, 12),
+    department("Turning", 2, 12, after: ["Bench"]),
+    department("Milling", 2, 12, after: ["Turning"]),
+    department("Inspection", 2, 12, after: ["Milling"]),
+  ]
+  class = List.filled_by(12, number => apprentice("P{number}", 156))
+  rota = best_rota(Workshop(entered(departments, class)))
+  expect rota.owed_weeks() == 0 and rota.weeks.size == 108
+}
+
 // What the manager would enter once these weeks have gone as planned. Exams that are over are moved
 // to the new start, so that everyone keeps their number.
 fn entered_after(take given: Entries, past: [Seating]) -> Entries {
