@@ -19,6 +19,7 @@
 12. An elective turn only begins if all of it fits, and is never broken.
 13. A turn that's under way at the start is held just like one that the plan began, and its earlier weeks count only once towards the requirement.
 14. Nobody with the next exam waits, and nobody takes a held place, if allowed moves would find them an open one. A move is allowed if it's between open places, isn't of a holder, and puts out nobody who comes first.
+15. No plan misses more weeks than it would with the shortest turns raised to the required weeks.
 
 ## Other rules
 - A turn is an apprentice's consecutive weeks at work in one department. Trade school pauses it and doesn't count towards it. Required and elective weeks are separate turns, and completed weeks belong to none, apart from those of a `current_turn`.

@@ -350,6 +350,23 @@ test "a whole class gets through a chain of prerequisites in pairs" {
   expect rota.owed_weeks() == 0 and rota.weeks.size == 108
 }
 
+fn varied_workshops(seed: u64) -> List<Entries> {
+  [
+    samples.random_chain(seed),
+    samples.with_current_turns(samples.random_chain(seed), seed),
+    samples.with_current_turns(samples.random_turns(seed), seed),
+    samples.random_entries(seed),
+    samples.random_squeeze(seed),
+  ]
+}
+
+test "no plan misses more weeks than it would with the shortest turns raised" (seed: u64) {
+  for given in varied_workshops(seed) {
+    raised = samples.with_raised_turns(given)
+    expect best_rota(Workshop(given)).owed_weeks() <= best_rota(Workshop(raised)).owed_weeks()
+  }
+}
+
 // What the manager would enter once these weeks have gone as planned. Exams that are over are moved
 // to the new start, so that everyone keeps their number.
 fn entered_after(take given: Entries, past: [Seating]) -> Entries {

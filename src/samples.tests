@@ -178,6 +178,37 @@ pub fn random_turns(seed: u64) -> Entries {
   entered(departments, apprentices)
 }
 
+// A class that has to go through a chain of departments, each of which needs the one before. It has
+// about enough time, some trade school and a few wishes.
+pub fn random_chain(seed: u64) -> Entries {
+  var rng = random.new(seed), departments = List<Department>()
+  for number in 0..2 + rng.below(3) {
+    after = departments.last_items(1).map(each => each.name)
+    (places, weeks, shortest_turn) =
+      (u32(1 + rng.below(2)), u32(2 + rng.below(4)), u32(1 + rng.below(3)))
+    departments.push(department("D{number}", places, weeks, after, shortest_turn))
+  }
+
+  count = 2 + rng.below(5)
+  exam_week = departments.sum(each => Int(each.required_weeks)) + 2 * count
+  apprentices = List.filled_by(count, number => {
+    school_weeks = List.filled_by(rng.below(3), _ => rng.below(exam_week))
+    wishes = departments.filter(_ => rng.below(2) == 0).map(each => (each.name, u32(rng.below(5))))
+    apprentice("P{number}", exam_week + rng.below(4), school_weeks: school_weeks, wishes: wishes)
+  })
+
+  entered(departments, apprentices)
+}
+
+// The same workshop, with each shortest turn raised to the department's required weeks.
+pub fn with_raised_turns(take given: Entries) -> Entries {
+  for edit each in given.departments {
+    each.shortest_turn = max(each.shortest_turn, each.required_weeks)
+  }
+
+  given
+}
+
 // The same workshop, with most apprentices in the middle of a turn. Nothing keeps these turns to a
 // department's places or prerequisites, since nothing keeps the manager's entries to them either.
 pub fn with_current_turns(take given: Entries, seed: u64) -> Entries {
