@@ -1,8 +1,7 @@
 # Notes
 
 ## Open questions about the spec
-- Should a `current_turn` be carried on if the apprentice still owes weeks in one of that department's prerequisites? It isn't, since rule 3 comes first. The entry is accepted, but they hold nothing.
-- Should entries be refused if they give a department more holders than places? They aren't, since a plan can itself have that many while one is at school. Rule 1 comes first, so the places go in the usual order, and the other holders' turns end.
+- Should the longer holds give way to a `current_turn` that's still shorter than the entered shortest turn? They don't, since the order of places goes by the longer holds, and rule 15 needs that. With them, everyone with a `current_turn` is a holder. So a department can start with more holders than places where it otherwise wouldn't, and rule 11 then lets the short turn end.
 
 ## Rules that must always hold
 1. No department has more apprentices than places in any week, and nobody is in two departments at once.
@@ -24,7 +23,9 @@
 ## Other rules
 - A turn is an apprentice's consecutive weeks at work in one department. Trade school pauses it and doesn't count towards it. Required and elective weeks are separate turns, and completed weeks belong to none, apart from those of a `current_turn`.
 - A `current_turn` goes on, counted from its entered weeks, if the apprentice's first week at work is a required one in that department. Otherwise it ends there. It's never part of an elective turn.
+- A `current_turn` is accepted even if the apprentice still owes one of that department's prerequisites, but they hold nothing. So are entries that give a department more holders than places. The places then go in the usual order, and the other holders' turns end.
 - Someone in a required turn holds their place until it has lasted the shortest turn, and while they owe fewer weeks there than that. The hold ends once they owe nothing there, or have no week at work left. A required turn may begin even if the exam will cut it short.
+- The required turns are also planned with *longer holds*, as if each shortest turn were at least the department's required weeks. That plan is used only if it misses fewer weeks in total. Every required turn is then held until its requirement is complete, and so is every `current_turn`. "Holder" and "held" in all these rules then go by the longer holds, while electives keep the entered shortest turns. Each trial of more places for the advice makes this choice anew.
 - The order of places in a department is: its holders with no time to spare (zero weeks or less) at work; such holders at school; others with no time to spare; its other holders at work; its other holders at school; everyone else. Within each group, less time to spare comes first.
 - Someone with no time to spare only takes a held place if they can't get another that week. Others are moved to find them one, whoever has the next exam, but nobody is moved from an open place to a held one.
 - A holder at work who gets no place there has ended that turn, and may train elsewhere that week. A holder at school whose place is taken is still a holder on their return.

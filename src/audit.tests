@@ -1,5 +1,6 @@
 // Audits individual plans against the entries, by names and dates, as the manager would. It only
-// asks the planner for whom it made moves, and shares nothing with the claims' terms.
+// asks the planner for whom it made moves and whether it used the longer holds, and shares nothing
+// with the claims' terms.
 import time { Date }
 import ./entries { Apprentice, Department, Entries }
 import ./plan { Activity, IndividualPlan, Plan }
@@ -301,8 +302,18 @@ fn audit_electives(
   waiting + served
 }
 
+// The entries that the plan's required turns go by.
+fn as_held(given: Entries, planned: Plan) -> Entries {
+  match planned.shop.holds {
+    :as_entered => given
+    :until_complete => samples.with_raised_turns(given)
+  }
+}
+
 // The most places that the department fills in any week, with those that are held during school.
-pub fn most_filled(given: Entries, plans: [IndividualPlan], department: Department) -> Int {
+pub fn most_filled(given: Entries, planned: Plan, at: Size) -> Int {
+  plans = planned.individual_plans()
+  department = as_held(given, planned).departments[at]
   people = List.filled_by(plans.size, number => person(given.apprentices[number], plans[number]))
   filled = List.filled_by(people.map(each => each.weeks.size).max() else 0, week => {
     people.count(
@@ -315,18 +326,19 @@ pub fn most_filled(given: Entries, plans: [IndividualPlan], department: Departme
 }
 
 fn audit(given: Entries) {
-  plans = Plan(Workshop(given)).individual_plans()
+  planned = Plan(Workshop(given))
+  (plans, held) = (planned.individual_plans(), as_held(given, planned))
   expect plans.size == given.apprentices.size
   people = List.filled_by(plans.size, number => person(given.apprentices[number], plans[number]))
   var rotation = List<Size>.filled_by(people.size, number => number)
   moves = best_rota(Workshop(given)).moves
   week_count = people.map(each => each.weeks.size).max() else 0
-  free = given.departments.map(
-    it => List.filled_by(week_count, week => elective_places(people, it, week, given))
+  free = held.departments.map(
+    it => List.filled_by(week_count, week => elective_places(people, it, week, held))
   )
   var under_way = List<Booking>()
   for week in 0..week_count {
-    audit_required(people, week, given, moves)
+    audit_required(people, week, held, moves)
     rotation = audit_electives(people, rotation, edit under_way, free, week, given)
   }
 
@@ -374,6 +386,12 @@ test "and those of whole classes with shortest turns" (seed: u64) {
 test "and those with turns that are under way at the start" (seed: u64) {
   set_time_limit(120s)
   audit(samples.with_current_turns(samples.random_turns(seed), seed))
+}
+
+test "and those with a chain of prerequisites, which often have the longer holds" (seed: u64) {
+  set_time_limit(120s)
+  audit(samples.random_chain(seed))
+  audit(samples.with_current_turns(samples.random_chain(seed), seed))
 }
 
 // Writes each reference to a department in another case, and with spaces around it.

@@ -15,7 +15,7 @@ import ./rota
 import ./workshop { Workshop }
 
 pub type Plan {
-  pub readonly shop: Workshop,
+  pub readonly shop: Workshop,  // With the holds that the plan goes by.
   // Each of these has a Seating for every week up to the last exam.
   pub readonly required: List<Seating>,
   pub readonly elective: List<Seating>,
@@ -40,12 +40,13 @@ pub type Plan {
   claim rota.is_tally(@shop, @required, @missed)
 
 pub fn Plan.new(shop: Workshop) -> Plan {
-  claim identical(result.shop, shop) and result.missed == rota.best_rota(shop).owed
+  claim identical(result.shop, rota.best_rota(shop).shop) and result.shop.has_entries_of(shop)
+  claim result.missed == rota.best_rota(shop).owed
 
   required = rota.full_rota(shop)
   Plan {
-    shop,
     elective: electives.share(required),
+    shop: required.shop,
     required: required.weeks,
     missed: required.owed,
   }

@@ -125,7 +125,8 @@ pub spec fn run_length(
   if seating[apprentice] == department { before + 1 } else { 0 }
 }
 
-// The turn is still too short, or would leave a short rest, and the apprentice can go on with it.
+// The turn is still too short, would leave a short rest or has one of the longer holds, and the
+// apprentice can go on with it.
 pub spec fn holds_place(
   shop: Workshop,
   past: [Seating],
@@ -137,7 +138,7 @@ pub spec fn holds_place(
   owed = still_owed(shop, past, apprentice, department)
   shortest = shop.departments[department].shortest_turn
   length > 0
-    and (length < shortest or owed < shortest)
+    and (length < shortest or owed < shortest or shop.holds is :until_complete)
     and owed > 0
     and present_weeks_from(shop.apprentices[apprentice], past.size) > 0
     and has_prerequisites(shop, past, apprentice, department)

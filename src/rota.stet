@@ -65,10 +65,30 @@ type Tactic = stay_on | bottleneck_first
 // week, but may take a place that a nearer exam turns out to have needed.
 pub type Moves = for_anyone | for_next_exam
 
-// Tries each way of planning, and keeps the rota that misses the fewest weeks. Moving for anyone
-// wins a tie, since fewer wait, and then staying on, since it makes for longer turns. The rota
-// stops as soon as there's no required turn left to give.
+// Tries each way of planning, and keeps the rota that misses the fewest weeks. Its own `shop` says
+// how long it holds places. The rota stops as soon as there's no required turn left to give.
+//
+// In a chain of prerequisites, everyone takes turns in the first department while the later ones
+// stand empty. Longer holds send them through one after another.
 pub fn best_rota(shop: Workshop) -> Rota {
+  claim result.shop.has_entries_of(shop) and result.is_settled()
+
+  // The longer holds are used exactly if they miss fewer weeks.
+  claim total_weeks(result.owed) <= total_weeks(best_moves(shop).owed)
+  claim result.shop.holds == shop.holds
+    or total_weeks(result.owed) < total_weeks(best_moves(shop).owed)
+  claim total_weeks(result.owed) == shop.weeks_that_cannot_fit()
+    or total_weeks(result.owed) <= total_weeks(best_moves(shop.with_longer_holds()).owed)
+
+  usual = best_moves(shop)
+  if usual.owed_weeks() == shop.weeks_that_cannot_fit() { return usual }
+  longer = best_moves(shop.with_longer_holds())
+  if longer.owed_weeks() < usual.owed_weeks() { longer } else { usual }
+}
+
+// Moving for anyone wins a tie, since fewer wait, and then staying on, since it makes for longer
+// turns.
+fn best_moves(shop: Workshop) -> Rota {
   claim identical(result.shop, shop) and result.is_settled()
 
   generous = best_tactic(shop, :for_anyone)
@@ -88,7 +108,7 @@ fn best_tactic(shop: Workshop, moves: Moves) -> Rota {
 
 // The best rota, with every week up to the last exam.
 pub fn full_rota(shop: Workshop) -> Rota {
-  claim identical(result.shop, shop)
+  claim identical(result.shop, best_rota(shop).shop)
   claim every apprentice in shop.apprentices { apprentice.exam_week <= result.weeks.size }
   claim result.owed == best_rota(shop).owed
 
@@ -287,7 +307,7 @@ fn Rota.hold(self, apprentice: Size) -> Size? {
   owed = @owed[apprentice][turn.department]
   shortest = department.shortest_turn
   if owed == 0 or @weeks_left[apprentice] == 0 { return none }
-  if turn.weeks >= shortest and owed >= shortest { return none }
+  if @shop.holds is :as_entered and turn.weeks >= shortest and owed >= shortest { return none }
 
   // A turn from before the start may have been entered without its prerequisites.
   if department.is_open_to(@owed[apprentice]) { turn.department } else { none }

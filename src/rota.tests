@@ -367,6 +367,21 @@ test "no plan misses more weeks than it would with the shortest turns raised" (s
   }
 }
 
+test "with the longer holds, any turn that's under way is held, so a shorter one may end" {
+  departments = [welding(1, 6, shortest_turn: 2), department("Turning", 1, 4, after: ["Welding"])]
+  given = entered(departments, [welder("Ann", 13, weeks: 1), welder("Ben", 12, weeks: 2)])
+  expect chart(given) == ["....WWWWWTTTT", "WWWWTTTT....."]
+}
+
+test "the raised turns' plan is used exactly if it misses fewer weeks" (seed: u64) {
+  for given in varied_workshops(seed) {
+    usual = best_moves(Workshop(given))
+    raised = best_moves(Workshop(samples.with_raised_turns(given)))
+    expect best_rota(Workshop(given)).weeks
+      == if raised.owed_weeks() < usual.owed_weeks() { raised.weeks } else { usual.weeks }
+  }
+}
+
 // What the manager would enter once these weeks have gone as planned. Exams that are over are moved
 // to the new start, so that everyone keeps their number.
 fn entered_after(take given: Entries, past: [Seating]) -> Entries {
@@ -407,13 +422,14 @@ test "moves are only kept for the next exam if that misses fewer weeks" (seed: u
   expect rota.moves is :for_anyone or rota.owed_weeks() < generous.owed_weeks()
 }
 
-// Gives everyone the same exam, and adds juniors who have time to wait until it's over.
+// Gives everyone the same exam, and adds juniors who have time to wait until it's over. They can
+// cost the class what it gains by the longer holds, since they then hold places too.
 test "juniors with plenty of time cost a class none of its required weeks" (seed: u64) {
   set_time_limit(120s)
   var given = samples.random_classes(seed), rng = random.new(seed)
   exam = day(rng.below(120))
   for edit each in given.apprentices { each.exam = exam }
-  missed_alone = best_rota(Workshop(given)).owed_weeks()
+  missed_alone = best_moves(Workshop(given)).owed_weeks()
 
   for number in 0..1 + rng.below(6) {
     completed = given.departments.filter(_ => rng.below(2) == 0).map(each => (each.name, u32(9)))

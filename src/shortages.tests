@@ -107,12 +107,11 @@ fn slow_bottlenecks(given: Entries) -> List<Bottleneck> {
   var found = List<Bottleneck>()
   missed = missed_in(plan_with(given, []))
   for count in 1..=given.apprentices.size {
-    for entry in given.departments {
+    for at, entry in given.departments {
       if found.any(each => each.addition.department == entry.name) { continue }
       planned = plan_with(given, [more(entry.name, count)])
       prevented = missed - missed_in(planned)
-      if prevented > 0
-          and audit.most_filled(given, planned.individual_plans(), entry) >= entry.places + count {
+      if prevented > 0 and audit.most_filled(given, planned, at) >= entry.places + count {
         found.push(helps(entry.name, count, prevented))
       }
     }
@@ -135,8 +134,13 @@ fn expect_bottlenecks(given: Entries) {
 
 test "places that would stay empty aren't suggested, even if they help by chance" {
   given = entered(
-    [department("Bench", 1, 3), department("Turning", 1, 3, ["Bench"]), department("Stores", 1, 2)],
-    [apprentice("Ada", 8), apprentice("Ben", 7)],
+    [
+      department("Bench", 1, 3),
+      department("Turning", 1, 1),
+      department("Welding", 2, 1),
+      department("Stores", 2, 2),
+    ],
+    [apprentice("Ada", 6), apprentice("Ben", 7), apprentice("Cem", 5)],
   )
 
   found = find(Workshop(given))
@@ -145,13 +149,32 @@ test "places that would stay empty aren't suggested, even if they help by chance
 }
 
 test "the remedy doesn't ask for a place that nobody would ever be in" {
-  // A second place in Stores would do as well, by chance, but would stay empty.
+  // A third place in Stores would do as well, by chance, but would stay empty.
   given = entered(
-    [department("Bench", 1, 3), department("Turning", 1, 3, ["Bench"]), department("Stores", 1, 2)],
-    [apprentice("Ada", 9), apprentice("Ben", 7)],
+    [
+      department("Bench", 2, 2),
+      department("Turning", 1, 2),
+      department("Stores", 2, 2, ["Bench", "Turning"]),
+    ],
+    class_of(2, exam_week: 5),
   )
 
-  expect find(Workshop(given)).remedy == [more("Turning", 1)]
+  found = find(Workshop(given))
+  expect missed_in(plan_with(given, [more("Stores", 1)])) == found.unpreventable_weeks
+  expect found.remedy == [more("Turning", 1)]
+}
+
+test "nor is such a place suggested where the longer holds do as much" {
+  (ada_exam, missed_weeks) = each((8, 2), (9, 1))
+  given = entered(
+    [department("Bench", 1, 3), department("Turning", 1, 3, ["Bench"]), department("Stores", 1, 2)],
+    [apprentice("Ada", ada_exam), apprentice("Ben", 7)],
+  )
+
+  found = find(Workshop(given))
+  expect found.missed_weeks == missed_weeks
+  expect not found.bottlenecks.any(each => each.addition.department == "Stores")
+  expect not found.remedy.any(each => each.department == "Stores")
 }
 
 test "the remedy doesn't ask for two places where the advice says that one would do" {
@@ -278,6 +301,13 @@ test "the advice is right with shortest turns" (seed: u64) {
 test "and with turns that are under way at the start" (seed: u64) {
   set_time_limit(120s)
   given = samples.with_current_turns(samples.random_turns(seed), seed)
+  expect_bottlenecks(given)
+  expect_remedy(given)
+}
+
+test "and with a chain of prerequisites, where added places may change the holds" (seed: u64) {
+  set_time_limit(120s)
+  given = samples.random_chain(seed)
   expect_bottlenecks(given)
   expect_remedy(given)
 }

@@ -34,6 +34,10 @@ pub data Wish { department: Size, weeks: u32 }
 // `weeks` is how long it has lasted so far, without any trade school.
 pub data Turn { department: Size, weeks: Size }
 
+// How long a required turn holds its place. Until the requirement is complete is what a shortest
+// turn of at least the required weeks would come to, but it leaves the electives as they are.
+pub type Holds = as_entered | until_complete
+
 pub type Workshop {
   pub readonly start: Date,
   pub readonly departments: List<Department>,
@@ -42,6 +46,7 @@ pub type Workshop {
   pub readonly teaching_order: List<Size>,
   // For each apprentice, the weeks at work between the start and the exam.
   pub readonly available_weeks: List<Int>,
+  pub readonly holds: Holds,
 } where refers_to_known_departments(departments, apprentices)
   claim every later, department in @departments {
     every earlier in 0..later { @departments[earlier].name != department.name }
@@ -119,6 +124,7 @@ pub fn Mistake.message(self) -> Text {
 // Fails with the first Mistake that it finds.
 pub fn Workshop.new(entered: Entries) -> Workshop {
   claim if succeeds { is_as_entered(result, entered) and is_acceptable(entered) }
+  claim if succeeds { result.holds is :as_entered }
   claim if is_acceptable(entered) { succeeds or fails Mistake.circular_prerequisites(_) }
   claim if succeeds {
     result.teaching_order == prerequisites_first(result.departments.map(each => each.prerequisites))
@@ -135,7 +141,23 @@ pub fn Workshop.new(entered: Entries) -> Workshop {
     available_weeks: apprentices.map(apprentice => apprentice.count_available_weeks()),
     departments,
     apprentices,
+    holds: :as_entered,
   }
+}
+
+pub fn Workshop.with_longer_holds(self) -> Workshop {
+  claim result.has_entries_of(self) and result.holds is :until_complete
+
+  Workshop { ..self, holds: :until_complete }
+}
+
+// Nothing differs, unless it's how long places are held.
+pub spec fn Workshop.has_entries_of(self, shop: Workshop) -> Bool {
+  @start == shop.start
+    and @departments == shop.departments
+    and @apprentices == shop.apprentices
+    and @teaching_order == shop.teaching_order
+    and @available_weeks == shop.available_weeks
 }
 
 // `extra` has a number for each department.
@@ -154,6 +176,7 @@ pub spec fn Workshop.is_enlarged_from(self, shop: Workshop, extra: [Int]) -> Boo
     and @apprentices == shop.apprentices
     and @teaching_order == shop.teaching_order
     and @available_weeks == shop.available_weeks
+    and @holds == shop.holds
     and @departments.size == shop.departments.size == extra.size
     and every number, department in shop.departments {
       @departments[number].name == department.name
