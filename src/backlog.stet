@@ -1,11 +1,16 @@
 // Estimates which departments are the bottlenecks, so that an apprentice who has a choice goes
 // there while there's a place.
-import ./places { new_queue }
+import ./places { Choices, new_queue }
 import ./workshop { Workshop }
 
 // For each apprentice, a score for each department: roughly how many weeks it needs to teach all
-// that's due by that apprentice's exam. Those whose exams have come get an empty list.
-pub fn scores(shop: Workshop, owed: [List<u32>], week: Size) -> List<List<F64>> {
+// that's due by that apprentice's exam. Those who have no choice to make get an empty list.
+pub fn scores(
+  shop: Workshop,
+  owed: [List<u32>],
+  week: Size,
+  choices: [Choices],
+) -> List<List<F64>> {
   var scores = List.filled(owed.size, List<F64>())
   var due = List.filled(shop.departments.size, 0)
   by_exam = new_queue(owed.size)
@@ -23,6 +28,7 @@ pub fn scores(shop: Workshop, owed: [List<u32>], week: Size) -> List<List<F64>> 
     })
 
     for apprentice in class {
+      if choices[apprentice].size < 2 { continue }
       scores[apprentice] = passed_to_prerequisites(shop, owed[apprentice], backlogs)
     }
   }

@@ -245,15 +245,23 @@ fn Rota.next_seating(self, standings: [Standing]) -> Seating {
 
   queue = @most_urgent_first(standings)
   capacity = @shop.departments.map(department => department.places)
-  scores = backlog.scores(@shop, @owed, @weeks.size)
   var choices = List<Choices>.filled_by(@owed.size, apprentice => {
-    @preferred_departments(apprentice, standings[apprentice], scores[apprentice])
+    @usable_departments(apprentice, standings[apprentice])
   })
+
+  scores = backlog.scores(@shop, @owed, @weeks.size, choices)
+  for apprentice, edit usable in choices {
+    if usable.size > 1 {
+      @sort_by_tactic(edit usable, apprentice, standings[apprentice], scores[apprentice])
+    }
+  }
 
   may_displace = @who_may_displace(choices)
   proposal = holds.propose(queue, standings, choices, capacity, may_displace)
   for apprentice, edit usable in choices {
-    usable.sort_by(department => proposal[apprentice] != department)
+    if usable.size > 1 {
+      usable.sort_by(department => proposal[apprentice] != department)
+    }
   }
 
   // Sorting has only changed the order of each apprentice's choices.
@@ -336,18 +344,15 @@ fn Rota.who_may_displace(self, choices: [Choices]) -> List<Bool> {
   @shop.apprentices.map(apprentice => apprentice.exam_week == next_exam_week)
 }
 
-fn Rota.preferred_departments(
+fn Rota.sort_by_tactic(
   self,
+  edit usable: Choices,
   apprentice: Size,
   standing: Standing,
   scores: [F64],
-) -> Choices {
-  proved require is_standing(standing, @shop, @weeks, apprentice)
-  claim every department: Size {
-    result.has(department) == could_use(@shop, @weeks, apprentice, department)
-  }
+) {
+  claim every department: Size { usable.has(department) == (old usable).has(department) }
 
-  var usable = @usable_departments(apprentice, standing)
   match @tactic {
     :bottleneck_first => usable.sort_by(department => -scores[department])
     :stay_on => {
@@ -358,8 +363,6 @@ fn Rota.preferred_departments(
       usable.sort_by(department => (last != department, sign * scores[department]))
     }
   }
-
-  usable
 }
 
 // The departments where the apprentice could cover a required week next.
@@ -405,7 +408,7 @@ fn Rota.most_urgent_first(self, standings: [Standing]) -> List<Size> {
     @owed.size,
     apprentice => (
       standings[apprentice].spare_weeks,
-      @shop.apprentices[apprentice].exam.day_number(),
+      @shop.apprentices[apprentice].exam,
       @last_department(apprentice) is none,
     ),
   )
