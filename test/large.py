@@ -1,6 +1,6 @@
 #!/usr/bin/env python3
 # Runs the built program, $PROGRAM, on a large workshop, a late joiner, the latest exams,
-# shortest turns and turns that are under way at the start.
+# shortest turns, turns that are under way at the start and one long chain of prerequisites.
 import datetime
 import itertools
 import json
@@ -131,6 +131,27 @@ def check_current_turns():
     ]
 
 
+def check_chain():
+    # 600 new apprentices go through 18 departments, 100 at a time, which takes 138 weeks.
+    entries = {
+        "start": date(0),
+        "departments": [
+            {
+                "name": f"Department {number}",
+                "places": 100,
+                "required_weeks": 6,
+                "prerequisites": [f"Department {number - 1}"] if number else [],
+            }
+            for number in range(18)
+        ],
+        "apprentices": [
+            {"name": f"Apprentice {number}", "exam": date(138, 2)} for number in range(600)
+        ],
+    }
+    plans = turns(run(entries, exit_code=0))
+    assert {weeks for plan in plans for name, weeks in plan if name != "no placement"} == {6}
+
+
 def follow_advice(entries, printed):
     for count, name in re.findall(r"^  (\d+) more places? in (.*)$", printed, re.MULTILINE):
         next(each for each in entries["departments"] if each["name"] == name)["places"] += int(count)
@@ -182,3 +203,4 @@ if __name__ == "__main__":
     main()
     check_shortest_turns()
     check_current_turns()
+    check_chain()
