@@ -51,6 +51,13 @@ An elective is given for the shortest turn, or for what's left of the wish if th
 
 **Shortest turns can cost required weeks.** A place that stays empty during school trains nobody, and a holder keeps out someone whose exam is nearer until that apprentice has no time to spare. So a workshop that meets every requirement without them may miss some with them. The advice plans with the shortest turns, and counts a held place as filled.
 
+### Longer holds
+Whoever waits loses time to spare. So in a chain of prerequisites, a whole class could take turns in the first department while the later ones stand empty, and all fall short.
+
+The required turns are therefore planned a second time, as if each department's shortest turn were at least its required weeks. A place is then held until the requirement is complete, through trade school too, and so is that of every `current_turn`. **That plan is used only if it misses fewer weeks in total,** and then for the whole workshop. The report doesn't say which one you got.
+
+The order of places then goes by these longer holds, so those with no time to spare still come first. Electives keep the entered shortest turns, and get no held place. The advice makes the same choice for each number of places that it tries.
+
 ### Planning again in the middle of a turn
 A new plan only knows who is in the middle of a turn if you enter it:
 
@@ -98,7 +105,8 @@ The proofs begin at the `Entries`, once the JSON has been read, and end at the i
 
 **Required turns** (src/plan.stet, src/whole_turns.stet and src/promises.stet)
 
-These rules are about who comes first, and when room has to be made. Which department someone gets, and who is moved, is only tested.
+These rules are about who comes first, and when room has to be made. Which department someone gets, and who is moved, is only tested. Here and under Electives, a holder is one by the longer holds if the plan uses those.
+- The longer holds are only used if they miss fewer weeks than the entered ones. They're always tried and compared, unless the entered ones miss only the weeks that can't fit before the exams.
 - An apprentice at work only goes without a required turn if every department that they could use is full. A holder at work only loses their place if that department is full.
 - In both cases, each place there went to someone who comes before them, or is held for such a person at school. The order is by the six groups above, then by less time to spare, then by the ties in NOTES.md.
 - Nobody gets a place that's held for someone at school who comes before them.
@@ -131,24 +139,33 @@ An apprentice is *waiting* for a department if they could begin a turn there tha
 ## What's only tested
 - Reading the JSON, and the wording of refusals. The proofs also take `unicode.name_key`'s word for which names are the same.
 - Writing the text (src/report.stet). Generated reports are read back and compared.
-- Which department an apprentice gets when several have room, and moving them for someone with a later exam. Also that a week's choice of departments only changes if it overlooked a move, and that this puts out nobody who comes first. One test is that juniors with time to wait cost a class with one exam date nothing.
+- Which department an apprentice gets when several have room, and moving them for someone with a later exam. Also that a week's choice of departments only changes if it overlooked a move, and that this puts out nobody who comes first. One test is that juniors with time to wait cost a class with one exam date nothing, apart from what it gains by the longer holds.
+- That the longer holds give the same required turns as entering shortest turns of at least the required weeks, so that no plan misses more weeks than it would with those.
 - That a department is named, with the fewest places, whenever more places there alone would help and would be filled.
 - That no number in the last list can be lowered, and that its places are used or held. Limits gives a rare exception.
-- That planning again from any week, with the current turns entered, begins with the same holders as the first plan had then.
+- That planning again from any week, with the current turns entered, begins with the same holders as the first plan had then, as long as both use the longer holds or neither does.
 - That consecutive weeks of one activity make a single line.
 - That the program always finishes, and doesn't panic. In particular, it's checked at run time that enough places do prevent all that can be prevented, and the program panics if they don't.
 
-Generated workshops of up to nine departments and 24 apprentices, with and without shortest turns, are also audited from their entries to their individual plans, and their advice is followed. So are smaller ones with current turns.
+Generated workshops of up to nine departments and 24 apprentices, with and without shortest turns, are also audited from their entries to their individual plans, and their advice is followed. So are smaller ones with current turns, and with chains of prerequisites.
 
 ## Limits
 - An exam that is 520 weeks or more after the start is refused. A mistyped year that's nearer than that is planned as entered.
 - The planner doesn't try every possible plan, so it can miss a week that a cleverer arrangement would fit in. Of 500 tight test workshops that have a complete plan, it finds one for 495. Its advice is about its own plans, so it can ask for places that a cleverer plan wouldn't need, and an added place that it didn't advise can even make it miss more.
+- A chain of prerequisites can still miss weeks that a cleverer plan wouldn't, and many of them. The longer holds are for all departments or none, leave places empty during trade school, and give way to anyone with no time to spare. They also let a junior keep a place from someone whose exam is nearer. Only the total decides, so an apprentice can miss a week that the other plan would have given them.
+- Planning again may choose the other kind of holds. With the longer ones, a department can start with more holders than places, and a `current_turn` that's still short can then end (see NOTES.md).
 - Nobody is moved from an open place to a held one so that another can train, not even someone with no time to spare, who could take it. That can cost the other apprentice a week, even one who has no time to spare either.
 - Weeks owed in a department with no places still count against the time to spare. So someone who can't use those weeks can take a place from someone who then misses it.
-- The last list may name a place that would stay empty, when no better list is found. Such a place helps by changing the planner's choices, so the list still works. That happens in about 1 of 15,000 small, tight workshops.
+- The last list may name a place that would stay empty, when no better list is found. Such a place helps by changing the planner's choices, so the list still works. That happens in about 1 of 20,000 small, tight workshops.
 - Names that differ only in an invisible character are different names, though they print alike. That also goes for the names that a department can't have.
 - Only the prerequisites that a department lists are checked. Someone who is entered as having completed one isn't asked for its prerequisites in turn.
 
-A plan for 300 apprentices over four years takes well under a second. If places are short, the advice takes longer: about 2 seconds for 120 apprentices in 12 departments, 20 for 300 in 18, and 75 for 600, on four cores.
+If nothing is missed, a plan for 300 apprentices over four years takes well under a second. If places are short, the advice takes longer, and nothing is printed until it's done. These times are for four classes over four years, with one department that's far too small, on four cores. Other shortages can take more or less.
+
+| Apprentices | Departments | With short chains of prerequisites | In one long chain |
+|-|-|-|-|
+| 120 | 12 | 5 s | 6 s |
+| 300 | 18 | 50 s | 70 s |
+| 600 | 18 | 190 s | 250 s |
 
 NOTES.md has the finer rules.

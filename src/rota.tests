@@ -402,12 +402,17 @@ fn entered_after(take given: Entries, past: [Seating]) -> Entries {
   given
 }
 
+fn workshop_with(kind: workshop.Holds, given: Entries) -> Workshop {
+  if kind is :as_entered { Workshop(given) } else { Workshop(given).with_longer_holds() }
+}
+
 test "planning again from any week finds the same holders, and the same weeks owed" (seed: u64) {
   given = samples.random_turns(seed)
-  var first = Rota(Workshop(given), :stay_on, :for_anyone)
+  kind = each(workshop.Holds.all)
+  var first = Rota(workshop_with(kind, given), :stay_on, :for_anyone)
   for _ in 0..first.shop.week_count() {
     first.add_week()
-    again = Rota(Workshop(entered_after(given, first.weeks)), :stay_on, :for_anyone)
+    again = Rota(workshop_with(kind, entered_after(given, first.weeks)), :stay_on, :for_anyone)
     expect again.owed == first.owed
     for number in 0..given.apprentices.size {
       expect again.standing(number) == first.standing(number)
