@@ -255,11 +255,7 @@ pub proof fn a_place_is_kept_where_a_week_is_missed(
 
   prove every earlier in plan.shop.departments[department].prerequisites {
     still_owed(plan.shop, plan.required, other, earlier) <= 0
-  } by {
-    prove plan.required == plan.required[..week] + plan.required[week..]
   }
-
-  prove plan.shop.departments[department].places > 0
 
   if plan.required[week][other] != department {
     prove needs_kept_place(plan.shop, plan.required, week, other, department)

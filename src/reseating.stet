@@ -38,7 +38,7 @@ pub fn hand_out(
   }
 }
 
-// Everyone who took a held place, or waits and may displace others, is shut in.
+// No move would help anyone who took a held place, or who waits and may displace others.
 pub spec fn leaves_no_move(
   given: Seating,
   queue: [Size],
@@ -184,13 +184,10 @@ fn reach(
     entrant is none or (old entrants)[department] is not none or result.has(department)
   }
 
-  spec before = entrants
   var reached = List<Size>(), seekers: List<Size> = [apprentice], at: Size = 0
   while at < seekers.size {
+    // Only the seekers who haven't been asked yet can lead anywhere new.
     invariant is_searching(at, seekers, entrants, choices, movers) and seekers[0] == apprentice
-    invariant every each, entrant in entrants {
-      entrant is none or before[each] is not none or reached.has(each)
-    }
 
     seeker = seekers[at]
     for tried, department in choices[seeker] {
@@ -198,10 +195,6 @@ fn reach(
       invariant at < seekers.size and seekers[at] == seeker
       invariant every earlier in 0..tried {
         choices[seeker][earlier] < entrants.size and entrants[choices[seeker][earlier]] is not none
-      }
-
-      invariant every each, entrant in entrants {
-        entrant is none or before[each] is not none or reached.has(each)
       }
 
       if entrants[department] is not none { continue }

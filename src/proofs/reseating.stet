@@ -33,8 +33,6 @@ proof fn only_the_choices_matter(
   } by {
     prove every each in 0..given.size {
       if are_reached(sorted[each], reached) { are_reached(offered[each], reached) }
-    } by {
-      prove every department in offered[each] { sorted[each].has(department) }
     }
   }
 }
@@ -88,7 +86,6 @@ proof fn one_more_in_the_queue(
     open_after(at, given, queue, standings, places, department)
       == open_places(given, queue, standings, places, department, queue[at])
   } by {
-    prove queue.find(queue[at]) == at
     count_same(
       range_list(0, standings.size),
       each => given[each] == department
@@ -105,7 +102,6 @@ proof fn one_more_in_the_queue(
       == open_after(at, given, queue, standings, places, department)
         - Int(given[queue[at]] == department and standings[queue[at]].hold != department)
   } by {
-    prove queue.find(queue[at]) == at
     count_differs_at(
       range_list(0, standings.size),
       queue[at],
