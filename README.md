@@ -153,10 +153,10 @@ Generated workshops of up to nine departments and 24 apprentices, with and witho
 - An exam that is 520 weeks or more after the start is refused. A mistyped year that's nearer than that is planned as entered.
 - The planner doesn't try every possible plan, so it can miss a week that a cleverer arrangement would fit in. Of 500 tight test workshops that have a complete plan, it finds one for 495. Its advice is about its own plans, so it can ask for places that a cleverer plan wouldn't need, and an added place that it didn't advise can even make it miss more.
 - A chain of prerequisites can still miss weeks that a cleverer plan wouldn't, and many of them. The longer holds are for all departments or none, leave places empty during trade school, and give way to anyone with no time to spare. They also let a junior keep a place from someone whose exam is nearer. Only the total decides, so an apprentice can miss a week that the other plan would have given them.
-- Planning again may choose the other kind of holds. With the longer ones, a department can start with more holders than places, and a `current_turn` that's still short can then end (see NOTES.md).
+- Planning again may choose the other kind of holds. The longer ones don't give way to a `current_turn` that's still short. With them everyone who has a current turn is a holder, so a department can start with more holders than places, and the short turn can then end.
 - Nobody is moved from an open place to a held one so that another can train, not even someone with no time to spare, who could take it. That can cost the other apprentice a week, even one who has no time to spare either.
 - Weeks owed in a department with no places still count against the time to spare. So someone who can't use those weeks can take a place from someone who then misses it.
-- The last list may name a place that would stay empty, when no better list is found. Such a place helps by changing the planner's choices, so the list still works. That happens in about 1 of 20,000 small, tight workshops.
+- The last list may not be the shortest that would do. It may also name a place that would stay empty, when no better list is found. Such a place helps by changing the planner's choices, so the list still works. That happens in about 1 of 20,000 small, tight workshops.
 - Names that differ only in an invisible character are different names, though they print alike. That also goes for the names that a department can't have.
 - Only the prerequisites that a department lists are checked. Someone who is entered as having completed one isn't asked for its prerequisites in turn.
 

@@ -202,7 +202,7 @@ pub spec fn places_within_reach(
   })
 }
 
-// Rules 1 to 4 and 14, for one week's required turns.
+// Rules 1 to 4 and 12, for one week's required turns.
 pub spec fn is_fair_week(shop: Workshop, past: [Seating], seating: Seating) -> Bool {
   seating.size == shop.apprentices.size
     and (every number, department in shop.departments {
@@ -333,7 +333,7 @@ pub spec fn needs_open_place(
     and not has_open_place(shop, past, seating, apprentice, taken)
 }
 
-// Rule 14. No moves lead from someone who needs an open place to one that's empty, or that went to
+// Rule 12. No moves lead from someone who needs an open place to one that's empty, or that went to
 // someone less urgent.
 pub spec fn overlooks_no_move(shop: Workshop, past: [Seating], seating: Seating) -> Bool {
   opaque
@@ -550,7 +550,7 @@ pub spec fn new_turns_over(
     .count(each => begins_turn_over(shop, past, seating, week, each, department))
 }
 
-// Rule 12. A turn that's under way goes on in each week at work. A new one only begins if the
+// Rule 11. A turn that's under way goes on in each week at work. A new one only begins if the
 // apprentice has time for it, and the department has a place in each of its weeks.
 pub spec fn keeps_turns_whole(
   shop: Workshop,

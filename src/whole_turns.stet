@@ -11,7 +11,7 @@ import ./promises {
 }
 import ./workshop { Turn, Workshop }
 
-// Rule 11, for required turns. One that's still too short goes on in the next week at work, unless
+// Rule 10. A required turn that's still too short goes on in the next week at work, unless
 // it has completed the requirement, or someone else with no time to spare has a place there. Only
 // a turn from before the start can also end because the entries left no way to carry it on.
 pub proof fn no_required_turn_is_cut_short(
@@ -84,8 +84,8 @@ pub spec fn holders_at_start(shop: Workshop, department: Size) -> Int {
   range_list(0, shop.apprentices.size).count(each => holds_place(shop, [], each, department))
 }
 
-// Rule 13, by what was entered. A turn that's too short, or would leave a short rest, goes on in
-// the first week at work, unless someone else with no time to spare has a place there.
+// Rule 10, for a current turn. One that's too short, or would leave a short rest, goes on in the
+// first week at work, unless someone else with no time to spare has a place there.
 pub proof fn the_current_turn_is_carried_on(plan: Plan, week: Size, apprentice: Size, turn: Turn) {
   require apprentice < plan.shop.apprentices.size
 
@@ -115,7 +115,7 @@ pub proof fn the_current_turn_is_carried_on(plan: Plan, week: Size, apprentice: 
   }
 }
 
-// Rule 11, for electives. A turn that's still too short, and hasn't completed the wish, has a week
+// Rule 11. An elective turn that's still too short, and hasn't completed the wish, has a week
 // at work left before the exam, and goes on in the next one.
 pub proof fn no_elective_turn_is_cut_short(
   plan: Plan,
