@@ -1,19 +1,6 @@
-import ./entries { Entries }
+import ./entries
+import ./outcomes { chart }
 import ./samples { apprentice, department, entered }
-
-// A line for each apprentice, with required turns in capitals and electives in lower case.
-fn chart(given: Entries) -> List<Text> {
-  required = rota.full_rota(Workshop(given))
-  elective = share(required)
-  List.filled_by(given.apprentices.size, number => {
-    List
-      .filled_by(elective.size, week => {
-        if required.weeks[week][number] is some(turn) { return samples.initial(given, turn) }
-        samples.initial(given, elective[week][number]).lower_ascii()
-      })
-      .join("")
-  })
-}
 
 fn keen(name: Str, weeks: u32, school_weeks: [Int] = []) -> entries.Apprentice {
   apprentice(name, 7, school_weeks: school_weeks, wishes: [("Robotics", weeks)])

@@ -1,14 +1,7 @@
 import random
 import ./entries { Entries }
+import ./outcomes { chart }
 import ./samples { apprentice, day, department, entered }
-
-// A line for each apprentice, with the initial of their department in each week.
-fn chart(given: Entries) -> List<Text> {
-  rota = full_rota(Workshop(given))
-  List.filled_by(given.apprentices.size, number => {
-    rota.weeks.map(seating => samples.initial(given, seating[number])).join("")
-  })
-}
 
 test "a nearer exam gets the place, wherever it's listed" {
   expect chart(entered([department("Welding", 1, 2)], [apprentice("Ada", 6), apprentice("Ben", 2)]))

@@ -43,11 +43,6 @@ pub fn apprentice(
   }
 }
 
-// The first letter of a department's name, or a dot for none.
-pub fn initial(given: Entries, seat: Size?) -> Text {
-  if seat is some(number) { given.departments[number].name.first_bytes(1) } else { "." }
-}
-
 // A small, crowded workshop. Its dates fall on any day, absences overlap and aren't in order, and a
 // few departments have no places.
 pub fn random_entries(seed: u64) -> Entries {
