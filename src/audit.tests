@@ -350,45 +350,51 @@ fn audit(given: Entries) {
   }
 }
 
-test "the individual plans follow every rule" (seed: u64) { audit(samples.random_entries(seed)) }
+test "plans follow every rule in a crowded workshop" (seed: u64) {
+  audit(samples.random_entries(seed))
+}
 
 // A crowded workshop seldom has places left once some are kept.
-test "so do those of a roomier workshop" (seed: u64, extra_places: [u8; 4]) {
+test "plans follow every rule in a roomy workshop" (seed: u64, extra_places: [u8; 4]) {
   var given = samples.random_entries(seed)
   for number, edit department in given.departments { department.places += extra_places[number] % 5 }
   audit(given)
 }
 
-test "and those of whole classes, where ties are common" (seed: u64) {
+test "plans follow every rule for whole classes, where ties are common" (seed: u64) {
   set_time_limit(120s)
   audit(samples.random_classes(seed))
 }
 
-// The other workshops' wishes are so short that few are contested for long.
-test "and those where everyone keeps wishing for the same few departments" (seed: u64) {
+// The other samples' wishes are so short that few are contested for long.
+test "plans follow every rule where everyone keeps wishing for the same few departments" (
+  seed: u64,
+) {
   audit(samples.random_rivals(seed))
 }
 
-test "and those with shortest turns" (seed: u64) {
+test "plans follow every rule with shortest turns" (seed: u64) {
   set_time_limit(120s)
   audit(samples.random_turns(seed))
 }
 
-test "and those whose electives are contested for whole turns" (seed: u64) {
+test "plans follow every rule where electives are contested for whole turns" (seed: u64) {
   audit(samples.with_turns(samples.random_rivals(seed), seed))
 }
 
-test "and those of whole classes with shortest turns" (seed: u64) {
+test "plans follow every rule for whole classes with shortest turns" (seed: u64) {
   set_time_limit(120s)
   audit(samples.with_turns(samples.random_classes(seed), seed))
 }
 
-test "and those with turns that are under way at the start" (seed: u64) {
+test "plans follow every rule with current turns" (seed: u64) {
   set_time_limit(120s)
   audit(samples.with_current_turns(samples.random_turns(seed), seed))
 }
 
-test "and those with a chain of prerequisites, which often have the longer holds" (seed: u64) {
+test "plans follow every rule in a chain of prerequisites, often with the longer holds" (
+  seed: u64,
+) {
   set_time_limit(120s)
   audit(samples.random_chain(seed))
   audit(samples.with_current_turns(samples.random_chain(seed), seed))
@@ -418,7 +424,7 @@ test "the spelling of a department makes no difference" (seed: u64) {
     == Plan(Workshop(given)).individual_plans()
 }
 
-test "nor does the spelling in a current turn" (seed: u64) {
+test "the spelling of a current turn's department makes no difference" (seed: u64) {
   given = samples.with_current_turns(samples.random_turns(seed), seed)
   expect Plan(Workshop(respelled(given))).individual_plans()
     == Plan(Workshop(given)).individual_plans()

@@ -118,13 +118,13 @@ fn welder(name: Str, exam_week: Int, weeks: u32, school_weeks: [Int] = []) -> en
   apprentice(name, exam_week, [("Welding", weeks)], school_weeks, current_turn: ("Welding", weeks))
 }
 
-test "a turn that's under way is held until it has lasted the shortest turn" {
+test "a current turn is held until it has lasted the shortest turn" {
   expect chart(
     entered([welding(1, 6, shortest_turn: 3)], [welder("Ann", 12, weeks: 1), apprentice("Ben", 10)])
   ) == ["WW......WWW.", "..WWWWWW...."]
 }
 
-test "or so that no short rest is left, but not by someone who owes nothing there" {
+test "a current turn is held so that no short rest is left, unless nothing is owed there" {
   expect chart(
     entered(
       [welding(2, 6, shortest_turn: 3)],
@@ -138,32 +138,32 @@ test "or so that no short rest is left, but not by someone who owes nothing ther
   ) == ["WW........", "WWWWWW....", "..WWWWWW..", ".........."]
 }
 
-test "or who has no week at work left" {
+test "a current turn isn't held by someone who has no week at work left" {
   ann = welder("Ann", each(0, 2), weeks: 1, school_weeks: [0, 1])
   expect chart(entered([welding(1, 3, shortest_turn: 3)], [ann, apprentice("Ben", 5)]))
     == [".....", "WWW.."]
 }
 
-test "someone with no time to spare breaks a turn that was under way" {
+test "someone with no time to spare breaks a current turn" {
   expect chart(
     entered([welding(1, 3, shortest_turn: 3)], [welder("Ann", 9, weeks: 1), apprentice("Ben", 4)])
   ) == ["W...W....", ".WWW....."]
 }
 
-test "a turn that goes on is counted from its entered weeks" {
+test "a current turn that goes on is counted from its entered weeks" {
   ben = apprentice("Ben", 6, [("Welding", 4)], school_weeks: [0])
   expect chart(entered([welding(1, 7, shortest_turn: 3)], [welder("Ann", 9, weeks: 3), ben]))
     == ["W...WWW..", ".WWW....."]
 }
 
-test "and one that doesn't is over, so that the next is counted from its own first week" {
+test "once a current turn is broken, the next turn is counted from its own first week" {
   ben = apprentice("Ben", 1, [("Welding", 8)])
   cem = apprentice("Cem", 7, [("Welding", 7)], school_weeks: [0, 1])
   expect chart(entered([welding(1, 9, shortest_turn: 3)], [welder("Ann", 12, weeks: 2), ben, cem]))
     == [".WWW..WWWW..", "W...........", "....WW......"]
 }
 
-test "a turn that's under way wins no tie, and doesn't choose the department, unless it's held" {
+test "a current turn wins no tie, and doesn't choose the department, unless it's held" {
   rivals: List<entries.Apprentice> = [apprentice("Ben", 2, [("Welding", 1)]), welder("Ann", 2, 1)]
   expect chart(entered([welding(1, 2, shortest_turn: 1)], rivals)) == ["W.", ".W"]
   expect chart(entered([welding(1, 2, shortest_turn: 2)], rivals)) == [".W", "W."]
@@ -192,7 +192,7 @@ test "someone who still owes a prerequisite holds nothing, at work or at school"
     == [".BBW.", "WW..."]
 }
 
-test "with the longer holds, any turn that's under way is held, so a shorter one may end" {
+test "with the longer holds every current turn is held, so one that's still short may end" {
   departments = [welding(1, 6, shortest_turn: 2), department("Turning", 1, 4, after: ["Welding"])]
   given = entered(departments, [welder("Ann", 13, weeks: 1), welder("Ben", 12, weeks: 2)])
   expect chart(given) == ["....WWWWWTTTT", "WWWWTTTT....."]

@@ -45,7 +45,7 @@ test "the largest numbers are planned like any others" {
   expect Plan(shop).missed == [[most, most - 2], [most - 2, 0]]
 }
 
-test "so is the longest shortest turn" {
+test "the largest shortest turn is planned like any other" {
   most = u32.max_value()
   shop = Workshop(
     entered(

@@ -90,7 +90,7 @@ test "a bottleneck is used before others come back from school and need it" {
   ) == ["WT", ".W"]
 }
 
-test "the way to a bottleneck comes first too" {
+test "a bottleneck's prerequisite is taken before other departments" {
   expect chart(
     entered(
       [
@@ -171,7 +171,7 @@ test "no plan misses more weeks than it would with the shortest turns raised" (s
   }
 }
 
-test "the raised turns' plan is used exactly if it misses fewer weeks" (seed: u64) {
+test "the plan with raised shortest turns is used exactly if it misses fewer weeks" (seed: u64) {
   for given in varied_workshops(seed) {
     usual = best_moves(Workshop(given))
     raised = best_moves(Workshop(samples.with_raised_turns(given)))
@@ -227,7 +227,9 @@ test "moves are only kept for the next exam if that misses fewer weeks" (seed: u
 
 // Gives everyone the same exam, and adds juniors who have time to wait until it's over. They can
 // cost the class what it gains by the longer holds, since they then hold places too.
-test "juniors with plenty of time cost a class none of its required weeks" (seed: u64) {
+test "juniors with time to wait cost a class no more than it gains by the longer holds" (
+  seed: u64,
+) {
   set_time_limit(120s)
   var given = samples.random_classes(seed), rng = random.new(seed)
   exam = day(rng.below(120))

@@ -13,6 +13,10 @@ fn class_of(count: Size, exam_week: Int) -> List<entries.Apprentice> {
   List.filled_by(count, number => apprentice("P{number}", exam_week))
 }
 
+fn with_exams_in(exam_weeks: [Int]) -> List<entries.Apprentice> {
+  List.filled_by(exam_weeks.size, number => apprentice("P{number}", exam_weeks[number]))
+}
+
 test "nothing is suggested when nothing is missed" {
   expect find(Workshop(entered([department("Welding", 1, 2)], class_of(2, exam_week: 4))))
     == Shortages { missed_weeks: 0, unpreventable_weeks: 0, bottlenecks: [], remedy: [] }
@@ -164,7 +168,7 @@ test "the remedy doesn't ask for a place that nobody would ever be in" {
   expect found.remedy == [more("Turning", 1)]
 }
 
-test "nor is such a place suggested where the longer holds do as much" {
+test "an empty place isn't suggested where the longer holds do as much" {
   (ada_exam, missed_weeks) = each((8, 2), (9, 1))
   given = entered(
     [department("Bench", 1, 3), department("Turning", 1, 3, ["Bench"]), department("Stores", 1, 2)],
@@ -252,22 +256,41 @@ test "every place in the remedy is used, and no number in it can be lowered" {
   }
 }
 
-test "where the search only finds an empty place, a department that helps alone is preferred" {
-  given = samples.random_squeeze(237_693)
+test "the remedy prefers a department that helps alone to a place that would stay empty" {
+  given = entered(
+    [
+      department("Bench", 2, 3),
+      department("Turning", 2, 3),
+      department("Welding", 1, 2, ["Bench"]),
+    ],
+    with_exams_in([3, 11, 9, 9, 11, 5]),
+  )
+
+  // The search alone ends with a place in Welding that would stay empty.
   shop = Workshop(given)
   expect department_with_empty_place(shop, remedy(shop, shop.weeks_that_cannot_fit())) == 2
-  expect find(shop).remedy == [more("D0", 1)]
+  expect find(shop).remedy == [more("Bench", 1)]
 }
 
-// This is the rare case that NOTES.md asks about.
-test "and if there's no such department, the remedy keeps the empty place, and still works" {
-  given = samples.random_squeeze(218_190)
-  expect not fills_all(plan_with(given, [more("D0", 1)]), [more("D0", 1)])
-  expect find(Workshop(given)).remedy == [more("D0", 1)]
+// README.md gives this rare case as a limit.
+test "the remedy keeps an empty place if no department helps alone, and still works" {
+  given = entered(
+    [
+      department("Bench", 1, 3),
+      department("Turning", 2, 2, ["Bench"]),
+      department("Welding", 1, 2),
+      department("Milling", 2, 3),
+      department("Stores", 2, 2),
+    ],
+    with_exams_in([3, 11, 5, 10, 9]),
+  )
+
+  expect not fills_all(plan_with(given, [more("Bench", 1)]), [more("Bench", 1)])
+  expect find(Workshop(given)).remedy == [more("Bench", 1)]
   expect_remedy(given)
 }
 
-test "the advice is right for whole classes too" (seed: u64) {
+test "the advice is right for whole classes" (seed: u64) {
   set_time_limit(120s)
   given = samples.random_classes(seed)
   expect_bottlenecks(given)
@@ -298,14 +321,16 @@ test "the advice is right with shortest turns" (seed: u64) {
   expect_remedy(given)
 }
 
-test "and with turns that are under way at the start" (seed: u64) {
+test "the advice is right with current turns" (seed: u64) {
   set_time_limit(120s)
   given = samples.with_current_turns(samples.random_turns(seed), seed)
   expect_bottlenecks(given)
   expect_remedy(given)
 }
 
-test "and with a chain of prerequisites, where added places may change the holds" (seed: u64) {
+test "the advice is right in a chain of prerequisites, where added places may change the holds" (
+  seed: u64,
+) {
   set_time_limit(120s)
   given = samples.random_chain(seed)
   expect_bottlenecks(given)
