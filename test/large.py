@@ -1,6 +1,5 @@
 #!/usr/bin/env python3
-# Runs the built program, $PROGRAM, on a large workshop, a late joiner, the latest exams,
-# shortest turns, turns that are under way at the start and one long chain of prerequisites.
+# Runs the built program, $PROGRAM, on large workshops. Each check_ function is one case.
 import datetime
 import itertools
 import json
@@ -73,6 +72,57 @@ def turns(printed):
     return plans
 
 
+def follow_advice(entries, printed):
+    for count, name in re.findall(r"^  (\d+) more places? in (.*)$", printed, re.MULTILINE):
+        next(each for each in entries["departments"] if each["name"] == name)["places"] += int(count)
+
+
+def check_advice():
+    entries = workshop(class_size=30, department_count=12)
+    last = entries["departments"][-1]
+    last["places"] = 2
+    printed = run(entries, exit_code=1)
+    assert f"1 more place in {last['name']} would prevent" in printed
+
+    # Following the advice leaves nothing missed.
+    follow_advice(entries, printed)
+    assert run(entries, exit_code=0).endswith("Every requirement is met.\n")
+
+
+def check_late_joiner():
+    # In a roomy workshop, someone who joins too late to finish costs the others no elective weeks.
+    entries = workshop(class_size=30, department_count=12)
+    for department in entries["departments"]:
+        department["places"] *= 3
+    wished = sum(wish["weeks"] for each in entries["apprentices"] for wish in each["wishes"])
+    assert elective_weeks(run(entries, exit_code=0)) == wished
+    entries["apprentices"].append({"name": "Late joiner", "exam": date(100, 2)})
+    assert elective_weeks(run(entries, exit_code=1)) == wished
+
+
+def check_latest_exams():
+    # 600 apprentices want the same 18 departments for the longest plan that's allowed. Their
+    # favorite has 20 places for 519 weeks, which makes 17.3 weeks each.
+    names = [f"Department {number}" for number in range(18)]
+    wishes = [{"department": name, "weeks": 519} for name in names]
+    entries = {
+        "start": date(0),
+        "departments": [{"name": name, "places": 20} for name in names],
+        "apprentices": [
+            {"name": f"Apprentice {number}", "exam": date(519, 6), "wishes": wishes}
+            for number in range(600)
+        ],
+    }
+    printed = run(entries, exit_code=0)
+    assert printed.count(f" to {date(518, 6)} ") == 600
+    assert elective_weeks(printed) == 18 * 20 * 519
+    assert {plan.count("Department 0 ") for plan in printed.split("\n\n")[:-1]} == {17, 18}
+
+    entries["apprentices"][-1]["exam"] = "9999-12-31"
+    done = call(entries)
+    assert (done.returncode, done.stdout) == (2, "") and "Apprentice 599" in done.stderr
+
+
 def check_shortest_turns():
     # In a roomy workshop nobody runs out of time to spare, so no turn is broken.
     entries = workshop(class_size=30, department_count=12)
@@ -87,6 +137,8 @@ def check_shortest_turns():
     follow_advice(entries, run(entries, exit_code=1))
     run(entries, exit_code=0)
 
+
+def check_long_electives():
     # 600 apprentices contest electives of 1 to 341 weeks, for the longest plan that's allowed.
     shortest = {f"Department {number}": 20 * number + 1 for number in range(18)}
     entries = {
@@ -152,55 +204,15 @@ def check_chain():
     assert {weeks for plan in plans for name, weeks in plan if name != "no placement"} == {6}
 
 
-def follow_advice(entries, printed):
-    for count, name in re.findall(r"^  (\d+) more places? in (.*)$", printed, re.MULTILINE):
-        next(each for each in entries["departments"] if each["name"] == name)["places"] += int(count)
-
-
 def main():
-    entries = workshop(class_size=30, department_count=12)
-    last = entries["departments"][-1]
-    last["places"] = 2
-    printed = run(entries, exit_code=1)
-    assert f"1 more place in {last['name']} would prevent" in printed
-
-    # Following the advice leaves nothing missed.
-    follow_advice(entries, printed)
-    assert run(entries, exit_code=0).endswith("Every requirement is met.\n")
-
-    # In a roomy workshop, someone who joins too late to finish costs the others no elective weeks.
-    entries = workshop(class_size=30, department_count=12)
-    for department in entries["departments"]:
-        department["places"] *= 3
-    wished = sum(wish["weeks"] for each in entries["apprentices"] for wish in each["wishes"])
-    assert elective_weeks(run(entries, exit_code=0)) == wished
-    entries["apprentices"].append({"name": "Late joiner", "exam": date(100, 2)})
-    assert elective_weeks(run(entries, exit_code=1)) == wished
-
-    # 600 apprentices want the same 18 departments for the longest plan that's allowed. Their
-    # favorite has 20 places for 519 weeks, which makes 17.3 weeks each.
-    names = [f"Department {number}" for number in range(18)]
-    wishes = [{"department": name, "weeks": 519} for name in names]
-    entries = {
-        "start": date(0),
-        "departments": [{"name": name, "places": 20} for name in names],
-        "apprentices": [
-            {"name": f"Apprentice {number}", "exam": date(519, 6), "wishes": wishes}
-            for number in range(600)
-        ],
-    }
-    printed = run(entries, exit_code=0)
-    assert printed.count(f" to {date(518, 6)} ") == 600
-    assert elective_weeks(printed) == 18 * 20 * 519
-    assert {plan.count("Department 0 ") for plan in printed.split("\n\n")[:-1]} == {17, 18}
-
-    entries["apprentices"][-1]["exam"] = "9999-12-31"
-    done = call(entries)
-    assert (done.returncode, done.stdout) == (2, "") and "Apprentice 599" in done.stderr
+    check_advice()
+    check_late_joiner()
+    check_latest_exams()
+    check_shortest_turns()
+    check_long_electives()
+    check_current_turns()
+    check_chain()
 
 
 if __name__ == "__main__":
     main()
-    check_shortest_turns()
-    check_current_turns()
-    check_chain()
