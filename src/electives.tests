@@ -1,5 +1,5 @@
 import ./entries
-import ./outcomes { chart }
+import ./outcomes { advice, chart, no_place_helps, one_more_place }
 import ./samples { apprentice, department, entered }
 
 fn keen(name: Str, weeks: u32, school_weeks: [Int] = []) -> entries.Apprentice {
@@ -89,6 +89,43 @@ test "a place is kept for someone who is busy elsewhere only if they'll miss a r
 
   expect chart(entered(departments, [apprentice("Ada", 3), ben])) == ["TTW.", "w.t."]
   expect chart(entered(departments, [apprentice("Ada", 2), ben])) == ["WT..", ".wt."]
+}
+
+test "an apprentice who is behind doesn't close their department to electives" {
+  ben = apprentice("Ben", 4, completed: [("Turning", 6)], wishes: [("Turning", 3)])
+  given = entered([department("Turning", 5, 6)], [apprentice("Ada", 4), ben])
+  expect chart(given) == ["TTTT", "ttt."]
+  expect advice(given) == no_place_helps(missed_weeks: 2)
+}
+
+test "no place is kept for those who only miss a closed department" {
+  di = apprentice("Di", 4, [("Turning", 4), ("Welding", 4), ("Forge", 1)], wishes: [("Welding", 4)])
+  given = entered(
+    [department("Turning", 2, 4), department("Welding", 2, 4), department("Forge", 0, 1)],
+    [apprentice("Ann", 12), apprentice("Bob", 12), di],
+  )
+
+  expect chart(given) == ["TTTTWWWW....", "TTTTWWWW....", "wwww........"]
+  expect advice(given) == one_more_place("Forge", prevented_weeks: 2)
+}
+
+test "a week missed for a closed prerequisite keeps no place, but any other missed week does" {
+  departments: List<entries.Department> = [
+    department("Turning", 2, 2),
+    department("Welding", 2, 2),
+    department("Forge", 0, 1),
+    department("Hardening", 1, 1, after: ["Forge"]),
+  ]
+  done = departments.map(each => (each.name, each.required_weeks))
+  given = entered(departments, [
+    apprentice("Ann", 8),
+    apprentice("Bob", 3, [("Forge", 1), ("Hardening", 1)]),
+    apprentice("Di", 2, done, wishes: [("Welding", 2)]),
+    apprentice("Eva", 2, done, wishes: [("Welding", 2)]),
+  ])
+
+  expect chart(given) == ["TTWW....", "TTW.....", "w.......", ".w......"]
+  expect advice(given) == one_more_place("Forge", prevented_weeks: 2, unpreventable_weeks: 1)
 }
 
 // Someone who has completed the three required weeks of each department.

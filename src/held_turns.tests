@@ -1,6 +1,6 @@
 // How holders keep their places, in whole plans.
 import ./entries
-import ./outcomes { chart }
+import ./outcomes { advice, chart, no_place_helps, one_more_place }
 import ./samples { apprentice, department, entered }
 
 // Welding, with its places, its required weeks and its shortest turn.
@@ -53,9 +53,9 @@ test "someone with no time to spare breaks a turn, and completed weeks are no pa
 }
 
 test "a holder with no time to spare keeps their place from someone who has even less" {
-  expect chart(
-    entered([welding(1, 4, shortest_turn: 6)], [apprentice("Ada", 4), apprentice("Ben", 5)])
-  ) == ["WWWW.", "....W"]
+  given = entered([welding(1, 4, shortest_turn: 6)], [apprentice("Ada", 4), apprentice("Ben", 5)])
+  expect chart(given) == ["WWWW.", "....W"]
+  expect advice(given) == one_more_place("Welding", prevented_weeks: 3)
 }
 
 test "someone with no time to spare leaves a held place alone if they can get another" {
@@ -78,6 +78,25 @@ test "a holder at school loses their place before one at work, and is a holder o
       ],
     )
   ) == [".WW.....", "W.WW....", "WW.W...."]
+}
+
+test "a held place isn't taken where a move frees an open one" {
+  departments: List<entries.Department> = [
+    department("Turning", 2, 3, shortest_turn: 2),
+    department("Welding", 1, 2),
+    department("Inspection", 2, 3),
+  ]
+  done: List<(Text, u32)> = [("Turning", 2), ("Welding", 1), ("Inspection", 3)]
+  given = entered(departments, [
+    apprentice("Ada", 5, [("Turning", 2), ("Welding", 1)]),
+    apprentice("Ben", 5, [("Inspection", 3)]),
+    apprentice("Cem", 1, [("Turning", 3), ("Welding", 1), ("Inspection", 2)]),
+    apprentice("Dee", 6, done, current_turn: ("Turning", 1)),
+    apprentice("Eva", 2, [("Turning", 3), ("Inspection", 3)]),
+  ])
+
+  expect chart(given) == ["ITWII.", "TTTWW.", "I.....", "T....W", "WW...."]
+  expect advice(given) == no_place_helps(missed_weeks: 1)
 }
 
 test "a held place isn't taken where moves reach an open one that went to someone less urgent" {
@@ -150,6 +169,18 @@ test "someone with no time to spare breaks a current turn" {
   ) == ["W...W....", ".WWW....."]
 }
 
+test "a current turn with no time to spare is held against someone who has even less" {
+  given = entered([welding(1, 3, shortest_turn: 3)], [apprentice("Ben", 2), welder("Ann", 2, 1)])
+  expect chart(given) == ["..", "WW"]
+  expect advice(given) == one_more_place("Welding", prevented_weeks: 2, unpreventable_weeks: 1)
+}
+
+test "two holders with no time to spare take turns in one place" {
+  ann = welder("Ann", 6, weeks: 1, school_weeks: [0, 1, 2])
+  ben = welder("Ben", 6, weeks: 1, school_weeks: [3, 4, 5])
+  expect chart(entered([welding(1, 4, shortest_turn: 4)], [ann, ben])) == ["...WWW", "WWW..."]
+}
+
 test "a current turn that goes on is counted from its entered weeks" {
   ben = apprentice("Ben", 6, [("Welding", 4)], school_weeks: [0])
   expect chart(entered([welding(1, 7, shortest_turn: 3)], [welder("Ann", 9, weeks: 3), ben]))
@@ -190,6 +221,38 @@ test "someone who still owes a prerequisite holds nothing, at work or at school"
   expect chart(entered(departments, [welder("Ann", 5, weeks: 1), ben])) == ["BBW..", "WW..."]
   expect chart(entered(departments, [welder("Ann", 5, weeks: 1, school_weeks: [0]), ben]))
     == [".BBW.", "WW..."]
+}
+
+fn bench_then_turning() -> List<entries.Department> {
+  [department("Bench", 1, 4), department("Turning", 1, 4, after: ["Bench"])]
+}
+
+test "the longer holds send apprentices through a chain of prerequisites one after the other" {
+  expect chart(entered(bench_then_turning(), [apprentice("Ann", 12), apprentice("Bob", 12)]))
+    == ["BBBBTTTT....", "....BBBBTTTT"]
+}
+
+test "with the longer holds, electives keep their shortest turns, and get no held place" {
+  done: List<(Text, u32)> = [("Bench", 4), ("Turning", 4)]
+  expect chart(entered(bench_then_turning(), [
+    apprentice("Ann", 13, school_weeks: [2]),
+    apprentice("Bob", 13),
+    apprentice("Cem", 4, done, wishes: [("Turning", 2)]),
+    apprentice("Dee", 4, done, wishes: [("Turning", 2)]),
+    apprentice("Eva", 4, done, wishes: [("Bench", 1)]),
+  ])) == ["BB.BBTTTT....", ".....BBBBTTTT", "t.t..........", ".t.t.........", "............."]
+}
+
+test "the advice asks for no place that the longer holds make up for" {
+  given = entered(bench_then_turning() + [department("Welding", 1, 2)], [
+    apprentice("Ann", 12, [("Welding", 2)]),
+    apprentice("Bob", 12, [("Welding", 2)]),
+    apprentice("Cem", 2, [("Bench", 4), ("Turning", 4)]),
+    apprentice("Dee", 2, [("Bench", 4), ("Turning", 4)]),
+  ])
+
+  expect chart(given) == ["BBBBTTTT....", "....BBBBTTTT", "WW..........", "............"]
+  expect advice(given) == one_more_place("Welding", prevented_weeks: 2)
 }
 
 test "with the longer holds every current turn is held, so one that's still short may end" {

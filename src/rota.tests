@@ -1,6 +1,6 @@
 import random
 import ./entries { Entries }
-import ./outcomes { chart }
+import ./outcomes { advice, chart, no_place_helps }
 import ./samples { apprentice, day, department, entered }
 
 test "a nearer exam gets the place, wherever it's listed" {
@@ -73,6 +73,22 @@ test "nobody misses a week for having made room for someone with a later exam" {
       [apprentice("Ada", 2), apprentice("Ben", 2), apprentice("Cem", 5, [("Turning", 1)])],
     )
   ) == ["WT...", "TW...", "..W.."]
+}
+
+test "someone with the next exam doesn't wait where a move makes room" {
+  given = entered(
+    [department("Turning", 2, 2), department("Welding", 2, 4), department("Inspection", 1, 2)],
+    [
+      apprentice("Ada", 6, [("Turning", 2), ("Welding", 2), ("Inspection", 2)]),
+      apprentice("Ben", 4, [("Turning", 2), ("Inspection", 2)]),
+      apprentice("Cem", 4, [("Welding", 1), ("Inspection", 2)]),
+      apprentice("Dee", 4, [("Turning", 1), ("Welding", 2)]),
+      apprentice("Eva", 5, [("Turning", 1), ("Welding", 1)]),
+    ],
+  )
+
+  expect chart(given) == ["....WW", "WWWW..", "WWTT..", "TIWI..", "ITIWW."]
+  expect advice(given) == no_place_helps(missed_weeks: 3)
 }
 
 test "an apprentice stays in a department until it's completed" {

@@ -1,13 +1,8 @@
 import ./audit
 import ./entries { Entries }
+import ./outcomes { helps, more }
 import ./plan { Plan }
 import ./samples { apprentice, department, entered }
-
-fn more(name: Str, count: Size) -> Addition { Addition { department: name, places: count } }
-
-fn helps(name: Str, count: Size, prevented_weeks: Int) -> Bottleneck {
-  Bottleneck { addition: more(name, count), prevented_weeks }
-}
 
 fn class_of(count: Size, exam_week: Int) -> List<entries.Apprentice> {
   List.filled_by(count, number => apprentice("P{number}", exam_week))
