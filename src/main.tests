@@ -9,12 +9,24 @@ fn with_tool(scene: fn()) {
   scenarios.run(main, autostart: false, files: [("workshop.json", example.utf8_lossy())], scene)
 }
 
+// The JSON of a workshop that starts on 2027-01-11, from that of its departments and apprentices.
+fn workshop_of(departments: Str, apprentices: Str) -> Text {
+  "\{\"start\": \"2027-01-11\", \"departments\": [{departments}], \"apprentices\": [{apprentices}]}"
+}
+
 // A workshop where everyone needs two weeks of welding.
-fn welding_for(apprentice: Str) -> Text {
-  `{"start": "2027-01-04", "departments": [{"name": "Welding", "places": 1, "required_weeks": 2}],`
-    + `"apprentices": [`
-    + apprentice
-    + `]}`
+fn welding_for(apprentices: Str) -> Text {
+  workshop_of(`{"name": "Welding", "places": 1, "required_weeks": 2}`, apprentices)
+}
+
+// A workshop with these departments, where Ada is the only apprentice.
+fn ada_in(departments: Str, exam: Str) -> Text {
+  workshop_of(departments, `{"name": "Ada", "exam": "EXAM"}`.replace("EXAM", exam))
+}
+
+// A department with one place, where everyone needs a week.
+fn one_week_of(name: Str) -> Text {
+  `{"name": "NAME", "places": 1, "required_weeks": 1}`.replace("NAME", name)
 }
 
 fn refusal(message: Str) -> CommandResult {
@@ -31,21 +43,21 @@ test "the example misses a requirement, so it exits with 1" with scenarios {
 test "a plan that meets every requirement exits with 0, and a name can't forge a line"
     with scenarios {
   stdout = """
-    Zoë\u{fffd}Li, exam on 2027-01-18
-      2027-01-04 to 2027-01-17  2  Welding
+    Zoë\u{fffd}Li, exam on 2027-01-25
+      2027-01-11 to 2027-01-24  2  Welding
 
     Every requirement is met.
 
     """
   with_tool(() => {
-    expect run_command("", input: welding_for(`{"name": "Zoë\nLi", "exam": "2027-01-18"}`))
+    expect run_command("", input: welding_for(`{"name": "Zoë\nLi", "exam": "2027-01-25"}`))
       == CommandResult { stdout }
   })
 }
 
 test "weeks that can't fit are told apart from a lack of places" with scenarios {
   stdout = """
-    Ada, exam on 2027-01-08
+    Ada, exam on 2027-01-15
       MISSED  2  Welding
 
     The plan misses 2 weeks of required training.
@@ -53,8 +65,45 @@ test "weeks that can't fit are told apart from a lack of places" with scenarios 
 
     """
   with_tool(() => {
-    expect run_command("", input: welding_for(`{"name": "Ada", "exam": "2027-01-08"}`))
+    expect run_command("", input: welding_for(`{"name": "Ada", "exam": "2027-01-15"}`))
       == CommandResult { exit_code: 1, stdout }
+  })
+}
+
+test "a named file is planned, with loosely spelled names and an absence across a weekend"
+    with scenarios {
+  input = `
+    {
+      "start": "2027-01-11",
+      "departments": [
+        {"name": "Bench", "places": 1, "required_weeks": 2},
+        {"name": "Robotics", "places": 1, "required_weeks": 0, "prerequisites": ["bench "]}
+      ],
+      "apprentices": [
+        {"name": "Ada", "exam": "2027-02-17", "completed": {" BENCH": 1},
+         "wishes": [{"department": "robotics", "weeks": 1}],
+         "school": [{"from": "2027-01-17", "to": "2027-01-18"}]},
+        {"name": "Ben", "exam": "2027-01-13"}
+      ]
+    }
+    `
+  stdout = """
+    Ada, exam on 2027-02-17
+      2027-01-11 to 2027-01-24  2  trade school
+      2027-01-25 to 2027-01-31  1  Bench
+      2027-02-01 to 2027-02-07  1  Robotics (elective)
+      2027-02-08 to 2027-02-14  1  no placement
+
+    Ben, exam on 2027-01-13
+      MISSED  2  Bench
+
+    The plan misses 2 weeks of required training.
+    2 weeks can't fit before the exams, whatever the places.
+
+    """
+  with_tool(() => {
+    scenarios.write_file("workshop.json", input)
+    expect run_command("workshop.json") == CommandResult { exit_code: 1, stdout }
   })
 }
 
@@ -112,19 +161,6 @@ test "wrong input exits with 2, and prints no plan" with scenarios {
   })
 }
 
-// A workshop with these departments, where Ada is the only apprentice.
-fn ada_in(departments: Str, exam: Str) -> Text {
-  `{"start": "2027-01-11", "departments": [`
-    + departments
-    + `],`
-    + `"apprentices": [{"name": "Ada", "exam": "`
-    + exam
-    + `"}]}`
-}
-
-// A department with one place, where everyone needs a week.
-fn one_week_of(name: Str) -> Text { `{"name": "` + name + `", "places": 1, "required_weeks": 1}` }
-
 test "a department that would pass for another activity is refused" with scenarios {
   with_tool(() => {
     expect run_command("", input: ada_in(one_week_of("no placement"), "2027-02-10"))
@@ -139,6 +175,17 @@ test "a department that would pass for another activity is refused" with scenari
   })
 }
 
+test "prerequisites that go in a circle are refused" with scenarios {
+  circle = `
+    {"name": "Turning", "places": 1, "required_weeks": 2, "prerequisites": ["Milling"]},
+    {"name": "Milling", "places": 1, "required_weeks": 2, "prerequisites": ["Turning"]}
+    `
+  with_tool(() => {
+    expect run_command("", input: ada_in(circle, "2027-02-24"))
+      == refusal("the prerequisites go in a circle: Turning needs Milling needs Turning")
+  })
+}
+
 test "a shortest turn of 0 is refused" with scenarios {
   welding = `{"name": "Welding", "places": 1, "shortest_turn": 0}`
   with_tool(() => {
@@ -148,11 +195,13 @@ test "a shortest turn of 0 is refused" with scenarios {
 }
 
 test "a current turn that's too long, or in an unknown department, is refused" with scenarios {
-  annika = `{"name": "Annika", "exam": "2027-04-07", "completed": {"Welding": 1}, "current_turn": `
+  annika = welding_for(`
+    {"name": "Annika", "exam": "2027-04-07", "completed": {"Welding": 1}, "current_turn": TURN}
+    `)
   with_tool(() => {
-    expect run_command("", input: welding_for(annika + `{"department": "Welding", "weeks": 2}}`))
+    expect run_command("", input: annika.replace("TURN", `{"department": "Welding", "weeks": 2}`))
       == refusal("Annika: the current turn has more weeks than are completed in Welding")
-    expect run_command("", input: welding_for(annika + `{"department": "Weldng", "weeks": 1}}`))
+    expect run_command("", input: annika.replace("TURN", `{"department": "Weldng", "weeks": 1}`))
       == refusal("Annika: there's no department Weldng")
   })
 }

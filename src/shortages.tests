@@ -1,6 +1,6 @@
 import ./audit
 import ./entries { Entries }
-import ./outcomes { helps, more }
+import ./outcomes { advice, chart, helps, more }
 import ./plan { Plan }
 import ./samples { apprentice, department, entered }
 
@@ -23,13 +23,14 @@ test "places don't help an apprentice who has too few weeks" {
 }
 
 test "one place helps, and the remedy has all that are needed" {
-  expect find(Workshop(entered([department("Welding", 1, 3)], class_of(3, exam_week: 2))))
-    == Shortages {
-      missed_weeks: 7,
-      unpreventable_weeks: 3,
-      bottlenecks: [helps("Welding", 1, prevented_weeks: 2)],
-      remedy: [more("Welding", 2)],
-    }
+  given = entered([department("Welding", 1, 3)], class_of(3, exam_week: 2))
+  expect chart(given) == ["W.", ".W", ".."]
+  expect advice(given) == Shortages {
+    missed_weeks: 7,
+    unpreventable_weeks: 3,
+    bottlenecks: [helps("Welding", 1, prevented_weeks: 2)],
+    remedy: [more("Welding", 2)],
+  }
 }
 
 test "the shortage may be in a prerequisite of the department that's missed" {
@@ -46,20 +47,20 @@ test "the shortage may be in a prerequisite of the department that's missed" {
 }
 
 test "two departments that only help together are both in the remedy" {
-  found = find(
-    Workshop(
-      entered(
-        [
-          department("Bench", 1, 1),
-          department("Welding", 1, 1, ["Bench"]),
-          department("Stores", 0, 0),
-        ],
-        class_of(2, exam_week: 2),
-      )
-    )
+  var given = entered(
+    [department("Bench", 1, 1), department("Welding", 1, 1, after: ["Bench"])],
+    class_of(2, exam_week: 2),
   )
 
-  expect found.bottlenecks.is_empty() and found.remedy == [more("Bench", 1), more("Welding", 1)]
+  // A department that nobody needs makes no difference.
+  if each(false, true) { given.departments.push(department("Stores", 0, 0)) }
+  expect chart(given) == ["BW", ".B"]
+  expect advice(given) == Shortages {
+    missed_weeks: 1,
+    unpreventable_weeks: 0,
+    bottlenecks: [],
+    remedy: [more("Bench", 1), more("Welding", 1)],
+  }
 }
 
 test "departments that would each do are both named" {
@@ -126,7 +127,7 @@ test "a department is named exactly if more places there would be filled and wou
 }
 
 fn expect_bottlenecks(given: Entries) {
-  named = find(Workshop(given)).bottlenecks
+  named = advice(given).bottlenecks
   expected = slow_bottlenecks(given)
   expect named == expected.sorted_by(each => (each.addition.places, -each.prevented_weeks))
 }
@@ -142,7 +143,7 @@ test "places that would stay empty aren't suggested, even if they help by chance
     [apprentice("Ada", 6), apprentice("Ben", 7), apprentice("Cem", 5)],
   )
 
-  found = find(Workshop(given))
+  found = advice(given)
   expect missed_in(plan_with(given, [more("Stores", 1)])) < found.missed_weeks
   expect not found.bottlenecks.any(each => each.addition.department == "Stores")
 }
@@ -158,7 +159,7 @@ test "the remedy doesn't ask for a place that nobody would ever be in" {
     class_of(2, exam_week: 5),
   )
 
-  found = find(Workshop(given))
+  found = advice(given)
   expect missed_in(plan_with(given, [more("Stores", 1)])) == found.unpreventable_weeks
   expect found.remedy == [more("Turning", 1)]
 }
@@ -170,7 +171,7 @@ test "an empty place isn't suggested where the longer holds do as much" {
     [apprentice("Ada", ada_exam), apprentice("Ben", 7)],
   )
 
-  found = find(Workshop(given))
+  found = advice(given)
   expect found.missed_weeks == missed_weeks
   expect not found.bottlenecks.any(each => each.addition.department == "Stores")
   expect not found.remedy.any(each => each.department == "Stores")
@@ -186,7 +187,7 @@ test "the remedy doesn't ask for two places where the advice says that one would
     class_of(3, exam_week: 3),
   )
 
-  found = find(Workshop(given))
+  found = advice(given)
   expect found.missed_weeks - found.unpreventable_weeks == 1
   expect found.bottlenecks == [helps("Welding", 1, 1)] and found.remedy == [more("Welding", 1)]
 }
@@ -214,7 +215,7 @@ test "the remedy has no line that can be left out" {
     ],
   )
 
-  expect find(Workshop(given)).remedy == [more("Bench", 1), more("Grinding", 1)]
+  expect advice(given).remedy == [more("Bench", 1), more("Grinding", 1)]
 }
 
 test "the remedy does all that places can, and none of it can be left out" (seed: u64) {
@@ -222,7 +223,7 @@ test "the remedy does all that places can, and none of it can be left out" (seed
 }
 
 fn expect_remedy(given: Entries) {
-  found = find(Workshop(given))
+  found = advice(given)
   plenty = given.departments.map(each => more(each.name, 100))
   expect missed_in(plan_with(given, [])) == found.missed_weeks
   expect missed_in(plan_with(given, plenty)) == found.unpreventable_weeks
@@ -239,7 +240,7 @@ test "every place in the remedy is used, and no number in it can be lowered" {
   set_time_limit(120s)
   for seed in 0..5000 {
     given = samples.random_squeeze(u64(seed))
-    found = find(Workshop(given))
+    found = advice(given)
     expect fills_all(plan_with(given, found.remedy), found.remedy)
     for at, each in found.remedy {
       for fewer in 0..each.places {
@@ -281,7 +282,7 @@ test "the remedy keeps an empty place if no department helps alone, and still wo
   )
 
   expect not fills_all(plan_with(given, [more("Bench", 1)]), [more("Bench", 1)])
-  expect find(Workshop(given)).remedy == [more("Bench", 1)]
+  expect advice(given).remedy == [more("Bench", 1)]
   expect_remedy(given)
 }
 
