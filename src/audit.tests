@@ -305,8 +305,8 @@ fn audit_electives(
 // The entries that the plan's required turns go by.
 fn as_held(given: Entries, planned: Plan) -> Entries {
   match planned.shop.holds {
-    :as_entered => given
-    :until_complete => samples.with_raised_turns(given)
+    :usual => given
+    :longer => samples.with_raised_turns(given)
   }
 }
 

@@ -36,7 +36,7 @@ pub fn scores(
   scores
 }
 
-// A prerequisite is more pressing than any department that's waiting for it.
+// A prerequisite scores higher than any department that's waiting for it.
 fn passed_to_prerequisites(shop: Workshop, owed: [u32], take scores: List<F64>) -> List<F64> {
   for later in reverse shop.teaching_order {
     if owed[later] == 0 { continue }

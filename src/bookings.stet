@@ -19,7 +19,7 @@ pub type Bookings {
   is_at_work: List<List<Bool>>,  // For each week.
   owed: List<List<u32>>,         // The required weeks that are left in each department.
   wished: List<List<Int>>,       // The weeks that are left of their wish for each department.
-  latest: List<Turn?>,
+  latest: List<ElectiveTurn?>,
 }
   claim @weeks.size <= @required.weeks.size
     and is_tally(@required.shop, @required.weeks[..@weeks.size], @owed)
@@ -35,7 +35,7 @@ pub type Bookings {
     and every apprentice, turn in @latest { is_latest(turn, @required, @weeks, apprentice) }
 
 // `end` is the week after its last.
-type Turn { department: Size, end: Size }
+type ElectiveTurn { department: Size, end: Size }
 
 pub spec fn are_unbooked(places: [List<Size>], required: Rota, past: [Seating]) -> Bool {
   places.size == required.shop.departments.size and every department, row in places {
@@ -53,7 +53,7 @@ spec fn are_wishes_left(wished: [List<Int>], shop: Workshop, past: [Seating]) ->
 }
 
 // No other turn of the apprentice's is under way, and nothing will stop this one if it is.
-spec fn is_latest(turn: Turn?, required: Rota, past: [Seating], apprentice: Size) -> Bool {
+spec fn is_latest(turn: ElectiveTurn?, required: Rota, past: [Seating], apprentice: Size) -> Bool {
   (if turn is some(it) {
     it.department < required.shop.departments.size
       and (it.end <= past.size or can_finish(required, past, apprentice, it.department, it.end))
@@ -95,7 +95,7 @@ pub fn Bookings.new(required: Rota) -> Bookings {
     weeks: [],
     places: places_for_electives(required),
     is_at_work: shop.apprentices.map(
-      apprentice => List.filled_by(required.weeks.size, week => apprentice.is_available(week))
+      apprentice => List.filled_by(required.weeks.size, week => apprentice.is_at_work(week))
     ),
     owed: shop.apprentices.map(apprentice => apprentice.owed),
     wished: shop.apprentices.map(
@@ -103,7 +103,7 @@ pub fn Bookings.new(required: Rota) -> Bookings {
         apprentice.wishes.first_where(wish => wish.department == department)?.weeks else 0
       })
     ),
-    latest: List<Turn?>.filled(shop.apprentices.size, none),
+    latest: List<ElectiveTurn?>.filled(shop.apprentices.size, none),
   }
 }
 
@@ -166,9 +166,9 @@ pub fn Bookings.add_week(edit self, seating: Seating) {
   claim is_fair_elective_week(@required.shop, @required.weeks, old @weeks, seating)
 
   week = @weeks.size
-  begun = List<Turn?>.filled_by(seating.size, apprentice => {
+  begun = List<ElectiveTurn?>.filled_by(seating.size, apprentice => {
     department = try seating[apprentice]
-    Turn { department, end: try @new_turn_end(apprentice, department) }
+    ElectiveTurn { department, end: try @new_turn_end(apprentice, department) }
   })
 
   proof whole_turns_are_fair(self, seating)
@@ -183,11 +183,11 @@ pub fn Bookings.add_week(edit self, seating: Seating) {
   @weeks.push(seating)
 }
 
-spec fn reaches(turn: Turn?, department: Size, week: Int) -> Bool {
+spec fn reaches(turn: ElectiveTurn?, department: Size, week: Int) -> Bool {
   turn is some(it) and it.department == department and week < it.end
 }
 
-fn book(edit places: List<List<Size>>, begun: [Turn?], first: Size) {
+fn book(edit places: List<List<Size>>, begun: [ElectiveTurn?], first: Size) {
   claim places.size == (old places).size and every department, row in places {
     row.size == (old places)[department].size and every week in first..row.size {
       row[week]
@@ -250,7 +250,7 @@ fn vacant_places(required: Rota, week: Size, number: Size, owed: [List<u32>]) ->
       .count(each => needs_kept_place(required.shop, required.weeks, week, each, number))
 
     could_train =
-      owed[at][number] > 0 and department.is_open_to(owed[at]) and apprentice.is_available(week)
+      owed[at][number] > 0 and department.is_open_to(owed[at]) and apprentice.is_at_work(week)
     if could_train and seating[at] != number and required.owes_open_department(at) { kept += 1 }
   }
 

@@ -23,12 +23,12 @@ pub data Apprentice {
   completed: Map<Text, u32> = Map(),  // The weeks spent in each department before the start.
   school: List<Absence> = [],
   wishes: List<Wish> = [],  // The favorite comes first.
-  current_turn: Turn? = none,
+  current_turn: RequiredTurn? = none,
 }
 
 // The required turn that an apprentice was in during their last week at work before the start, and
 // the weeks at work that it has lasted. Those are among their completed weeks.
-pub data Turn { department: Text, weeks: u32 }
+pub data RequiredTurn { department: Text, weeks: u32 }
 
 // Both days are included.
 pub data Absence { from: Date, to: Date }

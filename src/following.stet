@@ -6,7 +6,7 @@ import ./advice { extra_places, places_added, planned_misses, would_miss }
 import ./dated { missed_weeks }
 import ./entries { Entries }
 import ./harms { plans_for }
-import ./meaning { is_acceptable, is_apprentice_of, is_as_entered, names_one_department }
+import ./meaning { is_acceptable, is_apprentice_of, is_workshop_of, names_one_department }
 import ./plan { Plan }
 import ./promises { excess_weeks, still_owed, time_to_spare, total_weeks }
 import ./shortages { Addition, Bottleneck }

@@ -7,7 +7,7 @@ import ./dated {
   missed_weeks, shortfalls_before, shows_plan, shows_stretch, shows_weeks, weeks_before,
 }
 import ./entries { Entries }
-import ./meaning { is_acceptable, is_as_entered, is_owed, refers_to }
+import ./meaning { is_acceptable, is_workshop_of, is_owed, refers_to }
 import ./plan { IndividualPlan, Plan, Shortfall, Stretch }
 import ./promises { total_weeks, weeks_spent }
 import ./rota { best_rota }

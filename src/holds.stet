@@ -10,10 +10,10 @@ import ./places {
 pub data Standing {
   hold: Size?,  // The department where the apprentice holds a place.
   is_at_work: Bool,
-  spare_weeks: Int,
+  time_to_spare: Int,
 }
 
-fn Standing.is_pressed(self) -> Bool { @spare_weeks <= 0 }
+fn Standing.has_no_time_to_spare(self) -> Bool { @time_to_spare <= 0 }
 
 // `choices` are the departments where each apprentice could train. A holder who is at school has
 // none, but is in the result if their place stays empty for them.
@@ -39,22 +39,22 @@ pub fn hand_out(
   }
 
   own_places = standings.map(each => each.own_place())
-  pressed = standings.map(each => each.is_pressed())
+  no_time_to_spare = standings.map(each => each.has_no_time_to_spare())
   at_work = standings.map(each => each.is_at_work)
-  pressed_at_work = standings.map(each => each.is_pressed() and each.is_at_work)
-  still_held = weak_holds(standings, places.size)
+  no_time_to_spare_at_work = standings.map(each => each.has_no_time_to_spare() and each.is_at_work)
+  still_held = holders_with_time_to_spare(standings, places.size)
 
   // Holders with no time to spare come first, those at work and then those at school.
-  week.allot(queue, pressed_at_work, own_places, unreserved)
+  week.allot(queue, no_time_to_spare_at_work, own_places, unreserved)
   prove is_in_order_up_to(1, week, queue, standings, choices)
-  week.allot(queue, pressed, own_places, unreserved)
+  week.allot(queue, no_time_to_spare, own_places, unreserved)
   prove is_in_order_up_to(2, week, queue, standings, choices)
   spec first = week
 
   // Others with no time to spare only take a held place if they can't get another.
-  week.allot(queue, pressed, choices, still_held)
+  week.allot(queue, no_time_to_spare, choices, still_held)
   spec second = week
-  week.allot(queue, pressed, choices, unreserved)
+  week.allot(queue, no_time_to_spare, choices, unreserved)
   prove is_in_order_up_to(3, week, queue, standings, choices)
 
   // The other holders follow, first those at work and then those at school.
@@ -66,7 +66,7 @@ pub fn hand_out(
   prove is_in_order_up_to(6, week, queue, standings, choices)
   prove is_in_order(week.seating, queue, standings, choices, places)
   proof held_places_come_last(
-    first, second, week.seating, queue, standings, choices, pressed, still_held,
+    first, second, week.seating, queue, standings, choices, no_time_to_spare, still_held,
   )
   week.seating
 }
@@ -87,13 +87,13 @@ pub spec fn is_well_formed(
     })
     and every one, first in standings {
       every other, second in standings {
-        if is_before(queue, one, other) { first.spare_weeks <= second.spare_weeks }
+        if is_before(queue, one, other) { first.time_to_spare <= second.time_to_spare }
       }
     }
 }
 
 pub spec fn group_of(standing: Standing, department: Size) -> Int {
-  if standing.spare_weeks <= 0 {
+  if standing.time_to_spare <= 0 {
     return if standing.hold != department { 3 } else if standing.is_at_work { 1 } else { 2 }
   }
 
@@ -134,8 +134,10 @@ pub spec fn is_in_order(
         if seat != department
             and (standings[apprentice].hold == department
               or (seat is none and choices[apprentice].has(department))) {
-          headcount(given, department) == limit and every other, held in given {
-            if held == department { goes_first(queue, standings, department, other, apprentice) }
+          headcount(given, department) == limit and every other, other_seat in given {
+            if other_seat == department {
+              goes_first(queue, standings, department, other, apprentice)
+            }
           }
         }
       }
@@ -183,14 +185,14 @@ pub spec fn spares_held_places(
 }
 
 // For each department, how many of its holders have time to spare, and so could lose their place.
-fn weak_holds(standings: [Standing], department_count: Size) -> List<Size> {
+fn holders_with_time_to_spare(standings: [Standing], department_count: Size) -> List<Size> {
   claim result.size == department_count and every department, count in result {
     count == range_list(0, standings.size)
-      .count(each => standings[each].hold == department and standings[each].spare_weeks > 0)
+      .count(each => standings[each].hold == department and standings[each].time_to_spare > 0)
   }
 
   headcounts(
-    standings.map(each => if each.is_pressed() { none } else { each.hold }),
+    standings.map(each => if each.has_no_time_to_spare() { none } else { each.hold }),
     department_count,
   )
 }
@@ -213,9 +215,10 @@ pub fn propose(
   }
 
   // Others are always moved for someone who would otherwise take a held place.
-  weak = weak_holds(standings, places.size)
+  with_time = holders_with_time_to_spare(standings, places.size)
   may_move = List.filled_by(standings.size, at => {
-    may_displace[at] or (standings[at].is_pressed() and choices[at].any(each => weak[each] > 0))
+    may_displace[at]
+      or (standings[at].has_no_time_to_spare() and choices[at].any(each => with_time[each] > 0))
   })
 
   // A first try shows who has no time to spare and finds no place, and the second lets them take
@@ -233,14 +236,14 @@ pub fn propose(
       .filter(apprentice => not claims[apprentice].is_empty())
       .sorted_by(apprentice => {
         each = standings[apprentice]
-        (not each.is_pressed(), is_stranded[apprentice], not each.is_at_work)
+        (not each.has_no_time_to_spare(), is_stranded[apprentice], not each.is_at_work)
       })
 
     in_held = matching.propose(claimants, claims, held, may_displace)
     seating = matching.propose(queue.filter(each => in_held[each] is none), choices, open, may_move)
     for apprentice, edit seat in seating {
       seat = seat else in_held[apprentice]
-      is_stranded[apprentice] = seat is none and standings[apprentice].is_pressed()
+      is_stranded[apprentice] = seat is none and standings[apprentice].has_no_time_to_spare()
     }
 
     if not is_stranded.has(true) { break }

@@ -1,11 +1,15 @@
 import ./places { new_queue }
 
-fn holder(department: Size, is_at_work: Bool = true, is_pressed: Bool = false) -> Standing {
-  Standing { hold: department, is_at_work, spare_weeks: if is_pressed { 0 } else { 1 } }
+fn holder(
+  department: Size,
+  is_at_work: Bool = true,
+  has_no_time_to_spare: Bool = false,
+) -> Standing {
+  Standing { hold: department, is_at_work, time_to_spare: if has_no_time_to_spare { 0 } else { 1 } }
 }
 
-fn newcomer(is_pressed: Bool = false) -> Standing {
-  Standing { hold: none, is_at_work: true, spare_weeks: if is_pressed { 0 } else { 1 } }
+fn newcomer(has_no_time_to_spare: Bool = false) -> Standing {
+  Standing { hold: none, is_at_work: true, time_to_spare: if has_no_time_to_spare { 0 } else { 1 } }
 }
 
 test "a department's places go to its six groups in order, whatever the queue" {
@@ -13,9 +17,9 @@ test "a department's places go to its six groups in order, whatever the queue" {
     newcomer(),
     holder(0, is_at_work: false),
     holder(0),
-    newcomer(is_pressed: true),
-    holder(0, is_at_work: false, is_pressed: true),
-    holder(0, is_pressed: true),
+    newcomer(has_no_time_to_spare: true),
+    holder(0, is_at_work: false, has_no_time_to_spare: true),
+    holder(0, has_no_time_to_spare: true),
   ]
 
   choices: List<Choices> = standings[..].map(it => if it.is_at_work { [0] } else { [] })
@@ -25,13 +29,17 @@ test "a department's places go to its six groups in order, whatever the queue" {
 }
 
 test "someone with no time to spare only takes a held place if they can't get another" {
-  standings = [newcomer(is_pressed: true), holder(0)]
+  standings = [newcomer(has_no_time_to_spare: true), holder(0)]
   expect hand_out([0, 1], standings, choices: [[0, 1], [0]], places: [1, 1]) == [1, 0]
   expect hand_out([0, 1], standings, choices: [[0, 1], [0]], places: [1, 0]) == [0, none]
 }
 
 test "others are moved so that no held place is taken, but never into one" {
-  standings = [newcomer(is_pressed: true), newcomer(is_pressed: true), holder(2)]
+  standings = [
+    newcomer(has_no_time_to_spare: true),
+    newcomer(has_no_time_to_spare: true),
+    holder(2),
+  ]
   expect propose(
     [0, 1, 2],
     standings,
@@ -46,6 +54,9 @@ test "others are moved so that no held place is taken, but never into one" {
 test "a holder stays where they are, and may train elsewhere once they've lost their place" {
   expect hand_out([0], [holder(0)], choices: [[1, 0]], places: [1, 1]) == [0]
 
-  standings = [holder(0, is_pressed: true), holder(0, is_pressed: each(true, false))]
+  standings = [
+    holder(0, has_no_time_to_spare: true),
+    holder(0, has_no_time_to_spare: each(true, false)),
+  ]
   expect hand_out([0, 1], standings, choices: [[0], [0, 1]], places: [1, 1]) == [0, 1]
 }

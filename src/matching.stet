@@ -7,7 +7,7 @@ import ./places { Choices, Seating }
 // displace anyone only gets a place that's free.
 pub fn propose(queue: [Size], choices: [Choices], places: [Size], may_displace: [Bool]) -> Seating {
   var matching = Matching {
-    holders: List.filled(places.size, List<Size>()),
+    seated: List.filled(places.size, List<Size>()),
     is_tried: List.filled(places.size, false),
   }
 
@@ -24,16 +24,16 @@ pub fn propose(queue: [Size], choices: [Choices], places: [Size], may_displace: 
   }
 
   var seating = List<Size?>.filled(choices.size, none)
-  for department, holders in matching.holders {
-    for holder in holders { seating[holder] = department }
+  for department, seated in matching.seated {
+    for apprentice in seated { seating[apprentice] = department }
   }
 
   seating
 }
 
 type Matching {
-  holders: List<List<Size>>,  // The apprentices in each department.
-  is_tried: List<Bool>,       // The full departments that the search has tried to make room in.
+  seated: List<List<Size>>,  // The apprentices in each department.
+  is_tried: List<Bool>,      // The full departments that the search has tried to make room in.
 }
 
 fn Matching.take_free_place(
@@ -43,8 +43,8 @@ fn Matching.take_free_place(
   places: [Size],
 ) -> Bool {
   for department in choices[apprentice] {
-    if @holders[department].size < places[department] {
-      @holders[department].push(apprentice)
+    if @seated[department].size < places[department] {
+      @seated[department].push(apprentice)
       return true
     }
   }
@@ -59,10 +59,10 @@ fn Matching.seat(edit self, apprentice: Size, choices: [Choices], places: [Size]
     @is_tried[department] = true
 
     // Whoever came last is asked to move first.
-    for at in reverse 0..@holders[department].size {
-      if @seat(@holders[department][at], choices, places) {
-        _ = @holders[department].remove(at)
-        @holders[department].push(apprentice)
+    for at in reverse 0..@seated[department].size {
+      if @seat(@seated[department][at], choices, places) {
+        _ = @seated[department].remove(at)
+        @seated[department].push(apprentice)
         return true
       }
     }

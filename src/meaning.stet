@@ -2,10 +2,10 @@
 import time { Date }
 import unicode
 import ./entries { Absence, Entries }
-import ./workshop { Apprentice, Department, Turn, WeekRange, Workshop }
+import ./workshop { Apprentice, Department, RequiredTurn, WeekRange, Workshop }
 
 // The workshop has the departments and the apprentices that were entered, in their order.
-pub spec fn is_as_entered(shop: Workshop, entered: Entries) -> Bool {
+pub spec fn is_workshop_of(shop: Workshop, entered: Entries) -> Bool {
   shop.start == entered.start
     and shop.departments.size == entered.departments.size
     and shop.apprentices.size == entered.apprentices.size
@@ -51,7 +51,7 @@ pub spec fn is_apprentice_of(
     and is_turn_of(made.current_turn, entry, entered)
 }
 
-pub spec fn is_turn_of(made: Turn?, entry: entries.Apprentice, entered: Entries) -> Bool {
+pub spec fn is_turn_of(made: RequiredTurn?, entry: entries.Apprentice, entered: Entries) -> Bool {
   turn = entry.current_turn else return made is none
   made is some(it) and it.weeks == turn.weeks and refers_to(turn.department, it.department, entered)
 }

@@ -132,8 +132,8 @@ pub spec fn is_round(
       if is_asking[apprentice]
           and was.seating[apprentice] is none
           and is_preferred(choices[apprentice], department, seat) {
-        now.free[department] <= reserved[department] and every other, held in now.seating {
-          if held == department and was.seating[other] is none {
+        now.free[department] <= reserved[department] and every other, other_seat in now.seating {
+          if other_seat == department and was.seating[other] is none {
             is_before(queue, other, apprentice)
           }
         }

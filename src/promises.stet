@@ -138,7 +138,7 @@ pub spec fn holds_place(
   owed = still_owed(shop, past, apprentice, department)
   shortest = shop.departments[department].shortest_turn
   length > 0
-    and (length < shortest or owed < shortest or shop.holds is :until_complete)
+    and (length < shortest or owed < shortest or shop.holds is :longer)
     and owed > 0
     and present_weeks_from(shop.apprentices[apprentice], past.size) > 0
     and has_prerequisites(shop, past, apprentice, department)

@@ -1,8 +1,8 @@
 import random
 import ./places { new_queue }
 
-fn newcomer(spare_weeks: Int = 1) -> Standing {
-  Standing { hold: none, is_at_work: true, spare_weeks }
+fn newcomer(time_to_spare: Int = 1) -> Standing {
+  Standing { hold: none, is_at_work: true, time_to_spare }
 }
 
 // Nobody holds a place, and others are only moved for the apprentice `next`.
@@ -33,7 +33,7 @@ test "nobody is left without a place halfway along the moves" {
 }
 
 test "others are moved for anyone who would take a held place, but no holder is" {
-  holder = Standing { hold: 2, is_at_work: true, spare_weeks: 1 }
+  holder = Standing { hold: 2, is_at_work: true, time_to_spare: 1 }
   standings = [newcomer(0), newcomer(0), holder]
   expect hand_out([0, 1, 2], standings, [[0, 1], [2, 0], [2]], [1, 1, 1], [false; 3]) == [1, 0, 2]
   expect hand_out([0, 1], [holder, newcomer()], [[2, 0], [2]], [1, 1, 1], [true; 2]) == [2, none]
@@ -58,7 +58,7 @@ fn random_week(edit rng: random.Rng) -> Week {
     usable.truncate(1 + rng.below(2))
     hold = if rng.below(5) == 0 { usable.last() } else { none }
     is_at_work = rng.below(8) > 0
-    standings.push(Standing { hold, is_at_work, spare_weeks: first_spare + number })
+    standings.push(Standing { hold, is_at_work, time_to_spare: first_spare + number })
     choices.push(if is_at_work { usable } else { [] })
   }
 

@@ -11,19 +11,19 @@ import ./promises {
   present_weeks_from, still_owed, time_to_spare, total_weeks, turn_length, was_just_placed,
 }
 import ./reseating
-import ./workshop { Turn, Workshop }
+import ./workshop { RequiredTurn, Workshop }
 
 pub type Rota {
   pub readonly shop: Workshop,
   pub readonly weeks: List<Seating>,
   // For each week, how many of each department's holders are at school.
-  pub readonly paused: List<List<Size>>,
+  pub readonly held_during_school: List<List<Size>>,
   // For each apprentice, the required weeks that are left in each department.
   pub readonly owed: List<List<u32>>,
   // For each apprentice, the weeks at work that are left before the exam.
   weeks_left: List<Int>,
   // For each apprentice, the required turn that they had in their last week at work.
-  turns: List<Turn?>,
+  turns: List<RequiredTurn?>,
   tactic: Tactic,
   pub readonly moves: Moves,
 }
@@ -35,7 +35,7 @@ pub type Rota {
   claim every week, seating in @weeks { is_fair_week(@shop, @weeks[..week], seating) }
   claim @turns.size == @shop.apprentices.size
     and every apprentice, turn in @turns { is_current_turn(turn, @shop, @weeks, apprentice) }
-  claim @paused.size == @weeks.size and every week, counts in @paused {
+  claim @held_during_school.size == @weeks.size and every week, counts in @held_during_school {
     counts.size == @shop.departments.size and every department, count in counts {
       count == holders_at_school(@shop, @weeks[..week], department)
     }
@@ -49,7 +49,12 @@ pub spec fn is_tally(shop: Workshop, past: [Seating], owed: [List<u32>]) -> Bool
   }
 }
 
-spec fn is_current_turn(turn: Turn?, shop: Workshop, past: [Seating], apprentice: Size) -> Bool {
+spec fn is_current_turn(
+  turn: RequiredTurn?,
+  shop: Workshop,
+  past: [Seating],
+  apprentice: Size,
+) -> Bool {
   (if turn is some(it) { it.department < shop.departments.size and it.weeks > 0 })
     and every department: Size {
       turn_length(shop, past, apprentice, department)
@@ -133,9 +138,9 @@ fn Rota.new(take shop: Workshop, tactic: Tactic, moves: Moves) -> Rota {
     tactic,
     moves,
     weeks: [],
-    paused: [],
+    held_during_school: [],
     owed: shop.apprentices.map(apprentice => apprentice.owed),
-    weeks_left: shop.available_weeks,
+    weeks_left: shop.weeks_at_work,
     turns: shop.apprentices.map(apprentice => apprentice.current_turn),
     shop,
   }
@@ -159,7 +164,7 @@ pub fn Rota.unfilled_places(self, week: Size, department: Size) -> Size {
   )
 
   left = @shop.departments[department].places - headcount(@weeks[week], department)
-  max(left - @paused[week][department], 0)
+  max(left - @held_during_school[week][department], 0)
 }
 
 // Nobody who has a week at work left owes a department that has places and is open to them.
@@ -208,8 +213,8 @@ fn Rota.add_week(edit self) {
   }
 
   at_school = standings.map(each => if each.is_at_work { none } else { each.hold })
-  paused = headcounts(at_school, @shop.departments.size)
-  prove every department, count in paused {
+  held_during_school = headcounts(at_school, @shop.departments.size)
+  prove every department, count in held_during_school {
     count == holders_at_school(@shop, @weeks, department)
   } by {
     count_same(
@@ -228,15 +233,15 @@ fn Rota.add_week(edit self) {
     if seating[number] is some(department) { @owed[number][department] -= 1 }
   }
 
-  @paused.push(paused)
+  @held_during_school.push(held_during_school)
   @weeks.push(seating)
 }
 
 // The turn that someone is in after one more week at work.
-fn turn_after(before: Turn?, seat: Size?) -> Turn? {
+fn turn_after(before: RequiredTurn?, seat: Size?) -> RequiredTurn? {
   department = try seat
   so_far = if before is some(turn) and turn.department == department { turn.weeks } else { 0 }
-  Turn { department, weeks: so_far + 1 }
+  RequiredTurn { department, weeks: so_far + 1 }
 }
 
 fn Rota.next_seating(self, standings: [Standing]) -> Seating {
@@ -286,7 +291,7 @@ fn Rota.next_seating(self, standings: [Standing]) -> Seating {
 spec fn is_standing(standing: Standing, shop: Workshop, past: [Seating], apprentice: Size) -> Bool {
   apprentice < shop.apprentices.size
     and standing.is_at_work == is_present(shop.apprentices[apprentice], past.size)
-    and standing.spare_weeks == time_to_spare(shop, past, apprentice)
+    and standing.time_to_spare == time_to_spare(shop, past, apprentice)
     and every department: Size {
       (standing.hold == department) == holds_place(shop, past, apprentice, department)
     }
@@ -303,8 +308,8 @@ fn Rota.standing(self, apprentice: Size) -> Standing {
 
   Standing {
     hold: @hold(apprentice),
-    is_at_work: @shop.apprentices[apprentice].is_available(@weeks.size),
-    spare_weeks: @spare_weeks(apprentice),
+    is_at_work: @shop.apprentices[apprentice].is_at_work(@weeks.size),
+    time_to_spare: @time_to_spare(apprentice),
   }
 }
 
@@ -315,7 +320,7 @@ fn Rota.hold(self, apprentice: Size) -> Size? {
   owed = @owed[apprentice][turn.department]
   shortest = department.shortest_turn
   if owed == 0 or @weeks_left[apprentice] == 0 { return none }
-  if @shop.holds is :as_entered and turn.weeks >= shortest and owed >= shortest { return none }
+  if @shop.holds is :usual and turn.weeks >= shortest and owed >= shortest { return none }
 
   // A turn from before the start may have been entered without its prerequisites.
   if department.is_open_to(@owed[apprentice]) { turn.department } else { none }
@@ -358,7 +363,7 @@ fn Rota.sort_by_tactic(
     :stay_on => {
       // Someone who can't finish anyway gains a week wherever they go, so they avoid the
       // bottlenecks.
-      sign = if standing.spare_weeks < 0 { 1.0 } else { -1.0 }
+      sign = if standing.time_to_spare < 0 { 1.0 } else { -1.0 }
       last = @last_department(apprentice)
       usable.sort_by(department => (last != department, sign * scores[department]))
     }
@@ -386,7 +391,7 @@ fn Rota.usable_departments(self, apprentice: Size, standing: Standing) -> Choice
   usable
 }
 
-fn Rota.spare_weeks(self, apprentice: Size) -> Int {
+fn Rota.time_to_spare(self, apprentice: Size) -> Int {
   require apprentice < @owed.size
   claim result == time_to_spare(@shop, @weeks, apprentice)
 
@@ -407,7 +412,7 @@ fn Rota.most_urgent_first(self, standings: [Standing]) -> List<Size> {
   ranks = List.filled_by(
     @owed.size,
     apprentice => (
-      standings[apprentice].spare_weeks,
+      standings[apprentice].time_to_spare,
       @shop.apprentices[apprentice].exam,
       @last_department(apprentice) is none,
     ),

@@ -204,11 +204,11 @@ fn entered_after(take given: Entries, past: [Seating]) -> Entries {
   for number, edit entry in given.apprentices {
     if entry.exam < given.start { entry.exam = given.start }
     for week, seating in past {
-      if not shop.apprentices[number].is_available(week) { continue }
+      if not shop.apprentices[number].is_at_work(week) { continue }
       before = entry.current_turn.take()
       name = given.departments[seating[number] else continue].name
       so_far = if before is some(turn) and turn.department == name { turn.weeks } else { 0 }
-      entry.current_turn = entries.Turn { department: name, weeks: so_far + 1 }
+      entry.current_turn = entries.RequiredTurn { department: name, weeks: so_far + 1 }
       entry.completed.get_or_insert(name, 0) += 1
     }
   }
@@ -217,7 +217,7 @@ fn entered_after(take given: Entries, past: [Seating]) -> Entries {
 }
 
 fn workshop_with(kind: workshop.Holds, given: Entries) -> Workshop {
-  if kind is :as_entered { Workshop(given) } else { Workshop(given).with_longer_holds() }
+  if kind is :usual { Workshop(given) } else { Workshop(given).with_longer_holds() }
 }
 
 test "planning again from any week finds the same holders, and the same weeks owed" (seed: u64) {

@@ -1,7 +1,7 @@
 // Short ways to write entries in tests.
 import random
 import time { Date }
-import ./entries { Absence, Apprentice, Department, Entries, Turn, Wish }
+import ./entries { Absence, Apprentice, Department, Entries, RequiredTurn, Wish }
 
 pub const start = Date { year: 2027, month: 1, day: 4 }
 
@@ -39,7 +39,10 @@ pub fn apprentice(
     completed: Map.of_pairs(completed),
     school: school_weeks.map(week => Absence { from: day(7 * week), to: day(7 * week + 4) }),
     wishes: wishes.map(((wished, weeks)) => Wish { department: wished, weeks }),
-    current_turn: current_turn.map(((current, weeks)) => Turn { department: current, weeks }),
+    current_turn: current_turn.map(((current, weeks)) => RequiredTurn {
+      department: current,
+      weeks,
+    }),
   }
 }
 
@@ -213,7 +216,7 @@ pub fn with_current_turns(take given: Entries, seed: u64) -> Entries {
     name = given.departments[rng.below(given.departments.size)].name
     weeks = u32(1 + rng.below(3))
     each.completed[name] = max(each.completed.get(name) else 0, weeks)
-    each.current_turn = Turn { department: name, weeks }
+    each.current_turn = RequiredTurn { department: name, weeks }
   }
 
   given

@@ -9,7 +9,7 @@ import ./promises {
   is_present, keeps_turns_whole, occupied, places_within_reach, present_weeks_from, still_owed,
   time_to_spare, turn_length, wish_left, run_length, entered_weeks, has_prerequisites, weeks_spent,
 }
-import ./workshop { Turn, Workshop }
+import ./workshop { RequiredTurn, Workshop }
 
 // Rule 10. A required turn that's still too short goes on in the next week at work, unless
 // it has completed the requirement, or someone else with no time to spare has a place there. Only
@@ -42,8 +42,14 @@ pub proof fn no_required_turn_is_cut_short(
       and (not is_from_before_start(plan.shop, past, apprentice, department)
         or is_possible_turn(plan.shop, apprentice, department)) {
     turn_was_allowed(plan.shop, past, apprentice, department)
-    unhurried_holders_fit(plan.shop, past, department)
-    holders_only_yield_to_the_pressed(plan.shop, past, plan.required[week], apprentice, department)
+    holders_with_time_to_spare_fit(plan.shop, past, department)
+    holders_only_yield_to_no_time_to_spare(
+      plan.shop,
+      past,
+      plan.required[week],
+      apprentice,
+      department,
+    )
   }
 }
 
@@ -86,7 +92,12 @@ pub spec fn holders_at_start(shop: Workshop, department: Size) -> Int {
 
 // Rule 10, for a current turn. One that's too short, or would leave a short rest, goes on in the
 // first week at work, unless someone else with no time to spare has a place there.
-pub proof fn the_current_turn_is_carried_on(plan: Plan, week: Size, apprentice: Size, turn: Turn) {
+pub proof fn the_current_turn_is_carried_on(
+  plan: Plan,
+  week: Size,
+  apprentice: Size,
+  turn: RequiredTurn,
+) {
   require apprentice < plan.shop.apprentices.size
 
   spec entry = plan.shop.apprentices[apprentice]
@@ -104,8 +115,8 @@ pub proof fn the_current_turn_is_carried_on(plan: Plan, week: Size, apprentice: 
   school_changes_nothing(plan.shop, past, apprentice, turn.department)
   if plan.required[week][apprentice] != turn.department {
     turn_was_allowed(plan.shop, past, apprentice, turn.department)
-    unhurried_holders_fit(plan.shop, past, turn.department)
-    holders_only_yield_to_the_pressed(
+    holders_with_time_to_spare_fit(plan.shop, past, turn.department)
+    holders_only_yield_to_no_time_to_spare(
       plan.shop,
       past,
       plan.required[week],

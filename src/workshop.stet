@@ -6,7 +6,7 @@ import unicode
 import ./entries { Entries }
 import ./meaning {
   are_departments, are_good_names, is_acceptable, is_acceptable_apprentice, is_acceptable_turn,
-  is_turn_of, is_acceptable_department, is_apprentice_of, is_as_entered, is_department_of, is_owed,
+  is_turn_of, is_acceptable_department, is_apprentice_of, is_workshop_of, is_department_of, is_owed,
   key_of, refers_to,
 }
 import ./promises
@@ -24,7 +24,7 @@ pub data Apprentice {
   school: List<WeekRange>,
   wishes: List<Wish>,
   // The required turn that they had in their last week at work before the start.
-  current_turn: Turn?,
+  current_turn: RequiredTurn?,
 }
 
 // Both weeks are included. Weeks before the start are negative.
@@ -32,11 +32,11 @@ pub data WeekRange { first: Int, last: Int }
 pub data Wish { department: Size, weeks: u32 }
 
 // `weeks` is how long it has lasted so far, without any trade school.
-pub data Turn { department: Size, weeks: Size }
+pub data RequiredTurn { department: Size, weeks: Size }
 
-// How long a required turn holds its place. Until the requirement is complete is what a shortest
-// turn of at least the required weeks would come to, but it leaves the electives as they are.
-pub type Holds = as_entered | until_complete
+// How long a required turn holds its place. The usual holds go by the shortest turn, and the longer
+// ones last until the requirement is complete.
+pub type Holds = usual | longer
 
 pub type Workshop {
   pub readonly start: Date,
@@ -45,7 +45,7 @@ pub type Workshop {
   // Every department, each after its prerequisites.
   pub readonly teaching_order: List<Size>,
   // For each apprentice, the weeks at work between the start and the exam.
-  pub readonly available_weeks: List<Int>,
+  pub readonly weeks_at_work: List<Int>,
   pub readonly holds: Holds,
 } where refers_to_known_departments(departments, apprentices)
   claim every later, department in @departments {
@@ -58,9 +58,9 @@ pub type Workshop {
   claim every apprentice in @apprentices {
     if apprentice.current_turn is some(turn) { turn.weeks > 0 }
   }
-  claim @available_weeks.size == @apprentices.size
+  claim @weeks_at_work.size == @apprentices.size
   claim every number, apprentice in @apprentices {
-    @available_weeks[number] == promises.present_weeks_from(apprentice, 0)
+    @weeks_at_work[number] == promises.present_weeks_from(apprentice, 0)
   }
 
 pub spec fn are_distinct_wishes(wishes: [Wish]) -> Bool {
@@ -123,8 +123,8 @@ pub fn Mistake.message(self) -> Text {
 
 // Fails with the first Mistake that it finds.
 pub fn Workshop.new(entered: Entries) -> Workshop {
-  claim if succeeds { is_as_entered(result, entered) and is_acceptable(entered) }
-  claim if succeeds { result.holds is :as_entered }
+  claim if succeeds { is_workshop_of(result, entered) and is_acceptable(entered) }
+  claim if succeeds { result.holds is :usual }
   claim if is_acceptable(entered) { succeeds or fails Mistake.circular_prerequisites(_) }
   claim if succeeds {
     result.teaching_order == prerequisites_first(result.departments.map(each => each.prerequisites))
@@ -138,17 +138,17 @@ pub fn Workshop.new(entered: Entries) -> Workshop {
   Workshop {
     start: entered.start,
     teaching_order: teaching_order(departments),
-    available_weeks: apprentices.map(apprentice => apprentice.count_available_weeks()),
+    weeks_at_work: apprentices.map(apprentice => apprentice.count_weeks_at_work()),
     departments,
     apprentices,
-    holds: :as_entered,
+    holds: :usual,
   }
 }
 
 pub fn Workshop.with_longer_holds(self) -> Workshop {
-  claim result.has_entries_of(self) and result.holds is :until_complete
+  claim result.has_entries_of(self) and result.holds is :longer
 
-  Workshop { ..self, holds: :until_complete }
+  Workshop { ..self, holds: :longer }
 }
 
 // Nothing differs, unless it's how long places are held.
@@ -157,7 +157,7 @@ pub spec fn Workshop.has_entries_of(self, shop: Workshop) -> Bool {
     and @departments == shop.departments
     and @apprentices == shop.apprentices
     and @teaching_order == shop.teaching_order
-    and @available_weeks == shop.available_weeks
+    and @weeks_at_work == shop.weeks_at_work
 }
 
 // `extra` has a number for each department.
@@ -175,7 +175,7 @@ pub spec fn Workshop.is_enlarged_from(self, shop: Workshop, extra: [Int]) -> Boo
   @start == shop.start
     and @apprentices == shop.apprentices
     and @teaching_order == shop.teaching_order
-    and @available_weeks == shop.available_weeks
+    and @weeks_at_work == shop.weeks_at_work
     and @holds == shop.holds
     and @departments.size == shop.departments.size == extra.size
     and every number, department in shop.departments {
@@ -199,7 +199,7 @@ pub fn Workshop.weeks_that_cannot_fit(self) -> Int {
 
   var total = 0
   for number, apprentice in @apprentices {
-    total += max(apprentice.owed.sum(weeks => Int(weeks)) - @available_weeks[number], 0)
+    total += max(apprentice.owed.sum(weeks => Int(weeks)) - @weeks_at_work[number], 0)
   }
 
   total
@@ -209,11 +209,11 @@ pub fn Apprentice.is_at_school(self, week: Int) -> Bool {
   @school.any(block => block.first <= week <= block.last)
 }
 
-pub fn Apprentice.is_available(self, week: Int) -> Bool {
+pub fn Apprentice.is_at_work(self, week: Int) -> Bool {
   week < @exam_week and not @is_at_school(week)
 }
 
-fn Apprentice.count_available_weeks(self) -> Int {
+fn Apprentice.count_weeks_at_work(self) -> Int {
   claim result == promises.present_weeks_from(self, 0)
 
   var count = 0
@@ -439,7 +439,11 @@ fn read_wishes(entry: entries.Apprentice, entered: Entries, numbers: Numbers) ->
   List.filled_by(wished.size, at => Wish { department: wished[at], weeks: entry.wishes[at].weeks })
 }
 
-fn read_current_turn(entry: entries.Apprentice, entered: Entries, numbers: Numbers) -> Turn? {
+fn read_current_turn(
+  entry: entries.Apprentice,
+  entered: Entries,
+  numbers: Numbers,
+) -> RequiredTurn? {
   proved require is_numbering(numbers, entered)
   claim succeeds == is_acceptable_turn(entry, entered)
   claim if succeeds { is_turn_of(result, entry, entered) }
@@ -454,5 +458,5 @@ fn read_current_turn(entry: entries.Apprentice, entered: Entries, numbers: Numbe
     fail Mistake.current_turn_too_long(entry.name, entered.departments[department].name)
   }
 
-  Turn { department, weeks: turn.weeks }
+  RequiredTurn { department, weeks: turn.weeks }
 }

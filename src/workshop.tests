@@ -5,26 +5,26 @@ fn refusal(given: Entries) -> Text {
   "accepted"
 }
 
-fn available_weeks(from: Int, to: Int, exam: Int) -> List<Int> {
+fn weeks_at_work(from: Int, to: Int, exam: Int) -> List<Int> {
   school: List<entries.Absence> = [entries.Absence { from: day(from), to: day(to) }]
   shop = Workshop(entered([], [entries.Apprentice { name: "Ada", exam: day(exam), school }]))
-  [0, 1, 2, 3, 4].filter(week => shop.apprentices[0].is_available(week))
+  [0, 1, 2, 3, 4].filter(week => shop.apprentices[0].is_at_work(week))
 }
 
 test "one day of trade school takes its whole week" {
-  expect available_weeks(from: 7, to: 13, exam: 99) == [0, 2, 3, 4]
-  expect available_weeks(from: 9, to: 9, exam: 99) == [0, 2, 3, 4]
-  expect available_weeks(from: 6, to: 14, exam: 99) == [3, 4]
+  expect weeks_at_work(from: 7, to: 13, exam: 99) == [0, 2, 3, 4]
+  expect weeks_at_work(from: 9, to: 9, exam: 99) == [0, 2, 3, 4]
+  expect weeks_at_work(from: 6, to: 14, exam: 99) == [3, 4]
 }
 
 test "trade school may begin or end before the start" {
-  expect available_weeks(from: -20, to: 0, exam: 99) == [1, 2, 3, 4]
-  expect available_weeks(from: -20, to: -1, exam: 99) == [0, 1, 2, 3, 4]
+  expect weeks_at_work(from: -20, to: 0, exam: 99) == [1, 2, 3, 4]
+  expect weeks_at_work(from: -20, to: -1, exam: 99) == [0, 1, 2, 3, 4]
 }
 
-test "the week of the exam isn't available, whichever day it's on" {
-  expect available_weeks(from: -1, to: -1, exam: each(14..21)) == [0, 1]
-  expect available_weeks(from: -1, to: -1, exam: 0).is_empty()
+test "the week of the exam isn't one at work, whichever day it's on" {
+  expect weeks_at_work(from: -1, to: -1, exam: each(14..21)) == [0, 1]
+  expect weeks_at_work(from: -1, to: -1, exam: 0).is_empty()
 }
 
 test "completed weeks come off the required ones, and names match in any case" {
@@ -126,7 +126,8 @@ test "a current turn's weeks come off the required ones only once, and its name 
   )
 
   expect shop.apprentices[0].owed == [5, 3]
-  expect shop.apprentices.map(each => each.current_turn) == [Turn { department: 1, weeks: 2 }, none]
+  expect shop.apprentices.map(each => each.current_turn)
+    == [RequiredTurn { department: 1, weeks: 2 }, none]
 }
 
 // Ada has completed three weeks of A, where only one is required, and none of B.

@@ -23,7 +23,7 @@ proof fn whole_turns_are_fair(booked: Bookings, seating: Seating) {
 }
 
 // What the `begun` turns do to the bookings.
-proof fn turns_are_booked(booked: Bookings, seating: Seating, begun: [Turn?]) {
+proof fn turns_are_booked(booked: Bookings, seating: Seating, begun: [ElectiveTurn?]) {
   spec shop = booked.required.shop
   spec required = booked.required.weeks
   spec past = booked.weeks
@@ -65,7 +65,12 @@ proof fn turns_are_booked(booked: Bookings, seating: Seating, begun: [Turn?]) {
   }
 }
 
-spec fn is_begun(turn: Turn?, booked: Bookings, seating: Seating, apprentice: Size) -> Bool {
+spec fn is_begun(
+  turn: ElectiveTurn?,
+  booked: Bookings,
+  seating: Seating,
+  apprentice: Size,
+) -> Bool {
   shop = booked.required.shop
   if apprentice < seating.size
       and seating[apprentice] is some(department)
@@ -78,7 +83,12 @@ spec fn is_begun(turn: Turn?, booked: Bookings, seating: Seating, apprentice: Si
   }
 }
 
-proof fn latest_turn_is_known(booked: Bookings, seating: Seating, apprentice: Size, begun: Turn?) {
+proof fn latest_turn_is_known(
+  booked: Bookings,
+  seating: Seating,
+  apprentice: Size,
+  begun: ElectiveTurn?,
+) {
   spec shop = booked.required.shop
   spec past = booked.weeks
 

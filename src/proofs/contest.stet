@@ -204,5 +204,5 @@ proof fn one_is_preferred(choices: [Size], department: Size, seat: Size?) {
   require choices.has(department)
   claim seat == department
     or is_preferred(choices, department, seat)
-    or (seat is some(held) and is_preferred(choices, held, department))
+    or (seat is some(given) and is_preferred(choices, given, department))
 }

@@ -219,7 +219,7 @@ proof fn preferred_is_passed_over(
 ) {
   require are_open_wishes(choices, booked, apprentice),
     could_begin_now(booked, apprentice, department)
-  require is_preferred(choices, department, seat), if seat is some(held) { choices.has(held) }
+  require is_preferred(choices, department, seat), if seat is some(given) { choices.has(given) }
 
   spec wishes = booked.required.shop.apprentices[apprentice].wishes
   claim any at, wish in wishes {

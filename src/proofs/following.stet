@@ -9,7 +9,7 @@ proof fn editing_enlarges(entered: Entries, edited: Entries, additions: [Additio
   spec larger = Workshop(edited)
   claim larger.is_enlarged_from(shop, extra_places(shop, additions))
 
-  prove is_as_entered(shop, entered) and is_as_entered(larger, edited)
+  prove is_workshop_of(shop, entered) and is_workshop_of(larger, edited)
   prove every number, department in shop.departments {
     larger.departments[number].prerequisites == department.prerequisites
   } by {

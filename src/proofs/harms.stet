@@ -2,7 +2,7 @@
 part of harms
 
 proof fn absences_are_kept_free(shown: [IndividualPlan], planned: Plan, entered: Entries) {
-  require is_acceptable(entered), is_as_entered(planned.shop, entered), shows_plan(shown, planned)
+  require is_acceptable(entered), is_workshop_of(planned.shop, entered), shows_plan(shown, planned)
   claim nobody_is_placed_while_away(shown, entered)
 
   prove every number, entry in entered.apprentices {
@@ -31,7 +31,7 @@ proof fn placement_is_at_work(
   number: Size,
   entered: Entries,
 ) {
-  require is_acceptable(entered), is_as_entered(planned.shop, entered)
+  require is_acceptable(entered), is_workshop_of(planned.shop, entered)
   require shows_stretch(stretch, first, planned, number),
     stretch.activity is :required(_) | :elective(_)
   claim stretch.to < entered.apprentices[number].exam
@@ -55,7 +55,7 @@ proof fn stretches_follow_on(shown: [IndividualPlan], planned: Plan) {
 }
 
 proof fn headcounts_fit(shown: [IndividualPlan], planned: Plan, entered: Entries) {
-  require is_as_entered(planned.shop, entered), shows_plan(shown, planned)
+  require is_workshop_of(planned.shop, entered), shows_plan(shown, planned)
   claim no_department_is_overfull(shown, entered)
 
   prove every number, department in entered.departments {
@@ -92,7 +92,7 @@ proof fn headcount_fits(shown: [IndividualPlan], planned: Plan, department: Size
 }
 
 proof fn prerequisites_are_shown_first(shown: [IndividualPlan], planned: Plan, entered: Entries) {
-  require is_acceptable(entered), is_as_entered(planned.shop, entered), shows_plan(shown, planned)
+  require is_acceptable(entered), is_workshop_of(planned.shop, entered), shows_plan(shown, planned)
   claim prerequisites_come_first(shown, entered)
 
   prove every number, entry in entered.apprentices {
@@ -111,7 +111,7 @@ proof fn stretch_is_prepared(
   apprentice: Size,
   entered: Entries,
 ) {
-  require is_acceptable(entered), is_as_entered(planned.shop, entered)
+  require is_acceptable(entered), is_workshop_of(planned.shop, entered)
   require shows_weeks(stretches, planned, apprentice), at < stretches.size
   claim is_prepared(stretches, at, entered.apprentices[apprentice], entered)
 
@@ -137,7 +137,7 @@ proof fn placement_is_prepared(
   later: Size,
   entered: Entries,
 ) {
-  require is_as_entered(planned.shop, entered), shows_weeks(stretches, planned, apprentice)
+  require is_workshop_of(planned.shop, entered), shows_weeks(stretches, planned, apprentice)
   require at < stretches.size,
     later < entered.departments.size,
     is_placement(stretches[at], entered.departments[later].name)
@@ -165,7 +165,7 @@ proof fn owed_weeks_complete(
   number: Size,
   entered: Entries,
 ) {
-  require is_as_entered(shop, entered),
+  require is_workshop_of(shop, entered),
     apprentice < shop.apprentices.size,
     refers_to(name, number, entered)
   require required_weeks(done, shop.departments[number].name)
@@ -197,7 +197,7 @@ proof fn prerequisite_is_completed(
 }
 
 proof fn required_weeks_add_up(shown: [IndividualPlan], planned: Plan, entered: Entries) {
-  require is_as_entered(planned.shop, entered), shows_plan(shown, planned)
+  require is_workshop_of(planned.shop, entered), shows_plan(shown, planned)
   claim no_required_week_is_lost(shown, entered)
 
   prove every apprentice, individual in shown {

@@ -19,8 +19,10 @@ spec fn is_in_order_up_to(
             and group_of(standings[apprentice], department) <= last
             and (standings[apprentice].hold == department
               or (seat is none and choices[apprentice].has(department))) {
-          free == 0 and every other, held in week.seating {
-            if held == department { goes_first(queue, standings, department, other, apprentice) }
+          free == 0 and every other, other_seat in week.seating {
+            if other_seat == department {
+              goes_first(queue, standings, department, other, apprentice)
+            }
           }
         }
       }
@@ -35,22 +37,26 @@ spec fn are_rounds(
   queue: [Size],
   standings: [Standing],
   choices: [Choices],
-  pressed: [Bool],
+  no_time_to_spare: [Bool],
   still_held: [Size],
 ) -> Bool {
   is_well_formed(queue, standings, choices, first.places)
-    and is_round(first, second, queue, pressed, choices, still_held)
+    and is_round(first, second, queue, no_time_to_spare, choices, still_held)
     and is_in_order(given, queue, standings, choices, first.places)
-    and (every apprentice, each in standings { pressed[apprentice] == (each.spare_weeks <= 0) })
+    and (every apprentice, each in standings {
+      no_time_to_spare[apprentice] == (each.time_to_spare <= 0)
+    })
     and (every department, count in still_held {
       count == range_list(0, standings.size)
-        .count(each => standings[each].hold == department and not pressed[each])
+        .count(each => standings[each].hold == department and not no_time_to_spare[each])
     })
     and (every apprentice, seat in first.seating {
       if seat is not none {
-        pressed[apprentice] and standings[apprentice].hold == seat
+        no_time_to_spare[apprentice] and standings[apprentice].hold == seat
       } else {
-        if pressed[apprentice] and standings[apprentice].hold is some(own) { first.free[own] == 0 }
+        if no_time_to_spare[apprentice] and standings[apprentice].hold is some(own) {
+          first.free[own] == 0
+        }
       }
     })
     and every apprentice, seat in second.seating { seat is none or given[apprentice] == seat }
@@ -63,10 +69,10 @@ proof fn held_places_come_last(
   queue: [Size],
   standings: [Standing],
   choices: [Choices],
-  pressed: [Bool],
+  no_time_to_spare: [Bool],
   still_held: [Size],
 ) {
-  require are_rounds(first, second, given, queue, standings, choices, pressed, still_held)
+  require are_rounds(first, second, given, queue, standings, choices, no_time_to_spare, still_held)
   claim spares_held_places(given, queue, standings, choices, first.places)
 
   prove every apprentice, seat in given {
@@ -79,11 +85,11 @@ proof fn held_places_come_last(
     }
   } by {
     if seat is some(department) {
-      if not pressed[apprentice] {
+      if not no_time_to_spare[apprentice] {
         late_seat_is_open(given, queue, standings, choices, first.places, apprentice, department)
       } else if second.seating[apprentice] is not none {
         early_seat_is_open(
-          first, second, given, queue, standings, choices, pressed, still_held, apprentice,
+          first, second, given, queue, standings, choices, no_time_to_spare, still_held, apprentice,
           department,
         )
       } else {
@@ -91,7 +97,8 @@ proof fn held_places_come_last(
           open_places(given, queue, standings, first.places, other, apprentice) <= 0
         } by {
           none_was_open(
-            first, second, given, queue, standings, choices, pressed, still_held, apprentice, other,
+            first, second, given, queue, standings, choices, no_time_to_spare, still_held,
+            apprentice, other,
           )
         }
       }
@@ -113,7 +120,7 @@ proof fn late_seat_is_open(
     apprentice < given.size,
     department < places.size
   require given[apprentice] == department, standings[apprentice].hold != department
-  require standings[apprentice].spare_weeks > 0 or every each in standings { each.hold is none }
+  require standings[apprentice].time_to_spare > 0 or every each in standings { each.hold is none }
   claim open_places(given, queue, standings, places, department, apprentice) > 0
 
   prove every each, standing in standings {
@@ -145,12 +152,12 @@ proof fn early_seat_is_open(
   queue: [Size],
   standings: [Standing],
   choices: [Choices],
-  pressed: [Bool],
+  no_time_to_spare: [Bool],
   still_held: [Size],
   apprentice: Size,
   department: Size,
 ) {
-  require are_rounds(first, second, given, queue, standings, choices, pressed, still_held)
+  require are_rounds(first, second, given, queue, standings, choices, no_time_to_spare, still_held)
   require apprentice < given.size,
     second.seating[apprentice] == department,
     standings[apprentice].hold != department
@@ -168,7 +175,7 @@ proof fn early_seat_is_open(
   }
 
   prove range_list(0, given.size)
-        .count(each => standings[each].hold == department and pressed[each])
+        .count(each => standings[each].hold == department and no_time_to_spare[each])
       + range_list(0, given.size).count(
         each => given[each] == department
           and standings[each].hold != department
@@ -184,7 +191,7 @@ proof fn early_seat_is_open(
   )
   prove everyone.count(each => standings[each].hold == department)
     == still_held[department]
-      + everyone.count(each => standings[each].hold == department and pressed[each])
+      + everyone.count(each => standings[each].hold == department and no_time_to_spare[each])
 }
 
 proof fn none_was_open(
@@ -194,14 +201,14 @@ proof fn none_was_open(
   queue: [Size],
   standings: [Standing],
   choices: [Choices],
-  pressed: [Bool],
+  no_time_to_spare: [Bool],
   still_held: [Size],
   apprentice: Size,
   department: Size,
 ) {
-  require are_rounds(first, second, given, queue, standings, choices, pressed, still_held)
+  require are_rounds(first, second, given, queue, standings, choices, no_time_to_spare, still_held)
   require apprentice < given.size,
-    pressed[apprentice],
+    no_time_to_spare[apprentice],
     second.seating[apprentice] is none,
     choices[apprentice].has(department)
   claim open_places(given, queue, standings, first.places, department, apprentice) <= 0
@@ -209,7 +216,7 @@ proof fn none_was_open(
   spec everyone = range_list(0, given.size)
   prove is_preferred(choices[apprentice], department, none)
   prove headcount(second.seating, department)
-    <= everyone.count(each => standings[each].hold == department and pressed[each])
+    <= everyone.count(each => standings[each].hold == department and no_time_to_spare[each])
       + everyone.count(
         each => given[each] == department
           and standings[each].hold != department
@@ -217,7 +224,7 @@ proof fn none_was_open(
       )
   prove everyone.count(each => standings[each].hold == department)
     == still_held[department]
-      + everyone.count(each => standings[each].hold == department and pressed[each])
+      + everyone.count(each => standings[each].hold == department and no_time_to_spare[each])
 }
 
 proof fn all_places_are_open(

@@ -281,12 +281,13 @@ proof fn order_is_kept(
       == comes_before(shop, past, department, each, apprentice)
   }
 
-  spec paused = everyone.count(each => given[each] == department and not standings[each].is_at_work)
+  spec held_during_school =
+    everyone.count(each => given[each] == department and not standings[each].is_at_work)
   spec ahead = everyone.count(
     each => holds_from_school(shop, past, each, department)
       and comes_before(shop, past, department, each, apprentice)
   )
-  prove headcount(given, department) == occupied(seating, department) + paused
+  prove headcount(given, department) == occupied(seating, department) + held_during_school
   if seating[apprentice] == department {
     prove every each in 0..seating.size {
       if holds_from_school(shop, past, each, department)
@@ -295,7 +296,7 @@ proof fn order_is_kept(
       }
     }
 
-    prove ahead <= paused
+    prove ahead <= held_during_school
   } else if could_use(shop, past, apprentice, department)
       and (seating[apprentice] is none or holds_place(shop, past, apprentice, department)) {
     prove every each in 0..seating.size {
@@ -305,6 +306,6 @@ proof fn order_is_kept(
       }
     }
 
-    prove paused <= ahead
+    prove held_during_school <= ahead
   }
 }

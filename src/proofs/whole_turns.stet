@@ -36,7 +36,7 @@ proof fn school_changes_nothing(
   }
 }
 
-spec fn is_unhurried_holder(
+spec fn is_holder_with_time_to_spare(
   shop: Workshop,
   past: [Seating],
   apprentice: Size,
@@ -45,9 +45,9 @@ spec fn is_unhurried_holder(
   holds_place(shop, past, apprentice, department) and time_to_spare(shop, past, apprentice) > 0
 }
 
-spec fn unhurried_holders(shop: Workshop, past: [Seating], department: Size) -> Int {
+spec fn holders_with_time_to_spare(shop: Workshop, past: [Seating], department: Size) -> Int {
   range_list(0, shop.apprentices.size)
-    .count(each => is_unhurried_holder(shop, past, each, department))
+    .count(each => is_holder_with_time_to_spare(shop, past, each, department))
 }
 
 // A department can have more holders than places, but not counting only those with time to spare,
@@ -55,20 +55,20 @@ spec fn unhurried_holders(shop: Workshop, past: [Seating], department: Size) -> 
 spec fn do_holders_fit(shop: Workshop, past: [Seating], department: Size) -> Bool {
   if department >= shop.departments.size { return false }
   places = shop.departments[department].places
-  unhurried_holders(shop, past, department) <= places
+  holders_with_time_to_spare(shop, past, department) <= places
     or (holders_at_start(shop, department) > places and every each in 0..shop.apprentices.size {
-      if is_unhurried_holder(shop, past, each, department) {
+      if is_holder_with_time_to_spare(shop, past, each, department) {
         is_from_before_start(shop, past, each, department)
       }
     })
 }
 
-proof fn unhurried_holders_fit(shop: Workshop, past: [Seating], department: Size) {
+proof fn holders_with_time_to_spare_fit(shop: Workshop, past: [Seating], department: Size) {
   require are_fair(shop, past), department < shop.departments.size
   claim do_holders_fit(shop, past, department)
 
   if past.last() is some(seating) {
-    unhurried_holders_fit(shop, past[..past.size - 1], department)
+    holders_with_time_to_spare_fit(shop, past[..past.size - 1], department)
     they_still_fit(shop, past[..past.size - 1], seating, department)
   }
 }
@@ -83,7 +83,7 @@ proof fn they_still_fit(shop: Workshop, past: [Seating], seating: Seating, depar
 
   spec everyone = range_list(0, shop.apprentices.size)
   prove every each in 0..seating.size {
-    if is_unhurried_holder(shop, later, each, department) {
+    if is_holder_with_time_to_spare(shop, later, each, department) {
       time_to_spare(shop, past, each) > 0
         and (seating[each] == department or holds_from_school(shop, past, each, department))
         and is_from_before_start(shop, later, each, department)
@@ -95,31 +95,32 @@ proof fn they_still_fit(shop: Workshop, past: [Seating], seating: Seating, depar
   }
 
   if everyone.find_where(
-    each => is_unhurried_holder(shop, later, each, department)
+    each => is_holder_with_time_to_spare(shop, later, each, department)
       and not holds_place(shop, past, each, department)
   ) is some(newcomer) {
     prove occupied(seating, department) <= places_within_reach(shop, past, newcomer, department)
     prove every each in 0..seating.size {
-      if is_unhurried_holder(shop, later, each, department) {
+      if is_holder_with_time_to_spare(shop, later, each, department) {
         seating[each] == department
           or (holds_from_school(shop, past, each, department)
             and comes_before(shop, past, department, each, newcomer))
       }
     }
 
-    prove unhurried_holders(shop, later, department)
+    prove holders_with_time_to_spare(shop, later, department)
       <= occupied(seating, department) + everyone.count(
         each => holds_from_school(shop, past, each, department)
           and comes_before(shop, past, department, each, newcomer)
       )
   } else {
     prove every each in 0..seating.size {
-      if is_unhurried_holder(shop, later, each, department) {
-        is_unhurried_holder(shop, past, each, department)
+      if is_holder_with_time_to_spare(shop, later, each, department) {
+        is_holder_with_time_to_spare(shop, past, each, department)
       }
     }
 
-    prove unhurried_holders(shop, later, department) <= unhurried_holders(shop, past, department)
+    prove holders_with_time_to_spare(shop, later, department)
+      <= holders_with_time_to_spare(shop, past, department)
   }
 }
 
@@ -170,7 +171,7 @@ proof fn spare_time_never_grows(
   }
 }
 
-proof fn holders_only_yield_to_the_pressed(
+proof fn holders_only_yield_to_no_time_to_spare(
   shop: Workshop,
   past: [Seating],
   seating: Seating,
@@ -181,8 +182,8 @@ proof fn holders_only_yield_to_the_pressed(
     could_use(shop, past, holder, department),
     holds_place(shop, past, holder, department)
   require seating[holder] != department, shop.departments[department].places > 0
-  require if is_unhurried_holder(shop, past, holder, department) {
-    unhurried_holders(shop, past, department) <= shop.departments[department].places
+  require if is_holder_with_time_to_spare(shop, past, holder, department) {
+    holders_with_time_to_spare(shop, past, department) <= shop.departments[department].places
   }
 
   claim any other, seat in seating {
@@ -212,20 +213,20 @@ proof fn holders_only_yield_to_the_pressed(
       if (seat == department or holds_from_school(shop, past, each, department))
           and comes_before(shop, past, department, each, holder) {
         each != holder
-          and is_unhurried_holder(shop, past, each, department)
-          and is_unhurried_holder(shop, past, holder, department)
+          and is_holder_with_time_to_spare(shop, past, each, department)
+          and is_holder_with_time_to_spare(shop, past, holder, department)
       }
     }
 
     prove winners <= everyone.count(
-      each => each != holder and is_unhurried_holder(shop, past, each, department)
+      each => each != holder and is_holder_with_time_to_spare(shop, past, each, department)
     )
-    prove is_unhurried_holder(shop, past, holder, department)
+    prove is_holder_with_time_to_spare(shop, past, holder, department)
     count_differs_at(
       everyone,
       holder,
-      each => each != holder and is_unhurried_holder(shop, past, each, department),
-      each => is_unhurried_holder(shop, past, each, department),
+      each => each != holder and is_holder_with_time_to_spare(shop, past, each, department),
+      each => is_holder_with_time_to_spare(shop, past, each, department),
     )
   }
 }
