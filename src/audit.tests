@@ -3,8 +3,9 @@
 // with the claims' terms.
 import time { Date }
 import ./entries { Apprentice, Department, Entries }
+import ./method { Moves }
 import ./plan { Activity, IndividualPlan, Plan }
-import ./rota { Moves, best_rota }
+import ./rota { best_rota }
 import ./samples { day }
 import ./workshop { Workshop }
 
@@ -304,7 +305,7 @@ fn audit_electives(
 
 // The entries that the plan's required turns go by.
 fn as_held(given: Entries, planned: Plan) -> Entries {
-  match planned.shop.holds {
+  match planned.holds {
     :usual => given
     :longer => samples.with_raised_turns(given)
   }
@@ -331,7 +332,7 @@ fn audit(given: Entries) {
   expect plans.size == given.apprentices.size
   people = List.filled_by(plans.size, number => person(given.apprentices[number], plans[number]))
   var rotation = List<Size>.filled_by(people.size, number => number)
-  moves = best_rota(Workshop(given)).moves
+  moves = best_rota(Workshop(given)).method.moves
   week_count = people.map(each => each.weeks.size).max() else 0
   free = held.departments.map(
     it => List.filled_by(week_count, week => elective_places(people, it, week, held))

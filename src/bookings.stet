@@ -40,7 +40,9 @@ type ElectiveTurn { department: Size, end: Size }
 pub spec fn are_unbooked(places: [List<Size>], required: Rota, past: [Seating]) -> Bool {
   places.size == required.shop.departments.size and every department, row in places {
     row.size == required.weeks.size and every week in past.size..row.size {
-      row[week] == unbooked_places(required.shop, required.weeks, past, week, department)
+      row[week] == unbooked_places(
+        required.shop, required.method.holds, required.weeks, past, week, department,
+      )
     }
   }
 }
@@ -161,9 +163,17 @@ pub fn Bookings.new_turn_end(self, apprentice: Size, number: Size) -> Size? {
 // A turn books its place when it begins, for every week up to its last, even those at school.
 pub fn Bookings.add_week(edit self, seating: Seating) {
   proved require @weeks.size < @required.weeks.size
-  proved require keeps_turns_whole(@required.shop, @required.weeks, @weeks, seating)
+  proved require keeps_turns_whole(
+    @required.shop, @required.method.holds, @required.weeks, @weeks, seating,
+  )
   claim identical(@required, old @required) and @weeks == old @weeks + [seating]
-  claim is_fair_elective_week(@required.shop, @required.weeks, old @weeks, seating)
+  claim is_fair_elective_week(
+    @required.shop,
+    @required.method.holds,
+    @required.weeks,
+    old @weeks,
+    seating,
+  )
 
   week = @weeks.size
   begun = List<ElectiveTurn?>.filled_by(seating.size, apprentice => {
@@ -219,7 +229,7 @@ fn places_for_electives(required: Rota) -> List<List<Size>> {
     invariant by_department.size == required.shop.departments.size
       and every number, weekly in by_department {
         weekly.size == week and every earlier, count in weekly {
-          count == vacancies(required.shop, required.weeks, earlier, number)
+          count == vacancies(required.shop, required.method.holds, required.weeks, earlier, number)
         }
       }
 
@@ -240,7 +250,7 @@ fn places_for_electives(required: Rota) -> List<List<Size>> {
 fn vacant_places(required: Rota, week: Size, number: Size, owed: [List<u32>]) -> Size {
   proved require week < required.weeks.size, number < required.shop.departments.size
   proved require is_tally(required.shop, required.weeks[..week], owed)
-  claim result == vacancies(required.shop, required.weeks, week, number)
+  claim result == vacancies(required.shop, required.method.holds, required.weeks, week, number)
 
   department = required.shop.departments[number]
   seating = required.weeks[week]

@@ -17,19 +17,25 @@ import ./workshop { Workshop }
 pub fn share(required: Rota) -> List<Seating> {
   claim result.size == required.weeks.size
   claim every week, seating in result {
-    is_fair_elective_week(required.shop, required.weeks, result[..week], seating)
+    is_fair_elective_week(
+      required.shop,
+      required.method.holds,
+      required.weeks,
+      result[..week],
+      seating,
+    )
   }
 
   claim every week, seating in result {
-    is_shared_in_turn(required.shop, required.weeks, result[..week], seating)
+    is_shared_in_turn(required.shop, required.method.holds, required.weeks, result[..week], seating)
   }
 
   claim every week, seating in result {
-    is_best_sharing(required.shop, required.weeks, result[..week], seating)
+    is_best_sharing(required.shop, required.method.holds, required.weeks, result[..week], seating)
   }
 
   claim every week, seating in result {
-    keeps_turns_whole(required.shop, required.weeks, result[..week], seating)
+    keeps_turns_whole(required.shop, required.method.holds, required.weeks, result[..week], seating)
   }
 
   shop = required.shop
@@ -41,17 +47,29 @@ pub fn share(required: Rota) -> List<Seating> {
   for week in 0..required.weeks.size {
     invariant booked.weeks.size == week and is_queue_of(rotation, shop.apprentices.size)
     invariant every earlier, seating in booked.weeks {
-      is_fair_elective_week(shop, required.weeks, booked.weeks[..earlier], seating)
+      is_fair_elective_week(
+        shop,
+        required.method.holds,
+        required.weeks,
+        booked.weeks[..earlier],
+        seating,
+      )
     }
 
     invariant is_rotation(rotation, booked.weeks)
     invariant every earlier, seating in booked.weeks {
-      is_shared_in_turn(shop, required.weeks, booked.weeks[..earlier], seating)
+      is_shared_in_turn(
+        shop,
+        required.method.holds,
+        required.weeks,
+        booked.weeks[..earlier],
+        seating,
+      )
     }
 
     invariant are_last_weeks(shop, booked.weeks, last_weeks)
     invariant every earlier, seating in booked.weeks {
-      is_best_sharing(shop, required.weeks, booked.weeks[..earlier], seating)
+      is_best_sharing(shop, required.method.holds, required.weeks, booked.weeks[..earlier], seating)
     }
 
     queues = List.filled_by(last_weeks.size, department => {
@@ -135,9 +153,15 @@ fn next_seating(booked: Bookings, queues: [List<Size>]) -> Seating {
     is_queue_of(queue, shop.apprentices.size) and is_queue_for(department, booked.weeks, queue)
   }
 
-  claim keeps_turns_whole(shop, booked.required.weeks, booked.weeks, result)
-  claim is_shared_in_turn(shop, booked.required.weeks, booked.weeks, result)
-  claim is_best_sharing(shop, booked.required.weeks, booked.weeks, result)
+  claim keeps_turns_whole(
+    shop, booked.required.method.holds, booked.required.weeks, booked.weeks, result,
+  )
+  claim is_shared_in_turn(
+    shop, booked.required.method.holds, booked.required.weeks, booked.weeks, result,
+  )
+  claim is_best_sharing(
+    shop, booked.required.method.holds, booked.required.weeks, booked.weeks, result,
+  )
 
   count = booked.required.shop.apprentices.size
   ends = List.filled_by(queues.size, department => {

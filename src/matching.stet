@@ -1,5 +1,5 @@
 // Finds a seating that leaves as few apprentices waiting as possible. It's only a proposal:
-// `holds.hand_out` gives out the places, so a mistake here can't break a rule.
+// `handout.hand_out` gives out the places, so a mistake here can't break a rule.
 import ./places { Choices, Seating }
 
 // Goes down the queue, and seats each apprentice if there's any way to, by moving those who are

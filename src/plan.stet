@@ -4,6 +4,7 @@ import ./dated {
   missed_weeks, shows_activity, shows_missed, shows_plan, shows_stretch, shows_weeks, weeks_before,
 }
 import ./electives
+import ./method { Holds }
 import ./places { Seating }
 import ./promises {
   booked_until, could_begin, could_use, elective_end, falls_behind, holders_at_school,
@@ -15,7 +16,8 @@ import ./rota
 import ./workshop { Workshop }
 
 pub type Plan {
-  pub readonly shop: Workshop,  // With the holds that the plan goes by.
+  pub readonly shop: Workshop,
+  pub readonly holds: Holds,  // The kind that the required turns go by.
   // Each of these has a Seating for every week up to the last exam.
   pub readonly required: List<Seating>,
   pub readonly elective: List<Seating>,
@@ -24,29 +26,30 @@ pub type Plan {
 }
   claim @elective.size == @required.size
     and every apprentice in @shop.apprentices { apprentice.exam_week <= @required.size }
-  claim every week, seating in @required { is_fair_week(@shop, @required[..week], seating) }
+  claim every week, seating in @required { is_fair_week(@shop, @holds, @required[..week], seating) }
   claim every week, seating in @elective {
-    is_fair_elective_week(@shop, @required, @elective[..week], seating)
+    is_fair_elective_week(@shop, @holds, @required, @elective[..week], seating)
   }
   claim every week, seating in @elective {
-    is_shared_in_turn(@shop, @required, @elective[..week], seating)
+    is_shared_in_turn(@shop, @holds, @required, @elective[..week], seating)
   }
   claim every week, seating in @elective {
-    is_best_sharing(@shop, @required, @elective[..week], seating)
+    is_best_sharing(@shop, @holds, @required, @elective[..week], seating)
   }
   claim every week, seating in @elective {
-    keeps_turns_whole(@shop, @required, @elective[..week], seating)
+    keeps_turns_whole(@shop, @holds, @required, @elective[..week], seating)
   }
   claim rota.is_tally(@shop, @required, @missed)
 
 pub fn Plan.new(shop: Workshop) -> Plan {
-  claim identical(result.shop, rota.best_rota(shop).shop) and result.shop.has_entries_of(shop)
+  claim identical(result.shop, shop) and result.holds == rota.best_rota(shop).method.holds
   claim result.missed == rota.best_rota(shop).owed
 
   required = rota.full_rota(shop)
   Plan {
     elective: electives.share(required),
     shop: required.shop,
+    holds: required.method.holds,
     required: required.weeks,
     missed: required.owed,
   }
@@ -222,7 +225,7 @@ pub proof fn no_elective_takes_a_needed_place(
   require could_use(plan.shop, plan.required[..week], other, department)
   claim plan.required[week][other] is not none
   claim plan.empty_places(week, department)
-    >= holders_at_school(plan.shop, plan.required[..week], department)
+    >= holders_at_school(plan.shop, plan.holds, plan.required[..week], department)
       + range_list(0, plan.shop.apprentices.size)
         .count(each => plan.is_left_out(each, week, department))
 
@@ -230,6 +233,7 @@ pub proof fn no_elective_takes_a_needed_place(
   if plan.required[week][other] is none {
     the_outranked_leave_no_place(
       plan.shop,
+      plan.holds,
       plan.required[..week],
       plan.required[week],
       other,
@@ -251,7 +255,7 @@ pub proof fn a_place_is_kept_where_a_week_is_missed(
   require still_owed(plan.shop, plan.required, other, department) > 0
   claim plan.required[week][other] == department
     or plan.empty_places(week, department)
-      > holders_at_school(plan.shop, plan.required[..week], department)
+      > holders_at_school(plan.shop, plan.holds, plan.required[..week], department)
 
   prove every earlier in plan.shop.departments[department].prerequisites {
     still_owed(plan.shop, plan.required, other, earlier) <= 0
@@ -269,18 +273,19 @@ pub proof fn a_place_is_kept_where_a_week_is_missed(
 
 proof fn the_outranked_leave_no_place(
   shop: Workshop,
+  holds: Holds,
   past: [Seating],
   seating: Seating,
   waiting: Size,
   department: Size,
 ) {
-  require is_fair_week(shop, past, seating),
+  require is_fair_week(shop, holds, past, seating),
     could_use(shop, past, waiting, department),
     seating[waiting] is none
-  claim occupied(seating, department) + holders_at_school(shop, past, department)
+  claim occupied(seating, department) + holders_at_school(shop, holds, past, department)
     >= shop.departments[department].places
 
-  prove promises.is_outranked(shop, past, seating, waiting, department)
+  prove promises.is_outranked(shop, holds, past, seating, waiting, department)
 }
 
 // If a free apprentice goes without a department where they could begin a turn, then in some week
@@ -302,6 +307,7 @@ pub proof fn no_wish_waits_beside_a_spare_place(
   spec past = plan.elective[..week]
   prove promises.is_crowded_out(
     plan.shop,
+    plan.holds,
     plan.required,
     past,
     plan.elective[week],
@@ -310,7 +316,7 @@ pub proof fn no_wish_waits_beside_a_spare_place(
   )
   prove every full in week..elective_end(plan.shop, past, waiting, department) {
     if new_turns_over(plan.shop, past, plan.elective[week], full, department)
-        == unbooked_places(plan.shop, plan.required, past, full, department) {
+        == unbooked_places(plan.shop, plan.holds, plan.required, past, full, department) {
       plan.is_spoken_for(full, department, week, waiting)
     }
   } by {
@@ -318,6 +324,7 @@ pub proof fn no_wish_waits_beside_a_spare_place(
     if plan.is_left_out(waiting, full, department) {
       the_outranked_leave_no_place(
         plan.shop,
+        plan.holds,
         plan.required[..full],
         plan.required[full],
         waiting,
@@ -340,7 +347,7 @@ spec fn Plan.is_spoken_for(self, week: Size, department: Size, now: Size, waitin
   everyone = range_list(0, @shop.apprentices.size)
   @shop.departments[department].places
     <= occupied(@required[week], department)
-      + holders_at_school(@shop, @required[..week], department)
+      + holders_at_school(@shop, @holds, @required[..week], department)
       + everyone.count(each => week < booked_until(@shop, @elective[..now], each, department))
       + new_turns_over(@shop, @elective[..now], @elective[now], week, department)
       + everyone.count(each => each != waiting and @is_left_out(each, week, department))
@@ -376,6 +383,7 @@ pub proof fn nobody_is_served_twice_while_another_waits(
   the_served_stay_behind(past, wish.department, served, served_week, waiting)
   prove promises.is_crowded_out(
     plan.shop,
+    plan.holds,
     plan.required,
     past,
     plan.elective[week],
@@ -420,6 +428,7 @@ proof fn places_are_kept_for_those_left_out(plan: Plan, week: Size, department: 
     if could_use(plan.shop, plan.required[..week], each, department) {
       the_outranked_leave_no_place(
         plan.shop,
+        plan.holds,
         plan.required[..week],
         plan.required[week],
         each,

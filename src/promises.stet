@@ -3,6 +3,7 @@
 // `past` holds the required turns of every week before the one in question, so its size is that
 // week's number.
 import time
+import ./method { Holds }
 import ./places { Seating }
 import ./workshop { Apprentice, Wish, Workshop }
 
@@ -129,6 +130,7 @@ pub spec fn run_length(
 // apprentice can go on with it.
 pub spec fn holds_place(
   shop: Workshop,
+  holds: Holds,
   past: [Seating],
   apprentice: Size,
   department: Size,
@@ -138,7 +140,7 @@ pub spec fn holds_place(
   owed = still_owed(shop, past, apprentice, department)
   shortest = shop.departments[department].shortest_turn
   length > 0
-    and (length < shortest or owed < shortest or shop.holds is :longer)
+    and (length < shortest or owed < shortest or holds is :longer)
     and owed > 0
     and present_weeks_from(shop.apprentices[apprentice], past.size) > 0
     and has_prerequisites(shop, past, apprentice, department)
@@ -146,28 +148,35 @@ pub spec fn holds_place(
 
 pub spec fn holds_from_school(
   shop: Workshop,
+  holds: Holds,
   past: [Seating],
   apprentice: Size,
   department: Size,
 ) -> Bool {
-  holds_place(shop, past, apprentice, department)
+  holds_place(shop, holds, past, apprentice, department)
     and not is_present(shop.apprentices[apprentice], past.size)
 }
 
-pub spec fn holders_at_school(shop: Workshop, past: [Seating], department: Size) -> Int {
+pub spec fn holders_at_school(
+  shop: Workshop,
+  holds: Holds,
+  past: [Seating],
+  department: Size,
+) -> Int {
   range_list(0, shop.apprentices.size)
-    .count(each => holds_from_school(shop, past, each, department))
+    .count(each => holds_from_school(shop, holds, past, each, department))
 }
 
 // Which of the six groups the apprentice is in, for the department's places.
 pub spec fn priority_group(
   shop: Workshop,
+  holds: Holds,
   past: [Seating],
   apprentice: Size,
   department: Size,
 ) -> Int {
-  is_holder = holds_place(shop, past, apprentice, department)
-  is_away = holds_from_school(shop, past, apprentice, department)
+  is_holder = holds_place(shop, holds, past, apprentice, department)
+  is_away = holds_from_school(shop, holds, past, apprentice, department)
   if time_to_spare(shop, past, apprentice) <= 0 {
     return if is_away { 2 } else if is_holder { 1 } else { 3 }
   }
@@ -178,32 +187,34 @@ pub spec fn priority_group(
 // Whether `one` comes before `other` for the department's places.
 pub spec fn comes_before(
   shop: Workshop,
+  holds: Holds,
   past: [Seating],
   department: Size,
   one: Size,
   other: Size,
 ) -> Bool {
-  group = priority_group(shop, past, one, department)
-  other_group = priority_group(shop, past, other, department)
+  group = priority_group(shop, holds, past, one, department)
+  other_group = priority_group(shop, holds, past, other, department)
   if group != other_group { group < other_group } else { is_more_urgent(shop, past, one, other) }
 }
 
 // The department's places, less one for each holder at school who comes before the apprentice.
 pub spec fn places_within_reach(
   shop: Workshop,
+  holds: Holds,
   past: [Seating],
   apprentice: Size,
   department: Size,
 ) -> Int {
   if department >= shop.departments.size { return 0 }
   shop.departments[department].places - range_list(0, shop.apprentices.size).count(each => {
-    holds_from_school(shop, past, each, department)
-      and comes_before(shop, past, department, each, apprentice)
+    holds_from_school(shop, holds, past, each, department)
+      and comes_before(shop, holds, past, department, each, apprentice)
   })
 }
 
 // Rules 1 to 4 and 12, for one week's required turns.
-pub spec fn is_fair_week(shop: Workshop, past: [Seating], seating: Seating) -> Bool {
+pub spec fn is_fair_week(shop: Workshop, holds: Holds, past: [Seating], seating: Seating) -> Bool {
   seating.size == shop.apprentices.size
     and (every number, department in shop.departments {
       occupied(seating, number) <= department.places
@@ -211,23 +222,24 @@ pub spec fn is_fair_week(shop: Workshop, past: [Seating], seating: Seating) -> B
     and (every apprentice, seat in seating {
       if seat is some(department) { could_use(shop, past, apprentice, department) }
     })
-    and keeps_order(shop, past, seating)
-    and takes_held_places_last(shop, past, seating)
-    and overlooks_no_move(shop, past, seating)
+    and keeps_order(shop, holds, past, seating)
+    and takes_held_places_last(shop, holds, past, seating)
+    and overlooks_no_move(shop, holds, past, seating)
 }
 
 // Nobody gets a place that's held for someone at school who comes before them. And nobody at work
 // loses the place that they hold, or goes without any that they could use, unless they're
 // outranked.
-pub spec fn keeps_order(shop: Workshop, past: [Seating], seating: Seating) -> Bool {
+pub spec fn keeps_order(shop: Workshop, holds: Holds, past: [Seating], seating: Seating) -> Bool {
   opaque
   every apprentice, seat in seating {
     every department in 0..shop.departments.size {
       if seat == department {
-        occupied(seating, department) <= places_within_reach(shop, past, apprentice, department)
+        occupied(seating, department)
+          <= places_within_reach(shop, holds, past, apprentice, department)
       } else if could_use(shop, past, apprentice, department)
-          and (seat is none or holds_place(shop, past, apprentice, department)) {
-        is_outranked(shop, past, seating, apprentice, department)
+          and (seat is none or holds_place(shop, holds, past, apprentice, department)) {
+        is_outranked(shop, holds, past, seating, apprentice, department)
       } else {
         true
       }
@@ -239,20 +251,24 @@ pub spec fn keeps_order(shop: Workshop, past: [Seating], seating: Seating) -> Bo
 // school.
 pub spec fn is_outranked(
   shop: Workshop,
+  holds: Holds,
   past: [Seating],
   seating: Seating,
   apprentice: Size,
   department: Size,
 ) -> Bool {
-  occupied(seating, department) >= places_within_reach(shop, past, apprentice, department)
+  occupied(seating, department) >= places_within_reach(shop, holds, past, apprentice, department)
     and every other, seat in seating {
-      if seat == department { comes_before(shop, past, department, other, apprentice) }
+      if seat == department {
+        comes_before(shop, holds, past, department, other, apprentice)
+      }
     }
 }
 
 // The department has a place that nobody holds, and that didn't go to someone more urgent.
 pub spec fn has_open_place(
   shop: Workshop,
+  holds: Holds,
   past: [Seating],
   seating: Seating,
   apprentice: Size,
@@ -260,10 +276,10 @@ pub spec fn has_open_place(
 ) -> Bool {
   if seating.size != shop.apprentices.size or department >= shop.departments.size { return false }
   everyone = range_list(0, seating.size)
-  holders = everyone.count(each => holds_place(shop, past, each, department))
+  holders = everyone.count(each => holds_place(shop, holds, past, each, department))
   newcomers = everyone.count(each => {
     seating[each] == department
-      and not holds_place(shop, past, each, department)
+      and not holds_place(shop, holds, past, each, department)
       and is_more_urgent(shop, past, each, apprentice)
   })
 
@@ -272,15 +288,20 @@ pub spec fn has_open_place(
 
 // Someone only gets a place that another holds if no department that they could use has an open
 // one.
-pub spec fn takes_held_places_last(shop: Workshop, past: [Seating], seating: Seating) -> Bool {
+pub spec fn takes_held_places_last(
+  shop: Workshop,
+  holds: Holds,
+  past: [Seating],
+  seating: Seating,
+) -> Bool {
   opaque
   every apprentice, seat in seating {
     if seat is some(taken)
-        and not holds_place(shop, past, apprentice, taken)
-        and not has_open_place(shop, past, seating, apprentice, taken) {
+        and not holds_place(shop, holds, past, apprentice, taken)
+        and not has_open_place(shop, holds, past, seating, apprentice, taken) {
       every department in 0..shop.departments.size {
         if could_use(shop, past, apprentice, department) {
-          not has_open_place(shop, past, seating, apprentice, department)
+          not has_open_place(shop, holds, past, seating, apprentice, department)
         }
       }
     }
@@ -302,6 +323,7 @@ pub spec fn has_next_exam(shop: Workshop, past: [Seating], apprentice: Size) -> 
 // those leaves an open place for the one before, and none is a holder.
 pub spec fn is_moves_away(
   shop: Workshop,
+  holds: Holds,
   past: [Seating],
   seating: Seating,
   apprentice: Size,
@@ -313,36 +335,42 @@ pub spec fn is_moves_away(
   if moves == 0 { return could_use(shop, past, apprentice, department) }
   any mover, seat in seating {
     seat is some(left)
-      and not holds_place(shop, past, mover, left)
-      and has_open_place(shop, past, seating, mover, left)
+      and not holds_place(shop, holds, past, mover, left)
+      and has_open_place(shop, holds, past, seating, mover, left)
       and could_use(shop, past, mover, department)
-      and is_moves_away(shop, past, seating, apprentice, left, moves - 1)
+      and is_moves_away(shop, holds, past, seating, apprentice, left, moves - 1)
   }
 }
 
 // The apprentice waits although they have the next exam, or has taken a place that another holds.
 pub spec fn needs_open_place(
   shop: Workshop,
+  holds: Holds,
   past: [Seating],
   seating: Seating,
   apprentice: Size,
 ) -> Bool {
   if apprentice >= seating.size { return false }
   taken = seating[apprentice] else return has_next_exam(shop, past, apprentice)
-  not holds_place(shop, past, apprentice, taken)
-    and not has_open_place(shop, past, seating, apprentice, taken)
+  not holds_place(shop, holds, past, apprentice, taken)
+    and not has_open_place(shop, holds, past, seating, apprentice, taken)
 }
 
 // Rule 12. No moves lead from someone who needs an open place to one that's empty, or that went to
 // someone less urgent.
-pub spec fn overlooks_no_move(shop: Workshop, past: [Seating], seating: Seating) -> Bool {
+pub spec fn overlooks_no_move(
+  shop: Workshop,
+  holds: Holds,
+  past: [Seating],
+  seating: Seating,
+) -> Bool {
   opaque
   every apprentice in 0..seating.size {
     every department in 0..shop.departments.size {
       every moves: Size {
-        if needs_open_place(shop, past, seating, apprentice)
-            and is_moves_away(shop, past, seating, apprentice, department, moves) {
-          not has_open_place(shop, past, seating, apprentice, department)
+        if needs_open_place(shop, holds, past, seating, apprentice)
+            and is_moves_away(shop, holds, past, seating, apprentice, department, moves) {
+          not has_open_place(shop, holds, past, seating, apprentice, department)
         }
       }
     }
@@ -395,24 +423,31 @@ pub spec fn could_elect(
 }
 
 // The places that are left for electives.
-pub spec fn vacancies(shop: Workshop, required: [Seating], week: Size, department: Size) -> Int {
+pub spec fn vacancies(
+  shop: Workshop,
+  holds: Holds,
+  required: [Seating],
+  week: Size,
+  department: Size,
+) -> Int {
   if week >= required.size or department >= shop.departments.size { return 0 }
   kept = range_list(0, shop.apprentices.size)
     .count(apprentice => needs_kept_place(shop, required, week, apprentice, department))
-  held = holders_at_school(shop, required[..week], department)
+  held = holders_at_school(shop, holds, required[..week], department)
   max(shop.departments[department].places - occupied(required[week], department) - held - kept, 0)
 }
 
 // Electives go to those who could take them, and only fill vacancies.
 pub spec fn is_fair_elective_week(
   shop: Workshop,
+  holds: Holds,
   required: [Seating],
   past: [Seating],
   seating: Seating,
 ) -> Bool {
   seating.size == shop.apprentices.size
     and (every department in 0..shop.departments.size {
-      occupied(seating, department) <= vacancies(shop, required, past.size, department)
+      occupied(seating, department) <= vacancies(shop, holds, required, past.size, department)
     })
     and (every apprentice, seat in seating {
       if seat is some(department) { could_elect(shop, required, past, apprentice, department) }
@@ -515,12 +550,13 @@ pub spec fn could_begin(
 // The department's vacancies in this or a later week, less the turns under way that reach it.
 pub spec fn unbooked_places(
   shop: Workshop,
+  holds: Holds,
   required: [Seating],
   past: [Seating],
   week: Size,
   department: Size,
 ) -> Int {
-  vacancies(shop, required, week, department) - range_list(0, shop.apprentices.size)
+  vacancies(shop, holds, required, week, department) - range_list(0, shop.apprentices.size)
     .count(each => week < booked_until(shop, past, each, department))
 }
 
@@ -554,6 +590,7 @@ pub spec fn new_turns_over(
 // apprentice has time for it, and the department has a place in each of its weeks.
 pub spec fn keeps_turns_whole(
   shop: Workshop,
+  holds: Holds,
   required: [Seating],
   past: [Seating],
   seating: Seating,
@@ -572,7 +609,7 @@ pub spec fn keeps_turns_whole(
     and every department in 0..shop.departments.size {
       every week in past.size..required.size {
         new_turns_over(shop, past, seating, week, department)
-          <= unbooked_places(shop, required, past, week, department)
+          <= unbooked_places(shop, holds, required, past, week, department)
       }
     }
 }
@@ -607,6 +644,7 @@ pub spec fn is_ahead_for(department: Size, past: [Seating], one: Size, other: Si
 // An apprentice gets their first wish that they could begin a turn of, unless they're crowded out.
 pub spec fn is_shared_in_turn(
   shop: Workshop,
+  holds: Holds,
   required: [Seating],
   past: [Seating],
   seating: Seating,
@@ -615,7 +653,7 @@ pub spec fn is_shared_in_turn(
     every at, wish in shop.apprentices[apprentice].wishes {
       if could_begin(shop, required, past, apprentice, wish.department)
           and is_passed_over(shop.apprentices[apprentice].wishes, at, seat) {
-        is_crowded_out(shop, required, past, seating, apprentice, wish.department)
+        is_crowded_out(shop, holds, required, past, seating, apprentice, wish.department)
       }
     }
   }
@@ -625,6 +663,7 @@ pub spec fn is_shared_in_turn(
 // to turns that were under way, or that begin for others who are ahead of them for that department.
 pub spec fn is_crowded_out(
   shop: Workshop,
+  holds: Holds,
   required: [Seating],
   past: [Seating],
   seating: Seating,
@@ -633,7 +672,7 @@ pub spec fn is_crowded_out(
 ) -> Bool {
   any week in past.size..min(elective_end(shop, past, apprentice, department), required.size) {
     new_turns_over(shop, past, seating, week, department)
-        == unbooked_places(shop, required, past, week, department)
+        == unbooked_places(shop, holds, required, past, week, department)
       and every other in 0..seating.size {
         if begins_turn_over(shop, past, seating, week, other, department) {
           is_ahead_for(department, past, other, apprentice)
@@ -645,13 +684,14 @@ pub spec fn is_crowded_out(
 // No other way of sharing the week in turn would give anyone a higher wish.
 pub spec fn is_best_sharing(
   shop: Workshop,
+  holds: Holds,
   required: [Seating],
   past: [Seating],
   seating: Seating,
 ) -> Bool {
   seating.size == shop.apprentices.size and every other: Seating {
-    if keeps_turns_whole(shop, required, past, other)
-        and is_shared_in_turn(shop, required, past, other) {
+    if keeps_turns_whole(shop, holds, required, past, other)
+        and is_shared_in_turn(shop, holds, required, past, other) {
       every number, apprentice in shop.apprentices {
         every at, wish in apprentice.wishes {
           if other[number] == wish.department {

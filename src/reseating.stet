@@ -2,11 +2,11 @@
 // a place that a proposed move frees goes to whoever comes first, and not to whom it was meant for.
 part proofs/reseating
 
-import ./holds { Standing, is_in_order, is_well_formed, open_places, spares_held_places }
+import ./handout { Standing, is_in_order, is_well_formed, open_places, spares_held_places }
 import ./places { Choices, Seating, headcount, headcounts, is_before, is_queue_of }
 
-// Like `holds.hand_out`, but then moves others for as long as that finds an open place for someone
-// who took a held one, or who waits and may displace them.
+// Like `handout.hand_out`, but then moves others for as long as that finds an open place for
+// someone who took a held one, or who waits and may displace them.
 //
 // Each move gives one more apprentice an open place, and takes none from anyone who is before them
 // in the queue, so the moves come to an end.
@@ -26,7 +26,7 @@ pub fn hand_out(
   loop {
     invariant are_same_choices(choices, offered)
 
-    given = holds.hand_out(queue, standings, choices, places)
+    given = handout.hand_out(queue, standings, choices, places)
     moved = with_next_move(given, queue, standings, choices, places, may_displace) else {
       proof only_the_choices_matter(given, queue, standings, choices, offered, places, may_displace)
       return given
@@ -103,8 +103,9 @@ pub spec fn are_reached(departments: [Size], entrants: [Size?]) -> Bool {
   every each in departments { each < entrants.size and entrants[each] is not none }
 }
 
-// The seats after the moves for the first apprentice whom any would help. Like `holds.propose`, it
-// only guides the choice between departments, so someone who is put out still has their seat here.
+// The seats after the moves for the first apprentice whom any would help. Like `handout.propose`,
+// it only guides the choice between departments, so someone who is put out still has their seat
+// here.
 fn with_next_move(
   given: Seating,
   queue: [Size],

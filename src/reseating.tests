@@ -114,7 +114,7 @@ test "a week only changes if a move was overlooked, and then nobody before that 
   for _ in 0..100 {
     week = random_week(edit rng)
     queue = new_queue(week.standings.size)
-    before = holds.hand_out(queue, week.standings, week.choices, week.places)
+    before = handout.hand_out(queue, week.standings, week.choices, week.places)
     after = hand_out(queue, week.standings, week.choices, week.places, week.may_displace)
     expect week.first_overlooked(after) is none
     if week.first_overlooked(before) is some(first) {

@@ -2,7 +2,8 @@
 part proofs/rota
 
 import ./backlog
-import ./holds { Standing }
+import ./handout { Standing }
+import ./method { Holds, Method, methods }
 import ./places { Choices, Seating, headcount, headcounts, is_before, is_queue_of, new_queue }
 import ./promises {
   comes_before, could_use, falls_behind, has_next_exam, has_open_place, is_moves_away,
@@ -15,6 +16,7 @@ import ./workshop { RequiredTurn, Workshop }
 
 pub type Rota {
   pub readonly shop: Workshop,
+  pub readonly method: Method,
   pub readonly weeks: List<Seating>,
   // For each week, how many of each department's holders are at school.
   pub readonly held_during_school: List<List<Size>>,
@@ -24,20 +26,20 @@ pub type Rota {
   weeks_left: List<Int>,
   // For each apprentice, the required turn that they had in their last week at work.
   turns: List<RequiredTurn?>,
-  tactic: Tactic,
-  pub readonly moves: Moves,
 }
   claim is_tally(@shop, @weeks, @owed)
   claim @weeks_left.size == @shop.apprentices.size
     and every number, apprentice in @shop.apprentices {
       @weeks_left[number] == present_weeks_from(apprentice, @weeks.size)
     }
-  claim every week, seating in @weeks { is_fair_week(@shop, @weeks[..week], seating) }
+  claim every week, seating in @weeks {
+    is_fair_week(@shop, @method.holds, @weeks[..week], seating)
+  }
   claim @turns.size == @shop.apprentices.size
     and every apprentice, turn in @turns { is_current_turn(turn, @shop, @weeks, apprentice) }
   claim @held_during_school.size == @weeks.size and every week, counts in @held_during_school {
     counts.size == @shop.departments.size and every department, count in counts {
-      count == holders_at_school(@shop, @weeks[..week], department)
+      count == holders_at_school(@shop, @method.holds, @weeks[..week], department)
     }
   }
 
@@ -62,58 +64,38 @@ spec fn is_current_turn(
     }
 }
 
-// How an apprentice chooses when several of their departments have room. Neither way always misses
-// fewer weeks.
-type Tactic = stay_on | bottleneck_first
-
-// For whom an apprentice is moved to another of their departments. A move lets one more train that
-// week, but may take a place that a nearer exam turns out to have needed.
-pub type Moves = for_anyone | for_next_exam
-
-// Tries each way of planning, and keeps the rota that misses the fewest weeks. Its own `shop` says
-// how long it holds places. The rota stops as soon as there's no required turn left to give.
-//
-// In a chain of prerequisites, everyone takes turns in the first department while the later ones
-// stand empty. Longer holds send them through one after another.
+// Tries each method, and keeps the rota that misses the fewest weeks. It stops as soon as there's
+// no required turn left to give.
 pub fn best_rota(shop: Workshop) -> Rota {
-  claim result.shop.has_entries_of(shop) and result.is_settled()
-
-  // The longer holds are used exactly if they miss fewer weeks.
-  claim total_weeks(result.owed) <= total_weeks(best_moves(shop).owed)
-  claim result.shop.holds == shop.holds
-    or total_weeks(result.owed) < total_weeks(best_moves(shop).owed)
-  claim total_weeks(result.owed) == shop.weeks_that_cannot_fit()
-    or total_weeks(result.owed) <= total_weeks(best_moves(shop.with_longer_holds()).owed)
-
-  usual = best_moves(shop)
-  if usual.owed_weeks() == shop.weeks_that_cannot_fit() { return usual }
-  longer = best_moves(shop.with_longer_holds())
-  if longer.owed_weeks() < usual.owed_weeks() { longer } else { usual }
-}
-
-// Moving for anyone wins a tie, since fewer wait, and then staying on, since it makes for longer
-// turns.
-fn best_moves(shop: Workshop) -> Rota {
   claim identical(result.shop, shop) and result.is_settled()
 
-  generous = best_tactic(shop, :for_anyone)
-  if generous.owed_weeks() == shop.weeks_that_cannot_fit() { return generous }
-  strict = best_tactic(shop, :for_next_exam)
-  if strict.owed_weeks() < generous.owed_weeks() { strict } else { generous }
-}
+  // No method misses fewer weeks, and those that would win a tie miss more. The rest are only left
+  // untried once nothing is missed that could fit.
+  claim any chosen, method in methods {
+    result.method == method and every at, other in methods {
+      if at < chosen {
+        total_weeks(result.owed) < total_weeks(settled_rota(shop, other).owed)
+      } else {
+        total_weeks(result.owed) == shop.weeks_that_cannot_fit()
+          or total_weeks(result.owed) <= total_weeks(settled_rota(shop, other).owed)
+      }
+    }
+  }
 
-fn best_tactic(shop: Workshop, moves: Moves) -> Rota {
-  claim identical(result.shop, shop) and result.is_settled()
+  fewest_possible = shop.weeks_that_cannot_fit()
+  var best = settled_rota(shop, methods[0])
+  for at in 1..methods.size {
+    if best.owed_weeks() == fewest_possible { break }
+    next = settled_rota(shop, methods[at])
+    if next.owed_weeks() < best.owed_weeks() { best = next }
+  }
 
-  steady = settled_rota(shop, :stay_on, moves)
-  if steady.owed_weeks() == shop.weeks_that_cannot_fit() { return steady }
-  eager = settled_rota(shop, :bottleneck_first, moves)
-  if eager.owed_weeks() < steady.owed_weeks() { eager } else { steady }
+  best
 }
 
 // The best rota, with every week up to the last exam.
 pub fn full_rota(shop: Workshop) -> Rota {
-  claim identical(result.shop, best_rota(shop).shop)
+  claim identical(result.shop, shop) and result.method == best_rota(shop).method
   claim every apprentice in shop.apprentices { apprentice.exam_week <= result.weeks.size }
   claim result.owed == best_rota(shop).owed
 
@@ -123,20 +105,19 @@ pub fn full_rota(shop: Workshop) -> Rota {
   rota
 }
 
-fn settled_rota(shop: Workshop, tactic: Tactic, moves: Moves) -> Rota {
-  claim identical(result.shop, shop) and result.is_settled()
+fn settled_rota(shop: Workshop, method: Method) -> Rota {
+  claim identical(result.shop, shop) and result.method == method and result.is_settled()
 
-  var rota = Rota(shop, tactic, moves)
+  var rota = Rota(shop, method)
   while rota.has_turns_to_give() { rota.add_week() }
   rota
 }
 
-fn Rota.new(take shop: Workshop, tactic: Tactic, moves: Moves) -> Rota {
-  claim identical(result.shop, old shop) and result.weeks.is_empty()
+fn Rota.new(take shop: Workshop, method: Method) -> Rota {
+  claim identical(result.shop, old shop) and result.method == method and result.weeks.is_empty()
 
   Rota {
-    tactic,
-    moves,
+    method,
     weeks: [],
     held_during_school: [],
     owed: shop.apprentices.map(apprentice => apprentice.owed),
@@ -159,7 +140,7 @@ pub fn Rota.unfilled_places(self, week: Size, department: Size) -> Size {
   claim result == max(
     @shop.departments[department].places
       - occupied(@weeks[week], department)
-      - holders_at_school(@shop, @weeks[..week], department),
+      - holders_at_school(@shop, @method.holds, @weeks[..week], department),
     0,
   )
 
@@ -203,7 +184,8 @@ pub fn Rota.owes_open_department(self, apprentice: Size) -> Bool {
 }
 
 fn Rota.add_week(edit self) {
-  claim identical(@shop, old @shop) and @weeks.size == (old @weeks).size + 1
+  claim identical(@shop, old @shop) and @method == old @method
+  claim @weeks.size == (old @weeks).size + 1
   claim if (old self).is_settled() { @is_settled() and @owed == old @owed }
 
   standings = List.filled_by(@owed.size, apprentice => @standing(apprentice))
@@ -215,12 +197,12 @@ fn Rota.add_week(edit self) {
   at_school = standings.map(each => if each.is_at_work { none } else { each.hold })
   held_during_school = headcounts(at_school, @shop.departments.size)
   prove every department, count in held_during_school {
-    count == holders_at_school(@shop, @weeks, department)
+    count == holders_at_school(@shop, @method.holds, @weeks, department)
   } by {
     count_same(
       range_list(0, standings.size),
       each => at_school[each] == department,
-      each => holds_from_school(@shop, @weeks, each, department),
+      each => holds_from_school(@shop, @method.holds, @weeks, each, department),
     )
   }
 
@@ -245,8 +227,8 @@ fn turn_after(before: RequiredTurn?, seat: Size?) -> RequiredTurn? {
 }
 
 fn Rota.next_seating(self, standings: [Standing]) -> Seating {
-  proved require are_standings(standings, @shop, @weeks)
-  claim is_fair_week(@shop, @weeks, result)
+  proved require are_standings(standings, @shop, @method.holds, @weeks)
+  claim is_fair_week(@shop, @method.holds, @weeks, result)
 
   queue = @most_urgent_first(standings)
   capacity = @shop.departments.map(department => department.places)
@@ -262,7 +244,7 @@ fn Rota.next_seating(self, standings: [Standing]) -> Seating {
   }
 
   may_displace = @who_may_displace(choices)
-  proposal = holds.propose(queue, standings, choices, capacity, may_displace)
+  proposal = handout.propose(queue, standings, choices, capacity, may_displace)
   for apprentice, edit usable in choices {
     if usable.size > 1 {
       usable.sort_by(department => proposal[apprentice] != department)
@@ -283,28 +265,40 @@ fn Rota.next_seating(self, standings: [Standing]) -> Seating {
   seating =
     Seating.filled_by(given.size, at => if standings[at].is_at_work { given[at] } else { none })
   proof in_order_is_fair(
-    @shop, @weeks, queue, standings, offered, capacity, given, seating, may_displace,
+    @shop, @method.holds, @weeks, queue, standings, offered, capacity, given, seating, may_displace,
   )
   seating
 }
 
-spec fn is_standing(standing: Standing, shop: Workshop, past: [Seating], apprentice: Size) -> Bool {
+spec fn is_standing(
+  standing: Standing,
+  shop: Workshop,
+  holds: Holds,
+  past: [Seating],
+  apprentice: Size,
+) -> Bool {
   apprentice < shop.apprentices.size
     and standing.is_at_work == is_present(shop.apprentices[apprentice], past.size)
     and standing.time_to_spare == time_to_spare(shop, past, apprentice)
     and every department: Size {
-      (standing.hold == department) == holds_place(shop, past, apprentice, department)
+      (standing.hold == department) == holds_place(shop, holds, past, apprentice, department)
     }
 }
 
-spec fn are_standings(standings: [Standing], shop: Workshop, past: [Seating]) -> Bool {
-  standings.size == shop.apprentices.size
-    and every apprentice, standing in standings { is_standing(standing, shop, past, apprentice) }
+spec fn are_standings(
+  standings: [Standing],
+  shop: Workshop,
+  holds: Holds,
+  past: [Seating],
+) -> Bool {
+  standings.size == shop.apprentices.size and every apprentice, standing in standings {
+    is_standing(standing, shop, holds, past, apprentice)
+  }
 }
 
 fn Rota.standing(self, apprentice: Size) -> Standing {
   require apprentice < @owed.size
-  claim is_standing(result, @shop, @weeks, apprentice)
+  claim is_standing(result, @shop, @method.holds, @weeks, apprentice)
 
   Standing {
     hold: @hold(apprentice),
@@ -320,7 +314,7 @@ fn Rota.hold(self, apprentice: Size) -> Size? {
   owed = @owed[apprentice][turn.department]
   shortest = department.shortest_turn
   if owed == 0 or @weeks_left[apprentice] == 0 { return none }
-  if @shop.holds is :usual and turn.weeks >= shortest and owed >= shortest { return none }
+  if @method.holds is :usual and turn.weeks >= shortest and owed >= shortest { return none }
 
   // A turn from before the start may have been entered without its prerequisites.
   if department.is_open_to(@owed[apprentice]) { turn.department } else { none }
@@ -336,7 +330,7 @@ fn Rota.who_may_displace(self, choices: [Choices]) -> List<Bool> {
 
   claim includes_next_exam(result, @shop, @weeks)
 
-  if @moves is :for_anyone { return List.filled(choices.size, true) }
+  if @method.moves is :for_anyone { return List.filled(choices.size, true) }
   able = new_queue(choices.size).filter(apprentice => not choices[apprentice].is_empty())
   next_exam_week = able.map(apprentice => @shop.apprentices[apprentice].exam_week).min()
   prove every apprentice in able { could_use(@shop, @weeks, apprentice, choices[apprentice][0]) }
@@ -358,7 +352,7 @@ fn Rota.sort_by_tactic(
 ) {
   claim every department: Size { usable.has(department) == (old usable).has(department) }
 
-  match @tactic {
+  match @method.tactic {
     :bottleneck_first => usable.sort_by(department => -scores[department])
     :stay_on => {
       // Someone who can't finish anyway gains a week wherever they go, so they avoid the
@@ -372,7 +366,7 @@ fn Rota.sort_by_tactic(
 
 // The departments where the apprentice could cover a required week next.
 fn Rota.usable_departments(self, apprentice: Size, standing: Standing) -> Choices {
-  proved require is_standing(standing, @shop, @weeks, apprentice)
+  proved require is_standing(standing, @shop, @method.holds, @weeks, apprentice)
   claim every department: Size {
     result.has(department) == could_use(@shop, @weeks, apprentice, department)
   }
@@ -401,7 +395,7 @@ fn Rota.time_to_spare(self, apprentice: Size) -> Int {
 // A tie goes to the earlier exam, and then to whoever had a turn last week, so that two apprentices
 // don't trade a place every week.
 fn Rota.most_urgent_first(self, standings: [Standing]) -> List<Size> {
-  proved require are_standings(standings, @shop, @weeks)
+  proved require are_standings(standings, @shop, @method.holds, @weeks)
   claim is_queue_of(result, @owed.size)
   claim every later in 0..result.size {
     every earlier in 0..later {

@@ -1,5 +1,6 @@
 import random
 import ./entries { Entries }
+import ./method { Moves, Tactic }
 import ./outcomes { advice, chart, no_place_helps }
 import ./samples { apprentice, day, department, entered }
 
@@ -187,10 +188,22 @@ test "no plan misses more weeks than it would with the shortest turns raised" (s
   }
 }
 
+// Tries each way of moving and choosing. The first wins a tie.
+fn best_with_usual_holds(shop: Workshop) -> Rota {
+  var rotas = List<Rota>()
+  for moves in [Moves.for_anyone, :for_next_exam] {
+    for tactic in [Tactic.stay_on, :bottleneck_first] {
+      rotas.push(settled_rota(shop, Method { holds: :usual, moves, tactic }))
+    }
+  }
+
+  rotas.min_by(rota => rota.owed_weeks()) else panic("there are four rotas")
+}
+
 test "the plan with raised shortest turns is used exactly if it misses fewer weeks" (seed: u64) {
   for given in varied_workshops(seed) {
-    usual = best_moves(Workshop(given))
-    raised = best_moves(Workshop(samples.with_raised_turns(given)))
+    usual = best_with_usual_holds(Workshop(given))
+    raised = best_with_usual_holds(Workshop(samples.with_raised_turns(given)))
     expect best_rota(Workshop(given)).weeks
       == if raised.owed_weeks() < usual.owed_weeks() { raised.weeks } else { usual.weeks }
   }
@@ -216,17 +229,13 @@ fn entered_after(take given: Entries, past: [Seating]) -> Entries {
   given
 }
 
-fn workshop_with(kind: workshop.Holds, given: Entries) -> Workshop {
-  if kind is :usual { Workshop(given) } else { Workshop(given).with_longer_holds() }
-}
-
 test "planning again from any week finds the same holders, and the same weeks owed" (seed: u64) {
   given = samples.random_turns(seed)
-  kind = each(workshop.Holds.all)
-  var first = Rota(workshop_with(kind, given), :stay_on, :for_anyone)
+  way = Method { holds: each(Holds.all), moves: :for_anyone, tactic: :stay_on }
+  var first = Rota(Workshop(given), way)
   for _ in 0..first.shop.week_count() {
     first.add_week()
-    again = Rota(workshop_with(kind, entered_after(given, first.weeks)), :stay_on, :for_anyone)
+    again = Rota(Workshop(entered_after(given, first.weeks)), way)
     expect again.owed == first.owed
     for number in 0..given.apprentices.size {
       expect again.standing(number) == first.standing(number)
@@ -237,8 +246,9 @@ test "planning again from any week finds the same holders, and the same weeks ow
 test "moves are only kept for the next exam if that misses fewer weeks" (seed: u64) {
   shop = Workshop(samples.random_classes(seed))
   rota = best_rota(shop)
-  generous = settled_rota(shop, each(Tactic.all), :for_anyone)
-  expect rota.moves is :for_anyone or rota.owed_weeks() < generous.owed_weeks()
+  generous =
+    settled_rota(shop, Method { holds: :usual, moves: :for_anyone, tactic: each(Tactic.all) })
+  expect rota.method.moves is :for_anyone or rota.owed_weeks() < generous.owed_weeks()
 }
 
 // Gives everyone the same exam, and adds juniors who have time to wait until it's over. They can
@@ -250,7 +260,7 @@ test "juniors with time to wait cost a class no more than it gains by the longer
   var given = samples.random_classes(seed), rng = random.new(seed)
   exam = day(rng.below(120))
   for edit each in given.apprentices { each.exam = exam }
-  missed_alone = best_moves(Workshop(given)).owed_weeks()
+  missed_alone = best_with_usual_holds(Workshop(given)).owed_weeks()
 
   for number in 0..1 + rng.below(6) {
     completed = given.departments.filter(_ => rng.below(2) == 0).map(each => (each.name, u32(9)))

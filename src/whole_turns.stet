@@ -2,6 +2,7 @@
 // electives are booked. `run_length` is just the run of weeks at work that the tables show.
 part proofs/whole_turns
 
+import ./method { Holds }
 import ./places { Seating }
 import ./plan { Plan }
 import ./promises {
@@ -35,16 +36,17 @@ pub proof fn no_required_turn_is_cut_short(
     or still_owed(plan.shop, past, apprentice, department) <= 0
     or is_needed_by_another(plan, week, apprentice, department)
     or (is_from_before_start(plan.shop, past, apprentice, department)
-      and not is_possible_turn(plan.shop, apprentice, department))
+      and not is_possible_turn(plan.shop, plan.holds, apprentice, department))
 
   if plan.required[week][apprentice] != department
       and still_owed(plan.shop, past, apprentice, department) > 0
       and (not is_from_before_start(plan.shop, past, apprentice, department)
-        or is_possible_turn(plan.shop, apprentice, department)) {
-    turn_was_allowed(plan.shop, past, apprentice, department)
-    holders_with_time_to_spare_fit(plan.shop, past, department)
+        or is_possible_turn(plan.shop, plan.holds, apprentice, department)) {
+    turn_was_allowed(plan.shop, plan.holds, past, apprentice, department)
+    holders_with_time_to_spare_fit(plan.shop, plan.holds, past, department)
     holders_only_yield_to_no_time_to_spare(
       plan.shop,
+      plan.holds,
       past,
       plan.required[week],
       apprentice,
@@ -64,7 +66,7 @@ pub spec fn is_needed_by_another(
     other != apprentice
       and time_to_spare(plan.shop, plan.required[..week], other) <= 0
       and (seat == department
-        or holds_from_school(plan.shop, plan.required[..week], other, department))
+        or holds_from_school(plan.shop, plan.holds, plan.required[..week], other, department))
   }
 }
 
@@ -80,14 +82,19 @@ pub spec fn is_from_before_start(
 
 // At the start, the apprentice has completed the department's prerequisites, and it has a place for
 // each of its holders. Otherwise rule 1 or rule 3 may end the turn.
-pub spec fn is_possible_turn(shop: Workshop, apprentice: Size, department: Size) -> Bool {
+pub spec fn is_possible_turn(
+  shop: Workshop,
+  holds: Holds,
+  apprentice: Size,
+  department: Size,
+) -> Bool {
   has_prerequisites(shop, [], apprentice, department)
     and shop.departments[department].places > 0
-    and holders_at_start(shop, department) <= shop.departments[department].places
+    and holders_at_start(shop, holds, department) <= shop.departments[department].places
 }
 
-pub spec fn holders_at_start(shop: Workshop, department: Size) -> Int {
-  range_list(0, shop.apprentices.size).count(each => holds_place(shop, [], each, department))
+pub spec fn holders_at_start(shop: Workshop, holds: Holds, department: Size) -> Int {
+  range_list(0, shop.apprentices.size).count(each => holds_place(shop, holds, [], each, department))
 }
 
 // Rule 10, for a current turn. One that's too short, or would leave a short rest, goes on in the
@@ -102,7 +109,8 @@ pub proof fn the_current_turn_is_carried_on(
 
   spec entry = plan.shop.apprentices[apprentice]
 
-  require entry.current_turn == turn, is_possible_turn(plan.shop, apprentice, turn.department)
+  require entry.current_turn == turn,
+    is_possible_turn(plan.shop, plan.holds, apprentice, turn.department)
   require entry.owed[turn.department] > 0
   require min(turn.weeks, entry.owed[turn.department])
     < plan.shop.departments[turn.department].shortest_turn
@@ -112,12 +120,13 @@ pub proof fn the_current_turn_is_carried_on(
     or is_needed_by_another(plan, week, apprentice, turn.department)
 
   spec past = plan.required[..week]
-  school_changes_nothing(plan.shop, past, apprentice, turn.department)
+  school_changes_nothing(plan.shop, plan.holds, past, apprentice, turn.department)
   if plan.required[week][apprentice] != turn.department {
-    turn_was_allowed(plan.shop, past, apprentice, turn.department)
-    holders_with_time_to_spare_fit(plan.shop, past, turn.department)
+    turn_was_allowed(plan.shop, plan.holds, past, apprentice, turn.department)
+    holders_with_time_to_spare_fit(plan.shop, plan.holds, past, turn.department)
     holders_only_yield_to_no_time_to_spare(
       plan.shop,
+      plan.holds,
       past,
       plan.required[week],
       apprentice,
@@ -172,10 +181,10 @@ pub proof fn no_exam_yields_to_time_to_spare(
   require plan.required[week][placed] == department
 
   claim time_to_spare(plan.shop, past, placed) <= spare
-    or (holds_place(plan.shop, past, placed, department)
+    or (holds_place(plan.shop, plan.holds, past, placed, department)
       and (spare > 0 or time_to_spare(plan.shop, past, placed) <= 0))
 
-  prove is_outranked(plan.shop, past, plan.required[week], waiting, department)
+  prove is_outranked(plan.shop, plan.holds, past, plan.required[week], waiting, department)
 }
 
 // A holder with no time to spare would miss every week that they wait, so they're never turned away
@@ -191,13 +200,13 @@ pub proof fn no_holder_falls_short_beside_an_empty_place(
   spec past = plan.required[..week]
 
   require could_use(plan.shop, past, holder, department)
-  require holds_place(plan.shop, past, holder, department)
+  require holds_place(plan.shop, plan.holds, past, holder, department)
   require time_to_spare(plan.shop, past, holder) <= 0
 
   claim plan.required[week][holder] == department
     or occupied(plan.required[week], department) == plan.shop.departments[department].places
 
   if plan.required[week][holder] != department {
-    prove is_outranked(plan.shop, past, plan.required[week], holder, department)
+    prove is_outranked(plan.shop, plan.holds, past, plan.required[week], holder, department)
   }
 }

@@ -34,10 +34,6 @@ pub data Wish { department: Size, weeks: u32 }
 // `weeks` is how long it has lasted so far, without any trade school.
 pub data RequiredTurn { department: Size, weeks: Size }
 
-// How long a required turn holds its place. The usual holds go by the shortest turn, and the longer
-// ones last until the requirement is complete.
-pub type Holds = usual | longer
-
 pub type Workshop {
   pub readonly start: Date,
   pub readonly departments: List<Department>,
@@ -46,7 +42,6 @@ pub type Workshop {
   pub readonly teaching_order: List<Size>,
   // For each apprentice, the weeks at work between the start and the exam.
   pub readonly weeks_at_work: List<Int>,
-  pub readonly holds: Holds,
 } where refers_to_known_departments(departments, apprentices)
   claim every later, department in @departments {
     every earlier in 0..later { @departments[earlier].name != department.name }
@@ -124,7 +119,6 @@ pub fn Mistake.message(self) -> Text {
 // Fails with the first Mistake that it finds.
 pub fn Workshop.new(entered: Entries) -> Workshop {
   claim if succeeds { is_workshop_of(result, entered) and is_acceptable(entered) }
-  claim if succeeds { result.holds is :usual }
   claim if is_acceptable(entered) { succeeds or fails Mistake.circular_prerequisites(_) }
   claim if succeeds {
     result.teaching_order == prerequisites_first(result.departments.map(each => each.prerequisites))
@@ -141,23 +135,7 @@ pub fn Workshop.new(entered: Entries) -> Workshop {
     weeks_at_work: apprentices.map(apprentice => apprentice.count_weeks_at_work()),
     departments,
     apprentices,
-    holds: :usual,
   }
-}
-
-pub fn Workshop.with_longer_holds(self) -> Workshop {
-  claim result.has_entries_of(self) and result.holds is :longer
-
-  Workshop { ..self, holds: :longer }
-}
-
-// Nothing differs, unless it's how long places are held.
-pub spec fn Workshop.has_entries_of(self, shop: Workshop) -> Bool {
-  @start == shop.start
-    and @departments == shop.departments
-    and @apprentices == shop.apprentices
-    and @teaching_order == shop.teaching_order
-    and @weeks_at_work == shop.weeks_at_work
 }
 
 // `extra` has a number for each department.
@@ -176,7 +154,6 @@ pub spec fn Workshop.is_enlarged_from(self, shop: Workshop, extra: [Int]) -> Boo
     and @apprentices == shop.apprentices
     and @teaching_order == shop.teaching_order
     and @weeks_at_work == shop.weeks_at_work
-    and @holds == shop.holds
     and @departments.size == shop.departments.size == extra.size
     and every number, department in shop.departments {
       @departments[number].name == department.name

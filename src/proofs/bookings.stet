@@ -6,12 +6,14 @@ proof fn whole_turns_are_fair(booked: Bookings, seating: Seating) {
   spec required = booked.required.weeks
   spec past = booked.weeks
 
-  require past.size < required.size, keeps_turns_whole(shop, required, past, seating)
+  require past.size < required.size,
+    keeps_turns_whole(shop, booked.required.method.holds, required, past, seating)
 
-  claim is_fair_elective_week(shop, required, past, seating)
+  claim is_fair_elective_week(shop, booked.required.method.holds, required, past, seating)
 
   prove every department in 0..shop.departments.size {
-    occupied(seating, department) <= vacancies(shop, required, past.size, department)
+    occupied(seating, department)
+      <= vacancies(shop, booked.required.method.holds, required, past.size, department)
   } by {
     prove every each, seat in seating {
       if seat == department {
@@ -28,7 +30,8 @@ proof fn turns_are_booked(booked: Bookings, seating: Seating, begun: [ElectiveTu
   spec required = booked.required.weeks
   spec past = booked.weeks
 
-  require past.size < required.size, keeps_turns_whole(shop, required, past, seating)
+  require past.size < required.size,
+    keeps_turns_whole(shop, booked.required.method.holds, required, past, seating)
   require begun.size == seating.size,
     every apprentice, turn in begun { is_begun(turn, booked, seating, apprentice) }
 
@@ -38,8 +41,15 @@ proof fn turns_are_booked(booked: Bookings, seating: Seating, begun: [ElectiveTu
 
   claim every department in 0..shop.departments.size {
     every week in past.size + 1..required.size {
-      unbooked_places(shop, required, past + [seating], week, department)
-        == unbooked_places(shop, required, past, week, department)
+      unbooked_places(
+        shop,
+        booked.required.method.holds,
+        required,
+        past + [seating],
+        week,
+        department,
+      )
+        == unbooked_places(shop, booked.required.method.holds, required, past, week, department)
           - begun.count(turn => reaches(turn, department, week))
     }
   }
@@ -52,8 +62,15 @@ proof fn turns_are_booked(booked: Bookings, seating: Seating, begun: [ElectiveTu
 
   prove every department in 0..shop.departments.size {
     every week in past.size + 1..required.size {
-      unbooked_places(shop, required, past + [seating], week, department)
-        == unbooked_places(shop, required, past, week, department)
+      unbooked_places(
+        shop,
+        booked.required.method.holds,
+        required,
+        past + [seating],
+        week,
+        department,
+      )
+        == unbooked_places(shop, booked.required.method.holds, required, past, week, department)
           - begun.count(turn => reaches(turn, department, week))
     }
   } by {
@@ -93,7 +110,7 @@ proof fn latest_turn_is_known(
   spec past = booked.weeks
 
   require past.size < booked.required.weeks.size,
-    keeps_turns_whole(shop, booked.required.weeks, past, seating)
+    keeps_turns_whole(shop, booked.required.method.holds, booked.required.weeks, past, seating)
   require apprentice < seating.size, is_begun(begun, booked, seating, apprentice)
 
   claim is_latest(

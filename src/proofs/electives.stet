@@ -106,8 +106,15 @@ proof fn shut_out_is_crowded_out(
 
   require at < queue.size, could_begin_now(booked, queue[at], department)
 
-  claim is_shut_out(seating, turns, department, at)
-    == is_crowded_out(shop, booked.required.weeks, booked.weeks, seating, queue[at], department)
+  claim is_shut_out(seating, turns, department, at) == is_crowded_out(
+    shop,
+    booked.required.method.holds,
+    booked.required.weeks,
+    booked.weeks,
+    seating,
+    queue[at],
+    department,
+  )
 
   prove every behind in at..queue.size {
     not is_ahead_for(department, booked.weeks, queue[behind], queue[at])
@@ -140,14 +147,17 @@ proof fn stable_is_in_turn(booked: Bookings, turns: Contest, seating: Seating) {
 
   spec shop = booked.required.shop
   spec required = booked.required.weeks
-  claim keeps_turns_whole(shop, required, booked.weeks, seating)
-  claim is_shared_in_turn(shop, required, booked.weeks, seating)
+  claim keeps_turns_whole(shop, booked.required.method.holds, required, booked.weeks, seating)
+  claim is_shared_in_turn(shop, booked.required.method.holds, required, booked.weeks, seating)
 
   prove every apprentice in 0..seating.size {
     every department in 0..turns.places.size {
       if is_preferred(turns.choices[apprentice], department, seating[apprentice]) {
         could_begin_now(booked, apprentice, department)
-          and is_crowded_out(shop, required, booked.weeks, seating, apprentice, department)
+          and is_crowded_out(
+            shop, booked.required.method.holds, required, booked.weeks, seating, apprentice,
+            department,
+          )
       }
     }
   } by {
@@ -167,8 +177,9 @@ proof fn stable_is_in_turn(booked: Bookings, turns: Contest, seating: Seating) {
 
   prove every department in 0..turns.places.size {
     every week in turns.week..required.size {
-      new_turns_over(shop, booked.weeks, seating, week, department)
-        <= unbooked_places(shop, required, booked.weeks, week, department)
+      new_turns_over(shop, booked.weeks, seating, week, department) <= unbooked_places(
+        shop, booked.required.method.holds, required, booked.weeks, week, department,
+      )
     }
   } by {
     counts_agree(booked, turns, seating, department, week)
@@ -179,8 +190,12 @@ proof fn in_turn_is_stable(booked: Bookings, turns: Contest, seating: Seating) {
   spec shop = booked.required.shop
 
   require is_contest_of(booked, turns)
-  require keeps_turns_whole(shop, booked.required.weeks, booked.weeks, seating)
-  require is_shared_in_turn(shop, booked.required.weeks, booked.weeks, seating)
+  require keeps_turns_whole(
+    shop, booked.required.method.holds, booked.required.weeks, booked.weeks, seating,
+  )
+  require is_shared_in_turn(
+    shop, booked.required.method.holds, booked.required.weeks, booked.weeks, seating,
+  )
 
   claim is_stable(seating, turns)
 
@@ -239,13 +254,13 @@ proof fn highest_is_best(booked: Bookings, turns: Contest, seating: Seating) {
 
   require is_contest_of(booked, turns),
     is_highest(seating, turns),
-    keeps_turns_whole(shop, required, booked.weeks, seating)
+    keeps_turns_whole(shop, booked.required.method.holds, required, booked.weeks, seating)
 
-  claim is_best_sharing(shop, required, booked.weeks, seating)
+  claim is_best_sharing(shop, booked.required.method.holds, required, booked.weeks, seating)
 
   prove every other: Seating {
-    if keeps_turns_whole(shop, required, booked.weeks, other)
-        and is_shared_in_turn(shop, required, booked.weeks, other) {
+    if keeps_turns_whole(shop, booked.required.method.holds, required, booked.weeks, other)
+        and is_shared_in_turn(shop, booked.required.method.holds, required, booked.weeks, other) {
       is_stable(other, turns)
     }
   } by {

@@ -1,5 +1,5 @@
-// The lemmas behind the claims in rota.stet. They carry what's proved of `holds.hand_out`, in terms
-// of a queue and standings, over to the weeks that have been planned.
+// The lemmas behind the claims in rota.stet. They carry what's proved of `handout.hand_out`, in
+// terms of a queue and standings, over to the weeks that have been planned.
 part of rota
 
 spec fn is_by_urgency(shop: Workshop, past: [Seating], queue: [Size]) -> Bool {
@@ -22,6 +22,7 @@ proof fn queue_is_by_urgency(shop: Workshop, past: [Seating], queue: [Size]) {
 // `given` is in order for the week after the `past` ones, and `seating` is its part that's at work.
 spec fn is_handed_out(
   shop: Workshop,
+  holds: Holds,
   past: [Seating],
   queue: [Size],
   standings: [Standing],
@@ -30,9 +31,9 @@ spec fn is_handed_out(
   given: Seating,
   seating: Seating,
 ) -> Bool {
-  are_standings(standings, shop, past)
+  are_standings(standings, shop, holds, past)
     and is_by_urgency(shop, past, queue)
-    and holds.is_in_order(given, queue, standings, choices, capacity)
+    and handout.is_in_order(given, queue, standings, choices, capacity)
     and capacity.size == shop.departments.size
     and (every number, limit in capacity { limit == shop.departments[number].places })
     and (every apprentice, usable in choices {
@@ -48,6 +49,7 @@ spec fn is_handed_out(
 
 proof fn in_order_is_fair(
   shop: Workshop,
+  holds: Holds,
   past: [Seating],
   queue: [Size],
   standings: [Standing],
@@ -57,11 +59,11 @@ proof fn in_order_is_fair(
   seating: Seating,
   may_displace: [Bool],
 ) {
-  require is_handed_out(shop, past, queue, standings, choices, capacity, given, seating)
-  require holds.spares_held_places(given, queue, standings, choices, capacity)
+  require is_handed_out(shop, holds, past, queue, standings, choices, capacity, given, seating)
+  require handout.spares_held_places(given, queue, standings, choices, capacity)
   require reseating.leaves_no_move(given, queue, standings, choices, capacity, may_displace)
   require includes_next_exam(may_displace, shop, past)
-  claim is_fair_week(shop, past, seating)
+  claim is_fair_week(shop, holds, past, seating)
 
   prove every apprentice, seat in seating {
     if seat is some(department) { could_use(shop, past, apprentice, department) }
@@ -70,28 +72,32 @@ proof fn in_order_is_fair(
   prove every apprentice in 0..seating.size {
     every department in 0..capacity.size {
       if seating[apprentice] == department {
-        occupied(seating, department) <= places_within_reach(shop, past, apprentice, department)
+        occupied(seating, department)
+          <= places_within_reach(shop, holds, past, apprentice, department)
       } else if could_use(shop, past, apprentice, department)
-          and (seating[apprentice] is none or holds_place(shop, past, apprentice, department)) {
-        is_outranked(shop, past, seating, apprentice, department)
+          and (seating[apprentice] is none
+            or holds_place(shop, holds, past, apprentice, department)) {
+        is_outranked(shop, holds, past, seating, apprentice, department)
       } else {
         true
       }
     }
   } by {
     order_is_kept(
-      shop, past, queue, standings, choices, capacity, given, seating, apprentice, department,
+      shop, holds, past, queue, standings, choices, capacity, given, seating, apprentice,
+      department,
     )
   }
 
-  open_places_agree(shop, past, queue, standings, choices, capacity, given, seating)
+  open_places_agree(shop, holds, past, queue, standings, choices, capacity, given, seating)
   no_move_is_overlooked(
-    shop, past, queue, standings, choices, capacity, given, seating, may_displace,
+    shop, holds, past, queue, standings, choices, capacity, given, seating, may_displace,
   )
 }
 
 proof fn open_places_agree(
   shop: Workshop,
+  holds: Holds,
   past: [Seating],
   queue: [Size],
   standings: [Standing],
@@ -100,22 +106,22 @@ proof fn open_places_agree(
   given: Seating,
   seating: Seating,
 ) {
-  require is_handed_out(shop, past, queue, standings, choices, capacity, given, seating)
+  require is_handed_out(shop, holds, past, queue, standings, choices, capacity, given, seating)
   claim every apprentice in 0..seating.size {
     every department in 0..capacity.size {
-      has_open_place(shop, past, seating, apprentice, department)
-        == (holds.open_places(given, queue, standings, capacity, department, apprentice) > 0)
+      has_open_place(shop, holds, past, seating, apprentice, department)
+        == (handout.open_places(given, queue, standings, capacity, department, apprentice) > 0)
     }
   } by {
     count_same(
       range_list(0, seating.size),
-      each => holds_place(shop, past, each, department),
+      each => holds_place(shop, holds, past, each, department),
       each => standings[each].hold == department,
     )
     count_same(
       range_list(0, seating.size),
       each => seating[each] == department
-        and not holds_place(shop, past, each, department)
+        and not holds_place(shop, holds, past, each, department)
         and is_more_urgent(shop, past, each, apprentice),
       each => given[each] == department
         and standings[each].hold != department
@@ -137,6 +143,7 @@ spec fn includes_next_exam(may_displace: [Bool], shop: Workshop, past: [Seating]
 
 proof fn no_move_is_overlooked(
   shop: Workshop,
+  holds: Holds,
   past: [Seating],
   queue: [Size],
   standings: [Standing],
@@ -146,31 +153,31 @@ proof fn no_move_is_overlooked(
   seating: Seating,
   may_displace: [Bool],
 ) {
-  require is_handed_out(shop, past, queue, standings, choices, capacity, given, seating)
+  require is_handed_out(shop, holds, past, queue, standings, choices, capacity, given, seating)
   require reseating.leaves_no_move(given, queue, standings, choices, capacity, may_displace)
   require includes_next_exam(may_displace, shop, past)
-  claim overlooks_no_move(shop, past, seating)
+  claim overlooks_no_move(shop, holds, past, seating)
 
-  open_places_agree(shop, past, queue, standings, choices, capacity, given, seating)
+  open_places_agree(shop, holds, past, queue, standings, choices, capacity, given, seating)
   prove every apprentice in 0..seating.size {
     every department in 0..shop.departments.size {
       every moves: Size {
-        if needs_open_place(shop, past, seating, apprentice)
-            and is_moves_away(shop, past, seating, apprentice, department, moves) {
-          not has_open_place(shop, past, seating, apprentice, department)
+        if needs_open_place(shop, holds, past, seating, apprentice)
+            and is_moves_away(shop, holds, past, seating, apprentice, department, moves) {
+          not has_open_place(shop, holds, past, seating, apprentice, department)
         }
       }
     }
   } by {
-    moves_begin_at_work(shop, past, seating, apprentice, department, moves)
+    moves_begin_at_work(shop, holds, past, seating, apprentice, department, moves)
     prove reseating.is_owed_moves(given, queue, standings, capacity, may_displace, apprentice)
     prove every reached: List<Size?> {
       if reseating.is_shut_in(reached, given, queue, standings, choices, capacity, apprentice) {
-        not has_open_place(shop, past, seating, apprentice, department)
+        not has_open_place(shop, holds, past, seating, apprentice, department)
       }
     } by {
       moves_stay_shut_in(
-        shop, past, queue, standings, choices, capacity, given, seating, reached, apprentice,
+        shop, holds, past, queue, standings, choices, capacity, given, seating, reached, apprentice,
         department, moves,
       )
     }
@@ -179,13 +186,14 @@ proof fn no_move_is_overlooked(
 
 proof fn moves_begin_at_work(
   shop: Workshop,
+  holds: Holds,
   past: [Seating],
   seating: Seating,
   apprentice: Size,
   department: Size,
   moves: Size,
 ) {
-  claim if is_moves_away(shop, past, seating, apprentice, department, moves) {
+  claim if is_moves_away(shop, holds, past, seating, apprentice, department, moves) {
     any first in 0..shop.departments.size { could_use(shop, past, apprentice, first) }
   }
 
@@ -193,17 +201,18 @@ proof fn moves_begin_at_work(
 
   if moves > 0 {
     prove every left: Size {
-      if is_moves_away(shop, past, seating, apprentice, left, moves - 1) {
+      if is_moves_away(shop, holds, past, seating, apprentice, left, moves - 1) {
         any first in 0..shop.departments.size { could_use(shop, past, apprentice, first) }
       }
     } by {
-      moves_begin_at_work(shop, past, seating, apprentice, left, moves - 1)
+      moves_begin_at_work(shop, holds, past, seating, apprentice, left, moves - 1)
     }
   }
 }
 
 proof fn moves_stay_shut_in(
   shop: Workshop,
+  holds: Holds,
   past: [Seating],
   queue: [Size],
   standings: [Standing],
@@ -216,25 +225,26 @@ proof fn moves_stay_shut_in(
   department: Size,
   moves: Size,
 ) {
-  require is_handed_out(shop, past, queue, standings, choices, capacity, given, seating)
+  require is_handed_out(shop, holds, past, queue, standings, choices, capacity, given, seating)
   require reseating.is_shut_in(reached, given, queue, standings, choices, capacity, apprentice)
-  claim if is_moves_away(shop, past, seating, apprentice, department, moves) {
+  claim if is_moves_away(shop, holds, past, seating, apprentice, department, moves) {
     department < reached.size
       and reached[department] is not none
-      and not has_open_place(shop, past, seating, apprentice, department)
+      and not has_open_place(shop, holds, past, seating, apprentice, department)
   }
 
   decreases moves
 
-  open_places_agree(shop, past, queue, standings, choices, capacity, given, seating)
+  open_places_agree(shop, holds, past, queue, standings, choices, capacity, given, seating)
   if moves > 0 {
     prove every left: Size {
-      if is_moves_away(shop, past, seating, apprentice, left, moves - 1) {
+      if is_moves_away(shop, holds, past, seating, apprentice, left, moves - 1) {
         left < reached.size and reached[left] is not none
       }
     } by {
       moves_stay_shut_in(
         shop,
+        holds,
         past,
         queue,
         standings,
@@ -253,6 +263,7 @@ proof fn moves_stay_shut_in(
 
 proof fn order_is_kept(
   shop: Workshop,
+  holds: Holds,
   past: [Seating],
   queue: [Size],
   standings: [Standing],
@@ -263,46 +274,46 @@ proof fn order_is_kept(
   apprentice: Size,
   department: Size,
 ) {
-  require is_handed_out(shop, past, queue, standings, choices, capacity, given, seating)
+  require is_handed_out(shop, holds, past, queue, standings, choices, capacity, given, seating)
   require apprentice < seating.size, department < capacity.size
   claim if seating[apprentice] == department {
-    occupied(seating, department) <= places_within_reach(shop, past, apprentice, department)
+    occupied(seating, department) <= places_within_reach(shop, holds, past, apprentice, department)
   }
 
   claim if seating[apprentice] != department
       and could_use(shop, past, apprentice, department)
-      and (seating[apprentice] is none or holds_place(shop, past, apprentice, department)) {
-    is_outranked(shop, past, seating, apprentice, department)
+      and (seating[apprentice] is none or holds_place(shop, holds, past, apprentice, department)) {
+    is_outranked(shop, holds, past, seating, apprentice, department)
   }
 
   spec everyone = range_list(0, seating.size)
   prove every each in 0..seating.size {
-    holds.goes_first(queue, standings, department, each, apprentice)
-      == comes_before(shop, past, department, each, apprentice)
+    handout.goes_first(queue, standings, department, each, apprentice)
+      == comes_before(shop, holds, past, department, each, apprentice)
   }
 
   spec held_during_school =
     everyone.count(each => given[each] == department and not standings[each].is_at_work)
   spec ahead = everyone.count(
-    each => holds_from_school(shop, past, each, department)
-      and comes_before(shop, past, department, each, apprentice)
+    each => holds_from_school(shop, holds, past, each, department)
+      and comes_before(shop, holds, past, department, each, apprentice)
   )
   prove headcount(given, department) == occupied(seating, department) + held_during_school
   if seating[apprentice] == department {
     prove every each in 0..seating.size {
-      if holds_from_school(shop, past, each, department)
-          and comes_before(shop, past, department, each, apprentice) {
+      if holds_from_school(shop, holds, past, each, department)
+          and comes_before(shop, holds, past, department, each, apprentice) {
         given[each] == department and not standings[each].is_at_work
       }
     }
 
     prove ahead <= held_during_school
   } else if could_use(shop, past, apprentice, department)
-      and (seating[apprentice] is none or holds_place(shop, past, apprentice, department)) {
+      and (seating[apprentice] is none or holds_place(shop, holds, past, apprentice, department)) {
     prove every each in 0..seating.size {
       if given[each] == department and not standings[each].is_at_work {
-        holds_from_school(shop, past, each, department)
-          and comes_before(shop, past, department, each, apprentice)
+        holds_from_school(shop, holds, past, each, department)
+          and comes_before(shop, holds, past, department, each, apprentice)
       }
     }
 

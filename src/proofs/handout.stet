@@ -1,5 +1,5 @@
-// The lemmas behind the claims in holds.stet.
-part of holds
+// The lemmas behind the claims in handout.stet.
+part of handout
 
 // The groups up to the `last` have been served in order, and no other has a place yet.
 spec fn is_in_order_up_to(

@@ -1,5 +1,5 @@
 // Hands out one week's places for required turns, when some apprentices hold theirs.
-part proofs/holds
+part proofs/handout
 
 import ./matching
 import ./places {
