@@ -1,7 +1,7 @@
 import ./places { Allotment, new_queue }
 
 test "a chain of moves makes room" {
-  expect propose(
+  expect match_up(
     [0, 1, 2],
     choices: [[0, 1], [1, 2], [0]],
     places: [1, 1, 1],
@@ -10,11 +10,11 @@ test "a chain of moves makes room" {
 }
 
 test "nobody is unseated for someone further down the queue" {
-  expect propose([1, 0], choices: [[0], [0]], places: [1], may_displace: [true; 2]) == [none, 0]
+  expect match_up([1, 0], choices: [[0], [0]], places: [1], may_displace: [true; 2]) == [none, 0]
 }
 
 test "an apprentice who may not displace anyone still gets a free place" {
-  expect propose(
+  expect match_up(
     [0, 1, 2],
     choices: [[0, 1], [0], [0, 2]],
     places: [1, 1, 1],
@@ -41,7 +41,7 @@ test "an apprentice is seated if there's any way to, after those ahead" (
 ) {
   choices = wanted.map(wants => new_queue(4).filter(department => wants[department]))
   capacity = limits.map(limit => Size(limit))
-  proposal = propose(new_queue(6), choices, capacity, may_displace: [true; 6])
+  proposal = match_up(new_queue(6), choices, capacity, may_displace: [true; 6])
   var seated = List<Choices>()
   for apprentice, seat in proposal {
     expect (seat is not none) == can_all_sit(seated + [choices[apprentice]], capacity)

@@ -2,97 +2,42 @@
 // a place that a proposed move frees goes to whoever comes first, and not to whom it was meant for.
 part proofs/reseating
 
-import ./handout { Standing, is_in_order, is_well_formed, open_places, spares_held_places }
+import ./handout { open_places_left }
+import ./lineup { Lineup }
 import ./places { Choices, Seating, headcount, headcounts, is_before, is_queue_of }
 
-// Like `handout.hand_out`, but then moves others for as long as that finds an open place for
-// someone who took a held one, or who waits and may displace them.
-//
-// Each move gives one more apprentice an open place, and takes none from anyone who is before them
-// in the queue, so the moves come to an end.
-pub fn hand_out(
-  queue: [Size],
-  standings: [Standing],
-  take choices: List<Choices>,
-  places: [Size],
-  may_displace: [Bool],
-) -> Seating {
-  proved require is_well_formed(queue, standings, choices, places)
-  claim is_in_order(result, queue, standings, old choices, places)
-  claim spares_held_places(result, queue, standings, old choices, places)
-  claim leaves_no_move(result, queue, standings, old choices, places, may_displace)
-
-  spec offered = choices
-  loop {
-    invariant are_same_choices(choices, offered)
-
-    given = handout.hand_out(queue, standings, choices, places)
-    moved = with_next_move(given, queue, standings, choices, places, may_displace) else {
-      proof only_the_choices_matter(given, queue, standings, choices, offered, places, may_displace)
-      return given
-    }
-
-    for apprentice, edit usable in choices {
-      usable.sort_by(department => moved[apprentice] != department)
-    }
-  }
-}
-
 // No move would help anyone who took a held place, or who waits and may displace others.
-pub spec fn leaves_no_move(
-  given: Seating,
-  queue: [Size],
-  standings: [Standing],
-  choices: [Choices],
-  places: [Size],
-  may_displace: [Bool],
-) -> Bool {
+pub spec fn leaves_no_move(given: Seating, lineup: Lineup) -> Bool {
   every apprentice in 0..given.size {
-    if is_owed_moves(given, queue, standings, places, may_displace, apprentice) {
-      any reached: List<Size?> {
-        is_shut_in(reached, given, queue, standings, choices, places, apprentice)
-      }
+    if is_owed_moves(given, lineup, apprentice) {
+      any reached: List<Size?> { is_shut_in(reached, given, lineup, apprentice) }
     }
   }
 }
 
-pub spec fn is_owed_moves(
-  given: Seating,
-  queue: [Size],
-  standings: [Standing],
-  places: [Size],
-  may_displace: [Bool],
-  apprentice: Size,
-) -> Bool {
-  if apprentice >= min(given.size, standings.size) { return false }
-  taken = given[apprentice] else return apprentice < may_displace.size and may_displace[apprentice]
-  standings[apprentice].hold != taken
-    and open_places(given, queue, standings, places, taken, apprentice) <= 0
+pub spec fn is_owed_moves(given: Seating, lineup: Lineup, apprentice: Size) -> Bool {
+  if apprentice >= min(given.size, lineup.standings.size) { return false }
+  taken = given[apprentice]
+    else return apprentice < lineup.may_displace.size and lineup.may_displace[apprentice]
+  lineup.standings[apprentice].hold != taken
+    and open_places_left(given, lineup, taken, apprentice) <= 0
 }
 
 // None of the departments that were `reached` has an open place for the apprentice. They include
 // all the apprentice's choices, and all those of anyone who has an open place in one of them.
-pub spec fn is_shut_in(
-  reached: [Size?],
-  given: Seating,
-  queue: [Size],
-  standings: [Standing],
-  choices: [Choices],
-  places: [Size],
-  apprentice: Size,
-) -> Bool {
+pub spec fn is_shut_in(reached: [Size?], given: Seating, lineup: Lineup, apprentice: Size) -> Bool {
   opaque
-  given.size == standings.size == choices.size
+  given.size == lineup.standings.size == lineup.choices.size
     and apprentice < given.size
-    and are_reached(choices[apprentice], reached)
+    and are_reached(lineup.choices[apprentice], reached)
     and every department, entrant in reached {
       if entrant is not none {
-        open_places(given, queue, standings, places, department, apprentice) <= 0
+        open_places_left(given, lineup, department, apprentice) <= 0
           and every mover, seat in given {
             if seat == department
-                and standings[mover].hold != department
-                and open_places(given, queue, standings, places, department, mover) > 0 {
-              are_reached(choices[mover], reached)
+                and lineup.standings[mover].hold != department
+                and open_places_left(given, lineup, department, mover) > 0 {
+              are_reached(lineup.choices[mover], reached)
             }
           }
       }
@@ -103,69 +48,53 @@ pub spec fn are_reached(departments: [Size], entrants: [Size?]) -> Bool {
   every each in departments { each < entrants.size and entrants[each] is not none }
 }
 
-// The seats after the moves for the first apprentice whom any would help. Like `handout.propose`,
-// it only guides the choice between departments, so someone who is put out still has their seat
-// here.
-fn with_next_move(
-  given: Seating,
-  queue: [Size],
-  standings: [Standing],
-  choices: [Choices],
-  places: [Size],
-  may_displace: [Bool],
-) -> Seating? {
-  proved require is_well_formed(queue, standings, choices, places), given.size == standings.size
-  claim if result is none {
-    leaves_no_move(given, queue, standings, choices, places, may_displace)
-  }
-
-  holders = headcounts(standings.map(each => each.hold), places.size)
+// The seats after the moves for the first apprentice whom any would help. They're only a
+// suggestion, so someone who is put out still has their seat here.
+pub fn next_move(given: Seating, lineup: Lineup) -> Seating? {
+  proved require given.size == lineup.standings.size
+  claim if result is none { leaves_no_move(given, lineup) }
 
   // For each department, the open places that are left at this point in the queue, and who has the
   // others.
-  var open = List<Int>.filled_by(places.size, at => places[at] - holders[at])
-  var movers = List.filled(places.size, List<Size>())
+  var open = lineup.open_places().map(count => Int(count))
+  var movers = List.filled(lineup.places.size, List<Size>())
 
   // A search that fails only reaches full departments, so later ones needn't go there again.
-  var entrants = List<Size?>.filled(places.size, none)
-  proof all_open_at_first(given, queue, standings, places, open)
-  for at, apprentice in queue {
-    invariant open.size == movers.size == entrants.size == places.size
-    invariant every department, left in open {
-      left == open_after(at, given, queue, standings, places, department)
-    }
+  var entrants = List<Size?>.filled(lineup.places.size, none)
+  for at, apprentice in lineup.queue {
+    invariant open.size == movers.size == entrants.size == lineup.places.size
+    invariant every department, left in open { left == open_after(at, given, lineup, department) }
 
-    invariant has_movers(at, movers, given, queue, standings, places)
+    invariant has_movers(at, movers, given, lineup)
     invariant every department, entrant in entrants { entrant is none or open[department] <= 0 }
-    invariant is_closed(entrants, choices, movers)
+    invariant is_closed(entrants, lineup.choices, movers)
     invariant every earlier in 0..at {
-      if is_owed_moves(given, queue, standings, places, may_displace, queue[earlier]) {
-        any reached: List<Size?> {
-          is_shut_in(reached, given, queue, standings, choices, places, queue[earlier])
-        }
+      if is_owed_moves(given, lineup, lineup.queue[earlier]) {
+        any reached: List<Size?> { is_shut_in(reached, given, lineup, lineup.queue[earlier]) }
       }
     }
 
-    proof one_more_in_the_queue(at, given, queue, standings, places)
+    proof one_more_in_the_queue(at, given, lineup)
     if given[apprentice] is some(department) {
-      if standings[apprentice].hold == department { continue }
+      if lineup.standings[apprentice].hold == department { continue }
       open[department] -= 1
       if open[department] >= 0 {
         movers[department].push(apprentice)
         continue
       }
-    } else if not may_displace[apprentice] {
+    } else if not lineup.may_displace[apprentice] {
       continue
     }
 
     // Someone less urgent is only put out if no empty place is within reach.
-    reached = reach(edit entrants, apprentice, choices, movers)
+    reached = reach(edit entrants, apprentice, lineup.choices, movers)
     ends = reached.filter(department => open[department] > 0)
-    if ends.min_by(department => headcount(given, department) == places[department]) is some(end) {
-      return moved_up(given, end, entrants, apprentice, queue, choices)
+    if ends.min_by(department => headcount(given, department) == lineup.places[department])
+        is some(end) {
+      return moved_up(given, end, entrants, apprentice, lineup)
     }
 
-    proof failure_shuts_in(at, entrants, movers, given, queue, standings, choices, places)
+    proof failure_shuts_in(at, entrants, movers, given, lineup)
   }
 
   none
@@ -219,8 +148,7 @@ fn moved_up(
   end: Size,
   entrants: [Size?],
   apprentice: Size,
-  queue: [Size],
-  choices: [Choices],
+  lineup: Lineup,
 ) -> Seating {
   var department = end
   loop {
@@ -228,8 +156,8 @@ fn moved_up(
 
     // Someone more urgent who is waiting for this place would get it, and leave the entrant without
     // any. So the moves stop here.
-    first = queue.first_where(
-      each => each == entrant or (seating[each] is none and choices[each].has(department))
+    first = lineup.queue.first_where(
+      each => each == entrant or (seating[each] is none and lineup.choices[each].has(department))
     )
     if first != entrant { return seating }
 

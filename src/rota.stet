@@ -2,8 +2,10 @@
 part proofs/rota
 
 import ./backlog
-import ./handout { Standing }
+import ./handout
+import ./lineup { Lineup, Standing }
 import ./method { Holds, Method, methods }
+import ./one_week
 import ./places { Choices, Seating, headcount, headcounts, is_before, is_queue_of, new_queue }
 import ./promises {
   comes_before, could_use, falls_behind, has_next_exam, has_open_place, is_moves_away,
@@ -230,8 +232,22 @@ fn Rota.next_seating(self, standings: [Standing]) -> Seating {
   proved require are_standings(standings, @shop, @method.holds, @weeks)
   claim is_fair_week(@shop, @method.holds, @weeks, result)
 
+  lineup = @lineup(standings)
+  spec offered = lineup
+  given = one_week.seat(lineup)
+
+  // A place that goes to someone at school stays empty.
+  seating =
+    Seating.filled_by(given.size, at => if standings[at].is_at_work { given[at] } else { none })
+  proof in_order_is_fair(@shop, @method.holds, @weeks, offered, given, seating)
+  seating
+}
+
+fn Rota.lineup(self, standings: [Standing]) -> Lineup {
+  proved require are_standings(standings, @shop, @method.holds, @weeks)
+  claim is_lineup_of(result, @shop, @method.holds, @weeks) and result.standings == standings
+
   queue = @most_urgent_first(standings)
-  capacity = @shop.departments.map(department => department.places)
   var choices = List<Choices>.filled_by(@owed.size, apprentice => {
     @usable_departments(apprentice, standings[apprentice])
   })
@@ -243,14 +259,6 @@ fn Rota.next_seating(self, standings: [Standing]) -> Seating {
     }
   }
 
-  may_displace = @who_may_displace(choices)
-  proposal = handout.propose(queue, standings, choices, capacity, may_displace)
-  for apprentice, edit usable in choices {
-    if usable.size > 1 {
-      usable.sort_by(department => proposal[apprentice] != department)
-    }
-  }
-
   // Sorting has only changed the order of each apprentice's choices.
   prove every apprentice, usable in choices {
     every department: Size {
@@ -258,16 +266,10 @@ fn Rota.next_seating(self, standings: [Standing]) -> Seating {
     }
   }
 
-  // A place that goes to someone at school stays empty.
   proof queue_is_by_urgency(@shop, @weeks, queue)
-  spec offered = choices
-  given = reseating.hand_out(queue, standings, choices, capacity, may_displace)
-  seating =
-    Seating.filled_by(given.size, at => if standings[at].is_at_work { given[at] } else { none })
-  proof in_order_is_fair(
-    @shop, @method.holds, @weeks, queue, standings, offered, capacity, given, seating, may_displace,
-  )
-  seating
+  places = @shop.departments.map(department => department.places)
+  may_displace = @who_may_displace(choices)
+  Lineup(queue, standings, choices, places, may_displace)
 }
 
 spec fn is_standing(

@@ -2,31 +2,25 @@
 part of handout
 
 // The groups up to the `last` have been served in order, and no other has a place yet.
-spec fn is_in_order_up_to(
-  last: Int,
-  week: Allotment,
-  queue: [Size],
-  standings: [Standing],
-  choices: [Choices],
-) -> Bool {
-  week.seating.size == standings.size == choices.size and every apprentice, seat in week.seating {
-    (if seat is some(department) {
-      group_of(standings[apprentice], department) <= last
-        and (standings[apprentice].hold == department or choices[apprentice].has(department))
-    })
-      and every department, free in week.free {
-        if seat != department
-            and group_of(standings[apprentice], department) <= last
-            and (standings[apprentice].hold == department
-              or (seat is none and choices[apprentice].has(department))) {
-          free == 0 and every other, other_seat in week.seating {
-            if other_seat == department {
-              goes_first(queue, standings, department, other, apprentice)
+spec fn is_in_order_up_to(last: Int, allotment: Allotment, lineup: Lineup) -> Bool {
+  allotment.seating.size == lineup.standings.size == lineup.choices.size
+    and every apprentice, seat in allotment.seating {
+      (if seat is some(department) {
+        group_of(lineup.standings[apprentice], department) <= last
+          and (lineup.standings[apprentice].hold == department
+            or lineup.choices[apprentice].has(department))
+      })
+        and every department, free in allotment.free {
+          if seat != department
+              and group_of(lineup.standings[apprentice], department) <= last
+              and (lineup.standings[apprentice].hold == department
+                or (seat is none and lineup.choices[apprentice].has(department))) {
+            free == 0 and every other, other_seat in allotment.seating {
+              if other_seat == department { goes_first(lineup, department, other, apprentice) }
             }
           }
         }
-      }
-  }
+    }
 }
 
 // `first` and `second` are as those two rounds of `hand_out` left them, and `given` is its result.
@@ -34,27 +28,25 @@ spec fn are_rounds(
   first: Allotment,
   second: Allotment,
   given: Seating,
-  queue: [Size],
-  standings: [Standing],
-  choices: [Choices],
+  lineup: Lineup,
   no_time_to_spare: [Bool],
   still_held: [Size],
 ) -> Bool {
-  is_well_formed(queue, standings, choices, first.places)
-    and is_round(first, second, queue, no_time_to_spare, choices, still_held)
-    and is_in_order(given, queue, standings, choices, first.places)
-    and (every apprentice, each in standings {
+  first.places == lineup.places
+    and is_round(first, second, lineup.queue, no_time_to_spare, lineup.choices, still_held)
+    and is_in_order(given, lineup)
+    and (every apprentice, each in lineup.standings {
       no_time_to_spare[apprentice] == (each.time_to_spare <= 0)
     })
     and (every department, count in still_held {
-      count == range_list(0, standings.size)
-        .count(each => standings[each].hold == department and not no_time_to_spare[each])
+      count == range_list(0, lineup.standings.size)
+        .count(each => lineup.standings[each].hold == department and not no_time_to_spare[each])
     })
     and (every apprentice, seat in first.seating {
       if seat is not none {
-        no_time_to_spare[apprentice] and standings[apprentice].hold == seat
+        no_time_to_spare[apprentice] and lineup.standings[apprentice].hold == seat
       } else {
-        if no_time_to_spare[apprentice] and standings[apprentice].hold is some(own) {
+        if no_time_to_spare[apprentice] and lineup.standings[apprentice].hold is some(own) {
           first.free[own] == 0
         }
       }
@@ -66,39 +58,35 @@ proof fn held_places_come_last(
   first: Allotment,
   second: Allotment,
   given: Seating,
-  queue: [Size],
-  standings: [Standing],
-  choices: [Choices],
+  lineup: Lineup,
   no_time_to_spare: [Bool],
   still_held: [Size],
 ) {
-  require are_rounds(first, second, given, queue, standings, choices, no_time_to_spare, still_held)
-  claim spares_held_places(given, queue, standings, choices, first.places)
+  require are_rounds(first, second, given, lineup, no_time_to_spare, still_held)
+  claim spares_held_places(given, lineup)
 
   prove every apprentice, seat in given {
     if seat is some(department)
-        and standings[apprentice].hold != department
-        and open_places(given, queue, standings, first.places, department, apprentice) <= 0 {
-      every other in choices[apprentice] {
-        open_places(given, queue, standings, first.places, other, apprentice) <= 0
+        and lineup.standings[apprentice].hold != department
+        and open_places_left(given, lineup, department, apprentice) <= 0 {
+      every other in lineup.choices[apprentice] {
+        open_places_left(given, lineup, other, apprentice) <= 0
       }
     }
   } by {
     if seat is some(department) {
       if not no_time_to_spare[apprentice] {
-        late_seat_is_open(given, queue, standings, choices, first.places, apprentice, department)
+        late_seat_is_open(given, lineup, apprentice, department)
       } else if second.seating[apprentice] is not none {
         early_seat_is_open(
-          first, second, given, queue, standings, choices, no_time_to_spare, still_held, apprentice,
-          department,
+          first, second, given, lineup, no_time_to_spare, still_held, apprentice, department,
         )
       } else {
-        prove every other in choices[apprentice] {
-          open_places(given, queue, standings, first.places, other, apprentice) <= 0
+        prove every other in lineup.choices[apprentice] {
+          open_places_left(given, lineup, other, apprentice) <= 0
         } by {
           none_was_open(
-            first, second, given, queue, standings, choices, no_time_to_spare, still_held,
-            apprentice, other,
+            first, second, given, lineup, no_time_to_spare, still_held, apprentice, other,
           )
         }
       }
@@ -107,31 +95,22 @@ proof fn held_places_come_last(
 }
 
 // Someone with time to spare only gets in once all the holders have.
-proof fn late_seat_is_open(
-  given: Seating,
-  queue: [Size],
-  standings: [Standing],
-  choices: [Choices],
-  places: [Size],
-  apprentice: Size,
-  department: Size,
-) {
-  require is_in_order(given, queue, standings, choices, places),
-    apprentice < given.size,
-    department < places.size
-  require given[apprentice] == department, standings[apprentice].hold != department
-  require standings[apprentice].time_to_spare > 0 or every each in standings { each.hold is none }
-  claim open_places(given, queue, standings, places, department, apprentice) > 0
+proof fn late_seat_is_open(given: Seating, lineup: Lineup, apprentice: Size, department: Size) {
+  require is_in_order(given, lineup), apprentice < given.size, department < lineup.places.size
+  require given[apprentice] == department, lineup.standings[apprentice].hold != department
+  require lineup.standings[apprentice].time_to_spare > 0
+    or every each in lineup.standings { each.hold is none }
+  claim open_places_left(given, lineup, department, apprentice) > 0
 
-  prove every each, standing in standings {
+  prove every each, standing in lineup.standings {
     if standing.hold == department { given[each] == department }
   }
 
-  prove range_list(0, given.size).count(each => standings[each].hold == department)
+  prove range_list(0, given.size).count(each => lineup.standings[each].hold == department)
       + range_list(0, given.size).count(
         each => given[each] == department
-          and standings[each].hold != department
-          and is_before(queue, each, apprentice)
+          and lineup.standings[each].hold != department
+          and is_before(lineup.queue, each, apprentice)
       )
     <= range_list(0, given.size).count(each => given[each] == department and each != apprentice)
 
@@ -149,37 +128,35 @@ proof fn early_seat_is_open(
   first: Allotment,
   second: Allotment,
   given: Seating,
-  queue: [Size],
-  standings: [Standing],
-  choices: [Choices],
+  lineup: Lineup,
   no_time_to_spare: [Bool],
   still_held: [Size],
   apprentice: Size,
   department: Size,
 ) {
-  require are_rounds(first, second, given, queue, standings, choices, no_time_to_spare, still_held)
+  require are_rounds(first, second, given, lineup, no_time_to_spare, still_held)
   require apprentice < given.size,
     second.seating[apprentice] == department,
-    standings[apprentice].hold != department
-  claim open_places(given, queue, standings, first.places, department, apprentice) > 0
+    lineup.standings[apprentice].hold != department
+  claim open_places_left(given, lineup, department, apprentice) > 0
 
   spec everyone = range_list(0, given.size)
   prove first.free[department] > still_held[department]
     and second.free[department] >= still_held[department]
   prove every each in 0..given.size {
     if given[each] == department
-        and standings[each].hold != department
-        and is_before(queue, each, apprentice) {
+        and lineup.standings[each].hold != department
+        and is_before(lineup.queue, each, apprentice) {
       second.seating[each] == department
     }
   }
 
   prove range_list(0, given.size)
-        .count(each => standings[each].hold == department and no_time_to_spare[each])
+        .count(each => lineup.standings[each].hold == department and no_time_to_spare[each])
       + range_list(0, given.size).count(
         each => given[each] == department
-          and standings[each].hold != department
-          and is_before(queue, each, apprentice)
+          and lineup.standings[each].hold != department
+          and is_before(lineup.queue, each, apprentice)
       )
     <= range_list(0, given.size)
       .count(each => second.seating[each] == department and each != apprentice)
@@ -189,59 +166,48 @@ proof fn early_seat_is_open(
     each => second.seating[each] == department and each != apprentice,
     each => second.seating[each] == department,
   )
-  prove everyone.count(each => standings[each].hold == department)
+  prove everyone.count(each => lineup.standings[each].hold == department)
     == still_held[department]
-      + everyone.count(each => standings[each].hold == department and no_time_to_spare[each])
+      + everyone.count(each => lineup.standings[each].hold == department and no_time_to_spare[each])
 }
 
 proof fn none_was_open(
   first: Allotment,
   second: Allotment,
   given: Seating,
-  queue: [Size],
-  standings: [Standing],
-  choices: [Choices],
+  lineup: Lineup,
   no_time_to_spare: [Bool],
   still_held: [Size],
   apprentice: Size,
   department: Size,
 ) {
-  require are_rounds(first, second, given, queue, standings, choices, no_time_to_spare, still_held)
+  require are_rounds(first, second, given, lineup, no_time_to_spare, still_held)
   require apprentice < given.size,
     no_time_to_spare[apprentice],
     second.seating[apprentice] is none,
-    choices[apprentice].has(department)
-  claim open_places(given, queue, standings, first.places, department, apprentice) <= 0
+    lineup.choices[apprentice].has(department)
+  claim open_places_left(given, lineup, department, apprentice) <= 0
 
   spec everyone = range_list(0, given.size)
-  prove is_preferred(choices[apprentice], department, none)
+  prove is_preferred(lineup.choices[apprentice], department, none)
   prove headcount(second.seating, department)
-    <= everyone.count(each => standings[each].hold == department and no_time_to_spare[each])
+    <= everyone.count(each => lineup.standings[each].hold == department and no_time_to_spare[each])
       + everyone.count(
         each => given[each] == department
-          and standings[each].hold != department
-          and is_before(queue, each, apprentice)
+          and lineup.standings[each].hold != department
+          and is_before(lineup.queue, each, apprentice)
       )
-  prove everyone.count(each => standings[each].hold == department)
+  prove everyone.count(each => lineup.standings[each].hold == department)
     == still_held[department]
-      + everyone.count(each => standings[each].hold == department and no_time_to_spare[each])
+      + everyone.count(each => lineup.standings[each].hold == department and no_time_to_spare[each])
 }
 
-proof fn all_places_are_open(
-  given: Seating,
-  queue: [Size],
-  standings: [Standing],
-  choices: [Choices],
-  places: [Size],
-) {
-  require is_well_formed(queue, standings, choices, places),
-    is_in_order(given, queue, standings, choices, places)
-  require every each in standings { each.hold is none }
-  claim spares_held_places(given, queue, standings, choices, places)
+proof fn all_places_are_open(given: Seating, lineup: Lineup) {
+  require is_in_order(given, lineup)
+  require every each in lineup.standings { each.hold is none }
+  claim spares_held_places(given, lineup)
 
   prove every apprentice, seat in given {
-    if seat is some(department) {
-      open_places(given, queue, standings, places, department, apprentice) > 0
-    }
+    if seat is some(department) { open_places_left(given, lineup, department, apprentice) > 0 }
   }
 }

@@ -1,136 +1,67 @@
 // The lemmas behind the claims in reseating.stet.
 part of reseating
 
-spec fn are_same_choices(one: [Choices], other: [Choices]) -> Bool {
-  one.size == other.size and every apprentice, usable in one {
-    every department: Size { usable.has(department) == other[apprentice].has(department) }
-  }
-}
-
-proof fn only_the_choices_matter(
-  given: Seating,
-  queue: [Size],
-  standings: [Standing],
-  sorted: [Choices],
-  offered: [Choices],
-  places: [Size],
-  may_displace: [Bool],
-) {
-  require are_same_choices(sorted, offered)
-  require is_in_order(given, queue, standings, sorted, places)
-  require spares_held_places(given, queue, standings, sorted, places)
-  require leaves_no_move(given, queue, standings, sorted, places, may_displace)
-  claim is_in_order(given, queue, standings, offered, places)
-  claim spares_held_places(given, queue, standings, offered, places)
-  claim leaves_no_move(given, queue, standings, offered, places, may_displace)
-
-  prove every apprentice in 0..given.size {
-    every reached: List<Size?> {
-      if is_shut_in(reached, given, queue, standings, sorted, places, apprentice) {
-        is_shut_in(reached, given, queue, standings, offered, places, apprentice)
-      }
-    }
-  } by {
-    prove every each in 0..given.size {
-      if are_reached(sorted[each], reached) { are_reached(offered[each], reached) }
-    }
-  }
-}
-
 // The department's open places that are left after the first `count` in the queue.
-spec fn open_after(
-  count: Int,
-  given: Seating,
-  queue: [Size],
-  standings: [Standing],
-  places: [Size],
-  department: Size,
-) -> Int {
-  if given.size != standings.size or department >= places.size { return 0 }
-  everyone = range_list(0, standings.size)
-  places[department]
-    - everyone.count(each => standings[each].hold == department)
+spec fn open_after(count: Int, given: Seating, lineup: Lineup, department: Size) -> Int {
+  if given.size != lineup.standings.size or department >= lineup.places.size { return 0 }
+  everyone = range_list(0, lineup.standings.size)
+  max(
+    lineup.places[department] - everyone.count(each => lineup.standings[each].hold == department),
+    0,
+  )
     - everyone.count(
       each => given[each] == department
-        and standings[each].hold != department
-        and (queue.find(each) else queue.size) < count
+        and lineup.standings[each].hold != department
+        and (lineup.queue.find(each) else lineup.queue.size) < count
     )
 }
 
-proof fn all_open_at_first(
-  given: Seating,
-  queue: [Size],
-  standings: [Standing],
-  places: [Size],
-  open: [Int],
-) {
-  require given.size == standings.size, open.size == places.size
-  require every department, left in open {
-    left == places[department] - standings.map(each => each.hold).count(hold => hold == department)
-  }
-
-  claim every department, left in open {
-    left == open_after(0, given, queue, standings, places, department)
-  }
-}
-
-proof fn one_more_in_the_queue(
-  at: Size,
-  given: Seating,
-  queue: [Size],
-  standings: [Standing],
-  places: [Size],
-) {
-  require is_queue_of(queue, standings.size), given.size == standings.size, at < queue.size
-  claim every department in 0..places.size {
-    open_after(at, given, queue, standings, places, department)
-      == open_places(given, queue, standings, places, department, queue[at])
+proof fn one_more_in_the_queue(at: Size, given: Seating, lineup: Lineup) {
+  require given.size == lineup.standings.size, at < lineup.queue.size
+  claim every department in 0..lineup.places.size {
+    open_after(at, given, lineup, department)
+      == open_places_left(given, lineup, department, lineup.queue[at])
   } by {
     count_same(
-      range_list(0, standings.size),
+      range_list(0, lineup.standings.size),
       each => given[each] == department
-        and standings[each].hold != department
-        and (queue.find(each) else queue.size) < at,
+        and lineup.standings[each].hold != department
+        and (lineup.queue.find(each) else lineup.queue.size) < at,
       each => given[each] == department
-        and standings[each].hold != department
-        and is_before(queue, each, queue[at]),
+        and lineup.standings[each].hold != department
+        and is_before(lineup.queue, each, lineup.queue[at]),
     )
   }
 
-  claim every department in 0..places.size {
-    open_after(at + 1, given, queue, standings, places, department)
-      == open_after(at, given, queue, standings, places, department)
-        - Int(given[queue[at]] == department and standings[queue[at]].hold != department)
+  claim every department in 0..lineup.places.size {
+    open_after(at + 1, given, lineup, department)
+      == open_after(at, given, lineup, department) - Int(
+        given[lineup.queue[at]] == department
+          and lineup.standings[lineup.queue[at]].hold != department
+      )
   } by {
     count_differs_at(
-      range_list(0, standings.size),
-      queue[at],
+      range_list(0, lineup.standings.size),
+      lineup.queue[at],
       each => given[each] == department
-        and standings[each].hold != department
-        and (queue.find(each) else queue.size) < at,
+        and lineup.standings[each].hold != department
+        and (lineup.queue.find(each) else lineup.queue.size) < at,
       each => given[each] == department
-        and standings[each].hold != department
-        and (queue.find(each) else queue.size) < at + 1,
+        and lineup.standings[each].hold != department
+        and (lineup.queue.find(each) else lineup.queue.size) < at + 1,
     )
   }
 }
 
 // `movers` has all those among the first `count` in the queue who have an open place.
-spec fn has_movers(
-  count: Int,
-  movers: [List<Size>],
-  given: Seating,
-  queue: [Size],
-  standings: [Standing],
-  places: [Size],
-) -> Bool {
-  count <= queue.size and every earlier in 0..count {
+spec fn has_movers(count: Int, movers: [List<Size>], given: Seating, lineup: Lineup) -> Bool {
+  count <= lineup.queue.size and every earlier in 0..count {
     every department, listed in movers {
-      if queue[earlier] < min(given.size, standings.size)
-          and given[queue[earlier]] == department
-          and standings[queue[earlier]].hold != department
-          and open_places(given, queue, standings, places, department, queue[earlier]) > 0 {
-        listed.has(queue[earlier])
+      if lineup.queue[earlier] < min(given.size, lineup.standings.size)
+          and given[lineup.queue[earlier]] == department
+          and lineup.standings[lineup.queue[earlier]].hold != department
+          and open_places_left(given, lineup, department, lineup.queue[earlier]) > 0 {
+        listed.has(lineup.queue[earlier])
       }
     }
   }
@@ -175,31 +106,33 @@ proof fn failure_shuts_in(
   entrants: [Size?],
   movers: [List<Size>],
   given: Seating,
-  queue: [Size],
-  standings: [Standing],
-  choices: [Choices],
-  places: [Size],
+  lineup: Lineup,
 ) {
-  require is_queue_of(queue, standings.size), at < queue.size
-  require given.size == standings.size == choices.size, entrants.size == places.size
-  require has_movers(at, movers, given, queue, standings, places)
-  require is_closed(entrants, choices, movers), are_reached(choices[queue[at]], entrants)
+  require at < lineup.queue.size
+  require given.size == lineup.standings.size == lineup.choices.size,
+    entrants.size == lineup.places.size
+  require has_movers(at, movers, given, lineup)
+  require is_closed(entrants, lineup.choices, movers),
+    are_reached(lineup.choices[lineup.queue[at]], entrants)
   require every department, entrant in entrants {
-    entrant is none or open_places(given, queue, standings, places, department, queue[at]) <= 0
+    entrant is none or open_places_left(given, lineup, department, lineup.queue[at]) <= 0
   }
 
-  claim is_shut_in(entrants, given, queue, standings, choices, places, queue[at])
+  claim is_shut_in(entrants, given, lineup, lineup.queue[at])
 
   // Nobody further down the queue finds more open places.
-  prove every later in at..queue.size {
-    every department in 0..places.size {
-      open_places(given, queue, standings, places, department, queue[later])
-        <= open_places(given, queue, standings, places, department, queue[at])
+  prove every later in at..lineup.queue.size {
+    every department in 0..lineup.places.size {
+      open_places_left(given, lineup, department, lineup.queue[later])
+        <= open_places_left(given, lineup, department, lineup.queue[at])
     }
   } by {
-    prove queue.find(queue[at]) == at and queue.find(queue[later]) == later
+    prove lineup.queue.find(lineup.queue[at]) == at
+      and lineup.queue.find(lineup.queue[later]) == later
     prove every each in 0..given.size {
-      if is_before(queue, each, queue[at]) { is_before(queue, each, queue[later]) }
+      if is_before(lineup.queue, each, lineup.queue[at]) {
+        is_before(lineup.queue, each, lineup.queue[later])
+      }
     }
   }
 }

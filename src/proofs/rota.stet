@@ -1,5 +1,5 @@
-// The lemmas behind the claims in rota.stet. They carry what's proved of `handout.hand_out`, in
-// terms of a queue and standings, over to the weeks that have been planned.
+// The lemmas behind the claims in rota.stet. They carry what's proved of `one_week.seat`, in terms
+// of a lineup, over to the weeks that have been planned.
 part of rota
 
 spec fn is_by_urgency(shop: Workshop, past: [Seating], queue: [Size]) -> Bool {
@@ -19,31 +19,34 @@ proof fn queue_is_by_urgency(shop: Workshop, past: [Seating], queue: [Size]) {
   claim is_by_urgency(shop, past, queue)
 }
 
-// `given` is in order for the week after the `past` ones, and `seating` is its part that's at work.
+// The lineup is that of the week after the `past` ones.
+spec fn is_lineup_of(lineup: Lineup, shop: Workshop, holds: Holds, past: [Seating]) -> Bool {
+  are_standings(lineup.standings, shop, holds, past)
+    and is_by_urgency(shop, past, lineup.queue)
+    and lineup.places.size == shop.departments.size
+    and (every number, limit in lineup.places { limit == shop.departments[number].places })
+    and includes_next_exam(lineup.may_displace, shop, past)
+    and every apprentice, usable in lineup.choices {
+      every department: Size {
+        usable.has(department) == could_use(shop, past, apprentice, department)
+      }
+    }
+}
+
+// `given` is in order for that week, and `seating` is its part that's at work.
 spec fn is_handed_out(
   shop: Workshop,
   holds: Holds,
   past: [Seating],
-  queue: [Size],
-  standings: [Standing],
-  choices: [Choices],
-  capacity: [Size],
+  lineup: Lineup,
   given: Seating,
   seating: Seating,
 ) -> Bool {
-  are_standings(standings, shop, holds, past)
-    and is_by_urgency(shop, past, queue)
-    and handout.is_in_order(given, queue, standings, choices, capacity)
-    and capacity.size == shop.departments.size
-    and (every number, limit in capacity { limit == shop.departments[number].places })
-    and (every apprentice, usable in choices {
-      every department: Size {
-        usable.has(department) == could_use(shop, past, apprentice, department)
-      }
-    })
+  is_lineup_of(lineup, shop, holds, past)
+    and handout.is_in_order(given, lineup)
     and seating.size == given.size
     and every at, seat in seating {
-      seat == if standings[at].is_at_work { given[at] } else { none }
+      seat == if lineup.standings[at].is_at_work { given[at] } else { none }
     }
 }
 
@@ -51,18 +54,13 @@ proof fn in_order_is_fair(
   shop: Workshop,
   holds: Holds,
   past: [Seating],
-  queue: [Size],
-  standings: [Standing],
-  choices: [Choices],
-  capacity: [Size],
+  lineup: Lineup,
   given: Seating,
   seating: Seating,
-  may_displace: [Bool],
 ) {
-  require is_handed_out(shop, holds, past, queue, standings, choices, capacity, given, seating)
-  require handout.spares_held_places(given, queue, standings, choices, capacity)
-  require reseating.leaves_no_move(given, queue, standings, choices, capacity, may_displace)
-  require includes_next_exam(may_displace, shop, past)
+  require is_handed_out(shop, holds, past, lineup, given, seating)
+  require handout.spares_held_places(given, lineup)
+  require reseating.leaves_no_move(given, lineup)
   claim is_fair_week(shop, holds, past, seating)
 
   prove every apprentice, seat in seating {
@@ -70,7 +68,7 @@ proof fn in_order_is_fair(
   }
 
   prove every apprentice in 0..seating.size {
-    every department in 0..capacity.size {
+    every department in 0..lineup.places.size {
       if seating[apprentice] == department {
         occupied(seating, department)
           <= places_within_reach(shop, holds, past, apprentice, department)
@@ -83,40 +81,32 @@ proof fn in_order_is_fair(
       }
     }
   } by {
-    order_is_kept(
-      shop, holds, past, queue, standings, choices, capacity, given, seating, apprentice,
-      department,
-    )
+    order_is_kept(shop, holds, past, lineup, given, seating, apprentice, department)
   }
 
-  open_places_agree(shop, holds, past, queue, standings, choices, capacity, given, seating)
-  no_move_is_overlooked(
-    shop, holds, past, queue, standings, choices, capacity, given, seating, may_displace,
-  )
+  open_places_agree(shop, holds, past, lineup, given, seating)
+  no_move_is_overlooked(shop, holds, past, lineup, given, seating)
 }
 
 proof fn open_places_agree(
   shop: Workshop,
   holds: Holds,
   past: [Seating],
-  queue: [Size],
-  standings: [Standing],
-  choices: [Choices],
-  capacity: [Size],
+  lineup: Lineup,
   given: Seating,
   seating: Seating,
 ) {
-  require is_handed_out(shop, holds, past, queue, standings, choices, capacity, given, seating)
+  require is_handed_out(shop, holds, past, lineup, given, seating)
   claim every apprentice in 0..seating.size {
-    every department in 0..capacity.size {
+    every department in 0..lineup.places.size {
       has_open_place(shop, holds, past, seating, apprentice, department)
-        == (handout.open_places(given, queue, standings, capacity, department, apprentice) > 0)
+        == (handout.open_places_left(given, lineup, department, apprentice) > 0)
     }
   } by {
     count_same(
       range_list(0, seating.size),
       each => holds_place(shop, holds, past, each, department),
-      each => standings[each].hold == department,
+      each => lineup.standings[each].hold == department,
     )
     count_same(
       range_list(0, seating.size),
@@ -124,8 +114,8 @@ proof fn open_places_agree(
         and not holds_place(shop, holds, past, each, department)
         and is_more_urgent(shop, past, each, apprentice),
       each => given[each] == department
-        and standings[each].hold != department
-        and is_before(queue, each, apprentice),
+        and lineup.standings[each].hold != department
+        and is_before(lineup.queue, each, apprentice),
     )
   }
 }
@@ -145,20 +135,15 @@ proof fn no_move_is_overlooked(
   shop: Workshop,
   holds: Holds,
   past: [Seating],
-  queue: [Size],
-  standings: [Standing],
-  choices: [Choices],
-  capacity: [Size],
+  lineup: Lineup,
   given: Seating,
   seating: Seating,
-  may_displace: [Bool],
 ) {
-  require is_handed_out(shop, holds, past, queue, standings, choices, capacity, given, seating)
-  require reseating.leaves_no_move(given, queue, standings, choices, capacity, may_displace)
-  require includes_next_exam(may_displace, shop, past)
+  require is_handed_out(shop, holds, past, lineup, given, seating)
+  require reseating.leaves_no_move(given, lineup)
   claim overlooks_no_move(shop, holds, past, seating)
 
-  open_places_agree(shop, holds, past, queue, standings, choices, capacity, given, seating)
+  open_places_agree(shop, holds, past, lineup, given, seating)
   prove every apprentice in 0..seating.size {
     every department in 0..shop.departments.size {
       every moves: Size {
@@ -170,15 +155,14 @@ proof fn no_move_is_overlooked(
     }
   } by {
     moves_begin_at_work(shop, holds, past, seating, apprentice, department, moves)
-    prove reseating.is_owed_moves(given, queue, standings, capacity, may_displace, apprentice)
+    prove reseating.is_owed_moves(given, lineup, apprentice)
     prove every reached: List<Size?> {
-      if reseating.is_shut_in(reached, given, queue, standings, choices, capacity, apprentice) {
+      if reseating.is_shut_in(reached, given, lineup, apprentice) {
         not has_open_place(shop, holds, past, seating, apprentice, department)
       }
     } by {
       moves_stay_shut_in(
-        shop, holds, past, queue, standings, choices, capacity, given, seating, reached, apprentice,
-        department, moves,
+        shop, holds, past, lineup, given, seating, reached, apprentice, department, moves,
       )
     }
   }
@@ -214,10 +198,7 @@ proof fn moves_stay_shut_in(
   shop: Workshop,
   holds: Holds,
   past: [Seating],
-  queue: [Size],
-  standings: [Standing],
-  choices: [Choices],
-  capacity: [Size],
+  lineup: Lineup,
   given: Seating,
   seating: Seating,
   reached: [Size?],
@@ -225,8 +206,8 @@ proof fn moves_stay_shut_in(
   department: Size,
   moves: Size,
 ) {
-  require is_handed_out(shop, holds, past, queue, standings, choices, capacity, given, seating)
-  require reseating.is_shut_in(reached, given, queue, standings, choices, capacity, apprentice)
+  require is_handed_out(shop, holds, past, lineup, given, seating)
+  require reseating.is_shut_in(reached, given, lineup, apprentice)
   claim if is_moves_away(shop, holds, past, seating, apprentice, department, moves) {
     department < reached.size
       and reached[department] is not none
@@ -235,7 +216,7 @@ proof fn moves_stay_shut_in(
 
   decreases moves
 
-  open_places_agree(shop, holds, past, queue, standings, choices, capacity, given, seating)
+  open_places_agree(shop, holds, past, lineup, given, seating)
   if moves > 0 {
     prove every left: Size {
       if is_moves_away(shop, holds, past, seating, apprentice, left, moves - 1) {
@@ -246,10 +227,7 @@ proof fn moves_stay_shut_in(
         shop,
         holds,
         past,
-        queue,
-        standings,
-        choices,
-        capacity,
+        lineup,
         given,
         seating,
         reached,
@@ -265,17 +243,14 @@ proof fn order_is_kept(
   shop: Workshop,
   holds: Holds,
   past: [Seating],
-  queue: [Size],
-  standings: [Standing],
-  choices: [Choices],
-  capacity: [Size],
+  lineup: Lineup,
   given: Seating,
   seating: Seating,
   apprentice: Size,
   department: Size,
 ) {
-  require is_handed_out(shop, holds, past, queue, standings, choices, capacity, given, seating)
-  require apprentice < seating.size, department < capacity.size
+  require is_handed_out(shop, holds, past, lineup, given, seating)
+  require apprentice < seating.size, department < lineup.places.size
   claim if seating[apprentice] == department {
     occupied(seating, department) <= places_within_reach(shop, holds, past, apprentice, department)
   }
@@ -288,12 +263,12 @@ proof fn order_is_kept(
 
   spec everyone = range_list(0, seating.size)
   prove every each in 0..seating.size {
-    handout.goes_first(queue, standings, department, each, apprentice)
+    handout.goes_first(lineup, department, each, apprentice)
       == comes_before(shop, holds, past, department, each, apprentice)
   }
 
   spec held_during_school =
-    everyone.count(each => given[each] == department and not standings[each].is_at_work)
+    everyone.count(each => given[each] == department and not lineup.standings[each].is_at_work)
   spec ahead = everyone.count(
     each => holds_from_school(shop, holds, past, each, department)
       and comes_before(shop, holds, past, department, each, apprentice)
@@ -303,7 +278,7 @@ proof fn order_is_kept(
     prove every each in 0..seating.size {
       if holds_from_school(shop, holds, past, each, department)
           and comes_before(shop, holds, past, department, each, apprentice) {
-        given[each] == department and not standings[each].is_at_work
+        given[each] == department and not lineup.standings[each].is_at_work
       }
     }
 
@@ -311,7 +286,7 @@ proof fn order_is_kept(
   } else if could_use(shop, past, apprentice, department)
       and (seating[apprentice] is none or holds_place(shop, holds, past, apprentice, department)) {
     prove every each in 0..seating.size {
-      if given[each] == department and not standings[each].is_at_work {
+      if given[each] == department and not lineup.standings[each].is_at_work {
         holds_from_school(shop, holds, past, each, department)
           and comes_before(shop, holds, past, department, each, apprentice)
       }

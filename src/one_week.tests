@@ -1,42 +1,45 @@
 import random
-import ./places { new_queue }
+import ./lineup { Standing }
+import ./lineups { holder, line_up, newcomer }
+import ./places { Choices, new_queue }
 
-fn newcomer(time_to_spare: Int = 1) -> Standing {
-  Standing { hold: none, is_at_work: true, time_to_spare }
+// The proposal seldom overlooks a move, so these tests go without one.
+fn reseated(lineup: Lineup) -> Seating {
+  seat_from(Seating.filled(lineup.queue.size, none), lineup)
 }
 
 // Nobody holds a place, and others are only moved for the apprentice `next`.
-fn hand_out_for(next: Size, choices: [Choices], places: [Size]) -> Seating {
+fn reseated_for(next: Size, choices: [Choices], places: [Size]) -> Seating {
   queue = new_queue(choices.size)
   standings = List.filled(choices.size, newcomer())
-  hand_out(queue, standings, choices, places, queue.map(each => each == next))
+  reseated(Lineup(queue, standings, choices, places, queue.map(each => each == next)))
 }
 
 test "others are only moved for someone who may displace them" {
-  expect hand_out_for(2, [[0, 1], [1, 2], [0]], places: [1, 1, 1]) == [1, 2, 0]
-  expect hand_out_for(0, [[0, 1], [1, 2], [0]], places: [1, 1, 1]) == [0, 1, none]
+  expect reseated_for(2, [[0, 1], [1, 2], [0]], places: [1, 1, 1]) == [1, 2, 0]
+  expect reseated_for(0, [[0, 1], [1, 2], [0]], places: [1, 1, 1]) == [0, 1, none]
 }
 
 test "someone less urgent is put out, but only if no empty place is within reach" {
-  expect hand_out_for(1, [[0, 1, 2], [0], [1]], places: [1, 1, 0]) == [1, 0, none]
-  expect hand_out_for(1, [[0, 1, 2], [0], [1]], places: [1, 1, 1]) == [2, 0, 1]
+  expect reseated_for(1, [[0, 1, 2], [0], [1]], places: [1, 1, 0]) == [1, 0, none]
+  expect reseated_for(1, [[0, 1, 2], [0], [1]], places: [1, 1, 1]) == [2, 0, 1]
 }
 
 test "a freed place goes to someone more urgent who waits for it, and the moves go on" {
-  expect hand_out_for(3, [[0, 1], [0, 1], [0], [0]], places: [2, 2]) == [1, 1, 0, 0]
+  expect reseated_for(3, [[0, 1], [0, 1], [0], [0]], places: [2, 2]) == [1, 1, 0, 0]
 }
 
 test "nobody is left without a place halfway along the moves" {
   // The last needs 0, 3 and 1 to move, but 2 comes before 3 for the place that 1 leaves.
-  expect hand_out_for(4, [[0, 1], [2, 3], [2], [1, 2], [0]], places: [1, 1, 1, 1])
+  expect reseated_for(4, [[0, 1], [2, 3], [2], [1, 2], [0]], places: [1, 1, 1, 1])
     == [0, 3, 2, 1, none]
 }
 
 test "others are moved for anyone who would take a held place, but no holder is" {
-  holder = Standing { hold: 2, is_at_work: true, time_to_spare: 1 }
-  standings = [newcomer(0), newcomer(0), holder]
-  expect hand_out([0, 1, 2], standings, [[0, 1], [2, 0], [2]], [1, 1, 1], [false; 3]) == [1, 0, 2]
-  expect hand_out([0, 1], [holder, newcomer()], [[2, 0], [2]], [1, 1, 1], [true; 2]) == [2, none]
+  standings = [newcomer(0), newcomer(0), holder(2)]
+  expect reseated(line_up(standings, [[0, 1], [2, 0], [2]], [1, 1, 1], may_displace: false))
+    == [1, 0, 2]
+  expect reseated(line_up([holder(2), newcomer()], [[2, 0], [2]], [1, 1, 1])) == [2, none]
 }
 
 // A crowded week. The queue is in the order of the apprentices' numbers.
@@ -114,8 +117,8 @@ test "a week only changes if a move was overlooked, and then nobody before that 
   for _ in 0..100 {
     week = random_week(edit rng)
     queue = new_queue(week.standings.size)
-    before = handout.hand_out(queue, week.standings, week.choices, week.places)
-    after = hand_out(queue, week.standings, week.choices, week.places, week.may_displace)
+    lineup = Lineup(queue, week.standings, week.choices, week.places, week.may_displace)
+    (before, after) = (hand_out(lineup), reseated(lineup))
     expect week.first_overlooked(after) is none
     if week.first_overlooked(before) is some(first) {
       kept = week.in_open_places(before).filter(number => number < first)
