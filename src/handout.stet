@@ -1,7 +1,7 @@
 // Hands out one week's places for required turns, by the order of places.
 part proofs/handout
 
-import ./lineup { Lineup, Standing }
+import ./lineup { Group, Lineup, Standing }
 import ./places {
   Allotment, Choices, Seating, headcount, headcounts, is_before, is_preferred, is_queue_of,
   is_round,
@@ -12,43 +12,50 @@ pub fn hand_out(lineup: Lineup) -> Seating {
   claim is_in_order(result, lineup)
   claim spares_held_places(result, lineup)
 
-  everyone = List.filled(lineup.standings.size, true)
+  (queue, choices) = (lineup.queue, lineup.choices)
   unreserved = List<Size>.filled(lineup.places.size, 0)
-  var allotment = Allotment(lineup.standings.size, lineup.places)
+  var allotment = Allotment(choices.size, lineup.places)
 
   // Without holders, the queue is already in the order of the groups.
   if not lineup.has_holders() {
-    allotment.allot(lineup.queue, everyone, lineup.choices, unreserved)
+    allotment.allot(queue, List.filled(choices.size, true), choices, unreserved)
     proof all_places_are_open(allotment.seating, lineup)
     return allotment.seating
   }
 
-  own_places = lineup.standings.map(each => each.own_place())
-  no_time_to_spare = lineup.standings.map(each => each.has_no_time_to_spare())
-  at_work = lineup.standings.map(each => each.is_at_work)
-  no_time_to_spare_at_work =
-    lineup.standings.map(each => each.has_no_time_to_spare() and each.is_at_work)
-  still_held = lineup.holders_with_time_to_spare()
+  own = lineup.standings.map(each => each.own_place())
+  as_holders = lineup.standings.map(each => each.group(as_holder: true))
+  as_others = lineup.standings.map(each => each.group(as_holder: false))
 
-  // Holders with no time to spare come first, those at work and then those at school.
-  allotment.allot(lineup.queue, no_time_to_spare_at_work, own_places, unreserved)
+  allotment.allot(
+    queue,
+    are_in(as_holders, :holders_at_work_with_no_time_to_spare),
+    own,
+    unreserved,
+  )
   prove is_in_order_up_to(1, allotment, lineup)
-  allotment.allot(lineup.queue, no_time_to_spare, own_places, unreserved)
+  allotment.allot(
+    queue,
+    are_in(as_holders, :holders_at_school_with_no_time_to_spare),
+    own,
+    unreserved,
+  )
   prove is_in_order_up_to(2, allotment, lineup)
   spec first = allotment
 
-  // Others with no time to spare only take a held place if they can't get another.
-  allotment.allot(lineup.queue, no_time_to_spare, lineup.choices, still_held)
+  // This group only takes a held place if it can't get another, so it has two rounds.
+  no_time_to_spare = are_in(as_others, :others_with_no_time_to_spare)
+  still_held = lineup.holders_with_time_to_spare()
+  allotment.allot(queue, no_time_to_spare, choices, still_held)
   spec second = allotment
-  allotment.allot(lineup.queue, no_time_to_spare, lineup.choices, unreserved)
+  allotment.allot(queue, no_time_to_spare, choices, unreserved)
   prove is_in_order_up_to(3, allotment, lineup)
 
-  // The other holders follow, first those at work and then those at school.
-  allotment.allot(lineup.queue, at_work, own_places, unreserved)
+  allotment.allot(queue, are_in(as_holders, :other_holders_at_work), own, unreserved)
   prove is_in_order_up_to(4, allotment, lineup)
-  allotment.allot(lineup.queue, everyone, own_places, unreserved)
+  allotment.allot(queue, are_in(as_holders, :other_holders_at_school), own, unreserved)
   prove is_in_order_up_to(5, allotment, lineup)
-  allotment.allot(lineup.queue, everyone, lineup.choices, unreserved)
+  allotment.allot(queue, are_in(as_others, :everyone_else), choices, unreserved)
   prove is_in_order_up_to(6, allotment, lineup)
   prove is_in_order(allotment.seating, lineup)
   proof held_places_come_last(
@@ -56,6 +63,8 @@ pub fn hand_out(lineup: Lineup) -> Seating {
   )
   allotment.seating
 }
+
+fn are_in(groups: [Group], group: Group) -> List<Bool> { groups.map(each => each == group) }
 
 pub spec fn group_of(standing: Standing, department: Size) -> Int {
   if standing.time_to_spare <= 0 {

@@ -9,6 +9,29 @@ pub data Standing {
 
 pub fn Standing.has_no_time_to_spare(self) -> Bool { @time_to_spare <= 0 }
 
+// The order of places in a department. Within a group, the queue decides.
+pub type Group =
+  | holders_at_work_with_no_time_to_spare
+  | holders_at_school_with_no_time_to_spare
+  | others_with_no_time_to_spare
+  | other_holders_at_work
+  | other_holders_at_school
+  | everyone_else
+
+table group_for(is_holder: Bool, has_no_time_to_spare: Bool, is_at_work: Bool) -> Group {
+  true  | true  | true  => :holders_at_work_with_no_time_to_spare
+  true  | true  | false => :holders_at_school_with_no_time_to_spare
+  false | true  | _     => :others_with_no_time_to_spare
+  true  | false | true  => :other_holders_at_work
+  true  | false | false => :other_holders_at_school
+  false | false | _     => :everyone_else
+}
+
+// The apprentice's group in the department where they hold a place, or in any other.
+pub fn Standing.group(self, as_holder: Bool) -> Group {
+  group_for(as_holder, @has_no_time_to_spare(), @is_at_work)
+}
+
 // What the apprentice asks for as a holder.
 pub fn Standing.own_place(self) -> Choices {
   if @hold is some(department) { [department] } else { [] }

@@ -51,12 +51,9 @@ fn match_held_places(lineup: Lineup, held: [Size], is_stranded: [Bool]) -> Seati
     }
   })
 
-  in_order = lineup.queue
+  by_group = lineup.queue
     .filter(apprentice => not wanted[apprentice].is_empty())
-    .sorted_by(apprentice => {
-      each = lineup.standings[apprentice]
-      (not each.has_no_time_to_spare(), is_stranded[apprentice], not each.is_at_work)
-    })
+    .sorted_by(each => Int(lineup.standings[each].group(as_holder: not is_stranded[each])))
 
-  match_up(in_order, wanted, held, lineup.may_displace)
+  match_up(by_group, wanted, held, lineup.may_displace)
 }
