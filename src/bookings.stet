@@ -2,12 +2,12 @@
 part proofs/bookings
 
 import ./places { Seating }
-import ./promises {
-  begins_turn_over, booked_until, could_begin, elective_end, end_after, is_fair_elective_week,
-  is_free_until, is_present, keeps_turns_whole, needs_kept_place, occupied, present_weeks_from,
-  still_owed, unbooked_places, vacancies, wish_left,
-}
 import ./rota { Rota, is_tally }
+import ./terms/elective_turns {
+  begins_turn_over, booked_until, could_begin, elective_end, end_after, is_fair_elective_week,
+  is_free_until, keeps_turns_whole, needs_kept_place, unbooked_places, vacancies, wish_left,
+}
+import ./terms/required_turns { is_present, occupied, present_weeks_from, still_owed }
 import ./workshop { Workshop }
 
 pub type Bookings {

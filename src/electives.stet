@@ -5,12 +5,13 @@ part proofs/electives
 import ./bookings { Bookings }
 import ./contest { Contest, fits, is_highest, is_shut_out, is_stable, is_well_formed, taken }
 import ./places { Choices, Seating, is_preferred, is_queue_of, new_queue }
-import ./promises {
-  begins_turn_over, booked_until, could_begin, elective_end, is_ahead, is_ahead_for,
-  is_best_sharing, is_crowded_out, is_fair_elective_week, is_passed_over, is_present,
-  is_shared_in_turn, keeps_turns_whole, last_week_in, new_turns_over, unbooked_places,
-}
 import ./rota { Rota }
+import ./terms/elective_turns {
+  begins_turn_over, booked_until, could_begin, elective_end, is_ahead, is_ahead_for,
+  is_best_sharing, is_crowded_out, is_fair_elective_week, is_passed_over, is_shared_in_turn,
+  keeps_turns_whole, last_week_in, new_turns_over, unbooked_places,
+}
+import ./terms/required_turns { is_present }
 import ./workshop { Workshop }
 
 // Returns the electives for each of the rota's weeks.

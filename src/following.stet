@@ -2,14 +2,16 @@
 // entries, plans again, and gets what was promised.
 part proofs/following
 
-import ./advice { extra_places, places_added, planned_misses, would_miss }
-import ./dated { missed_weeks }
 import ./entries { Entries }
 import ./harms { plans_for }
-import ./meaning { is_acceptable, is_apprentice_of, is_workshop_of, names_one_department }
 import ./plan { Plan }
-import ./promises { excess_weeks, still_owed, time_to_spare, total_weeks }
 import ./shortages { Addition, Bottleneck }
+import ./terms/added_places { extra_places, places_added, planned_misses, would_miss }
+import ./terms/checked_entries {
+  is_acceptable, is_apprentice_of, is_workshop_of, names_one_department,
+}
+import ./terms/dated_plans { missed_weeks }
+import ./terms/required_turns { excess_weeks, still_owed, time_to_spare, total_weeks }
 import ./workshop { Apprentice, Workshop }
 
 pub proof fn each_bottleneck_prevents_its_weeks(

@@ -3,14 +3,14 @@
 part proofs/harms
 
 import time { Date }
-import ./dated {
+import ./entries { Entries }
+import ./plan { IndividualPlan, Plan, Shortfall, Stretch }
+import ./rota { best_rota }
+import ./terms/checked_entries { is_acceptable, is_owed, is_workshop_of, refers_to }
+import ./terms/dated_plans {
   missed_weeks, shortfalls_before, shows_plan, shows_stretch, shows_weeks, weeks_before,
 }
-import ./entries { Entries }
-import ./meaning { is_acceptable, is_workshop_of, is_owed, refers_to }
-import ./plan { IndividualPlan, Plan, Shortfall, Stretch }
-import ./promises { total_weeks, weeks_spent }
-import ./rota { best_rota }
+import ./terms/required_turns { is_present, may_enter, still_owed, total_weeks, weeks_spent }
 import ./workshop { Workshop }
 
 // The same calls that the command makes. It's here for the claims about them.

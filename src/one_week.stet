@@ -1,11 +1,14 @@
 // Decides who gets a place for a required turn in one week.
 part proofs/one_week
 
-import ./handout { hand_out, is_in_order, spares_held_places }
+import ./handout { hand_out }
 import ./lineup { Lineup }
 import ./places { Seating }
 import ./proposal { propose }
-import ./reseating { are_reached, is_shut_in, leaves_no_move, next_move }
+import ./reseating { next_move }
+import ./terms/fair_seating {
+  are_reached, is_in_order, is_shut_in, leaves_no_move, spares_held_places,
+}
 
 // 1. `propose` suggests a department for each apprentice, so that few have to wait.
 // 2. `hand_out` gives out the places, by the order of places.

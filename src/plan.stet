@@ -1,18 +1,22 @@
 // A whole workshop's plan, and each apprentice's part of it.
 import time { Date }
-import ./dated {
-  missed_weeks, shows_activity, shows_missed, shows_plan, shows_stretch, shows_weeks, weeks_before,
-}
 import ./electives
 import ./method { Holds }
 import ./places { Seating }
-import ./promises {
-  booked_until, could_begin, could_use, elective_end, falls_behind, holders_at_school,
-  is_best_sharing, is_fair_elective_week, is_fair_week, is_passed_over, is_shared_in_turn,
-  keeps_turns_whole, last_week_in, needs_kept_place, new_turns_over, occupied, total_weeks,
-  still_owed, unbooked_places, weeks_spent,
-}
 import ./rota
+import ./terms/dated_plans {
+  missed_weeks, shortfalls_add_up, shows_activity, shows_missed, shows_plan, shows_stretch,
+  shows_weeks, weeks_before,
+}
+import ./terms/elective_turns {
+  booked_until, could_begin, elective_end, falls_behind, is_best_sharing, is_crowded_out,
+  is_fair_elective_week, is_passed_over, is_shared_in_turn, keeps_turns_whole, last_week_in,
+  needs_kept_place, new_turns_over, unbooked_places,
+}
+import ./terms/required_turns {
+  could_use, holders_at_school, is_fair_week, is_outranked, occupied, still_owed, total_weeks,
+  weeks_spent,
+}
 import ./workshop { Workshop }
 
 pub type Plan {
@@ -75,7 +79,7 @@ pub fn Plan.individual_plans(self) -> List<IndividualPlan> {
   claim missed_weeks(result) == total_weeks(@missed)
       and (missed_weeks(result) == 0)
         == every individual in result { individual.missed.is_empty() } by {
-    dated.shortfalls_add_up(result, self)
+    shortfalls_add_up(result, self)
   }
 
   List.filled_by(@shop.apprentices.size, number => IndividualPlan {
@@ -285,7 +289,7 @@ proof fn the_outranked_leave_no_place(
   claim occupied(seating, department) + holders_at_school(shop, holds, past, department)
     >= shop.departments[department].places
 
-  prove promises.is_outranked(shop, holds, past, seating, waiting, department)
+  prove is_outranked(shop, holds, past, seating, waiting, department)
 }
 
 // If a free apprentice goes without a department where they could begin a turn, then in some week
@@ -300,12 +304,17 @@ pub proof fn no_wish_waits_beside_a_spare_place(
   require week < plan.elective.size
   require could_begin(plan.shop, plan.required, plan.elective[..week], waiting, department)
   require plan.elective[week][waiting] is none
-  claim any full in week..elective_end(plan.shop, plan.elective[..week], waiting, department) {
+  claim any full in week..elective_turns.elective_end(
+    plan.shop,
+    plan.elective[..week],
+    waiting,
+    department,
+  ) {
     plan.is_spoken_for(full, department, week, waiting)
   }
 
   spec past = plan.elective[..week]
-  prove promises.is_crowded_out(
+  prove is_crowded_out(
     plan.shop,
     plan.holds,
     plan.required,
@@ -314,7 +323,7 @@ pub proof fn no_wish_waits_beside_a_spare_place(
     waiting,
     department,
   )
-  prove every full in week..elective_end(plan.shop, past, waiting, department) {
+  prove every full in week..elective_turns.elective_end(plan.shop, past, waiting, department) {
     if new_turns_over(plan.shop, past, plan.elective[week], full, department)
         == unbooked_places(plan.shop, plan.holds, plan.required, past, full, department) {
       plan.is_spoken_for(full, department, week, waiting)
@@ -381,7 +390,7 @@ pub proof fn nobody_is_served_twice_while_another_waits(
       < elective_end(plan.shop, past, waiting, wish.department)
 
   the_served_stay_behind(past, wish.department, served, served_week, waiting)
-  prove promises.is_crowded_out(
+  prove is_crowded_out(
     plan.shop,
     plan.holds,
     plan.required,

@@ -1,9 +1,9 @@
 // Writes the individual plans and the shortages as text for the training manager.
 import printf
 import unicode
-import ./dated { missed_weeks }
 import ./plan { Activity, IndividualPlan }
 import ./shortages { Addition, Shortages }
+import ./terms/dated_plans { missed_weeks }
 
 pub fn text(plans: [IndividualPlan], found: Shortages) -> Text {
   // The closing lines are about the same missed weeks as the plans above them.

@@ -2,50 +2,10 @@
 // a place that a proposed move frees goes to whoever comes first, and not to whom it was meant for.
 part proofs/reseating
 
-import ./handout { open_places_left }
 import ./lineup { Lineup }
 import ./places { Choices, Seating, headcount, headcounts, is_before, is_queue_of }
-
-// No move would help anyone who took a held place, or who waits and may displace others.
-pub spec fn leaves_no_move(given: Seating, lineup: Lineup) -> Bool {
-  every apprentice in 0..given.size {
-    if is_owed_moves(given, lineup, apprentice) {
-      any reached: List<Size?> { is_shut_in(reached, given, lineup, apprentice) }
-    }
-  }
-}
-
-pub spec fn is_owed_moves(given: Seating, lineup: Lineup, apprentice: Size) -> Bool {
-  if apprentice >= min(given.size, lineup.standings.size) { return false }
-  taken = given[apprentice]
-    else return apprentice < lineup.may_displace.size and lineup.may_displace[apprentice]
-  lineup.standings[apprentice].hold != taken
-    and open_places_left(given, lineup, taken, apprentice) <= 0
-}
-
-// None of the departments that were `reached` has an open place for the apprentice. They include
-// all the apprentice's choices, and all those of anyone who has an open place in one of them.
-pub spec fn is_shut_in(reached: [Size?], given: Seating, lineup: Lineup, apprentice: Size) -> Bool {
-  opaque
-  given.size == lineup.standings.size == lineup.choices.size
-    and apprentice < given.size
-    and are_reached(lineup.choices[apprentice], reached)
-    and every department, entrant in reached {
-      if entrant is not none {
-        open_places_left(given, lineup, department, apprentice) <= 0
-          and every mover, seat in given {
-            if seat == department
-                and lineup.standings[mover].hold != department
-                and open_places_left(given, lineup, department, mover) > 0 {
-              are_reached(lineup.choices[mover], reached)
-            }
-          }
-      }
-    }
-}
-
-pub spec fn are_reached(departments: [Size], entrants: [Size?]) -> Bool {
-  every each in departments { each < entrants.size and entrants[each] is not none }
+import ./terms/fair_seating {
+  are_reached, is_owed_moves, is_shut_in, leaves_no_move, open_places_left,
 }
 
 // The seats after the moves for the first apprentice whom any would help. They're only a

@@ -2,18 +2,21 @@
 part proofs/rota
 
 import ./backlog
-import ./handout
 import ./lineup { Lineup, Standing }
 import ./method { Holds, Method, methods }
 import ./one_week
 import ./places { Choices, Seating, headcount, headcounts, is_before, is_queue_of, new_queue }
-import ./promises {
-  comes_before, could_use, falls_behind, has_next_exam, has_open_place, is_moves_away,
-  needs_open_place, overlooks_no_move, holders_at_school, holds_from_school, holds_place,
-  is_fair_week, is_more_urgent, is_outranked, is_present, occupied, places_within_reach,
-  present_weeks_from, still_owed, time_to_spare, total_weeks, turn_length, was_just_placed,
+import ./terms/elective_turns { falls_behind }
+import ./terms/fair_seating {
+  goes_first, is_in_order, is_owed_moves, is_shut_in, leaves_no_move, open_places_left,
+  spares_held_places,
 }
-import ./reseating
+import ./terms/required_turns {
+  comes_before, could_use, has_next_exam, has_open_place, holders_at_school, holds_from_school,
+  holds_place, is_fair_week, is_more_urgent, is_moves_away, is_outranked, is_present,
+  needs_open_place, occupied, overlooks_no_move, places_within_reach, present_weeks_from,
+  still_owed, time_to_spare, total_weeks, turn_length, was_just_placed,
+}
 import ./workshop { RequiredTurn, Workshop }
 
 pub type Rota {

@@ -1,7 +1,7 @@
 // Finds where more places would prevent missed requirements, by planning again with them.
-import ./advice { extra_places, is_true_of, places_added, planned_misses, would_miss }
-import ./promises { excess_weeks, total_weeks }
 import ./rota { Rota, best_rota }
+import ./terms/added_places { extra_places, is_true_of, places_added, planned_misses, would_miss }
+import ./terms/required_turns { excess_weeks, total_weeks }
 import ./workshop { Workshop }
 
 pub data Shortages {

@@ -5,10 +5,11 @@ part proofs/whole_turns
 import ./method { Holds }
 import ./places { Seating }
 import ./plan { Plan }
-import ./promises {
-  booked_until, comes_before, could_use, holds_from_school, holds_place, is_fair_week, is_outranked,
-  is_present, keeps_turns_whole, occupied, places_within_reach, present_weeks_from, still_owed,
-  time_to_spare, turn_length, wish_left, run_length, entered_weeks, has_prerequisites, weeks_spent,
+import ./terms/elective_turns { booked_until, keeps_turns_whole, wish_left }
+import ./terms/required_turns {
+  comes_before, could_use, entered_weeks, has_prerequisites, holds_from_school, holds_place,
+  is_fair_week, is_outranked, is_present, occupied, places_within_reach, present_weeks_from,
+  run_length, still_owed, time_to_spare, turn_length, weeks_spent,
 }
 import ./workshop { RequiredTurn, Workshop }
 

@@ -4,12 +4,12 @@ import graph
 import time { Date }
 import unicode
 import ./entries { Entries }
-import ./meaning {
-  are_departments, are_good_names, is_acceptable, is_acceptable_apprentice, is_acceptable_turn,
-  is_turn_of, is_acceptable_department, is_apprentice_of, is_workshop_of, is_department_of, is_owed,
-  key_of, refers_to,
+import ./terms/checked_entries {
+  are_departments, are_good_names, is_acceptable, is_acceptable_apprentice,
+  is_acceptable_department, is_acceptable_turn, is_apprentice_of, is_department_of, is_owed,
+  is_turn_of, is_workshop_of, key_of, refers_to,
 }
-import ./promises
+import ./terms/required_turns { excess_weeks, present_weeks_from }
 
 // An exam this many weeks after the start, or more, is taken for a mistyped year.
 const exam_week_limit = 520
@@ -55,7 +55,7 @@ pub type Workshop {
   }
   claim @weeks_at_work.size == @apprentices.size
   claim every number, apprentice in @apprentices {
-    @weeks_at_work[number] == promises.present_weeks_from(apprentice, 0)
+    @weeks_at_work[number] == present_weeks_from(apprentice, 0)
   }
 
 pub spec fn are_distinct_wishes(wishes: [Wish]) -> Bool {
@@ -172,7 +172,7 @@ pub fn Workshop.week_count(self) -> Size {
 
 // The required weeks that would be missed however many places there were.
 pub fn Workshop.weeks_that_cannot_fit(self) -> Int {
-  claim result == @apprentices.sum(apprentice => promises.excess_weeks(apprentice))
+  claim result == @apprentices.sum(apprentice => excess_weeks(apprentice))
 
   var total = 0
   for number, apprentice in @apprentices {
@@ -191,7 +191,7 @@ pub fn Apprentice.is_at_work(self, week: Int) -> Bool {
 }
 
 fn Apprentice.count_weeks_at_work(self) -> Int {
-  claim result == promises.present_weeks_from(self, 0)
+  claim result == present_weeks_from(self, 0)
 
   var count = 0
   for week in 0..@exam_week {

@@ -45,7 +45,7 @@ proof fn placement_is_at_work(
     stretch.to < absence.from or absence.to < stretch.from
   } by {
     spec week = max(first, apprentice.school[at].first)
-    prove if week < first + stretch.weeks { promises.is_present(apprentice, week) }
+    prove if week < first + stretch.weeks { is_present(apprentice, week) }
   }
 }
 
@@ -190,10 +190,10 @@ proof fn prerequisite_is_completed(
 
   first = weeks_before(stretches, at)
   prove shows_stretch(stretches[at], first, planned, apprentice)
-  prove promises.may_enter(planned.shop, planned.required[..first], apprentice, later)
+  prove may_enter(planned.shop, planned.required[..first], apprentice, later)
   stretches_add_up(stretches, at, planned, apprentice, earlier)
   prove planned.missed[apprentice][earlier]
-    == promises.still_owed(planned.shop, planned.required, apprentice, earlier)
+    == still_owed(planned.shop, planned.required, apprentice, earlier)
 }
 
 proof fn required_weeks_add_up(shown: [IndividualPlan], planned: Plan, entered: Entries) {

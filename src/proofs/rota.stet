@@ -2,6 +2,8 @@
 // of a lineup, over to the weeks that have been planned.
 part of rota
 
+import ../terms/fair_seating
+
 spec fn is_by_urgency(shop: Workshop, past: [Seating], queue: [Size]) -> Bool {
   every one in 0..shop.apprentices.size {
     every other in 0..shop.apprentices.size {
@@ -43,7 +45,7 @@ spec fn is_handed_out(
   seating: Seating,
 ) -> Bool {
   is_lineup_of(lineup, shop, holds, past)
-    and handout.is_in_order(given, lineup)
+    and is_in_order(given, lineup)
     and seating.size == given.size
     and every at, seat in seating {
       seat == if lineup.standings[at].is_at_work { given[at] } else { none }
@@ -59,8 +61,8 @@ proof fn in_order_is_fair(
   seating: Seating,
 ) {
   require is_handed_out(shop, holds, past, lineup, given, seating)
-  require handout.spares_held_places(given, lineup)
-  require reseating.leaves_no_move(given, lineup)
+  require spares_held_places(given, lineup)
+  require leaves_no_move(given, lineup)
   claim is_fair_week(shop, holds, past, seating)
 
   prove every apprentice, seat in seating {
@@ -100,7 +102,7 @@ proof fn open_places_agree(
   claim every apprentice in 0..seating.size {
     every department in 0..lineup.places.size {
       has_open_place(shop, holds, past, seating, apprentice, department)
-        == (handout.open_places_left(given, lineup, department, apprentice) > 0)
+        == (open_places_left(given, lineup, department, apprentice) > 0)
     }
   } by {
     count_same(
@@ -140,7 +142,7 @@ proof fn no_move_is_overlooked(
   seating: Seating,
 ) {
   require is_handed_out(shop, holds, past, lineup, given, seating)
-  require reseating.leaves_no_move(given, lineup)
+  require leaves_no_move(given, lineup)
   claim overlooks_no_move(shop, holds, past, seating)
 
   open_places_agree(shop, holds, past, lineup, given, seating)
@@ -155,9 +157,9 @@ proof fn no_move_is_overlooked(
     }
   } by {
     moves_begin_at_work(shop, holds, past, seating, apprentice, department, moves)
-    prove reseating.is_owed_moves(given, lineup, apprentice)
+    prove is_owed_moves(given, lineup, apprentice)
     prove every reached: List<Size?> {
-      if reseating.is_shut_in(reached, given, lineup, apprentice) {
+      if is_shut_in(reached, given, lineup, apprentice) {
         not has_open_place(shop, holds, past, seating, apprentice, department)
       }
     } by {
@@ -207,7 +209,7 @@ proof fn moves_stay_shut_in(
   moves: Size,
 ) {
   require is_handed_out(shop, holds, past, lineup, given, seating)
-  require reseating.is_shut_in(reached, given, lineup, apprentice)
+  require is_shut_in(reached, given, lineup, apprentice)
   claim if is_moves_away(shop, holds, past, seating, apprentice, department, moves) {
     department < reached.size
       and reached[department] is not none
@@ -263,7 +265,7 @@ proof fn order_is_kept(
 
   spec everyone = range_list(0, seating.size)
   prove every each in 0..seating.size {
-    handout.goes_first(lineup, department, each, apprentice)
+    goes_first(lineup, department, each, apprentice)
       == comes_before(shop, holds, past, department, each, apprentice)
   }
 

@@ -1,6 +1,8 @@
 // The lemmas behind the rules in whole_turns.stet.
 part of whole_turns
 
+import ../terms/elective_turns
+
 spec fn are_fair(shop: Workshop, holds: Holds, past: [Seating]) -> Bool {
   every week, seating in past { is_fair_week(shop, holds, past[..week], seating) }
 }
@@ -166,8 +168,8 @@ proof fn a_week_later(
   spec is_at_work = is_present(shop.apprentices[apprentice], past.size)
   claim run_length(shop, past + [seating], apprentice, department, at_start)
     == if not is_at_work { length } else if is_there { length + 1 } else { 0 }
-  claim promises.weeks_spent(past + [seating], apprentice, department)
-    == promises.weeks_spent(past, apprentice, department) + Int(is_there)
+  claim weeks_spent(past + [seating], apprentice, department)
+    == weeks_spent(past, apprentice, department) + Int(is_there)
   claim present_weeks_from(shop.apprentices[apprentice], past.size + 1)
     == present_weeks_from(shop.apprentices[apprentice], past.size) - Int(is_at_work)
 }

@@ -1,8 +1,8 @@
 // What the entries mean, as terms for claims. They share no helper with the code that reads them.
 import time { Date }
 import unicode
-import ./entries { Absence, Entries }
-import ./workshop { Apprentice, Department, RequiredTurn, WeekRange, Workshop }
+import ../entries { Absence, Entries }
+import ../workshop { Apprentice, Department, RequiredTurn, WeekRange, Workshop }
 
 // The workshop has the departments and the apprentices that were entered, in their order.
 pub spec fn is_workshop_of(shop: Workshop, entered: Entries) -> Bool {

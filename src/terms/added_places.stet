@@ -1,8 +1,8 @@
 // What the advice on places means (rule 7), as terms for claims.
-import ./promises { total_weeks }
-import ./rota { best_rota }
-import ./shortages { Addition, Bottleneck }
-import ./workshop { Workshop }
+import ../rota { best_rota }
+import ../shortages { Addition, Bottleneck }
+import ../workshop { Workshop }
+import ./required_turns { total_weeks }
 
 // Its places prevent some of the missed weeks, and exactly as many as it says.
 pub spec fn is_true_of(found: Bottleneck, shop: Workshop, missed_weeks: Int) -> Bool {

@@ -1,8 +1,8 @@
 // What it means for the dated plans that people read to show a Plan's weekly tables, as terms for
 // claims. They share no helper with the code that writes those plans.
 import time
-import ./plan { Activity, IndividualPlan, Plan, Shortfall, Stretch }
-import ./promises { is_present, total_weeks }
+import ../plan { Activity, IndividualPlan, Plan, Shortfall, Stretch }
+import ./required_turns { is_present, total_weeks }
 
 pub spec fn shows_plan(shown: [IndividualPlan], planned: Plan) -> Bool {
   shown.size == planned.shop.apprentices.size and every apprentice, individual in shown {
