@@ -9,14 +9,9 @@ import ./terms/dated_plans {
   shows_weeks, weeks_before,
 }
 import ./terms/elective_turns {
-  booked_until, could_begin, elective_end, falls_behind, is_best_sharing, is_crowded_out,
-  is_fair_elective_week, is_passed_over, is_shared_in_turn, keeps_turns_whole, last_week_in,
-  needs_kept_place, new_turns_over, unbooked_places,
+  is_best_sharing, is_fair_elective_week, is_shared_in_turn, keeps_turns_whole,
 }
-import ./terms/required_turns {
-  could_use, holders_at_school, is_fair_week, is_outranked, occupied, still_owed, total_weeks,
-  weeks_spent,
-}
+import ./terms/required_turns { is_fair_week, total_weeks }
 import ./workshop { Workshop }
 
 pub type Plan {
@@ -159,296 +154,4 @@ fn Plan.shortfalls(self, apprentice: Size) -> List<Shortfall> {
   }
 
   shortfalls
-}
-
-// The harms that no plan may do, stated apart from how places are given out.
-
-spec fn Plan.is_in(self, apprentice: Size, week: Size, department: Size) -> Bool {
-  week < @required.size
-    and apprentice < @shop.apprentices.size
-    and (@required[week][apprentice] == department or @elective[week][apprentice] == department)
-}
-
-spec fn Plan.empty_places(self, week: Size, department: Size) -> Int {
-  if week >= @required.size or department >= @shop.departments.size { return 0 }
-  @shop.departments[department].places
-    - occupied(@required[week], department)
-    - occupied(@elective[week], department)
-}
-
-// The apprentice falls behind, and could cover a required week in the department, but isn't in it.
-spec fn Plan.is_left_out(self, apprentice: Size, week: Size, department: Size) -> Bool {
-  week < @required.size
-    and falls_behind(@shop, @required, apprentice)
-    and could_use(@shop, @required[..week], apprentice, department)
-    and not @is_in(apprentice, week, department)
-}
-
-pub proof fn no_department_is_overfull(plan: Plan, week: Size, department: Size) {
-  require week < plan.required.size, department < plan.shop.departments.size
-  claim occupied(plan.required[week], department) + occupied(plan.elective[week], department)
-    <= plan.shop.departments[department].places
-}
-
-pub proof fn nobody_is_placed_twice(plan: Plan, apprentice: Size, week: Size) {
-  require week < plan.required.size, apprentice < plan.shop.apprentices.size
-  claim plan.required[week][apprentice] is none or plan.elective[week][apprentice] is none
-}
-
-pub proof fn nobody_is_placed_while_away(
-  plan: Plan,
-  apprentice: Size,
-  week: Size,
-  department: Size,
-) {
-  require plan.is_in(apprentice, week, department)
-  claim week < plan.shop.apprentices[apprentice].exam_week
-  claim every block in plan.shop.apprentices[apprentice].school {
-    not block.first <= week <= block.last
-  }
-}
-
-pub proof fn prerequisites_come_first(plan: Plan, apprentice: Size, week: Size, department: Size) {
-  require plan.is_in(apprentice, week, department)
-  claim every earlier in plan.shop.departments[department].prerequisites {
-    weeks_spent(plan.required[..week], apprentice, earlier)
-      >= plan.shop.apprentices[apprentice].owed[earlier]
-  }
-}
-
-// Anyone who could have used an elective's place is covering a requirement that week. The
-// department also has an empty place for each of them who is elsewhere and falls behind, and for
-// each of its holders who is at school.
-pub proof fn no_elective_takes_a_needed_place(
-  plan: Plan,
-  week: Size,
-  department: Size,
-  other: Size,
-) {
-  require week < plan.elective.size, plan.elective[week].has(department)
-  require could_use(plan.shop, plan.required[..week], other, department)
-  claim plan.required[week][other] is not none
-  claim plan.empty_places(week, department)
-    >= holders_at_school(plan.shop, plan.holds, plan.required[..week], department)
-      + range_list(0, plan.shop.apprentices.size)
-        .count(each => plan.is_left_out(each, week, department))
-
-  places_are_kept_for_those_left_out(plan, week, department)
-  if plan.required[week][other] is none {
-    the_outranked_leave_no_place(
-      plan.shop,
-      plan.holds,
-      plan.required[..week],
-      plan.required[week],
-      other,
-      department,
-    )
-  }
-}
-
-// Whatever else is closed, an empty place is kept for anyone who could have used an elective's
-// place, and goes on to miss a week in that very department.
-pub proof fn a_place_is_kept_where_a_week_is_missed(
-  plan: Plan,
-  week: Size,
-  department: Size,
-  other: Size,
-) {
-  require week < plan.elective.size, plan.elective[week].has(department)
-  require could_use(plan.shop, plan.required[..week], other, department)
-  require still_owed(plan.shop, plan.required, other, department) > 0
-  claim plan.required[week][other] == department
-    or plan.empty_places(week, department)
-      > holders_at_school(plan.shop, plan.holds, plan.required[..week], department)
-
-  prove every earlier in plan.shop.departments[department].prerequisites {
-    still_owed(plan.shop, plan.required, other, earlier) <= 0
-  }
-
-  if plan.required[week][other] != department {
-    prove needs_kept_place(plan.shop, plan.required, week, other, department)
-    count_range(
-      range_list(0, plan.shop.apprentices.size),
-      each => needs_kept_place(plan.shop, plan.required, week, each, department),
-    )
-    prove range_list(0, plan.shop.apprentices.size)[other] == other
-  }
-}
-
-proof fn the_outranked_leave_no_place(
-  shop: Workshop,
-  holds: Holds,
-  past: [Seating],
-  seating: Seating,
-  waiting: Size,
-  department: Size,
-) {
-  require is_fair_week(shop, holds, past, seating),
-    could_use(shop, past, waiting, department),
-    seating[waiting] is none
-  claim occupied(seating, department) + holders_at_school(shop, holds, past, department)
-    >= shop.departments[department].places
-
-  prove is_outranked(shop, holds, past, seating, waiting, department)
-}
-
-// If a free apprentice goes without a department where they could begin a turn, then in some week
-// of that turn each of its places is in a required turn, held for someone at school, booked for an
-// elective turn, or kept for a different apprentice who is left out.
-pub proof fn no_wish_waits_beside_a_spare_place(
-  plan: Plan,
-  week: Size,
-  department: Size,
-  waiting: Size,
-) {
-  require week < plan.elective.size
-  require could_begin(plan.shop, plan.required, plan.elective[..week], waiting, department)
-  require plan.elective[week][waiting] is none
-  claim any full in week..elective_turns.elective_end(
-    plan.shop,
-    plan.elective[..week],
-    waiting,
-    department,
-  ) {
-    plan.is_spoken_for(full, department, week, waiting)
-  }
-
-  spec past = plan.elective[..week]
-  prove is_crowded_out(
-    plan.shop,
-    plan.holds,
-    plan.required,
-    past,
-    plan.elective[week],
-    waiting,
-    department,
-  )
-  prove every full in week..elective_turns.elective_end(plan.shop, past, waiting, department) {
-    if new_turns_over(plan.shop, past, plan.elective[week], full, department)
-        == unbooked_places(plan.shop, plan.holds, plan.required, past, full, department) {
-      plan.is_spoken_for(full, department, week, waiting)
-    }
-  } by {
-    places_are_kept_for_those_left_out(plan, full, department)
-    if plan.is_left_out(waiting, full, department) {
-      the_outranked_leave_no_place(
-        plan.shop,
-        plan.holds,
-        plan.required[..full],
-        plan.required[full],
-        waiting,
-        department,
-      )
-    } else {
-      count_same(
-        range_list(0, plan.shop.apprentices.size),
-        other => plan.is_left_out(other, full, department),
-        other => other != waiting and plan.is_left_out(other, full, department),
-      )
-    }
-  }
-}
-
-// None of the department's places that week is left for `waiting`, after the electives that began
-// up to the week `now`.
-spec fn Plan.is_spoken_for(self, week: Size, department: Size, now: Size, waiting: Size) -> Bool {
-  if not now <= week < @required.size or department >= @shop.departments.size { return false }
-  everyone = range_list(0, @shop.apprentices.size)
-  @shop.departments[department].places
-    <= occupied(@required[week], department)
-      + holders_at_school(@shop, @holds, @required[..week], department)
-      + everyone.count(each => week < booked_until(@shop, @elective[..now], each, department))
-      + new_turns_over(@shop, @elective[..now], @elective[now], week, department)
-      + everyone.count(each => each != waiting and @is_left_out(each, week, department))
-}
-
-// Nobody begins a second elective turn in a department while a free apprentice is waiting for it,
-// whatever electives either of them has had elsewhere, unless it ends before theirs would. To be
-// waiting is to get a lower wish than the one at `at`, or none.
-pub proof fn nobody_is_served_twice_while_another_waits(
-  plan: Plan,
-  week: Size,
-  served: Size,
-  served_week: Size,
-  waiting: Size,
-  at: Size,
-) {
-  require served_week < week < plan.elective.size
-  require served < plan.shop.apprentices.size, waiting < plan.shop.apprentices.size
-  require is_passed_over(plan.shop.apprentices[waiting].wishes, at, plan.elective[week][waiting])
-
-  spec wish = plan.shop.apprentices[waiting].wishes[at]
-  spec past = plan.elective[..week]
-
-  require could_begin(plan.shop, plan.required, past, waiting, wish.department)
-  require plan.elective[served_week][served] == wish.department
-  require every since in served_week..week { plan.elective[since][waiting] != wish.department }
-
-  claim plan.elective[week][served] != wish.department
-    or week < booked_until(plan.shop, past, served, wish.department)
-    or elective_end(plan.shop, past, served, wish.department)
-      < elective_end(plan.shop, past, waiting, wish.department)
-
-  the_served_stay_behind(past, wish.department, served, served_week, waiting)
-  prove is_crowded_out(
-    plan.shop,
-    plan.holds,
-    plan.required,
-    past,
-    plan.elective[week],
-    waiting,
-    wish.department,
-  )
-}
-
-proof fn the_served_stay_behind(
-  past: [Seating],
-  department: Size,
-  served: Size,
-  served_week: Size,
-  waiting: Size,
-) {
-  require served_week < past.size,
-    every seating in past { served < seating.size and waiting < seating.size }
-  require past[served_week][served] == department
-  require every since in served_week..past.size { past[since][waiting] != department }
-  claim last_week_in(past, waiting, department)
-    < served_week
-    <= last_week_in(past, served, department)
-
-  if served_week < past.size - 1 {
-    the_served_stay_behind(past[..past.size - 1], department, served, served_week, waiting)
-  }
-}
-
-// The two counts agree because nobody has an elective where they could cover a required week.
-proof fn places_are_kept_for_those_left_out(plan: Plan, week: Size, department: Size) {
-  require week < plan.required.size
-
-  spec everyone = range_list(0, plan.shop.apprentices.size)
-  claim everyone.count(each => plan.is_left_out(each, week, department))
-    == everyone.count(each => needs_kept_place(plan.shop, plan.required, week, each, department))
-
-  prove every each in 0..plan.shop.apprentices.size {
-    if plan.elective[week][each] == department {
-      not could_use(plan.shop, plan.required[..week], each, department)
-    }
-  } by {
-    if could_use(plan.shop, plan.required[..week], each, department) {
-      the_outranked_leave_no_place(
-        plan.shop,
-        plan.holds,
-        plan.required[..week],
-        plan.required[week],
-        each,
-        department,
-      )
-    }
-  }
-
-  count_same(
-    everyone,
-    each => plan.is_left_out(each, week, department),
-    each => needs_kept_place(plan.shop, plan.required, week, each, department),
-  )
 }

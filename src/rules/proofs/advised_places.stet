@@ -1,5 +1,5 @@
-// The lemmas behind the rules in following.stet.
-part of following
+// The lemmas behind the rules in advised_places.stet.
+part of advised_places
 
 proof fn editing_enlarges(entered: Entries, edited: Entries, additions: [Addition]) {
   require Workshop(entered) succeeds, Workshop(edited) succeeds

@@ -1,21 +1,20 @@
-// The harms that shortest turns must not allow, stated apart from how places are handed out and
-// electives are booked. `run_length` is just the run of weeks at work that the tables show.
+// Rules 10 and 11 of NOTES.md: no turn is cut short.
 part proofs/whole_turns
 
-import ./method { Holds }
-import ./places { Seating }
-import ./plan { Plan }
-import ./terms/elective_turns { booked_until, keeps_turns_whole, wish_left }
-import ./terms/required_turns {
+import ../method { Holds }
+import ../places { Seating }
+import ../plan { Plan }
+import ../terms/elective_turns { booked_until, keeps_turns_whole, wish_left }
+import ../terms/required_turns {
   comes_before, could_use, entered_weeks, has_prerequisites, holds_from_school, holds_place,
   is_fair_week, is_outranked, is_present, occupied, places_within_reach, present_weeks_from,
   run_length, still_owed, time_to_spare, turn_length, weeks_spent,
 }
-import ./workshop { RequiredTurn, Workshop }
+import ../workshop { RequiredTurn, Workshop }
 
-// Rule 10. A required turn that's still too short goes on in the next week at work, unless
-// it has completed the requirement, or someone else with no time to spare has a place there. Only
-// a turn from before the start can also end because the entries left no way to carry it on.
+// Rule 10. A required turn that's still too short goes on in the next week at work, unless it has
+// completed the requirement, or someone else with no time to spare has a place there. Only a
+// current turn can also end because the entries left no way to carry it on.
 pub proof fn no_required_turn_is_cut_short(
   plan: Plan,
   week: Size,
@@ -161,53 +160,4 @@ pub proof fn no_elective_turn_is_cut_short(
   }
 
   enough_is_booked(plan, week, apprentice, department)
-}
-
-// Exams still matter most. Someone who waits only sees a place that they could use go to someone
-// with more time to spare if that's a holder, and then one of two things is true: they have time to
-// spare themselves, or the holder has none.
-pub proof fn no_exam_yields_to_time_to_spare(
-  plan: Plan,
-  week: Size,
-  waiting: Size,
-  placed: Size,
-  department: Size,
-) {
-  require week < plan.required.size, placed < plan.shop.apprentices.size
-
-  spec past = plan.required[..week]
-  spec spare = time_to_spare(plan.shop, past, waiting)
-
-  require could_use(plan.shop, past, waiting, department), plan.required[week][waiting] is none
-  require plan.required[week][placed] == department
-
-  claim time_to_spare(plan.shop, past, placed) <= spare
-    or (holds_place(plan.shop, plan.holds, past, placed, department)
-      and (spare > 0 or time_to_spare(plan.shop, past, placed) <= 0))
-
-  prove is_outranked(plan.shop, plan.holds, past, plan.required[week], waiting, department)
-}
-
-// A holder with no time to spare would miss every week that they wait, so they're never turned away
-// from their department while one of its places is empty.
-pub proof fn no_holder_falls_short_beside_an_empty_place(
-  plan: Plan,
-  week: Size,
-  holder: Size,
-  department: Size,
-) {
-  require week < plan.required.size
-
-  spec past = plan.required[..week]
-
-  require could_use(plan.shop, past, holder, department)
-  require holds_place(plan.shop, plan.holds, past, holder, department)
-  require time_to_spare(plan.shop, past, holder) <= 0
-
-  claim plan.required[week][holder] == department
-    or occupied(plan.required[week], department) == plan.shop.departments[department].places
-
-  if plan.required[week][holder] != department {
-    prove is_outranked(plan.shop, plan.holds, past, plan.required[week], holder, department)
-  }
 }

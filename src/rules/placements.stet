@@ -1,17 +1,18 @@
-// The harms that no plan may do, as the manager would check for them: by names and dates, from the
-// entries to the individual plans. The rules here don't mention week numbers or the weekly tables.
-part proofs/harms
+// Rules 1 to 3 and 6 of NOTES.md, as the manager would check them: by names and dates, from the
+// entries to the individual plans.
+part proofs/placements
 
 import time { Date }
-import ./entries { Entries }
-import ./plan { IndividualPlan, Plan, Shortfall, Stretch }
-import ./rota { best_rota }
-import ./terms/checked_entries { is_acceptable, is_owed, is_workshop_of, refers_to }
-import ./terms/dated_plans {
+import ../entries { Entries }
+import ../plan { IndividualPlan, Plan, Shortfall, Stretch }
+import ../rota { best_rota }
+import ../terms/checked_entries { is_acceptable, is_owed, is_workshop_of, refers_to }
+import ../terms/dated_plans {
   missed_weeks, shortfalls_before, shows_plan, shows_stretch, shows_weeks, weeks_before,
 }
-import ./terms/required_turns { is_present, may_enter, still_owed, total_weeks, weeks_spent }
-import ./workshop { Workshop }
+import ../terms/required_turns { is_present, may_enter, still_owed, total_weeks, weeks_spent }
+import ../workshop { Workshop }
+import ./weekly_tables
 
 // The same calls that the command makes. It's here for the claims about them.
 pub fn plans_for(entered: Entries) -> List<IndividualPlan> {

@@ -1,18 +1,18 @@
-// Rule 7, from the entries to the individual plans: the manager adds the advised places to the
-// entries, plans again, and gets what was promised.
-part proofs/following
+// Rule 7 of NOTES.md, from the entries to the individual plans: the manager adds the advised places
+// to the entries, plans again, and gets what was promised.
+part proofs/advised_places
 
-import ./entries { Entries }
-import ./harms { plans_for }
-import ./plan { Plan }
-import ./shortages { Addition, Bottleneck }
-import ./terms/added_places { extra_places, places_added, planned_misses, would_miss }
-import ./terms/checked_entries {
+import ../entries { Entries }
+import ../plan { Plan }
+import ../shortages { Addition, Bottleneck }
+import ../terms/added_places { extra_places, places_added, planned_misses, would_miss }
+import ../terms/checked_entries {
   is_acceptable, is_apprentice_of, is_workshop_of, names_one_department,
 }
-import ./terms/dated_plans { missed_weeks }
-import ./terms/required_turns { excess_weeks, still_owed, time_to_spare, total_weeks }
-import ./workshop { Apprentice, Workshop }
+import ../terms/dated_plans { missed_weeks }
+import ../terms/required_turns { excess_weeks, still_owed, time_to_spare, total_weeks }
+import ../workshop { Apprentice, Workshop }
+import ./placements { plans_for }
 
 pub proof fn each_bottleneck_prevents_its_weeks(
   entered: Entries,

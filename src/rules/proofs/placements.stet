@@ -1,5 +1,5 @@
-// The lemmas that lead from the weekly tables to the rules in harms.stet.
-part of harms
+// The lemmas that lead from the weekly tables to the rules in placements.stet.
+part of placements
 
 proof fn absences_are_kept_free(shown: [IndividualPlan], planned: Plan, entered: Entries) {
   require is_acceptable(entered), is_workshop_of(planned.shop, entered), shows_plan(shown, planned)
@@ -88,7 +88,9 @@ proof fn headcount_fits(shown: [IndividualPlan], planned: Plan, department: Size
     prove shows_stretch(stretch, weeks_before(individual.stretches, at), planned, number)
   }
 
-  if 0 <= week < planned.required.size { plan.no_department_is_overfull(planned, week, department) }
+  if 0 <= week < planned.required.size {
+    weekly_tables.seats_fit_the_places(planned, week, department)
+  }
 }
 
 proof fn prerequisites_are_shown_first(shown: [IndividualPlan], planned: Plan, entered: Entries) {
