@@ -74,28 +74,40 @@ spec fn is_current_turn(
 pub fn best_rota(shop: Workshop) -> Rota {
   claim identical(result.shop, shop) and result.is_settled()
 
-  // No method misses fewer weeks, and those that would win a tie miss more. The rest are only left
-  // untried once nothing is missed that could fit.
-  claim any chosen, method in methods {
-    result.method == method and every at, other in methods {
-      if at < chosen {
-        total_weeks(result.owed) < total_weeks(settled_rota(shop, other).owed)
-      } else {
-        total_weeks(result.owed) == shop.weeks_that_cannot_fit()
-          or total_weeks(result.owed) <= total_weeks(settled_rota(shop, other).owed)
-      }
+  // No method misses fewer weeks, and those that would win a tie miss more. So the longer holds are
+  // only used if they beat the usual ones. A method is only left untried once all that fits is met.
+  claim every other: Method {
+    if tie_rank(other) < tie_rank(result.method) {
+      total_weeks(result.owed) < total_weeks(settled_rota(shop, other).owed)
+    } else {
+      total_weeks(result.owed) == shop.weeks_that_cannot_fit()
+        or total_weeks(result.owed) <= total_weeks(settled_rota(shop, other).owed)
     }
   }
 
   fewest_possible = shop.weeks_that_cannot_fit()
   var best = settled_rota(shop, methods[0])
   for at in 1..methods.size {
+    invariant identical(best.shop, shop) and best.is_settled() and tie_rank(best.method) < at
+    invariant every earlier in 0..at {
+      total_weeks(best.owed) + Int(earlier < tie_rank(best.method))
+        <= total_weeks(settled_rota(shop, methods[earlier]).owed)
+    }
+
     if best.owed_weeks() == fewest_possible { break }
     next = settled_rota(shop, methods[at])
     if next.owed_weeks() < best.owed_weeks() { best = next }
   }
 
+  prove every other: Method { methods[tie_rank(other)] == other }
   best
+}
+
+// The lower rank wins a tie.
+pub spec fn tie_rank(way: Method) -> Int {
+  4 * Int(way.holds is :longer)
+    + 2 * Int(way.moves is :for_next_exam)
+    + Int(way.tactic is :bottleneck_first)
 }
 
 // The best rota, with every week up to the last exam.
@@ -195,8 +207,19 @@ fn Rota.add_week(edit self) {
 
   standings = List.filled_by(@owed.size, apprentice => @standing(apprentice))
   seating = @next_seating(standings)
-  prove if @is_settled() {
-    every seat in seating { seat is none }
+
+  // Whoever has a seat has a week at work left, and owes an open department that has places.
+  prove every apprentice, seat in seating {
+    if @is_settled() { seat is none }
+  } by {
+    if seat is some(department) {
+      prove could_use(@shop, @weeks, apprentice, department) and occupied(seating, department) > 0
+      prove @weeks_left[apprentice] > 0 and @shop.departments[department].places > 0
+      prove @owed[apprentice][department] > 0
+      prove every earlier in @shop.departments[department].prerequisites {
+        @owed[apprentice][earlier] == 0
+      }
+    }
   }
 
   at_school = standings.map(each => if each.is_at_work { none } else { each.hold })
