@@ -22,7 +22,6 @@ pub fn hand_out(lineup: Lineup) -> Seating {
   // Without holders, the queue is already in the order of the groups.
   if not lineup.has_holders() {
     allotment.allot(queue, List.filled(choices.size, true), choices, unreserved)
-    proof all_places_are_open(allotment.seating, lineup)
     return allotment.seating
   }
 

@@ -36,6 +36,7 @@ fn seat_from(take suggested: Seating, take lineup: Lineup) -> Seating {
 
   spec offered = lineup
   loop {
+    // Only the order of the choices changes, and the claims don't depend on that.
     invariant lineup.is_reordered_from(offered)
 
     lineup.prefer(suggested)

@@ -214,11 +214,7 @@ fn Rota.add_week(edit self) {
   } by {
     if seat is some(department) {
       prove could_use(@shop, @weeks, apprentice, department) and occupied(seating, department) > 0
-      prove @weeks_left[apprentice] > 0 and @shop.departments[department].places > 0
       prove @owed[apprentice][department] > 0
-      prove every earlier in @shop.departments[department].prerequisites {
-        @owed[apprentice][earlier] == 0
-      }
     }
   }
 

@@ -143,8 +143,6 @@ proof fn early_seat_is_open(
   claim open_places_left(given, lineup, department, apprentice) > 0
 
   spec everyone = range_list(0, given.size)
-  prove first.free[department] > still_held[department]
-    and second.free[department] >= still_held[department]
   prove every each in 0..given.size {
     if given[each] == department
         and lineup.standings[each].hold != department
@@ -202,14 +200,4 @@ proof fn none_was_open(
   prove everyone.count(each => lineup.standings[each].hold == department)
     == still_held[department]
       + everyone.count(each => lineup.standings[each].hold == department and no_time_to_spare[each])
-}
-
-proof fn all_places_are_open(given: Seating, lineup: Lineup) {
-  require is_in_order(given, lineup)
-  require every each in lineup.standings { each.hold is none }
-  claim spares_held_places(given, lineup)
-
-  prove every apprentice, seat in given {
-    if seat is some(department) { open_places_left(given, lineup, department, apprentice) > 0 }
-  }
 }

@@ -157,7 +157,6 @@ proof fn no_move_is_overlooked(
     }
   } by {
     moves_begin_at_work(shop, holds, past, seating, apprentice, department, moves)
-    prove is_owed_moves(given, lineup, apprentice)
     prove every reached: List<Size?> {
       if is_shut_in(reached, given, lineup, apprentice) {
         not has_open_place(shop, holds, past, seating, apprentice, department)

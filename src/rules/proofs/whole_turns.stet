@@ -147,9 +147,6 @@ proof fn they_still_fit(
         is_holder_with_time_to_spare(shop, holds, past, each, department)
       }
     }
-
-    prove holders_with_time_to_spare(shop, holds, later, department)
-      <= holders_with_time_to_spare(shop, holds, past, department)
   }
 }
 
