@@ -1,11 +1,8 @@
 // Hands out one week's places for required turns, by the order of places.
 part proofs/handout
 
-import ./lineup { Group, Lineup, Standing }
-import ./places {
-  Allotment, Choices, Seating, headcount, headcounts, is_before, is_preferred, is_queue_of,
-  is_round,
-}
+import ./lineup { Group, Lineup }
+import ./places { Allotment, Seating, headcount, is_before, is_preferred, is_round }
 import ./terms/fair_seating {
   goes_first, group_of, is_in_order, open_places_left, spares_held_places,
 }

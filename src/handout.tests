@@ -10,7 +10,7 @@ test "a department's places go to its six groups in order, whatever the queue" {
     holder(0, time_to_spare: 0),
   ]
 
-  choices: List<Choices> = standings[..].map(it => if it.is_at_work { [0] } else { [] })
+  choices: List<places.Choices> = standings[..].map(it => if it.is_at_work { [0] } else { [] })
   count = Size(each(0..=6))
   expect hand_out(line_up(standings, choices, places: [count]))
     == Seating.filled(6 - count, none) + Seating.filled(count, 0)

@@ -24,7 +24,7 @@ pub fn match_up(
     }
 
     // After a search that fails, nothing has moved, so its departments needn't be tried again.
-    if matching.seat(apprentice) {
+    if matching.find_place(apprentice) {
       for edit is_tried in matching.is_tried { is_tried = false }
     }
   }
@@ -55,7 +55,7 @@ fn Matching.take_free_place(edit self, apprentice: Size) -> Bool {
   false
 }
 
-fn Matching.seat(edit self, apprentice: Size) -> Bool {
+fn Matching.find_place(edit self, apprentice: Size) -> Bool {
   if @take_free_place(apprentice) { return true }
   for department in @choices[apprentice] {
     if @is_tried[department] { continue }
@@ -63,7 +63,7 @@ fn Matching.seat(edit self, apprentice: Size) -> Bool {
 
     // Whoever came last is asked to move first.
     for at in reverse 0..@seated[department].size {
-      if @seat(@seated[department][at]) {
+      if @find_place(@seated[department][at]) {
         _ = @seated[department].remove(at)
         @seated[department].push(apprentice)
         return true

@@ -3,7 +3,7 @@
 part proofs/reseating
 
 import ./lineup { Lineup }
-import ./places { Choices, Seating, headcount, headcounts, is_before, is_queue_of }
+import ./places { Choices, Seating, headcount, is_before }
 import ./terms/fair_seating {
   are_reached, is_owed_moves, is_shut_in, leaves_no_move, open_places_left,
 }

@@ -8,8 +8,7 @@ import ./one_week
 import ./places { Choices, Seating, headcount, headcounts, is_before, is_queue_of, new_queue }
 import ./terms/elective_turns { falls_behind }
 import ./terms/fair_seating {
-  goes_first, is_in_order, is_owed_moves, is_shut_in, leaves_no_move, open_places_left,
-  spares_held_places,
+  goes_first, is_in_order, is_shut_in, leaves_no_move, open_places_left, spares_held_places,
 }
 import ./terms/required_turns {
   comes_before, could_use, has_next_exam, has_open_place, holders_at_school, holds_from_school,
@@ -41,7 +40,7 @@ pub type Rota {
     is_fair_week(@shop, @method.holds, @weeks[..week], seating)
   }
   claim @turns.size == @shop.apprentices.size
-    and every apprentice, turn in @turns { is_current_turn(turn, @shop, @weeks, apprentice) }
+    and every apprentice, turn in @turns { is_latest_turn(turn, @shop, @weeks, apprentice) }
   claim @held_during_school.size == @weeks.size and every week, counts in @held_during_school {
     counts.size == @shop.departments.size and every department, count in counts {
       count == holders_at_school(@shop, @method.holds, @weeks[..week], department)
@@ -56,7 +55,7 @@ pub spec fn is_tally(shop: Workshop, past: [Seating], owed: [List<u32>]) -> Bool
   }
 }
 
-spec fn is_current_turn(
+spec fn is_latest_turn(
   turn: RequiredTurn?,
   shop: Workshop,
   past: [Seating],
@@ -69,13 +68,13 @@ spec fn is_current_turn(
     }
 }
 
-// Tries each method, and keeps the rota that misses the fewest weeks. It stops as soon as there's
-// no required turn left to give.
+// Tries each method, and keeps the rota that misses the fewest weeks. That rota ends as soon as
+// there's no required turn left to give.
 pub fn best_rota(shop: Workshop) -> Rota {
   claim identical(result.shop, shop) and result.is_settled()
 
   // No method misses fewer weeks, and those that would win a tie miss more. So the longer holds are
-  // only used if they beat the usual ones. A method is only left untried once all that fits is met.
+  // only used if they beat the usual ones. One is only left untried if no plan could do better.
   claim every other: Method {
     if tie_rank(other) < tie_rank(result.method) {
       total_weeks(result.owed) < total_weeks(settled_rota(shop, other).owed)

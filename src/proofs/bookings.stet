@@ -1,8 +1,6 @@
 // The lemmas behind the claims in bookings.stet.
 part of bookings
 
-import ../terms/elective_turns
-
 proof fn whole_turns_are_fair(booked: Bookings, seating: Seating) {
   spec shop = booked.required.shop
   spec required = booked.required.weeks

@@ -2,8 +2,6 @@
 // of queues and choices, over to wishes.
 part of electives
 
-import ../terms/elective_turns
-
 spec fn could_begin_now(booked: Bookings, apprentice: Size, department: Size) -> Bool {
   could_begin(booked.required.shop, booked.required.weeks, booked.weeks, apprentice, department)
 }

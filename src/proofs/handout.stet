@@ -1,8 +1,6 @@
 // The lemmas behind the claims in handout.stet.
 part of handout
 
-import ../terms/fair_seating
-
 // The groups up to the `last` have been served in order, and no other has a place yet.
 spec fn is_in_order_up_to(last: Int, allotment: Allotment, lineup: Lineup) -> Bool {
   allotment.seating.size == lineup.standings.size == lineup.choices.size

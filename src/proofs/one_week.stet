@@ -1,8 +1,6 @@
 // The lemmas behind the claims in one_week.stet.
 part of one_week
 
-import ../terms/fair_seating
-
 proof fn only_the_choices_matter(given: Seating, sorted: Lineup, offered: Lineup) {
   require sorted.is_reordered_from(offered)
   require is_in_order(given, sorted),

@@ -1,8 +1,6 @@
 // The lemmas behind the claims in reseating.stet.
 part of reseating
 
-import ../terms/fair_seating
-
 // The department's open places that are left after the first `count` in the queue.
 spec fn open_after(count: Int, given: Seating, lineup: Lineup, department: Size) -> Int {
   if given.size != lineup.standings.size or department >= lineup.places.size { return 0 }

@@ -2,8 +2,6 @@
 // of a lineup, over to the weeks that have been planned.
 part of rota
 
-import ../terms/fair_seating
-
 spec fn is_by_urgency(shop: Workshop, past: [Seating], queue: [Size]) -> Bool {
   every one in 0..shop.apprentices.size {
     every other in 0..shop.apprentices.size {

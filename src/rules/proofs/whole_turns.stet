@@ -1,8 +1,6 @@
 // The lemmas behind the rules in whole_turns.stet.
 part of whole_turns
 
-import ../../terms/elective_turns
-
 spec fn are_fair(shop: Workshop, holds: Holds, past: [Seating]) -> Bool {
   every week, seating in past { is_fair_week(shop, holds, past[..week], seating) }
 }
